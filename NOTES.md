@@ -1,0 +1,41 @@
+# Notes
+
+## Open questions
+The brief is silent on these. Each says what the app does until the owner decides otherwise.
+
+- **How long is "a week's notice"?** Seven full days. A change that's announced at any time on a Monday can start on the Tuesday of the next week, since starting on the Monday could leave six days and a minute.
+- **Do the first rules need notice?** No. The owner writes them while opening the forum, and nobody can post before that. Any later rule needs notice, as a change does.
+- **Does calling off a change need notice?** No, since the rule that members already follow just carries on. Correcting a change does need a fresh week.
+- **May authors delete their posts?** No, since that would be a removal that cites no rule. They can edit them.
+- **Does a removal still count once it's overturned?** No. The rulebook shows those separately.
+- **Who may join?** Anyone who confirms an email address. share/joining.stet can make it by invitation only.
+
+## Rules that must always hold
+
+### Who may see and do what
+- A **visitor** can join or sign in, and sees nothing of the forum.
+- A **member** reads the threads, the rulebook, the coming changes and the log of removals. They start threads, reply, edit their own posts and report other people's.
+- A **moderator** also removes and restores posts, reads reports, and invites and disables members.
+- An **owner** also opens the forum, writes the house rules and gives out roles. Nobody else changes a house rule.
+
+### House rules
+- A rule has at most one wording in force on any date.
+- Nobody can alter or delete a wording that has taken effect, not even an owner.
+- Once the forum is open, no rule is added, reworded or repealed without a week's notice.
+- The club's time zone, which says when each day begins, never changes.
+
+### Posts
+- Nobody posts in someone else's name or edits someone else's post.
+- A post is judged by the rules on the day it was written, or on the day of its latest edit. Nobody can choose that day.
+- No post is ever deleted, and a removed post can't be edited.
+
+### Removals
+- Only a moderator or an owner removes or restores a post, and they do it in their own name.
+- Every removal cites a wording that was in force on the day that its post is judged by.
+- That wording stands in the post's place, whatever happens to the rule later.
+- A removal stays on the record as it was made, even if it's overturned.
+- Nobody overturns someone else's removal of their own post.
+- Only its author and the moderators can read a removed post.
+- Only the moderators can read a report or learn who made it.
+
+## Other rules that a user would notice
