@@ -1,0 +1,63 @@
+import test_tabs { css }
+import server/scenarios { TestClient, becomes_true, wait }
+import ./account { joined, signed_in }
+import ./main { play }
+
+pub const be_kind = Wording { title: "Be kind", text: "No insults." }
+pub const no_selling = Wording { title: "No selling", text: "No adverts." }
+
+// A scene starts on Monday, March 1, 2027, just after 09:00 UTC.
+pub fn march(day: Int) -> Date { Date.of(2027, 3, day) else panic("March has 31 days") }
+
+pub fn opening(time_zone: Str = "UTC") -> Opening {
+  Opening {
+    name: "Allotment Society",
+    time_zone,
+    rules: [FoundingRule { id: 7, wording: be_kind }, FoundingRule { id: 3, wording: no_selling }],
+  }
+}
+
+// Opens the forum with "Be kind" as rule 1 and "No selling" as rule 2, and returns its owner.
+pub fn opened(time_zone: Str = "UTC") -> TestClient {
+  owner = signed_in("owner")
+  owner.send(Server.club.open(opening(time_zone)))
+  owner
+}
+
+test "a member waits until the owner has opened the forum" with scenarios, test_tabs {
+  play(() => {
+    (ann, owner) = (joined("ann").open_tab("/"), signed_in("owner").open_tab("/"))
+    expect ann.is_visible("The forum isn't open yet") and not ann.is_visible("Open the forum")
+
+    owner.type("Club name", "Allotment Society")
+    owner.type("Time zone", "Europe/London")
+    owner.click("Open the forum")
+    owner.click("Open it")
+    expect becomes_true(5s, () => ann.texts(css(".brand")) == ["Allotment Society"])
+  })
+}
+
+test "only an owner opens the forum, once, with a rule and a real time zone" with scenarios {
+  play(() => {
+    owner = signed_in("owner")
+    expect joined("ann").send(Server.club.open(opening())) fails e and e.kind is :forbidden
+    expect owner.send(Server.club.open(opening("Mars/Olympus"))) fails e
+      and e.message == "Choose a time zone."
+    expect owner.send(Server.club.open(Opening { ..opening(), rules: [] })) fails e
+      and e.message == "Write at least one house rule."
+
+    owner.send(Server.club.open(opening()))
+    expect owner.send(Server.club.open(opening())) fails e
+      and e.message == "The forum has already been opened."
+  })
+}
+
+test "the club's day begins at midnight in its own time zone" with scenarios {
+  play(() => {
+    owner = opened("Pacific/Auckland")  // It's just after 22:00 there.
+    wait(110m)
+    expect owner.send(Server.club.about())?.today == march(1)
+    wait(10m)
+    expect owner.send(Server.club.about())?.today == march(2)
+  })
+}

@@ -1,0 +1,48 @@
+// What every change to the saved data has to keep true, whichever mutation makes it. Each guarantee
+// is proved for all of them, and is tested again as a change is saved.
+part of state
+
+pub State is saved_state.Stored {
+  keeps_members = true
+  keeps_jobs = true
+  staff_role = Role.moderator.rank()  // The lowest rank for an export that takes `Staff`.
+
+  fn rules(before: State, after: State, edit tx: saved_state.Tx) {
+    // A new table won't compile until it's listed here.
+    State { club, names, revisions } = after
+    today = after.day_at(tx.now)
+    is_moderator = tx.role >= Role.moderator.rank()
+    is_owner = tx.role >= Role.owner.rank()
+
+    only_own_name = names.all_changes(before.names, (member_id, _, _) => member_id == tx.user_id)
+    tx.guard_rule("only a moderator can set someone else's name", only_own_name or is_moderator)
+
+    kept_owner = tx.keeps_rule(
+      "only an owner changes the club or its rules",
+      is_owner
+        or (club == before.club and revisions.all_changes(before.revisions, (_, _, _) => false)),
+    )
+    proved require kept_owner
+
+    kept_calendar =
+      tx.keeps_rule("the club's calendar never changes", keeps_calendar(before, after))
+    proved require kept_calendar
+
+    kept_wordings = tx.keeps_rule(
+      "a wording that has taken effect is never altered",
+      keeps_settled_revisions(before, after, today),
+    )
+    proved require kept_wordings
+  }
+}
+
+fn keeps_calendar(before: State, after: State) -> Bool {
+  was = before.club else return true
+  after.club is some(club) and club.time_zone == was.time_zone and club.opened_on == was.opened_on
+}
+
+fn keeps_settled_revisions(before: State, after: State, today: Date) -> Bool {
+  after.revisions.all_changes(before.revisions, ((_, starts_on), old_revision, _) => {
+    old_revision is none or starts_on > today
+  })
+}
