@@ -33,6 +33,10 @@ pub State is saved_state.Stored {
       keeps_settled_revisions(before, after, today),
     )
     proved require kept_wordings
+
+    kept_notice =
+      tx.keeps_rule("a rule only changes with a week's notice", gives_notice(before, after, today))
+    proved require kept_notice
   }
 }
 
@@ -44,5 +48,15 @@ fn keeps_calendar(before: State, after: State) -> Bool {
 fn keeps_settled_revisions(before: State, after: State, today: Date) -> Bool {
   after.revisions.all_changes(before.revisions, ((_, starts_on), old_revision, _) => {
     old_revision is none or starts_on > today
+  })
+}
+
+// A scheduled revision that's edited counts as a new one. Only the founding rules are let off.
+fn gives_notice(before: State, after: State, today: Date) -> Bool {
+  is_opening = before.club is none and after.club is not none
+  earliest = if is_opening { today } else { notice.earliest_start(today) }
+  after.revisions.all_changes(before.revisions, ((_, starts_on), _, new_revision) => {
+    revision = new_revision else return true
+    revision.announced_on == today and starts_on >= earliest
   })
 }

@@ -1,12 +1,13 @@
 // What the server saves. Rows are held in memory, and each change is synced to a log on disk before
 // the reply is sent. guarantees.stet has what every change has to keep true.
-part guarantees
+part guarantees, in_force
 
 import time { Date }
 import tzdata
 import server/members
 import server/saved_state
 import server/store
+import ../share/notice
 import ./roles { Role }
 
 // A form shows the message that follows each `where`.

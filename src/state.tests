@@ -62,3 +62,22 @@ test "a wording that has taken effect is never altered, even on its first day" {
   expect not is_allowed("owner", db => db.revisions.remove(settled))
   expect not is_allowed("owner", db => db.revisions.put(settled, altered))
 }
+
+test "a rule only changes with a week's notice" {
+  (rule, day) = (each(1, 2), each(5, 11, 17, 18, 31))
+  expect is_allowed("owner", db => db.revisions.put((rule, march(day)), revision(be_kind)))
+    == (day >= 18)
+}
+
+test "a notice can't be backdated" {
+  backdated = revision(be_kind, announced: 2)
+  expect not is_allowed("owner", db => db.revisions.put((1, march(each(12, 20))), backdated))
+}
+
+test "a wording is in force from its first day until the next revision's" {
+  db = sample_state()
+  starts = [1, 9, 10, 11, 31].map(day => db.start_in_force(1, march(day))?.day)
+  expect starts == [some(1), some(1), some(10), none, none]
+  expect db.start_in_force(1, Date { year: 2027, month: 2, day: 28 }) is none
+  expect db.start_in_force(2, march(10)) is none
+}
