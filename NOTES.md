@@ -39,3 +39,5 @@ The brief is silent on these. Each says what the app does until the owner decide
 - Only the moderators can read a report or learn who made it.
 
 ## Other rules that a user would notice
+- A rule keeps its number for good. A new one gets the number after the highest, and a repealed one can be brought back under its own.
+- A rule can have several changes waiting, each on a different day. One that would leave the rule as it was is refused.

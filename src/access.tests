@@ -2,6 +2,8 @@ import server/access_test { Customer }
 import server/scenarios { anonymous }
 import server/two_worlds
 import ./account { joined, signed_in }
+import ./changes { be_kinder }
+import ./club { march, opened }
 import ./main { play }
 import ./people { invited }
 
@@ -9,10 +11,12 @@ import ./people { invited }
 // each export by itself, so whatever the forum is meant to share has to be listed here.
 test "each route keeps users apart" with scenarios {
   set_time_limit(5m)
-  access_test.run(play, set_up_users, [
+  access_test.run(play_when_open, set_up_users, [
     :shared("/_calls/account/join"),
     :shared("/_calls/reset/*"),
     :shared("/_calls/club/about"),
+    :shared("/_calls/rulebook/*"),
+    :shared("/_calls/changes/coming"),
   ])
 }
 
@@ -33,10 +37,17 @@ test "only moderators can tell what a member's email address is" with scenarios 
 
 // List what a lower role may use after `except`, so that a route that's added later is refused too.
 const only_for_owners = """
-  /_calls/club/open
+  /_calls/club/open /_calls/changes/*
   /_calls/people/* except /_calls/people/list /_calls/people/invite /_calls/people/withdraw
-  /_calls/people/set_disabled
+  /_calls/people/set_disabled /_calls/changes/coming
   """
+
+fn play_when_open(scene: fn()) {
+  play(() => {
+    opened().send(Server.changes.revise(1, be_kinder, march(20)))
+    scene()
+  })
+}
 
 // This is called for each of two users, on one server. If the test can't make an export work, it
 // prints a line to add here, and a release waits for that.
@@ -48,7 +59,11 @@ fn set_up_users(name: Str) -> Customer {
   Customer {
     people: [user],
     staff: [copy owner, copy clerk],  // They may see every user's data.
-    staff_only: ["/_calls/people/*", "/_calls/club/open"],
+    staff_only: [
+      "/_calls/people/*",
+      "/_calls/club/open",
+      "/_calls/changes/* except /_calls/changes/coming",
+    ],
     refused: [(signed_out, "/_calls/account/me"), (clerk, only_for_owners)],
     leavers: [(leaver, owner.new_call(Server.people.set_disabled(leaver_id, true)))],
   }

@@ -4,10 +4,9 @@ import time { Date }
 import tzdata
 import server/backend { Now, Tx, User }
 import ./access
-import ./state { Club, Revision, State }
+import ./state { Club, Revision, State, Wording }
 
 pub type ClubName = state.ClubName
-pub type Wording = state.Wording
 
 pub data OpenClub { name: ClubName, time_zone: Text, opened_on: Date, today: Date }
 
@@ -15,6 +14,10 @@ pub data OpenClub { name: ClubName, time_zone: Text, opened_on: Date, today: Dat
 export query about(_user: User, db: State, now: Now) -> OpenClub? {
   Club { name, time_zone, opened_on } = try db.club
   OpenClub { name, time_zone, opened_on, today: db.day_at(now) }
+}
+
+pub fn check_open(db: State) {
+  if db.club is none { fail calls.invalid("The forum isn't open yet.") }
 }
 
 const regions: [Str] = [

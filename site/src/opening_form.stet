@@ -3,7 +3,8 @@ import editing { Draft }
 import icons { Icon }
 import locale
 import widgets/dialog
-import ../../src/club { FoundingRule, Opening, Wording }
+import ../../src/club { FoundingRule, Opening }
+import ../../src/rulebook { Wording }
 import ./layout { Field }
 
 pub view OpeningForm() {

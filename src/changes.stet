@@ -1,0 +1,123 @@
+// Changes to the house rules, from when they're announced until they take effect.
+import calls { Seen }
+import time { Date }
+import zone
+import server/backend { Now, Tx, User }
+import ../share/notice
+import ./access
+import ./club
+import ./state { Revision, State, Wording }
+
+// A new rule has no wording `before`, and a repealed one has none `after`.
+pub data Change { rule: Int, starts_on: Date, before: Wording?, after: Wording? }
+
+// Gives the soonest first.
+export query coming(_user: User, db: State, now: Now) -> List<Change> {
+  today = db.day_at(now)
+  all_changes(db).filter(change => change.starts_on > today).sorted_by(change => change.starts_on)
+}
+
+fn all_changes(db: State) -> List<Change> {
+  var changes = List<Change>()
+  for ((rule, starts_on), revision) in db.revisions.all().to_list() {
+    before = if changes.last() is some(last) and last.rule == rule { last.after } else { none }
+    changes.push(Change { rule, starts_on, before, after: revision.wording })
+  }
+
+  changes
+}
+
+export mutation add_rule(
+  user: User,
+  edit db: State,
+  edit tx: Tx,
+  wording: Wording,
+  starts_on: Date,
+) {
+  access.check_owner(user)
+  club.check_open(db)
+  last_rule = db.revisions.all().keys().last()?.0 else 0
+  schedule(edit db, db.day_at(tx.now), last_rule + 1, wording, starts_on)
+}
+
+// With no wording, this repeals the rule.
+export mutation revise(
+  user: User,
+  edit db: State,
+  edit tx: Tx,
+  rule: Int,
+  wording: Wording?,
+  starts_on: Date,
+) {
+  access.check_owner(user)
+  if db.revisions.count_under(rule) == 0 { fail calls.not_found("There's no rule {rule}.") }
+  schedule(edit db, db.day_at(tx.now), rule, wording, starts_on)
+}
+
+// Members haven't seen the corrected change, so its week's notice starts over.
+export mutation correct(
+  user: User,
+  edit db: State,
+  edit tx: Tx,
+  seen: Seen<Change>,
+  wording: Wording?,
+  starts_on: Date,
+) {
+  access.check_owner(user)
+  today = db.day_at(tx.now)
+  unschedule(edit db, today, seen)
+  schedule(edit db, today, seen.value.rule, wording, starts_on)
+}
+
+export mutation call_off(user: User, edit db: State, edit tx: Tx, seen: Seen<Change>) {
+  access.check_owner(user)
+  unschedule(edit db, db.day_at(tx.now), seen)
+  check_each_change_matters(db, seen.value.starts_on)
+}
+
+fn schedule(edit db: State, today: Date, rule: Int, wording: Wording?, starts_on: Date) {
+  earliest = notice.earliest_start(today)
+  if starts_on < earliest {
+    message = "Members need a full week's notice, so choose {in_words(earliest)} or later."
+    fail calls.invalid(message, field: "starts_on")
+  }
+
+  if db.revisions.has((rule, starts_on)) {
+    message = "Rule {rule} already changes on that day. Correct that change, or choose another day."
+    fail calls.invalid(message, field: "starts_on")
+  }
+
+  db.revisions.insert((rule, starts_on), Revision { wording, announced_on: today })
+  check_each_change_matters(db, starts_on)
+}
+
+fn unschedule(edit db: State, today: Date, seen: Seen<Change>) {
+  Change { rule, starts_on, .. } = seen.value
+  saved = all_changes(db)
+      .first_where(change => change.rule == rule and change.starts_on == starts_on)
+    else fail calls.not_found("That change has been moved or called off.")
+  if starts_on <= today {
+    fail calls.invalid("That change has taken effect, so it can't be altered. Schedule a new one.")
+  }
+
+  seen.check_unchanged(saved)
+  db.revisions.remove((rule, starts_on))
+}
+
+// A revision that leaves its rule as it was would announce nothing. That can be the one on the day
+// that the owner is working on, or a later one that has just lost its point.
+fn check_each_change_matters(db: State, edited_day: Date) {
+  idle = all_changes(db).first_where(change => change.before == change.after) else return
+  day = in_words(idle.starts_on)
+  fail calls.invalid(
+    if idle.starts_on != edited_day {
+      "The change on {day} would have nothing left to change. Call that one off first."
+    } else if idle.after is none {
+      "Rule {idle.rule} won't be in force on {day}, so there's nothing to repeal."
+    } else {
+      "That's what rule {idle.rule} will already say on {day}."
+    }
+  )
+}
+
+fn in_words(day: Date) -> Text { zone.format("%B %-d, %Y", day.start_of_day()) }

@@ -1,0 +1,156 @@
+import tasks
+import server/scenarios { TestClient, day, wait }
+import ./account { joined, signed_in }
+import ./club { be_kind, march, no_selling, opened }
+import ./main { play }
+import ./people { invited }
+import ./rulebook
+
+pub const be_kinder = Wording { title: "Be kind", text: "No insults or sarcasm." }
+pub const no_politics = Wording { title: "No politics", text: "Stick to gardening." }
+
+fn coming_changes(client: TestClient) -> List<Change> { client.send(Server.changes.coming()) }
+
+fn texts_on(client: TestClient, day_of_march: Int) -> List<Text> {
+  in_force = client.send(Server.rulebook.on_day(march(day_of_march)))
+  in_force.map(cited => "{cited.rule}. {cited.wording.text}")
+}
+
+test "a new rule, a rewording and a repeal each take effect on their day" with scenarios {
+  play(() => {
+    owner = opened()
+    owner.send(Server.changes.revise(1, be_kinder, march(11)))
+    owner.send(Server.changes.revise(2, none, march(10)))
+    owner.send(Server.changes.add_rule(no_politics, march(9)))
+    expect texts_on(owner, 8) == ["1. No insults.", "2. No adverts."]
+    expect texts_on(owner, 9) == ["1. No insults.", "2. No adverts.", "3. Stick to gardening."]
+    expect texts_on(owner, 10) == ["1. No insults.", "3. Stick to gardening."]
+    expect texts_on(owner, 11) == ["1. No insults or sarcasm.", "3. Stick to gardening."]
+    expect coming_changes(owner) == [
+      Change { rule: 3, starts_on: march(9), before: none, after: no_politics },
+      Change { rule: 2, starts_on: march(10), before: no_selling, after: none },
+      Change { rule: 1, starts_on: march(11), before: be_kind, after: be_kinder },
+    ]
+
+    wait(day * 9)
+    expect coming_changes(owner).map(change => change.rule) == [1]
+  })
+}
+
+test "a change is refused unless it leaves seven whole days" with scenarios {
+  play(() => {
+    owner = opened()
+    wait(day)
+    for too_soon in [march(1), march(2), march(9)] {
+      for call in [
+        Server.changes.add_rule(no_politics, too_soon),
+        Server.changes.revise(1, be_kinder, too_soon),
+        Server.changes.revise(1, none, too_soon),
+      ] {
+        expect owner.send(call) fails e
+          and e.message == "Members need a full week's notice, so choose March 10, 2027 or later."
+      }
+    }
+  })
+}
+
+test "a correction needs a fresh week, and the change stays if that's refused" with scenarios {
+  play(() => {
+    owner = opened()
+    owner.send(Server.changes.revise(1, be_kinder, march(9)))
+    first = copy coming_changes(owner)[0]
+    wait(day)
+    expect owner.send(Server.changes.correct(Seen.of(first), no_politics, march(9))) fails e
+      and e.message.contains("week's notice")
+    expect coming_changes(owner) == [first]
+
+    owner.send(Server.changes.correct(Seen.of(first), no_politics, march(10)))
+    expect coming_changes(owner) == [Change { ..first, starts_on: march(10), after: no_politics }]
+    expect owner.send(Server.changes.call_off(Seen.of(first))) fails e
+      and e.message == "That change has been moved or called off."
+  })
+}
+
+test "a change isn't called off if it has been corrected since it was seen" with scenarios {
+  play(() => {
+    owner = opened()
+    owner.send(Server.changes.revise(1, be_kinder, march(9)))
+    seen = Seen.of(coming_changes(owner)[0])
+    owner.send(Server.changes.correct(seen, no_politics, march(9)))
+    expect owner.send(Server.changes.call_off(seen)) fails e and e.code == "changed_elsewhere"
+  })
+}
+
+test "a change can be called off until the club's midnight, and never after" with scenarios {
+  play(() => {
+    owner = opened("Pacific/Auckland")  // It's just after 22:00 there.
+    owner.send(Server.changes.revise(1, be_kinder, march(9)))
+    owner.send(Server.changes.revise(2, none, march(9)))
+    [rewording, repeal] = coming_changes(owner) else never
+    wait(day * 7 + 110m)
+    owner.send(Server.changes.call_off(Seen.of(repeal)))
+
+    wait(10m)
+    seen = Seen.of(rewording)
+    for call in [
+      Server.changes.call_off(seen),
+      Server.changes.correct(seen, no_politics, march(30)),
+    ] {
+      expect owner.send(call) fails e and e.message.contains("has taken effect")
+    }
+
+    expect texts_on(owner, 9) == ["1. No insults or sarcasm.", "2. No adverts."]
+  })
+}
+
+test "a change that would change nothing is refused" with scenarios {
+  play(() => {
+    owner = opened()
+    expect owner.send(Server.changes.revise(1, be_kind, march(9))) fails e
+      and e.message == "That's what rule 1 will already say on March 9, 2027."
+    expect owner.send(Server.changes.revise(3, none, march(9))) fails e
+      and e.message == "There's no rule 3."
+
+    owner.send(Server.changes.add_rule(no_politics, march(12)))
+    expect owner.send(Server.changes.revise(3, none, march(9))) fails e
+      and e.message.contains("nothing to repeal")
+    owner.send(Server.changes.revise(3, none, march(20)))
+    expect owner.send(Server.changes.call_off(Seen.of(coming_changes(owner)[0]))) fails e
+      and e.message.starts_with("The change on March 20, 2027 would have nothing left")
+  })
+}
+
+test "of two owners who reword a rule for the same day at once, one is refused" with scenarios {
+  play(() => {
+    owners = [opened(), invited("olga", :owner).0]
+    wordings = [be_kinder, no_politics]
+    simulate(only: [], () => {
+      replies = tasks.map_index(
+        2,
+        i => owners[i].post_call(Server.changes.revise(1, wordings[i], march(9))),
+      )
+      expect replies.count(reply => reply.contains("already changes on that day")) == 1
+      expect coming_changes(owners[0]).size == 1
+    })
+  })
+}
+
+test "only an owner changes the rules, and only once the forum is open" with scenarios {
+  play(() => {
+    expect signed_in("owner").send(Server.changes.add_rule(no_politics, march(9))) fails e
+      and e.message == "The forum isn't open yet."
+
+    opened().send(Server.changes.revise(1, be_kinder, march(9)))
+    for other in [joined("ann"), invited("mo", :moderator).0] {
+      seen = Seen.of(coming_changes(other)[0])
+      for call in [
+        Server.changes.add_rule(no_politics, march(9)),
+        Server.changes.revise(2, none, march(9)),
+        Server.changes.correct(seen, no_politics, march(9)),
+        Server.changes.call_off(seen),
+      ] {
+        expect other.send(call) fails e and e.kind is :forbidden
+      }
+    }
+  })
+}

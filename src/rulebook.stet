@@ -1,0 +1,70 @@
+// Reading the house rules, as they've changed over time or as they stood on one day.
+import time { Date }
+import server/backend { Now, User }
+import ./state { State }
+
+pub type Wording = state.Wording
+pub type Standing = past | current | coming
+
+// One stretch of a rule's history. It has no wording if the rule was repealed for that time, and no
+// last day if nothing is to follow it.
+pub data Version {
+  key starts_on: Date,
+  last_day: Date?,
+  announced_on: Date,
+  wording: Wording?,
+  standing: Standing,
+}
+
+// The oldest version comes first.
+pub data Rule { key number: Int, versions: List<Version> }
+
+// A rule as it was worded on some day.
+pub data Citation { key rule: Int, starts_on: Date, wording: Wording }
+
+export query history(_user: User, db: State, now: Now) -> List<Rule> {
+  today = db.day_at(now)
+  rule_numbers(db).map(number => Rule { number, versions: versions_of(db, number, today) })
+}
+
+export query on_day(_user: User, db: State, day: Date) -> List<Citation> { in_force_on(db, day) }
+
+pub fn in_force_on(db: State, day: Date) -> List<Citation> {
+  rule_numbers(db).filter_map(rule => some(citation(db, rule, try db.start_in_force(rule, day))))
+}
+
+pub fn citation(db: State, rule: Int, starts_on: Date) -> Citation {
+  wording = db.revisions.get((rule, starts_on))?.wording else panic("only a wording can be cited")
+  Citation { rule, starts_on, wording }
+}
+
+fn rule_numbers(db: State) -> List<Int> {
+  var numbers = List<Int>()
+  for (rule, _) in db.revisions.all().keys() {
+    if numbers.last() != rule { numbers.push(rule) }
+  }
+
+  numbers
+}
+
+fn versions_of(db: State, rule: Int, today: Date) -> List<Version> {
+  rows = db.revisions.all().under(rule).to_list()
+  var versions = List<Version>()
+  for index, ((_, starts_on), revision) in rows {
+    last_day = rows.get(index + 1)?.0.1.plus_days(-1)
+    versions.push(Version {
+      starts_on,
+      last_day,
+      announced_on: revision.announced_on,
+      wording: revision.wording,
+      standing: standing_on(today, starts_on, last_day),
+    })
+  }
+
+  versions
+}
+
+fn standing_on(today: Date, starts_on: Date, last_day: Date?) -> Standing {
+  if starts_on > today { return :coming }
+  if last_day is some(day) and day < today { :past } else { :current }
+}
