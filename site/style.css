@@ -9,12 +9,17 @@
   --font-size: 15px;
   --radius: 8px;
   --paper: light-dark(#faf6ef, #191614);
+  --in-force: light-dark(#24683f, #7cc99a);
+  --coming: light-dark(#925a06, #e8b562);
 }
 
 body { background: var(--paper) }
 main { overflow-wrap: anywhere }
 .shell > main { max-width: 70rem }
-.reading { width: 100%; max-width: 46rem; margin-inline: auto; --gap: 1.25rem }
+.reading { width: 100%; max-width: 46rem; margin-inline: auto; gap: 1.25rem }
+.with-sidebar { display: grid; grid-template-columns: minmax(0, 1fr) 19rem; gap: 2.5rem; align-items: start }
+@media (max-width: 56rem) { .with-sidebar { grid-template-columns: minmax(0, 1fr) } }
+.back { display: inline-flex; align-items: center; gap: .35rem; width: fit-content; font-size: .875rem; text-decoration: none }
 .brand { font-family: var(--font-serif); font-size: 1.1rem }
 .account-menu .wide-only { max-width: 10rem; overflow: hidden; text-overflow: ellipsis; white-space: nowrap }
 
@@ -39,5 +44,7 @@ fieldset[name=code] { display: contents }
 .seal { font-size: 1.6rem; background: var(--primary); color: var(--primary-foreground) }
 .rule-number { border: 1.5px solid currentColor; color: var(--primary-text) }
 
-.founding-rule { display: grid; grid-template-columns: auto 1fr auto; gap: .75rem; align-items: start; --gap: .5rem }
-.founding-rule input { font-weight: 600 }
+/* A rule's wording */
+.wording { font: 1.1rem/1.45 var(--font-serif); white-space: pre-line }
+.cited-rule { display: grid; grid-template-columns: auto 1fr; gap: .15rem .85rem; text-align: start }
+.cited-rule > .rule-number { grid-row: span 3 }

@@ -51,6 +51,9 @@ pub view Shell(children: view()) in Layout {
         <a href="/" aria-current={current("threads")}>
           <Icon name={icons.messages_square}/>"Threads"
         </a>
+        <a href="/rules" aria-current={current("rules")}>
+          <Icon name={icons.book_open}/>"Rulebook"
+        </a>
         if @me.is_moderator {
           <a href="/people" aria-current={current("people")}><Icon name={icons.users}/>"People"</a>
         }
@@ -74,6 +77,14 @@ view AccountMenu(name: Str) {
     <menus.MenuLink href="/account">"Your account"</menus.MenuLink>
     <menus.MenuItem on.click={Server.sign_out("/")}>"Sign out"</menus.MenuItem>
   </menus.Menu>
+}
+
+pub view NotOpenYet() {
+  <div class="empty">
+    <Icon name={icons.door_closed}/>
+    <h1>"The forum isn't open yet"</h1>
+    <p>"It opens as soon as the club's owner has written the first house rules."</p>
+  </div>
 }
 
 // An input and its label. If what's typed is refused, Stet puts the reason after the label, inside

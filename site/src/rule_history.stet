@@ -1,0 +1,64 @@
+// One rule in the rulebook, with a timeline of its wordings from the newest to the oldest.
+import locale
+import ../../src/rulebook { Rule, Version, Wording }
+import ./wordings { MarkedWording, RuleNumber }
+
+pub view RuleHistory(rule: Rule, is_marked: Bool) {
+  live title = usual_wording(rule).title
+
+  <article class="card rule" id="rule-{rule.number}">
+    <header>
+      <RuleNumber number={rule.number}/>
+      <h2>{@title}</h2>
+    </header>
+    <ol>
+      for index, version in reverse rule.versions {
+        <VersionRow
+          version={version}
+          rule_title={@title}
+          compared_with={if is_marked { rule.versions.get(index - 1)?.wording } else { none }}
+        />
+      }
+    </ol>
+  </article>
+}
+
+// A rule goes by the last wording that took effect, or else by the first that's coming.
+fn usual_wording(rule: Rule) -> Wording {
+  latest = rule.versions.last_where(it => it.standing != :coming and it.wording is not none)
+  latest?.wording else rule.versions.first()?.wording else panic("a rule begins with a wording")
+}
+
+view VersionRow(version: Version, rule_title: Str, compared_with: Wording?) {
+  <li class="version {version.standing.name}" class.repeal={version.wording is none}>
+    <div class="when">
+      <strong>{standing_label(version.standing, is_repeal: version.wording is none)}</strong>
+      <span class="dates">{wordings.date_range(version.starts_on, version.last_day)}</span>
+      if version.announced_on == version.starts_on {
+        <small>"A founding rule"</small>
+      } else {
+        <small>"Announced {locale.date(version.announced_on)}"</small>
+      }
+    </div>
+    <div class="what">
+      if version.wording is some(wording) {
+        if wording.title != rule_title { <small>"Titled “{wording.title}”"</small> }
+        if compared_with is some(before) {
+          <MarkedWording before={before} after={wording}/>
+        } else {
+          <p class="wording">{wording.text}</p>
+        }
+      } else {
+        <p class="muted">"This rule doesn't apply to posts from this time."</p>
+      }
+    </div>
+  </li>
+}
+
+table standing_label(standing: rulebook.Standing, is_repeal: Bool) -> Str {
+  :coming  | true  => "To be repealed"
+  _        | true  => "Repealed"
+  :coming  | false => "Coming"
+  :current | false => "In force"
+  :past    | false => "Earlier wording"
+}

@@ -1,0 +1,34 @@
+// How a rule and its wording are drawn, on whichever screen.
+import locale
+import time { Date }
+import extra/diff_view
+import extra/prose_diff
+import ../../src/rulebook { Citation, Wording }
+
+pub view RuleNumber(number: Int) {
+  <span class="rule-number" role="img" aria-label="Rule {number}">"{number}"</span>
+}
+
+pub view CitedRule(cited: Citation) {
+  <span class="cited-rule">
+    <RuleNumber number={cited.rule}/>
+    <strong>{cited.wording.title}</strong>
+    <span class="wording">{cited.wording.text}</span>
+    <small class="muted">"As worded from {locale.date(cited.starts_on)}"</small>
+  </span>
+}
+
+// Strikes out the words that go, and underlines those that come.
+pub view MarkedWording(before: Wording, after: Wording) {
+  <diff_view.Prose
+    class="wording"
+    before={prose_diff.from_text(before.text)}
+    after={prose_diff.from_text(after.text)}
+    whole_text={true}
+  />
+}
+
+pub fn date_range(first_day: Date, last_day: Date?) -> Text {
+  last = last_day else return "From {locale.date(first_day)}"
+  "{locale.date(first_day)} – {locale.date(last)}"
+}
