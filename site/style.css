@@ -20,6 +20,9 @@ main { overflow-wrap: anywhere }
 .with-sidebar { display: grid; grid-template-columns: minmax(0, 1fr) 19rem; gap: 2.5rem; align-items: start }
 @media (max-width: 56rem) { .with-sidebar { grid-template-columns: minmax(0, 1fr) } }
 .back { display: inline-flex; align-items: center; gap: .35rem; width: fit-content; font-size: .875rem; text-decoration: none }
+.actions { display: flex; flex-wrap: wrap; align-items: start; justify-content: end; gap: .25rem }
+.inset { display: grid; gap: .25rem; padding: .75rem 1rem; border-radius: var(--radius); background: var(--muted) }
+dialog.roomy { width: 40rem; max-width: calc(100vw - 1.5rem) }
 .brand { font-family: var(--font-serif); font-size: 1.1rem }
 .account-menu .wide-only { max-width: 10rem; overflow: hidden; text-overflow: ellipsis; white-space: nowrap }
 

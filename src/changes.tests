@@ -1,4 +1,5 @@
 import tasks
+import test_tabs { css }
 import server/scenarios { TestClient, day, wait }
 import ./account { joined, signed_in }
 import ./club { be_kind, march, no_selling, opened }
@@ -152,5 +153,73 @@ test "only an owner changes the rules, and only once the forum is open" with sce
         expect other.send(call) fails e and e.kind is :forbidden
       }
     }
+  })
+}
+
+// ## Through the page
+
+test "an owner rewords a rule, corrects that, and calls it off" with scenarios, test_tabs {
+  play(() => {
+    tab = opened().open_tab("/rules")
+    tab.click("Reword rule 1")
+    expect tab.value("Wording") == "No insults." and tab.value("Takes effect on") == "2027-03-09"
+    tab.type("Wording", "No insults or sarcsam.")
+    expect tab.has_text(css(".preview ins"), "or sarcsam")
+    tab.click("Announce it")
+    expect tab.texts(css(".coming .wording")) == ["No insults or sarcsam."]
+
+    wait(day * 2)
+    tab.click("Correct the change to rule 1 on Mar 9, 2027")
+    tab.type("Wording", "No insults or sarcasm.")
+    tab.click("Announce it")
+    expect tab.texts(css(".coming .wording")) == ["No insults or sarcasm."]
+
+    tab.click("Call off the change to rule 1 on Mar 11, 2027")
+    tab.click("Call it off")
+    expect tab.texts(css("#rule-1 .dates")) == ["From Mar 1, 2027"]
+  })
+}
+
+test "an owner adds a rule, repeals one, and brings it back" with scenarios, test_tabs {
+  play(() => {
+    owner = opened()
+    tab = owner.open_tab("/rules")
+    tab.click("Add a rule")
+    tab.type("Title", "No politics")
+    tab.type("Wording", "Stick to gardening.")
+    tab.click("Announce it")
+    tab.click("Repeal rule 2")
+    tab.click("Announce it")
+
+    tab.click("Bring back rule 2")
+    tab.click("Announce it")
+    expect tab.has_text(css("dialog"), "Rule 2 already changes on that day.")
+    tab.type("Takes effect on", "2027-03-20")
+    tab.click("Announce it")
+    expect coming_changes(owner) == [
+      Change { rule: 2, starts_on: march(9), before: no_selling, after: none },
+      Change { rule: 3, starts_on: march(9), before: none, after: no_politics },
+      Change { rule: 2, starts_on: march(20), before: none, after: no_selling },
+    ]
+  })
+}
+
+test "a rewording that's left blank isn't taken for a repeal" with scenarios, test_tabs {
+  play(() => {
+    owner = opened()
+    (tab, blank) = (owner.open_tab("/rules"), each("", " "))
+    tab.click("Reword rule 1")
+    tab.type("Title", blank)
+    tab.type("Wording", blank)
+    tab.click("Announce it")
+    expect coming_changes(owner).is_empty() and tab.count(css(".field-error")) > 0
+  })
+}
+
+test "a moderator's rulebook has no buttons to change it" with scenarios, test_tabs {
+  play(() => {
+    opened().send(Server.changes.revise(1, be_kinder, march(9)))
+    tab = invited("mo", :moderator).0.open_tab("/rules")
+    expect tab.texts(css("main button")) == ["Show"]
   })
 }

@@ -34,7 +34,7 @@ view ChangeCard(change: Change, today: Date) {
         if before.title != after.title {
           <small class="muted">"Until then it's “{before.title}”."</small>
         }
-        <MarkedWording before={before} after={after}/>
+        <MarkedWording before={before.text} after={after.text}/>
       }
       (none, some(after)) => <p class="wording">{after.text}</p>
       (before, none) => <p class="wording muted"><s>{before?.text else ""}</s></p>

@@ -1,6 +1,6 @@
 .rule { display: grid; gap: 1rem; scroll-margin-top: 5rem }
-.rule > header { display: flex; align-items: center; gap: .75rem }
-h2 { flex: 1; font: 600 1.35rem var(--font-serif) }
+.rule > header { display: flex; flex-wrap: wrap; align-items: center; gap: .75rem }
+h2 { flex: 1 1 8rem; font: 600 1.35rem var(--font-serif) }
 ol { margin: 0; padding: 0; list-style: none }
 small { color: var(--muted-foreground) }
 

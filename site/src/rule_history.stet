@@ -1,23 +1,38 @@
 // One rule in the rulebook, with a timeline of its wordings from the newest to the oldest.
 import locale
+import ../../src/changes { Change }
 import ../../src/rulebook { Rule, Version, Wording }
+import ./change_dialog { Plan }
+import ./owner_buttons { ChangeButtons, RuleButtons }
 import ./wordings { MarkedWording, RuleNumber }
 
-pub view RuleHistory(rule: Rule, is_marked: Bool) {
+pub view RuleHistory(rule: Rule, is_marked: Bool, is_owner: Bool, on.plan: Plan) {
   live title = usual_wording(rule).title
 
   <article class="card rule" id="rule-{rule.number}">
     <header>
       <RuleNumber number={rule.number}/>
       <h2>{@title}</h2>
+      if is_owner { <RuleButtons rule={rule} on.plan={on.plan(value)}/> }
     </header>
     <ol>
       for index, version in reverse rule.versions {
+        before = rule.versions.get(index - 1)?.wording
         <VersionRow
           version={version}
           rule_title={@title}
-          compared_with={if is_marked { rule.versions.get(index - 1)?.wording } else { none }}
-        />
+          compared_with={if is_marked { before } else { none }}
+        >
+          if is_owner and version.standing is :coming {
+            change = Change {
+              rule: rule.number,
+              starts_on: version.starts_on,
+              before,
+              after: version.wording,
+            }
+            <ChangeButtons change={change} on.plan={on.plan(value)}/>
+          }
+        </VersionRow>
       }
     </ol>
   </article>
@@ -29,7 +44,7 @@ fn usual_wording(rule: Rule) -> Wording {
   latest?.wording else rule.versions.first()?.wording else panic("a rule begins with a wording")
 }
 
-view VersionRow(version: Version, rule_title: Str, compared_with: Wording?) {
+view VersionRow(version: Version, rule_title: Str, compared_with: Wording?, children: view()) {
   <li class="version {version.standing.name}" class.repeal={version.wording is none}>
     <div class="when">
       <strong>{standing_label(version.standing, is_repeal: version.wording is none)}</strong>
@@ -44,7 +59,7 @@ view VersionRow(version: Version, rule_title: Str, compared_with: Wording?) {
       if version.wording is some(wording) {
         if wording.title != rule_title { <small>"Titled “{wording.title}”"</small> }
         if compared_with is some(before) {
-          <MarkedWording before={before} after={wording}/>
+          <MarkedWording before={before.text} after={wording.text}/>
         } else {
           <p class="wording">{wording.text}</p>
         }
@@ -52,6 +67,7 @@ view VersionRow(version: Version, rule_title: Str, compared_with: Wording?) {
         <p class="muted">"This rule doesn't apply to posts from this time."</p>
       }
     </div>
+    children()
   </li>
 }
 

@@ -3,15 +3,19 @@ import icons { Icon }
 import locale
 import router
 import time { Date }
+import ../../src/account
 import ../../src/club
 import ../../src/rulebook
+import ./change_dialog { ChangeDialog, Plan }
 import ./layout { NotOpenYet, Shell }
 import ./rule_history { RuleHistory }
 import ./wordings { CitedRule }
 
 view RulebookScreen(edit marked: Bool = false) at "/rules" in Shell {
+  live me = await Server.account.me()
   live about = await Server.club.about()
   live rules = await Server.rulebook.history()
+  var plan: Plan? = none
 
   <title>"Rulebook"</title>
   if @about is some(about) {
@@ -22,6 +26,11 @@ view RulebookScreen(edit marked: Bool = false) at "/rules" in Shell {
           "Every wording that the house rules have had. Once one takes effect, nobody can alter it."
         </p>
       </hgroup>
+      if @me.is_owner {
+        <button class="primary" on.click={@plan = :add}>
+          <Icon name={icons.plus}/>"Add a rule"
+        </button>
+      }
     </header>
     <div class="row">
       <DayPicker day={about.today}/>
@@ -30,7 +39,12 @@ view RulebookScreen(edit marked: Bool = false) at "/rules" in Shell {
         "Mark what changed"
       </label>
     </div>
-    for rule in @rules { <RuleHistory rule={rule} is_marked={@marked}/> }
+    for rule in @rules {
+      <RuleHistory rule={rule} is_marked={@marked} is_owner={@me.is_owner} on.plan={@plan = value}/>
+    }
+    if @plan is some(plan) {
+      <ChangeDialog plan={plan} today={about.today} on.close={@plan = none}/>
+    }
   } else {
     <NotOpenYet/>
   }

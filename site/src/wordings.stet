@@ -3,7 +3,7 @@ import locale
 import time { Date }
 import extra/diff_view
 import extra/prose_diff
-import ../../src/rulebook { Citation, Wording }
+import ../../src/rulebook { Citation }
 
 pub view RuleNumber(number: Int) {
   <span class="rule-number" role="img" aria-label="Rule {number}">"{number}"</span>
@@ -19,11 +19,11 @@ pub view CitedRule(cited: Citation) {
 }
 
 // Strikes out the words that go, and underlines those that come.
-pub view MarkedWording(before: Wording, after: Wording) {
+pub view MarkedWording(before: Str, after: Str) {
   <diff_view.Prose
     class="wording"
-    before={prose_diff.from_text(before.text)}
-    after={prose_diff.from_text(after.text)}
+    before={prose_diff.from_text(before)}
+    after={prose_diff.from_text(after)}
     whole_text={true}
   />
 }
