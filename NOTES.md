@@ -41,3 +41,5 @@ The brief is silent on these. Each says what the app does until the owner decide
 ## Other rules that a user would notice
 - A rule keeps its number for good. A new one gets the number after the highest, and a repealed one can be brought back under its own.
 - A rule can have several changes waiting, each on a different day. One that would leave the rule as it was is refused.
+- A thread's title is part of its first post, and is edited with it.
+- Saving a post without changing it isn't an edit, so it keeps its day.

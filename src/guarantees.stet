@@ -9,7 +9,7 @@ pub State is saved_state.Stored {
 
   fn rules(before: State, after: State, edit tx: saved_state.Tx) {
     // A new table won't compile until it's listed here.
-    State { club, names, revisions } = after
+    State { club, names, revisions, threads: _, posts: _, contents: _ } = after
     today = after.day_at(tx.now)
     is_moderator = tx.role >= Role.moderator.rank()
     is_owner = tx.role >= Role.owner.rank()
@@ -37,6 +37,18 @@ pub State is saved_state.Stored {
     kept_notice =
       tx.keeps_rule("a rule only changes with a week's notice", gives_notice(before, after, today))
     proved require kept_notice
+
+    kept_authors = tx.keeps_rule(
+      "only its author writes a post, and nobody deletes it",
+      keeps_authors(before, after, tx.user_id),
+    )
+    proved require kept_authors
+
+    kept_days = tx.keeps_rule(
+      "a post is judged by the day it was last written",
+      dates_posts(before, after, today),
+    )
+    proved require kept_days
   }
 }
 
@@ -59,4 +71,31 @@ fn gives_notice(before: State, after: State, today: Date) -> Bool {
     revision = new_revision else return true
     revision.announced_on == today and starts_on >= earliest
   })
+}
+
+fn keeps_authors(before: State, after: State, user_id: Str) -> Bool {
+  own_posts = after.posts.all_changes(before.posts, (_, old_post, new_post) => {
+    new_post?.author_id == user_id and (old_post is none or old_post?.author_id == user_id)
+  })
+
+  own_contents = after.contents.all_changes(before.contents, (key, _, new_content) => {
+    new_content?.owner == user_id and after.posts.get(key)?.author_id == user_id
+  })
+
+  own_posts and own_contents
+}
+
+// No post can come before the forum opens, so the founding rules never catch one unawares.
+fn dates_posts(before: State, after: State, today: Date) -> Bool {
+  only_today = after.posts.all_new_values(
+    before.posts,
+    post => post.judged_on,
+    day => day == today and before.club is not none,
+  )
+
+  follows_edits = after.contents.all_changes(before.contents, (key, _, _) => {
+    after.posts.get(key)?.judged_on == today
+  })
+
+  only_today and follows_edits
 }

@@ -6,9 +6,11 @@ import ./account_mail
 import ./changes
 import ./club
 import ./people
+import ./posts
 import ./reset
 import ./rulebook
 import ./state { database }
+import ./threads
 
 // To keep one user from filling the server, add `calls_per_tenant` (`stet doc OVERLOAD`).
 pub fn config() -> http.Config {
@@ -23,8 +25,10 @@ pub fn add(edit router: backend.Router) {
   changes.add_routes(edit router)
   club.add_routes(edit router)
   people.add_routes(edit router)
+  posts.add_routes(edit router)
   reset.add_routes(edit router)
   rulebook.add_routes(edit router)
+  threads.add_routes(edit router)
   backend.add_sign_out(edit router, database)
   router.background(() => account_mail.send_codes(database))
   router.background(() => account_mail.send_links(database))

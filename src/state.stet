@@ -2,9 +2,11 @@
 // the reply is sent. guarantees.stet has what every change has to keep true.
 part guarantees, in_force
 
+import json { Json }
 import time { Date }
 import tzdata
 import server/members
+import server/private_rows { Private }
 import server/saved_state
 import server/store
 import ../share/notice
@@ -38,6 +40,32 @@ pub type RevisionKey = (Int, Date)
 // day is saved, so two wordings can't overlap, and adding one doesn't touch the one before it.
 pub data Revision { wording: Wording?, announced_on: Date }
 
+// ## Threads
+
+pub type ThreadTitle = Text
+  where not it.is_blank() and it.char_count() <= 120, "Enter a title of up to 120 characters."
+
+pub type PostBody = Text
+  where not it.is_blank() and it.char_count() <= 10_000, "Write a post of up to 10,000 characters."
+
+pub data Thread { last_post_at: Moment }
+pub data ThreadIndexes { activity: store.Index<Moment> }
+
+pub ThreadIndexes is store.Indexes<Text, Thread> {
+  fn add_keys(edit self, _id: Text, thread: Thread) { @activity.add(thread.last_post_at) }
+}
+
+// A thread's id, and the number of a post in it, counted from 1.
+pub type PostKey = (Text, Int)
+
+// `judged_on` is the club's date when the post was written or last edited.
+pub data Post { author_id: Text, written_at: Moment, edited_at: Moment? = none, judged_on: Date }
+
+// A thread's title is part of its first post, so it's edited and judged along with that.
+pub data Content { title: ThreadTitle?, body: PostBody }
+
+pub Content is Json
+
 // ## The store
 
 pub type State {
@@ -47,6 +75,11 @@ pub type State {
   // By user id. Others are shown these, and not email addresses.
   pub names: store.Table<Text, UserName> = store.Table(),
   pub revisions: store.Table<RevisionKey, Revision> = store.Table(),
+  pub threads: store.Table<Text, Thread, store.InMemory, ThreadIndexes> = store.Table(),
+  pub posts: store.Table<PostKey, Post> = store.Table(),
+
+  // Each belongs to its post's author. Only access.content can look inside one.
+  pub contents: store.Table<PostKey, Private<Content>> = store.Table(),
 }
 
 pub State is store.Tables

@@ -3,12 +3,29 @@
 import ./club { be_kind, march, no_selling }
 
 // Rule 1 has been reworded from March 10, which is today, and is to be repealed from March 11.
+// Ann posted on March 9 and on March 10.
 fn sample_state() -> State {
   var sample = State { club: sample_club() }
   sample.revisions.insert((1, march(1)), revision(be_kind, announced: 1))
   sample.revisions.insert((1, march(10)), revision(no_selling, announced: 1))
   sample.revisions.insert((1, march(11)), revision(none, announced: 1))
+  put_post(edit sample, 1, "ann", 9)
+  put_post(edit sample, 2, "ann", 10)
   sample
+}
+
+fn put_post(edit db: State, number: Int, author_id: Str, day: Int) {
+  db.posts.put(("slugs", number), Post {
+    author_id,
+    written_at: noon_today(),
+    judged_on: march(day),
+  })
+
+  put_text(edit db, number, author_id, "Written on March {day}.")
+}
+
+fn put_text(edit db: State, number: Int, owner: Str, body: PostBody) {
+  db.contents.put(("slugs", number), Private(owner, Content { title: none, body }))
 }
 
 fn sample_club() -> Club {
@@ -80,4 +97,19 @@ test "a wording is in force from its first day until the next revision's" {
   expect starts == [some(1), some(1), some(10), none, none]
   expect db.start_in_force(1, Date { year: 2027, month: 2, day: 28 }) is none
   expect db.start_in_force(2, march(10)) is none
+}
+
+test "only its author writes a post, and nobody deletes it" {
+  expect is_allowed("bo", db => put_post(edit db, 9, "bo", 10))
+  expect not is_allowed("bo", db => put_post(edit db, 9, "ann", 10))
+  expect not is_allowed("owner", db => put_post(edit db, 1, each("ann", "owner"), 10))
+  expect not is_allowed("owner", db => put_text(edit db, 2, each("ann", "owner"), "Edited."))
+  expect not is_allowed("ann", db => db.posts.remove(("slugs", 2)))
+  expect not is_allowed("ann", db => db.contents.remove(("slugs", 2)))
+}
+
+test "a post is judged by the day it was last written" {
+  (number, day) = (each(1, 9), each(8, 10, 11))
+  expect is_allowed("ann", db => put_post(edit db, number, "ann", day)) == (day == 10)
+  expect not is_allowed("ann", db => put_text(edit db, 1, "ann", "Edited on the quiet."))
 }

@@ -1,0 +1,71 @@
+// Writing posts and editing them.
+import calls { Edit }
+import server/backend { Tx, User }
+import server/private_rows { Private }
+import ./access
+import ./club
+import ./state { Post, State, Thread }
+
+pub type Content = state.Content
+pub type PostBody = state.PostBody
+pub type ThreadTitle = state.ThreadTitle
+
+// Returns the new thread's id.
+export mutation start_thread(
+  _user: User,
+  edit db: State,
+  edit tx: Tx,
+  title: ThreadTitle,
+  body: PostBody,
+) -> Text {
+  club.check_open(db)
+  thread_id = tx.new_id()
+  _ = add_post(edit db, tx, thread_id, Content { title, body })
+  thread_id
+}
+
+// Returns the new post's number.
+export mutation reply(
+  _user: User,
+  edit db: State,
+  edit tx: Tx,
+  thread_id: Text,
+  body: PostBody,
+) -> Int {
+  club.check_open(db)
+  access.check_thread(db, thread_id)
+  add_post(edit db, tx, thread_id, Content { title: none, body })
+}
+
+fn add_post(edit db: State, tx: Tx, thread_id: Text, content: Content) -> Int {
+  number = db.posts.count_under(thread_id) + 1
+  post = Post { author_id: tx.user_id, written_at: tx.now, judged_on: db.day_at(tx.now) }
+  db.posts.insert((thread_id, number), post)
+  db.contents.insert((thread_id, number), Private(tx.user_id, content))
+  db.threads.put(thread_id, Thread { last_post_at: tx.now })
+  number
+}
+
+// allow(mass-assignment): all of a Content is its author's to write.
+export mutation update(
+  user: User,
+  edit db: State,
+  edit tx: Tx,
+  thread_id: Text,
+  number: Int,
+  change: Edit<Content>,
+) -> Content {
+  key = (thread_id, number)
+  post = access.post(db, user, key, :update)
+  saved = access.content(db, user, key) else panic("an author can read their own post")
+  content = change.over(saved)
+  if (content.title is not none) != (number == 1) {
+    fail calls.invalid("A thread's first post needs a title, and a reply can't have one.")
+  }
+
+  // Saving a post as it was mustn't bring it under newer rules.
+  if content == saved { return content }
+  db.posts.put(key, Post { ..post, edited_at: tx.now, judged_on: db.day_at(tx.now) })
+  db.contents.put(key, Private(post.author_id, content))
+  content
+}

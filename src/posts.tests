@@ -1,0 +1,86 @@
+import tasks
+import server/scenarios { TestClient, anonymous, day, kill, start, wait }
+import ./account { joined }
+import ./club { march, opened }
+import ./main { play }
+import ./threads { ShownPost }
+
+// Starts a thread that's titled "Slugs", and returns its id.
+pub fn started(author: TestClient, body: PostBody = "They ate my beans.") -> Text {
+  author.send(Server.posts.start_thread("Slugs", body))
+}
+
+pub fn post_in(reader: TestClient, thread_id: Str, number: Int = 1) -> ShownPost {
+  copy reader.send(Server.threads.read(thread_id, 1)).posts[number - 1]
+}
+
+pub fn edit_first_post(editor: TestClient, thread_id: Str, body: PostBody) {
+  seen = post_in(editor, thread_id).content else panic("they can't read it")
+  _ = editor.send(Server.posts.update(thread_id, 1, Edit.of(seen, Content { ..seen, body })))
+}
+
+test "a post is judged by the club's day on which it was last changed" with scenarios {
+  play(() => {
+    (_, ann) = (opened("Pacific/Auckland"), joined("ann"))
+    wait(3h)  // It's now March 2 in Auckland, and still March 1 in UTC.
+    id = started(ann)
+    wait(day)
+    edit_first_post(ann, id, "They ate my beans.")
+    expect post_in(ann, id).judged_on == march(2) and post_in(ann, id).edited_at is none
+
+    edit_first_post(ann, id, "They ate my peas.")
+    expect post_in(ann, id).judged_on == march(3)
+    wait(day)
+    edit_first_post(ann, id, "They ate my beans.")
+    expect post_in(ann, id).judged_on == march(4)
+  })
+}
+
+test "nobody edits another's post, not even an owner" with scenarios {
+  play(() => {
+    (owner, id) = (opened(), started(joined("ann")))
+    for other in [owner, joined("bo")] {
+      expect not post_in(other, id).allowed.has(:update)
+      expect edit_first_post(other, id, "Mine.") fails e and e.message == "That isn't your post."
+    }
+  })
+}
+
+test "a post needs an open forum, a member and a thread that has a title" with scenarios {
+  play(() => {
+    ann = joined("ann")
+    expect started(ann) fails e and e.message == "The forum isn't open yet."
+    (_, id) = (opened(), started(ann))
+    expect started(anonymous()) fails e and e.kind is :signed_out
+    expect post_in(anonymous(), id) fails e and e.kind is :signed_out
+    expect ann.send(Server.posts.reply("nowhere", "Hello?")) fails e and e.kind is :not_found
+
+    seen = post_in(ann, id).content else never
+    untitled = Edit.of(seen, Content { ..seen, title: none })
+    expect ann.send(Server.posts.update(id, 1, untitled)) fails e
+      and e.message.contains("needs a title")
+  })
+}
+
+test "replies that are sent at once each get a number of their own" with scenarios {
+  play(() => {
+    members = [opened(), joined("ann"), joined("bo")]
+    id = started(members[0])
+    simulate(only: [], () => {
+      numbers = tasks.map_index(3, i => members[i].send(Server.posts.reply(id, "Me too.")))
+      expect numbers.sorted() == [2, 3, 4]
+    })
+  })
+}
+
+test "a reply is saved once, even if it's sent again after a restart" with scenarios {
+  play(() => {
+    owner = opened()
+    (id, same_call) = (started(owner), owner.with_header("idempotency-key", "k1"))
+    expect same_call.send(Server.posts.reply(id, "Try beer.")) == 2
+    kill()
+    start([])
+    expect same_call.send(Server.posts.reply(id, "Try beer.")) == 2
+    expect owner.send(Server.threads.read(id, 1)).posts.size == 2
+  })
+}

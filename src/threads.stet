@@ -1,0 +1,48 @@
+// Reading one thread.
+import time { Date }
+import server/backend { User }
+import ../share/paging
+import ./access
+import ./account
+import ./state { Content, Post, PostKey, State }
+
+pub data ShownPost {
+  thread_id: Text,
+  key number: Int,
+  author: Text,
+  written_at: Moment,
+  edited_at: Moment?,
+  judged_on: Date,
+  content: Content?,
+  allowed: List<access.PostAction>,
+}
+
+pub data ThreadPage { title: Text, page: Size, page_count: Size, posts: List<ShownPost> }
+
+// A page that's out of range gives the nearest one.
+export query read(user: User, db: State, id: Text, page: Int) -> ThreadPage {
+  access.check_thread(db, id)
+  page_count = paging.page_of(db.posts.count_under(id))
+  shown_page = page.clamp(1, page_count)
+  skipped = (shown_page - 1) * paging.posts_per_page
+  rows = db.posts.all().under(id).from((id, skipped + 1)).limit(paging.posts_per_page).to_list()
+  posts = rows.map(((key, post)) => shown_post(db, user, key, post))
+  ThreadPage { title: title_of(db, user, id), page: shown_page, page_count, posts }
+}
+
+pub fn title_of(db: State, user: User, thread_id: Text) -> Text {
+  access.content(db, user, (thread_id, 1))?.title else ""
+}
+
+pub fn shown_post(db: State, user: User, key: PostKey, post: Post) -> ShownPost {
+  ShownPost {
+    thread_id: key.0,
+    number: key.1,
+    author: account.name_of(db, post.author_id),
+    written_at: post.written_at,
+    edited_at: post.edited_at,
+    judged_on: post.judged_on,
+    content: access.content(db, user, key),
+    allowed: access.allowed_actions(user, post),
+  }
+}
