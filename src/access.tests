@@ -6,6 +6,7 @@ import ./changes { be_kinder }
 import ./club { march, opened }
 import ./main { play }
 import ./people { invited }
+import ./posts { edit_first_post, started }
 
 // This fails if a user can see or change what's another's, or use what's only for staff. It finds
 // each export by itself, so whatever the forum is meant to share has to be listed here.
@@ -58,6 +59,7 @@ fn set_up_users(name: Str) -> Customer {
   expect signed_out.post("/_calls/sign_out", "").status() == 204
   ((clerk, _), (leaver, leaver_id)) =
     (invited("clerk-{name}", :moderator), invited("left-{name}", :moderator))
+  edit_first_post(user, started(user, "Hello from {name}."), "Hello again from {name}.")
   Customer {
     people: [user],
     staff: [copy owner, copy clerk],  // They may see every user's data.

@@ -55,6 +55,7 @@ export mutation update(
   number: Int,
   change: Edit<Content>,
 ) -> Content {
+  club.check_open(db)
   key = (thread_id, number)
   post = access.post(db, user, key, :update)
   saved = access.content(db, user, key) else panic("an author can read their own post")

@@ -27,6 +27,7 @@ pub view ChangeDialog(plan: Plan, today: Date, on.close) {
   }
 
   <dialog.AlertDialog class="roomy" aria-label={heading(plan)} on.close={on.close()}>
+    // allow(unchecked-edit): it adds a revision, and a correction is refused if it's out of date.
     <form
       on.submit={
         if is_repeal(plan) {
@@ -125,6 +126,7 @@ fn announce(plan: Plan, wording: Wording?, starts_on: Date) {
     :add => await Server.changes.add_rule(wording else panic("its fields are required"), starts_on)
     :reword(rule, _) | :bring_back(rule, _) | :repeal(rule) =>
       await Server.changes.revise(rule, wording, starts_on)
+    // allow(unchecked-edit): the plan has the change as it was when the dialog opened.
     :correct(change) => await Server.changes.correct(Seen.of(change), wording, starts_on)
   }
 
