@@ -43,3 +43,4 @@ The brief is silent on these. Each says what the app does until the owner decide
 - A rule can have several changes waiting, each on a different day. One that would leave the rule as it was is refused.
 - A thread's title is part of its first post, and is edited with it.
 - Saving a post without changing it isn't an edit, so it keeps its day.
+- Dates and times are shown in the club's time zone, wherever the reader is.

@@ -22,6 +22,7 @@ main { overflow-wrap: anywhere }
 .back { display: inline-flex; align-items: center; gap: .35rem; width: fit-content; font-size: .875rem; text-decoration: none }
 .actions { display: flex; flex-wrap: wrap; align-items: start; justify-content: end; gap: .25rem }
 .inset { display: grid; gap: .25rem; padding: .75rem 1rem; border-radius: var(--radius); background: var(--muted) }
+.post-body { white-space: pre-wrap; line-height: 1.55 }
 dialog.roomy { width: 40rem; max-width: calc(100vw - 1.5rem) }
 .brand { font-family: var(--font-serif); font-size: 1.1rem }
 .account-menu .wide-only { max-width: 10rem; overflow: hidden; text-overflow: ellipsis; white-space: nowrap }

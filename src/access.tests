@@ -16,6 +16,7 @@ test "each route keeps users apart" with scenarios {
     :shared("/_calls/account/join"),
     :shared("/_calls/reset/*"),
     :shared("/_calls/club/about"),
+    :shared("/_calls/thread_list/latest"),
     :shared("/_calls/threads/*"),
     :shared("/_calls/posts/reply"),
     :shared("/_calls/rulebook/*"),

@@ -10,6 +10,7 @@ import ./posts
 import ./reset
 import ./rulebook
 import ./state { database }
+import ./thread_list
 import ./threads
 
 // To keep one user from filling the server, add `calls_per_tenant` (`stet doc OVERLOAD`).
@@ -28,6 +29,7 @@ pub fn add(edit router: backend.Router) {
   posts.add_routes(edit router)
   reset.add_routes(edit router)
   rulebook.add_routes(edit router)
+  thread_list.add_routes(edit router)
   threads.add_routes(edit router)
   backend.add_sign_out(edit router, database)
   router.background(() => account_mail.send_codes(database))

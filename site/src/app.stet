@@ -8,6 +8,7 @@ import ./people_screen
 import ./reset_screens
 import ./rulebook_screens
 import ./sign_in { SignInForm }
+import ./thread_screens
 
 const config = site.Config {}
 

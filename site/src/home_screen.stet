@@ -1,20 +1,30 @@
 // The first screen has the threads, and beside them what's about to change in the rules.
+import icons { Icon }
 import ../../src/account
 import ../../src/changes
 import ../../src/club
+import ../../src/thread_list { ThreadList }
 import ./coming_changes { ComingChanges }
 import ./layout { NotOpenYet, Shell }
 import ./opening_form { OpeningForm }
+import ./thread_rows { ThreadRows }
 
-view HomeScreen() at "/" in Shell {
+view HomeScreen(cursor: Text = "") at "/" in Shell {
   live me = await Server.account.me()
   live about = await Server.club.about()
   live coming = await Server.changes.coming()
+  live list = await Server.thread_list.latest(cursor)
 
   if @about is some(about) {
     <div class="with-sidebar">
       <div class="stack">
-        <h1>"Threads"</h1>
+        <header class="row">
+          <h1>"Threads"</h1>
+          <a class="button primary end" href="/threads/new">
+            <Icon name={icons.plus}/>"Start a thread"
+          </a>
+        </header>
+        <Threads list={@list} cursor={cursor}/>
       </div>
       <aside class="stack"><ComingChanges coming={@coming} today={about.today}/></aside>
     </div>
@@ -23,4 +33,20 @@ view HomeScreen() at "/" in Shell {
   } else {
     <NotOpenYet/>
   }
+}
+
+view Threads(list: ThreadList, cursor: Str) {
+  if list.threads.is_empty() {
+    <div class="empty">
+      <Icon name={icons.messages_square}/>
+      <h2>"No threads yet"</h2>
+      <p>"Be the first to say something."</p>
+    </div>
+  } else {
+    <ThreadRows threads={list.threads}/>
+  }
+  <div class="row">
+    if not cursor.is_empty() { <a href="/">"Newest threads"</a> }
+    if list.next is some(next) { <a class="end" href="/?cursor={next}">"Older threads"</a> }
+  </div>
 }

@@ -1,0 +1,75 @@
+import test_tabs { css }
+import server/scenarios { becomes_true, wait }
+import ./account { joined }
+import ./club { opened }
+import ./main { play }
+import ./posts { started }
+
+test "one member starts a thread, and sees another's reply arrive" with scenarios, test_tabs {
+  play(() => {
+    (_, ann, bo) = (opened("Asia/Tokyo"), joined("ann").open_tab("/"), joined("bo").open_tab("/"))
+    expect ann.is_visible("No threads yet")
+    ann.click("Start a thread")
+    ann.type("Title", "Slugs")
+    ann.type("Your post", " ")
+    ann.click("Post thread")
+    expect ann.is_visible("Write a post of up to 10,000 characters.")
+    ann.type("Your post", "They ate my beans.")
+    ann.click("Post thread")
+
+    wait(2s)
+    bo.click("Slugs")
+    bo.type("Your reply", "Try beer.")
+    bo.set_network(each(:ok, :lost_reply(1)))
+    bo.click("Post reply")
+    wait(40s)
+    expect ann.texts(css(".post-body")) == ["They ate my beans.", "Try beer."]
+    expect ann.texts(css(".author")) == ["ann", "bo"] and bo.value("Your reply") == ""
+    expect ann.has_text(css("#post-1 .written"), "Mar 1, 2027, 6:00")
+  })
+}
+
+test "the list has the thread with the newest post first" with scenarios, test_tabs {
+  play(() => {
+    (_, ann, bo) = (opened(), joined("ann"), joined("bo"))
+    slugs = started(ann)
+    _ = bo.send(Server.posts.start_thread("Compost", "Who has some?"))
+    wait(1h)
+    _ = bo.send(Server.posts.reply(slugs, "Try beer."))
+    wait(5m)
+    tab = ann.open_tab("/")
+    expect tab.texts(css(".thread-title")) == ["Slugs", "Compost"]
+    expect tab.texts(css(".replies")) == ["1 reply", "0 replies"]
+    expect tab.texts(css(".threads small"))
+      == ["ann · last reply by bo 5 minutes ago", "bo · 1 hour ago"]
+  })
+}
+
+test "a long thread goes on to a second page, and a reply leads there" with scenarios, test_tabs {
+  play(() => {
+    owner = opened()
+    id = started(owner)
+    for number in 2..=30 { _ = owner.send(Server.posts.reply(id, "Post {number}")) }
+    tab = owner.open_tab("/threads/{id}?page=9")
+    tab.type("Your reply", "Post 31")
+    tab.click("Post reply")
+    expect tab.texts(css(".post-body")) == ["Post 31"]
+
+    tab.click("Page 1")
+    expect tab.count(css(".post")) == 30 and tab.texts(css(".post-body")).last() == "Post 30"
+  })
+}
+
+test "older threads are on a second page of the list" with scenarios, test_tabs {
+  play(() => {
+    owner = opened()
+    for number in 1..=27 {
+      _ = owner.send(Server.posts.start_thread("Thread {number}", "Hello."))
+    }
+
+    tab = owner.open_tab("/")
+    expect tab.count(css(".thread-title")) == 25
+    tab.click("Older threads")
+    expect tab.texts(css(".thread-title")) == ["Thread 2", "Thread 1"]
+  })
+}
