@@ -52,3 +52,4 @@ fieldset[name=code] { display: contents }
 .wording { font: 1.1rem/1.45 var(--font-serif); white-space: pre-line }
 .cited-rule { display: grid; grid-template-columns: auto 1fr; gap: .15rem .85rem; text-align: start }
 .cited-rule > .rule-number { grid-row: span 3 }
+.newer-rules .cited-rule { margin-top: .5rem }

@@ -1,6 +1,8 @@
 import tasks
+import test_tabs { css }
 import server/scenarios { TestClient, anonymous, day, kill, start, wait }
 import ./account { joined }
+import ./changes { be_kinder }
 import ./club { march, opened }
 import ./main { play }
 import ./threads { ShownPost }
@@ -82,5 +84,50 @@ test "a reply is saved once, even if it's sent again after a restart" with scena
     start([])
     expect same_call.send(Server.posts.reply(id, "Try beer.")) == 2
     expect owner.send(Server.threads.read(id, 1)).posts.size == 2
+  })
+}
+
+// ## Through the page
+
+test "an author is shown the newer rules before an edit brings their post under them"
+    with scenarios, test_tabs {
+  play(() => {
+    (owner, ann) = (opened(), joined("ann"))
+    id = started(owner)
+    _ = ann.send(Server.posts.reply(id, "Try bear."))
+    owner.send(Server.changes.revise(1, be_kinder, march(9)))
+    wait(day * 8)
+
+    tab = ann.open_tab("/threads/{id}")
+    expect not tab.is_visible("Edit post 1")
+    tab.click("Edit post 2")
+    expect tab.texts(css(".newer-rules .wording")) == ["No insults or sarcasm."]
+    tab.type("Your post", "Try beer.")
+    tab.click("Save edit")
+    expect tab.texts(css(".post-body")) == ["They ate my beans.", "Try beer."]
+    expect tab.texts(css(".judged-by")) == ["Rules of Mar 1, 2027", "Rules of Mar 9, 2027"]
+    expect tab.has_text(css("#post-2 .written"), "edited Mar 9, 2027")
+
+    tab.click("Rules of Mar 1, 2027")
+    expect tab.texts(css(".wording")) == ["No insults.", "No adverts."]
+  })
+}
+
+test "an edit doesn't overwrite one from another device unasked" with scenarios, test_tabs {
+  play(() => {
+    owner = opened()
+    id = started(owner)
+    (laptop, phone) =
+      (owner.open_tab("/threads/{id}"), owner.open_tab("/threads/{id}", browser: "phone"))
+    for (tab, title) in [(laptop, "Snails"), (phone, "Pigeons")] {
+      tab.click("Edit post 1")
+      tab.type("Title", title)
+    }
+
+    laptop.click("Save edit")
+    wait(2s)
+    phone.click("Save edit")
+    expect phone.has_text(css("body"), "This changed to “Snails” while you were editing")
+    expect laptop.texts(css("h1")) == ["Snails"]
   })
 }
