@@ -34,13 +34,14 @@ The brief is silent on these. Each says what the app does until the owner decide
 - Every removal cites a wording that was in force on the day that its post is judged by.
 - That wording stands in the post's place, whatever happens to the rule later.
 - A removal stays on the record as it was made, even if it's overturned.
-- Nobody overturns someone else's removal of their own post.
+- Nobody restores their own post.
 - Only its author and the moderators can read a removed post.
 - Only the moderators can read a report or learn who made it.
 
 ## Other rules that a user would notice
 - A rule keeps its number for good. A new one gets the number after the highest, and a repealed one can be brought back under its own.
 - A rule can have several changes waiting, each on a different day. One that would leave the rule as it was is refused.
-- A thread's title is part of its first post, and is edited with it.
+- A thread's title is part of its first post, and is edited and removed with it. The replies stay, and more can be added.
 - Saving a post without changing it isn't an edit, so it keeps its day.
 - Dates and times are shown in the club's time zone, wherever the reader is.
+- A moderator can add a note to a removal. Only the author and the moderators see it.

@@ -4,15 +4,25 @@ import calls
 import server/backend { User }
 import server/private_rows
 import ./roles { Role }
-import ./state { Content, Post, PostKey, State }
+import ./state { Content, Note, Post, PostKey, Removal, State }
+
+// ## Roles
 
 // An owner is a moderator too.
 pub fn is_moderator(user: User) -> Bool { user.role >= Role.moderator.rank() }
 pub fn is_owner(user: User) -> Bool { user.role >= Role.owner.rank() }
 
+const only_moderators = "Only a moderator can do that."
+
+pub fn check_moderator(user: User) {
+  if not is_moderator(user) { fail calls.forbidden(only_moderators) }
+}
+
 pub fn check_owner(user: User) {
   if not is_owner(user) { fail calls.forbidden("Only the club's owner can do that.") }
 }
+
+// ## Reading
 
 // Every member may read and reply to every thread.
 pub fn check_thread(db: State, id: Str) {
@@ -20,29 +30,66 @@ pub fn check_thread(db: State, id: Str) {
 }
 
 // Returns what a post says, or none if the user may not read it.
-pub fn content(db: State, _user: User, key: PostKey) -> Content? {
+pub fn content(db: State, user: User, key: PostKey) -> Content? {
+  claim (result is not none)
+    == (db.contents.row(key) is some(row)
+      and (not db.is_removed(key) or row.owner == user.id or user.role >= Role.moderator.rank()))
+
   stored = try db.contents.get(key)
+  if db.is_removed(key) and stored.owner != user.id and not is_moderator(user) { return none }
   stored.read(private_rows.read_as(stored.owner))
 }
 
-pub type PostAction = | update
+// A moderator's note may quote the post, so it's blank for anyone who can't read that.
+pub fn note(db: State, user: User, removal: Removal) -> Note {
+  is_author = db.posts.get(removal.post)?.author_id == user.id
+  if is_author or is_moderator(user) { removal.note } else { "" }
+}
+
+// ## Acting on a post
+
+pub type PostAction = update | remove | restore
 
 // Returns the post if the user may do `action` to it. Otherwise the page shows why they may not.
 pub fn post(db: State, user: User, key: PostKey, action: PostAction) -> Post {
   saved = db.posts.get(key) else fail calls.not_found("There's no such post.")
-  if refusal(user, saved, action) is some(reason) { fail calls.forbidden(reason) }
+  if refusal(db, user, key, action) is some(reason) { fail calls.forbidden(reason) }
   saved
 }
 
-// The page offers just these, so it never has a button that the server would refuse.
-pub fn allowed_actions(user: User, saved: Post) -> List<PostAction> {
-  PostAction.all.filter(action => refusal(user, saved, action) is none)
+pub fn removal_to_overturn(db: State, user: User, id: Str) -> Removal {
+  check_moderator(user)
+  removal = db.removals.get(id) else fail calls.not_found("There's no such removal.")
+  if removal.overturned is not none {
+    fail calls.invalid("That removal has already been overturned.")
+  }
+
+  _ = post(db, user, removal.post, :restore)
+  removal
 }
 
-fn refusal(user: User, saved: Post, action: PostAction) -> Str? {
-  is_author = saved.author_id == user.id
-  match action {
-    :update if not is_author => "That isn't your post."
-    else => none
-  }
+// The page offers just these, so it never has a button that the server would refuse.
+pub fn allowed_actions(db: State, user: User, key: PostKey) -> List<PostAction> {
+  PostAction.all.filter(action => refusal(db, user, key, action) is none)
+}
+
+fn refusal(db: State, user: User, key: PostKey, action: PostAction) -> Str? {
+  is_author = db.posts.get(key)?.author_id == user.id
+  reason_to_refuse(action, is_moderator(user), is_author, db.is_removed(key))
+}
+
+// The first row that matches wins.
+table reason_to_refuse(
+  action: PostAction,
+  moderates: Bool,
+  is_author: Bool,
+  is_removed: Bool,
+) -> Str? {
+  :update             | _     | false | _     => "That isn't your post."
+  :update             | _     | _     | true  => "This post has been removed, so it can't be edited."
+  :remove or :restore | false | _     | _     => only_moderators
+  :remove             | _     | _     | true  => "This post has already been removed."
+  :restore            | _     | _     | false => "This post hasn't been removed."
+  :restore            | _     | true  | _     => "Only another moderator can restore your own post."
+  _                   | _     | _     | _     => none
 }

@@ -1,12 +1,13 @@
 import server/access_test { Customer }
-import server/scenarios { anonymous }
+import server/scenarios { Reply, TestClient, anonymous }
 import server/two_worlds
 import ./account { joined, signed_in }
 import ./changes { be_kinder }
 import ./club { march, opened }
 import ./main { play }
 import ./people { invited }
-import ./posts { edit_first_post, started }
+import ./posts { edit_first_post, post_in, started }
+import ./removals { remove_first_post, removing, restore_first_post }
 
 // This fails if a user can see or change what's another's, or use what's only for staff. It finds
 // each export by itself, so whatever the forum is meant to share has to be listed here.
@@ -39,6 +40,24 @@ test "only moderators can tell what a member's email address is" with scenarios 
   })
 }
 
+test "other members can't tell what a removed post or its note says" with scenarios {
+  set_time_limit(5m)
+  two_worlds.run(play_when_open, worlds => {
+    (owner, ann, bo) = (signed_in("owner"), joined("ann"), joined("bo"))
+    _ = worlds.secretly_either(
+      owner: ann,
+      outsiders: [bo, anonymous()],
+      () => post_and_remove(ann, owner, "turnip"),
+      () => post_and_remove(ann, owner, "radish"),
+    )
+  })
+}
+
+fn post_and_remove(author: TestClient, moderator: TestClient, insult: Str) -> Reply {
+  id = author.send(Server.posts.start_thread("Bo is a {insult}", "A real {insult}."))
+  moderator.post_call(removing(post_in(moderator, id), 1, note: "Nobody is a {insult}."))
+}
+
 // List what a lower role may use after `except`, so that a route that's added later is refused too.
 const only_for_owners = """
   /_calls/club/open /_calls/changes/*
@@ -61,12 +80,16 @@ fn set_up_users(name: Str) -> Customer {
   ((clerk, _), (leaver, leaver_id)) =
     (invited("clerk-{name}", :moderator), invited("left-{name}", :moderator))
   edit_first_post(user, started(user, "Hello from {name}."), "Hello again from {name}.")
+  rude_thread = started(user, "Rudeness from {name}.")
+  remove_first_post(owner, rude_thread, 1)
+  restore_first_post(owner, rude_thread)
   Customer {
     people: [user],
     staff: [copy owner, copy clerk],  // They may see every user's data.
     staff_only: [
       "/_calls/people/*",
       "/_calls/club/open",
+      "/_calls/removals/*",
       "/_calls/changes/* except /_calls/changes/coming",
     ],
     refused: [(signed_out, "/_calls/account/me"), (clerk, only_for_owners)],

@@ -96,7 +96,9 @@ fn unschedule(edit db: State, today: Date, seen: Seen<Change>) {
   saved = all_changes(db)
       .first_where(change => change.rule == rule and change.starts_on == starts_on)
     else fail calls.not_found("That change has been moved or called off.")
-  if starts_on <= today {
+
+  // A wording that's been cited can only seem to be waiting if the clock has been set back.
+  if starts_on <= today or db.is_cited((rule, starts_on)) {
     fail calls.invalid("That change has taken effect, so it can't be altered. Schedule a new one.")
   }
 

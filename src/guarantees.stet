@@ -9,7 +9,7 @@ pub State is saved_state.Stored {
 
   fn rules(before: State, after: State, edit tx: saved_state.Tx) {
     // A new table won't compile until it's listed here.
-    State { club, names, revisions, threads: _, posts: _, contents: _ } = after
+    State { club, names, revisions, threads: _, posts: _, contents: _, removals: _ } = after
     today = after.day_at(tx.now)
     is_moderator = tx.role >= Role.moderator.rank()
     is_owner = tx.role >= Role.owner.rank()
@@ -49,6 +49,21 @@ pub State is saved_state.Stored {
       dates_posts(before, after, today),
     )
     proved require kept_days
+
+    kept_citations = tx.keeps_rule(
+      "a removal cites a wording that was in force on its post's day",
+      cites_rules_at_the_time(before, after),
+    )
+    proved require kept_citations
+
+    kept_record = tx.keeps_rule(
+      "only a moderator makes or overturns a removal, which stays on the record",
+      keeps_removals(before, after, tx.user_id, is_moderator),
+    )
+    proved require kept_record
+
+    kept_evidence = tx.keeps_rule("a removed post isn't edited", keeps_removed_posts(before, after))
+    proved require kept_evidence
   }
 }
 
@@ -58,8 +73,8 @@ fn keeps_calendar(before: State, after: State) -> Bool {
 }
 
 fn keeps_settled_revisions(before: State, after: State, today: Date) -> Bool {
-  after.revisions.all_changes(before.revisions, ((_, starts_on), old_revision, _) => {
-    old_revision is none or starts_on > today
+  after.revisions.all_changes(before.revisions, ((rule, starts_on), old_revision, _) => {
+    old_revision is none or (starts_on > today and not after.is_cited((rule, starts_on)))
   })
 }
 
@@ -98,4 +113,33 @@ fn dates_posts(before: State, after: State, today: Date) -> Bool {
   })
 
   only_today and follows_edits
+}
+
+fn cites_rules_at_the_time(before: State, after: State) -> Bool {
+  after.removals.all_changes(before.removals, (_, old_removal, new_removal) => {
+    (none, some(removal)) = (old_removal, new_removal) else return true
+    (rule, starts_on) = removal.cites
+    before.posts.get(removal.post)?.judged_on == removal.judged_on
+      and before.start_in_force(rule, removal.judged_on) == starts_on
+  })
+}
+
+// All that can happen to a removal is that a moderator other than the post's author overturns it.
+fn keeps_removals(before: State, after: State, user_id: Str, is_moderator: Bool) -> Bool {
+  after.removals.all_changes(before.removals, (_, old_removal, new_removal) => {
+    removal = new_removal else return false
+    if not is_moderator { return false }
+    if old_removal is none {
+      return removal.moderator_id == user_id and removal.overturned is none
+    }
+
+    old_removal == Removal { ..removal, overturned: none }
+      and removal.overturned?.moderator_id == user_id
+      and before.posts.get(removal.post)?.author_id != user_id
+  })
+}
+
+fn keeps_removed_posts(before: State, after: State) -> Bool {
+  after.posts.all_changes(before.posts, (key, _, _) => not after.is_removed(key))
+    and after.contents.all_changes(before.contents, (key, _, _) => not after.is_removed(key))
 }

@@ -66,6 +66,33 @@ pub data Content { title: ThreadTitle?, body: PostBody }
 
 pub Content is Json
 
+// ## Removals
+
+pub type Note = Text where it.char_count() <= 500, "Keep the note to 500 characters."
+
+pub data Overturning { moderator_id: Text, at: Moment }
+
+// `judged_on` is the post's day when it was removed. A restored post can be edited, which moves its
+// own.
+pub data Removal {
+  post: PostKey,
+  judged_on: Date,
+  cites: RevisionKey,
+  note: Note,
+  moderator_id: Text,
+  removed_at: Moment,
+  overturned: Overturning? = none,
+}
+
+pub data RemovalIndexes { standing: store.Index<PostKey>, cites: store.Index<RevisionKey> }
+
+pub RemovalIndexes is store.Indexes<Text, Removal> {
+  fn add_keys(edit self, _id: Text, removal: Removal) {
+    if removal.overturned is none { @standing.add_unique(removal.post) }
+    @cites.add(removal.cites)
+  }
+}
+
 // ## The store
 
 pub type State {
@@ -77,12 +104,21 @@ pub type State {
   pub revisions: store.Table<RevisionKey, Revision> = store.Table(),
   pub threads: store.Table<Text, Thread, store.InMemory, ThreadIndexes> = store.Table(),
   pub posts: store.Table<PostKey, Post> = store.Table(),
+  pub removals: store.Table<Text, Removal, store.InMemory, RemovalIndexes> = store.Table(),
 
   // Each belongs to its post's author. Only access.content can look inside one.
   pub contents: store.Table<PostKey, Private<Content>> = store.Table(),
 }
 
 pub State is store.Tables
+
+pub fn State.is_removed(self, post: PostKey) -> Bool {
+  @removals.count_by(it => it.standing, post) > 0
+}
+
+pub fn State.is_cited(self, revision: RevisionKey) -> Bool {
+  @removals.count_by(it => it.cites, revision) > 0
+}
 
 // Returns the date on the club's calendar, which is the same for every member wherever they are.
 pub fn State.day_at(self, at: Moment) -> Date { date_in_zone(@club?.time_zone else "UTC", at) }

@@ -3,7 +3,7 @@
 import ./club { be_kind, march, no_selling }
 
 // Rule 1 has been reworded from March 10, which is today, and is to be repealed from March 11.
-// Ann posted on March 9 and on March 10.
+// Ann posted on March 9 and twice on March 10, and her third post has been removed. So has Mo's.
 fn sample_state() -> State {
   var sample = State { club: sample_club() }
   sample.revisions.insert((1, march(1)), revision(be_kind, announced: 1))
@@ -11,7 +11,29 @@ fn sample_state() -> State {
   sample.revisions.insert((1, march(11)), revision(none, announced: 1))
   put_post(edit sample, 1, "ann", 9)
   put_post(edit sample, 2, "ann", 10)
+  put_post(edit sample, 3, "ann", 10)
+  put_post(edit sample, 4, "mo", 10)
+  for number in [3, 4] {
+    sample.removals.insert("{number}", removal_by("max", number))
+  }
+
   sample
+}
+
+fn removal_by(moderator_id: Str, number: Int, judged: Int = 10, cited: Int = 10) -> Removal {
+  Removal {
+    post: ("slugs", number),
+    judged_on: march(judged),
+    cites: (1, march(cited)),
+    note: "",
+    moderator_id,
+    removed_at: noon_today(),
+  }
+}
+
+fn overturn(edit db: State, number: Int, moderator_id: Str) {
+  overturned = Overturning { moderator_id, at: noon_today() }
+  db.removals.put("{number}", Removal { ..removal_by("max", number), overturned })
 }
 
 fn put_post(edit db: State, number: Int, author_id: Str, day: Int) {
@@ -112,4 +134,29 @@ test "a post is judged by the day it was last written" {
   (number, day) = (each(1, 9), each(8, 10, 11))
   expect is_allowed("ann", db => put_post(edit db, number, "ann", day)) == (day == 10)
   expect not is_allowed("ann", db => put_text(edit db, 1, "ann", "Edited on the quiet."))
+}
+
+test "a removal cites a wording that was in force on its post's day" {
+  (number, judged, cited) = (each(1, 2, 9), each(9, 10), each(1, 5, 10, 11))
+  expect is_allowed("mo", db => db.removals.put("new", removal_by("mo", number, judged, cited)))
+    == ((number, judged, cited) is (1, 9, 1) | (2, 10, 10))
+}
+
+test "only a moderator makes or overturns a removal, in their own name" {
+  expect not is_allowed("bo", db => db.removals.put("new", removal_by("bo", 2)))
+  expect not is_allowed("mo", db => db.removals.put("new", removal_by("max", 2)))
+  expect is_allowed("mo", db => overturn(edit db, 3, "mo"))
+  expect not is_allowed("bo", db => overturn(edit db, 3, "bo"))
+  expect not is_allowed("mo", db => overturn(edit db, 3, "max"))
+  expect not is_allowed("mo", db => overturn(edit db, 4, "mo"))
+}
+
+test "a removal stays on the record" {
+  expect not is_allowed("owner", db => db.removals.remove("3"))
+  expect not is_allowed("max", db => db.removals.put("3", removal_by("max", 3, cited: 1)))
+}
+
+test "a removed post isn't edited" {
+  expect is_allowed("ann", db => put_text(edit db, 2, "ann", "Sorry."))
+  expect not is_allowed("ann", db => put_text(edit db, 3, "ann", "Sorry."))
 }

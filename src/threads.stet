@@ -4,8 +4,12 @@ import server/backend { User }
 import ../share/paging
 import ./access
 import ./account
+import ./rulebook { Citation }
 import ./state { Content, Post, PostKey, State }
 
+pub data ShownRemoval { id: Text, cited: Citation, moderator: Text, removed_at: Moment, note: Text }
+
+// A removed post has no `content`, except for its author and the moderators.
 pub data ShownPost {
   thread_id: Text,
   key number: Int,
@@ -14,6 +18,7 @@ pub data ShownPost {
   edited_at: Moment?,
   judged_on: Date,
   content: Content?,
+  removal: ShownRemoval?,
   allowed: List<access.PostAction>,
 }
 
@@ -31,7 +36,11 @@ export query read(user: User, db: State, id: Text, page: Int) -> ThreadPage {
 }
 
 pub fn title_of(db: State, user: User, thread_id: Text) -> Text {
-  access.content(db, user, (thread_id, 1))?.title else ""
+  if db.removals.find(it => it.standing, (thread_id, 1)) is some((_, removal)) {
+    return "Title removed under rule {removal.cites.0}"
+  }
+
+  access.content(db, user, (thread_id, 1))?.title else panic("a thread's first post has its title")
 }
 
 pub fn shown_post(db: State, user: User, key: PostKey, post: Post) -> ShownPost {
@@ -43,6 +52,18 @@ pub fn shown_post(db: State, user: User, key: PostKey, post: Post) -> ShownPost 
     edited_at: post.edited_at,
     judged_on: post.judged_on,
     content: access.content(db, user, key),
-    allowed: access.allowed_actions(user, post),
+    removal: shown_removal(db, user, key),
+    allowed: access.allowed_actions(db, user, key),
+  }
+}
+
+fn shown_removal(db: State, user: User, key: PostKey) -> ShownRemoval? {
+  (id, removal) = try db.removals.find(it => it.standing, key)
+  ShownRemoval {
+    id,
+    cited: rulebook.citation(db, removal.cites.0, removal.cites.1),
+    moderator: account.name_of(db, removal.moderator_id),
+    removed_at: removal.removed_at,
+    note: access.note(db, user, removal),
   }
 }
