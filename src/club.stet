@@ -46,6 +46,10 @@ export mutation open(user: User, edit db: State, edit tx: Tx, opening: Opening) 
   today = zone.to_local(tx.now).date
   db.club = Club { name, time_zone, opened_on: today }
   for index, rule in rules {
+    invariant every key: state.RevisionKey {
+      if (old db).revisions.row(key) is some(revision) { db.revisions.row(key) == revision }
+    }
+
     db.revisions.insert((index + 1, today), Revision { wording: rule.wording, announced_on: today })
   }
 }

@@ -73,9 +73,17 @@ fn keeps_calendar(before: State, after: State) -> Bool {
 }
 
 fn keeps_settled_revisions(before: State, after: State, today: Date) -> Bool {
-  after.revisions.all_changes(before.revisions, ((rule, starts_on), old_revision, _) => {
-    old_revision is none or (starts_on > today and not after.is_cited((rule, starts_on)))
+  only_waiting = after.revisions.all_changes(
+    before.revisions,
+    ((_, starts_on), old_revision, _) => { old_revision is none or starts_on > today },
+  )
+
+  // This holds even if the clock is set back.
+  never_cited = after.revisions.all_changes(before.revisions, (key, old_revision, _) => {
+    old_revision is none or not before.is_cited(key)
   })
+
+  only_waiting and never_cited
 }
 
 // A scheduled revision that's edited counts as a new one. Only the founding rules are let off.
@@ -140,6 +148,12 @@ fn keeps_removals(before: State, after: State, user_id: Str, is_moderator: Bool)
 }
 
 fn keeps_removed_posts(before: State, after: State) -> Bool {
-  after.posts.all_changes(before.posts, (key, _, _) => not after.is_removed(key))
-    and after.contents.all_changes(before.contents, (key, _, _) => not after.is_removed(key))
+  after.posts.all_changes(
+    before.posts,
+    (key, old_post, _) => old_post is none or not after.is_removed(key),
+  )
+    and after.contents.all_changes(
+      before.contents,
+      (key, old_content, _) => old_content is none or not after.is_removed(key),
+    )
 }
