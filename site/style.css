@@ -23,6 +23,7 @@ main { overflow-wrap: anywhere }
 .actions { display: flex; flex-wrap: wrap; align-items: start; justify-content: end; gap: .25rem }
 .inset { display: grid; gap: .25rem; padding: .75rem 1rem; border-radius: var(--radius); background: var(--muted) }
 .post-body { white-space: pre-wrap; line-height: 1.55 }
+.quoted-post { max-height: 10rem; overflow: auto }
 dialog.roomy { width: 40rem; max-width: calc(100vw - 1.5rem) }
 .brand { font-family: var(--font-serif); font-size: 1.1rem }
 .account-menu .wide-only { max-width: 10rem; overflow: hidden; text-overflow: ellipsis; white-space: nowrap }
@@ -53,3 +54,9 @@ fieldset[name=code] { display: contents }
 .cited-rule { display: grid; grid-template-columns: auto 1fr; gap: .15rem .85rem; text-align: start }
 .cited-rule > .rule-number { grid-row: span 3 }
 .newer-rules .cited-rule { margin-top: .5rem }
+.rule-choices { display: grid; gap: .5rem }
+.rule-choices label {
+  display: flex; align-items: center; gap: .85rem; width: auto; padding: .65rem .85rem;
+  border: 1px solid var(--border); border-radius: var(--radius); cursor: pointer;
+}
+.rule-choices label:has(:checked) { border-color: var(--primary-text); background: color-mix(in srgb, var(--primary) 6%, transparent) }

@@ -1,4 +1,5 @@
 import tasks
+import test_tabs { BrowserTab, css }
 import server/scenarios { TestClient, day, kill, move_clock, start, wait }
 import ./account { joined }
 import ./changes { be_kinder, no_politics }
@@ -122,5 +123,75 @@ test "a cited wording can't be called off, even if the clock is set back" with s
     rewording = Seen.of(owner.send(Server.changes.coming())[0])
     expect owner.send(Server.changes.call_off(rewording)) fails e
       and e.message.contains("has taken effect")
+  })
+}
+
+// ## Through the page
+
+pub fn choose_rule(tab: BrowserTab, rule: Int) { tab.click(css("input[value='{rule}']")) }
+
+test "a moderator is offered that day's wordings, and the chosen one takes the post's place"
+    with scenarios, test_tabs {
+  play(() => {
+    Forum { mo, ann, old_thread, .. } = after_the_rules_changed()
+    address = "/threads/{old_thread}"
+    (tab, author, other) =
+      (mo.open_tab(address), ann.open_tab(address), joined("bo").open_tab(address))
+    expect not other.is_visible("Remove post 1")
+    tab.click("Remove post 1")
+    expect tab.texts(css("dialog .wording")) == ["No insults.", "No adverts."]
+    tab.click("Remove post")
+    expect tab.count(css(".field-error")) == 1
+
+    choose_rule(tab, 1)
+    tab.type("Note to the author (optional)", "Slugs have feelings.")
+    tab.set_network(each(:ok, :lost_reply(1)))
+    tab.click("Remove post")
+    wait(40s)
+    expect tab.count(css("dialog")) == 0
+    expect other.texts(css(".verdict")) == ["Removed by mo on Mar 9, 2027 under rule 1"]
+    expect other.texts(css(".removal .wording")) == ["No insults."]
+    expect other.texts(css("h1")) == ["Title removed under rule 1"]
+    expect other.count(css("details")) == 0 and not other.screen().contains("feelings")
+
+    author.click(css("summary"))
+    expect author.is_visible("They ate my beans.") and author.screen().contains("feelings")
+    expect not author.is_visible("Edit post 1")
+
+    tab.click("Restore post 1")
+    tab.click("Restore it")
+    wait(1s)
+    expect other.texts(css(".post-body")) == ["They ate my beans."]
+      and tab.count(css("dialog")) == 0
+  })
+}
+
+test "the wordings on offer follow an edit that's made while the dialog is open"
+    with scenarios, test_tabs {
+  play(() => {
+    Forum { mo, ann, old_thread, .. } = after_the_rules_changed()
+    tab = mo.open_tab("/threads/{old_thread}")
+    tab.click("Remove post 1")
+    edit_first_post(ann, old_thread, "Vote for slugs.")
+    wait(2s)
+    expect tab.texts(css("dialog .wording")) == ["No insults or sarcasm.", "Stick to gardening."]
+    expect tab.has_text(css("legend"), "It was last edited on March 9, 2027.")
+
+    choose_rule(tab, 3)
+    tab.click("Remove post")
+    expect tab.screen().contains("has changed since") and post_in(mo, old_thread).removal is none
+    tab.click("Remove post")
+    expect tab.texts(css(".removal .wording")) == ["Stick to gardening."]
+  })
+}
+
+test "a post from a day that had no rules can't be removed" with scenarios, test_tabs {
+  play(() => {
+    owner = opened()
+    for rule in [1, 2] { owner.send(Server.changes.revise(rule, none, march(9))) }
+    wait(day * 8)
+    tab = owner.open_tab("/threads/{started(joined("ann"))}")
+    tab.click("Remove post 1")
+    expect tab.screen().contains("No rule was in force that day") and tab.is_disabled("Remove post")
   })
 }

@@ -7,6 +7,8 @@ import ./account
 import ./rulebook { Citation }
 import ./state { Content, Post, PostKey, State }
 
+pub type PostAction = access.PostAction
+
 pub data ShownRemoval { id: Text, cited: Citation, moderator: Text, removed_at: Moment, note: Text }
 
 // A removed post has no `content`, except for its author and the moderators.
@@ -19,7 +21,7 @@ pub data ShownPost {
   judged_on: Date,
   content: Content?,
   removal: ShownRemoval?,
-  allowed: List<access.PostAction>,
+  allowed: List<PostAction>,
 }
 
 pub data ThreadPage { title: Text, page: Size, page_count: Size, posts: List<ShownPost> }

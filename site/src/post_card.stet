@@ -1,48 +1,50 @@
-// One post in a thread.
+// One post, with the buttons that its reader may use.
 import avatar { Avatar }
 import icons { Icon }
 import locale
+import widgets/dialog
 import ../../share/paging
 import ../../src/club { OpenClub }
-import ../../src/threads { ShownPost }
+import ../../src/removals
+import ../../src/threads { PostAction, ShownPost }
 import ./post_editor { PostEditor }
+import ./removal_dialog { RemovalDialog }
+import ./removal_notice { RemovalNotice }
 
 pub fn address(thread_id: Str, number: Int) -> Href {
   "/threads/{thread_id}?page={paging.page_of(number)}#post-{number}"
 }
 
 pub view PostCard(post: ShownPost, about: OpenClub) {
-  var is_editing = false
+  // The action whose form is open.
+  var doing: PostAction? = none
+
+  // A form closes once its action isn't allowed, as when another moderator removes the post first.
+  task close_stale_form {
+    run while @doing is some(action) and not post.allowed.has(action)
+
+    @doing = none
+  }
 
   <article class="card post" id="post-{post.number}" tabindex="-1">
     <Byline post={post} time_zone={about.time_zone}/>
-    if post.content is some(content) {
-      if @is_editing and post.allowed.has(:update) {
-        <PostEditor
-          post={post}
-          content={content}
-          today={about.today}
-          on.close={@is_editing = false}
-        />
+    if post.removal is some(removal) {
+      <RemovalNotice removal={removal} content={post.content} time_zone={about.time_zone}/>
+    } else if post.content is some(content) {
+      if @doing == :update {
+        <PostEditor post={post} content={content} today={about.today} on.close={@doing = none}/>
       } else {
         <p class="post-body">{content.body}</p>
       }
     }
-    <footer>
-      <a class="judged-by" href="/rules/on/{post.judged_on}">
-        <Icon name={icons.scale}/>"Rules of {locale.date(post.judged_on)}"
-      </a>
-      <div class="actions">
-        if post.allowed.has(:update) and not @is_editing {
-          <PostButton verb="Edit" number={post.number} on.click={@is_editing = true}/>
-        }
-      </div>
-    </footer>
+    if @doing != :update {
+      <PostFooter
+        post={post}
+        on.choose={if value is :restore { await restore(post) } else { @doing = value }}
+      />
+    }
+    if @doing == :remove { <RemovalDialog post={post} on.close={@doing = none}/> }
   </article>
-}
-
-view PostButton(verb: Str, number: Int, ...button) {
-  <button class="ghost small" aria-label="{verb} post {number}" ...>{verb}</button>
 }
 
 // Times are the club's and not the reader's, so that they agree with the day a post is judged by.
@@ -62,4 +64,37 @@ view Byline(post: ShownPost, time_zone: Str) {
       "#{post.number}"
     </a>
   </header>
+}
+
+view PostFooter(post: ShownPost, on.choose: PostAction) {
+  <footer>
+    <a class="judged-by" href="/rules/on/{post.judged_on}">
+      <Icon name={icons.scale}/>"Rules of {locale.date(post.judged_on)}"
+    </a>
+    <div class="actions">
+      for action in post.allowed {
+        <button
+          class="ghost small"
+          aria-label="{verb(action)} post {post.number}"
+          on.click={on.choose(action)}
+        >
+          {verb(action)}
+        </button>
+      }
+    </div>
+  </footer>
+}
+
+table verb(action: PostAction) -> Str {
+  :update  => "Edit"
+  :remove  => "Remove"
+  :restore => "Restore"
+}
+
+fn restore(post: ShownPost) {
+  removal = post.removal else return
+  detail = "Everyone will be able to read it again. The log will show the removal as overturned."
+  if await dialog.confirm("Restore {post.author}'s post?", detail: detail, accept: "Restore it") {
+    await Server.removals.overturn(removal.id)
+  }
 }

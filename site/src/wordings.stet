@@ -18,6 +18,22 @@ pub view CitedRule(cited: Citation) {
   </span>
 }
 
+// A form's field for choosing one of these rules. It gives the rule's number.
+pub view RuleChoices(legend: Str, choices: List<Citation>) {
+  <fieldset name="rule" class="rule-choices">
+    <legend>{legend}</legend>
+    if choices.is_empty() {
+      <p class="alert">"No rule was in force that day, so it can't have broken one."</p>
+    }
+    for cited in choices {
+      <label>
+        <input type="radio" name="rule" value={cited.rule} required/>
+        <CitedRule cited={cited}/>
+      </label>
+    }
+  </fieldset>
+}
+
 // Strikes out the words that go, and underlines those that come.
 pub view MarkedWording(before: Str, after: Str) {
   <diff_view.Prose

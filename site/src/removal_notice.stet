@@ -1,0 +1,31 @@
+// What stands in a removed post's place.
+import icons { Icon }
+import locale
+import ../../src/posts { Content }
+import ../../src/threads { ShownRemoval }
+import ./wordings { CitedRule }
+
+pub view RemovalNotice(removal: ShownRemoval, content: Content?, time_zone: Str) {
+  <div class="removal">
+    <p class="verdict">
+      <Icon name={icons.gavel}/>
+      <span>
+        "Removed by {removal.moderator} on {locale.moment_date(removal.removed_at, zone: time_zone)} under "
+        <a href="/rules#rule-{removal.cited.rule}">"rule {removal.cited.rule}"</a>
+      </span>
+    </p>
+    <CitedRule cited={removal.cited}/>
+  </div>
+  if not removal.note.is_blank() {
+    <p class="note"><strong>"Note to the author: "</strong> {removal.note}</p>
+  }
+  if content is some(removed) {
+    <details>
+      <summary>"What it said (only the author and moderators see this)"</summary>
+      <div class="inset">
+        if removed.title is some(title) { <strong>{title}</strong> }
+        <p class="post-body">{removed.body}</p>
+      </div>
+    </details>
+  }
+}
