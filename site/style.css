@@ -24,6 +24,9 @@ main { overflow-wrap: anywhere }
 .inset { display: grid; gap: .25rem; padding: .75rem 1rem; border-radius: var(--radius); background: var(--muted) }
 .post-body { white-space: pre-wrap; line-height: 1.55 }
 .quoted-post { max-height: 10rem; overflow: auto }
+.two-lines { display: grid; padding-block: .25rem }
+.two-lines a:not(:hover) { color: inherit; text-decoration: none }
+.two-lines small { font-weight: 400; color: var(--muted-foreground) }
 dialog.roomy { width: 40rem; max-width: calc(100vw - 1.5rem) }
 .brand { font-family: var(--font-serif); font-size: 1.1rem }
 .account-menu .wide-only { max-width: 10rem; overflow: hidden; text-overflow: ellipsis; white-space: nowrap }

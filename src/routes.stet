@@ -7,6 +7,7 @@ import ./changes
 import ./club
 import ./people
 import ./posts
+import ./removal_log
 import ./removals
 import ./reset
 import ./rulebook
@@ -28,6 +29,7 @@ pub fn add(edit router: backend.Router) {
   club.add_routes(edit router)
   people.add_routes(edit router)
   posts.add_routes(edit router)
+  removal_log.add_routes(edit router)
   removals.add_routes(edit router)
   reset.add_routes(edit router)
   rulebook.add_routes(edit router)

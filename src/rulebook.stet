@@ -14,6 +14,8 @@ pub data Version {
   announced_on: Date,
   wording: Wording?,
   standing: Standing,
+  removals: Int,  // This leaves out those that were overturned.
+  overturned: Int,
 }
 
 // The oldest version comes first.
@@ -52,12 +54,15 @@ fn versions_of(db: State, rule: Int, today: Date) -> List<Version> {
   var versions = List<Version>()
   for index, ((_, starts_on), revision) in rows {
     last_day = rows.get(index + 1)?.0.1.plus_days(-1)
+    removals = db.removals.all_with_key(it => it.cites, (rule, starts_on)).values()
     versions.push(Version {
       starts_on,
       last_day,
       announced_on: revision.announced_on,
       wording: revision.wording,
       standing: standing_on(today, starts_on, last_day),
+      removals: removals.count(removal => removal.overturned is none),
+      overturned: removals.count(removal => removal.overturned is not none),
     })
   }
 

@@ -54,6 +54,9 @@ pub view Shell(children: view()) in Layout {
         <a href="/rules" aria-current={current("rules")}>
           <Icon name={icons.book_open}/>"Rulebook"
         </a>
+        <a href="/removals" aria-current={current("removals")}>
+          <Icon name={icons.gavel}/>"Removals"
+        </a>
         if @me.is_moderator {
           <a href="/people" aria-current={current("people")}><Icon name={icons.users}/>"People"</a>
         }

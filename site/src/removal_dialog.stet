@@ -24,7 +24,7 @@ pub view RemovalDialog(post: ShownPost, on.close) {
       }
     >
       <h2>"Remove {post.author}'s post"</h2>
-      <div class="inset quoted-post">
+      <div class="inset quoted-post" tabindex="0">
         if post.content?.title is some(title) { <strong>{title}</strong> }
         <p class="post-body">{post.content?.body else ""}</p>
       </div>

@@ -26,8 +26,15 @@ small { color: var(--muted-foreground) }
 }
 .version.coming::after { border-inline-start-style: dashed }
 
-.when, .what { display: grid; align-content: start; gap: .1rem }
-.when { font-size: .875rem }
+.when, .what, .tally { display: grid; align-content: start; gap: .1rem }
+.when, .tally { font-size: .875rem }
 .when strong { color: var(--tone) }
 
-@media (max-width: 56rem) { .version { grid-template-columns: 1fr } }
+.tally .muted { font-weight: 400 }
+.bar { max-width: 9.5rem; margin-block: .15rem; border-radius: 3px; background: var(--muted) }
+.bar > div { min-width: 6px; height: 6px; border-radius: 3px; background: var(--primary-text) }
+
+@media (max-width: 56rem) {
+  .version { grid-template-columns: 1fr }
+  .version :global(.actions) { justify-content: start }
+}

@@ -6,7 +6,14 @@ import ./change_dialog { Plan }
 import ./owner_buttons { ChangeButtons, RuleButtons }
 import ./wordings { MarkedWording, RuleNumber }
 
-pub view RuleHistory(rule: Rule, is_marked: Bool, is_owner: Bool, on.plan: Plan) {
+// `most_removals` is the highest count in the whole rulebook, so that all the bars share a scale.
+pub view RuleHistory(
+  rule: Rule,
+  most_removals: Int,
+  is_marked: Bool,
+  is_owner: Bool,
+  on.plan: Plan,
+) {
   live title = usual_wording(rule).title
 
   <article class="card rule" id="rule-{rule.number}">
@@ -31,6 +38,8 @@ pub view RuleHistory(rule: Rule, is_marked: Bool, is_owner: Bool, on.plan: Plan)
               after: version.wording,
             }
             <ChangeButtons change={change} on.plan={on.plan(value)}/>
+          } else if version.standing is not :coming and version.wording is not none {
+            <Tally version={version} most_removals={most_removals}/>
           }
         </VersionRow>
       }
@@ -69,6 +78,18 @@ view VersionRow(version: Version, rule_title: Str, compared_with: Wording?, chil
     </div>
     children()
   </li>
+}
+
+view Tally(version: Version, most_removals: Int) {
+  <div class="tally">
+    if version.removals == 0 {
+      <strong class="muted">"No removals"</strong>
+    } else {
+      <strong>{version.removals.with_noun("removal", "removals")}</strong>
+      <div class="bar"><div style.width="{100 * version.removals / most_removals}%"></div></div>
+    }
+    if version.overturned > 0 { <small>"and {version.overturned} overturned"</small> }
+  </div>
 }
 
 table standing_label(standing: rulebook.Standing, is_repeal: Bool) -> Str {

@@ -15,6 +15,7 @@ view RulebookScreen(edit marked: Bool = false) at "/rules" in Shell {
   live me = await Server.account.me()
   live about = await Server.club.about()
   live rules = await Server.rulebook.history()
+  live most_removals = @rules.flat_map(rule => rule.versions.map(it => it.removals)).max() else 0
   var plan: Plan? = none
 
   <title>"Rulebook"</title>
@@ -40,7 +41,13 @@ view RulebookScreen(edit marked: Bool = false) at "/rules" in Shell {
       </label>
     </div>
     for rule in @rules {
-      <RuleHistory rule={rule} is_marked={@marked} is_owner={@me.is_owner} on.plan={@plan = value}/>
+      <RuleHistory
+        rule={rule}
+        most_removals={@most_removals}
+        is_marked={@marked}
+        is_owner={@me.is_owner}
+        on.plan={@plan = value}
+      />
     }
     if @plan is some(plan) {
       <ChangeDialog plan={plan} today={about.today} on.close={@plan = none}/>

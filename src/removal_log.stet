@@ -1,0 +1,54 @@
+// The record of every removal, which any member may read.
+import fields
+import time { Date }
+import server/backend { User }
+import ./account
+import ./rulebook
+import ./state { Removal, State }
+import ./threads
+
+pub type Outcome = stands | overturned
+
+pub data LogEntry {
+  key id: Text,
+  removed_on: Date,
+  moderator: Text,
+  author: Text,
+  thread_id: Text,
+  thread_title: Text,
+  number: Int,
+  judged_on: Date,
+  rule: Int,
+  rule_title: Text,
+  worded_from: Date,
+  outcome: Outcome,
+  overturned_by: Text?,
+}
+
+pub LogEntry is fields.Fields
+
+// Gives the newest first.
+export query all(user: User, db: State) -> List<LogEntry> {
+  db.removals.all().reversed().to_list().map(((id, removal)) => entry(db, user, id, removal))
+}
+
+fn entry(db: State, user: User, id: Text, removal: Removal) -> LogEntry {
+  (thread_id, number) = removal.post
+  post = db.posts.get(removal.post) else panic("no post is ever deleted")
+  cited = rulebook.citation(db, removal.cites.0, removal.cites.1)
+  LogEntry {
+    id,
+    removed_on: db.day_at(removal.removed_at),
+    moderator: account.name_of(db, removal.moderator_id),
+    author: account.name_of(db, post.author_id),
+    thread_id,
+    thread_title: threads.title_of(db, user, thread_id),
+    number,
+    judged_on: removal.judged_on,
+    rule: cited.rule,
+    rule_title: cited.wording.title,
+    worded_from: cited.starts_on,
+    outcome: if removal.overturned is none { :stands } else { :overturned },
+    overturned_by: removal.overturned.map(it => account.name_of(db, it.moderator_id)),
+  }
+}

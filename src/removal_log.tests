@@ -1,0 +1,53 @@
+import test_tabs { css }
+import server/scenarios { TestClient, day, wait }
+import ./account { joined }
+import ./main { play }
+import ./posts { edit_first_post, post_in, started }
+import ./removals { Forum, after_the_rules_changed, remove_first_post, restore_first_post }
+
+// Rule 1's first wording has one removal, which was made after it was replaced. Its second has two,
+// and a third that was overturned. That post was then edited, and removed under rule 3.
+fn member_after_five_removals() -> TestClient {
+  Forum { owner, mo, ann, old_thread } = after_the_rules_changed()
+  disputed = started(ann)
+  for id in [old_thread, started(ann), started(ann), disputed] { remove_first_post(mo, id, 1) }
+  wait(day)
+  restore_first_post(owner, disputed)
+  edit_first_post(ann, disputed, "Vote for slugs.")
+  remove_first_post(owner, disputed, 3)
+  joined("bo")
+}
+
+test "the rulebook counts each wording's removals" with scenarios, test_tabs {
+  play(() => {
+    tab = member_after_five_removals().open_tab("/rules")
+    expect tab.texts(css("#rule-1 .tally strong")) == ["2 removals", "1 removal"]
+    expect tab.texts(css("#rule-2 .tally strong")) == ["No removals"]
+    expect tab.texts(css("#rule-3 .tally strong")) == ["1 removal"]
+    expect tab.texts(css(".tally small")) == ["and 1 overturned"]
+    expect tab.attribute(css("#rule-1 .current .bar > *"), "style")?.contains("100%") == true
+    expect tab.attribute(css("#rule-3 .bar > *"), "style")?.contains("50%") == true
+  })
+}
+
+test "the log lists every removal as it was made, newest first" with scenarios, test_tabs {
+  play(() => {
+    tab = member_after_five_removals().open_tab("/removals")
+    expect tab.texts(css("tbody .badge"))
+      == ["Stands", "Overturned by Owner", "Stands", "Stands", "Stands"]
+    expect tab.texts(css("tbody tr > :nth-child(1) small"))
+      == [10, 9, 9, 9, 1].map(date => "#1 by ann, Mar {date}, 2027")
+    expect tab.texts(css("tbody tr > :nth-child(2) a"))[..2] == ["3. No politics", "1. Be kind"]
+    expect tab.texts(css("tbody tr > :nth-child(2) small"))
+      == [9, 9, 9, 9, 1].map(date => "As worded from Mar {date}, 2027")
+    expect tab.texts(css("tbody tr > :nth-child(3)"))
+      == [10, 9, 9, 9, 9].map(date => "Mar {date}, 2027")
+    expect tab.texts(css("tbody tr > :nth-child(4)")) == ["Owner", "mo", "mo", "mo", "mo"]
+  })
+}
+
+test "an empty log says so" with scenarios, test_tabs {
+  play(() => {
+    expect joined("ann").open_tab("/removals").is_visible("No post has been removed.")
+  })
+}
