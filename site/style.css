@@ -16,6 +16,10 @@
 body { background: var(--paper) }
 main { overflow-wrap: anywhere }
 .shell > main { max-width: 70rem }
+
+/* The look spaces an article as prose, but these are cards that set their own gaps. */
+article.card, article.card > *, article.card p { margin-block: 0 }
+
 .reading { width: 100%; max-width: 46rem; margin-inline: auto; gap: 1.25rem }
 .with-sidebar { display: grid; grid-template-columns: minmax(0, 1fr) 19rem; gap: 2.5rem; align-items: start }
 @media (max-width: 56rem) { .with-sidebar { grid-template-columns: minmax(0, 1fr) } }
@@ -54,6 +58,10 @@ fieldset[name=code] { display: contents }
 
 /* A rule's wording */
 .wording { font: 1.1rem/1.45 var(--font-serif); white-space: pre-line }
+
+/* A rule is a sentence or two, so diff_view's count of changed paragraphs says nothing. */
+.marked > :first-child { display: none }
+
 .cited-rule { display: grid; grid-template-columns: auto 1fr; gap: .15rem .85rem; text-align: start }
 .cited-rule > .rule-number { grid-row: span 3 }
 .newer-rules .cited-rule { margin-top: .5rem }

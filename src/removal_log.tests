@@ -24,7 +24,7 @@ test "the rulebook counts each wording's removals" with scenarios, test_tabs {
     expect tab.texts(css("#rule-1 .tally strong")) == ["2 removals", "1 removal"]
     expect tab.texts(css("#rule-2 .tally strong")) == ["No removals"]
     expect tab.texts(css("#rule-3 .tally strong")) == ["1 removal"]
-    expect tab.texts(css(".tally small")) == ["and 1 overturned"]
+    expect tab.texts(css(".tally small")) == ["Not counting 1 overturned"]
     expect tab.attribute(css("#rule-1 .current .bar > *"), "style")?.contains("100%") == true
     expect tab.attribute(css("#rule-3 .bar > *"), "style")?.contains("50%") == true
   })

@@ -6,7 +6,7 @@ import ../../src/changes { Change }
 import ./wordings { MarkedWording }
 
 pub view ComingChanges(coming: List<Change>, today: Date) {
-  <section class="coming-changes" aria-label="About to change">
+  <section id="coming" class="coming-changes" aria-label="About to change">
     <h2><Icon name={icons.calendar_clock}/>"About to change"</h2>
     if coming.is_empty() {
       <p class="muted">
@@ -18,6 +18,16 @@ pub view ComingChanges(coming: List<Change>, today: Date) {
     }
     <a href="/rules/on/{today}">"Read today's rules"</a>
   </section>
+}
+
+// On a phone the changes are below the threads, so this points to them from above.
+pub view ComingChangesLink(count: Int) {
+  if count > 0 {
+    <a class="alert warning narrow-only" href="#coming">
+      <Icon name={icons.calendar_clock}/>
+      "{count.with_noun("change", "changes")} coming to the house rules"
+    </a>
+  }
 }
 
 view ChangeCard(change: Change, today: Date) {

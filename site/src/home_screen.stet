@@ -4,7 +4,7 @@ import ../../src/account
 import ../../src/changes
 import ../../src/club
 import ../../src/thread_list { ThreadList }
-import ./coming_changes { ComingChanges }
+import ./coming_changes { ComingChanges, ComingChangesLink }
 import ./layout { NotOpenYet, Shell }
 import ./opening_form { OpeningForm }
 import ./thread_rows { ThreadRows }
@@ -24,6 +24,7 @@ view HomeScreen(cursor: Text = "") at "/" in Shell {
             <Icon name={icons.plus}/>"Start a thread"
           </a>
         </header>
+        <ComingChangesLink count={@coming.size}/>
         <Threads list={@list} cursor={cursor}/>
       </div>
       <aside class="stack"><ComingChanges coming={@coming} today={about.today}/></aside>

@@ -42,7 +42,7 @@ pub view RemovalDialog(post: ShownPost, on.close) {
   </dialog.AlertDialog>
 }
 
-pub fn question(post: ShownPost) -> Text {
+fn question(post: ShownPost) -> Text {
   verb = if post.edited_at is none { "written" } else { "last edited" }
   "It was {verb} on {locale.date(post.judged_on, :long)}. Which of that day's rules does it break?"
 }

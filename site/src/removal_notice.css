@@ -6,4 +6,4 @@
 .verdict { display: flex; align-items: center; gap: .5rem; font-size: .85rem; font-weight: 600; color: var(--primary-text) }
 .note { font-size: .9rem }
 details { padding: 0; border: 0 }
-summary { font-size: .85rem; font-weight: 400; color: var(--muted-foreground) }
+summary { padding-block: .25rem; font-size: .85rem; font-weight: 400; color: var(--muted-foreground) }

@@ -88,7 +88,9 @@ view Tally(version: Version, most_removals: Int) {
       <strong>{version.removals.with_noun("removal", "removals")}</strong>
       <div class="bar"><div style.width="{100 * version.removals / most_removals}%"></div></div>
     }
-    if version.overturned > 0 { <small>"and {version.overturned} overturned"</small> }
+    if version.overturned > 0 {
+      <small>"Not counting {version.overturned} overturned"</small>
+    }
   </div>
 }
 

@@ -37,7 +37,7 @@ pub view RuleChoices(legend: Str, choices: List<Citation>) {
 // Strikes out the words that go, and underlines those that come.
 pub view MarkedWording(before: Str, after: Str) {
   <diff_view.Prose
-    class="wording"
+    class="wording marked"
     before={prose_diff.from_text(before)}
     after={prose_diff.from_text(after)}
     whole_text={true}
