@@ -36,7 +36,7 @@ The brief is silent on these. Each says what the app does until the owner decide
 - A removal stays on the record as it was made, even if it's overturned.
 - Nobody restores their own post.
 - Only its author and the moderators can read a removed post.
-- Only the moderators can read a report or learn who made it.
+- Only the moderators can read a report or learn who made it, and never one about their own post.
 
 ## Other rules that a user would notice
 - A rule keeps its number for good. A new one gets the number after the highest, and a repealed one can be brought back under its own.
@@ -45,3 +45,4 @@ The brief is silent on these. Each says what the app does until the owner decide
 - Saving a post without changing it isn't an edit, so it keeps its day.
 - Dates and times are shown in the club's time zone, wherever the reader is.
 - A moderator can add a note to a removal. Only the author and the moderators see it.
+- A report waits until a moderator removes the post or keeps it. Reporting the same post again replaces the first report.

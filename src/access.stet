@@ -2,9 +2,9 @@
 // themselves.
 import calls
 import server/backend { User }
-import server/private_rows
+import server/private_rows { Private }
 import ./roles { Role }
-import ./state { Content, Note, Post, PostKey, Removal, State }
+import ./state { Content, Note, Post, PostKey, Removal, Report, State }
 
 // ## Roles
 
@@ -42,13 +42,32 @@ pub fn content(db: State, user: User, key: PostKey) -> Content? {
 
 // A moderator's note may quote the post, so it's blank for anyone who can't read that.
 pub fn note(db: State, user: User, removal: Removal) -> Note {
-  is_author = db.posts.get(removal.post)?.author_id == user.id
-  if is_author or is_moderator(user) { removal.note } else { "" }
+  if is_author(db, user, removal.post) or is_moderator(user) { removal.note } else { "" }
+}
+
+// Returns a report about a post, or none if the user may not read it.
+pub fn report(db: State, user: User, key: PostKey, stored: Private<Report>) -> Report? {
+  claim (result is not none)
+    == (user.role >= Role.moderator.rank() and db.posts.row(key)?.author_id != user.id)
+
+  if not is_moderator(user) or is_author(db, user, key) { return none }
+  stored.read(private_rows.read_as(stored.owner))
+}
+
+pub fn check_handles_reports(db: State, user: User, key: PostKey) {
+  check_moderator(user)
+  if is_author(db, user, key) {
+    fail calls.forbidden("Only another moderator can judge your own post.")
+  }
+}
+
+fn is_author(db: State, user: User, key: PostKey) -> Bool {
+  db.posts.get(key)?.author_id == user.id
 }
 
 // ## Acting on a post
 
-pub type PostAction = update | remove | restore
+pub type PostAction = update | report | remove | restore
 
 // Returns the post if the user may do `action` to it. Otherwise the page shows why they may not.
 pub fn post(db: State, user: User, key: PostKey, action: PostAction) -> Post {
@@ -74,21 +93,21 @@ pub fn allowed_actions(db: State, user: User, key: PostKey) -> List<PostAction> 
 }
 
 fn refusal(db: State, user: User, key: PostKey, action: PostAction) -> Str? {
-  is_author = db.posts.get(key)?.author_id == user.id
-  reason_to_refuse(action, is_moderator(user), is_author, db.is_removed(key))
+  reason_to_refuse(action, is_moderator(user), is_author(db, user, key), db.is_removed(key))
 }
 
 // The first row that matches wins.
 table reason_to_refuse(
   action: PostAction,
   moderates: Bool,
-  is_author: Bool,
+  wrote_it: Bool,
   is_removed: Bool,
 ) -> Str? {
   :update             | _     | false | _     => "That isn't your post."
   :update             | _     | _     | true  => "This post has been removed, so it can't be edited."
   :remove or :restore | false | _     | _     => only_moderators
-  :remove             | _     | _     | true  => "This post has already been removed."
+  :report             | _     | true  | _     => "You can't report your own post, but you can edit it."
+  :remove or :report  | _     | _     | true  => "This post has already been removed."
   :restore            | _     | _     | false => "This post hasn't been removed."
   :restore            | _     | true  | _     => "Only another moderator can restore your own post."
   _                   | _     | _     | _     => none

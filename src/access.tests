@@ -8,6 +8,7 @@ import ./main { play }
 import ./people { invited }
 import ./posts { edit_first_post, post_in, started }
 import ./removals { remove_first_post, removing, restore_first_post }
+import ./reports
 
 // This fails if a user can see or change what's another's, or use what's only for staff. It finds
 // each export by itself, so whatever the forum is meant to share has to be listed here.
@@ -21,6 +22,7 @@ test "each route keeps users apart" with scenarios {
     :shared("/_calls/threads/*"),
     :shared("/_calls/removal_log/all"),
     :shared("/_calls/posts/reply"),
+    :shared("/_calls/reports/add"),
     :shared("/_calls/rulebook/*"),
     :shared("/_calls/changes/coming"),
   ])
@@ -50,6 +52,19 @@ test "other members can't tell what a removed post or its note says" with scenar
       outsiders: [bo, anonymous()],
       () => post_and_remove(ann, owner, "turnip"),
       () => post_and_remove(ann, owner, "radish"),
+    )
+  })
+}
+
+test "neither its author nor other members can tell that a post has been reported" with scenarios {
+  set_time_limit(5m)
+  two_worlds.run(play_when_open, worlds => {
+    ((mo, _), ann, bo) = (invited("mo", :moderator), joined("ann"), joined("bo"))
+    id = started(mo)
+    _ = worlds.secretly(
+      owner: signed_in("owner"),
+      outsiders: [mo, bo],
+      () => ann.post_call(Server.reports.add(id, 1, "Rude.")),
     )
   })
 }
@@ -84,6 +99,7 @@ fn set_up_users(name: Str) -> Customer {
   rude_thread = started(user, "Rudeness from {name}.")
   remove_first_post(owner, rude_thread, 1)
   restore_first_post(owner, rude_thread)
+  clerk.send(Server.reports.add(rude_thread, 1, "Still rude, {name}."))
   Customer {
     people: [user],
     staff: [copy owner, copy clerk],  // They may see every user's data.
@@ -91,6 +107,8 @@ fn set_up_users(name: Str) -> Customer {
       "/_calls/people/*",
       "/_calls/club/open",
       "/_calls/removals/*",
+      "/_calls/reports/waiting",
+      "/_calls/reports/dismiss",
       "/_calls/changes/* except /_calls/changes/coming",
     ],
     refused: [(signed_out, "/_calls/account/me"), (clerk, only_for_owners)],

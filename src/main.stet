@@ -17,8 +17,9 @@ import ./people
 import ./routes
 import ./state { database }
 
-// No query can get at what a post says, except through the function that decides who may read it.
-claim never uses private_rows.read_as except [access.content]
+// No query can get at a post's text or a report's, except through the functions that decide who
+// may read them.
+claim never uses private_rows.read_as except [access.content, access.report]
 
 fn main() {
   system.private_file_modes()  // so that this machine's other users can't read what it saves

@@ -3,6 +3,7 @@ import calls { Seen }
 import time { Date }
 import server/backend { Tx, User }
 import ./access
+import ./reports
 import ./state { Content, Overturning, Removal, State }
 
 pub type Note = state.Note
@@ -39,6 +40,8 @@ export mutation remove(
     moderator_id: user.id,
     removed_at: tx.now,
   })
+
+  reports.clear(edit db, key)
 }
 
 // This takes the removal and not the post, so a late call can't undo a newer removal.

@@ -9,6 +9,7 @@ import ./people
 import ./posts
 import ./removal_log
 import ./removals
+import ./reports
 import ./reset
 import ./rulebook
 import ./state { database }
@@ -31,6 +32,7 @@ pub fn add(edit router: backend.Router) {
   posts.add_routes(edit router)
   removal_log.add_routes(edit router)
   removals.add_routes(edit router)
+  reports.add_routes(edit router)
   reset.add_routes(edit router)
   rulebook.add_routes(edit router)
   thread_list.add_routes(edit router)

@@ -93,6 +93,16 @@ pub RemovalIndexes is store.Indexes<Text, Removal> {
   }
 }
 
+// ## Reports
+
+pub type Reason = Text
+  where not it.is_blank() and it.char_count() <= 500, "Give a reason of up to 500 characters."
+
+// A post's key, and the id of the member who reported it.
+pub type ReportKey = (Text, Int, Text)
+
+pub data Report { reason: Reason, at: Moment }
+
 // ## The store
 
 pub type State {
@@ -108,6 +118,9 @@ pub type State {
 
   // Each belongs to its post's author. Only access.content can look inside one.
   pub contents: store.Table<PostKey, Private<Content>> = store.Table(),
+
+  // Each belongs to whoever made it. Only access.report can look inside one.
+  pub reports: store.Table<ReportKey, Private<Report>> = store.Table(),
 }
 
 pub State is store.Tables

@@ -17,8 +17,11 @@ fn sample_state() -> State {
     sample.removals.insert("{number}", removal_by("max", number))
   }
 
+  sample.reports.insert(("slugs", 1, "bo"), report_by_bo())
   sample
 }
+
+fn report_by_bo() -> Private<Report> { Private("bo", Report { reason: "Rude.", at: noon_today() }) }
 
 fn removal_by(moderator_id: Str, number: Int, judged: Int = 10, cited: Int = 10) -> Removal {
   Removal {
@@ -159,4 +162,11 @@ test "a removal stays on the record" {
 test "a removed post isn't edited" {
   expect is_allowed("ann", db => put_text(edit db, 2, "ann", "Sorry."))
   expect not is_allowed("ann", db => put_text(edit db, 3, "ann", "Sorry."))
+}
+
+test "a report is in its maker's name, and only a moderator clears it" {
+  user_id = each("ann", "bo", "mo")
+  expect is_allowed(user_id, db => db.reports.put(("slugs", 2, "bo"), report_by_bo()))
+    == (user_id == "bo")
+  expect is_allowed(user_id, db => db.reports.remove(("slugs", 1, "bo"))) == (user_id == "mo")
 }

@@ -7,6 +7,7 @@ import widgets/menus
 import widgets/toasts
 import ../../src/account
 import ../../src/club
+import ../../src/reports
 import ./sign_in { SignInAgain }
 
 pub const app_name = "The Rules at the Time"
@@ -41,6 +42,7 @@ pub view Lobby(children: view()) in Layout {
 pub view Shell(children: view()) in Layout {
   live me = await Server.account.me()
   live about = await Server.club.about()
+  live reports_waiting = await Server.reports.waiting_count()
 
   task live { await Server.follow_changes() }
 
@@ -58,6 +60,10 @@ pub view Shell(children: view()) in Layout {
           <Icon name={icons.gavel}/>"Removals"
         </a>
         if @me.is_moderator {
+          <a href="/reports" aria-current={current("reports")}>
+            <Icon name={icons.flag}/>"Reports"
+            if @reports_waiting > 0 { <span class="badge danger">"{@reports_waiting}"</span> }
+          </a>
           <a href="/people" aria-current={current("people")}><Icon name={icons.users}/>"People"</a>
         }
       </nav>

@@ -10,12 +10,13 @@ import ../../src/threads { PostAction, ShownPost }
 import ./post_editor { PostEditor }
 import ./removal_dialog { RemovalDialog }
 import ./removal_notice { RemovalNotice }
+import ./report_dialog { ReportDialog }
 
 pub fn address(thread_id: Str, number: Int) -> Href {
   "/threads/{thread_id}?page={paging.page_of(number)}#post-{number}"
 }
 
-pub view PostCard(post: ShownPost, about: OpenClub) {
+pub view PostCard(post: ShownPost, about: OpenClub, ...article) {
   // The action whose form is open.
   var doing: PostAction? = none
 
@@ -26,7 +27,7 @@ pub view PostCard(post: ShownPost, about: OpenClub) {
     @doing = none
   }
 
-  <article class="card post" id="post-{post.number}" tabindex="-1">
+  <article class="card post" tabindex="-1" ...>
     <Byline post={post} time_zone={about.time_zone}/>
     if post.removal is some(removal) {
       <RemovalNotice removal={removal} content={post.content} time_zone={about.time_zone}/>
@@ -43,6 +44,7 @@ pub view PostCard(post: ShownPost, about: OpenClub) {
         on.choose={if value is :restore { await restore(post) } else { @doing = value }}
       />
     }
+    if @doing == :report { <ReportDialog post={post} on.close={@doing = none}/> }
     if @doing == :remove { <RemovalDialog post={post} on.close={@doing = none}/> }
   </article>
 }
@@ -87,6 +89,7 @@ view PostFooter(post: ShownPost, on.choose: PostAction) {
 
 table verb(action: PostAction) -> Str {
   :update  => "Edit"
+  :report  => "Report"
   :remove  => "Remove"
   :restore => "Restore"
 }

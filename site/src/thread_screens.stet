@@ -23,7 +23,9 @@ view ThreadScreen(id: Text, page: Int = 1) at "/threads/{id}" in Shell {
     <div class="stack">
       <a class="back" href="/"><Icon name={icons.arrow_left}/>"All threads"</a>
       <h1>{@thread.title}</h1>
-      for post in @thread.posts { <PostCard post={post} about={open_club}/> }
+      for post in @thread.posts {
+        <PostCard post={post} about={open_club} id="post-{post.number}"/>
+      }
       if @thread.page_count > 1 {
         <Pagination
           page={@thread.page}

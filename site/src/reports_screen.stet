@@ -1,0 +1,53 @@
+// The moderators' queue of reported posts.
+import calls
+import icons { Icon }
+import widgets/relative_time { RelativeTime }
+import ../../src/club
+import ../../src/reports { Complaint }
+import ./layout { Shell }
+import ./post_card { PostCard }
+
+view ReportsScreen() at "/reports" in Shell {
+  live about = await Server.club.about()
+  live waiting = await Server.reports.waiting()
+
+  <title>"Reports"</title>
+  <header>
+    <hgroup>
+      <h1>"Reports"</h1>
+      <p>"Posts that members have asked you to look at, with the longest wait first."</p>
+    </hgroup>
+  </header>
+  if @waiting.is_empty() {
+    <div class="empty"><Icon name={icons.flag}/><h2>"Nothing is waiting"</h2></div>
+  }
+
+  open_club = @about else return
+
+  for reported in @waiting key "{reported.post.thread_id} {reported.post.number}" {
+    post = reported.post
+    <section>
+      <h2><a href={post_card.address(post.thread_id, post.number)}>{reported.thread_title}</a></h2>
+      <div class="with-sidebar" style.gap="1rem">
+        <PostCard post={post} about={open_club}/>
+        <ComplaintCard complaint={reported.complaint}/>
+      </div>
+    </section>
+  }
+}
+
+view ComplaintCard(complaint: Complaint) {
+  live decision = calls.deciding_on(complaint)
+
+  <div class="card stack">
+    for i, report in complaint.reports key i {
+      <div class="report">
+        <p class="post-body">{report.reason}</p>
+        <small class="muted">
+          "{report.reporter}, " <RelativeTime at={report.at} is_past={true}/>
+        </small>
+      </div>
+    }
+    <button on.click={await Server.reports.dismiss(@decision.seen)}>"Keep the post"</button>
+  </div>
+}

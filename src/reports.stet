@@ -1,0 +1,73 @@
+// Members' reports, which wait until a moderator removes the post or decides to keep it.
+import calls { Seen }
+import server/backend { Tx, User }
+import server/private_rows { Private }
+import ./access
+import ./account
+import ./state { PostKey, Report, State }
+import ./threads { ShownPost }
+
+pub type Reason = state.Reason
+
+pub data ShownReport { reporter: Text, reason: Text, at: Moment }
+pub data Complaint { thread_id: Text, number: Int, reports: List<ShownReport> }
+pub data ReportedPost { thread_title: Text, post: ShownPost, complaint: Complaint }
+
+// Gives the post that has waited longest first.
+export query waiting(user: User, db: State) -> List<ReportedPost> {
+  access.check_moderator(user)
+  reported = complaints(db, user).map(complaint => {
+    key = (complaint.thread_id, complaint.number)
+    post =
+      threads.shown_post(db, user, key, db.posts.get(key) else panic("no post is ever deleted"))
+    ReportedPost { thread_title: threads.title_of(db, user, key.0), post, complaint }
+  })
+
+  reported.sorted_by(it => it.complaint.reports[0].at)
+}
+
+export query waiting_count(user: User, db: State) -> Int { complaints(db, user).size }
+
+// Each has at least one report that the user may read.
+fn complaints(db: State, user: User) -> List<Complaint> {
+  posts = Set.of(db.reports.all().keys().map(((thread_id, number, _)) => (thread_id, number)))
+  var found = List<Complaint>()
+  for key in posts { found.push(complaint_about(db, user, key)) }
+  found.filter(complaint => not complaint.reports.is_empty())
+}
+
+fn complaint_about(db: State, user: User, key: PostKey) -> Complaint {
+  reports = db.reports.all().under(key).values().filter_map(stored => {
+    Report { reason, at } = try access.report(db, user, key, stored)
+    some(ShownReport { reporter: account.name_of(db, stored.owner), reason, at })
+  })
+
+  Complaint { thread_id: key.0, number: key.1, reports: reports.sorted_by(report => report.at) }
+}
+
+// A member's second report of a post replaces their first.
+export mutation add(
+  user: User,
+  edit db: State,
+  edit tx: Tx,
+  thread_id: Text,
+  number: Int,
+  reason: Reason,
+) {
+  _ = access.post(db, user, (thread_id, number), :report)
+  db.reports.put((thread_id, number, user.id), Private(user.id, Report { reason, at: tx.now }))
+}
+
+export mutation dismiss(user: User, edit db: State, seen: Seen<Complaint>) {
+  key = (seen.value.thread_id, seen.value.number)
+  access.check_handles_reports(db, user, key)
+  complaint = complaint_about(db, user, key)
+  if complaint.reports.is_empty() {
+    fail calls.invalid("Another moderator has already dealt with this.")
+  }
+
+  seen.check_unchanged(complaint, message: "There's a new report about this post. Read it first.")
+  clear(edit db, key)
+}
+
+pub fn clear(edit db: State, key: PostKey) { _ = db.reports.remove_range(:under(key)) }

@@ -1,0 +1,75 @@
+import test_tabs { css }
+import server/scenarios { wait }
+import ./account { joined }
+import ./club { opened }
+import ./main { play }
+import ./people { invited }
+import ./posts { started }
+import ./removals { choose_rule, remove_first_post }
+
+test "reports wait for a moderator, who removes one post and keeps another"
+    with scenarios, test_tabs {
+  play(() => {
+    (owner, ann, bo) = (opened(), joined("ann"), joined("bo"))
+    id = started(ann)
+    _ = ann.send(Server.posts.reply(id, "Pellets for sale."))
+    member = bo.open_tab("/threads/{id}")
+    member.click("Report post 2")
+    member.type("What's wrong with it?", "An advert.")
+    member.click("Send report")
+    wait(2m)
+    bo.send(Server.reports.add(id, 1, "Dull."))
+    joined("cy").send(Server.reports.add(id, 2, "Spam."))
+    wait(1m)
+
+    tab = owner.open_tab("/reports")
+    expect tab.texts(css(".report p")) == ["An advert.", "Spam.", "Dull."]
+    expect tab.texts(css(".report small"))
+      == ["bo, 3 minutes ago", "cy, 1 minute ago", "bo, 1 minute ago"]
+    expect tab.texts(css("nav .badge")) == ["2"]
+    tab.click("Remove post 2")
+    choose_rule(tab, 2)
+    tab.click("Remove post")
+    expect tab.texts(css(".report p")) == ["Dull."] and tab.texts(css("nav .badge")) == ["1"]
+
+    tab.click("Keep the post")
+    expect tab.is_visible("Nothing is waiting") and tab.count(css("nav .badge")) == 0
+    expect member.texts(css(".post-body")) == ["They ate my beans."]
+  })
+}
+
+test "neither a member nor the post's author can read or dismiss a report" with scenarios {
+  play(() => {
+    (owner, bo, (mo, _)) = (opened(), joined("bo"), invited("mo", :moderator))
+    bo.send(Server.reports.add(started(mo), 1, "Rude."))
+    expect bo.send(Server.reports.waiting()) fails e and e.kind is :forbidden
+    expect mo.send(Server.reports.waiting()).is_empty()
+
+    seen = Seen.of(owner.send(Server.reports.waiting())[0].complaint)
+    for other in [bo, mo] {
+      expect other.send(Server.reports.waiting_count()) == 0
+      expect other.send(Server.reports.dismiss(seen)) fails e and e.kind is :forbidden
+    }
+  })
+}
+
+test "a report that the moderator hasn't seen isn't dismissed" with scenarios {
+  play(() => {
+    (owner, id) = (opened(), started(joined("ann")))
+    joined("bo").send(Server.reports.add(id, 1, "Dull."))
+    seen = Seen.of(owner.send(Server.reports.waiting())[0].complaint)
+    joined("cy").send(Server.reports.add(id, 1, "It has my address in it."))
+    expect owner.send(Server.reports.dismiss(seen)) fails e and e.message.contains("new report")
+  })
+}
+
+test "nobody reports their own post, or one that has been removed" with scenarios {
+  play(() => {
+    (owner, ann) = (opened(), joined("ann"))
+    id = started(ann)
+    reporting = Server.reports.add(id, 1, "Rude.")
+    expect ann.send(reporting) fails e and e.message.contains("your own post")
+    remove_first_post(owner, id, 1)
+    expect joined("bo").send(reporting) fails e and e.message.contains("already been removed")
+  })
+}
