@@ -29,6 +29,10 @@ pub fn check_thread(db: State, id: Str) {
   if not db.threads.has(id) { fail calls.not_found("There's no such thread.") }
 }
 
+pub fn posts_read(db: State, user: User, thread_id: Text) -> Int {
+  db.bookmarks.get((user.id, thread_id)) else 0
+}
+
 // Returns what a post says, or none if the user may not read it.
 pub fn content(db: State, user: User, key: PostKey) -> Content? {
   claim (result is not none)
@@ -61,7 +65,7 @@ pub fn check_handles_reports(db: State, user: User, key: PostKey) {
   }
 }
 
-fn is_author(db: State, user: User, key: PostKey) -> Bool {
+pub fn is_author(db: State, user: User, key: PostKey) -> Bool {
   db.posts.get(key)?.author_id == user.id
 }
 

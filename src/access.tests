@@ -99,6 +99,7 @@ fn set_up_users(name: Str) -> Customer {
   rude_thread = started(user, "Rudeness from {name}.")
   remove_first_post(owner, rude_thread, 1)
   restore_first_post(owner, rude_thread)
+  remove_first_post(owner, started(user, "An advert from {name}."), 2)
   clerk.send(Server.reports.add(rude_thread, 1, "Still rude, {name}."))
   Customer {
     people: [user],

@@ -9,14 +9,27 @@ pub State is saved_state.Stored {
 
   fn rules(before: State, after: State, edit tx: saved_state.Tx) {
     // A new table won't compile until it's listed here.
-    State { club, names, revisions, threads: _, posts: _, contents: _, removals: _, reports } =
-      after
+    State {
+      club,
+      names,
+      revisions,
+      threads: _,
+      posts: _,
+      contents: _,
+      removals: _,
+      bookmarks,
+      reports,
+    } = after
+
     today = after.day_at(tx.now)
     is_moderator = tx.role >= Role.moderator.rank()
     is_owner = tx.role >= Role.owner.rank()
 
     only_own_name = names.all_changes(before.names, (member_id, _, _) => member_id == tx.user_id)
     tx.guard_rule("only a moderator can set someone else's name", only_own_name or is_moderator)
+
+    only_own_bookmarks = bookmarks.all_changes(before.bookmarks, (key, _, _) => key.0 == tx.user_id)
+    tx.guard_rule("nobody marks a thread as read for someone else", only_own_bookmarks)
 
     only_own_reports = reports.all_changes(before.reports, (_, _, new_report) => {
       if new_report is some(report) { report.owner == tx.user_id } else { is_moderator }

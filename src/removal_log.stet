@@ -1,7 +1,8 @@
 // The record of every removal, which any member may read.
 import fields
 import time { Date }
-import server/backend { User }
+import server/backend { Now, User }
+import ./access
 import ./account
 import ./rulebook
 import ./state { Removal, State }
@@ -27,9 +28,25 @@ pub data LogEntry {
 
 pub LogEntry is fields.Fields
 
+const week = 168h
+
 // Gives the newest first.
 export query all(user: User, db: State) -> List<LogEntry> {
   db.removals.all().reversed().to_list().map(((id, removal)) => entry(db, user, id, removal))
+}
+
+// Gives the removals of the user's own posts in the past week, unless they've been overturned.
+export query recent_own(user: User, db: State, now: Now) -> List<LogEntry> {
+  var entries = List<LogEntry>()
+  for row in db.removals.all().reversed() {
+    removal = row.value()
+    if now - removal.removed_at > week { break }
+    if removal.overturned is none and access.is_author(db, user, removal.post) {
+      entries.push(entry(db, user, row.key(), removal))
+    }
+  }
+
+  entries
 }
 
 fn entry(db: State, user: User, id: Text, removal: Removal) -> LogEntry {

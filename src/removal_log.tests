@@ -51,3 +51,21 @@ test "an empty log says so" with scenarios, test_tabs {
     expect joined("ann").open_tab("/removals").is_visible("No post has been removed.")
   })
 }
+
+test "an author is told of a removal for a week, unless it's overturned" with scenarios, test_tabs {
+  play(() => {
+    Forum { mo, ann, old_thread, .. } = after_the_rules_changed()
+    disputed = started(ann)
+    remove_first_post(mo, old_thread, 2)
+    remove_first_post(mo, disputed, 1)
+    restore_first_post(mo, disputed)
+    wait(day * 6)
+    tab = ann.open_tab("/")
+    expect tab.texts(css(".own-removal"))
+      == ["mo removed a post of yours under rule 2, “No selling”."]
+    expect mo.send(Server.removal_log.recent_own()).is_empty()
+    tab.close()
+    wait(day + 1m)
+    expect ann.send(Server.removal_log.recent_own()).is_empty()
+  })
+}

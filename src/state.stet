@@ -116,6 +116,9 @@ pub type State {
   pub posts: store.Table<PostKey, Post> = store.Table(),
   pub removals: store.Table<Text, Removal, store.InMemory, RemovalIndexes> = store.Table(),
 
+  // By user id and thread id, the number of the last post that they've been shown.
+  pub bookmarks: store.Table<(Text, Text), Int> = store.Table(),
+
   // Each belongs to its post's author. Only access.content can look inside one.
   pub contents: store.Table<PostKey, Private<Content>> = store.Table(),
 

@@ -170,3 +170,8 @@ test "a report is in its maker's name, and only a moderator clears it" {
     == (user_id == "bo")
   expect is_allowed(user_id, db => db.reports.remove(("slugs", 1, "bo"))) == (user_id == "mo")
 }
+
+test "nobody marks a thread as read for someone else" {
+  expect is_allowed("ann", db => db.bookmarks.put(("ann", "slugs"), 2))
+  expect not is_allowed("owner", db => db.bookmarks.put(("ann", "slugs"), 2))
+}

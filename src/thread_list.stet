@@ -1,5 +1,6 @@
 // The list of threads.
 import server/backend { User }
+import ./access
 import ./account
 import ./state { State }
 import ./threads
@@ -7,8 +8,10 @@ import ./threads
 pub data ListedThread {
   key id: Text,
   title: Text,
+  is_title_removed: Bool,
   started_by: Text,
   post_count: Int,
+  posts_read: Int,
   last_author: Text,
   last_post_at: Moment,
 }
@@ -33,8 +36,10 @@ fn listed(db: State, user: User, id: Text) -> ListedThread {
   ListedThread {
     id,
     title: threads.title_of(db, user, id),
+    is_title_removed: db.is_removed((id, 1)),
     started_by: account.name_of(db, first.author_id),
     post_count,
+    posts_read: access.posts_read(db, user, id),
     last_author: account.name_of(db, last.author_id),
     last_post_at: last.written_at,
   }

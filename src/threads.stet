@@ -37,6 +37,13 @@ export query read(user: User, db: State, id: Text, page: Int) -> ThreadPage {
   ThreadPage { title: title_of(db, user, id), page: shown_page, page_count, posts }
 }
 
+// Going back to an earlier page doesn't make the later ones unread.
+export mutation mark_read(user: User, edit db: State, id: Text, through: Int) {
+  access.check_thread(db, id)
+  number = min(through, db.posts.count_under(id))
+  if number > access.posts_read(db, user, id) { db.bookmarks.put((user.id, id), number) }
+}
+
 pub fn title_of(db: State, user: User, thread_id: Text) -> Text {
   if db.removals.find(it => it.standing, (thread_id, 1)) is some((_, removal)) {
     return "Title removed under rule {removal.cites.0}"

@@ -73,3 +73,24 @@ test "older threads are on a second page of the list" with scenarios, test_tabs 
     expect tab.texts(css(".thread-title")) == ["Thread 2", "Thread 1"]
   })
 }
+
+test "the list tells each member how many posts they haven't seen" with scenarios, test_tabs {
+  play(() => {
+    (owner, ann) = (opened(), joined("ann"))
+    (id, tab) = (started(owner), ann.open_tab("/"))
+    expect tab.texts(css(".threads .badge")) == ["New"]
+    tab.click("Slugs")
+    _ = owner.send(Server.posts.reply(id, "This arrives while she's reading."))
+    wait(2s)
+    tab.click("All threads")
+    expect tab.count(css(".threads .badge")) == 0
+
+    ann.send(Server.threads.mark_read(id, each(1, 99)))
+    for _ in 0..3 { _ = owner.send(Server.posts.reply(id, "More.")) }
+    wait(2s)
+    expect tab.texts(css(".threads .badge")) == ["3 new"]
+    tab.click("Slugs")
+    expect tab.address().ends_with("#post-3")
+    expect joined("bo").open_tab("/").texts(css(".threads .badge")) == ["New"]
+  })
+}

@@ -3,10 +3,12 @@ import icons { Icon }
 import ../../src/account
 import ../../src/changes
 import ../../src/club
+import ../../src/removal_log
 import ../../src/thread_list { ThreadList }
 import ./coming_changes { ComingChanges, ComingChangesLink }
 import ./layout { NotOpenYet, Shell }
 import ./opening_form { OpeningForm }
+import ./own_removals { OwnRemovals }
 import ./thread_rows { ThreadRows }
 
 view HomeScreen(cursor: Text = "") at "/" in Shell {
@@ -14,6 +16,7 @@ view HomeScreen(cursor: Text = "") at "/" in Shell {
   live about = await Server.club.about()
   live coming = await Server.changes.coming()
   live list = await Server.thread_list.latest(cursor)
+  live own_removals = await Server.removal_log.recent_own()
 
   if @about is some(about) {
     <div class="with-sidebar">
@@ -24,6 +27,7 @@ view HomeScreen(cursor: Text = "") at "/" in Shell {
             <Icon name={icons.plus}/>"Start a thread"
           </a>
         </header>
+        <OwnRemovals entries={@own_removals}/>
         <ComingChangesLink count={@coming.size}/>
         <Threads list={@list} cursor={cursor}/>
       </div>

@@ -2,6 +2,7 @@
 import avatar { Avatar }
 import widgets/relative_time { RelativeTime }
 import ../../src/thread_list { ListedThread }
+import ./post_card
 
 pub view ThreadRows(threads: List<ListedThread>) {
   <ul class="card threads">
@@ -11,17 +12,34 @@ pub view ThreadRows(threads: List<ListedThread>) {
 
 view ThreadRow(thread: ListedThread) {
   live replies = thread.post_count - 1
+  live unread = thread.post_count - thread.posts_read
 
   <li>
     <Avatar name={thread.started_by}/>
     <div>
-      <a class="thread-title" href="/threads/{thread.id}">{thread.title}</a>
+      <a class="thread-title" class.removed={thread.is_title_removed} href={where_to_read(thread)}>
+        {thread.title}
+      </a>
       <small class="muted">
         "{thread.started_by} · "
         if @replies > 0 { "last reply by {thread.last_author} " }
         <RelativeTime at={thread.last_post_at} is_past={true}/>
       </small>
     </div>
-    <span class="replies muted">{@replies.with_noun("reply", "replies")}</span>
+    if @unread > 0 {
+      <span class="badge primary">
+        if thread.posts_read == 0 { "New" } else { "{@unread} new" }
+      </span>
+    }
+    <span class="wide-only replies muted">{@replies.with_noun("reply", "replies")}</span>
   </li>
+}
+
+// Someone who is partway through a thread goes to the first post that they haven't seen.
+fn where_to_read(thread: ListedThread) -> Href {
+  if 0 < thread.posts_read < thread.post_count {
+    post_card.address(thread.id, thread.posts_read + 1)
+  } else {
+    "/threads/{thread.id}"
+  }
 }

@@ -14,6 +14,14 @@ view ThreadScreen(id: Text, page: Int = 1) at "/threads/{id}" in Shell {
   live about = await Server.club.about()
   live thread = await Server.threads.read(id, page)
   live coming = await Server.changes.coming()
+  live last_shown = @thread.posts.last()?.number else 0
+
+  // If this is lost, the posts only stay marked as new, so it isn't worth a message.
+  task mark_read {
+    restart on @last_shown
+
+    await Server.threads.mark_read(id, @last_shown) catch _ {}
+  }
 
   <title>{@thread.title}</title>
 
