@@ -48,3 +48,4 @@ The brief is silent on these. Each says what the app does until the owner decide
 - A report waits until a moderator removes the post or keeps it. Reporting the same post again replaces the first report.
 - A removal is shown on its author's first screen for a week.
 - Posts count as read up to the last one on the furthest page that a member has opened.
+- A search uses its first ten words, shows up to 30 posts, and never finds a removed one.

@@ -20,6 +20,7 @@ test "each route keeps users apart" with scenarios {
     :shared("/_calls/club/about"),
     :shared("/_calls/thread_list/latest"),
     :shared("/_calls/threads/*"),
+    :shared("/_calls/search/find"),
     :shared("/_calls/removal_log/all"),
     :shared("/_calls/posts/reply"),
     :shared("/_calls/reports/add"),

@@ -12,6 +12,7 @@ import ./removals
 import ./reports
 import ./reset
 import ./rulebook
+import ./search
 import ./state { database }
 import ./thread_list
 import ./threads
@@ -35,6 +36,7 @@ pub fn add(edit router: backend.Router) {
   reports.add_routes(edit router)
   reset.add_routes(edit router)
   rulebook.add_routes(edit router)
+  search.add_routes(edit router)
   thread_list.add_routes(edit router)
   threads.add_routes(edit router)
   backend.add_sign_out(edit router, database)

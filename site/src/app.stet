@@ -9,6 +9,7 @@ import ./people_screen
 import ./reports_screen
 import ./reset_screens
 import ./rulebook_screens
+import ./search_screen
 import ./sign_in { SignInForm }
 import ./thread_screens
 

@@ -9,6 +9,7 @@ import ./coming_changes { ComingChanges, ComingChangesLink }
 import ./layout { NotOpenYet, Shell }
 import ./opening_form { OpeningForm }
 import ./own_removals { OwnRemovals }
+import ./search_screen { SearchForm }
 import ./thread_rows { ThreadRows }
 
 view HomeScreen(cursor: Text = "") at "/" in Shell {
@@ -48,6 +49,7 @@ view Threads(list: ThreadList, cursor: Str) {
       <p>"Be the first to say something."</p>
     </div>
   } else {
+    <SearchForm/>
     <ThreadRows threads={list.threads}/>
   }
   <div class="row">

@@ -1,0 +1,57 @@
+// Searching the posts.
+import icons { Icon }
+import router
+import widgets/relative_time { RelativeTime }
+import ../../src/search { Match }
+import ./layout { Shell }
+import ./post_card
+
+pub view SearchForm(words: Str = "") {
+  <form role="search" on.submit={show_results(form)}>
+    <div class="input">
+      <input
+        type="search"
+        name="words"
+        aria-label="Search the posts"
+        placeholder="Search the posts"
+        value={words}
+        required
+      />
+      <button class="ghost icon small" aria-label="Search"><Icon name={icons.search}/></button>
+    </div>
+  </form>
+}
+
+fn show_results(words: Text) { router.push("/threads/search?words={words}") }
+
+view SearchScreen(words: Text = "") at "/threads/search" in Shell {
+  live results = await Server.search.find(words)
+
+  <title>"Search"</title>
+  <div class="stack reading">
+    <a class="back" href="/"><Icon name={icons.arrow_left}/>"All threads"</a>
+    <h1>"Search"</h1>
+    <SearchForm words={words} key={words}/>
+    if @results.matches.is_empty() and not words.is_blank() {
+      <p class="empty">"No post has all of those words."</p>
+    }
+    for found in @results.matches key "{found.thread_id} {found.number}" {
+      <MatchCard found={found}/>
+    }
+    if @results.has_more {
+      <p class="muted">"There are more. Add a word to narrow the search."</p>
+    }
+  </div>
+}
+
+view MatchCard(found: Match) {
+  <div class="card stack match" style.gap=".25rem">
+    <a href={post_card.address(found.thread_id, found.number)}>
+      <strong>{found.thread_title}</strong>
+    </a>
+    <p>{found.excerpt}</p>
+    <small class="muted">
+      "{found.author} · " <RelativeTime at={found.written_at} is_past={true}/>
+    </small>
+  </div>
+}

@@ -1,0 +1,39 @@
+import test_tabs { css }
+import server/scenarios
+import ./account { joined }
+import ./club { opened }
+import ./main { play }
+import ./posts { started }
+import ./removals { remove_first_post }
+
+test "a search finds the posts that have all its words, unless they're removed"
+    with scenarios, test_tabs {
+  play(() => {
+    (owner, ann) = (opened(), joined("ann"))
+    id = started(ann, "They ate my beans.")
+    _ = ann.send(Server.posts.reply(id, "Beans again!"))
+    _ = ann.send(Server.posts.reply(id, "Café grounds keep SLUGS off beans."))
+    remove_first_post(owner, started(ann, "Beans for sale."), 2)
+
+    tab = ann.open_tab("/")
+    tab.type("Search the posts", "BEANS slugs")
+    tab.click("Search")
+    expect tab.texts(css(".match p"))
+      == ["Café grounds keep SLUGS off beans.", "They ate my beans."]
+    tab.type("Search the posts", "sale")
+    tab.click(css("button[aria-label=Search]"))
+    expect tab.is_visible("No post has all of those words.")
+  })
+}
+
+test "a search says so if it has left some posts out" with scenarios {
+  play(() => {
+    owner = opened()
+    for _ in 0..30 { _ = started(owner) }
+    expect not owner.send(Server.search.find("beans")).has_more
+    _ = started(owner)
+    results = owner.send(Server.search.find("beans"))
+    expect results.has_more and results.matches.size == 30
+    expect owner.send(Server.search.find(" ")).matches.is_empty()
+  })
+}
