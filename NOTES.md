@@ -49,3 +49,4 @@ The brief is silent on these. Each says what the app does until the owner decide
 - A removal is shown on its author's first screen for a week.
 - Posts count as read up to the last one on the furthest page that a member has opened.
 - A search uses its first ten words, shows up to 30 posts, and never finds a removed one.
+- Nobody can join, be invited or rename themselves under another member's name. A new name shows on their old posts too.

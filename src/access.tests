@@ -77,7 +77,7 @@ fn post_and_remove(author: TestClient, moderator: TestClient, insult: Str) -> Re
 
 // List what a lower role may use after `except`, so that a route that's added later is refused too.
 const only_for_owners = """
-  /_calls/club/open /_calls/changes/*
+  /_calls/club/open /_calls/club/rename /_calls/changes/*
   /_calls/people/* except /_calls/people/list /_calls/people/invite /_calls/people/withdraw
   /_calls/people/set_disabled /_calls/changes/coming
   """
@@ -108,6 +108,7 @@ fn set_up_users(name: Str) -> Customer {
     staff_only: [
       "/_calls/people/*",
       "/_calls/club/open",
+      "/_calls/club/rename",
       "/_calls/removals/*",
       "/_calls/reports/waiting",
       "/_calls/reports/dismiss",

@@ -1,5 +1,7 @@
 // Joining, signing in, and a user's own account.
-import calls
+import calls { Edit }
+import error
+import unicode
 import server/backend { Password, Session, User }
 import ../share/joining { anyone_may_join }
 import ./access
@@ -9,6 +11,14 @@ import ./state { database, State }
 pub type UserName = state.UserName
 
 pub fn name_of(db: State, user_id: Str) -> UserName { db.names.get(user_id) else "A former member" }
+
+pub const name_taken = "Another member goes by that name. Add an initial or a surname."
+
+// Posts and removals are signed with a name, so two members mustn't share one.
+pub fn is_name_taken(db: State, name: Str, user_id: Str) -> Bool {
+  wanted = unicode.name_key(name)
+  db.names.all().any(row => row.key() != user_id and unicode.name_key(row.value()) == wanted)
+}
 
 pub data Me { name: UserName, is_moderator: Bool, is_owner: Bool }
 
@@ -21,7 +31,7 @@ export query me(user: User, db: State) -> Me {
 }
 
 // The page calls this twice: the first call mails a code, and the second brings it. Without that, a
-// stranger could take someone's address, and be given their records by staff who go by it. The
+// stranger could take someone's address, and be given a role by an owner who goes by it. The
 // function that's passed last runs in the transaction that adds the user. It can refuse them or
 // save rows.
 export mutation join(
@@ -36,6 +46,7 @@ export mutation join(
   if not anyone_may_join { fail calls.forbidden("You need an invitation to join.") }
   account_mail.check_can_send()
   backend.sign_up_with_code(edit session, email, password, code, database, (draft, user) => {
+    if is_name_taken(draft.state, name, user.id) { fail error.bad_request(name_taken) }
     draft.state.names.insert(user.id, name)
   })
 }
@@ -44,6 +55,13 @@ export mutation sign_in(edit session: Session, email: Text, password: Password) 
   safe to repeat
 
   backend.sign_in(edit session, email, password, database)
+}
+
+export mutation rename(user: User, edit db: State, change: Edit<UserName>) -> UserName {
+  name = change.over(name_of(db, user.id))
+  if is_name_taken(db, name, user.id) { fail calls.invalid(name_taken) }
+  db.names.put(user.id, name)
+  name
 }
 
 export mutation change_password(

@@ -80,3 +80,35 @@ test "nobody joins without the code that was mailed to their address" with scena
     expect anonymous().send(Server.account.sign_in("bo@example.com", "a-password")) fails _
   })
 }
+
+test "a member changes their name, but nobody takes another's" with scenarios, test_tabs {
+  play(() => {
+    (ann, _) = (joined("ann"), joined("bo"))
+    tab = ann.open_tab("/account")
+    tab.type("Your name", " BO")
+    tab.click("Change your name")
+    expect tab.is_visible(name_taken)
+    tab.type("Your name", "Cy")
+    tab.click("Change your name")
+    expect ann.send(Server.account.me()).name == "Cy"
+
+    inviting = Server.people.invite("cy", "cy@example.com", :member)
+    expect signed_in("owner").send(inviting) fails e and e.message == name_taken
+    if anyone_may_join {
+      since = checkpoint()
+      _ = post_join("cy", none)
+      expect post_join("cy", mailed_code("cy", since)).contains(name_taken)
+    }
+  })
+}
+
+test "someone joins by the form, and signing out clears every tab" with scenarios, test_tabs {
+  play(() => {
+    tab = open_tab("/")
+    join_by_form(tab, "ann")
+    other_tab = open_tab("/rules")
+    other_tab.click("Account menu")
+    other_tab.click("Sign out")
+    expect tab.is_visible("Sign in") and not tab.is_visible("Account menu")
+  })
+}

@@ -1,5 +1,5 @@
 // Opening the forum, which gives the club its name, its calendar and its founding rules.
-import calls
+import calls { Edit }
 import time { Date }
 import tzdata
 import server/backend { Now, Tx, User }
@@ -16,8 +16,10 @@ export query about(_user: User, db: State, now: Now) -> OpenClub? {
   OpenClub { name, time_zone, opened_on, today: db.day_at(now) }
 }
 
+const not_open = "The forum isn't open yet."
+
 pub fn check_open(db: State) {
-  if db.club is none { fail calls.invalid("The forum isn't open yet.") }
+  if db.club is none { fail calls.invalid(not_open) }
 }
 
 const regions: [Str] = [
@@ -52,4 +54,12 @@ export mutation open(user: User, edit db: State, edit tx: Tx, opening: Opening) 
 
     db.revisions.insert((index + 1, today), Revision { wording: rule.wording, announced_on: today })
   }
+}
+
+export mutation rename(user: User, edit db: State, change: Edit<ClubName>) -> ClubName {
+  access.check_owner(user)
+  club = db.club else fail calls.invalid(not_open)
+  name = change.over(club.name)
+  db.club = Club { ..club, name }
+  name
 }

@@ -61,3 +61,15 @@ test "the club's day begins at midnight in its own time zone" with scenarios {
     expect owner.send(Server.club.about())?.today == march(2)
   })
 }
+
+test "only an owner renames the club" with scenarios, test_tabs {
+  play(() => {
+    (tab, ann) = (opened().open_tab("/account"), joined("ann"))
+    tab.type("Club name", "Diggers")
+    tab.click("Rename the club")
+    expect tab.texts(css(".brand")) == ["Diggers"]
+    expect not ann.open_tab("/account").is_visible("Rename the club")
+    expect ann.send(Server.club.rename(Edit.of("Diggers", "Ann's"))) fails e
+      and e.kind is :forbidden
+  })
+}

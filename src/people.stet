@@ -4,6 +4,7 @@
 //
 // Nothing here sets a password or an address, since whoever can do that can sign in as anyone, and
 // read what's private to them. People choose their own passwords, by a link that's mailed to them.
+import calls
 import fields
 import server/backend { After, Staff, Tx }
 import server/members
@@ -67,6 +68,10 @@ Invitation is backend.Change {
     if @role is not :member { roles.check_at_least(staff.role, :owner) }
     member = password_reset.invite(edit tx, @email, members.as_staff(staff), database)
     members.set_role(edit tx, member.id, @role.rank(), members.as_staff(staff), database)
+    if account.is_name_taken(db, @name, member.id) {
+      fail calls.invalid(account.name_taken, field: "name")
+    }
+
     db.names.put(member.id, @name)
   }
 }
