@@ -8,17 +8,18 @@
   --font-heading: var(--font-serif);
   --font-size: 15px;
   --radius: 8px;
-  --paper: light-dark(#faf6ef, #191614);
+  --paper: light-dark(#faf6ef, #12100e);
   --in-force: light-dark(#24683f, #7cc99a);
   --coming: light-dark(#925a06, #e8b562);
 }
 
-body { background: var(--paper) }
+html, body { background: var(--paper) }
 main { overflow-wrap: anywhere }
 .shell > main { max-width: 70rem }
 
 /* The look spaces an article as prose, but these are cards that set their own gaps. */
-article.card, article.card > *, article.card p { margin-block: 0 }
+article.card > :not(dialog), article.card p { margin-block: 0 }
+article.card form { max-width: none }
 
 .reading { width: 100%; max-width: 46rem; margin-inline: auto; gap: 1.25rem }
 .with-sidebar { display: grid; grid-template-columns: minmax(0, 1fr) 19rem; gap: 2.5rem; align-items: start }
@@ -32,14 +33,17 @@ article.card, article.card > *, article.card p { margin-block: 0 }
 .two-lines a:not(:hover) { color: inherit; text-decoration: none }
 .two-lines small { font-weight: 400; color: var(--muted-foreground) }
 dialog.roomy { width: 40rem; max-width: calc(100vw - 1.5rem) }
-.brand { font-family: var(--font-serif); font-size: 1.1rem }
-.account-menu .wide-only { max-width: 10rem; overflow: hidden; text-overflow: ellipsis; white-space: nowrap }
+.brand { flex-shrink: 1; min-width: 0; font-family: var(--font-serif); font-size: 1.1rem }
+.brand span, .own-name { overflow: hidden; text-overflow: ellipsis; white-space: nowrap }
+.own-name { max-width: 10rem }
+@media (max-width: 64rem) { .own-name { display: none } }
 
 /* Signing in */
 .lobby { max-width: 28rem }
 .lobby > hgroup { display: grid; justify-items: center; gap: .5rem; margin-top: 4vh; text-align: center }
 .lobby .wordmark { font: 600 1.75rem var(--font-serif); color: var(--foreground) }
 .lobby h1 { font-size: 1.25rem }
+.sign-in button { width: 100% }
 .signed-out { visibility: hidden }
 .sign-in-again { width: 26rem; border: 0; background: none; box-shadow: none }
 .sign-in-again[open] { display: grid; gap: 1rem }

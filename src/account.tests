@@ -105,6 +105,7 @@ test "a member changes their name, but nobody takes another's" with scenarios, t
 test "someone joins by the form, and signing out clears every tab" with scenarios, test_tabs {
   play(() => {
     tab = open_tab("/")
+    expect tab.is_visible("The Rules at the Time")
     join_by_form(tab, "ann")
     other_tab = open_tab("/rules")
     other_tab.click("Account menu")

@@ -62,7 +62,7 @@ test "an author is told of a removal for a week, unless it's overturned" with sc
     wait(day * 6)
     tab = ann.open_tab("/")
     expect tab.texts(css(".own-removal"))
-      == ["mo removed a post of yours under rule 2, “No selling”."]
+      == ["mo removed your post of Mar 1 under rule 2, “No selling”."]
     expect mo.send(Server.removal_log.recent_own()).is_empty()
     tab.close()
     wait(day + 1m)

@@ -20,10 +20,10 @@ pub view ComingChanges(coming: List<Change>, today: Date) {
   </section>
 }
 
-// On a phone the changes are below the threads, so this points to them from above.
+// On a narrow screen the changes are below the threads, so this points to them from above.
 pub view ComingChangesLink(count: Int) {
   if count > 0 {
-    <a class="alert warning narrow-only" href="#coming">
+    <a class="alert warning pointer" href="#coming">
       <Icon name={icons.calendar_clock}/>
       "{count.with_noun("change", "changes")} coming to the house rules"
     </a>

@@ -13,7 +13,7 @@ import ./sign_in { SignInAgain }
 pub const app_name = "The Rules at the Time"
 
 // Goes around every screen.
-view Layout(children: view()) {
+pub view Layout(children: view()) {
   <title>{app_name}</title>
   if Server.session_ended { <SignInAgain/> }
 
@@ -27,7 +27,10 @@ view Layout(children: view()) {
 }
 
 // Goes around the screens that a visitor can see.
-pub view Lobby(children: view()) in Layout {
+pub view Lobby(children: view()) in Layout { <LobbyFrame>children()</LobbyFrame> }
+
+// The error page draws this itself, since it stays in the layout of the screen that was refused.
+pub view LobbyFrame(children: view()) {
   <main class="flow narrow lobby">
     <hgroup>
       <span class="seal" aria-hidden="true">"§"</span>
@@ -48,7 +51,9 @@ pub view Shell(children: view()) in Layout {
 
   <div class="shell">
     <header>
-      <a class="brand" href="/"><Icon name={icons.scale}/>{@about?.name else app_name}</a>
+      <a class="brand" href="/">
+        <Icon name={icons.scale}/><span>{@about?.name else app_name}</span>
+      </a>
       <nav>
         <a href="/" aria-current={current("threads")}>
           <Icon name={icons.messages_square}/>"Threads"
@@ -79,9 +84,9 @@ fn current(section: Str) -> Literal? {
 }
 
 view AccountMenu(name: Str) {
-  <menus.Menu class="ghost account-menu" aria-label="Account menu">
+  <menus.Menu class="ghost" aria-label="Account menu">
     view label() {
-      <Avatar name={name}/> <span class="wide-only">{name}</span>
+      <Avatar name={name}/> <span class="own-name">{name}</span>
     }
     <menus.MenuLink href="/account">"Your account"</menus.MenuLink>
     <menus.MenuItem on.click={Server.sign_out("/")}>"Sign out"</menus.MenuItem>

@@ -26,13 +26,13 @@ view ReportsScreen() at "/reports" in Shell {
 
   for reported in @waiting key "{reported.post.thread_id} {reported.post.number}" {
     post = reported.post
-    <section>
+    <div class="stack reported">
       <h2><a href={post_card.address(post.thread_id, post.number)}>{reported.thread_title}</a></h2>
-      <div class="with-sidebar" style.gap="1rem">
+      <div class="with-sidebar">
         <PostCard post={post} about={open_club}/>
         <ComplaintCard complaint={reported.complaint}/>
       </div>
-    </section>
+    </div>
   }
 }
 
@@ -40,6 +40,7 @@ view ComplaintCard(complaint: Complaint) {
   live decision = calls.deciding_on(complaint)
 
   <div class="card stack">
+    <h3><Icon name={icons.flag}/>{complaint.reports.size.with_noun("report", "reports")}</h3>
     for i, report in complaint.reports key i {
       <div class="report">
         <p class="post-body">{report.reason}</p>

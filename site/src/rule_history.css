@@ -6,7 +6,7 @@ small { color: var(--muted-foreground) }
 
 .version {
   --tone: var(--muted-foreground);
-  position: relative; display: grid; grid-template-columns: 13rem 1fr 9.5rem; gap: .5rem 1.5rem;
+  position: relative; display: grid; grid-template-columns: 13rem 1fr 11rem; gap: .5rem 1.5rem;
   padding-inline-start: 2.95rem;
 }
 .version:not(:last-child) { padding-bottom: 1.25rem }
@@ -31,7 +31,7 @@ small { color: var(--muted-foreground) }
 .when strong { color: var(--tone) }
 
 .tally .muted { font-weight: 400 }
-.bar { max-width: 9.5rem; margin-block: .15rem; border-radius: 3px; background: var(--muted) }
+.bar { max-width: 11rem; margin-block: .15rem; border-radius: 3px; background: var(--muted) }
 .bar > div { min-width: 6px; height: 6px; border-radius: 3px; background: var(--primary-text) }
 
 @media (max-width: 56rem) {

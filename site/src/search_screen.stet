@@ -10,7 +10,7 @@ pub view SearchForm(words: Str = "") {
   <form role="search" on.submit={show_results(form)}>
     <div class="input">
       <input
-        type="search"
+        enterkeyhint="search"
         name="words"
         aria-label="Search the posts"
         placeholder="Search the posts"
