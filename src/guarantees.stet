@@ -1,5 +1,6 @@
 // What every change to the saved data has to keep true, whichever mutation makes it. Each guarantee
-// is proved for all of them, and is tested again as a change is saved.
+// is checked as a change is saved. Those with a `proved require` are also proved for every
+// mutation.
 part of state
 
 pub State is saved_state.Stored {
@@ -60,6 +61,12 @@ pub State is saved_state.Stored {
     kept_notice =
       tx.keeps_rule("a rule only changes with a week's notice", gives_notice(before, after, today))
     proved require kept_notice
+
+    // Nobody is caught by a rule that was made after they wrote. This can't be checked as a change
+    // is saved, since it's about every row, so it's only proved.
+    if not tx.skips_proof {
+      proved require before.club is none or has_same_past(before, after, today)
+    }
 
     kept_authors = tx.keeps_rule(
       "only its author writes a post, and nobody deletes it",

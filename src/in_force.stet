@@ -29,3 +29,10 @@ pub fn State.start_in_force(self, rule: Int, day: Date) -> Date? {
 pub proof fn at_most_one_wording_is_in_force(db: State, rule: Int, day: Date, a: Date, b: Date) {
   claim if db.is_in_force(rule, a, day) and db.is_in_force(rule, b, day) { a == b }
 }
+
+// Every revision that has started by `today` is the same in both, and none has been added.
+spec fn has_same_past(before: State, after: State, today: Date) -> Bool {
+  every key: RevisionKey {
+    if key.1 <= today { after.revisions.row(key) == before.revisions.row(key) }
+  }
+}

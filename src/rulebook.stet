@@ -32,6 +32,11 @@ export query history(_user: User, db: State, now: Now) -> List<Rule> {
 export query on_day(_user: User, db: State, day: Date) -> List<Citation> { in_force_on(db, day) }
 
 pub fn in_force_on(db: State, day: Date) -> List<Citation> {
+  claim every cited in result {
+    db.start_in_force(cited.rule, day) == cited.starts_on
+      and db.revisions.row((cited.rule, cited.starts_on))?.wording == cited.wording
+  }
+
   rule_numbers(db).filter_map(rule => some(citation(db, rule, try db.start_in_force(rule, day))))
 }
 
