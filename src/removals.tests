@@ -8,6 +8,7 @@ import ./main { play }
 import ./people { invited }
 import ./posts { edit_first_post, post_in, started }
 import ./threads { ShownPost }
+import ./rulebook
 
 pub fn removing(post: ShownPost, rule: Int, note: Note = "") -> calls.ExportCall<()> {
   ShownPost { thread_id, number, content, judged_on, .. } = post
@@ -86,6 +87,42 @@ test "of two moderators who remove a post at once, one is told that it's gone" w
       expect replies.count(reply => reply.status() == 200) == 1
       expect replies.count(reply => reply.contains("has already been removed")) == 1
     })
+  })
+}
+
+test "when an edit races a removal, exactly one of them is saved" with scenarios {
+  play(() => {
+    Forum { mo, ann, old_thread, .. } = after_the_rules_changed()
+    post = post_in(mo, old_thread)
+    content = post.content else never
+    editing = Server.posts.update(old_thread, 1, calls.Edit.of(content, Content {
+      ..content,
+      body: "Sorry.",
+    }))
+
+    simulate(only: [], () => {
+      replies = tasks.map_index(2, i => if i == 0 {
+        ann.post_call(editing)
+      } else {
+        mo.post_call(removing(post, 2))
+      })
+
+      expect replies.count(reply => reply.status() == 200) == 1
+      saved = post_in(mo, old_thread)
+      expect (saved.removal is none) == (saved.judged_on == march(9))
+    })
+  })
+}
+
+test "a removal is counted once, even if the server crashes or its disk fails" with scenarios {
+  set_time_limit(2m)
+  play(() => {
+    owner = opened()
+    removal = removing(post_in(owner, started(joined("ann"))), 1)
+    same_call = owner.with_header("idempotency-key", "k1")
+    _ = simulate(() => same_call.post_call(removal))
+    same_call.send(removal)
+    expect owner.send(Server.rulebook.history())[0].versions[0].removals == 1
   })
 }
 
@@ -182,6 +219,21 @@ test "the wordings on offer follow an edit that's made while the dialog is open"
     expect tab.screen().contains("has changed since") and post_in(mo, old_thread).removal is none
     tab.click("Remove post")
     expect tab.texts(css(".removal .wording")) == ["Stick to gardening."]
+  })
+}
+
+test "an author whose post is removed as they edit it doesn't lose their words"
+    with scenarios, test_tabs {
+  play(() => {
+    (owner, ann) = (opened(), joined("ann"))
+    id = started(ann)
+    tab = ann.open_tab("/threads/{id}")
+    tab.click("Edit post 1")
+    tab.type("Your post", "A long apology.")
+    remove_first_post(owner, id, 1)
+    wait(2s)
+    expect tab.texts(css(".removal .wording")) == ["No insults."]
+    expect tab.screen().contains("A long apology.")
   })
 }
 
