@@ -204,6 +204,20 @@ test "an owner adds a rule, repeals one, and brings it back" with scenarios, tes
   })
 }
 
+test "an owner puts off a repeal, starting from the day that it has" with scenarios, test_tabs {
+  play(() => {
+    owner = opened()
+    owner.send(Server.changes.revise(2, none, march(20)))
+    tab = owner.open_tab("/rules")
+    tab.click("Correct the change to rule 2 on Mar 20, 2027")
+    expect tab.value("Takes effect on") == "2027-03-20"
+    tab.type("Takes effect on", "2027-03-25")
+    tab.click("Announce it")
+    expect tab.texts(css(".coming .when strong")) == ["To be repealed"]
+    expect tab.texts(css(".coming .dates")) == ["From Mar 25, 2027"]
+  })
+}
+
 test "a rewording that's left blank isn't taken for a repeal" with scenarios, test_tabs {
   play(() => {
     owner = opened()

@@ -1,6 +1,7 @@
 import test_tabs { css }
 import server/scenarios { TestClient, day, wait }
 import ./account { joined }
+import ./club { opened }
 import ./main { play }
 import ./posts { edit_first_post, post_in, started }
 import ./removals { Forum, after_the_rules_changed, remove_first_post, restore_first_post }
@@ -43,6 +44,17 @@ test "the log lists every removal as it was made, newest first" with scenarios, 
     expect tab.texts(css("tbody tr > :nth-child(3)"))
       == [10, 9, 9, 9, 9].map(date => "Mar {date}, 2027")
     expect tab.texts(css("tbody tr > :nth-child(4)")) == ["Owner", "mo", "mo", "mo", "mo"]
+  })
+}
+
+test "a removal is dated by the club's calendar, and not the reader's" with scenarios, test_tabs {
+  play(() => {
+    owner = opened("Pacific/Honolulu")  // It's still February 28 there.
+    remove_first_post(owner, started(joined("ann")), 1)
+    tab = owner.open_tab("/removals")
+    expect tab.texts(css("tbody tr > :nth-child(3)")) == ["Feb 28, 2027"]
+    tab.click("Title removed under rule 1")
+    expect tab.texts(css(".verdict")) == ["Removed by Owner on Feb 28, 2027 under rule 1"]
   })
 }
 

@@ -68,3 +68,16 @@ test "members see what's about to change, until it has" with scenarios, test_tab
     expect tab.texts(css(".starts")) == ["In 7 days · Mar 20, 2027", "In 12 days · Mar 25, 2027"]
   })
 }
+
+test "on a wording's last day it's still in force, and the new words are marked"
+    with scenarios, test_tabs {
+  play(() => {
+    owner = opened()
+    owner.send(Server.changes.revise(1, be_kinder, march(9)))
+    wait(day * 7)
+    tab = owner.open_tab("/")
+    expect tab.has_text(css(".change ins"), "or sarcasm") and tab.count(css(".change del")) == 0
+    tab.click("Rulebook")
+    expect tab.texts(css("#rule-1 .when strong")) == ["Coming", "In force"]
+  })
+}
