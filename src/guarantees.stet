@@ -12,34 +12,21 @@ pub State is saved_state.Stored {
     // A new table won't compile until it's listed here.
     State {
       club,
-      names,
+      names: _,
       revisions,
       threads: _,
       posts: _,
       contents: _,
       removals: _,
-      bookmarks,
-      reports,
+      bookmarks: _,
+      reports: _,
     } = after
 
     today = after.day_at(tx.now)
     is_moderator = tx.role >= Role.moderator.rank()
     is_owner = tx.role >= Role.owner.rank()
 
-    only_own_name = names.all_changes(before.names, (member_id, _, _) => member_id == tx.user_id)
-    tx.guard_rule("only a moderator can set someone else's name", only_own_name or is_moderator)
-
-    only_own_bookmarks = bookmarks.all_changes(before.bookmarks, (key, _, _) => key.0 == tx.user_id)
-    tx.guard_rule("nobody marks a thread as read for someone else", only_own_bookmarks)
-
-    only_own_reports = reports.all_changes(before.reports, (_, _, new_report) => {
-      if new_report is some(report) { report.owner == tx.user_id } else { is_moderator }
-    })
-
-    tx.guard_rule(
-      "a report is in its maker's name, and only a moderator clears it",
-      only_own_reports,
-    )
+    guard_own_rows(before, after, edit tx)
 
     kept_owner = tx.keeps_rule(
       "only an owner changes the club or its rules",
@@ -97,6 +84,8 @@ pub State is saved_state.Stored {
   }
 }
 
+// ## The rulebook
+
 fn keeps_calendar(before: State, after: State) -> Bool {
   was = before.club else return true
   after.club is some(club) and club.time_zone == was.time_zone and club.opened_on == was.opened_on
@@ -126,6 +115,8 @@ fn gives_notice(before: State, after: State, today: Date) -> Bool {
   })
 }
 
+// ## Posts
+
 fn keeps_authors(before: State, after: State, user_id: Str) -> Bool {
   own_posts = after.posts.all_changes(before.posts, (_, old_post, new_post) => {
     new_post?.author_id == user_id and (old_post is none or old_post?.author_id == user_id)
@@ -152,6 +143,8 @@ fn dates_posts(before: State, after: State, today: Date) -> Bool {
 
   only_today and follows_edits
 }
+
+// ## Removals
 
 fn cites_rules_at_the_time(before: State, after: State) -> Bool {
   after.removals.all_changes(before.removals, (_, old_removal, new_removal) => {
@@ -186,4 +179,23 @@ fn keeps_removed_posts(before: State, after: State) -> Bool {
       before.contents,
       (key, old_content, _) => old_content is none or not after.is_removed(key),
     )
+}
+
+// ## What's each member's own
+
+fn guard_own_rows(before: State, after: State, edit tx: saved_state.Tx) {
+  is_moderator = tx.role >= Role.moderator.rank()
+  only_own_name =
+    after.names.all_changes(before.names, (member_id, _, _) => member_id == tx.user_id)
+  tx.guard_rule("only a moderator can set someone else's name", only_own_name or is_moderator)
+
+  only_own_bookmarks =
+    after.bookmarks.all_changes(before.bookmarks, (key, _, _) => key.0 == tx.user_id)
+  tx.guard_rule("nobody marks a thread as read for someone else", only_own_bookmarks)
+
+  only_own_reports = after.reports.all_changes(before.reports, (_, _, new_report) => {
+    if new_report is some(report) { report.owner == tx.user_id } else { is_moderator }
+  })
+
+  tx.guard_rule("a report is in its maker's name, and only a moderator clears it", only_own_reports)
 }
