@@ -8,6 +8,7 @@ The brief is silent on these. Each says what the app does until the owner decide
 - **Does calling off a change need notice?** No, since the rule that members already follow just carries on. Correcting a change does need a fresh week.
 - **May authors delete their posts?** No, since that would be a removal that cites no rule. They can edit them.
 - **Does a removal still count once it's overturned?** No. The rulebook shows those separately.
+- **Who judges a report about the only moderator's post?** Nobody, until there's a second. A moderator never sees a report about their own post, and can't restore their own post either.
 - **Who may join?** Anyone who confirms an email address. share/joining.stet can make it by invitation only.
 
 ## Rules that must always hold
