@@ -1,5 +1,6 @@
 // These tests break each guarantee on purpose. The mutations never do, so nothing else would notice
-// if one were weakened or removed.
+// if one were weakened or removed. Each says which guarantee has to refuse the change, so that one
+// can't cover for another.
 import ./club { be_kind, march, no_selling }
 
 // Rule 1 has been reworded from March 10, which is today, and is to be repealed from March 11.
@@ -69,51 +70,70 @@ table role_of(user_id: Str) -> Role {
   else          => :member
 }
 
-fn is_allowed(user_id: Str, make_edit: fn(edit State)) -> Bool {
+// Returns the name of the first guarantee that the change breaks, or none if it's allowed.
+fn broken_by(user_id: Str, make_edit: fn(edit State)) -> Text? {
   before = sample_state()
   var after = copy before, tx = saved_state.fake_tx(user_id, noon_today(), role_of(user_id).rank())
   make_edit(edit after)
   saved_state.run_rules(before, after, edit tx)
-  tx.broken_rule is none
+  tx.broken_rule.map(broken => "{broken.text()}")
 }
 
+fn unless(is_allowed: Bool, guarantee: Str) -> Text? {
+  if is_allowed { none } else { guarantee }
+}
+
+const own_name = "only a moderator can set someone else's name"
+const only_owner = "only an owner changes the club or its rules"
+const fixed_calendar = "the club's calendar never changes"
+const settled_wordings = "a wording that has taken effect is never altered"
+const weeks_notice = "a rule only changes with a week's notice"
+const only_author = "only its author writes a post, and nobody deletes it"
+const day_written = "a post is judged by the day it was last written"
+const rules_at_the_time = "a removal cites a wording that was in force on its post's day"
+const on_the_record = "only a moderator makes or overturns a removal, which stays on the record"
+const evidence_kept = "a removed post isn't edited"
+const own_report = "a report is in its maker's name, and only a moderator clears it"
+const own_bookmark = "nobody marks a thread as read for someone else"
+
 test "only a moderator can set someone else's name" {
-  expect is_allowed(each("ann", "mo"), db => db.names.put("ann", "Ann"))
-  expect not is_allowed("bo", db => db.names.put("ann", "Ann"))
+  expect broken_by(each("ann", "mo"), db => db.names.put("ann", "Ann")) is none
+  expect broken_by("bo", db => db.names.put("ann", "Ann")) == own_name
 }
 
 test "only an owner changes the club or its rules" {
   user_id = each("owner", "mo", "ann")
   renamed = Club { ..sample_club(), name: "Diggers" }
-  expect is_allowed(user_id, db => { db.club = renamed }) == (user_id == "owner")
-  expect is_allowed(user_id, db => db.revisions.remove((1, march(11)))) == (user_id == "owner")
+  expected = unless(user_id == "owner", only_owner)
+  expect broken_by(user_id, db => { db.club = renamed }) == expected
+  expect broken_by(user_id, db => db.revisions.remove((1, march(11)))) == expected
 }
 
 test "the club's calendar never changes" {
-  expect not is_allowed("owner", db => { db.club = none })
-  expect not is_allowed("owner", db => {
-    db.club = Club { ..sample_club(), time_zone: "Asia/Tokyo" }
-  })
-
-  expect not is_allowed("owner", db => { db.club = Club { ..sample_club(), opened_on: march(2) } })
+  moved = Club { ..sample_club(), time_zone: "Asia/Tokyo" }
+  redated = Club { ..sample_club(), opened_on: march(2) }
+  for club in [none, some(moved), some(redated)] {
+    expect broken_by("owner", db => { db.club = club }) == fixed_calendar
+  }
 }
 
 test "a wording that has taken effect is never altered, even on its first day" {
   settled = (1, march(each(1, 10)))
   altered = revision(Wording { title: "Be kind", text: "No jokes." }, announced: 1)
-  expect not is_allowed("owner", db => db.revisions.remove(settled))
-  expect not is_allowed("owner", db => db.revisions.put(settled, altered))
+  expect broken_by("owner", db => db.revisions.remove(settled)) == settled_wordings
+  expect broken_by("owner", db => db.revisions.put(settled, altered)) == settled_wordings
 }
 
 test "a rule only changes with a week's notice" {
   (rule, day) = (each(1, 2), each(5, 11, 17, 18, 31))
-  expect is_allowed("owner", db => db.revisions.put((rule, march(day)), revision(be_kind)))
-    == (day >= 18)
+  expect broken_by("owner", db => db.revisions.put((rule, march(day)), revision(be_kind)))
+    == unless(day >= 18, weeks_notice)
 }
 
 test "a notice can't be backdated" {
   backdated = revision(be_kind, announced: 2)
-  expect not is_allowed("owner", db => db.revisions.put((1, march(each(12, 20))), backdated))
+  expect broken_by("owner", db => db.revisions.put((1, march(each(12, 20))), backdated))
+    == weeks_notice
 }
 
 test "a wording is in force from its first day until the next revision's" {
@@ -125,53 +145,57 @@ test "a wording is in force from its first day until the next revision's" {
 }
 
 test "only its author writes a post, and nobody deletes it" {
-  expect is_allowed("bo", db => put_post(edit db, 9, "bo", 10))
-  expect not is_allowed("bo", db => put_post(edit db, 9, "ann", 10))
-  expect not is_allowed("owner", db => put_post(edit db, 1, each("ann", "owner"), 10))
-  expect not is_allowed("owner", db => put_text(edit db, 2, each("ann", "owner"), "Edited."))
-  expect not is_allowed("ann", db => db.posts.remove(("slugs", 2)))
-  expect not is_allowed("ann", db => db.contents.remove(("slugs", 2)))
+  name = each("ann", "owner")
+  expect broken_by("bo", db => put_post(edit db, 9, "bo", 10)) is none
+  expect broken_by("bo", db => put_post(edit db, 9, "ann", 10)) == only_author
+  expect broken_by("owner", db => put_post(edit db, 1, name, 10)) == only_author
+  expect broken_by("owner", db => put_text(edit db, 2, name, "Edited.")) == only_author
+  expect broken_by("ann", db => db.posts.remove(("slugs", 2))) == only_author
+  expect broken_by("ann", db => db.contents.remove(("slugs", 2))) == only_author
 }
 
 test "a post is judged by the day it was last written" {
   (number, day) = (each(1, 9), each(8, 10, 11))
-  expect is_allowed("ann", db => put_post(edit db, number, "ann", day)) == (day == 10)
-  expect not is_allowed("ann", db => put_text(edit db, 1, "ann", "Edited on the quiet."))
+  expect broken_by("ann", db => put_post(edit db, number, "ann", day))
+    == unless(day == 10, day_written)
+  expect broken_by("ann", db => put_text(edit db, 1, "ann", "Edited on the quiet.")) == day_written
 }
 
 test "a removal cites a wording that was in force on its post's day" {
   (number, judged, cited) = (each(1, 2, 9), each(9, 10), each(1, 5, 10, 11))
-  expect is_allowed("mo", db => db.removals.put("new", removal_by("mo", number, judged, cited)))
-    == ((number, judged, cited) is (1, 9, 1) | (2, 10, 10))
+  expect broken_by("mo", db => db.removals.put("new", removal_by("mo", number, judged, cited)))
+    == unless((number, judged, cited) is (1, 9, 1) | (2, 10, 10), rules_at_the_time)
 }
 
 test "only a moderator makes or overturns a removal, in their own name" {
-  expect not is_allowed("bo", db => db.removals.put("new", removal_by("bo", 2)))
-  expect not is_allowed("mo", db => db.removals.put("new", removal_by("max", 2)))
-  expect is_allowed("mo", db => overturn(edit db, 3, "mo"))
-  expect not is_allowed("bo", db => overturn(edit db, 3, "bo"))
-  expect not is_allowed("mo", db => overturn(edit db, 3, "max"))
-  expect not is_allowed("mo", db => overturn(edit db, 4, "mo"))
+  expect broken_by("bo", db => db.removals.put("new", removal_by("bo", 2))) == on_the_record
+  expect broken_by("mo", db => db.removals.put("new", removal_by("max", 2))) == on_the_record
+  expect broken_by("mo", db => overturn(edit db, 3, "mo")) is none
+  expect broken_by("bo", db => overturn(edit db, 3, "bo")) == on_the_record
+  expect broken_by("mo", db => overturn(edit db, 3, "max")) == on_the_record
+  expect broken_by("mo", db => overturn(edit db, 4, "mo")) == on_the_record
 }
 
 test "a removal stays on the record" {
-  expect not is_allowed("owner", db => db.removals.remove("3"))
-  expect not is_allowed("max", db => db.removals.put("3", removal_by("max", 3, cited: 1)))
+  expect broken_by("owner", db => db.removals.remove("3")) == on_the_record
+  expect broken_by("max", db => db.removals.put("3", removal_by("max", 3, cited: 1)))
+    == on_the_record
 }
 
 test "a removed post isn't edited" {
-  expect is_allowed("ann", db => put_text(edit db, 2, "ann", "Sorry."))
-  expect not is_allowed("ann", db => put_text(edit db, 3, "ann", "Sorry."))
+  expect broken_by("ann", db => put_text(edit db, 2, "ann", "Sorry.")) is none
+  expect broken_by("ann", db => put_text(edit db, 3, "ann", "Sorry.")) == evidence_kept
 }
 
 test "a report is in its maker's name, and only a moderator clears it" {
   user_id = each("ann", "bo", "mo")
-  expect is_allowed(user_id, db => db.reports.put(("slugs", 2, "bo"), report_by_bo()))
-    == (user_id == "bo")
-  expect is_allowed(user_id, db => db.reports.remove(("slugs", 1, "bo"))) == (user_id == "mo")
+  expect broken_by(user_id, db => db.reports.put(("slugs", 2, "bo"), report_by_bo()))
+    == unless(user_id == "bo", own_report)
+  expect broken_by(user_id, db => db.reports.remove(("slugs", 1, "bo")))
+    == unless(user_id == "mo", own_report)
 }
 
 test "nobody marks a thread as read for someone else" {
-  expect is_allowed("ann", db => db.bookmarks.put(("ann", "slugs"), 2))
-  expect not is_allowed("owner", db => db.bookmarks.put(("ann", "slugs"), 2))
+  expect broken_by("ann", db => db.bookmarks.put(("ann", "slugs"), 2)) is none
+  expect broken_by("owner", db => db.bookmarks.put(("ann", "slugs"), 2)) == own_bookmark
 }
