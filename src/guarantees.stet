@@ -61,6 +61,12 @@ pub State is saved_state.Stored {
     )
     proved require kept_authors
 
+    kept_threads = tx.keeps_rule(
+      "a thread is never deleted, and only a new post moves it in the list",
+      keeps_threads(before, after, tx.now),
+    )
+    proved require kept_threads
+
     kept_days = tx.keeps_rule(
       "a post is judged by the day it was last written",
       dates_posts(before, after, today),
@@ -81,6 +87,15 @@ pub State is saved_state.Stored {
 
     kept_evidence = tx.keeps_rule("a removed post isn't edited", keeps_removed_posts(before, after))
     proved require kept_evidence
+  }
+
+  // These are also checked against every saved row when a release with new ones starts.
+  fn invariants(before: State, after: State, edit checks: saved_state.Checks) {
+    kept_in_sight = checks.keeps_rule(
+      "every post has its text, and a place in a thread",
+      keeps_posts_in_sight(before, after),
+    )
+    proved require kept_in_sight
   }
 }
 
@@ -112,6 +127,26 @@ fn gives_notice(before: State, after: State, today: Date) -> Bool {
   after.revisions.all_changes(before.revisions, ((_, starts_on), _, new_revision) => {
     revision = new_revision else return true
     revision.announced_on == today and starts_on >= earliest
+  })
+}
+
+// ## Threads
+
+// Posts are only reached through their thread, so deleting it would remove them under no rule.
+fn keeps_threads(before: State, after: State, now: Moment) -> Bool {
+  after.threads.all_changes(before.threads, (id, _, new_thread) => {
+    new_thread?.last_post_at == now and after.posts.count_under(id) > before.posts.count_under(id)
+  })
+}
+
+// A thread's pages only show the numbers from 1 to its count of posts, so there can be no gaps.
+fn keeps_posts_in_sight(before: State, after: State) -> Bool {
+  after.posts.all_changes(before.posts, (key, old_post, _) => {
+    if old_post is not none { return true }
+    (thread_id, number) = key
+    after.threads.has(thread_id)
+      and after.contents.has(key)
+      and 1 <= number <= after.posts.count_under(thread_id)
   })
 }
 

@@ -10,6 +10,7 @@ fn sample_state() -> State {
   sample.revisions.insert((1, march(1)), revision(be_kind, announced: 1))
   sample.revisions.insert((1, march(10)), revision(no_selling, announced: 1))
   sample.revisions.insert((1, march(11)), revision(none, announced: 1))
+  sample.threads.insert("slugs", Thread { last_post_at: march(10).start_of_day() })
   put_post(edit sample, 1, "ann", 9)
   put_post(edit sample, 2, "ann", 10)
   put_post(edit sample, 3, "ann", 10)
@@ -89,6 +90,8 @@ const fixed_calendar = "the club's calendar never changes"
 const settled_wordings = "a wording that has taken effect is never altered"
 const weeks_notice = "a rule only changes with a week's notice"
 const only_author = "only its author writes a post, and nobody deletes it"
+const threads_stay = "a thread is never deleted, and only a new post moves it in the list"
+const in_sight = "every post has its text, and a place in a thread"
 const day_written = "a post is judged by the day it was last written"
 const rules_at_the_time = "a removal cites a wording that was in force on its post's day"
 const on_the_record = "only a moderator makes or overturns a removal, which stays on the record"
@@ -146,16 +149,56 @@ test "a wording is in force from its first day until the next revision's" {
 
 test "only its author writes a post, and nobody deletes it" {
   name = each("ann", "owner")
-  expect broken_by("bo", db => put_post(edit db, 9, "bo", 10)) is none
-  expect broken_by("bo", db => put_post(edit db, 9, "ann", 10)) == only_author
+  expect broken_by("bo", db => put_post(edit db, 5, "bo", 10)) is none
+  expect broken_by("bo", db => put_post(edit db, 5, "ann", 10)) == only_author
   expect broken_by("owner", db => put_post(edit db, 1, name, 10)) == only_author
   expect broken_by("owner", db => put_text(edit db, 2, name, "Edited.")) == only_author
   expect broken_by("ann", db => db.posts.remove(("slugs", 2))) == only_author
   expect broken_by("ann", db => db.contents.remove(("slugs", 2))) == only_author
 }
 
+test "nobody deletes a thread, which would take its posts out of sight" {
+  expect broken_by(each("ann", "bo", "mo", "owner"), db => db.threads.remove("slugs"))
+    == threads_stay
+}
+
+test "only a new post starts a thread or moves it in the list, and only to the top" {
+  (id, shift) = (each("slugs", "empty"), each(-1h, 0s, 1h))
+  moved = Thread { last_post_at: noon_today() + shift }
+  expect broken_by("bo", db => db.threads.put(id, moved)) == threads_stay
+
+  with_reply = broken_by("bo", db => {
+    put_post(edit db, 5, "bo", 10)
+    db.threads.put(id, moved)
+  })
+
+  expect with_reply == unless(id == "slugs" and shift == 0s, threads_stay)
+}
+
+test "a new post takes the next number in its thread" {
+  number = each(-1, 0, 5, 6)
+  expect broken_by("bo", db => put_post(edit db, number, "bo", 10)) == unless(number == 5, in_sight)
+}
+
+test "a new post needs a thread and a text" {
+  (has_thread, has_text) = (each(true, false), each(true, false))
+  post = Post { author_id: "bo", written_at: noon_today(), judged_on: march(10) }
+  broken = broken_by("bo", db => {
+    db.posts.put(("moles", 1), post)
+    if has_thread {
+      db.threads.put("moles", Thread { last_post_at: noon_today() })
+    }
+
+    if has_text {
+      db.contents.put(("moles", 1), Private("bo", Content { title: "Moles", body: "Help." }))
+    }
+  })
+
+  expect broken == unless(has_thread and has_text, in_sight)
+}
+
 test "a post is judged by the day it was last written" {
-  (number, day) = (each(1, 9), each(8, 10, 11))
+  (number, day) = (each(1, 5), each(8, 10, 11))
   expect broken_by("ann", db => put_post(edit db, number, "ann", day))
     == unless(day == 10, day_written)
   expect broken_by("ann", db => put_text(edit db, 1, "ann", "Edited on the quiet.")) == day_written
