@@ -73,6 +73,12 @@ pub State is saved_state.Stored {
     )
     proved require kept_days
 
+    kept_times = tx.keeps_rule(
+      "a post shows when it was really written and last edited",
+      keeps_post_times(before, after, tx.now),
+    )
+    proved require kept_times
+
     kept_citations = tx.keeps_rule(
       "a removal cites a wording that was in force on its post's day",
       cites_rules_at_the_time(before, after),
@@ -84,6 +90,12 @@ pub State is saved_state.Stored {
       keeps_removals(before, after, tx.user_id, is_moderator),
     )
     proved require kept_record
+
+    kept_removal_times = tx.keeps_rule(
+      "a removal shows when it was really made and overturned",
+      dates_removals(before, after, tx.now),
+    )
+    proved require kept_removal_times
 
     kept_evidence = tx.keeps_rule("a removed post isn't edited", keeps_removed_posts(before, after))
     proved require kept_evidence
@@ -172,11 +184,33 @@ fn dates_posts(before: State, after: State, today: Date) -> Bool {
     day => day == today and before.club is not none,
   )
 
+  // Otherwise a post could be brought under newer rules without an edit.
+  needs_new_text = after.posts.all_changes(before.posts, (key, old_post, new_post) => {
+    was = old_post else return true
+    (new_post?.judged_on == was.judged_on and new_post?.edited_at == was.edited_at)
+      or after.contents.get(key) != before.contents.get(key)
+  })
+
   follows_edits = after.contents.all_changes(before.contents, (key, _, _) => {
     after.posts.get(key)?.judged_on == today
   })
 
-  only_today and follows_edits
+  only_today and needs_new_text and follows_edits
+}
+
+// Members see these times, so they have to agree with the day that the post is judged by.
+fn keeps_post_times(before: State, after: State, now: Moment) -> Bool {
+  only_now = after.posts.all_changes(before.posts, (_, old_post, new_post) => {
+    post = new_post else return true
+    was = old_post else return post.written_at == now and post.edited_at is none
+    post.written_at == was.written_at
+  })
+
+  marks_edits = after.contents.all_changes(before.contents, (key, old_content, _) => {
+    old_content is none or after.posts.get(key)?.edited_at == now
+  })
+
+  only_now and marks_edits
 }
 
 // ## Removals
@@ -203,6 +237,15 @@ fn keeps_removals(before: State, after: State, user_id: Str, is_moderator: Bool)
       and removal.overturned?.moderator_id == user_id
       and before.posts.get(removal.post)?.author_id != user_id
   })
+}
+
+fn dates_removals(before: State, after: State, now: Moment) -> Bool {
+  after.removals.all_new_values(before.removals, removal => removal.removed_at, at => at == now)
+    and after.removals.all_new_values(
+      before.removals,
+      removal => removal.overturned?.at,
+      at => at is none or at == now,
+    )
 }
 
 fn keeps_removed_posts(before: State, after: State) -> Bool {

@@ -36,19 +36,41 @@ fn removal_by(moderator_id: Str, number: Int, judged: Int = 10, cited: Int = 10)
   }
 }
 
-fn overturn(edit db: State, number: Int, moderator_id: Str) {
-  overturned = Overturning { moderator_id, at: noon_today() }
+fn overturn(edit db: State, number: Int, moderator_id: Str, shift: Duration = 0s) {
+  overturned = Overturning { moderator_id, at: noon_today() + shift }
   db.removals.put("{number}", Removal { ..removal_by("max", number), overturned })
 }
 
 fn put_post(edit db: State, number: Int, author_id: Str, day: Int) {
   db.posts.put(("slugs", number), Post {
     author_id,
-    written_at: noon_today(),
+    written_at: noon_on(day),
     judged_on: march(day),
   })
 
   put_text(edit db, number, author_id, "Written on March {day}.")
+}
+
+// Edits one of Ann's posts in the proper way.
+fn edit_post(edit db: State, number: Int) {
+  put_text(edit db, number, "ann", "Sorry.")
+  alter_post(edit db, number, post => {
+    post.edited_at = noon_today()
+    post.judged_on = march(10)
+  })
+}
+
+// Edits Ann's post if there is one with that number, and otherwise adds it.
+fn write_as_ann(edit db: State, number: Int) {
+  if db.posts.has(("slugs", number)) {
+    edit_post(edit db, number)
+  } else {
+    put_post(edit db, number, "ann", 10)
+  }
+}
+
+fn alter_post(edit db: State, number: Int, alter: fn(edit Post)) {
+  expect db.posts.update(("slugs", number), alter)
 }
 
 fn put_text(edit db: State, number: Int, owner: Str, body: PostBody) {
@@ -63,7 +85,8 @@ fn revision(wording: Wording?, announced: Int = 10) -> Revision {
   Revision { wording, announced_on: march(announced) }
 }
 
-fn noon_today() -> Moment { march(10).start_of_day() + 12h }
+fn noon_on(day: Int) -> Moment { march(day).start_of_day() + 12h }
+fn noon_today() -> Moment { noon_on(10) }
 
 table role_of(user_id: Str) -> Role {
   "owner"       => :owner
@@ -93,8 +116,10 @@ const only_author = "only its author writes a post, and nobody deletes it"
 const threads_stay = "a thread is never deleted, and only a new post moves it in the list"
 const in_sight = "every post has its text, and a place in a thread"
 const day_written = "a post is judged by the day it was last written"
+const post_times = "a post shows when it was really written and last edited"
 const rules_at_the_time = "a removal cites a wording that was in force on its post's day"
 const on_the_record = "only a moderator makes or overturns a removal, which stays on the record"
+const removal_times = "a removal shows when it was really made and overturned"
 const evidence_kept = "a removed post isn't edited"
 const own_report = "a report is in its maker's name, and only a moderator clears it"
 const own_bookmark = "nobody marks a thread as read for someone else"
@@ -198,10 +223,55 @@ test "a new post needs a thread and a text" {
 }
 
 test "a post is judged by the day it was last written" {
-  (number, day) = (each(1, 5), each(8, 10, 11))
-  expect broken_by("ann", db => put_post(edit db, number, "ann", day))
-    == unless(day == 10, day_written)
+  (number, day) = (each(1, 5), each(8, 9, 10, 11))
+  broken = broken_by("ann", db => {
+    write_as_ann(edit db, number)
+    alter_post(edit db, number, post => { post.judged_on = march(day) })
+  })
+
+  expect broken == unless(day == 10, day_written)
   expect broken_by("ann", db => put_text(edit db, 1, "ann", "Edited on the quiet.")) == day_written
+}
+
+test "a post whose text is the same keeps its day, and isn't marked as edited" {
+  (day, edited_at) = (each(9, 10), each(none, some(noon_today())))
+  broken = broken_by("ann", db => {
+    put_text(edit db, 1, "ann", "Written on March 9.")
+    alter_post(edit db, 1, post => { post = Post { ..post, judged_on: march(day), edited_at } })
+  })
+
+  expect broken == unless(day == 9 and edited_at is none, day_written)
+}
+
+test "a new post shows the time that it's saved, and isn't marked as edited" {
+  (written_at, edited_at) =
+    (noon_today() + each(-24h, -1ms, 0s, 1ms), each(none, some(noon_today())))
+  broken = broken_by("ann", db => {
+    put_post(edit db, 5, "ann", 10)
+    alter_post(edit db, 5, post => { post = Post { ..post, written_at, edited_at } })
+  })
+
+  expect broken == unless(written_at == noon_today() and edited_at is none, post_times)
+}
+
+test "a post's time of writing never changes, with an edit or without" {
+  (is_edited, written_at) = (each(true, false), noon_on(each(8, 10)))
+  broken = broken_by("ann", db => {
+    if is_edited { edit_post(edit db, 1) }
+    alter_post(edit db, 1, post => { post.written_at = written_at })
+  })
+
+  expect broken == post_times
+}
+
+test "an edit is marked with its time, even on the day that the post was written" {
+  (number, edited_at) = (each(1, 2), each(none, some(noon_on(9)), some(noon_today())))
+  broken = broken_by("ann", db => {
+    edit_post(edit db, number)
+    alter_post(edit db, number, post => { post.edited_at = edited_at })
+  })
+
+  expect broken == unless(edited_at == noon_today(), post_times)
 }
 
 test "a removal cites a wording that was in force on its post's day" {
@@ -225,9 +295,17 @@ test "a removal stays on the record" {
     == on_the_record
 }
 
+test "a removal isn't backdated or postdated, and nor is its overturning" {
+  shift = each(-24h, -1ms, 0s, 1ms)
+  removal = Removal { ..removal_by("mo", 2), removed_at: noon_today() + shift }
+  expected = unless(shift == 0s, removal_times)
+  expect broken_by("mo", db => db.removals.put("new", removal)) == expected
+  expect broken_by("mo", db => overturn(edit db, 3, "mo", shift)) == expected
+}
+
 test "a removed post isn't edited" {
-  expect broken_by("ann", db => put_text(edit db, 2, "ann", "Sorry.")) is none
-  expect broken_by("ann", db => put_text(edit db, 3, "ann", "Sorry.")) == evidence_kept
+  expect broken_by("ann", db => edit_post(edit db, 2)) is none
+  expect broken_by("ann", db => edit_post(edit db, 3)) == evidence_kept
 }
 
 test "a report is in its maker's name, and only a moderator clears it" {
