@@ -1,6 +1,6 @@
-// What every change to the saved data has to keep true, whichever mutation makes it. Each guarantee
-// is checked as a change is saved. Those with a `proved require` are also proved for every
-// mutation.
+// What every change to the saved data has to keep true, whichever mutation makes it. Each
+// `keeps_rule` is checked as a change is saved, and the `proved require` after it is proved for
+// every mutation.
 part of state
 
 pub State is saved_state.Stored {
@@ -12,21 +12,19 @@ pub State is saved_state.Stored {
     // A new table won't compile until it's listed here.
     State {
       club,
-      names: _,
+      names,
       revisions,
       threads: _,
       posts: _,
       contents: _,
       removals: _,
-      bookmarks: _,
+      bookmarks,
       reports: _,
     } = after
 
     today = after.day_at(tx.now)
     is_moderator = tx.role >= Role.moderator.rank()
     is_owner = tx.role >= Role.owner.rank()
-
-    guard_own_rows(before, after, edit tx)
 
     kept_owner = tx.keeps_rule(
       "only an owner changes the club or its rules",
@@ -99,6 +97,30 @@ pub State is saved_state.Stored {
 
     kept_evidence = tx.keeps_rule("a removed post isn't edited", keeps_removed_posts(before, after))
     proved require kept_evidence
+
+    kept_reports = tx.keeps_rule(
+      "a report is in its maker's name, and only a moderator clears it",
+      keeps_reports(before, after, tx.user_id, is_moderator),
+    )
+    proved require kept_reports
+
+    kept_impartial = tx.keeps_rule(
+      "a report is about someone else's post, whose author can't dismiss it",
+      keeps_authors_from_reports(before, after, tx.user_id),
+    )
+    proved require kept_impartial
+
+    kept_names = tx.keeps_rule(
+      "only a moderator can set someone else's name",
+      is_moderator or names.all_changes(before.names, (member_id, _, _) => member_id == tx.user_id),
+    )
+    proved require kept_names
+
+    kept_bookmarks = tx.keeps_rule(
+      "nobody marks a thread as read for someone else",
+      bookmarks.all_changes(before.bookmarks, (key, _, _) => key.0 == tx.user_id),
+    )
+    proved require kept_bookmarks
   }
 
   // These are also checked against every saved row when a release with new ones starts.
@@ -259,21 +281,24 @@ fn keeps_removed_posts(before: State, after: State) -> Bool {
     )
 }
 
-// ## What's each member's own
+// ## Reports
 
-fn guard_own_rows(before: State, after: State, edit tx: saved_state.Tx) {
-  is_moderator = tx.role >= Role.moderator.rank()
-  only_own_name =
-    after.names.all_changes(before.names, (member_id, _, _) => member_id == tx.user_id)
-  tx.guard_rule("only a moderator can set someone else's name", only_own_name or is_moderator)
-
-  only_own_bookmarks =
-    after.bookmarks.all_changes(before.bookmarks, (key, _, _) => key.0 == tx.user_id)
-  tx.guard_rule("nobody marks a thread as read for someone else", only_own_bookmarks)
-
-  only_own_reports = after.reports.all_changes(before.reports, (_, _, new_report) => {
-    if new_report is some(report) { report.owner == tx.user_id } else { is_moderator }
+// A report's key has its maker's id too, so one member's can't take the place of another's.
+fn keeps_reports(before: State, after: State, user_id: Str, is_moderator: Bool) -> Bool {
+  after.reports.all_changes(before.reports, ((_, _, reporter_id), _, new_report) => {
+    report = new_report else return is_moderator
+    reporter_id == user_id and report.owner == user_id
   })
+}
 
-  tx.guard_rule("a report is in its maker's name, and only a moderator clears it", only_own_reports)
+// A moderator may remove their own post, which clears its reports as any removal does.
+fn keeps_authors_from_reports(before: State, after: State, user_id: Str) -> Bool {
+  after.reports.all_changes(before.reports, ((thread_id, number, _), _, new_report) => {
+    author_id = after.posts.get((thread_id, number))?.author_id
+    if new_report is none {
+      author_id != user_id or after.is_removed((thread_id, number))
+    } else {
+      author_id is not none and author_id != user_id
+    }
+  })
 }

@@ -73,3 +73,27 @@ test "nobody reports their own post, or one that has been removed" with scenario
     expect joined("bo").send(reporting) fails e and e.message.contains("already been removed")
   })
 }
+
+test "a second report replaces its maker's first, and nobody else's" with scenarios {
+  play(() => {
+    (owner, bo, id) = (opened(), joined("bo"), started(joined("ann")))
+    for (member, reason) in [(bo, "Dull."), (joined("cy"), "Spam."), (bo, "Rude.")] {
+      member.send(Server.reports.add(id, 1, reason))
+      wait(1m)
+    }
+
+    [reported] = owner.send(Server.reports.waiting()) else never
+    expect reported.complaint.reports.map(it => "{it.reporter}: {it.reason}")
+      == ["cy: Spam.", "bo: Rude."]
+  })
+}
+
+test "a moderator can remove their own post once it has been reported" with scenarios {
+  play(() => {
+    (owner, (mo, _)) = (opened(), invited("mo", :moderator))
+    id = started(mo)
+    joined("bo").send(Server.reports.add(id, 1, "Rude."))
+    remove_first_post(mo, id, 1)
+    expect owner.send(Server.reports.waiting()).is_empty()
+  })
+}

@@ -4,7 +4,8 @@
 import ./club { be_kind, march, no_selling }
 
 // Rule 1 has been reworded from March 10, which is today, and is to be repealed from March 11.
-// Ann posted on March 9 and twice on March 10, and her third post has been removed. So has Mo's.
+// Ann wrote post 1 on March 9, and 2 and 3 today. Mo wrote 4 and 5. Posts 3 and 4 have been
+// removed, and Bo has reported 1 and 5.
 fn sample_state() -> State {
   var sample = State { club: sample_club() }
   sample.revisions.insert((1, march(1)), revision(be_kind, announced: 1))
@@ -15,15 +16,21 @@ fn sample_state() -> State {
   put_post(edit sample, 2, "ann", 10)
   put_post(edit sample, 3, "ann", 10)
   put_post(edit sample, 4, "mo", 10)
+  put_post(edit sample, 5, "mo", 10)
   for number in [3, 4] {
     sample.removals.insert("{number}", removal_by("max", number))
   }
 
-  sample.reports.insert(("slugs", 1, "bo"), report_by_bo())
+  for number in [1, 5] {
+    sample.reports.insert(("slugs", number, "bo"), report_by("bo"))
+  }
+
   sample
 }
 
-fn report_by_bo() -> Private<Report> { Private("bo", Report { reason: "Rude.", at: noon_today() }) }
+fn report_by(user_id: Str, reason: Reason = "Rude.") -> Private<Report> {
+  Private(user_id, Report { reason, at: noon_today() })
+}
 
 fn removal_by(moderator_id: Str, number: Int, judged: Int = 10, cited: Int = 10) -> Removal {
   Removal {
@@ -122,6 +129,7 @@ const on_the_record = "only a moderator makes or overturns a removal, which stay
 const removal_times = "a removal shows when it was really made and overturned"
 const evidence_kept = "a removed post isn't edited"
 const own_report = "a report is in its maker's name, and only a moderator clears it"
+const impartial = "a report is about someone else's post, whose author can't dismiss it"
 const own_bookmark = "nobody marks a thread as read for someone else"
 
 test "only a moderator can set someone else's name" {
@@ -174,8 +182,8 @@ test "a wording is in force from its first day until the next revision's" {
 
 test "only its author writes a post, and nobody deletes it" {
   name = each("ann", "owner")
-  expect broken_by("bo", db => put_post(edit db, 5, "bo", 10)) is none
-  expect broken_by("bo", db => put_post(edit db, 5, "ann", 10)) == only_author
+  expect broken_by("bo", db => put_post(edit db, 6, "bo", 10)) is none
+  expect broken_by("bo", db => put_post(edit db, 6, "ann", 10)) == only_author
   expect broken_by("owner", db => put_post(edit db, 1, name, 10)) == only_author
   expect broken_by("owner", db => put_text(edit db, 2, name, "Edited.")) == only_author
   expect broken_by("ann", db => db.posts.remove(("slugs", 2))) == only_author
@@ -193,7 +201,7 @@ test "only a new post starts a thread or moves it in the list, and only to the t
   expect broken_by("bo", db => db.threads.put(id, moved)) == threads_stay
 
   with_reply = broken_by("bo", db => {
-    put_post(edit db, 5, "bo", 10)
+    put_post(edit db, 6, "bo", 10)
     db.threads.put(id, moved)
   })
 
@@ -201,8 +209,8 @@ test "only a new post starts a thread or moves it in the list, and only to the t
 }
 
 test "a new post takes the next number in its thread" {
-  number = each(-1, 0, 5, 6)
-  expect broken_by("bo", db => put_post(edit db, number, "bo", 10)) == unless(number == 5, in_sight)
+  number = each(-1, 0, 6, 7)
+  expect broken_by("bo", db => put_post(edit db, number, "bo", 10)) == unless(number == 6, in_sight)
 }
 
 test "a new post needs a thread and a text" {
@@ -223,7 +231,7 @@ test "a new post needs a thread and a text" {
 }
 
 test "a post is judged by the day it was last written" {
-  (number, day) = (each(1, 5), each(8, 9, 10, 11))
+  (number, day) = (each(1, 6), each(8, 9, 10, 11))
   broken = broken_by("ann", db => {
     write_as_ann(edit db, number)
     alter_post(edit db, number, post => { post.judged_on = march(day) })
@@ -247,8 +255,8 @@ test "a new post shows the time that it's saved, and isn't marked as edited" {
   (written_at, edited_at) =
     (noon_today() + each(-24h, -1ms, 0s, 1ms), each(none, some(noon_today())))
   broken = broken_by("ann", db => {
-    put_post(edit db, 5, "ann", 10)
-    alter_post(edit db, 5, post => { post = Post { ..post, written_at, edited_at } })
+    put_post(edit db, 6, "ann", 10)
+    alter_post(edit db, 6, post => { post = Post { ..post, written_at, edited_at } })
   })
 
   expect broken == unless(written_at == noon_today() and edited_at is none, post_times)
@@ -310,10 +318,33 @@ test "a removed post isn't edited" {
 
 test "a report is in its maker's name, and only a moderator clears it" {
   user_id = each("ann", "bo", "mo")
-  expect broken_by(user_id, db => db.reports.put(("slugs", 2, "bo"), report_by_bo()))
+  expect broken_by(user_id, db => db.reports.put(("slugs", 2, "bo"), report_by("bo")))
     == unless(user_id == "bo", own_report)
   expect broken_by(user_id, db => db.reports.remove(("slugs", 1, "bo")))
     == unless(user_id == "mo", own_report)
+}
+
+test "only its maker replaces a report" {
+  user_id = each("bo", "cy", "mo", "owner")
+  replacement = report_by(each(user_id, "bo"), "It's fine.")
+  expect broken_by(user_id, db => db.reports.put(("slugs", 1, "bo"), replacement))
+    == unless(user_id == "bo", own_report)
+}
+
+test "a report is about a post that someone else wrote" {
+  number = each(1, 5, 9)
+  expect broken_by("ann", db => db.reports.put(("slugs", number, "ann"), report_by("ann")))
+    == unless(number == 5, impartial)
+}
+
+test "a moderator only clears a report about their own post by removing the post" {
+  (user_id, is_removed) = (each("mo", "max"), each(true, false))
+  broken = broken_by(user_id, db => {
+    if is_removed { db.removals.put("new", removal_by(user_id, 5)) }
+    db.reports.remove(("slugs", 5, "bo"))
+  })
+
+  expect broken == unless(user_id == "max" or is_removed, impartial)
 }
 
 test "nobody marks a thread as read for someone else" {
