@@ -1,7 +1,7 @@
 // Reading the house rules, as they've changed over time or as they stood on one day.
 import time { Date }
 import server/backend { Now, User }
-import ./state { State }
+import ./state { RevisionKey, State }
 
 pub type Wording = state.Wording
 pub type Standing = past | current | coming
@@ -29,12 +29,22 @@ export query history(_user: User, db: State, now: Now) -> List<Rule> {
   rule_numbers(db).map(number => Rule { number, versions: versions_of(db, number, today) })
 }
 
-export query on_day(_user: User, db: State, day: Date) -> List<Citation> { in_force_on(db, day) }
+// This is what a moderator chooses from.
+export query on_day(_user: User, db: State, day: Date) -> List<Citation> {
+  claim succeeds and result == in_force_on(db, day)
 
-pub fn in_force_on(db: State, day: Date) -> List<Citation> {
+  in_force_on(db, day)
+}
+
+// Returns every wording that's in force on `day` and no other, in the order of the rules' numbers.
+fn in_force_on(db: State, day: Date) -> List<Citation> {
   claim every cited in result {
     db.start_in_force(cited.rule, day) == cited.starts_on
       and db.revisions.row((cited.rule, cited.starts_on))?.wording == cited.wording
+  }
+
+  claim every rule: Int {
+    if db.start_in_force(rule, day) is not none { result.any(cited => cited.rule == rule) }
   }
 
   rule_numbers(db).filter_map(rule => some(citation(db, rule, try db.start_in_force(rule, day))))
@@ -46,6 +56,10 @@ pub fn citation(db: State, rule: Int, starts_on: Date) -> Citation {
 }
 
 fn rule_numbers(db: State) -> List<Int> {
+  claim every key: RevisionKey {
+    if db.revisions.row(key) is not none { result.has(key.0) }
+  }
+
   var numbers = List<Int>()
   for (rule, _) in db.revisions.all().keys() {
     if numbers.last() != rule { numbers.push(rule) }

@@ -128,11 +128,18 @@ pub type State {
 
 pub State is store.Tables
 
+// A post is removed for as long as it has a removal that hasn't been overturned.
 pub fn State.is_removed(self, post: PostKey) -> Bool {
+  claim result == any id: Text {
+    @removals.row(id) is some(removal) and removal.post == post and removal.overturned is none
+  }
+
   @removals.count_by(it => it.standing, post) > 0
 }
 
 pub fn State.is_cited(self, revision: RevisionKey) -> Bool {
+  claim result == any id: Text { @removals.row(id)?.cites == revision }
+
   @removals.count_by(it => it.cites, revision) > 0
 }
 
