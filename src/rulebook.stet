@@ -25,6 +25,21 @@ pub data Rule { key number: Int, versions: List<Version> }
 pub data Citation { key rule: Int, starts_on: Date, wording: Wording }
 
 export query history(_user: User, db: State, now: Now) -> List<Rule> {
+  claim succeeds
+  claim if succeeds {
+    every key: RevisionKey {
+      if db.revisions.row(key) is not none {
+        result.any(rule => rule.number == key.0 and rule.versions.any(it => it.starts_on == key.1))
+      }
+    }
+  }
+
+  claim if succeeds {
+    every rule in result {
+      every version in rule.versions { is_true_of(db, rule.number, version) }
+    }
+  }
+
   today = db.day_at(now)
   rule_numbers(db).map(number => Rule { number, versions: versions_of(db, number, today) })
 }
@@ -69,26 +84,73 @@ fn rule_numbers(db: State) -> List<Int> {
 }
 
 fn versions_of(db: State, rule: Int, today: Date) -> List<Version> {
+  claim every starts_on: Date {
+    if db.revisions.row((rule, starts_on)) is not none {
+      result.any(it => it.starts_on == starts_on)
+    }
+  }
+
+  claim every version in result { is_true_of(db, rule, version) }
+
   rows = db.revisions.all().under(rule).to_list()
   var versions = List<Version>()
   for index, ((_, starts_on), revision) in rows {
     last_day = rows.get(index + 1)?.0.1.plus_days(-1)
-    removals = db.removals.all_with_key(it => it.cites, (rule, starts_on)).values()
+    (removals, overturned) = tally(db, (rule, starts_on))
     versions.push(Version {
       starts_on,
       last_day,
       announced_on: revision.announced_on,
       wording: revision.wording,
       standing: standing_on(today, starts_on, last_day),
-      removals: removals.count(removal => removal.overturned is none),
-      overturned: removals.count(removal => removal.overturned is not none),
+      removals,
+      overturned,
     })
   }
 
   versions
 }
 
+// Returns how many of the removals that cite a wording still stand, and how many were overturned.
+fn tally(db: State, cited: RevisionKey) -> (Int, Int) {
+  claim result.0 == count_citing(db, cited, is_overturned: false)
+  claim result.1 == count_citing(db, cited, is_overturned: true)
+
+  rows = db.removals.all_with_key(it => it.cites, cited).to_list()
+  spec citing = db.removals.entries().filter(row => row.1.cites == cited)
+  prove every row in rows { citing.has(row) }
+  prove every row in citing { rows.has(row) }
+  prove every i in 0..rows.size {
+    every j in 0..i { rows[i].0 != rows[j].0 }
+  }
+
+  prove every i in 0..citing.size {
+    every j in 0..i { citing[i].0 != citing[j].0 }
+  }
+
+  prove is_permutation(rows, citing)
+  (rows.count(row => row.1.overturned is none), rows.count(row => row.1.overturned is not none))
+}
+
 fn standing_on(today: Date, starts_on: Date, last_day: Date?) -> Standing {
   if starts_on > today { return :coming }
   if last_day is some(day) and day < today { :past } else { :current }
+}
+
+// ## What the rulebook has to show
+
+spec fn is_true_of(db: State, rule: Int, version: Version) -> Bool {
+  key = (rule, version.starts_on)
+  db.revisions.row(key) is some(saved)
+    and version.wording == saved.wording
+    and version.announced_on == saved.announced_on
+    and version.removals == count_citing(db, key, is_overturned: false)
+    and version.overturned == count_citing(db, key, is_overturned: true)
+}
+
+// This goes through every removal, so it doesn't rest on the index that the code uses.
+spec fn count_citing(db: State, cited: RevisionKey, is_overturned: Bool) -> Int {
+  db.removals.entries().count(((_, removal)) => {
+    removal.cites == cited and (removal.overturned is not none) == is_overturned
+  })
 }
