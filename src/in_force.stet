@@ -2,7 +2,7 @@
 part of state
 
 // A wording is in force from its first day until the rule is next reworded or repealed.
-spec fn State.is_in_force(self, rule: Int, starts_on: Date, day: Date) -> Bool {
+pub spec fn State.is_in_force(self, rule: Int, starts_on: Date, day: Date) -> Bool {
   @revisions.row((rule, starts_on)) is some(revision)
     and revision.wording is not none
     and starts_on <= day

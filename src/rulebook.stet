@@ -1,7 +1,9 @@
 // Reading the house rules, as they've changed over time or as they stood on one day.
+part rulebook_spec
+
 import time { Date }
 import server/backend { Now, User }
-import ./state { RevisionKey, State }
+import ./state { Revision, RevisionKey, State }
 
 pub type Wording = state.Wording
 pub type Standing = past | current | coming
@@ -24,6 +26,7 @@ pub data Rule { key number: Int, versions: List<Version> }
 // A rule as it was worded on some day.
 pub data Citation { key rule: Int, starts_on: Date, wording: Wording }
 
+// Gives every wording and repeal, with its dates and its count of removals.
 export query history(_user: User, db: State, now: Now) -> List<Rule> {
   claim succeeds
   claim if succeeds {
@@ -36,7 +39,10 @@ export query history(_user: User, db: State, now: Now) -> List<Rule> {
 
   claim if succeeds {
     every rule in result {
-      every version in rule.versions { is_true_of(db, rule.number, version) }
+      every version in rule.versions {
+        matches_the_record(db, rule.number, version)
+          and has_true_dates(db, rule.number, version, db.day_at(now))
+      }
     }
   }
 
@@ -54,12 +60,14 @@ export query on_day(_user: User, db: State, day: Date) -> List<Citation> {
 // Returns every wording that's in force on `day` and no other, in the order of the rules' numbers.
 fn in_force_on(db: State, day: Date) -> List<Citation> {
   claim every cited in result {
-    db.start_in_force(cited.rule, day) == cited.starts_on
+    db.is_in_force(cited.rule, cited.starts_on, day)
       and db.revisions.row((cited.rule, cited.starts_on))?.wording == cited.wording
   }
 
-  claim every rule: Int {
-    if db.start_in_force(rule, day) is not none { result.any(cited => cited.rule == rule) }
+  claim every key: RevisionKey {
+    if db.is_in_force(key.0, key.1, day) {
+      result.any(cited => (cited.rule, cited.starts_on) == key)
+    }
   }
 
   rule_numbers(db).filter_map(rule => some(citation(db, rule, try db.start_in_force(rule, day))))
@@ -90,25 +98,46 @@ fn versions_of(db: State, rule: Int, today: Date) -> List<Version> {
     }
   }
 
-  claim every version in result { is_true_of(db, rule, version) }
+  claim every version in result { matches_the_record(db, rule, version) }
+  claim every version in result { has_true_dates(db, rule, version, today) }
 
   rows = db.revisions.all().under(rule).to_list()
+  prove every i in 0..rows.size {
+    every j in 0..i { rows[j].0.1 < rows[i].0.1 }
+  }
+
   var versions = List<Version>()
-  for index, ((_, starts_on), revision) in rows {
-    last_day = rows.get(index + 1)?.0.1.plus_days(-1)
-    (removals, overturned) = tally(db, (rule, starts_on))
-    versions.push(Version {
-      starts_on,
-      last_day,
-      announced_on: revision.announced_on,
-      wording: revision.wording,
-      standing: standing_on(today, starts_on, last_day),
-      removals,
-      overturned,
-    })
+  for index, (key, revision) in rows {
+    versions.push(version_of(db, key, revision, rows.get(index + 1)?.0.1, today))
   }
 
   versions
+}
+
+fn version_of(
+  db: State,
+  key: RevisionKey,
+  revision: Revision,
+  next_start: Date?,
+  today: Date,
+) -> Version {
+  proved require db.revisions.row(key) == revision and is_next_start(db, key.0, key.1, next_start)
+  claim result.starts_on == key.1
+  claim matches_the_record(db, key.0, result) and has_true_dates(db, key.0, result, today)
+
+  starts_on = key.1
+  last_day = if next_start is some(next) { some(day_before(next)) } else { none }
+  proof ends_at_next_start(db, key.0, starts_on, next_start)
+  (removals, overturned) = tally(db, key)
+  Version {
+    starts_on,
+    last_day,
+    announced_on: revision.announced_on,
+    wording: revision.wording,
+    standing: standing_on(today, starts_on, last_day),
+    removals,
+    overturned,
+  }
 }
 
 // Returns how many of the removals that cite a wording still stand, and how many were overturned.
@@ -132,25 +161,20 @@ fn tally(db: State, cited: RevisionKey) -> (Int, Int) {
   (rows.count(row => row.1.overturned is none), rows.count(row => row.1.overturned is not none))
 }
 
+fn day_before(date: Date) -> Date {
+  claim every day: Date { (day <= result) == (day < date) }
+
+  before = date.plus_days(-1) else panic("a revision that follows another has a day before it")
+  proof time.date_round_trip_from_day(time.epoch_day(date) - 1)
+  prove every day: Date { (day <= before) == (day < date) } by {
+    time.epoch_day_is_monotonic(before, day)
+    time.epoch_day_is_monotonic(day, date)
+  }
+
+  before
+}
+
 fn standing_on(today: Date, starts_on: Date, last_day: Date?) -> Standing {
   if starts_on > today { return :coming }
   if last_day is some(day) and day < today { :past } else { :current }
-}
-
-// ## What the rulebook has to show
-
-spec fn is_true_of(db: State, rule: Int, version: Version) -> Bool {
-  key = (rule, version.starts_on)
-  db.revisions.row(key) is some(saved)
-    and version.wording == saved.wording
-    and version.announced_on == saved.announced_on
-    and version.removals == count_citing(db, key, is_overturned: false)
-    and version.overturned == count_citing(db, key, is_overturned: true)
-}
-
-// This goes through every removal, so it doesn't rest on the index that the code uses.
-spec fn count_citing(db: State, cited: RevisionKey, is_overturned: Bool) -> Int {
-  db.removals.entries().count(((_, removal)) => {
-    removal.cites == cited and (removal.overturned is not none) == is_overturned
-  })
 }
