@@ -37,7 +37,9 @@ pub fn posts_read(db: State, user: User, thread_id: Text) -> Int {
 pub fn content(db: State, user: User, key: PostKey) -> Content? {
   claim (result is not none)
     == (db.contents.row(key) is some(row)
-      and (not db.is_removed(key) or row.owner == user.id or user.role >= Role.moderator.rank()))
+      and (not db.has_standing_removal(key)
+        or row.owner == user.id
+        or user.role >= Role.moderator.rank()))
 
   stored = try db.contents.get(key)
   if db.is_removed(key) and stored.owner != user.id and not is_moderator(user) { return none }

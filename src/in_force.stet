@@ -36,3 +36,15 @@ spec fn has_same_past(before: State, after: State, today: Date) -> Bool {
     if key.1 <= today { after.revisions.row(key) == before.revisions.row(key) }
   }
 }
+
+// So a wording that was rightly cited stays the one that was in force, whatever is scheduled later.
+pub proof fn past_days_keep_their_wordings(
+  before: State,
+  after: State,
+  today: Date,
+  key: RevisionKey,
+  day: Date,
+) {
+  require has_same_past(before, after, today) and day <= today
+  claim after.is_in_force(key.0, key.1, day) == before.is_in_force(key.0, key.1, day)
+}

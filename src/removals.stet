@@ -22,6 +22,27 @@ export mutation remove(
   rule: Int,
   note: Note,
 ) {
+  spec post = (seen.value.thread_id, seen.value.number)
+  spec day = seen.value.judged_on
+
+  // The wording that's cited is the one that the moderator was offered, and chose.
+  claim if succeeds {
+    any id: Text {
+      db.removals.row(id) is some(saved)
+        and saved.post == post
+        and saved.overturned is none
+        and saved.cites.0 == rule
+        and db.is_in_force(rule, saved.cites.1, day)
+    }
+  }
+
+  // Any wording that's offered is accepted, unless the post has been edited or removed meanwhile.
+  spec is_as_seen = (old db).posts.row(post)?.judged_on == day
+    and access.content(old db, user, post) == seen.value.content
+    and not (old db).has_standing_removal(post)
+  spec is_offered = any from: Date { (old db).is_in_force(rule, from, day) }
+  claim succeeds == (access.is_moderator(user) and is_as_seen and is_offered)
+
   Judged { thread_id, number, .. } = seen.value
   key = (thread_id, number)
   judged_on = access.post(db, user, key, :remove).judged_on

@@ -129,10 +129,14 @@ pub type State {
 pub State is store.Tables
 
 // A post is removed for as long as it has a removal that hasn't been overturned.
-pub fn State.is_removed(self, post: PostKey) -> Bool {
-  claim result == any id: Text {
+pub spec fn State.has_standing_removal(self, post: PostKey) -> Bool {
+  any id: Text {
     @removals.row(id) is some(removal) and removal.post == post and removal.overturned is none
   }
+}
+
+pub fn State.is_removed(self, post: PostKey) -> Bool {
+  claim result == @has_standing_removal(post)
 
   @removals.count_by(it => it.standing, post) > 0
 }

@@ -4,6 +4,7 @@ import server/backend { User }
 import ../share/paging
 import ./access
 import ./account
+import ./roles { Role }
 import ./rulebook { Citation }
 import ./state { Content, Post, PostKey, State }
 
@@ -28,6 +29,11 @@ pub data ThreadPage { title: Text, page: Size, page_count: Size, posts: List<Sho
 
 // A page that's out of range gives the nearest one.
 export query read(user: User, db: State, id: Text, page: Int) -> ThreadPage {
+  claim succeeds == db.threads.has(id)
+  claim if succeeds {
+    every shown in result.posts { is_shown_fairly(db, user, (id, shown.number), shown) }
+  }
+
   access.check_thread(db, id)
   page_count = paging.page_of(db.posts.count_under(id))
   shown_page = page.clamp(1, page_count)
@@ -53,6 +59,9 @@ pub fn title_of(db: State, user: User, thread_id: Text) -> Text {
 }
 
 pub fn shown_post(db: State, user: User, key: PostKey, post: Post) -> ShownPost {
+  proved require db.posts.row(key) == post
+  claim result.number == key.1 and is_shown_fairly(db, user, key, result)
+
   ShownPost {
     thread_id: key.0,
     number: key.1,
@@ -67,6 +76,8 @@ pub fn shown_post(db: State, user: User, key: PostKey, post: Post) -> ShownPost 
 }
 
 fn shown_removal(db: State, user: User, key: PostKey) -> ShownRemoval? {
+  claim (result is not none) == db.has_standing_removal(key)
+
   (id, removal) = try db.removals.find(it => it.standing, key)
   ShownRemoval {
     id,
@@ -75,4 +86,30 @@ fn shown_removal(db: State, user: User, key: PostKey) -> ShownRemoval? {
     removed_at: removal.removed_at,
     note: access.note(db, user, removal),
   }
+}
+
+// ## What a post has to show
+
+// A post has its saved dates, and either its text or a notice of why it was removed.
+spec fn is_shown_fairly(db: State, user: User, key: PostKey, shown: ShownPost) -> Bool {
+  post = db.posts.row(key) else return false
+  is_moderator = user.role >= Role.moderator.rank()
+  shown.written_at == post.written_at
+    and shown.edited_at == post.edited_at
+    and shown.judged_on == post.judged_on
+    and if shown.removal is some(notice) {
+      gives_cited_wording(db, key, notice)
+        and (is_moderator or db.contents.row(key)?.owner == user.id or shown.content is none)
+        and (is_moderator or post.author_id == user.id or notice.note == "")
+    } else {
+      not db.has_standing_removal(key) and (shown.content is none) == (db.contents.row(key) is none)
+    }
+}
+
+spec fn gives_cited_wording(db: State, key: PostKey, notice: ShownRemoval) -> Bool {
+  db.removals.row(notice.id) is some(removal)
+    and removal.post == key
+    and removal.overturned is none
+    and removal.cites == (notice.cited.rule, notice.cited.starts_on)
+    and db.revisions.row(removal.cites)?.wording == notice.cited.wording
 }
