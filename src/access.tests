@@ -10,6 +10,8 @@ import ./people { invited }
 import ./posts { edit_first_post, post_in, started }
 import ./removals { remove_first_post, removing, restore_first_post }
 import ./reports
+import ./threads { ShownPost }
+import ./thread_list
 
 // This fails if a user can see or change what's another's, or use what's only for staff. It finds
 // each export by itself, so whatever the forum is meant to share has to be listed here.
@@ -60,6 +62,16 @@ test "other members can't tell what a removed post or its note says" with scenar
       () => post_and_remove(ann, owner, "turnip"),
       () => post_and_remove(ann, owner, "radish"),
     )
+
+    // These calls compare what was seen with what's saved, so they could confirm a guess.
+    id = bo.send(Server.thread_list.latest("")).threads[0].id
+    guess = Content { title: "Bo is a turnip", body: "A real turnip." }
+    _ = bo.post_call(Server.posts.update(id, 1, calls.Edit.of(guess, Content {
+      ..guess,
+      body: "No.",
+    })))
+
+    _ = bo.post_call(removing(ShownPost { ..post_in(bo, id), content: guess }, 1))
   })
 }
 
@@ -67,12 +79,18 @@ test "neither its author nor other members can tell that a post has been reporte
   set_time_limit(5m)
   two_worlds.run(play_when_open, worlds => {
     ((mo, _), ann, bo) = (invited("mo", :moderator), joined("ann"), joined("bo"))
-    id = started(mo)
-    _ = worlds.secretly(
-      owner: signed_in("owner"),
-      outsiders: [mo, bo],
-      () => ann.post_call(Server.reports.add(id, 1, "Rude.")),
-    )
+    (id, probed) = (started(mo), started(mo))
+    _ = worlds.secretly(owner: signed_in("owner"), outsiders: [mo, bo], () => {
+      ann.send(Server.reports.add(probed, 1, "Rude."))
+      ann.post_call(Server.reports.add(id, 1, "Rude."))
+    })
+
+    // Mo's removal clears this post's reports, and the other's is left for the reads that follow.
+    no_reports = calls.Seen.of(reports.Complaint { thread_id: probed, number: 1, reports: [] })
+    for outsider in [bo, mo] {
+      _ = outsider.post_call(Server.reports.dismiss(no_reports))
+      _ = outsider.post_call(removing(post_in(outsider, probed), 1))
+    }
   })
 }
 

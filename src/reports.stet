@@ -4,6 +4,7 @@ import server/backend { Tx, User }
 import server/private_rows { Private }
 import ./access
 import ./account
+import ./roles { Role }
 import ./state { PostKey, Report, State }
 import ./threads { ShownPost }
 
@@ -15,6 +16,11 @@ pub data ReportedPost { thread_title: Text, post: ShownPost, complaint: Complain
 
 // Gives the post that has waited longest first.
 export query waiting(user: User, db: State) -> List<ReportedPost> {
+  claim succeeds == (user.role >= Role.moderator.rank())
+  claim if succeeds {
+    every item in result { may_hear_of(db, user, item.complaint) }
+  }
+
   access.check_moderator(user)
   reported = complaints(db, user).map(complaint => {
     key = (complaint.thread_id, complaint.number)
@@ -26,17 +32,30 @@ export query waiting(user: User, db: State) -> List<ReportedPost> {
   reported.sorted_by(it => it.complaint.reports[0].at)
 }
 
-export query waiting_count(user: User, db: State) -> Int { complaints(db, user).size }
+export query waiting_count(user: User, db: State) -> Int {
+  claim succeeds and result == complaints(db, user).size
+
+  complaints(db, user).size
+}
 
 // Each has at least one report that the user may read.
 fn complaints(db: State, user: User) -> List<Complaint> {
+  claim every complaint in result { may_hear_of(db, user, complaint) }
+
   posts = Set.of(db.reports.all().keys().map(((thread_id, number, _)) => (thread_id, number)))
   var found = List<Complaint>()
   for key in posts { found.push(complaint_about(db, user, key)) }
   found.filter(complaint => not complaint.reports.is_empty())
 }
 
+spec fn may_hear_of(db: State, user: User, complaint: Complaint) -> Bool {
+  user.role >= Role.moderator.rank()
+    and db.posts.row((complaint.thread_id, complaint.number))?.author_id != user.id
+}
+
 fn complaint_about(db: State, user: User, key: PostKey) -> Complaint {
+  claim result.reports.is_empty() or may_hear_of(db, user, result)
+
   reports = db.reports.all().under(key).values().filter_map(stored => {
     Report { reason, at } = try access.report(db, user, key, stored)
     some(ShownReport { reporter: account.name_of(db, stored.owner), reason, at })
