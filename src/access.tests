@@ -6,7 +6,7 @@ import ./account { joined, signed_in }
 import ./changes { be_kinder }
 import ./club { march, opened }
 import ./main { play }
-import ./people { invited }
+import ./people { invited, pending }
 import ./posts { edit_first_post, post_in, started }
 import ./removals { remove_first_post, removing, restore_first_post }
 import ./reports
@@ -126,6 +126,8 @@ fn set_up_users(name: Str) -> Customer {
   restore_first_post(owner, rude_thread)
   remove_first_post(owner, started(user, "An advert from {name}."), 2)
   clerk.send(Server.reports.add(rude_thread, 1, "Still rude, {name}."))
+  clerk.send(Server.people.withdraw(pending("unwanted-{name}").0))
+  owner.send(Server.people.set_role(pending("waiting-{name}", :moderator).0, :member))
   Customer {
     people: [user],
     staff: [copy owner, copy clerk],  // They may see every user's data.

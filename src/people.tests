@@ -1,6 +1,7 @@
+import tasks
 import test_tabs { css }
 import server/scenarios { TestClient, anonymous, checkpoint, wait }
-import ./account { mailed_code, signed_in }
+import ./account { joined, mailed_code, signed_in }
 import ./main { play }
 import ./people
 import ./reset
@@ -8,10 +9,16 @@ import ./roles { Role }
 
 // Returns someone whom the owner has invited, and their account's id.
 pub fn invited(name: Str, role: Role = :member) -> (TestClient, Text) {
+  (id, code) = pending(name, role)
+  anonymous().send(Server.reset.set_password(code, "a-password"))
+  (signed_in(name), id)
+}
+
+// Invites someone who doesn't accept yet, and returns their account's id and their link's code.
+pub fn pending(name: Str, role: Role = :member) -> (Text, Text) {
   (owner, since) = (signed_in("owner"), checkpoint())
   owner.send(Server.people.invite(name, "{name}@example.com", role))
-  anonymous().send(Server.reset.set_password(mailed_code(name, since), "a-password"))
-  (signed_in(name), id_of(owner, name))
+  (id_of(owner, name), mailed_code(name, since))
 }
 
 fn id_of(staff: TestClient, name: Str) -> Text {
@@ -61,5 +68,67 @@ test "an owner can disable another, even the first, but not themselves" with sce
     ann.send(Server.people.set_disabled(id_of(ann, "owner"), true))
     expect first.send(Server.people.list()) fails e and e.kind is :signed_out
     expect ann.send(Server.people.set_disabled(ann_id, true)) fails e and e.kind is :forbidden
+  })
+}
+
+// ## Withdrawing an invitation
+
+fn names_listed(staff: TestClient) -> List<Text> {
+  staff.send(Server.people.list()).map(person => person.name).sorted()
+}
+
+test "withdrawing an invitation ends its link, and frees its name and address"
+    with scenarios, test_tabs {
+  play(() => {
+    ((mo, _), (_, code), _) = (invited("mo", :moderator), pending("ann"), pending("bo"))
+    tab = mo.open_tab("/people")
+    tab.click("Manage ann@example.com")
+    tab.click("Withdraw the invitation")
+    expect tab.texts(css("tbody tr > :nth-child(1)")) == ["bo Invited", "mo", "Owner"]
+    expect anonymous().send(Server.reset.set_password(code, "a-password")) fails e
+      and e.code == "bad-link"
+
+    expect invited("ann").0.send(Server.account.me()).name == "ann"
+  })
+}
+
+test "an invitation that has just been accepted isn't withdrawn" with scenarios {
+  play(() => {
+    (ann, id) = invited("ann")
+    expect signed_in("owner").send(Server.people.withdraw(id)) fails e and e.code == "in_use"
+    expect ann.send(Server.account.me()).name == "ann"
+  })
+}
+
+test "a member withdraws no invitation, and a moderator only a member's" with scenarios {
+  play(() => {
+    (owner, (mo, _), ann) = (signed_in("owner"), invited("mo", :moderator), joined("ann"))
+    ((bo, _), (max, _), (olga, _)) =
+      (pending("bo"), pending("max", :moderator), pending("olga", :owner))
+    for (caller, id) in [(ann, bo), (mo, max), (mo, olga)] {
+      expect caller.send(Server.people.withdraw(id)) fails e and e.kind is :forbidden
+    }
+
+    expect names_listed(owner) == ["Owner", "ann", "bo", "max", "mo", "olga"]
+    for id in [bo, max, olga] { owner.send(Server.people.withdraw(id)) }
+    expect names_listed(owner) == ["Owner", "ann", "mo"]
+    expect owner.send(Server.people.withdraw(bo)) fails e and e.kind is :not_found
+  })
+}
+
+test "when a withdrawal races its acceptance, exactly one of them is saved" with scenarios {
+  play(() => {
+    (owner, (id, code)) = (signed_in("owner"), pending("ann"))
+    simulate(only: [], () => {
+      replies = tasks.map_index(2, i => if i == 0 {
+        owner.post_call(Server.people.withdraw(id))
+      } else {
+        anonymous().post_call(Server.reset.set_password(code, "a-password"))
+      })
+
+      expect replies.count(reply => reply.status() == 200) == 1
+      expect names_listed(owner).join(" ")
+        == if replies[0].status() == 200 { "Owner" } else { "Owner ann" }
+    })
   })
 }

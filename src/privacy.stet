@@ -38,6 +38,7 @@ pub fn a_report_changes_no_reply(
   claim result
 
   var after = copy before
+
   // allow(lost-edit): the copy is only made to be asked.
   if report is some(made) { after.reports.put(key, made) } else { after.reports.remove(key) }
   match asked {
