@@ -106,6 +106,11 @@ const only_for_owners = """
   /_calls/people/set_disabled /_calls/changes/coming
   """
 
+const only_for_members = """
+  /_calls/* except /_calls/account/join /_calls/account/sign_in /_calls/reset/*
+  /_calls/session /_calls/sign_out
+  """
+
 fn play_when_open(scene: fn()) {
   play(() => {
     opened().send(Server.changes.revise(1, be_kinder, march(20)))
@@ -140,7 +145,7 @@ fn set_up_users(name: Str) -> Customer {
       "/_calls/reports/dismiss",
       "/_calls/changes/* except /_calls/changes/coming",
     ],
-    refused: [(signed_out, "/_calls/account/me"), (clerk, only_for_owners)],
+    refused: [(signed_out, only_for_members), (clerk, only_for_owners)],
     leavers: [(leaver, owner.new_call(Server.people.set_disabled(leaver_id, true)))],
   }
 }
