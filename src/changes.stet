@@ -6,18 +6,43 @@ import server/backend { Now, Tx, User }
 import ../share/notice
 import ./access
 import ./club
-import ./state { Revision, State, Wording }
+import ./state { Revision, RevisionKey, State, Wording }
 
 // A new rule has no wording `before`, and a repealed one has none `after`.
 pub data Change { rule: Int, starts_on: Date, before: Wording?, after: Wording? }
 
-// Gives the soonest first.
+// Gives the soonest first. This is how members get their notice, so it can't leave one out.
 export query coming(_user: User, db: State, now: Now) -> List<Change> {
+  claim succeeds
+  claim if succeeds {
+    every key: RevisionKey {
+      has_change(result, key) == (db.revisions.row(key) is not none and key.1 > db.day_at(now))
+    }
+  }
+
+  claim if succeeds {
+    every change in result { has_saved_wording(db, change) }
+  }
+
   today = db.day_at(now)
   all_changes(db).filter(change => change.starts_on > today).sorted_by(change => change.starts_on)
 }
 
+spec fn has_change(changes: [Change], key: RevisionKey) -> Bool {
+  any change in changes { (change.rule, change.starts_on) == key }
+}
+
+spec fn has_saved_wording(db: State, change: Change) -> Bool {
+  db.revisions.row((change.rule, change.starts_on)) is some(saved) and saved.wording == change.after
+}
+
 fn all_changes(db: State) -> List<Change> {
+  claim every key: RevisionKey {
+    if db.revisions.row(key) is not none { has_change(result, key) }
+  }
+
+  claim every change in result { has_saved_wording(db, change) }
+
   var changes = List<Change>()
   for ((rule, starts_on), revision) in db.revisions.all().to_list() {
     before = if changes.last() is some(last) and last.rule == rule { last.after } else { none }
