@@ -103,8 +103,11 @@ table role_of(user_id: Str) -> Role {
 
 // Returns the name of the first guarantee that the change breaks, or none if it's allowed.
 fn broken_by(user_id: Str, make_edit: fn(edit State)) -> Text? {
-  before = sample_state()
-  var after = copy before, tx = saved_state.fake_tx(user_id, noon_today(), role_of(user_id).rank())
+  broken_in(sample_state(), noon_today(), user_id, make_edit)
+}
+
+fn broken_in(before: State, now: Moment, user_id: Str, make_edit: fn(edit State)) -> Text? {
+  var after = copy before, tx = saved_state.fake_tx(user_id, now, role_of(user_id).rank())
   make_edit(edit after)
   saved_state.run_rules(before, after, edit tx)
   tx.broken_rule.map(broken => "{broken.text()}")
@@ -160,6 +163,33 @@ test "a wording that has taken effect is never altered, even on its first day" {
   expect broken_by("owner", db => db.revisions.put(settled, altered)) == settled_wordings
 }
 
+test "a change that nothing cites is settled at the club's midnight" {
+  in_tokyo = State { ..sample_state(), club: Club { ..sample_club(), time_zone: "Asia/Tokyo" } }
+  (midnight, shift) = (noon_today() + 3h, each(-1ms, 0s))
+  expect broken_in(in_tokyo, midnight + shift, "owner", db => db.revisions.remove((1, march(11))))
+    == unless(shift < 0s, settled_wordings)
+}
+
+test "a cited wording is never altered, even if the clock is set back" {
+  expect broken_in(sample_state(), noon_on(9), "owner", db => db.revisions.remove((1, march(10))))
+    == settled_wordings
+}
+
+test "a founding rule needs no notice, but can't start before the forum opens" {
+  (is_opening, day) = (each(true, false), each(9, 10))
+  broken = broken_in(State {}, noon_today(), "owner", db => {
+    if is_opening { db.club = Club { ..sample_club(), opened_on: march(10) } }
+    db.revisions.put((1, march(day)), revision(be_kind))
+  })
+
+  expect broken == unless(is_opening and day == 10, weeks_notice)
+}
+
+test "nobody posts before the forum has opened" {
+  expect broken_in(State {}, noon_today(), "ann", db => put_post(edit db, 1, "ann", 10))
+    == day_written
+}
+
 test "a rule only changes with a week's notice" {
   (rule, day) = (each(1, 2), each(5, 11, 17, 18, 31))
   expect broken_by("owner", db => db.revisions.put((rule, march(day)), revision(be_kind)))
@@ -170,6 +200,21 @@ test "a notice can't be backdated" {
   backdated = revision(be_kind, announced: 2)
   expect broken_by("owner", db => db.revisions.put((1, march(each(12, 20))), backdated))
     == weeks_notice
+}
+
+test "the club's day follows its clocks as they go forward and back" {
+  for (time_zone, midnight, day) in [
+    ("Europe/London", "2027-03-28T00:00:00Z", "2027-03-28"),
+    ("Europe/London", "2027-03-28T23:00:00Z", "2027-03-29"),
+    ("Europe/London", "2027-10-30T23:00:00Z", "2027-10-31"),
+    ("Europe/London", "2027-11-01T00:00:00Z", "2027-11-01"),
+    ("Asia/Kathmandu", "2028-02-28T18:15:00Z", "2028-02-29"),
+    ("America/New_York", "2090-07-01T04:00:00Z", "2090-07-01"),
+  ] {
+    db = State { club: Club { ..sample_club(), time_zone } }
+    (some(at), some(date)) = (time.parse(midnight), Date.parse(day)) else never
+    expect db.day_at(at) == date and db.day_at(at - 1ms) == date.plus_days(-1)
+  }
 }
 
 test "a wording is in force from its first day until the next revision's" {
@@ -188,6 +233,19 @@ test "only its author writes a post, and nobody deletes it" {
   expect broken_by("owner", db => put_text(edit db, 2, name, "Edited.")) == only_author
   expect broken_by("ann", db => db.posts.remove(("slugs", 2))) == only_author
   expect broken_by("ann", db => db.contents.remove(("slugs", 2))) == only_author
+}
+
+test "a post and its text both belong to whoever writes them" {
+  (number, author_id, owner) = (each(1, 6), each("ann", "bo"), each("ann", "bo"))
+  broken = broken_by("ann", db => {
+    write_as_ann(edit db, number)
+    alter_post(edit db, number, post => { post.author_id = author_id })
+    put_text(edit db, number, owner, "Whose is this?")
+  })
+
+  expect broken == unless(author_id == "ann" and owner == "ann", only_author)
+  expect broken_by("ann", db => alter_post(edit db, 1, post => { post.author_id = "bo" }))
+    == only_author
 }
 
 test "nobody deletes a thread, which would take its posts out of sight" {
@@ -303,6 +361,23 @@ test "a removal stays on the record" {
     == on_the_record
 }
 
+test "a removal is overturned once, after it's made, and with nothing else changed" {
+  var restored = sample_state()
+  overturn(edit restored, 3, "mo")
+  expect broken_in(restored, noon_today(), "max", db => overturn(edit db, 3, "max"))
+    == on_the_record
+  expect broken_in(restored, noon_today(), "max", db => db.removals.put("3", removal_by("max", 3)))
+    == on_the_record
+  expect broken_by("max", db => overturn(edit db, 2, "max")) == on_the_record
+
+  with_another_wording = broken_by("mo", db => {
+    overturn(edit db, 3, "mo")
+    _ = db.removals.update("3", removal => { removal.cites = (1, march(1)) })
+  })
+
+  expect with_another_wording == on_the_record
+}
+
 test "a removal isn't backdated or postdated, and nor is its overturning" {
   shift = each(-24h, -1ms, 0s, 1ms)
   removal = Removal { ..removal_by("mo", 2), removed_at: noon_today() + shift }
@@ -314,12 +389,22 @@ test "a removal isn't backdated or postdated, and nor is its overturning" {
 test "a removed post isn't edited" {
   expect broken_by("ann", db => edit_post(edit db, 2)) is none
   expect broken_by("ann", db => edit_post(edit db, 3)) == evidence_kept
+
+  while_removing = broken_by("mo", db => {
+    put_text(edit db, 5, "mo", "Sorry.")
+    alter_post(edit db, 5, post => { post.edited_at = noon_today() })
+    db.removals.put("new", removal_by("mo", 5))
+  })
+
+  expect while_removing == evidence_kept
 }
 
 test "a report is in its maker's name, and only a moderator clears it" {
   user_id = each("ann", "bo", "mo")
   expect broken_by(user_id, db => db.reports.put(("slugs", 2, "bo"), report_by("bo")))
     == unless(user_id == "bo", own_report)
+  expect broken_by(user_id, db => db.reports.put(("slugs", 2, user_id), report_by("cy")))
+    == own_report
   expect broken_by(user_id, db => db.reports.remove(("slugs", 1, "bo")))
     == unless(user_id == "mo", own_report)
 }
