@@ -40,6 +40,9 @@ pub fn content(db: State, user: User, key: PostKey) -> Content? {
       and (not db.has_standing_removal(key)
         or row.owner == user.id
         or user.role >= Role.moderator.rank()))
+  claim if result is some(text) {
+    db.contents.row(key) is some(row) and row == Private(row.owner, text)
+  }
 
   stored = try db.contents.get(key)
   if db.is_removed(key) and stored.owner != user.id and not is_moderator(user) { return none }
