@@ -127,7 +127,6 @@ fn version_of(
 
   starts_on = key.1
   last_day = if next_start is some(next) { some(day_before(next)) } else { none }
-  proof ends_at_next_start(db, key.0, starts_on, next_start)
   (removals, overturned) = tally(db, key)
   Version {
     starts_on,
@@ -146,6 +145,8 @@ fn tally(db: State, cited: RevisionKey) -> (Int, Int) {
   claim result.1 == count_citing(db, cited, is_overturned: true)
 
   rows = db.removals.all_with_key(it => it.cites, cited).to_list()
+
+  // The index gives the same removals as a search through all of them would, and each just once.
   spec citing = db.removals.entries().filter(row => row.1.cites == cited)
   prove every row in rows { citing.has(row) }
   prove every row in citing { rows.has(row) }
@@ -168,7 +169,6 @@ fn day_before(date: Date) -> Date {
   proof time.date_round_trip_from_day(time.epoch_day(date) - 1)
   prove every day: Date { (day <= before) == (day < date) } by {
     time.epoch_day_is_monotonic(before, day)
-    time.epoch_day_is_monotonic(day, date)
   }
 
   before

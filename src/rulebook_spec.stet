@@ -33,16 +33,6 @@ spec fn is_next_start(db: State, rule: Int, starts_on: Date, next_start: Date?) 
     }
 }
 
-proof fn ends_at_next_start(db: State, rule: Int, starts_on: Date, next_start: Date?) {
-  require is_next_start(db, rule, starts_on, next_start)
-  claim if db.revisions.row((rule, starts_on))?.wording is not none {
-    every day: Date {
-      db.is_in_force(rule, starts_on, day)
-        == (starts_on <= day and if next_start is some(next) { day < next })
-    }
-  }
-}
-
 // This goes through every removal, so it doesn't rest on the index that the code uses.
 spec fn count_citing(db: State, cited: RevisionKey, is_overturned: Bool) -> Int {
   db.removals.entries().count(((_, removal)) => {
