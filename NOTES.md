@@ -9,6 +9,7 @@ The brief is silent on these. Each says what the app does until the owner decide
 - **May authors delete their posts?** No, since that would be a removal that cites no rule. They can edit them.
 - **Does a removal still count once it's overturned?** No. The rulebook shows those separately.
 - **Who judges a report about the only moderator's post?** Nobody, until there's a second. A moderator never sees a report about their own post, and can't restore their own post either.
+- **May a moderator remove their own post?** Yes, under a rule and on the record like any other. That clears its reports, so the other moderators may never see them.
 - **Who may join?** Anyone who confirms an email address. share/joining.stet can make it by invitation only.
 
 ## Rules that must always hold
@@ -27,16 +28,21 @@ The brief is silent on these. Each says what the app does until the owner decide
 
 ### Posts
 - Nobody posts in someone else's name or edits someone else's post.
-- A post is judged by the rules on the day it was written, or on the day of its latest edit. Nobody can choose that day.
-- No post is ever deleted, and a removed post can't be edited.
+- A post is judged by the rules on the day it was written, or on the day of its latest edit. Nobody can choose that day, and it only moves when the post's text changes.
+- The times that a post shows are when it was really written and last edited.
+- No post or thread is ever deleted, and a removed post can't be edited.
 
 ### Removals
 - Only a moderator or an owner removes or restores a post, and they do it in their own name.
 - Every removal cites a wording that was in force on the day that its post is judged by.
 - That wording stands in the post's place, whatever happens to the rule later.
-- A removal stays on the record as it was made, even if it's overturned.
+- A removal stays on the record as it was made, even if it's overturned. Neither it nor its overturning can be backdated.
 - Nobody restores their own post.
 - Only its author and the moderators can read a removed post.
+
+### Reports
+- A report is in its maker's name, and nobody else can replace it. Nobody reports their own post.
+- Only a moderator clears a report, and they can't dismiss one about their own post.
 - Only the moderators can read a report or learn who made it, and never one about their own post.
 
 ## Other rules that a user would notice
