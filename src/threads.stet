@@ -1,6 +1,7 @@
 // Reading one thread.
 import time { Date }
 import server/backend { User }
+import server/private_rows { Private }
 import ../share/paging
 import ./access
 import ./account
@@ -102,8 +103,13 @@ spec fn is_shown_fairly(db: State, user: User, key: PostKey, shown: ShownPost) -
         and (is_moderator or db.contents.row(key)?.owner == user.id or shown.content is none)
         and (is_moderator or post.author_id == user.id or notice.note == "")
     } else {
-      not db.has_standing_removal(key) and (shown.content is none) == (db.contents.row(key) is none)
+      not db.has_standing_removal(key) and is_saved_text(db, key, shown.content)
     }
+}
+
+spec fn is_saved_text(db: State, key: PostKey, content: Content?) -> Bool {
+  saved = db.contents.row(key) else return content is none
+  content is some(text) and saved == Private(saved.owner, text)
 }
 
 spec fn gives_cited_wording(db: State, key: PostKey, notice: ShownRemoval) -> Bool {
