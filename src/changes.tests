@@ -1,10 +1,11 @@
 import tasks
 import test_tabs { css }
-import server/scenarios { TestClient, day, wait }
+import server/scenarios { TestClient, day, move_clock, wait }
 import ./account { joined, signed_in }
 import ./club { be_kind, march, no_selling, opened }
 import ./main { play }
 import ./people { invited }
+import ./posts { started }
 import ./rulebook
 
 pub const be_kinder = Wording { title: "Be kind", text: "No insults or sarcasm." }
@@ -101,6 +102,28 @@ test "a change can be called off until the club's midnight, and never after" wit
     }
 
     expect texts_on(owner, 9) == ["1. No insults or sarcasm.", "2. No adverts."]
+  })
+}
+
+test "a change that a post was written under stays, even if the clock is set back" with scenarios {
+  play(() => {
+    owner = opened()
+    owner.send(Server.changes.revise(1, be_kinder, march(9)))
+    owner.send(Server.changes.revise(2, none, march(9)))
+    scheduled = coming_changes(owner)
+    wait(day * 8)
+    _ = started(joined("ann"))
+    move_clock(-12h)
+    for change in scheduled {
+      for call in [
+        Server.changes.call_off(Seen.of(change)),
+        Server.changes.correct(Seen.of(change), no_politics, march(30)),
+      ] {
+        expect owner.send(call) fails e and e.message.contains("has taken effect")
+      }
+    }
+
+    expect texts_on(owner, 9) == ["1. No insults or sarcasm."]
   })
 }
 
