@@ -51,6 +51,7 @@ pub State is saved_state.Stored {
     // is saved, since it's about every row, so it's only proved.
     if not tx.skips_proof {
       proved require before.club is none or has_same_past(before, after, today)
+      proved require before.club is none or posts_keep_their_rules(before, after, today)
     }
 
     kept_authors = tx.keeps_rule(

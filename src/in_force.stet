@@ -37,6 +37,15 @@ spec fn has_same_past(before: State, after: State, today: Date) -> Bool {
   }
 }
 
+// No post has the rules of its day changed, even if the clock has been set back by up to a week.
+spec fn posts_keep_their_rules(before: State, after: State, today: Date) -> Bool {
+  every key: PostKey {
+    if before.posts.row(key) is some(post) and post.judged_on < notice.earliest_start(today) {
+      has_same_past(before, after, post.judged_on)
+    }
+  }
+}
+
 // So a wording that was rightly cited stays the one that was in force, whatever is scheduled later.
 pub proof fn past_days_keep_their_wordings(
   before: State,
