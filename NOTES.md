@@ -23,6 +23,7 @@ The brief is silent on these. Each says what the app does until the owner decide
 ### House rules
 - A rule has at most one wording in force on any date.
 - Nobody can alter or delete a wording that has taken effect, not even an owner.
+- The rules of a post's day never change, even if the server's clock is set back. A post that's dated over a week ahead is put down to a fast clock, and holds nothing up.
 - Once the forum is open, no rule is added, reworded or repealed without a week's notice.
 - The club's time zone, which says when each day begins, never changes.
 

@@ -123,7 +123,7 @@ fn unschedule(edit db: State, today: Date, seen: Seen<Change>) {
     else fail calls.not_found("That change has been moved or called off.")
 
   // A wording that's been cited can only seem to be waiting if the clock has been set back.
-  if starts_on <= today or db.is_cited((rule, starts_on)) {
+  if db.has_reached(starts_on, today) or db.is_cited((rule, starts_on)) {
     fail calls.invalid("That change has taken effect, so it can't be altered. Schedule a new one.")
   }
 

@@ -144,7 +144,9 @@ fn keeps_calendar(before: State, after: State) -> Bool {
 fn keeps_settled_revisions(before: State, after: State, today: Date) -> Bool {
   only_waiting = after.revisions.all_changes(
     before.revisions,
-    ((_, starts_on), old_revision, _) => { old_revision is none or starts_on > today },
+    ((_, starts_on), old_revision, _) => {
+      old_revision is none or not before.has_reached(starts_on, today)
+    },
   )
 
   // This holds even if the clock is set back.

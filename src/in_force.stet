@@ -30,6 +30,19 @@ pub proof fn at_most_one_wording_is_in_force(db: State, rule: Int, day: Date, a:
   claim if db.is_in_force(rule, a, day) and db.is_in_force(rule, b, day) { a == b }
 }
 
+// Whether a day has come, by the clock or by a post that was written before the clock was set back.
+// A post from over a week ahead is put down to a clock that was fast, so it can't freeze the rules.
+pub fn State.has_reached(self, day: Date, today: Date) -> Bool {
+  claim result
+    == (day <= today or any key: PostKey {
+      @posts.row(key) is some(post) and day <= post.judged_on < notice.earliest_start(today)
+    })
+
+  if day <= today { return true }
+  too_far = notice.earliest_start(today)
+  @posts.all().any(row => day <= row.value().judged_on < too_far)
+}
+
 // Every revision that has started by `today` is the same in both, and none has been added.
 spec fn has_same_past(before: State, after: State, today: Date) -> Bool {
   every key: RevisionKey {

@@ -171,8 +171,17 @@ test "a change that nothing cites is settled at the club's midnight" {
 }
 
 test "a cited wording is never altered, even if the clock is set back" {
-  expect broken_in(sample_state(), noon_on(9), "owner", db => db.revisions.remove((1, march(10))))
+  now = noon_on(each(2, 9))
+  expect broken_in(sample_state(), now, "owner", db => db.revisions.remove((1, march(10))))
     == settled_wordings
+}
+
+test "a post settles the changes up to its day, unless that's over a week ahead of the clock" {
+  (written, today) = (each(10, 11, 12), each(3, 4, 5, 10))
+  var before = sample_state()
+  put_post(edit before, 6, "ann", written)
+  expect broken_in(before, noon_on(today), "owner", db => db.revisions.remove((1, march(11))))
+    == unless((written, today) is (10, _) | (_, 3) | (12, 4), settled_wordings)
 }
 
 test "a founding rule needs no notice, but can't start before the forum opens" {
