@@ -4,7 +4,7 @@ import ./account { joined }
 import ./club { opened }
 import ./main { play }
 import ./people { invited }
-import ./posts { started }
+import ./posts { edit_first_post, started }
 import ./removals { choose_rule, remove_first_post }
 
 test "reports wait for a moderator, who removes one post and keeps another"
@@ -60,6 +60,21 @@ test "a report that the moderator hasn't seen isn't dismissed" with scenarios {
     seen = Seen.of(owner.send(Server.reports.waiting())[0].complaint)
     joined("cy").send(Server.reports.add(id, 1, "It has my address in it."))
     expect owner.send(Server.reports.dismiss(seen)) fails e and e.message.contains("new report")
+  })
+}
+
+test "a post that has just been edited is only kept on a second press" with scenarios, test_tabs {
+  play(() => {
+    (owner, ann) = (opened(), joined("ann"))
+    id = started(ann)
+    joined("bo").send(Server.reports.add(id, 1, "Rude."))
+    tab = owner.open_tab("/reports")
+    edit_first_post(ann, id, "Bo is a turnip.")
+    wait(2s)
+    tab.click("Keep the post")
+    expect tab.screen().contains("has changed since") and tab.texts(css(".report p")) == ["Rude."]
+    tab.click("Keep the post")
+    expect tab.is_visible("Nothing is waiting")
   })
 }
 
