@@ -5,7 +5,8 @@ import ./club { opened }
 import ./main { play }
 import ./people { invited }
 import ./posts { edit_first_post, started }
-import ./removals { choose_rule, remove_first_post }
+import ./removals { choose_rule, remove_first_post, removing }
+import ./state { Content }
 
 test "reports wait for a moderator, who removes one post and keeps another"
     with scenarios, test_tabs {
@@ -60,6 +61,29 @@ test "a report that the moderator hasn't seen isn't dismissed" with scenarios {
     seen = Seen.of(owner.send(Server.reports.waiting())[0].complaint)
     joined("cy").send(Server.reports.add(id, 1, "It has my address in it."))
     expect owner.send(Server.reports.dismiss(seen)) fails e and e.message.contains("new report")
+  })
+}
+
+type Verdict = keep | remove
+
+test "either verdict is accepted just if the post still says what the moderator read"
+    with scenarios {
+  play(() => {
+    (owner, ann) = (opened(), joined("ann"))
+    id = started(ann, "Beans.")
+    joined("bo").send(Server.reports.add(id, 1, "Rude."))
+    [seen] = owner.send(Server.reports.waiting()) else never
+    as_read = seen.post.content else never
+    edited = Content { title: each("Slugs", "Turnips"), body: each("Beans.", "Bo is one.") }
+    _ = ann.send(Server.posts.update(id, 1, calls.Edit.of(as_read, edited)))
+
+    reply = owner.post_call(match each(Verdict.keep, Verdict.remove) {
+      :keep => Server.reports.dismiss(Seen.of(seen.complaint))
+      :remove => removing(seen.post, 1)
+    })
+
+    expect if edited == as_read { reply.status() == 200 } else { reply.contains("been edited") }
+    expect owner.send(Server.reports.waiting_count()) == if edited == as_read { 0 } else { 1 }
   })
 }
 
