@@ -54,6 +54,7 @@ The brief is silent on these. Each says what the app does until the owner decide
 - Dates and times are shown in the club's time zone, wherever the reader is.
 - A moderator can add a note to a removal. Only the author and the moderators see it.
 - A report waits until a moderator removes the post or keeps it. Reporting the same post again replaces the first report.
+- If a post is edited while a moderator is deciding, they're asked to read it again before they remove or keep it.
 - A removal is shown on its author's first screen for a week.
 - Posts count as read up to the last one on the furthest page that a member has opened.
 - A search uses its first ten words, shows up to 30 posts, and never finds a removed one.

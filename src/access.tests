@@ -72,6 +72,8 @@ test "other members can't tell what a removed post or its note says" with scenar
     })))
 
     _ = bo.post_call(removing(ShownPost { ..post_in(bo, id), content: guess }, 1))
+    complaint = reports.Complaint { thread_id: id, number: 1, content: guess, reports: [] }
+    _ = bo.post_call(Server.reports.dismiss(calls.Seen.of(complaint)))
   })
 }
 
@@ -86,7 +88,13 @@ test "neither its author nor other members can tell that a post has been reporte
     })
 
     // Mo's removal clears this post's reports, and the other's is left for the reads that follow.
-    no_reports = calls.Seen.of(reports.Complaint { thread_id: probed, number: 1, reports: [] })
+    no_reports = calls.Seen.of(reports.Complaint {
+      thread_id: probed,
+      number: 1,
+      content: post_in(bo, probed).content,
+      reports: [],
+    })
+
     for outsider in [bo, mo] {
       _ = outsider.post_call(Server.reports.dismiss(no_reports))
       _ = outsider.post_call(removing(post_in(outsider, probed), 1))
@@ -130,6 +138,9 @@ fn set_up_users(name: Str) -> Customer {
   remove_first_post(owner, rude_thread, 1)
   restore_first_post(owner, rude_thread)
   remove_first_post(owner, started(user, "An advert from {name}."), 2)
+  clerk.send(Server.reports.add(rude_thread, 1, "Dull, {name}."))
+  dull = clerk.send(Server.reports.waiting()).last() else never
+  clerk.send(Server.reports.dismiss(calls.Seen.of(dull.complaint)))
   clerk.send(Server.reports.add(rude_thread, 1, "Still rude, {name}."))
   clerk.send(Server.people.withdraw(pending("unwanted-{name}").0))
   owner.send(Server.people.set_role(pending("waiting-{name}", :moderator).0, :member))

@@ -48,7 +48,7 @@ export mutation remove(
   judged_on = access.post(db, user, key, :remove).judged_on
   seen.check_unchanged(
     Judged { thread_id, number, content: access.content(db, user, key), judged_on },
-    message: "This post has been edited since you saw it. Read it again before you decide.",
+    message: reports.edited_since,
   )
 
   starts_on = db.start_in_force(rule, judged_on)

@@ -5,13 +5,16 @@ import server/private_rows { Private }
 import ./access
 import ./account
 import ./roles { Role }
-import ./state { PostKey, Report, State }
+import ./state { Content, PostKey, Report, State }
 import ./threads { ShownPost }
 
 pub type Reason = state.Reason
 
 pub data ShownReport { reporter: Text, reason: Text, at: Moment }
-pub data Complaint { thread_id: Text, number: Int, reports: List<ShownReport> }
+
+// All that a moderator goes by in deciding to keep a post.
+pub data Complaint { thread_id: Text, number: Int, content: Content?, reports: List<ShownReport> }
+
 pub data ReportedPost { thread_title: Text, post: ShownPost, complaint: Complaint }
 
 // Gives the post that has waited longest first.
@@ -61,7 +64,12 @@ fn complaint_about(db: State, user: User, key: PostKey) -> Complaint {
     some(ShownReport { reporter: account.name_of(db, stored.owner), reason, at })
   })
 
-  Complaint { thread_id: key.0, number: key.1, reports: reports.sorted_by(report => report.at) }
+  Complaint {
+    thread_id: key.0,
+    number: key.1,
+    content: access.content(db, user, key),
+    reports: reports.sorted_by(report => report.at),
+  }
 }
 
 // A member's second report of a post replaces their first.
@@ -77,6 +85,10 @@ export mutation add(
   db.reports.put((thread_id, number, user.id), Private(user.id, Report { reason, at: tx.now }))
 }
 
+pub const edited_since =
+  "This post has been edited since you saw it. Read it again before you decide."
+
+// allow(mass-assignment): the Content is only compared.
 export mutation dismiss(user: User, edit db: State, seen: Seen<Complaint>) {
   key = (seen.value.thread_id, seen.value.number)
   access.check_handles_reports(db, user, key)
@@ -85,7 +97,13 @@ export mutation dismiss(user: User, edit db: State, seen: Seen<Complaint>) {
     fail calls.invalid("Another moderator has already dealt with this.")
   }
 
-  seen.check_unchanged(complaint, message: "There's a new report about this post. Read it first.")
+  message = if complaint.content == seen.value.content {
+    "There's a new report about this post. Read it first."
+  } else {
+    edited_since
+  }
+
+  seen.check_unchanged(complaint, message: message)
   clear(edit db, key)
 }
 
