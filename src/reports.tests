@@ -4,7 +4,7 @@ import ./account { joined }
 import ./club { opened }
 import ./main { play }
 import ./people { invited }
-import ./posts { edit_first_post, started }
+import ./posts { edit_first_post, post_in, started }
 import ./removals { choose_rule, remove_first_post, removing }
 import ./state { Content }
 
@@ -127,12 +127,20 @@ test "a second report replaces its maker's first, and nobody else's" with scenar
   })
 }
 
-test "a moderator can remove their own post once it has been reported" with scenarios {
+test "reports about a moderator who removes their own post still reach the others"
+    with scenarios, test_tabs {
   play(() => {
     (owner, (mo, _)) = (opened(), invited("mo", :moderator))
-    id = started(mo)
-    joined("bo").send(Server.reports.add(id, 1, "Rude."))
-    remove_first_post(mo, id, 1)
-    expect owner.send(Server.reports.waiting()).is_empty()
+    id = started(mo, "I know where Bo lives.")
+    joined("bo").send(Server.reports.add(id, 1, "That's a threat."))
+    remove_first_post(mo, id, 2)
+    expect mo.send(Server.reports.waiting_count()) == 0
+
+    tab = owner.open_tab("/reports")
+    expect tab.texts(css(".report p")) == ["That's a threat."]
+    tab.click(css("summary"))
+    expect tab.is_visible("I know where Bo lives.")
+    tab.click("Leave it removed")
+    expect tab.is_visible("Nothing is waiting") and post_in(owner, id).removal is not none
   })
 }
