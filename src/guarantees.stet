@@ -294,14 +294,9 @@ fn keeps_reports(before: State, after: State, user_id: Str, is_moderator: Bool) 
   })
 }
 
-// A moderator may remove their own post, which clears its reports as any removal does.
 fn keeps_authors_from_reports(before: State, after: State, user_id: Str) -> Bool {
   after.reports.all_changes(before.reports, ((thread_id, number, _), _, new_report) => {
     author_id = after.posts.get((thread_id, number))?.author_id
-    if new_report is none {
-      author_id != user_id or after.is_removed((thread_id, number))
-    } else {
-      author_id is not none and author_id != user_id
-    }
+    author_id != user_id and (new_report is none or author_id is not none)
   })
 }

@@ -24,6 +24,7 @@ type Step =
   | reply(Person)
   | update(Person, Pick)
   | report(Person, Pick)
+  | keep(Person, Pick)
   | remove(Person, Pick, RuleNumber)
   | overturn(Person, Pick)
   | reword(RuleNumber, Days)
@@ -109,6 +110,17 @@ fn take_step(edit model: Model, clients: [TestClient], thread: Text, step: Step,
         model.posts[at].reporters.add(person)
       }
     }
+    :keep(person, pick) => {
+      at = picked(pick, model.posts.size)
+      author = model.posts[at].author
+      judge = if author == :owner { Person.mo } else { Person.owner }
+      queue = clients[Int(judge)].send(Server.reports.waiting())
+      reported = queue.first_where(it => it.post.number == at + 1) else return
+      call = Server.reports.dismiss(Seen.of(reported.complaint))
+      if agreed(clients[Int(person)].post_call(call), person != :ann and person != author) {
+        model.posts[at].reporters = Set()
+      }
+    }
     :remove(person, pick, rule) => {
       at = picked(pick, model.posts.size)
       cited = model.latest(rule, model.posts[at].judged_on)
@@ -116,7 +128,7 @@ fn take_step(edit model: Model, clients: [TestClient], thread: Text, step: Step,
       is_allowed = person != :ann and model.removal_of(at) is none and cited?.wording is not none
       if agreed(clients[Int(person)].post_call(call), is_allowed) {
         model.removals.push(ModelRemoval { post: at, cited: cited else never })
-        model.posts[at].reporters = Set()
+        if model.posts[at].author != person { model.posts[at].reporters = Set() }
       }
     }
     :overturn(person, pick) => if not model.removals.is_empty() {

@@ -431,14 +431,14 @@ test "a report is about a post that someone else wrote" {
     == unless(number == 5, impartial)
 }
 
-test "a moderator only clears a report about their own post by removing the post" {
+test "a moderator never clears a report about their own post, even by removing the post" {
   (user_id, is_removed) = (each("mo", "max"), each(true, false))
   broken = broken_by(user_id, db => {
     if is_removed { db.removals.put("new", removal_by(user_id, 5)) }
     db.reports.remove(("slugs", 5, "bo"))
   })
 
-  expect broken == unless(user_id == "max" or is_removed, impartial)
+  expect broken == unless(user_id == "max", impartial)
 }
 
 test "nobody marks a thread as read for someone else" {
