@@ -9,7 +9,7 @@ The brief is silent on these. Each says what the app does until the owner decide
 - **May authors delete their posts?** No, since that would be a removal that cites no rule. They can edit them.
 - **Does a removal still count once it's overturned?** No. The rulebook shows those separately.
 - **Who judges a report about the only moderator's post?** Nobody, until there's a second. A moderator never sees a report about their own post, and can't restore their own post either.
-- **May a moderator remove their own post?** Yes, under a rule and on the record like any other. That clears its reports, so the other moderators may never see them.
+- **May a moderator remove their own post?** Yes, under a rule and on the record like any other. Its reports still wait for another moderator.
 - **Who may join?** Anyone who confirms an email address. share/joining.stet can make it by invitation only.
 
 ## Rules that must always hold
@@ -43,7 +43,7 @@ The brief is silent on these. Each says what the app does until the owner decide
 
 ### Reports
 - A report is in its maker's name, and nobody else can replace it. Nobody reports their own post.
-- Only a moderator clears a report, and they can't dismiss one about their own post.
+- Only a moderator clears a report, and never one about their own post, even by removing that.
 - Only the moderators can read a report or learn who made it, and never one about their own post.
 
 ## Other rules that a user would notice
@@ -53,7 +53,7 @@ The brief is silent on these. Each says what the app does until the owner decide
 - Saving a post without changing it isn't an edit, so it keeps its day.
 - Dates and times are shown in the club's time zone, wherever the reader is.
 - A moderator can add a note to a removal. Only the author and the moderators see it.
-- A report waits until a moderator removes the post or keeps it. Reporting the same post again replaces the first report.
+- A report waits until a moderator removes the post or keeps it. If its author removed it, another moderator has to agree to leave it removed, or restore it and decide afresh. Reporting the same post again replaces the first report.
 - If a post is edited while a moderator is deciding, they're asked to read it again before they remove or keep it.
 - A removal is shown on its author's first screen for a week.
 - Posts count as read up to the last one on the furthest page that a member has opened.

@@ -138,12 +138,12 @@ fn set_up_users(name: Str) -> Customer {
   remove_first_post(owner, rude_thread, 1)
   restore_first_post(owner, rude_thread)
   remove_first_post(owner, started(user, "An advert from {name}."), 2)
+  clerk.send(Server.people.withdraw(pending("unwanted-{name}").0))
+  owner.send(Server.people.set_role(pending("waiting-{name}", :moderator).0, :member))
   clerk.send(Server.reports.add(rude_thread, 1, "Dull, {name}."))
   dull = clerk.send(Server.reports.waiting()).last() else never
   clerk.send(Server.reports.dismiss(calls.Seen.of(dull.complaint)))
   clerk.send(Server.reports.add(rude_thread, 1, "Still rude, {name}."))
-  clerk.send(Server.people.withdraw(pending("unwanted-{name}").0))
-  owner.send(Server.people.set_role(pending("waiting-{name}", :moderator).0, :member))
   Customer {
     people: [user],
     staff: [copy owner, copy clerk],  // They may see every user's data.

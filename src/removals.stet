@@ -62,7 +62,8 @@ export mutation remove(
     removed_at: tx.now,
   })
 
-  reports.clear(edit db, key)
+  // A moderator who removes their own post still has to answer to the others for it.
+  if not access.is_author(db, user, key) { reports.clear(edit db, key) }
 }
 
 // This takes the removal and not the post, so a late call can't undo a newer removal.

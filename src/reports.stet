@@ -1,4 +1,4 @@
-// Members' reports, which wait until a moderator removes the post or decides to keep it.
+// Members' reports, which wait until a moderator other than the post's author has decided on them.
 import calls { Seen }
 import server/backend { Tx, User }
 import server/private_rows { Private }

@@ -30,13 +30,13 @@ view ReportsScreen() at "/reports" in Shell {
       <h2><a href={post_card.address(post.thread_id, post.number)}>{reported.thread_title}</a></h2>
       <div class="with-sidebar">
         <PostCard post={post} about={open_club}/>
-        <ComplaintCard complaint={reported.complaint}/>
+        <ComplaintCard complaint={reported.complaint} is_removed={post.removal is not none}/>
       </div>
     </div>
   }
 }
 
-view ComplaintCard(complaint: Complaint) {
+view ComplaintCard(complaint: Complaint, is_removed: Bool) {
   live decision = calls.deciding_on(complaint)
 
   <div class="card stack">
@@ -49,6 +49,8 @@ view ComplaintCard(complaint: Complaint) {
         </small>
       </div>
     }
-    <button on.click={await Server.reports.dismiss(@decision.seen)}>"Keep the post"</button>
+    <button on.click={await Server.reports.dismiss(@decision.seen)}>
+      if is_removed { "Leave it removed" } else { "Keep the post" }
+    </button>
   </div>
 }
