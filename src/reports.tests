@@ -144,3 +144,23 @@ test "reports about a moderator who removes their own post still reach the other
     expect tab.is_visible("Nothing is waiting") and post_in(owner, id).removal is not none
   })
 }
+
+test "a long queue goes on to a second page, until that has been dealt with"
+    with scenarios, test_tabs {
+  play(() => {
+    (owner, ann, bo) = (opened(), joined("ann"), joined("bo"))
+    threads = List.filled_by(31, _ => started(ann))
+    for index, id in threads.reversed() {
+      bo.send(Server.reports.add(id, 1, "Report {index + 1}"))
+      wait(1s)
+    }
+
+    tab = owner.open_tab("/reports")
+    expect tab.texts(css(".report p")) == List.filled_by(30, index => "Report {index + 1}")
+    expect tab.texts(css("nav .badge")) == ["31"]
+    tab.click("Page 2")
+    expect tab.texts(css(".report p")) == ["Report 31"]
+    tab.click("Keep the post")
+    expect tab.count(css(".report")) == 30 and not tab.is_visible("Page 2")
+  })
+}
