@@ -2,6 +2,7 @@
 import calls { Seen }
 import server/backend { Tx, User }
 import server/private_rows { Private }
+import ../share/paging
 import ./access
 import ./account
 import ./roles { Role }
@@ -20,6 +21,7 @@ pub data ReportedPost { thread_title: Text, post: ShownPost, complaint: Complain
 // Gives the post that has waited longest first.
 export query waiting(user: User, db: State) -> List<ReportedPost> {
   claim succeeds == (user.role >= Role.moderator.rank())
+  claim if succeeds { result.size <= paging.posts_per_page }
   claim if succeeds {
     every item in result { may_hear_of(db, user, item.complaint) }
   }

@@ -23,6 +23,8 @@ const words_around = 15
 
 // Finds the posts that have all of the words, starting with the most recently active thread.
 export query find(user: User, db: State, text: Text) -> Results {
+  claim if succeeds { result.matches.size <= most_matches }
+
   var results = Results {}, words = text_search.fold(text).words().map(word => Text(word))
   words.truncate(most_words)
   if words.is_empty() { return results }

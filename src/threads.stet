@@ -31,6 +31,7 @@ pub data ThreadPage { title: Text, page: Size, page_count: Size, posts: List<Sho
 // A page that's out of range gives the nearest one.
 export query read(user: User, db: State, id: Text, page: Int) -> ThreadPage {
   claim succeeds == db.threads.has(id)
+  claim if succeeds { result.posts.size <= paging.posts_per_page }
   claim if succeeds {
     every shown in result.posts { is_shown_fairly(db, user, (id, shown.number), shown) }
   }
