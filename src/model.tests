@@ -114,7 +114,7 @@ fn take_step(edit model: Model, clients: [TestClient], thread: Text, step: Step,
       at = picked(pick, model.posts.size)
       author = model.posts[at].author
       judge = if author == :owner { Person.mo } else { Person.owner }
-      queue = clients[Int(judge)].send(Server.reports.waiting())
+      queue = clients[Int(judge)].send(Server.reports.waiting(1))
       reported = queue.first_where(it => it.post.number == at + 1) else return
       call = Server.reports.dismiss(Seen.of(reported.complaint))
       if agreed(clients[Int(person)].post_call(call), person != :ann and person != author) {
@@ -196,7 +196,7 @@ fn compare_posts(model: Model, person: Person, client: TestClient, thread: Text)
 
   expect client.send(Server.reports.waiting_count()) == reported.size
   if person != :ann {
-    queue = client.send(Server.reports.waiting())
+    queue = client.send(Server.reports.waiting(1))
     expect queue.map(it => (it.post.number, Int(it.complaint.reports.size))).sorted() == reported
   }
 }

@@ -18,60 +18,68 @@ pub data Complaint { thread_id: Text, number: Int, content: Content?, reports: L
 
 pub data ReportedPost { thread_title: Text, post: ShownPost, complaint: Complaint }
 
-// Gives the post that has waited longest first.
-export query waiting(user: User, db: State) -> List<ReportedPost> {
+// Gives the post that has waited longest first. A page that's out of range gives the nearest one.
+export query waiting(user: User, db: State, page: Int) -> List<ReportedPost> {
   claim succeeds == (user.role >= Role.moderator.rank())
   claim if succeeds { result.size <= paging.posts_per_page }
   claim if succeeds {
-    every item in result { may_hear_of(db, user, item.complaint) }
+    every item in result {
+      may_hear_of(db, user, (item.complaint.thread_id, item.complaint.number))
+    }
   }
 
   access.check_moderator(user)
-  reported = complaints(db, user).map(complaint => {
-    key = (complaint.thread_id, complaint.number)
+  queue = reported_posts(db, user).map(key => (reports_about(db, user, key)[0].at, key)).sorted()
+  skipped = (paging.nearest_page(page, queue.size) - 1) * paging.posts_per_page
+  shown = queue[skipped..min(skipped + paging.posts_per_page, queue.size)]
+  shown.map(((_, key)) => {
     post =
       threads.shown_post(db, user, key, db.posts.get(key) else panic("no post is ever deleted"))
+    complaint = complaint_about(db, user, key)
     ReportedPost { thread_title: threads.title_of(db, user, key.0), post, complaint }
   })
-
-  reported.sorted_by(it => it.complaint.reports[0].at)
 }
 
 export query waiting_count(user: User, db: State) -> Int {
-  claim succeeds and result == complaints(db, user).size
+  claim succeeds and result == reported_posts(db, user).size
 
-  complaints(db, user).size
+  reported_posts(db, user).size
 }
 
-// Each has at least one report that the user may read.
-fn complaints(db: State, user: User) -> List<Complaint> {
-  claim every complaint in result { may_hear_of(db, user, complaint) }
+// Every open page runs this after each save, so it doesn't read the reports or the posts' texts.
+fn reported_posts(db: State, user: User) -> List<PostKey> {
+  claim every key in result { may_hear_of(db, user, key) }
 
-  posts = Set.of(db.reports.all().keys().map(((thread_id, number, _)) => (thread_id, number)))
-  var found = List<Complaint>()
-  for key in posts { found.push(complaint_about(db, user, key)) }
-  found.filter(complaint => not complaint.reports.is_empty())
+  var keys = List<PostKey>()
+  if not access.is_moderator(user) { return keys }
+  for (thread_id, number, _) in db.reports.all().keys() {
+    if keys.last() != (thread_id, number) { keys.push((thread_id, number)) }
+  }
+
+  keys.filter(key => not access.is_author(db, user, key))
 }
 
-spec fn may_hear_of(db: State, user: User, complaint: Complaint) -> Bool {
-  user.role >= Role.moderator.rank()
-    and db.posts.row((complaint.thread_id, complaint.number))?.author_id != user.id
+spec fn may_hear_of(db: State, user: User, key: PostKey) -> Bool {
+  user.role >= Role.moderator.rank() and db.posts.row(key)?.author_id != user.id
 }
 
 fn complaint_about(db: State, user: User, key: PostKey) -> Complaint {
-  claim result.reports.is_empty() or may_hear_of(db, user, result)
+  Complaint {
+    thread_id: key.0,
+    number: key.1,
+    content: access.content(db, user, key),
+    reports: reports_about(db, user, key),
+  }
+}
 
+// Returns the oldest first.
+fn reports_about(db: State, user: User, key: PostKey) -> List<ShownReport> {
   reports = db.reports.all().under(key).values().filter_map(stored => {
     Report { reason, at } = try access.report(db, user, key, stored)
     some(ShownReport { reporter: account.name_of(db, stored.owner), reason, at })
   })
 
-  Complaint {
-    thread_id: key.0,
-    number: key.1,
-    content: access.content(db, user, key),
-    reports: reports.sorted_by(report => report.at),
-  }
+  reports.sorted_by(report => report.at)
 }
 
 // A member's second report of a post replaces their first.

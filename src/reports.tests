@@ -43,10 +43,10 @@ test "neither a member nor the post's author can read or dismiss a report" with 
   play(() => {
     (owner, bo, (mo, _)) = (opened(), joined("bo"), invited("mo", :moderator))
     bo.send(Server.reports.add(started(mo), 1, "Rude."))
-    expect bo.send(Server.reports.waiting()) fails e and e.kind is :forbidden
-    expect mo.send(Server.reports.waiting()).is_empty()
+    expect bo.send(Server.reports.waiting(1)) fails e and e.kind is :forbidden
+    expect mo.send(Server.reports.waiting(1)).is_empty()
 
-    seen = Seen.of(owner.send(Server.reports.waiting())[0].complaint)
+    seen = Seen.of(owner.send(Server.reports.waiting(1))[0].complaint)
     for other in [bo, mo] {
       expect other.send(Server.reports.waiting_count()) == 0
       expect other.send(Server.reports.dismiss(seen)) fails e and e.kind is :forbidden
@@ -58,7 +58,7 @@ test "a report that the moderator hasn't seen isn't dismissed" with scenarios {
   play(() => {
     (owner, id) = (opened(), started(joined("ann")))
     joined("bo").send(Server.reports.add(id, 1, "Dull."))
-    seen = Seen.of(owner.send(Server.reports.waiting())[0].complaint)
+    seen = Seen.of(owner.send(Server.reports.waiting(1))[0].complaint)
     joined("cy").send(Server.reports.add(id, 1, "It has my address in it."))
     expect owner.send(Server.reports.dismiss(seen)) fails e and e.message.contains("new report")
   })
@@ -72,7 +72,7 @@ test "either verdict is accepted just if the post still says what the moderator 
     (owner, ann) = (opened(), joined("ann"))
     id = started(ann, "Beans.")
     joined("bo").send(Server.reports.add(id, 1, "Rude."))
-    [seen] = owner.send(Server.reports.waiting()) else never
+    [seen] = owner.send(Server.reports.waiting(1)) else never
     as_read = seen.post.content else never
     edited = Content { title: each("Slugs", "Turnips"), body: each("Beans.", "Bo is one.") }
     _ = ann.send(Server.posts.update(id, 1, calls.Edit.of(as_read, edited)))
@@ -121,7 +121,7 @@ test "a second report replaces its maker's first, and nobody else's" with scenar
       wait(1m)
     }
 
-    [reported] = owner.send(Server.reports.waiting()) else never
+    [reported] = owner.send(Server.reports.waiting(1)) else never
     expect reported.complaint.reports.map(it => "{it.reporter}: {it.reason}")
       == ["cy: Spam.", "bo: Rude."]
   })

@@ -1,15 +1,19 @@
 // The moderators' queue of reported posts.
 import calls
 import icons { Icon }
+import router
+import extra/data_table/pagination { Pagination }
 import widgets/relative_time { RelativeTime }
+import ../../share/paging
 import ../../src/club
 import ../../src/reports { Complaint }
 import ./layout { Shell }
 import ./post_card { PostCard }
 
-view ReportsScreen() at "/reports" in Shell {
+view ReportsScreen(page: Int = 1) at "/reports" in Shell {
   live about = await Server.club.about()
-  live waiting = await Server.reports.waiting()
+  live waiting = await Server.reports.waiting(page)
+  live count = await Server.reports.waiting_count()
 
   <title>"Reports"</title>
   <header>
@@ -33,6 +37,13 @@ view ReportsScreen() at "/reports" in Shell {
         <ComplaintCard complaint={reported.complaint} is_removed={post.removal is not none}/>
       </div>
     </div>
+  }
+  if @count > paging.posts_per_page {
+    <Pagination
+      page={paging.nearest_page(page, @count)}
+      page_count={paging.page_of(@count)}
+      on.change={router.push("/reports?page={value}")}
+    />
   }
 }
 
