@@ -3,7 +3,7 @@ import server/scenarios
 import ./account { joined }
 import ./club { opened }
 import ./main { play }
-import ./posts { started }
+import ./posts { PostBody, started }
 import ./removals { remove_first_post }
 
 test "a search finds the posts that have all its words, unless they're removed"
@@ -35,5 +35,17 @@ test "a search says so if it has left some posts out" with scenarios {
     results = owner.send(Server.search.find("beans"))
     expect results.has_more and results.matches.size == 30
     expect owner.send(Server.search.find(" ")).matches.is_empty()
+  })
+}
+
+// If a search's work grows with a post's length times the query's, this runs out of time.
+test "the longest words are found among the most words, in any script" with scenarios {
+  play(() => {
+    (owner, letter) = (opened(), each("a", "ю", "한", "😀"))
+    word = letter.repeat(5_000)
+    body = PostBody.of("ж ".repeat(2_500) + word) else never
+    for _ in 0..30 { _ = started(owner, body) }
+    matches = owner.send(Server.search.find("{word} ".repeat(10))).matches
+    expect matches.size == 30 and matches.all(it => it.excerpt == "… {"ж ".repeat(15)}{word}")
   })
 }
