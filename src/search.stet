@@ -57,10 +57,12 @@ fn match_in(db: State, user: User, key: PostKey, words: [Text]) -> Match? {
   }
 }
 
-// Returns the words around the first that's wanted, or the opening ones if none is.
+// Returns the words around the first that's wanted, or the opening ones if none is. The wanted
+// words have to be folded already.
 fn excerpt(body: Str, wanted: [Text], reach: Size) -> Text {
   words = body.words().list()
-  at = words.find_where(word => wanted.any(it => text_search.contains(word, it))) else 0
+  folded = words.map(word => text_search.fold(word))
+  at = folded.find_where(word => wanted.any(it => word.contains(it))) else 0
   (from, to) = (max(at - reach, 0), min(at + reach + 1, words.size))
   before = if from > 0 { "… " } else { "" }
   after = if to < words.size { " …" } else { "" }
