@@ -1,7 +1,8 @@
 // Scenes get their users from `joined`, `signed_in` and `join_by_form`, and from people.tests.
 import test_tabs { BrowserTab, open_tab }
 import server/scenarios {
-  Checkpoint, Reply, TestClient, anonymous, as_user, becomes_true, checkpoint, last_as_reply,
+  Checkpoint, Reply, TestClient, anonymous, as_user, becomes_true, checkpoint, kill, last_as_reply,
+  start,
 }
 import ./main { play }
 import ./people { invited }
@@ -99,6 +100,33 @@ test "a member changes their name, but nobody takes another's" with scenarios, t
       _ = post_join("cy", none)
       expect post_join("cy", mailed_code("cy", since)).contains(name_taken)
     }
+  })
+}
+
+test "nobody passes for another member by spacing, or by what can't be seen" with scenarios {
+  play(() => {
+    ann = joined("ann")
+    _ = joined("bo").send(Server.account.rename(Edit.of("bo", "Bo Lee")))
+    disguises: List<UserName> = [
+      "Bo  Lee",
+      "Bo\u{a0}Lee",
+      "Bo\nLee",
+      "Own\u{200b}er",
+      "Own\u{ad}er",
+      "\u{202e}renwO",
+      "\u{3164}",
+    ]
+    for name in disguises {
+      expect ann.send(Server.account.rename(Edit.of("ann", name))) fails e and e.kind is :invalid
+    }
+  })
+}
+
+test "an owner whom the settings add later gets a name of their own" with scenarios {
+  play(() => {
+    kill()
+    start(["ADMIN_EMAIL=olga@example.com"])
+    expect signed_in("olga").send(Server.people.list()).map(it => it.name) == ["Owner", "Owner 2"]
   })
 }
 
