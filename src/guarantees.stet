@@ -117,6 +117,15 @@ pub State is saved_state.Stored {
     )
     proved require kept_names
 
+    kept_distinct = tx.keeps_rule(
+      "a new name can be told from everyone else's",
+      names.all_changes(before.names, (member_id, _, new_name) => {
+        name = new_name else return true
+        after.name_problem(member_id, name) is none
+      }),
+    )
+    proved require kept_distinct
+
     kept_bookmarks = tx.keeps_rule(
       "nobody marks a thread as read for someone else",
       bookmarks.all_changes(before.bookmarks, (key, _, _) => key.0 == tx.user_id),

@@ -1,10 +1,11 @@
 // What the server saves. Rows are held in memory, and each change is synced to a log on disk before
 // the reply is sent. guarantees.stet has what every change has to keep true.
-part guarantees, in_force
+part guarantees, in_force, names
 
 import json { Json }
 import time { Date }
 import tzdata
+import unicode
 import server/members
 import server/private_rows { Private }
 import server/saved_state

@@ -118,6 +118,7 @@ fn unless(is_allowed: Bool, guarantee: Str) -> Text? {
 }
 
 const own_name = "only a moderator can set someone else's name"
+const distinct_names = "a new name can be told from everyone else's"
 const only_owner = "only an owner changes the club or its rules"
 const fixed_calendar = "the club's calendar never changes"
 const settled_wordings = "a wording that has taken effect is never altered"
@@ -138,6 +139,25 @@ const own_bookmark = "nobody marks a thread as read for someone else"
 test "only a moderator can set someone else's name" {
   expect broken_by(each("ann", "mo"), db => db.names.put("ann", "Ann")) is none
   expect broken_by("bo", db => db.names.put("ann", "Ann")) == own_name
+}
+
+fn broken_by_taking(name: Str) -> Text? {
+  var before = sample_state()
+  before.names.put("zoe", "Zoë Lee")
+  broken_in(before, noon_today(), "ann", db => db.names.put("ann", UserName.of(name) else never))
+}
+
+test "no mix of case, spacing and hidden characters makes a name new" {
+  hidden = each("", "\u{1}", "\u{ad}", "\u{200b}", "\u{200d}", "\u{200f}", "\u{2067}", "\u{fe0f}")
+  first = each("Zoë", "ZOË", "Zoe{hidden}\u{308}", "Ｚoë")
+  gap = each(" ", "  ", "\n", "\u{a0}", "\u{2800}", "\u{3000}", " {hidden} ")
+  expect broken_by_taking("{hidden}{first}{gap}L{hidden}ee{gap}") == distinct_names
+}
+
+test "a name in any script is allowed if it looks different" {
+  name =
+    each("Zoe Lee", "ZoëLee", "Zoë Lee 2 ", "山田\u{3000}花子", "علی\u{200c}رضا", "👩\u{200d}🌾")
+  expect broken_by_taking(name) is none
 }
 
 test "only an owner changes the club or its rules" {

@@ -1,0 +1,44 @@
+// Posts and removals are signed with a name, so a reader has to be able to tell any two apart.
+part of state
+
+// Returns what's wrong with this member's going by that name, or none if they may.
+pub fn State.name_problem(self, user_id: Str, name: Str) -> Str? {
+  claim (result is none)
+    == (is_legible(name) and every other_id: Text {
+      if other_id != user_id and @names.row(other_id) is some(other) {
+        as_seen(other) != as_seen(name)
+      }
+    })
+
+  if not is_legible(name) { return "Enter a name without hidden characters." }
+  wanted = as_seen(name)
+  is_taken = @names.all().any(row => row.key() != user_id and as_seen(row.value()) == wanted)
+  if is_taken { name_taken } else { none }
+}
+
+pub const name_taken = "Another member goes by that name. Add an initial or a surname."
+
+// These characters change the direction of text, so they could spell another name backward.
+fn is_legible(name: Str) -> Bool {
+  for c in name.chars {
+    if c is '\u{202a}'..='\u{202e}' | '\u{2066}'..='\u{2069}' { return false }
+  }
+
+  not as_seen(name).is_empty()
+}
+
+// Leaves out case, spacing and whatever can't be seen. Letters that only look alike still differ.
+fn as_seen(name: Str) -> Text {
+  var visible = ""
+  for c in name.chars {
+    if c.is_space() or c == braille_blank {
+      visible.push(' ')
+    } else if unicode.is_printable(c) and not unicode.is_default_ignorable(c) {
+      visible.push_char(c)
+    }
+  }
+
+  unicode.name_key(unicode.words(unicode.nfkc(visible)).join(" "))
+}
+
+const braille_blank: Char = '\u{2800}'
