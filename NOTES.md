@@ -58,4 +58,4 @@ The brief is silent on these. Each says what the app does until the owner decide
 - A removal is shown on its author's first screen for a week.
 - Posts count as read up to the last one on the furthest page that a member has opened.
 - A search uses its first ten words, shows up to 30 posts, and never finds a removed one.
-- Nobody can join, be invited or rename themselves under another member's name. A new name shows on their old posts too.
+- Nobody can join, be invited or rename themselves under another member's name. Case, spacing and hidden characters don't make a name different, and a name can't be invisible or change the direction of text. An owner whom the settings add is "Owner", or "Owner 2" if that's taken. A new name shows on their old posts too.

@@ -1,7 +1,6 @@
 // Joining, signing in, and a user's own account.
 import calls { Edit }
 import error
-import unicode
 import server/backend { Password, Session, User }
 import ../share/joining { anyone_may_join }
 import ./access
@@ -11,14 +10,6 @@ import ./state { database, State }
 pub type UserName = state.UserName
 
 pub fn name_of(db: State, user_id: Str) -> UserName { db.names.get(user_id) else "A former member" }
-
-pub const name_taken = "Another member goes by that name. Add an initial or a surname."
-
-// Posts and removals are signed with a name, so two members mustn't share one.
-pub fn is_name_taken(db: State, name: Str, user_id: Str) -> Bool {
-  wanted = unicode.name_key(name)
-  db.names.all().any(row => row.key() != user_id and unicode.name_key(row.value()) == wanted)
-}
 
 pub data Me { name: UserName, is_moderator: Bool, is_owner: Bool }
 
@@ -46,7 +37,7 @@ export mutation join(
   if not anyone_may_join { fail calls.forbidden("You need an invitation to join.") }
   account_mail.check_can_send()
   backend.sign_up_with_code(edit session, email, password, code, database, (draft, user) => {
-    if is_name_taken(draft.state, name, user.id) { fail error.bad_request(name_taken) }
+    if draft.state.name_problem(user.id, name) is some(problem) { fail error.bad_request(problem) }
     draft.state.names.insert(user.id, name)
   })
 }
@@ -59,7 +50,7 @@ export mutation sign_in(edit session: Session, email: Text, password: Password) 
 
 export mutation rename(user: User, edit db: State, change: Edit<UserName>) -> UserName {
   name = change.over(name_of(db, user.id))
-  if is_name_taken(db, name, user.id) { fail calls.invalid(name_taken) }
+  if db.name_problem(user.id, name) is some(problem) { fail calls.invalid(problem.text()) }
   db.names.put(user.id, name)
   name
 }

@@ -6,6 +6,7 @@ import server/scenarios {
 }
 import ./main { play }
 import ./people { invited }
+import ./state { name_taken }
 
 // `Server.FILE.NAME(…)` makes the call that the page would. A client's `send` sends it and returns
 // the result, or fails as it would on the page. `post_call` returns the whole reply.
@@ -88,17 +89,17 @@ test "a member changes their name, but nobody takes another's" with scenarios, t
     tab = ann.open_tab("/account")
     tab.type("Your name", " BO")
     tab.click("Change your name")
-    expect tab.is_visible(name_taken)
+    expect tab.is_visible(name_taken.text())
     tab.type("Your name", "Cy")
     tab.click("Change your name")
     expect ann.send(Server.account.me()).name == "Cy"
 
     inviting = Server.people.invite("cy", "cy@example.com", :member)
-    expect signed_in("owner").send(inviting) fails e and e.message == name_taken
+    expect signed_in("owner").send(inviting) fails e and e.message == name_taken.text()
     if anyone_may_join {
       since = checkpoint()
       _ = post_join("cy", none)
-      expect post_join("cy", mailed_code("cy", since)).contains(name_taken)
+      expect post_join("cy", mailed_code("cy", since)).contains(name_taken.text())
     }
   })
 }

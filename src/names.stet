@@ -2,7 +2,7 @@
 part of state
 
 // Returns what's wrong with this member's going by that name, or none if they may.
-pub fn State.name_problem(self, user_id: Str, name: Str) -> Str? {
+pub fn State.name_problem(self, user_id: Str, name: Str) -> error.Sentence? {
   claim (result is none)
     == (is_legible(name) and every other_id: Text {
       if other_id != user_id and @names.row(other_id) is some(other) {
@@ -16,7 +16,8 @@ pub fn State.name_problem(self, user_id: Str, name: Str) -> Str? {
   if is_taken { name_taken } else { none }
 }
 
-pub const name_taken = "Another member goes by that name. Add an initial or a surname."
+pub const name_taken: error.Sentence =
+  "Another member goes by that name. Add an initial or a surname."
 
 // These characters change the direction of text, so they could spell another name backward.
 fn is_legible(name: Str) -> Bool {

@@ -24,8 +24,22 @@ pub fn add_first_owner() {
     "ADMIN_PASSWORD",
     database,
     Role.owner.rank(),
-    (draft, owner) => { draft.state.names.insert(owner.id, "Owner") },
+    (draft, owner) => {
+      draft.state.names.insert(owner.id, name_for_owner(draft.state, owner.id))
+    },
   )
+}
+
+fn name_for_owner(db: State, id: Str) -> UserName {
+  claim db.name_problem(id, result) is none
+
+  var name: UserName = "Owner", number = 1
+  while db.name_problem(id, name) is not none {
+    number += 1
+    name = UserName.of("Owner {number}") else panic("that's short enough")
+  }
+
+  name
 }
 
 pub data Person {
@@ -68,8 +82,8 @@ Invitation is backend.Change {
     if @role is not :member { roles.check_at_least(staff.role, :owner) }
     member = password_reset.invite(edit tx, @email, members.as_staff(staff), database)
     members.set_role(edit tx, member.id, @role.rank(), members.as_staff(staff), database)
-    if account.is_name_taken(db, @name, member.id) {
-      fail calls.invalid(account.name_taken, field: "name")
+    if db.name_problem(member.id, @name) is some(problem) {
+      fail calls.invalid(problem.text(), field: "name")
     }
 
     db.names.put(member.id, @name)

@@ -2,6 +2,7 @@
 // the reply is sent. guarantees.stet has what every change has to keep true.
 part guarantees, in_force, names
 
+import error
 import json { Json }
 import time { Date }
 import tzdata
