@@ -87,6 +87,23 @@ test "a reply is saved once, even if it's sent again after a restart" with scena
   })
 }
 
+test "a member can add 200 of the longest posts in a day, and then only edit" with scenarios {
+  play(() => {
+    (owner, ann) = (opened(), joined("ann"))
+    (id, longest) = (started(ann), PostBody.of("😀".repeat(10_000)) else never)
+    for number in 2..=200 { expect ann.send(Server.posts.reply(id, longest)) == number }
+    kill()
+    start([])
+    expect ann.send(Server.posts.reply(id, "More.")) fails e and e.message.contains("tomorrow")
+    expect started(ann) fails e and e.message.contains("tomorrow")
+
+    edit_first_post(ann, id, "They ate my peas.")
+    expect owner.send(Server.posts.reply(id, "Steady on.")) == 201
+    wait(15h)
+    expect ann.send(Server.posts.reply(id, "Sorry.")) == 202
+  })
+}
+
 // ## Through the page
 
 test "an author is shown the newer rules before an edit brings their post under them"

@@ -164,3 +164,18 @@ test "a long queue goes on to a second page, until that has been dealt with"
     expect tab.count(css(".report")) == 30 and not tab.is_visible("Page 2")
   })
 }
+
+test "a member can have 100 reports waiting, and another once one is dealt with" with scenarios {
+  play(() => {
+    (owner, ann, bo) = (opened(), joined("ann"), joined("bo"))
+    threads = List.filled_by(101, _ => started(ann))
+    for id in threads[..100] { bo.send(Server.reports.add(id, 1, "Spam.")) }
+    one_more = Server.reports.add(threads[100], 1, "Spam.")
+    expect bo.send(one_more) fails e and e.message.contains("100 reports waiting")
+
+    bo.send(Server.reports.add(threads[0], 1, "Worse than spam."))
+    joined("cy").send(one_more)
+    remove_first_post(owner, threads[0], 2)
+    expect bo.send(one_more) succeeds
+  })
+}
