@@ -111,6 +111,12 @@ pub State is saved_state.Stored {
     )
     proved require kept_impartial
 
+    kept_share = tx.keeps_rule(
+      "nobody adds more than their share of posts or reports",
+      keeps_to_share(before, after),
+    )
+    proved require kept_share
+
     kept_names = tx.keeps_rule(
       "only a moderator can set someone else's name",
       is_moderator or names.all_changes(before.names, (member_id, _, _) => member_id == tx.user_id),
@@ -308,4 +314,19 @@ fn keeps_authors_from_reports(before: State, after: State, user_id: Str) -> Bool
     author_id = after.posts.get((thread_id, number))?.author_id
     author_id != user_id and (new_report is none or author_id is not none)
   })
+}
+
+// ## Limits
+
+fn keeps_to_share(before: State, after: State) -> Bool {
+  few_posts = after.posts.all_changes(before.posts, (_, old_post, new_post) => {
+    (none, some(post)) = (old_post, new_post) else return true
+    after.posts_by(post.author_id, post.judged_on) <= most_posts_a_day
+  })
+
+  few_reports = after.reports.all_changes(before.reports, ((_, _, maker_id), old_report, _) => {
+    old_report is not none or after.reports_by(maker_id) <= most_reports_waiting
+  })
+
+  few_posts and few_reports
 }

@@ -63,6 +63,17 @@ pub type PostKey = (Text, Int)
 // `judged_on` is the club's date when the post was written or last edited.
 pub data Post { author_id: Text, written_at: Moment, edited_at: Moment? = none, judged_on: Date }
 
+// No post is ever deleted, so without a limit one member could fill the server for good.
+pub const most_posts_a_day = 200
+
+pub data PostIndexes { author_and_day: store.Index<(Text, Date)> }
+
+pub PostIndexes is store.Indexes<PostKey, Post> {
+  fn add_keys(edit self, _key: PostKey, post: Post) {
+    @author_and_day.add((post.author_id, post.judged_on))
+  }
+}
+
 // A thread's title is part of its first post, so it's edited and judged along with that.
 pub data Content { title: ThreadTitle?, body: PostBody }
 
@@ -105,6 +116,15 @@ pub type ReportKey = (Text, Int, Text)
 
 pub data Report { reason: Reason, at: Moment }
 
+// This keeps one member from burying everyone else's reports.
+pub const most_reports_waiting = 100
+
+pub data ReportIndexes { maker: store.Index<Text> }
+
+pub ReportIndexes is store.Indexes<ReportKey, Private<Report>> {
+  fn add_keys(edit self, key: ReportKey, _report: Private<Report>) { @maker.add(key.2) }
+}
+
 // ## The store
 
 pub type State {
@@ -115,7 +135,7 @@ pub type State {
   pub names: store.Table<Text, UserName> = store.Table(),
   pub revisions: store.Table<RevisionKey, Revision> = store.Table(),
   pub threads: store.Table<Text, Thread, store.InMemory, ThreadIndexes> = store.Table(),
-  pub posts: store.Table<PostKey, Post> = store.Table(),
+  pub posts: store.Table<PostKey, Post, store.InMemory, PostIndexes> = store.Table(),
   pub removals: store.Table<Text, Removal, store.InMemory, RemovalIndexes> = store.Table(),
 
   // By user id and thread id, the number of the last post that they've been shown.
@@ -125,7 +145,8 @@ pub type State {
   pub contents: store.Table<PostKey, Private<Content>> = store.Table(),
 
   // Each belongs to whoever made it. Only access.report can look inside one.
-  pub reports: store.Table<ReportKey, Private<Report>> = store.Table(),
+  pub reports: store.Table<ReportKey, Private<Report>, store.InMemory, ReportIndexes> =
+    store.Table(),
 }
 
 pub State is store.Tables
@@ -148,6 +169,13 @@ pub fn State.is_cited(self, revision: RevisionKey) -> Bool {
 
   @removals.count_by(it => it.cites, revision) > 0
 }
+
+// Counts the posts that a member wrote or last edited on that day.
+pub fn State.posts_by(self, user_id: Text, day: Date) -> Int {
+  @posts.count_by(it => it.author_and_day, (user_id, day))
+}
+
+pub fn State.reports_by(self, user_id: Str) -> Int { @reports.count_by(it => it.maker, user_id) }
 
 // Returns the date on the club's calendar, which is the same for every member wherever they are.
 pub fn State.day_at(self, at: Moment) -> Date { date_in_zone(@club?.time_zone else "UTC", at) }

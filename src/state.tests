@@ -134,6 +134,7 @@ const removal_times = "a removal shows when it was really made and overturned"
 const evidence_kept = "a removed post isn't edited"
 const own_report = "a report is in its maker's name, and only a moderator clears it"
 const impartial = "a report is about someone else's post, whose author can't dismiss it"
+const fair_share = "nobody adds more than their share of posts or reports"
 const own_bookmark = "nobody marks a thread as read for someone else"
 
 test "only a moderator can set someone else's name" {
@@ -459,6 +460,18 @@ test "a moderator never clears a report about their own post, even by removing t
   })
 
   expect broken == unless(user_id == "max", impartial)
+}
+
+test "nobody adds more than their share of posts or reports" {
+  (posts, reports) = (each(200, 201), each(100, 101))
+  var before = sample_state()
+  for number in 6..=101 { put_post(edit before, number, "ann", 9) }
+  broken = broken_in(before, noon_today(), "cy", db => {
+    for index in 0..posts { put_post(edit db, 102 + index, "cy", 10) }
+    for number in 1..=reports { db.reports.put(("slugs", number, "cy"), report_by("cy")) }
+  })
+
+  expect broken == unless(posts == 200 and reports == 100, fair_share)
 }
 
 test "nobody marks a thread as read for someone else" {
