@@ -10,7 +10,8 @@ The brief is silent on these. Each says what the app does until the owner decide
 - **Does a removal still count once it's overturned?** No. The rulebook shows those separately.
 - **Who judges a report about the only moderator's post?** Nobody, until there's a second. A moderator never sees a report about their own post, and can't restore their own post either.
 - **May a moderator remove their own post?** Yes, under a rule and on the record like any other. Its reports still wait for another moderator.
-- **Who may join?** Anyone who confirms an email address. share/joining.stet can make it by invitation only.
+- **How much may one member add?** 200 posts a day, counting older ones that they've edited that day, and 100 reports waiting. Edits are never refused. That's still up to 8 MB a day for each account, and no post is ever deleted.
+- **Who may join?** Anyone who confirms an email address, so someone with many addresses gets round those limits. share/joining.stet can make it by invitation only.
 
 ## Rules that must always hold
 

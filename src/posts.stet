@@ -4,7 +4,7 @@ import server/backend { Tx, User }
 import server/private_rows { Private }
 import ./access
 import ./club
-import ./state { Post, State, Thread }
+import ./state { Post, State, Thread, most_posts_a_day }
 
 pub type Content = state.Content
 pub type PostBody = state.PostBody
@@ -38,8 +38,15 @@ export mutation reply(
 }
 
 fn add_post(edit db: State, tx: Tx, thread_id: Text, content: Content) -> Int {
+  today = db.day_at(tx.now)
+  if db.posts_by(tx.user_id, today) >= most_posts_a_day {
+    fail calls.invalid(
+      "You've written or edited {most_posts_a_day} posts today. You can post again tomorrow."
+    )
+  }
+
   number = db.posts.count_under(thread_id) + 1
-  post = Post { author_id: tx.user_id, written_at: tx.now, judged_on: db.day_at(tx.now) }
+  post = Post { author_id: tx.user_id, written_at: tx.now, judged_on: today }
   db.posts.insert((thread_id, number), post)
   db.contents.insert((thread_id, number), Private(tx.user_id, content))
   db.threads.put(thread_id, Thread { last_post_at: tx.now })
@@ -68,5 +75,8 @@ export mutation update(
   if content == saved { return content }
   db.posts.put(key, Post { ..post, edited_at: tx.now, judged_on: db.day_at(tx.now) })
   db.contents.put(key, Private(post.author_id, content))
+
+  // The guarantee that a day only moves with its text rests on this.
+  prove db.contents.row(key) != (old db).contents.row(key)
   content
 }

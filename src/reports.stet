@@ -6,7 +6,7 @@ import ../share/paging
 import ./access
 import ./account
 import ./roles { Role }
-import ./state { Content, PostKey, Report, State }
+import ./state { Content, PostKey, Report, State, most_reports_waiting }
 import ./threads { ShownPost }
 
 pub type Reason = state.Reason
@@ -92,7 +92,14 @@ export mutation add(
   reason: Reason,
 ) {
   _ = access.post(db, user, (thread_id, number), :report)
-  db.reports.put((thread_id, number, user.id), Private(user.id, Report { reason, at: tx.now }))
+  key = (thread_id, number, user.id)
+  if not db.reports.has(key) and db.reports_by(user.id) >= most_reports_waiting {
+    fail calls.invalid(
+      "You have {most_reports_waiting} reports waiting. Let the moderators catch up first."
+    )
+  }
+
+  db.reports.put(key, Private(user.id, Report { reason, at: tx.now }))
 }
 
 pub const edited_since =
