@@ -241,6 +241,20 @@ test "an owner puts off a repeal, starting from the day that it has" with scenar
   })
 }
 
+test "a rewording on the suggested day isn't undone by one that was already waiting"
+    with scenarios, test_tabs {
+  play(() => {
+    owner = opened()
+    owner.send(Server.changes.revise(1, be_kinder, march(20)))
+    tab = owner.open_tab("/rules")
+    tab.click("Reword rule 1")
+    tab.type("Wording", "No insults, threats or sarcasm.")
+    tab.click("Announce it")
+    expect texts_on(owner, 19)[0] == "1. No insults."
+    expect texts_on(owner, 31)[0] == "1. No insults, threats or sarcasm."
+  })
+}
+
 test "a rewording that's left blank isn't taken for a repeal" with scenarios, test_tabs {
   play(() => {
     owner = opened()
