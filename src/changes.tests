@@ -255,6 +255,53 @@ test "a rewording on the suggested day isn't undone by one that was already wait
   })
 }
 
+test "whatever the change and its day, the dialog shows what members are then told"
+    with scenarios, test_tabs {
+  play(() => {
+    owner = opened()
+    owner.send(Server.changes.revise(1, each(some(no_politics), none), march(12)))
+    owner.send(Server.changes.revise(1, be_kinder, march(20)))
+    tab = owner.open_tab("/rules")
+    tab.click(
+      each(
+        "Reword rule 1",
+        "Correct the change to rule 1 on Mar 12, 2027",
+        "Correct the change to rule 1 on Mar 20, 2027",
+      )
+    )
+    tab.type("Wording", "No insults or threats.")
+    if each(none, some(9), some(15), some(25)) is some(chosen) {
+      tab.type("Takes effect on", "{march(chosen)}")
+    }
+
+    (preview, warnings) = (tab.texts(css(".preview .marked")), tab.texts(css("dialog .warning")))
+    tab.click("Announce it")
+    tab.visit("/")
+
+    coming = coming_changes(owner)
+    at = coming.find_where(it => it.after?.text == "No insults or threats.") else never
+    expect preview == tab.texts(css(".change:nth-of-type({at + 1}) .marked"))
+    expect warnings
+      == coming[at + 1..min(at + 2, coming.size)].map(next => lasts_until(next.starts_on))
+  })
+}
+
+test "a repeal is for good unless the owner is told otherwise" with scenarios, test_tabs {
+  play(() => {
+    owner = opened()
+    owner.send(Server.changes.revise(1, be_kinder, march(20)))
+    tab = owner.open_tab("/rules")
+    tab.click("Repeal rule 1")
+    expect tab.value("Takes effect on") == "2027-03-21" and tab.count(css("dialog .warning")) == 0
+    tab.type("Takes effect on", "2027-03-19")
+    expect tab.texts(css("dialog .warning")) == [lasts_until(march(20))]
+  })
+}
+
+fn lasts_until(next: Date) -> Text {
+  "This will only last until March {next.day}, 2027, when another change is to replace it."
+}
+
 test "a rewording that's left blank isn't taken for a repeal" with scenarios, test_tabs {
   play(() => {
     owner = opened()
