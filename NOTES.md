@@ -49,7 +49,7 @@ The brief is silent on these. Each says what the app does until the owner decide
 
 ## Other rules that a user would notice
 - A rule keeps its number for good. A new one gets the number after the highest, and a repealed one can be brought back under its own.
-- A rule can have several changes waiting, each on a different day. One that would leave the rule as it was is refused.
+- A rule can have several changes waiting, each on a different day. One that would leave the rule as it was is refused. The day that's suggested for a new one is after them all, and an owner who chooses an earlier day is told when it will be replaced.
 - A thread's title is part of its first post, and is edited and removed with it. The replies stay, and more can be added.
 - Saving a post without changing it isn't an edit, so it keeps its day.
 - Dates and times are shown in the club's time zone, wherever the reader is.

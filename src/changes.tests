@@ -215,6 +215,8 @@ test "an owner adds a rule, repeals one, and brings it back" with scenarios, tes
     tab.click("Announce it")
 
     tab.click("Bring back rule 2")
+    expect tab.value("Takes effect on") == "2027-03-10"
+    tab.type("Takes effect on", "2027-03-09")
     tab.click("Announce it")
     expect tab.has_text(css("dialog"), "Rule 2 already changes on that day.")
     tab.type("Takes effect on", "2027-03-20")
@@ -259,16 +261,18 @@ test "whatever the change and its day, the dialog shows what members are then to
     with scenarios, test_tabs {
   play(() => {
     owner = opened()
-    owner.send(Server.changes.revise(1, each(some(no_politics), none), march(12)))
+    (first_waiting, button) = each(
+      (some(no_politics), "Reword rule 1"),
+      (some(no_politics), "Correct the change to rule 1 on Mar 12, 2027"),
+      (some(no_politics), "Correct the change to rule 1 on Mar 20, 2027"),
+      (none, "Reword rule 1"),
+      (none, "Correct the change to rule 1 on Mar 20, 2027"),
+    )
+
+    owner.send(Server.changes.revise(1, first_waiting, march(12)))
     owner.send(Server.changes.revise(1, be_kinder, march(20)))
     tab = owner.open_tab("/rules")
-    tab.click(
-      each(
-        "Reword rule 1",
-        "Correct the change to rule 1 on Mar 12, 2027",
-        "Correct the change to rule 1 on Mar 20, 2027",
-      )
-    )
+    tab.click(button)
     tab.type("Wording", "No insults or threats.")
     if each(none, some(9), some(15), some(25)) is some(chosen) {
       tab.type("Takes effect on", "{march(chosen)}")

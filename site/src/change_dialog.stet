@@ -6,7 +6,7 @@ import widgets/dialog
 import widgets/toasts
 import ../../share/notice
 import ../../src/changes { Change }
-import ../../src/rulebook { Wording }
+import ../../src/rulebook { Rule, Version, Wording }
 import ./layout { Field }
 import ./wordings { MarkedWording }
 
@@ -18,13 +18,13 @@ pub type Plan =
   | repeal(rule: Int)
   | correct(Change)
 
-pub view ChangeDialog(plan: Plan, today: Date, on.close) {
+pub view ChangeDialog(plan: Plan, rules: List<Rule>, today: Date, on.close) {
+  var chosen_day: Date? = none
+  live others = other_versions(plan, rules)
   live earliest = notice.earliest_start(today)
-  live suggested_day = if plan is :correct(change) and change.starts_on > @earliest {
-    change.starts_on
-  } else {
-    @earliest
-  }
+  live suggested_day = suggest_day(plan, @others, @earliest)
+  live day = @chosen_day else @suggested_day
+  live replaced = @others.last_where(version => version.starts_on < @day)?.wording
 
   <dialog.AlertDialog class="roomy" aria-label={heading(plan)} on.close={on.close()}>
     // allow(unchecked-edit): it adds a revision, and a correction is refused if it's out of date.
@@ -41,11 +41,13 @@ pub view ChangeDialog(plan: Plan, today: Date, on.close) {
       <h2>{heading(plan)}</h2>
       match plan {
         :add => <WordingFields/>
-        :reword(_, latest) => <WordingFields first={latest} replaces={latest}/>
-        :bring_back(_, latest) => <WordingFields first={latest}/>
+        :reword(_, latest) | :bring_back(_, latest) => <WordingFields
+          first={latest}
+          replaces={@replaced}
+        />
         :correct(change) if change.after is not none => <WordingFields
           first={change.after}
-          replaces={change.before}
+          replaces={@replaced}
         />
         else => <p>"The rule will still apply to posts from before the repeal."</p>
       }
@@ -59,12 +61,18 @@ pub view ChangeDialog(plan: Plan, today: Date, on.close) {
             value={@suggested_day}
             min={@earliest}
             required
+            on.input={@chosen_day = value}
           />
           <small>
             "Members get seven full days of notice, so the earliest is {locale.date(@earliest, :full)}."
           </small>
         </label>
       </div>
+      if @others.first_where(version => version.starts_on > @day) is some(next) {
+        <p class="alert warning">
+          "This will only last until {locale.date(next.starts_on, :long)}, when another change is to replace it."
+        </p>
+      }
       <footer>
         <button type="button" on.click={on.close()}>"Cancel"</button>
         <button class="primary">"Announce it"</button>
@@ -100,6 +108,26 @@ view WordingFields(first: Wording? = none, replaces: Wording? = none) {
       <MarkedWording before={before.text} after={@typed}/>
     </div>
   }
+}
+
+// Returns the versions that the change will take its place among, oldest first.
+fn other_versions(plan: Plan, rules: [Rule]) -> List<Version> {
+  number = match plan {
+    :add => return []
+    :reword(rule, _) | :bring_back(rule, _) | :repeal(rule) => rule
+    :correct(change) => change.rule
+  }
+
+  rule = rules.first_where(it => it.number == number) else return []
+  rule.versions.filter(
+    version => not (plan is :correct(change) and change.starts_on == version.starts_on)
+  )
+}
+
+// A new change goes after those that are waiting, since they would otherwise undo it.
+fn suggest_day(plan: Plan, others: [Version], earliest: Date) -> Date {
+  if plan is :correct(change) { return max(change.starts_on, earliest) }
+  max(others.last()?.starts_on.plus_days(1) else earliest, earliest)
 }
 
 fn heading(plan: Plan) -> Text {

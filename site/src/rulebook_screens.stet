@@ -50,7 +50,7 @@ view RulebookScreen(edit marked: Bool = false) at "/rules" in Shell {
       />
     }
     if @plan is some(plan) {
-      <ChangeDialog plan={plan} today={about.today} on.close={@plan = none}/>
+      <ChangeDialog plan={plan} rules={@rules} today={about.today} on.close={@plan = none}/>
     }
   } else {
     <NotOpenYet/>
