@@ -94,3 +94,11 @@ test "the list tells each member how many posts they haven't seen" with scenario
     expect joined("bo").open_tab("/").texts(css(".threads .badge")) == ["New"]
   })
 }
+
+test "pointing at a thread's age gives the club's time" with scenarios, test_tabs {
+  play(() => {
+    owner = opened("Pacific/Honolulu")  // It's still February 28 there.
+    _ = started(owner)
+    expect owner.open_tab("/").attribute(css("time"), "title") == "Feb 28, 2027, 11:00 PM"
+  })
+}
