@@ -1,7 +1,10 @@
-import test_tabs { css }
+import test_tabs { css, open_blank_tab }
 import server/scenarios { TestClient, becomes_true, wait }
-import ./account { joined, signed_in }
+import ./account { joined, sign_in_by_form, signed_in }
 import ./main { play }
+import ./posts { edit_first_post, post_in, started }
+import ./removals { removing }
+import ./reports
 
 pub const be_kind = Wording { title: "Be kind", text: "No insults." }
 pub const no_selling = Wording { title: "No selling", text: "No adverts." }
@@ -59,6 +62,26 @@ test "the club's day begins at midnight in its own time zone" with scenarios {
     expect owner.send(Server.club.about())?.today == march(1)
     wait(10m)
     expect owner.send(Server.club.about())?.today == march(2)
+  })
+}
+
+test "every screen gives the club's dates, wherever its reader is" with scenarios, test_tabs {
+  play(() => {
+    (owner, ann) = (opened(), joined("ann"))
+    id = started(ann)
+    edit_first_post(ann, id, "They ate my peas.")
+    owner.send(Server.reports.add(id, 1, "Dull."))
+    owner.send(removing(post_in(owner, id, owner.send(Server.posts.reply(id, "For sale."))), 2))
+
+    address =
+      each("/", "/threads/{id}", "/threads/search?words=peas", "/rules", "/removals", "/reports")
+    tab = open_blank_tab()
+    tab.set_time_zone("Pacific/Honolulu")  // It's still February 28 there.
+    tab.visit(address)
+    sign_in_by_form(tab, "owner", "a-password")
+    hint = if tab.count(css("time")) > 0 { tab.attribute(css("time"), "title") } else { none }
+    shown = "{tab.screen()} {hint else ""}"
+    expect shown.contains("Mar 1, 2027") and not shown.contains("Feb")
   })
 }
 
