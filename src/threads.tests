@@ -99,6 +99,9 @@ test "pointing at a thread's age gives the club's time" with scenarios, test_tab
   play(() => {
     owner = opened("Pacific/Honolulu")  // It's still February 28 there.
     _ = started(owner)
-    expect owner.open_tab("/").attribute(css("time"), "title") == "Feb 28, 2027, 11:00 PM"
+    tab = owner.open_tab("/")
+    wait(150s)
+    expect tab.texts(css("time")) == ["2 minutes ago"]
+    expect tab.attribute(css("time"), "title") == "Feb 28, 2027, 11:00 PM"
   })
 }

@@ -30,7 +30,7 @@ view HomeScreen(cursor: Text = "") at "/" in Shell {
         </header>
         <OwnRemovals entries={@own_removals}/>
         <ComingChangesLink count={@coming.size}/>
-        <Threads list={@list} cursor={cursor}/>
+        <Threads list={@list} cursor={cursor} time_zone={about.time_zone}/>
       </div>
       <aside class="stack"><ComingChanges coming={@coming} today={about.today}/></aside>
     </div>
@@ -41,7 +41,7 @@ view HomeScreen(cursor: Text = "") at "/" in Shell {
   }
 }
 
-view Threads(list: ThreadList, cursor: Str) {
+view Threads(list: ThreadList, cursor: Str, time_zone: Str) {
   if list.threads.is_empty() {
     <div class="empty">
       <Icon name={icons.messages_square}/>
@@ -50,7 +50,7 @@ view Threads(list: ThreadList, cursor: Str) {
     </div>
   } else {
     <SearchForm/>
-    <ThreadRows threads={list.threads}/>
+    <ThreadRows threads={list.threads} time_zone={time_zone}/>
   }
   <div class="row">
     if not cursor.is_empty() { <a href="/">"Newest threads"</a> }

@@ -3,12 +3,12 @@ import calls
 import icons { Icon }
 import router
 import extra/data_table/pagination { Pagination }
-import widgets/relative_time { RelativeTime }
 import ../../share/paging
 import ../../src/club
 import ../../src/reports { Complaint }
 import ./layout { Shell }
 import ./post_card { PostCard }
+import ./time_ago { TimeAgo }
 
 view ReportsScreen(page: Int = 1) at "/reports" in Shell {
   live about = await Server.club.about()
@@ -34,7 +34,11 @@ view ReportsScreen(page: Int = 1) at "/reports" in Shell {
       <h2><a href={post_card.address(post.thread_id, post.number)}>{reported.thread_title}</a></h2>
       <div class="with-sidebar">
         <PostCard post={post} about={open_club}/>
-        <ComplaintCard complaint={reported.complaint} is_removed={post.removal is not none}/>
+        <ComplaintCard
+          complaint={reported.complaint}
+          is_removed={post.removal is not none}
+          time_zone={open_club.time_zone}
+        />
       </div>
     </div>
   }
@@ -47,7 +51,7 @@ view ReportsScreen(page: Int = 1) at "/reports" in Shell {
   }
 }
 
-view ComplaintCard(complaint: Complaint, is_removed: Bool) {
+view ComplaintCard(complaint: Complaint, is_removed: Bool, time_zone: Str) {
   live decision = calls.deciding_on(complaint)
 
   <div class="card stack">
@@ -56,7 +60,7 @@ view ComplaintCard(complaint: Complaint, is_removed: Bool) {
       <div class="report">
         <p class="post-body">{report.reason}</p>
         <small class="muted">
-          "{report.reporter}, " <RelativeTime at={report.at} is_past={true}/>
+          "{report.reporter}, " <TimeAgo at={report.at} time_zone={time_zone}/>
         </small>
       </div>
     }

@@ -1,10 +1,11 @@
 // Searching the posts.
 import icons { Icon }
 import router
-import widgets/relative_time { RelativeTime }
+import ../../src/club
 import ../../src/search { Match }
 import ./layout { Shell }
 import ./post_card
+import ./time_ago { TimeAgo }
 
 pub view SearchForm(words: Str = "") {
   <form role="search" on.submit={show_results(form)}>
@@ -25,6 +26,7 @@ pub view SearchForm(words: Str = "") {
 fn show_results(words: Text) { router.push("/threads/search?words={words}") }
 
 view SearchScreen(words: Text = "") at "/threads/search" in Shell {
+  live about = await Server.club.about()
   live results = await Server.search.find(words)
 
   <title>"Search"</title>
@@ -36,7 +38,7 @@ view SearchScreen(words: Text = "") at "/threads/search" in Shell {
       <p class="empty">"No post has all of those words."</p>
     }
     for found in @results.matches key "{found.thread_id} {found.number}" {
-      <MatchCard found={found}/>
+      if @about is some(about) { <MatchCard found={found} time_zone={about.time_zone}/> }
     }
     if @results.has_more {
       <p class="muted">"There are more. Add a word to narrow the search."</p>
@@ -44,14 +46,14 @@ view SearchScreen(words: Text = "") at "/threads/search" in Shell {
   </div>
 }
 
-view MatchCard(found: Match) {
+view MatchCard(found: Match, time_zone: Str) {
   <div class="card stack match" style.gap=".25rem">
     <a href={post_card.address(found.thread_id, found.number)}>
       <strong>{found.thread_title}</strong>
     </a>
     <p>{found.excerpt}</p>
     <small class="muted">
-      "{found.author} · " <RelativeTime at={found.written_at} is_past={true}/>
+      "{found.author} · " <TimeAgo at={found.written_at} time_zone={time_zone}/>
     </small>
   </div>
 }

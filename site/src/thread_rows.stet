@@ -1,16 +1,16 @@
 // The first screen's list of threads.
 import avatar { Avatar }
-import widgets/relative_time { RelativeTime }
 import ../../src/thread_list { ListedThread }
 import ./post_card
+import ./time_ago { TimeAgo }
 
-pub view ThreadRows(threads: List<ListedThread>) {
+pub view ThreadRows(threads: List<ListedThread>, time_zone: Str) {
   <ul class="card threads">
-    for thread in threads { <ThreadRow thread={thread}/> }
+    for thread in threads { <ThreadRow thread={thread} time_zone={time_zone}/> }
   </ul>
 }
 
-view ThreadRow(thread: ListedThread) {
+view ThreadRow(thread: ListedThread, time_zone: Str) {
   live replies = thread.post_count - 1
   live unread = thread.post_count - thread.posts_read
 
@@ -23,7 +23,7 @@ view ThreadRow(thread: ListedThread) {
       <small class="muted">
         "{thread.started_by} · "
         if @replies > 0 { "last reply by {thread.last_author} " }
-        <RelativeTime at={thread.last_post_at} is_past={true}/>
+        <TimeAgo at={thread.last_post_at} time_zone={time_zone}/>
       </small>
     </div>
     if @unread > 0 {
