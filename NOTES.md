@@ -5,12 +5,16 @@ The brief is silent on these. Each says what the app does until the owner decide
 
 - **How long is "a week's notice"?** Seven full days. A change that's announced at any time on a Monday can start on the Tuesday of the next week, since starting on the Monday could leave six days and a minute.
 - **Do the first rules need notice?** No. The owner writes them while opening the forum, and nobody can post before that. Any later rule needs notice, as a change does.
-- **Does calling off a change need notice?** No, since the rule that members already follow just carries on. Correcting a change does need a fresh week.
+- **Does calling off a change need notice?** No, since the rule that members already follow just carries on. So a repeal can be called off in its last minute and leave no trace, and a member who relied on it can have the next day's post removed. The alternative is to show it as called off, or to fix each change for its last week. Correcting a change does need a fresh week.
 - **May authors delete their posts?** No, since that would be a removal that cites no rule. They can edit them.
+- **Should a report keep the text that was reported?** It doesn't. An author can edit abuse away before a moderator looks, and no earlier text is saved. The alternative is to show the moderators a copy.
 - **Does a removal still count once it's overturned?** No. The rulebook shows those separately.
 - **Who judges a report about the only moderator's post?** Nobody, until there's a second. A moderator never sees a report about their own post, and can't restore their own post either.
 - **May a moderator remove their own post?** Yes, under a rule and on the record like any other. Its reports still wait for another moderator.
-- **How much may one member add?** 200 posts a day, counting older ones that they've edited that day, and 100 reports waiting. Edits are never refused. That's still up to 8 MB a day for each account, and no post is ever deleted.
+- **Do someone's invitations end when they're demoted or disabled?** No, so whoever an ousted owner invited as an owner can still accept. Withdraw those under People.
+- **Are letters that look alike the same in a name?** No, so "Owner" with a Cyrillic O is allowed. The alternative is to refuse names that mix alphabets, or to show each author's role.
+- **What if the server's clock is wrong by over a week?** It's believed. Set back that far, it lets an owner change the rules of days that have posts. The alternative is never to let the date go back, but then a clock that was once a year fast would stop the calendar for a year.
+- **How much may one member add?** 200 posts a day, counting older ones that they've edited that day, and 100 reports waiting. Neither limit stops an edit. That's still up to 8 MB a day for each account, and no post is ever deleted.
 - **Who may join?** Anyone who confirms an email address, so someone with many addresses gets round those limits. share/joining.stet can make it by invitation only.
 
 ## Rules that must always hold
@@ -24,7 +28,7 @@ The brief is silent on these. Each says what the app does until the owner decide
 ### House rules
 - A rule has at most one wording in force on any date.
 - Nobody can alter or delete a wording that has taken effect, not even an owner.
-- The rules of a post's day never change, even if the server's clock is set back. A post that's dated over a week ahead is put down to a fast clock, and holds nothing up.
+- The rules of a post's day never change, even if the server's clock is set back by up to a week.
 - Once the forum is open, no rule is added, reworded or repealed without a week's notice.
 - The club's time zone, which says when each day begins, never changes.
 
@@ -56,6 +60,7 @@ The brief is silent on these. Each says what the app does until the owner decide
 - A moderator can add a note to a removal. Only the author and the moderators see it.
 - A report waits until a moderator removes the post or keeps it. If its author removed it, another moderator has to agree to leave it removed, or restore it and decide afresh. Reporting the same post again replaces the first report.
 - If a post is edited while a moderator is deciding, they're asked to read it again before they remove or keep it.
+- The queue of reports shows 30 posts to a page, with the longest wait first.
 - A removal is shown on its author's first screen for a week.
 - Posts count as read up to the last one on the furthest page that a member has opened.
 - A search uses its first ten words, shows up to 30 posts, and never finds a removed one.
