@@ -3,19 +3,10 @@
 ## Open questions
 The brief is silent on these. Each says what the app does until the owner decides otherwise.
 
-- **How long is "a week's notice"?** Seven full days. A change that's announced at any time on a Monday can start on the Tuesday of the next week, since starting on the Monday could leave six days and a minute.
-- **Do the first rules need notice?** No. The owner writes them while opening the forum, and nobody can post before that. Any later rule needs notice, as a change does.
 - **Does calling off a change need notice?** No, since the rule that members already follow just carries on. So a repeal can be called off in its last minute and leave no trace, and a member who relied on it can have the next day's post removed. The alternative is to show it as called off, or to fix each change for its last week. Correcting a change does need a fresh week.
-- **May authors delete their posts?** No, since that would be a removal that cites no rule. They can edit them.
 - **Should a report keep the text that was reported?** It doesn't. An author can edit abuse away before a moderator looks, and no earlier text is saved. The alternative is to show the moderators a copy.
-- **Does a removal still count once it's overturned?** No. The rulebook shows those separately.
-- **Who judges a report about the only moderator's post?** Nobody, until there's a second. A moderator never sees a report about their own post, and can't restore their own post either.
-- **May a moderator remove their own post?** Yes, under a rule and on the record like any other. Its reports still wait for another moderator.
 - **Do someone's invitations end when they're demoted or disabled?** No, so whoever an ousted owner invited as an owner can still accept. Withdraw those under People.
 - **Are letters that look alike the same in a name?** No, so "Owner" with a Cyrillic O is allowed. The alternative is to refuse names that mix alphabets, or to show each author's role.
-- **What if the server's clock is wrong by over a week?** It's believed. Set back that far, it lets an owner change the rules of days that have posts. The alternative is never to let the date go back, but then a clock that was once a year fast would stop the calendar for a year.
-- **How much may one member add?** 200 posts a day, counting older ones that they've edited that day, and 100 reports waiting. Neither limit stops an edit. That's still up to 8 MB a day for each account, and no post is ever deleted.
-- **Who may join?** Anyone who confirms an email address, so someone with many addresses gets round those limits. share/joining.stet can make it by invitation only.
 
 ## Rules that must always hold
 
@@ -29,14 +20,15 @@ The brief is silent on these. Each says what the app does until the owner decide
 - A rule has at most one wording in force on any date.
 - Nobody can alter or delete a wording that has taken effect, not even an owner.
 - The rules of a post's day never change, even if the server's clock is set back by up to a week.
-- Once the forum is open, no rule is added, reworded or repealed without a week's notice.
+- Once the forum is open, no rule is added, reworded or repealed without a week's notice, which is seven full days. A change that's announced at any time on a Monday can start on the Tuesday of the next week.
 - The club's time zone, which says when each day begins, never changes.
 
 ### Posts
 - Nobody posts in someone else's name or edits someone else's post.
 - A post is judged by the rules on the day it was written, or on the day of its latest edit. Nobody can choose that day, and it only moves when the post's text changes.
 - The times that a post shows are when it was really written and last edited.
-- No post or thread is ever deleted, and a removed post can't be edited.
+- No post or thread is ever deleted, even by its author, and a removed post can't be edited.
+- A member adds at most 200 posts a day, counting older ones that they've edited that day. That never stops an edit.
 
 ### Removals
 - Only a moderator or an owner removes or restores a post, and they do it in their own name.
@@ -50,13 +42,20 @@ The brief is silent on these. Each says what the app does until the owner decide
 - A report is in its maker's name, and nobody else can replace it. Nobody reports their own post.
 - Only a moderator clears a report, and never one about their own post, even by removing that.
 - Only the moderators can read a report or learn who made it, and never one about their own post.
+- A member has at most 100 reports waiting. That never stops them replacing one.
 
 ## Other rules that a user would notice
+- Anyone who confirms an email address may join, and the limits on posts and reports are for each account. share/joining.stet can make it by invitation only.
+- The founding rules need no notice. The owner writes them while opening the forum, and nobody can post before that.
+- The server's clock is believed. Set back by over a week, it lets an owner change the rules of days that have posts.
 - A rule keeps its number for good. A new one gets the number after the highest, and a repealed one can be brought back under its own.
 - A rule can have several changes waiting, each on a different day. One that would leave the rule as it was is refused. The day that's suggested for a new one is after them all, and an owner who chooses an earlier day is told when it will be replaced.
 - A thread's title is part of its first post, and is edited and removed with it. The replies stay, and more can be added.
 - Saving a post without changing it isn't an edit, so it keeps its day.
 - Dates and times are shown in the club's time zone, wherever the reader is.
+- A moderator may remove their own post, under a rule and on the record like any other.
+- An overturned removal doesn't count toward its wording's total. The rulebook shows those separately.
+- A report about the only moderator's post waits until there's a second moderator.
 - A moderator can add a note to a removal. Only the author and the moderators see it.
 - A report waits until a moderator removes the post or keeps it. If its author removed it, another moderator has to agree to leave it removed, or restore it and decide afresh. Reporting the same post again replaces the first report.
 - If a post is edited while a moderator is deciding, they're asked to read it again before they remove or keep it.
