@@ -5,7 +5,7 @@ import ./account { joined, signed_in }
 import ./club { be_kind, march, no_selling, opened }
 import ./main { play }
 import ./people { invited }
-import ./posts { started }
+import ./posts { post_in, started }
 import ./rulebook
 
 pub const be_kinder = Wording { title: "Be kind", text: "No insults or sarcasm." }
@@ -102,6 +102,32 @@ test "a change can be called off until the club's midnight, and never after" wit
     }
 
     expect texts_on(owner, 9) == ["1. No insults or sarcasm.", "2. No adverts."]
+  })
+}
+
+const fixed_since_march_1 = "That change is fixed, since it's too late to give members a week's notice. The last day to call it off or correct it was March 1, 2027."
+
+test "a repeal can be called off until it's too late to give notice for its day" with scenarios {
+  play(() => {
+    (time_zone, until_23_59) = each(("UTC", 14h + 59m), ("Pacific/Auckland", 1h + 59m))
+    owner = opened(time_zone)
+    owner.send(Server.changes.revise(2, none, march(9)))
+    seen = Seen.of(coming_changes(owner)[0])
+    wait(until_23_59)
+    owner.send(Server.changes.call_off(seen))
+    owner.send(Server.changes.revise(2, none, march(9)))
+
+    // These lead to 00:00 on March 2, and then to 23:55 on March 8.
+    for delay in [1m, day * 7 - 5m] {
+      wait(delay)
+      for call in [Server.changes.call_off(seen), Server.changes.correct(seen, none, march(30))] {
+        expect owner.send(call) fails e and e.message == fixed_since_march_1
+      }
+    }
+
+    wait(5m)
+    advert = post_in(owner, started(joined("ann"), "Spade for sale."))
+    expect advert.judged_on == march(9) and texts_on(owner, 9) == ["1. No insults."]
   })
 }
 
