@@ -47,11 +47,18 @@ pub State is saved_state.Stored {
       tx.keeps_rule("a rule only changes with a week's notice", gives_notice(before, after, today))
     proved require kept_notice
 
-    // Nobody is caught by a rule that was made after they wrote. This can't be checked as a change
-    // is saved, since it's about every row, so it's only proved.
+    kept_week = tx.keeps_rule(
+      "calling off a change brings no wording back without a week's notice",
+      brings_nothing_back(before, after, today),
+    )
+    proved require kept_week
+
+    // Nobody is caught by a rule that was made after they wrote, or in the week before. This can't
+    // be checked as a change is saved, since it's about every row, so it's only proved.
     if not tx.skips_proof {
       proved require before.club is none or has_same_past(before, after, today)
       proved require before.club is none or posts_keep_their_rules(before, after, today)
+      proved require before.club is none or has_only_due_wordings(before, after, today)
     }
 
     kept_authors = tx.keeps_rule(
@@ -179,6 +186,15 @@ fn gives_notice(before: State, after: State, today: Date) -> Bool {
   after.revisions.all_changes(before.revisions, ((_, starts_on), _, new_revision) => {
     revision = new_revision else return true
     revision.announced_on == today and starts_on >= earliest
+  })
+}
+
+// Deleting a revision lets the wording before it, if there is one, carry on through its days.
+fn brings_nothing_back(before: State, after: State, today: Date) -> Bool {
+  after.revisions.all_changes(before.revisions, ((rule, starts_on), _, new_revision) => {
+    new_revision is not none
+      or starts_on >= notice.earliest_start(today)
+      or after.start_in_force(rule, starts_on) is none
   })
 }
 

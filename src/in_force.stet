@@ -59,6 +59,18 @@ spec fn posts_keep_their_rules(before: State, after: State, today: Date) -> Bool
   }
 }
 
+// Any wording that's in force on one of the next seven days, or earlier, was already due to be.
+spec fn has_only_due_wordings(before: State, after: State, today: Date) -> Bool {
+  every key: RevisionKey {
+    every day: Date {
+      if day < notice.earliest_start(today) and after.is_in_force(key.0, key.1, day) {
+        before.is_in_force(key.0, key.1, day)
+          and before.revisions.row(key) == after.revisions.row(key)
+      }
+    }
+  }
+}
+
 // So a wording that was rightly cited stays the one that was in force, whatever is scheduled later.
 pub proof fn past_days_keep_their_wordings(
   before: State,

@@ -155,7 +155,10 @@ fn take_step(edit model: Model, clients: [TestClient], thread: Text, step: Step,
       ModelRevision { rule, starts_on, wording } = copy model.revisions[at]
       before = model.latest(rule, later(starts_on, -1))?.wording
       call = Server.changes.call_off(Seen.of(Change { rule, starts_on, before, after: wording }))
-      if agreed(owner.post_call(call), starts_on > model.today) { model.revisions.remove(at) }
+      days_needed = if before is none { 1 } else { 8 }
+      if agreed(owner.post_call(call), starts_on >= later(model.today, days_needed)) {
+        model.revisions.remove(at)
+      }
     }
     :pass(days) => {
       wait(day * days)

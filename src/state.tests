@@ -3,14 +3,15 @@
 // can't cover for another.
 import ./club { be_kind, march, no_selling }
 
-// Rule 1 has been reworded from March 10, which is today, and is to be repealed from March 11.
-// Ann wrote post 1 on March 9, and 2 and 3 today. Mo wrote 4 and 5. Posts 3 and 4 have been
-// removed, and Bo has reported 1 and 5.
+// Rule 1 has been reworded from March 10, which is today, and is to be repealed from March 11, when
+// rule 3 comes in. Ann wrote post 1 on March 9, and 2 and 3 today. Mo wrote 4 and 5. Posts 3 and 4
+// have been removed, and Bo has reported 1 and 5.
 fn sample_state() -> State {
   var sample = State { club: sample_club() }
   sample.revisions.insert((1, march(1)), revision(be_kind, announced: 1))
   sample.revisions.insert((1, march(10)), revision(no_selling, announced: 1))
   sample.revisions.insert((1, march(11)), revision(none, announced: 1))
+  sample.revisions.insert((3, march(11)), revision(be_kind, announced: 1))
   sample.threads.insert("slugs", Thread { last_post_at: march(10).start_of_day() })
   put_post(edit sample, 1, "ann", 9)
   put_post(edit sample, 2, "ann", 10)
@@ -123,6 +124,7 @@ const only_owner = "only an owner changes the club or its rules"
 const fixed_calendar = "the club's calendar never changes"
 const settled_wordings = "a wording that has taken effect is never altered"
 const weeks_notice = "a rule only changes with a week's notice"
+const nothing_back = "calling off a change brings no wording back without a week's notice"
 const only_author = "only its author writes a post, and nobody deletes it"
 const threads_stay = "a thread is never deleted, and only a new post moves it in the list"
 const in_sight = "every post has its text, and a place in a thread"
@@ -166,7 +168,7 @@ test "only an owner changes the club or its rules" {
   renamed = Club { ..sample_club(), name: "Diggers" }
   expected = unless(user_id == "owner", only_owner)
   expect broken_by(user_id, db => { db.club = renamed }) == expected
-  expect broken_by(user_id, db => db.revisions.remove((1, march(11)))) == expected
+  expect broken_by(user_id, db => db.revisions.remove((3, march(11)))) == expected
 }
 
 test "the club's calendar never changes" {
@@ -187,7 +189,7 @@ test "a wording that has taken effect is never altered, even on its first day" {
 test "a change that nothing cites is settled at the club's midnight" {
   in_tokyo = State { ..sample_state(), club: Club { ..sample_club(), time_zone: "Asia/Tokyo" } }
   (midnight, shift) = (noon_today() + 3h, each(-1ms, 0s))
-  expect broken_in(in_tokyo, midnight + shift, "owner", db => db.revisions.remove((1, march(11))))
+  expect broken_in(in_tokyo, midnight + shift, "owner", db => db.revisions.remove((3, march(11))))
     == unless(shift < 0s, settled_wordings)
 }
 
@@ -201,7 +203,7 @@ test "a post settles the changes up to its day, unless that's over a week ahead 
   (written, today) = (each(10, 11, 12), each(3, 4, 5, 10))
   var before = sample_state()
   put_post(edit before, 6, "ann", written)
-  expect broken_in(before, noon_on(today), "owner", db => db.revisions.remove((1, march(11))))
+  expect broken_in(before, noon_on(today), "owner", db => db.revisions.remove((3, march(11))))
     == unless((written, today) is (10, _) | (_, 3) | (12, 4), settled_wordings)
 }
 
@@ -224,6 +226,15 @@ test "a rule only changes with a week's notice" {
   (rule, day) = (each(1, 2), each(5, 11, 17, 18, 31))
   expect broken_by("owner", db => db.revisions.put((rule, march(day)), revision(be_kind)))
     == unless(day >= 18, weeks_notice)
+}
+
+test "calling off a change brings no wording back without a week's notice" {
+  // By then rule 1 has been repealed, there has never been a rule 2, and rule 3 is in force.
+  (rule, day, wording) = (each(1, 2, 3), each(12, 17, 18), each(none, some(no_selling)))
+  var before = sample_state()
+  before.revisions.insert((rule, march(day)), revision(wording, announced: 1))
+  expect broken_in(before, noon_today(), "owner", db => db.revisions.remove((rule, march(day))))
+    == unless(rule != 3 or day == 18, nothing_back)
 }
 
 test "a notice can't be backdated" {
