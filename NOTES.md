@@ -3,7 +3,6 @@
 ## Open questions
 The brief is silent on these. Each says what the app does until the owner decides otherwise.
 
-- **Does calling off a change need notice?** No, since the rule that members already follow just carries on. So a repeal can be called off in its last minute and leave no trace, and a member who relied on it can have the next day's post removed. The alternative is to show it as called off, or to fix each change for its last week. Correcting a change does need a fresh week.
 - **Should a report keep the text that was reported?** It doesn't. An author can edit abuse away before a moderator looks, and no earlier text is saved. The alternative is to show the moderators a copy.
 - **Do someone's invitations end when they're demoted or disabled?** No, so whoever an ousted owner invited as an owner can still accept. Withdraw those under People.
 - **Are letters that look alike the same in a name?** No, so "Owner" with a Cyrillic O is allowed. The alternative is to refuse names that mix alphabets, or to show each author's role.
@@ -21,6 +20,7 @@ The brief is silent on these. Each says what the app does until the owner decide
 - Nobody can alter or delete a wording that has taken effect, not even an owner.
 - The rules of a post's day never change, even if the server's clock is set back by up to a week.
 - Once the forum is open, no rule is added, reworded or repealed without a week's notice, which is seven full days. A change that's announced at any time on a Monday can start on the Tuesday of the next week.
+- Once the forum is open, nothing puts a wording in force on any of the next seven days unless it was already due to be in force on that day.
 - The club's time zone, which says when each day begins, never changes.
 
 ### Posts
@@ -50,6 +50,9 @@ The brief is silent on these. Each says what the app does until the owner decide
 - The server's clock is believed. Set back by over a week, it lets an owner change the rules of days that have posts.
 - A rule keeps its number for good. A new one gets the number after the highest, and a repealed one can be brought back under its own.
 - A rule can have several changes waiting, each on a different day. One that would leave the rule as it was is refused. The day that's suggested for a new one is after them all, and an owner who chooses an earlier day is told when it will be replaced.
+- A rewording or a repeal is fixed once it's too late to give notice for its day, so one for March 20 can be called off or corrected until the end of March 12. The owner is told that day while scheduling it, and afterward sees "Fixed" in place of those buttons.
+- A change that starts a rule which wouldn't otherwise be in force that day, whether new or brought back, can be called off or corrected until it takes effect. If the rule's next change is a fixed repeal, that goes too, since it has nothing left to repeal.
+- A corrected change needs a fresh week's notice.
 - A thread's title is part of its first post, and is edited and removed with it. The replies stay, and more can be added.
 - Saving a post without changing it isn't an edit, so it keeps its day.
 - Dates and times are shown in the club's time zone, wherever the reader is.

@@ -118,17 +118,34 @@ fn schedule(edit db: State, today: Date, rule: Int, wording: Wording?, starts_on
 
 fn unschedule(edit db: State, today: Date, seen: Seen<Change>) {
   Change { rule, starts_on, .. } = seen.value
-  saved = all_changes(db)
-      .first_where(change => change.rule == rule and change.starts_on == starts_on)
+  changes = all_changes(db).filter(change => change.rule == rule)
+  saved = changes.first_where(change => change.starts_on == starts_on)
     else fail calls.not_found("That change has been moved or called off.")
 
+  remove_revision(edit db, today, rule, starts_on)
+  seen.check_unchanged(saved)
+
+  // If the rule was to start and then be repealed, that repeal now has nothing to repeal. The owner
+  // can't have called off a fixed one first, so it goes too, which changes no day's rules.
+  next = changes.first_where(change => change.starts_on > starts_on) else return
+  if next.after is none and notice.is_fixed(next.starts_on, next.before is not none, today) {
+    remove_revision(edit db, today, rule, next.starts_on)
+  }
+}
+
+fn remove_revision(edit db: State, today: Date, rule: Int, starts_on: Date) {
   // A wording that's been cited can only seem to be waiting if the clock has been set back.
   if db.has_reached(starts_on, today) or db.is_cited((rule, starts_on)) {
     fail calls.invalid("That change has taken effect, so it can't be altered. Schedule a new one.")
   }
 
-  seen.check_unchanged(saved)
   db.revisions.remove((rule, starts_on))
+  if notice.is_fixed(starts_on, db.start_in_force(rule, starts_on) is not none, today) {
+    last_day = in_words(notice.last_day(starts_on))
+    fail calls.invalid(
+      "That change is fixed, since it's too late to give members a week's notice. The last day to call it off or correct it was {last_day}."
+    )
+  }
 }
 
 // A revision that leaves its rule as it was would announce nothing. That can be the one on the day

@@ -6,6 +6,7 @@ import ./club { be_kind, march, no_selling, opened }
 import ./main { play }
 import ./people { invited }
 import ./posts { post_in, started }
+import ./removals { remove_first_post }
 import ./rulebook
 
 pub const be_kinder = Wording { title: "Be kind", text: "No insults or sarcasm." }
@@ -59,7 +60,7 @@ test "a change is refused unless it leaves seven whole days" with scenarios {
 test "a correction needs a fresh week, and the change stays if that's refused" with scenarios {
   play(() => {
     owner = opened()
-    owner.send(Server.changes.revise(1, be_kinder, march(9)))
+    owner.send(Server.changes.add_rule(be_kinder, march(9)))
     first = copy coming_changes(owner)[0]
     wait(day)
     expect owner.send(Server.changes.correct(Seen.of(first), no_politics, march(9))) fails e
@@ -83,17 +84,17 @@ test "a change isn't called off if it has been corrected since it was seen" with
   })
 }
 
-test "a change can be called off until the club's midnight, and never after" with scenarios {
+test "a new rule can be called off until the club's midnight, and never after" with scenarios {
   play(() => {
     owner = opened("Pacific/Auckland")  // It's just after 22:00 there.
-    owner.send(Server.changes.revise(1, be_kinder, march(9)))
-    owner.send(Server.changes.revise(2, none, march(9)))
-    [rewording, repeal] = coming_changes(owner) else never
+    owner.send(Server.changes.add_rule(no_politics, march(9)))
+    owner.send(Server.changes.add_rule(be_kinder, march(9)))
+    [rule_3, rule_4] = coming_changes(owner) else never
     wait(day * 7 + 110m)
-    owner.send(Server.changes.call_off(Seen.of(repeal)))
+    owner.send(Server.changes.call_off(Seen.of(rule_4)))
 
     wait(10m)
-    seen = Seen.of(rewording)
+    seen = Seen.of(rule_3)
     for call in [
       Server.changes.call_off(seen),
       Server.changes.correct(seen, no_politics, march(30)),
@@ -101,7 +102,7 @@ test "a change can be called off until the club's midnight, and never after" wit
       expect owner.send(call) fails e and e.message.contains("has taken effect")
     }
 
-    expect texts_on(owner, 9) == ["1. No insults or sarcasm.", "2. No adverts."]
+    expect texts_on(owner, 9) == ["1. No insults.", "2. No adverts.", "3. Stick to gardening."]
   })
 }
 
@@ -131,11 +132,58 @@ test "a repeal can be called off until it's too late to give notice for its day"
   })
 }
 
+test "a rule's start or return can be called off at the last, but not its repeal" with scenarios {
+  play(() => {
+    owner = opened()
+    owner.send(Server.changes.add_rule(no_politics, march(9)))
+    owner.send(Server.changes.revise(2, none, march(9)))
+    owner.send(Server.changes.revise(2, no_selling, march(11)))
+    [repeal, new_rule, comeback] = coming_changes(owner) else never
+    wait(day * 7)
+    for change in [new_rule, comeback] { owner.send(Server.changes.call_off(Seen.of(change))) }
+
+    // A caller can't pass a change off as a start.
+    seen = Seen.of(Change { ..repeal, before: each(some(no_selling), none) })
+    expect owner.send(Server.changes.call_off(seen)) fails e and e.message == fixed_since_march_1
+    expect coming_changes(owner) == [repeal] and texts_on(owner, 11) == ["1. No insults."]
+  })
+}
+
+test "a rule's start can be called off or corrected whatever fixed change follows it"
+    with scenarios {
+  play(() => {
+    (owner, next_wording, is_moved) = (opened(), each(none, some(be_kinder)), each(false, true))
+    owner.send(Server.changes.add_rule(no_politics, march(9)))
+    owner.send(Server.changes.revise(3, next_wording, march(15)))
+    seen = Seen.of(coming_changes(owner)[0])
+    wait(day * 7)
+    owner.send(
+      if is_moved {
+        Server.changes.correct(seen, no_politics, march(16))
+      } else {
+        Server.changes.call_off(seen)
+      }
+    )
+
+    var left = List<Change>()
+    if next_wording is not none {
+      left.push(Change { rule: 3, starts_on: march(15), before: none, after: next_wording })
+    }
+
+    if is_moved {
+      left.push(Change { rule: 3, starts_on: march(16), before: next_wording, after: no_politics })
+    }
+
+    expect coming_changes(owner) == left
+  })
+}
+
 test "a change that a post was written under stays, even if the clock is set back" with scenarios {
   play(() => {
     owner = opened()
     owner.send(Server.changes.revise(1, be_kinder, march(9)))
     owner.send(Server.changes.revise(2, none, march(9)))
+    owner.send(Server.changes.add_rule(no_politics, march(9)))
     scheduled = coming_changes(owner)
     wait(day * 8)
     _ = started(joined("ann"))
@@ -149,7 +197,7 @@ test "a change that a post was written under stays, even if the clock is set bac
       }
     }
 
-    expect texts_on(owner, 9) == ["1. No insults or sarcasm."]
+    expect texts_on(owner, 9) == ["1. No insults or sarcasm.", "3. Stick to gardening."]
   })
 }
 
@@ -214,11 +262,12 @@ test "an owner rewords a rule, corrects that, and calls it off" with scenarios, 
     expect tab.value("Wording") == "No insults." and tab.value("Takes effect on") == "2027-03-09"
     tab.type("Wording", "No insults or sarcsam.")
     expect tab.has_text(css(".preview ins"), "or sarcsam")
+    tab.type("Takes effect on", "2027-03-11")
     tab.click("Announce it")
     expect tab.texts(css(".coming .wording")) == ["No insults or sarcsam."]
 
     wait(day * 2)
-    tab.click("Correct the change to rule 1 on Mar 9, 2027")
+    tab.click("Correct the change to rule 1 on Mar 11, 2027")
     tab.type("Wording", "No insults or sarcasm.")
     tab.click("Announce it")
     expect tab.texts(css(".coming .wording")) == ["No insults or sarcasm."]
@@ -226,6 +275,95 @@ test "an owner rewords a rule, corrects that, and calls it off" with scenarios, 
     tab.click("Call off the change to rule 1 on Mar 11, 2027")
     tab.click("Call it off")
     expect tab.texts(css("#rule-1 .dates")) == ["From Mar 1, 2027"]
+  })
+}
+
+fn last_day_is(day_of_march: Int) -> Text {
+  "The last day to call this off or correct it is March {day_of_march}, 2027. After that it's fixed."
+}
+
+test "an owner is told a repeal's last day, and a dialog that's left open gains no time"
+    with scenarios, test_tabs {
+  play(() => {
+    owner = opened()
+    wait(14h + 58m)
+    tab = owner.open_tab("/rules")
+    tab.click("Repeal rule 2")
+    expect tab.texts(css(".deadline")) == [last_day_is(1)]
+    tab.click("Announce it")
+
+    (button, accept) = each(("Call off", "Call it off"), ("Correct", "Announce it"))
+    tab.click("{button} the change to rule 2 on Mar 9, 2027")
+    if button == "Correct" { tab.type("Takes effect on", "2027-03-30") }
+    tab.set_network(:offline)  // Otherwise the page would withdraw its question at midnight.
+    wait(3m)
+    tab.click(accept)
+    tab.set_network(:ok)
+    wait(3s)
+    expect tab.screen().contains(fixed_since_march_1)
+    expect coming_changes(owner).map(change => change.starts_on) == [march(9)]
+  })
+}
+
+test "a rewording is shown as fixed after its last day, and can still be followed by another"
+    with scenarios, test_tabs {
+  play(() => {
+    (owner, ann) = (opened(), joined("ann"))
+    owner.send(Server.changes.revise(1, be_kinder, march(20)))
+    wait(day * 11 + 14h + 58m)
+    tab = owner.open_tab("/rules")
+    tab.click("Correct the change to rule 1 on Mar 20, 2027")
+    expect tab.texts(css(".deadline")) == [last_day_is(12)] and not tab.is_visible("Fixed")
+    tab.type("Wording", "No insults or threats.")
+    tab.click("Announce it")
+
+    wait(3m)
+    expect tab.texts(css(".fixed-note > *"))
+      == ["Fixed", "The last day to change it was Mar 12, 2027."]
+    expect tab.count(css(".coming button")) == 0
+    tab.click("Reword rule 1")
+    expect tab.value("Takes effect on") == "2027-03-21"
+    tab.type("Wording", "No insults.")
+    tab.click("Announce it")
+    tab.close()
+
+    for (delay, wording) in [(day * 7, "No insults or threats."), (day, "No insults.")] {
+      wait(delay)
+      id = started(ann)
+      remove_first_post(owner, id, 1)
+      expect post_in(ann, id).removal?.cited.wording.text == wording
+    }
+  })
+}
+
+test "the last day that an owner is told follows the day that they choose"
+    with scenarios, test_tabs {
+  play(() => {
+    owner = opened()
+    owner.send(Server.changes.revise(2, none, march(20)))
+    tab = owner.open_tab("/rules")
+    tab.click("Bring back rule 2")
+    expect tab.texts(css(".deadline")) == [until_it_starts]
+    tab.type("Takes effect on", "2027-03-19")  // That makes it a rewording.
+    expect tab.texts(css(".deadline")) == [last_day_is(11)]
+    tab.type("Takes effect on", "2027-03-08")
+    expect tab.count(css(".deadline")) == 0
+  })
+}
+
+const until_it_starts = "You can call this off or correct it until it takes effect."
+
+test "an owner corrects a new rule on its eve, which gives it a fresh week"
+    with scenarios, test_tabs {
+  play(() => {
+    owner = opened()
+    owner.send(Server.changes.add_rule(no_politics, march(9)))
+    wait(day * 7)
+    tab = owner.open_tab("/rules")
+    tab.click("Correct the change to rule 3 on Mar 9, 2027")
+    expect tab.texts(css(".deadline")) == [until_it_starts]
+    tab.click("Announce it")
+    expect tab.texts(css("#rule-3 .dates")) == ["From Mar 16, 2027"]
   })
 }
 

@@ -47,12 +47,6 @@ pub State is saved_state.Stored {
       tx.keeps_rule("a rule only changes with a week's notice", gives_notice(before, after, today))
     proved require kept_notice
 
-    kept_week = tx.keeps_rule(
-      "calling off a change brings no wording back without a week's notice",
-      brings_nothing_back(before, after, today),
-    )
-    proved require kept_week
-
     // Nobody is caught by a rule that was made after they wrote, or in the week before. This can't
     // be checked as a change is saved, since it's about every row, so it's only proved.
     if not tx.skips_proof {
@@ -60,6 +54,12 @@ pub State is saved_state.Stored {
       proved require before.club is none or posts_keep_their_rules(before, after, today)
       proved require before.club is none or has_only_due_wordings(before, after, today)
     }
+
+    kept_week = tx.keeps_rule(
+      "calling off a change brings no wording back without a week's notice",
+      before.club is none or brings_nothing_back(before, after, today),
+    )
+    proved require kept_week
 
     kept_authors = tx.keeps_rule(
       "only its author writes a post, and nobody deletes it",
@@ -191,6 +191,8 @@ fn gives_notice(before: State, after: State, today: Date) -> Bool {
 
 // Deleting a revision lets the wording before it, if there is one, carry on through its days.
 fn brings_nothing_back(before: State, after: State, today: Date) -> Bool {
+  claim if has_only_due_wordings(before, after, today) { result }
+
   after.revisions.all_changes(before.revisions, ((rule, starts_on), _, new_revision) => {
     new_revision is not none
       or starts_on >= notice.earliest_start(today)

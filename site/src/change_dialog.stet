@@ -68,6 +68,15 @@ pub view ChangeDialog(plan: Plan, rules: List<Rule>, today: Date, on.close) {
           </small>
         </label>
       </div>
+      if @day >= @earliest {
+        <p class="deadline">
+          if @replaced is not none {
+            "The last day to call this off or correct it is {locale.date(notice.last_day(@day), :long)}. After that it's fixed."
+          } else if not is_repeal(plan) {
+            "You can call this off or correct it until it takes effect."
+          }
+        </p>
+      }
       if @others.first_where(version => version.starts_on > @day) is some(next) {
         <p class="alert warning">
           "This will only last until {locale.date(next.starts_on, :long)}, when another change is to replace it."

@@ -1,7 +1,10 @@
 // The buttons that only an owner has in the rulebook.
 import calls
+import icons { Icon }
 import locale
+import time { Date }
 import widgets/dialog
+import ../../share/notice
 import ../../src/changes { Change }
 import ../../src/rulebook { Rule }
 import ./change_dialog { Plan }
@@ -39,9 +42,14 @@ pub view RuleButtons(rule: Rule, on.plan: Plan) {
   </div>
 }
 
-pub view ChangeButtons(change: Change, on.plan: Plan) {
+pub view ChangeButtons(change: Change, today: Date, on.plan: Plan) {
   live decision = calls.deciding_on(change)
   live which = "the change to rule {change.rule} on {locale.date(change.starts_on)}"
+
+  if notice.is_fixed(change.starts_on, change.before is not none, today) {
+    <FixedNote last_day={notice.last_day(change.starts_on)}/>
+    return
+  }
 
   <div class="actions">
     <button class="small" aria-label="Correct {@which}" on.click={on.plan(:correct(change))}>
@@ -64,5 +72,12 @@ pub view ChangeButtons(change: Change, on.plan: Plan) {
     >
       "Call off"
     </button>
+  </div>
+}
+
+view FixedNote(last_day: Date) {
+  <div class="fixed-note">
+    <span class="badge"><Icon name={icons.lock}/>"Fixed"</span>
+    <small class="muted">"The last day to change it was {locale.date(last_day)}."</small>
   </div>
 }

@@ -1,5 +1,6 @@
 // One rule in the rulebook, with a timeline of its wordings from the newest to the oldest.
 import locale
+import time { Date }
 import ../../src/changes { Change }
 import ../../src/rulebook { Rule, Version, Wording }
 import ./change_dialog { Plan }
@@ -12,6 +13,7 @@ pub view RuleHistory(
   most_removals: Int,
   is_marked: Bool,
   is_owner: Bool,
+  today: Date,
   on.plan: Plan,
 ) {
   live title = usual_wording(rule).title
@@ -37,7 +39,7 @@ pub view RuleHistory(
               before,
               after: version.wording,
             }
-            <ChangeButtons change={change} on.plan={on.plan(value)}/>
+            <ChangeButtons change={change} today={today} on.plan={on.plan(value)}/>
           } else if version.standing is not :coming and version.wording is not none {
             <Tally version={version} most_removals={most_removals}/>
           }

@@ -46,6 +46,7 @@ view RulebookScreen(edit marked: Bool = false) at "/rules" in Shell {
         most_removals={@most_removals}
         is_marked={@marked}
         is_owner={@me.is_owner}
+        today={about.today}
         on.plan={@plan = value}
       />
     }
