@@ -1,6 +1,6 @@
 import tasks
 import test_tabs { css }
-import server/scenarios { TestClient, anonymous, checkpoint, wait }
+import server/scenarios { TestClient, anonymous, becomes_true, checkpoint, wait }
 import ./account { joined, mailed_code, signed_in }
 import ./main { play }
 import ./people
@@ -15,8 +15,8 @@ pub fn invited(name: Str, role: Role = :member) -> (TestClient, Text) {
 }
 
 // Invites someone who doesn't accept yet, and returns their account's id and their link's code.
-pub fn pending(name: Str, role: Role = :member) -> (Text, Text) {
-  (owner, since) = (signed_in("owner"), checkpoint())
+pub fn pending(name: Str, role: Role = :member, by: Str = "owner") -> (Text, Text) {
+  (owner, since) = (signed_in(by), checkpoint())
   owner.send(Server.people.invite(name, "{name}@example.com", role))
   (id_of(owner, name), mailed_code(name, since))
 }
@@ -130,5 +130,45 @@ test "when a withdrawal races its acceptance, exactly one of them is saved" with
       expect names_listed(owner).join(" ")
         == if replies[0].status() == 200 { "Owner" } else { "Owner ann" }
     })
+  })
+}
+
+// ## Ousting an owner
+
+fn accepts(code: Str) -> Bool {
+  anonymous().send(Server.reset.set_password(code, "a-password")) catch e {
+    expect e.code == "bad-link"
+    return false
+  }
+
+  true
+}
+
+test "an ousted owner can't come back by an invitation that was waiting" with scenarios, test_tabs {
+  play(() => {
+    ((olga, _), _) = (invited("olga", :owner), invited("mo", :moderator))
+    ((_, spare), (_, bo)) = (pending("spare", :owner), pending("bo"))
+    (_, max) = pending("max", :moderator, by: "olga")
+    tab = olga.open_tab("/people")
+    tab.click("Manage mo@example.com")
+    tab.click("Disable")
+    expect tab.count(css(".toast")) == 0 and tab.count(css(".badge", text: "Invited")) == 3
+
+    is_disabled = each(true, false)
+    tab.set_network(each(:ok, :lost_reply(1)))
+    tab.click("Manage owner@example.com")
+    tab.click(if is_disabled { "Disable" } else { "Make moderator" })
+    expect becomes_true(40s, () => names_listed(olga) == ["Owner", "bo", "mo", "olga"])
+    expect becomes_true(
+      40s,
+      () => tab.is_visible("2 invitations for moderators or owners were withdrawn."),
+    )
+
+    first = id_of(olga, "owner")
+    _ = olga.send(Server.people.set_disabled(first, false))
+    _ = olga.send(Server.people.set_role(first, :owner))
+    expect [spare, max, bo].map(code => accepts(code)) == [false, false, true]
+    expect accepts(pending("max", :moderator, by: "olga").1)
+    expect signed_in("max").send(Server.account.me()).is_moderator
   })
 }
