@@ -10,6 +10,7 @@ import server/compression
 import server/config
 import server/earlier_pages
 import server/http
+import server/members
 import server/private_rows
 import server/saved_state
 import ./access
@@ -21,6 +22,10 @@ import ./state { database }
 // No query can get at a post's text or a report's, except through the functions that decide who
 // may read them.
 claim never uses private_rows.read_as except [access.content, access.report]
+
+// Ousting an owner has to withdraw invitations too, which people.tests checks for each of these.
+claim never uses members.set_role except [people.set_role, people.Invitation.save]
+claim never uses members.disable except [people.set_disabled]
 
 fn main() {
   system.private_file_modes()  // so that this machine's other users can't read what it saves

@@ -172,3 +172,76 @@ test "an ousted owner can't come back by an invitation that was waiting" with sc
     expect signed_in("max").send(Server.account.me()).is_moderator
   })
 }
+
+type Deed = give(Role) | disable | enable | invite_again | withdraw
+
+fn attempt(owner: TestClient, deed: Deed, person: Person) {
+  _ = match deed {
+    :give(role) => owner.post_call(Server.people.set_role(person.id, role))
+    :disable | :enable => owner.post_call(Server.people.set_disabled(person.id, deed is :disable))
+    :invite_again => owner.post_call(Server.people.invite("ann", person.email, :member))
+    :withdraw => owner.post_call(Server.people.withdraw(person.id))
+  }
+}
+
+fn listed(staff: TestClient, id: Str) -> Person? {
+  staff.send(Server.people.list()).first_where(person => person.id == id)
+}
+
+test "whatever is done to whichever account, invitations lose their roles just if an owner is ousted"
+    with scenarios {
+  set_time_limit(3m)
+  play(() => {
+    owner = signed_in("owner")
+    (id, code) = pending("ann", each(Role.member, Role.moderator, Role.owner))
+    if each(true, false) { expect accepts(code) }
+    _ = owner.send(Server.people.set_disabled(id, each(false, true)))
+
+    // An invitation can be given another role while it waits, or be disabled for a while.
+    [bo, lowered, max, spare, raised, dormant] = [
+      pending("bo"), pending("lowered", :owner), pending("max", :moderator),
+      pending("spare", :owner), pending("raised"), pending("dormant", :owner),
+    ]
+    _ = owner.send(Server.people.set_role(lowered.0, :member))
+    _ = owner.send(Server.people.set_role(raised.0, :owner))
+    _ = owner.send(Server.people.set_disabled(dormant.0, true))
+
+    before = listed(owner, id) else never
+    deed: Deed = each(
+      :give(:member),
+      :give(:moderator),
+      :give(:owner),
+      :disable,
+      :enable,
+      :invite_again,
+      :withdraw,
+    )
+    attempt(owner, deed, before)
+    is_ousted = before.role == :owner
+      and not before.is_invited
+      and listed(owner, id) is some(after)
+      and (after.role != :owner or (after.is_disabled and not before.is_disabled))
+
+    for (_, link) in [bo, lowered] { expect accepts(link) }
+    for (_, link) in [max, spare, raised] { expect accepts(link) != is_ousted }
+    expect (listed(owner, dormant.0) is none) == is_ousted
+  })
+}
+
+test "an owner can't slip an invitation in while they're being ousted" with scenarios {
+  play(() => {
+    ((olga, _), first) = (invited("olga", :owner), signed_in("owner"))
+    (first_id, (bo_id, _), is_disabled) = (id_of(olga, "owner"), pending("bo"), each(true, false))
+    simulate(only: [], () => {
+      replies = tasks.map_index(3, i => match i {
+        0 => first.post_call(Server.people.invite("spare", "spare@example.com", :owner))
+        1 if is_disabled => olga.post_call(Server.people.set_disabled(first_id, true))
+        1 => olga.post_call(Server.people.set_role(first_id, :moderator))
+        else => first.post_call(Server.people.set_role(bo_id, :moderator))
+      })
+
+      expect replies[1].status() == 200
+      expect olga.send(Server.people.list()).all(it => not it.is_invited or it.role == :member)
+    })
+  })
+}
