@@ -4,7 +4,6 @@
 The brief is silent on these. Each says what the app does until the owner decides otherwise.
 
 - **Should a report keep the text that was reported?** It doesn't. An author can edit abuse away before a moderator looks, and no earlier text is saved. The alternative is to show the moderators a copy.
-- **Do someone's invitations end when they're demoted or disabled?** No, so whoever an ousted owner invited as an owner can still accept. Withdraw those under People.
 - **Are letters that look alike the same in a name?** No, so "Owner" with a Cyrillic O is allowed. The alternative is to refuse names that mix alphabets, or to show each author's role.
 
 ## Rules that must always hold
@@ -14,6 +13,7 @@ The brief is silent on these. Each says what the app does until the owner decide
 - A **member** reads the threads, the rulebook, the coming changes and the log of removals. They start threads, reply, edit their own posts and report other people's.
 - A **moderator** also removes and restores posts, reads reports, and invites and disables members.
 - An **owner** also opens the forum, writes the house rules and gives out roles. Nobody else changes a house rule.
+- No invitation that's waiting when an owner is ousted lets them back in as a moderator or an owner.
 
 ### House rules
 - A rule has at most one wording in force on any date.
@@ -46,6 +46,7 @@ The brief is silent on these. Each says what the app does until the owner decide
 
 ## Other rules that a user would notice
 - Anyone who confirms an email address may join, and the limits on posts and reports are for each account. share/joining.stet can make it by invitation only.
+- Demoting or disabling an owner withdraws every waiting invitation that would make a moderator or an owner, whoever sent it, and the page says how many. Invitations of ordinary members stay, and reinstating that owner brings none back. Someone who has only been invited isn't an owner yet, so changing their account withdraws nothing.
 - The founding rules need no notice. The owner writes them while opening the forum, and nobody can post before that.
 - The server's clock is believed. Set back by over a week, it lets an owner change the rules of days that have posts.
 - A rule keeps its number for good. A new one gets the number after the highest, and a repealed one can be brought back under its own.

@@ -139,7 +139,7 @@ fn set_up_users(name: Str) -> Customer {
   restore_first_post(owner, rude_thread)
   remove_first_post(owner, started(user, "An advert from {name}."), 2)
   clerk.send(Server.people.withdraw(pending("unwanted-{name}").0))
-  owner.send(Server.people.set_role(pending("waiting-{name}", :moderator).0, :member))
+  _ = owner.send(Server.people.set_role(pending("waiting-{name}", :moderator).0, :member))
   clerk.send(Server.reports.add(rude_thread, 1, "Dull, {name}."))
   dull = clerk.send(Server.reports.waiting(1)).last() else never
   clerk.send(Server.reports.dismiss(calls.Seen.of(dull.complaint)))

@@ -92,26 +92,51 @@ Invitation is backend.Change {
 
 // Removes someone who hasn't accepted, which ends their link and frees their address.
 export mutation withdraw(staff: Staff, edit db: State, edit tx: Tx, id: Text) {
+  end_invitation(staff, edit db, edit tx, id)
+}
+
+fn end_invitation(staff: Staff, edit db: State, edit tx: Tx, id: Str) {
   members.withdraw_invitation(edit tx, id, members.as_staff(staff), database)
   db.names.remove(id)
 }
 
-export mutation set_role(staff: Staff, edit _db: State, edit tx: Tx, id: Text, role: Role) {
+// Returns how many invitations this withdrew.
+export mutation set_role(staff: Staff, edit db: State, edit tx: Tx, id: Text, role: Role) -> Int {
   roles.check_at_least(staff.role, :owner)
+  ousts_owner = role is not :owner and is_owner(tx, id)
   members.set_role(edit tx, id, role.rank(), members.as_staff(staff), database)
+  if ousts_owner { end_staff_invitations(staff, edit db, edit tx) } else { 0 }
 }
 
-// For someone who has left. They're signed out and can't sign in, and their rows stay.
+// For someone who has left. They're signed out and can't sign in, and their rows stay. Returns how
+// many invitations this withdrew.
 export mutation set_disabled(
   staff: Staff,
-  edit _db: State,
+  edit db: State,
   edit tx: Tx,
   id: Text,
   is_disabled: Bool,
-) {
+) -> Int {
+  ousts_owner = is_disabled and is_owner(tx, id) and tx.members.get(id)?.disabled == false
   if is_disabled {
     members.disable(edit tx, id, members.as_staff(staff), database)
   } else {
     members.enable(edit tx, id, members.as_staff(staff), database)
   }
+
+  if ousts_owner { end_staff_invitations(staff, edit db, edit tx) } else { 0 }
+}
+
+// Someone who has only been invited isn't an owner yet.
+fn is_owner(tx: Tx, id: Str) -> Bool {
+  tx.members.get(id) is some(member) and member.role >= Role.owner.rank() and not member.invited
+}
+
+// Any of these could be an ousted owner's spare address, whoever sent it. Returns how many there
+// were.
+fn end_staff_invitations(staff: Staff, edit db: State, edit tx: Tx) -> Int {
+  waiting = tx.members.list().items.filter(it => it.invited and it.role >= Role.moderator.rank())
+  for invitee in waiting { end_invitation(staff, edit db, edit tx, invitee.id) }
+
+  waiting.size
 }

@@ -65,7 +65,7 @@ test "moderators can't give a role, or change their equals or an owner" with sce
 test "an owner can disable another, even the first, but not themselves" with scenarios {
   play(() => {
     ((ann, ann_id), first) = (invited("ann", :owner), signed_in("owner"))
-    ann.send(Server.people.set_disabled(id_of(ann, "owner"), true))
+    expect ann.send(Server.people.set_disabled(id_of(ann, "owner"), true)) == 0
     expect first.send(Server.people.list()) fails e and e.kind is :signed_out
     expect ann.send(Server.people.set_disabled(ann_id, true)) fails e and e.kind is :forbidden
   })

@@ -62,7 +62,7 @@ view PersonMenu(person: Person, is_owner: Bool) {
     for role in Role.all if is_owner and role != person.role {
       <menus.MenuItem on.click={give_role(person, role)}>"Make {role.name}"</menus.MenuItem>
     }
-    <menus.MenuItem on.click={Server.people.set_disabled(person.id, not person.is_disabled)}>
+    <menus.MenuItem on.click={set_disabled(person, not person.is_disabled)}>
       if person.is_disabled { "Enable" } else { "Disable" }
     </menus.MenuItem>
     if person.is_invited {
@@ -87,7 +87,23 @@ action give_role(person: Person, role: Role) {
     if not is_sure { return }
   }
 
-  await Server.people.set_role(person.id, role)
+  tell_of_withdrawals(await Server.people.set_role(person.id, role))
+}
+
+action set_disabled(person: Person, is_disabled: Bool) {
+  queue if running
+
+  tell_of_withdrawals(await Server.people.set_disabled(person.id, is_disabled))
+}
+
+// This stays until it's dismissed, since some of those people may need inviting again.
+fn tell_of_withdrawals(count: Int) {
+  if count == 0 { return }
+  invitations = count.with_noun(
+    "invitation for a moderator or an owner was",
+    "invitations for moderators or owners were",
+  )
+  toasts.show("{invitations} withdrawn.", duration: 0s)
 }
 
 view InviteDialog(is_owner: Bool, on.close) {
