@@ -6,6 +6,7 @@ import ./main { play }
 import ./people { invited }
 import ./posts { edit_first_post, post_in, started }
 import ./removals { choose_rule, remove_first_post, removing }
+import ./search
 import ./state { Content }
 
 test "reports wait for a moderator, who removes one post and keeps another"
@@ -177,5 +178,53 @@ test "a member can have 100 reports waiting, and another once one is dealt with"
     joined("cy").send(one_more)
     remove_first_post(owner, threads[0], 2)
     expect bo.send(one_more) succeeds
+  })
+}
+
+// ## What was reported
+
+test "a moderator sees what was reported, though it has been edited away"
+    with scenarios, test_tabs {
+  play(() => {
+    (_, ann, bo, (mo, _)) = (opened(), joined("ann"), joined("bo"), invited("mo", :moderator))
+    id = started(ann, "Bo is a fool.")
+    for member in [bo, joined("cy")] { member.send(Server.reports.add(id, 1, "Rude.")) }
+    tab = mo.open_tab("/reports")
+    expect tab.screen().split_text("Bo is a fool.").list().size == 2
+
+    edit_first_post(ann, id, "Nice beans.")
+    wait(1m)
+    bo.send(Server.reports.add(id, 1, "She has edited it."))
+    tab.reload()
+    expect tab.texts(css(".post .post-body")) == ["Nice beans."]
+    expect tab.texts(css(".report p")) == ["Rude.", "She has edited it."]
+    expect tab.texts(css(".reported-copy > *")) == ["What was reported", "Slugs", "Bo is a fool."]
+    expect mo.send(Server.search.find("fool")).matches.is_empty()
+
+    tab.click("Keep the post")
+    bo.send(Server.reports.add(id, 1, "Still rude."))
+    tab.reload()
+    expect tab.is_visible("Still rude.") and not tab.screen().contains("fool")
+  })
+}
+
+test "a moderator can't get at the copy of their own post by editing and removing it"
+    with scenarios, test_tabs {
+  play(() => {
+    (owner, ann, bo, (mo, _)) = (opened(), joined("ann"), joined("bo"), invited("mo", :moderator))
+    id = started(mo, "Bo is a fool.")
+    bo.send(Server.reports.add(id, 1, "Rude."))
+    edit_first_post(mo, id, "Nice beans.")
+    remove_first_post(mo, id, 2)
+
+    tab = owner.open_tab("/reports")
+    expect tab.texts(css(".report p")) == ["Rude."]
+    expect tab.texts(css(".reported-copy p")) == ["Bo is a fool."]
+    for other in [mo, bo, ann] {
+      for address in ["/reports", "/threads/{id}"] {
+        screen = other.open_tab(address).screen()
+        expect not screen.contains("fool") and not screen.contains("Rude.")
+      }
+    }
   })
 }
