@@ -20,6 +20,7 @@ pub State is saved_state.Stored {
       removals: _,
       bookmarks,
       reports: _,
+      report_copies: _,
     } = after
 
     today = after.day_at(tx.now)
@@ -117,6 +118,18 @@ pub State is saved_state.Stored {
       keeps_authors_from_reports(before, after, tx.user_id),
     )
     proved require kept_impartial
+
+    kept_copies = tx.keeps_rule(
+      "a report has a copy of its post for as long as it waits",
+      keeps_copies_with_reports(before, after),
+    )
+    proved require kept_copies
+
+    kept_copies_true = tx.keeps_rule(
+      "a copy is what was reported, and its post's author can't alter or clear it",
+      keeps_copies_true(before, after, tx.user_id),
+    )
+    proved require kept_copies_true
 
     kept_share = tx.keeps_rule(
       "nobody adds more than their share of posts or reports",
@@ -331,6 +344,35 @@ fn keeps_authors_from_reports(before: State, after: State, user_id: Str) -> Bool
   after.reports.all_changes(before.reports, ((thread_id, number, _), _, new_report) => {
     author_id = after.posts.get((thread_id, number))?.author_id
     author_id != user_id and (new_report is none or author_id is not none)
+  })
+}
+
+// A post's reports share its copies, so they're all cleared together.
+fn keeps_copies_with_reports(before: State, after: State) -> Bool {
+  follow_reports = after.reports.all_changes(before.reports, (key, old_report, new_report) => {
+    if new_report is none { return after.report_copies.count_under((key.0, key.1)) == 0 }
+    old_report is not none or after.has_current_copy((key.0, key.1))
+  })
+
+  outlast_reports = after.report_copies.all_changes(before.report_copies, (key, _, new_copy) => {
+    new_copy is not none or after.reports.count_under((key.0, key.1)) == 0
+  })
+
+  follow_reports and outlast_reports
+}
+
+// Only a new report adds a copy, and only of a text that has none yet.
+fn keeps_copies_true(before: State, after: State, user_id: Text) -> Bool {
+  after.report_copies.all_changes(before.report_copies, (key, old_copy, new_copy) => {
+    post = (key.0, key.1)
+    report = (key.0, key.1, user_id)
+    if after.posts.get(post)?.author_id == user_id { return false }
+    if new_copy is none { return true }
+    old_copy is none
+      and new_copy == before.contents.get(post)
+      and not before.has_current_copy(post)
+      and after.reports.has(report)
+      and not before.reports.has(report)
   })
 }
 

@@ -125,6 +125,9 @@ pub ReportIndexes is store.Indexes<ReportKey, Private<Report>> {
   fn add_keys(edit self, key: ReportKey, _report: Private<Report>) { @maker.add(key.2) }
 }
 
+// A post's key, and the number of one of its copies, counted from 1 in the order they were made.
+pub type CopyKey = (Text, Int, Int)
+
 // ## The store
 
 pub type State {
@@ -147,6 +150,9 @@ pub type State {
   // Each belongs to whoever made it. Only access.report can look inside one.
   pub reports: store.Table<ReportKey, Private<Report>, store.InMemory, ReportIndexes> =
     store.Table(),
+
+  // What each post said when it was reported. Reports of the same title and text share one copy.
+  pub report_copies: store.Table<CopyKey, Private<Content>> = store.Table(),
 }
 
 pub State is store.Tables
@@ -176,6 +182,16 @@ pub fn State.posts_by(self, user_id: Text, day: Date) -> Int {
 }
 
 pub fn State.reports_by(self, user_id: Str) -> Int { @reports.count_by(it => it.maker, user_id) }
+
+// Whether a post's reports have a copy of it as it is now.
+pub fn State.has_current_copy(self, post: PostKey) -> Bool {
+  claim result == any number: Int {
+    @report_copies.row((post.0, post.1, number)) is some(kept) and @contents.row(post) == kept
+  }
+
+  current = @contents.get(post) else return false
+  @report_copies.all().under(post).any(row => row.value() == current)
+}
 
 // Returns the date on the club's calendar, which is the same for every member wherever they are.
 pub fn State.day_at(self, at: Moment) -> Date { date_in_zone(@club?.time_zone else "UTC", at) }

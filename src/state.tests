@@ -22,15 +22,26 @@ fn sample_state() -> State {
     sample.removals.insert("{number}", removal_by("max", number))
   }
 
-  for number in [1, 5] {
-    sample.reports.insert(("slugs", number, "bo"), report_by("bo"))
-  }
+  for number in [1, 5] { put_report(edit sample, number, "bo") }
 
   sample
 }
 
 fn report_by(user_id: Str, reason: Reason = "Rude.") -> Private<Report> {
   Private(user_id, Report { reason, at: noon_today() })
+}
+
+// These two report a post, and clear its reports, in the proper way.
+fn put_report(edit db: State, number: Int, user_id: Text) {
+  db.reports.put(("slugs", number, user_id), report_by(user_id))
+  if db.contents.get(("slugs", number)) is some(text) {
+    db.report_copies.put(("slugs", number, 1), text)
+  }
+}
+
+fn clear_reports(edit db: State, number: Int) {
+  _ = db.reports.remove_range(:under(("slugs", number)))
+  _ = db.report_copies.remove_range(:under(("slugs", number)))
 }
 
 fn removal_by(moderator_id: Str, number: Int, judged: Int = 10, cited: Int = 10) -> Removal {
@@ -136,6 +147,8 @@ const removal_times = "a removal shows when it was really made and overturned"
 const evidence_kept = "a removed post isn't edited"
 const own_report = "a report is in its maker's name, and only a moderator clears it"
 const impartial = "a report is about someone else's post, whose author can't dismiss it"
+const copy_kept = "a report has a copy of its post for as long as it waits"
+const true_copy = "a copy is what was reported, and its post's author can't alter or clear it"
 const fair_share = "nobody adds more than their share of posts or reports"
 const own_bookmark = "nobody marks a thread as read for someone else"
 
@@ -442,12 +455,11 @@ test "a removed post isn't edited" {
 
 test "a report is in its maker's name, and only a moderator clears it" {
   user_id = each("ann", "bo", "mo")
-  expect broken_by(user_id, db => db.reports.put(("slugs", 2, "bo"), report_by("bo")))
+  expect broken_by(user_id, db => put_report(edit db, 2, "bo"))
     == unless(user_id == "bo", own_report)
   expect broken_by(user_id, db => db.reports.put(("slugs", 2, user_id), report_by("cy")))
     == own_report
-  expect broken_by(user_id, db => db.reports.remove(("slugs", 1, "bo")))
-    == unless(user_id == "mo", own_report)
+  expect broken_by(user_id, db => clear_reports(edit db, 1)) == unless(user_id == "mo", own_report)
 }
 
 test "only its maker replaces a report" {
@@ -459,7 +471,7 @@ test "only its maker replaces a report" {
 
 test "a report is about a post that someone else wrote" {
   number = each(1, 5, 9)
-  expect broken_by("ann", db => db.reports.put(("slugs", number, "ann"), report_by("ann")))
+  expect broken_by("ann", db => put_report(edit db, number, "ann"))
     == unless(number == 5, impartial)
 }
 
@@ -467,10 +479,60 @@ test "a moderator never clears a report about their own post, even by removing t
   (user_id, is_removed) = (each("mo", "max"), each(true, false))
   broken = broken_by(user_id, db => {
     if is_removed { db.removals.put("new", removal_by(user_id, 5)) }
-    db.reports.remove(("slugs", 5, "bo"))
+    clear_reports(edit db, 5)
   })
 
   expect broken == unless(user_id == "max", impartial)
+}
+
+test "a new report needs a copy of its post as it is then, and nothing else adds one" {
+  (user_id, is_edited, is_copied) = (each("bo", "cy"), each(true, false), each(true, false))
+  var before = sample_state()
+  if is_edited { edit_post(edit before, 1) }
+  broken = broken_in(before, noon_today(), user_id, db => {
+    db.reports.put(("slugs", 1, user_id), report_by(user_id, "Very rude."))
+    if is_copied {
+      db.report_copies.put(("slugs", 1, 2), db.contents.get(("slugs", 1)) else never)
+    }
+  })
+
+  needs_copy = user_id == "cy" and is_edited
+  expect broken == unless(is_copied == needs_copy, if needs_copy { copy_kept } else { true_copy })
+}
+
+test "a copy is cleared with its reports, and not before" {
+  (clears_report, clears_copy) = (each(true, false), each(true, false))
+  broken = broken_by("max", db => {
+    if clears_report { db.reports.remove(("slugs", 1, "bo")) }
+    if clears_copy { db.report_copies.remove(("slugs", 1, 1)) }
+  })
+
+  expect broken == unless(clears_report == clears_copy, copy_kept)
+}
+
+test "nobody alters a copy, or makes one up" {
+  var before = sample_state()
+  edit_post(edit before, 1)
+  expect broken_in(before, noon_today(), "cy", db => put_report(edit db, 1, "cy")) == true_copy
+
+  made_up = Private("ann", Content { title: "Slugs", body: "Nice beans." })
+  expect broken_by(each("ann", "bo", "owner"), db => db.report_copies.put(("slugs", 1, 1), made_up))
+    == true_copy
+
+  beside_a_true_one = broken_by("cy", db => {
+    put_report(edit db, 2, "cy")
+    db.report_copies.put(("slugs", 2, 2), made_up)
+  })
+
+  expect beside_a_true_one == true_copy
+}
+
+test "a moderator never clears a copy of their own post, even one that has lost its report" {
+  var before = sample_state()
+  before.reports.remove(("slugs", 5, "bo"))
+  user_id = each("mo", "max")
+  expect broken_in(before, noon_today(), user_id, db => clear_reports(edit db, 5))
+    == unless(user_id == "max", true_copy)
 }
 
 test "nobody adds more than their share of posts or reports" {
@@ -479,7 +541,7 @@ test "nobody adds more than their share of posts or reports" {
   for number in 6..=101 { put_post(edit before, number, "ann", 9) }
   broken = broken_in(before, noon_today(), "cy", db => {
     for index in 0..posts { put_post(edit db, 102 + index, "cy", 10) }
-    for number in 1..=reports { db.reports.put(("slugs", number, "cy"), report_by("cy")) }
+    for number in 1..=reports { put_report(edit db, number, "cy") }
   })
 
   expect broken == unless(posts == 200 and reports == 100, fair_share)
