@@ -9,7 +9,7 @@ import ./club
 import ./removal_log
 import ./rulebook
 import ./search
-import ./state { Report, ReportKey, State }
+import ./state { Content, CopyKey, Report, ReportKey, State }
 import ./thread_list
 import ./threads
 
@@ -27,13 +27,16 @@ pub type Query =
   | removals
   | own_removals(Now)
 
-// Adding, replacing or clearing a report makes no difference to any of those queries, whoever asks.
+// Adding, replacing or clearing a report or its copy makes no difference to any of those queries,
+// whoever asks.
 pub fn a_report_changes_no_reply(
   before: State,
   user: User,
   asked: Query,
   key: ReportKey,
   report: Private<Report>?,
+  copy_key: CopyKey,
+  copied: Private<Content>?,
 ) -> ProofOnly<Bool> fails nothing {
   claim result
 
@@ -41,6 +44,12 @@ pub fn a_report_changes_no_reply(
 
   // allow(lost-edit): the copy is only made to be asked.
   if report is some(made) { after.reports.put(key, made) } else { after.reports.remove(key) }
+  if copied is some(text) {
+    after.report_copies.put(copy_key, text)
+  } else {
+    after.report_copies.remove(copy_key)
+  }
+
   match asked {
     :me => agree(before, after, db => account.me(user, db))
     :about(now) => agree(before, after, db => club.about(user, db, now))

@@ -82,7 +82,7 @@ fn reports_about(db: State, user: User, key: PostKey) -> List<ShownReport> {
   reports.sorted_by(report => report.at)
 }
 
-// A member's second report of a post replaces their first.
+// A member's second report of a post replaces their first, but keeps its copy.
 export mutation add(
   user: User,
   edit db: State,
@@ -93,13 +93,21 @@ export mutation add(
 ) {
   _ = access.post(db, user, (thread_id, number), :report)
   key = (thread_id, number, user.id)
-  if not db.reports.has(key) and db.reports_by(user.id) >= most_reports_waiting {
+  is_new = not db.reports.has(key)
+  if is_new and db.reports_by(user.id) >= most_reports_waiting {
     fail calls.invalid(
       "You have {most_reports_waiting} reports waiting. Let the moderators catch up first."
     )
   }
 
   db.reports.put(key, Private(user.id, Report { reason, at: tx.now }))
+  if is_new { keep_copy(edit db, (thread_id, number)) }
+}
+
+fn keep_copy(edit db: State, post: PostKey) {
+  if db.has_current_copy(post) { return }
+  content = db.contents.get(post) else panic("every post has its text")
+  db.report_copies.insert((post.0, post.1, db.report_copies.count_under(post) + 1), content)
 }
 
 pub const edited_since =
@@ -124,4 +132,7 @@ export mutation dismiss(user: User, edit db: State, seen: Seen<Complaint>) {
   clear(edit db, key)
 }
 
-pub fn clear(edit db: State, key: PostKey) { _ = db.reports.remove_range(:under(key)) }
+pub fn clear(edit db: State, key: PostKey) {
+  _ = db.reports.remove_range(:under(key))
+  _ = db.report_copies.remove_range(:under(key))
+}
