@@ -3,7 +3,6 @@
 ## Open questions
 The brief is silent on these. Each says what the app does until the owner decides otherwise.
 
-- **Should a report keep the text that was reported?** It doesn't. An author can edit abuse away before a moderator looks, and no earlier text is saved. The alternative is to show the moderators a copy.
 - **Are letters that look alike the same in a name?** No, so "Owner" with a Cyrillic O is allowed. The alternative is to refuse names that mix alphabets, or to show each author's role.
 
 ## Rules that must always hold
@@ -42,6 +41,8 @@ The brief is silent on these. Each says what the app does until the owner decide
 - A report is in its maker's name, and nobody else can replace it. Nobody reports their own post.
 - Only a moderator clears a report, and never one about their own post, even by removing that.
 - Only the moderators can read a report or learn who made it, and never one about their own post.
+- A new report keeps a copy of its post's title and text as they were when it was made. The copy is as private as the report, never changes, and goes when that's cleared.
+- A post's author can never see, alter or clear a report's copy of it.
 - A member has at most 100 reports waiting. That never stops them replacing one.
 
 ## Other rules that a user would notice
@@ -61,7 +62,9 @@ The brief is silent on these. Each says what the app does until the owner decide
 - An overturned removal doesn't count toward its wording's total. The rulebook shows those separately.
 - A report about the only moderator's post waits until there's a second moderator.
 - A moderator can add a note to a removal. Only the author and the moderators see it.
-- A report waits until a moderator removes the post or keeps it. If its author removed it, another moderator has to agree to leave it removed, or restore it and decide afresh. Reporting the same post again replaces the first report.
+- A report waits until a moderator removes the post or keeps it. If its author removed it, another moderator has to agree to leave it removed, or restore it and decide afresh.
+- Reporting a post again while the first report waits replaces its reason and its time, but keeps the first copy. A report that was saved before there were copies has none, even if it's replaced.
+- Where a reported post now differs, the Reports screen also shows each different copy once, marked as what was reported. They come three to a page, with the oldest first. A removal still judges the post as it is now.
 - If a post is edited while a moderator is deciding, they're asked to read it again before they remove or keep it.
 - The queue of reports shows 30 posts to a page, with the longest wait first.
 - A removal is shown on its author's first screen for a week.

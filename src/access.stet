@@ -4,7 +4,7 @@ import calls
 import server/backend { User }
 import server/private_rows { Private }
 import ./roles { Role }
-import ./state { Content, Note, Post, PostKey, Removal, Report, State }
+import ./state { Content, CopyKey, Note, Post, PostKey, Removal, Report, State }
 
 // ## Roles
 
@@ -60,6 +60,21 @@ pub fn report(db: State, user: User, key: PostKey, stored: Private<Report>) -> R
     == (user.role >= Role.moderator.rank() and db.posts.row(key)?.author_id != user.id)
 
   if not is_moderator(user) or is_author(db, user, key) { return none }
+  stored.read(private_rows.read_as(stored.owner))
+}
+
+// Returns what a post said when it was reported, or none if the user may not read its reports.
+pub fn report_copy(db: State, user: User, key: CopyKey) -> Content? {
+  claim (result is not none)
+    == (db.report_copies.row(key) is not none
+      and user.role >= Role.moderator.rank()
+      and db.posts.row((key.0, key.1))?.author_id != user.id)
+  claim if result is some(text) {
+    db.report_copies.row(key) is some(row) and row == Private(row.owner, text)
+  }
+
+  if not is_moderator(user) or is_author(db, user, (key.0, key.1)) { return none }
+  stored = try db.report_copies.get(key)
   stored.read(private_rows.read_as(stored.owner))
 }
 

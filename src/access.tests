@@ -7,7 +7,7 @@ import ./changes { be_kinder }
 import ./club { march, opened }
 import ./main { play }
 import ./people { invited, pending }
-import ./posts { edit_first_post, post_in, started }
+import ./posts { PostBody, edit_first_post, post_in, started }
 import ./removals { remove_first_post, removing, restore_first_post }
 import ./reports
 import ./threads { ShownPost }
@@ -102,6 +102,37 @@ test "neither its author nor other members can tell that a post has been reporte
   })
 }
 
+test "neither its author nor other members can tell what a report's copy says" with scenarios {
+  set_time_limit(5m)
+  two_worlds.run(play_when_open, worlds => {
+    ((mo, _), ann, bo) = (invited("mo", :moderator), joined("ann"), joined("bo"))
+    id = started(mo)
+    _ = worlds.secretly_either(
+      owner: signed_in("owner"),
+      outsiders: [mo, ann, bo],
+      () => report_and_edit_away(mo, bo, id, "Bo is a turnip."),
+      () => report_and_edit_away(mo, bo, id, "Bo is a radish."),
+    )
+
+    for outsider in [ann, bo, mo] {
+      _ = outsider.post_call(Server.reports.copies(id, 1, 1))
+      _ = outsider.post_call(removing(post_in(outsider, id), 1))
+    }
+  })
+}
+
+fn report_and_edit_away(
+  author: TestClient,
+  reporter: TestClient,
+  id: Str,
+  insult: PostBody,
+) -> Reply {
+  edit_first_post(author, id, insult)
+  reply = reporter.post_call(Server.reports.add(id, 1, "Rude."))
+  edit_first_post(author, id, "Nice beans.")
+  reply
+}
+
 fn post_and_remove(author: TestClient, moderator: TestClient, insult: Str) -> Reply {
   id = author.send(Server.posts.start_thread("Bo is a {insult}", "A real {insult}."))
   moderator.post_call(removing(post_in(moderator, id), 1, note: "Nobody is a {insult}."))
@@ -153,6 +184,7 @@ fn set_up_users(name: Str) -> Customer {
       "/_calls/club/rename",
       "/_calls/removals/*",
       "/_calls/reports/waiting",
+      "/_calls/reports/copies",
       "/_calls/reports/dismiss",
       "/_calls/changes/* except /_calls/changes/coming",
     ],

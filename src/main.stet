@@ -19,9 +19,9 @@ import ./privacy
 import ./routes
 import ./state { database }
 
-// No query can get at a post's text or a report's, except through the functions that decide who
-// may read them.
-claim never uses private_rows.read_as except [access.content, access.report]
+// No query can get at a post's text, a report or its copy, except through the functions that decide
+// who may read them.
+claim never uses private_rows.read_as except [access.content, access.report, access.report_copy]
 
 // Ousting an owner has to withdraw invitations too, which people.tests checks for each of these.
 claim never uses members.set_role except [people.set_role, people.Invitation.save]

@@ -35,7 +35,14 @@ type Step =
 type Steps = List<Step> where 8 <= it.size <= 24
 
 data ModelRevision { rule: Int, starts_on: Date, wording: Wording? }
-data ModelPost { author: Person, body: Text, judged_on: Date, reporters: Set<Person> = Set() }
+
+data ModelPost {
+  author: Person,
+  body: Text,
+  judged_on: Date,
+  reported_bodies: Map<Person, Text> = Map(),
+}
+
 data ModelRemoval { post: Int, cited: ModelRevision, stands: Bool = true }
 
 // This starts as `after_the_rules_changed` leaves the forum. Every post is in its one thread.
@@ -107,7 +114,8 @@ fn take_step(edit model: Model, clients: [TestClient], thread: Text, step: Step,
       call = Server.reports.add(thread, at + 1, text)
       is_allowed = model.posts[at].author != person and model.removal_of(at) is none
       if agreed(clients[Int(person)].post_call(call), is_allowed) {
-        model.posts[at].reporters.add(person)
+        body = copy model.posts[at].body
+        _ = model.posts[at].reported_bodies.get_or_insert(person, body)
       }
     }
     :keep(person, pick) => {
@@ -118,7 +126,7 @@ fn take_step(edit model: Model, clients: [TestClient], thread: Text, step: Step,
       reported = queue.first_where(it => it.post.number == at + 1) else return
       call = Server.reports.dismiss(Seen.of(reported.complaint))
       if agreed(clients[Int(person)].post_call(call), person != :ann and person != author) {
-        model.posts[at].reporters = Set()
+        model.posts[at].reported_bodies = Map()
       }
     }
     :remove(person, pick, rule) => {
@@ -128,7 +136,7 @@ fn take_step(edit model: Model, clients: [TestClient], thread: Text, step: Step,
       is_allowed = person != :ann and model.removal_of(at) is none and cited?.wording is not none
       if agreed(clients[Int(person)].post_call(call), is_allowed) {
         model.removals.push(ModelRemoval { post: at, cited: cited else never })
-        if model.posts[at].author != person { model.posts[at].reporters = Set() }
+        if model.posts[at].author != person { model.posts[at].reported_bodies = Map() }
       }
     }
     :overturn(person, pick) => if not model.removals.is_empty() {
@@ -184,7 +192,7 @@ fn later(date: Date, days: Int) -> Date { date.plus_days(days) else never }
 fn compare_posts(model: Model, person: Person, client: TestClient, thread: Text) {
   shown = client.send(Server.threads.read(thread, 1)).posts
   expect shown.size == model.posts.size
-  var reported = List<(Int, Int)>()
+  var reported = List<(Int, Int, List<Text>)>()
   for at, post in model.posts {
     removal = model.removal_of(at)
     may_read = removal is none or person != :ann or person == post.author
@@ -192,15 +200,25 @@ fn compare_posts(model: Model, person: Person, client: TestClient, thread: Text)
     expect shown[at].removal?.cited.wording == removal?.cited.wording
     expect shown[at].judged_on == post.judged_on
     expect time.date(shown[at].edited_at else shown[at].written_at) == post.judged_on
-    if person != :ann and person != post.author and post.reporters.size > 0 {
-      reported.push((at + 1, post.reporters.size))
+    if person != :ann and person != post.author and post.reported_bodies.size > 0 {
+      var copies = List<Text>()
+      for _, body in post.reported_bodies {
+        if body != post.body and not copies.has(body) { copies.push(body) }
+      }
+
+      reported.push((at + 1, post.reported_bodies.size, copies))
     }
   }
 
   expect client.send(Server.reports.waiting_count()) == reported.size
   if person != :ann {
     queue = client.send(Server.reports.waiting(1))
-    expect queue.map(it => (it.post.number, Int(it.complaint.reports.size))).sorted() == reported
+    listed = queue.map(it => {
+      copies = it.copies.contents.map(content => Text(content.body))
+      (it.post.number, Int(it.complaint.reports.size), copies)
+    })
+
+    expect listed.sorted() == reported
   }
 }
 

@@ -13,7 +13,7 @@ import ./state { Content, CopyKey, Report, ReportKey, State }
 import ./thread_list
 import ./threads
 
-// Every query that takes the saved data, apart from the two in reports.stet, which have claims of
+// Every query that takes the saved data, apart from those in reports.stet, which have claims of
 // their own. Add a case for each new one.
 pub type Query =
   | me

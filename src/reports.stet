@@ -6,7 +6,7 @@ import ../share/paging
 import ./access
 import ./account
 import ./roles { Role }
-import ./state { Content, PostKey, Report, State, most_reports_waiting }
+import ./state { Content, CopyKey, PostKey, Report, State, most_reports_waiting }
 import ./threads { ShownPost }
 
 pub type Reason = state.Reason
@@ -16,7 +16,19 @@ pub data ShownReport { reporter: Text, reason: Text, at: Moment }
 // All that a moderator goes by in deciding to keep a post.
 pub data Complaint { thread_id: Text, number: Int, content: Content?, reports: List<ShownReport> }
 
-pub data ReportedPost { thread_title: Text, post: ShownPost, complaint: Complaint }
+// What a post said when it was reported, where that differs from what it says now.
+pub data CopyPage { contents: List<Content>, page_count: Size }
+
+// A post can have a long copy for each member, so one reply can't hold them all.
+const copies_per_page = 3
+
+// This has the first page of copies. They aren't in the complaint, which the page has to send back.
+pub data ReportedPost {
+  thread_title: Text,
+  post: ShownPost,
+  complaint: Complaint,
+  copies: CopyPage,
+}
 
 // Gives the post that has waited longest first. A page that's out of range gives the nearest one.
 export query waiting(user: User, db: State, page: Int) -> List<ReportedPost> {
@@ -25,6 +37,7 @@ export query waiting(user: User, db: State, page: Int) -> List<ReportedPost> {
   claim if succeeds {
     every item in result {
       may_hear_of(db, user, (item.complaint.thread_id, item.complaint.number))
+        and item.copies.contents.size <= copies_per_page
     }
   }
 
@@ -36,7 +49,12 @@ export query waiting(user: User, db: State, page: Int) -> List<ReportedPost> {
     post =
       threads.shown_post(db, user, key, db.posts.get(key) else panic("no post is ever deleted"))
     complaint = complaint_about(db, user, key)
-    ReportedPost { thread_title: threads.title_of(db, user, key.0), post, complaint }
+    ReportedPost {
+      thread_title: threads.title_of(db, user, key.0),
+      post,
+      complaint,
+      copies: copies_of(db, user, key, 1),
+    }
   })
 }
 
@@ -80,6 +98,30 @@ fn reports_about(db: State, user: User, key: PostKey) -> List<ShownReport> {
   })
 
   reports.sorted_by(report => report.at)
+}
+
+// Gives the oldest first. A page that's out of range gives the nearest one.
+export query copies(user: User, db: State, thread_id: Text, number: Int, page: Int) -> CopyPage {
+  claim succeeds == may_hear_of(db, user, (thread_id, number))
+  claim if succeeds { result.contents.size <= copies_per_page }
+
+  access.check_handles_reports(db, user, (thread_id, number))
+  copies_of(db, user, (thread_id, number), page)
+}
+
+fn copies_of(db: State, user: User, post: PostKey, page: Int) -> CopyPage {
+  claim result.contents.size <= copies_per_page
+
+  current = db.contents.get(post)
+  var differing = List<CopyKey>()
+  for row in db.report_copies.all().under(post) {
+    if current != row.value() { differing.push(row.key()) }
+  }
+
+  page_count = max(differing.size.ceil_div(copies_per_page), 1)
+  skipped = (page.clamp(1, page_count) - 1) * copies_per_page
+  shown = differing[skipped..min(skipped + copies_per_page, differing.size)]
+  CopyPage { contents: shown.filter_map(key => access.report_copy(db, user, key)), page_count }
 }
 
 // A member's second report of a post replaces their first, but keeps its copy.

@@ -1,13 +1,16 @@
 import test_tabs { css }
-import server/scenarios { wait }
-import ./account { joined }
-import ./club { opened }
+import server/rules
+import server/saved_state
+import server/scenarios { TestClient, becomes_true, kill, main_host, start, stored_rows, wait }
+import server/store
+import ./account { joined, signed_in }
+import ./club { march, opened }
 import ./main { play }
 import ./people { invited }
 import ./posts { edit_first_post, post_in, started }
-import ./removals { choose_rule, remove_first_post, removing }
+import ./removals { Forum, after_the_rules_changed, choose_rule, remove_first_post, removing }
 import ./search
-import ./state { Content }
+import ./state { Club, Content, Post, PostBody, ReportKey, Thread }
 
 test "reports wait for a moderator, who removes one post and keeps another"
     with scenarios, test_tabs {
@@ -226,5 +229,109 @@ test "a moderator can't get at the copy of their own post by editing and removin
         expect not screen.contains("fool") and not screen.contains("Rude.")
       }
     }
+  })
+}
+
+test "each different copy is shown once, unless the post says that again" with scenarios {
+  play(() => {
+    (owner, ann) = (opened(), joined("ann"))
+    id = started(ann, "Beans.")
+    [first, retitled, reworded] = [
+      Content { title: "Slugs", body: "Beans." },
+      Content { title: "Bo is a fool", body: "Beans." },
+      Content { title: "Slugs", body: "Peas." },
+    ]
+    for (content, name) in [(first, "di"), (retitled, "cy"), (first, "bo")] {
+      rewrite(ann, id, content)
+      joined(name).send(Server.reports.add(id, 1, "Rude."))
+    }
+
+    for current in [reworded, first, retitled, reworded] {
+      rewrite(ann, id, current)
+      kill()
+      start([])
+      expect owner.send(Server.reports.waiting(1))[0].copies.contents
+        == [first, retitled].filter(content => content != current)
+    }
+  })
+}
+
+fn rewrite(author: TestClient, thread_id: Str, content: Content) {
+  seen = post_in(author, thread_id).content else never
+  _ = author.send(Server.posts.update(thread_id, 1, calls.Edit.of(seen, content)))
+}
+
+test "a removal judges the post by its latest edit, and clears its copy" with scenarios {
+  play(() => {
+    Forum { owner, mo, ann, old_thread } = after_the_rules_changed()
+    owner.send(Server.reports.add(old_thread, 1, "An advert."))
+    edit_first_post(ann, old_thread, "Nice beans.")
+    expect remove_first_post(mo, old_thread, 2) fails e and e.message.contains("wasn't in force")
+    expect stored_rows("report_copies").size == 1
+    remove_first_post(mo, old_thread, 3)
+    expect stored_rows("report_copies").is_empty()
+  })
+}
+
+test "a post's many long copies come three at a time" with scenarios, test_tabs {
+  play(() => {
+    (owner, ann) = (opened(), joined("ann"))
+    (id, bodies) = (started(ann), List.filled_by(7, index => "{"😀".repeat(9_999)}{index}"))
+    for index, body in bodies {
+      edit_first_post(ann, id, PostBody.of(body) else never)
+      joined("member{index}").send(Server.reports.add(id, 1, "Rude."))
+    }
+
+    edit_first_post(ann, id, "Nice beans.")
+    tab = owner.open_tab("/reports")
+    expect tab.texts(css(".reported-copy p")) == bodies[..3]
+    tab.click("Page 2")
+    expect tab.texts(css(".reported-copy p")) == bodies[3..6]
+    tab.click("Page 3")
+    expect tab.texts(css(".reported-copy p")) == bodies[6..]
+
+    // That leaves only two pages.
+    edit_first_post(ann, id, PostBody.of(bodies[0]) else never)
+    expect becomes_true(5s, () => tab.texts(css(".reported-copy p")) == bodies[4..])
+  })
+}
+
+// What a reported post needed in the release before reports had copies.
+type EarlierState {
+  club: Club? = none,
+  threads: store.Table<Text, Thread> = store.Table(),
+  posts: store.Table<PostKey, Post> = store.Table(),
+  contents: store.Table<PostKey, Private<Content>> = store.Table(),
+  reports: store.Table<ReportKey, Private<Report>> = store.Table(),
+}
+
+EarlierState is store.Tables
+
+EarlierState is saved_state.Stored {
+  fn rules(_before: EarlierState, _after: EarlierState, edit _tx: saved_state.Tx) {}
+}
+
+fn save_report_as_earlier_release(folder: Path) {
+  earlier = saved_state.Database<EarlierState>.new()
+  with saved_state.Store = earlier.open_in(folder) {
+    earlier.change(rules.no_caller(), (db, tx) => {
+      db.club = Club { name: "Growers", time_zone: "UTC", opened_on: march(1) }
+      db.threads.put("slugs", Thread { last_post_at: tx.now })
+      db.posts.put(("slugs", 1), Post { author_id: "ann", written_at: tx.now, judged_on: march(1) })
+      db.contents.put(("slugs", 1), Private("ann", Content { title: "Slugs", body: "Beans." }))
+      db.reports.put(("slugs", 1, "bo"), Private("bo", Report { reason: "Rude.", at: tx.now }))
+    })
+  }
+}
+
+test "a report from the previous release has no copy, and can be cleared"
+    with scenarios, test_tabs {
+  play(() => {
+    main_host().run_function(() => save_report_as_earlier_release("earlier"))
+    start(["DATA=earlier"])
+    tab = signed_in("owner").open_tab("/reports")
+    expect tab.texts(css(".post-body")) == ["Beans.", "Rude."]
+    tab.click("Keep the post")
+    expect tab.is_visible("Nothing is waiting")
   })
 }

@@ -152,6 +152,7 @@ pub type State {
     store.Table(),
 
   // What each post said when it was reported. Reports of the same title and text share one copy.
+  // Only access.report_copy can look inside one, and never for its post's author.
   pub report_copies: store.Table<CopyKey, Private<Content>> = store.Table(),
 }
 

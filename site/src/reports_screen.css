@@ -1,4 +1,4 @@
-.reported { gap: .5rem }
+.reported, .texts { gap: .5rem }
 .with-sidebar { gap: 1rem }
 h2 { font: 600 1.2rem var(--font-serif) }
 h2 a:not(:hover) { color: inherit; text-decoration: none }

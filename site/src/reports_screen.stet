@@ -8,6 +8,7 @@ import ../../src/club
 import ../../src/reports { Complaint }
 import ./layout { Shell }
 import ./post_card { PostCard }
+import ./reported_copies { ReportedCopies }
 import ./time_ago { TimeAgo }
 
 view ReportsScreen(page: Int = 1) at "/reports" in Shell {
@@ -33,7 +34,14 @@ view ReportsScreen(page: Int = 1) at "/reports" in Shell {
     <div class="stack reported">
       <h2><a href={post_card.address(post.thread_id, post.number)}>{reported.thread_title}</a></h2>
       <div class="with-sidebar">
-        <PostCard post={post} about={open_club}/>
+        <div class="stack texts">
+          <PostCard post={post} about={open_club}/>
+          <ReportedCopies
+            thread_id={post.thread_id}
+            number={post.number}
+            first_page={reported.copies}
+          />
+        </div>
         <ComplaintCard
           complaint={reported.complaint}
           is_removed={post.removal is not none}
