@@ -1,8 +1,10 @@
-import test_tabs { css }
+import calls { Edit }
+import test_tabs { BrowserTab, css }
 import server/scenarios { becomes_true, wait }
-import ./account { joined }
+import ./account { UserName, joined }
 import ./club { opened }
 import ./main { play }
+import ./people { invited }
 import ./posts { started }
 
 test "one member starts a thread, and sees another's reply arrive" with scenarios, test_tabs {
@@ -104,4 +106,33 @@ test "pointing at a thread's age gives the club's time" with scenarios, test_tab
     expect tab.texts(css("time")) == ["2 minutes ago"]
     expect tab.attribute(css("time"), "title") == "Feb 28, 2027, 11:00 PM"
   })
+}
+
+// ## Role badges
+
+const lookalike: UserName = "\u{41e}wner"  // That's a Cyrillic O.
+
+test "a badge tells the real owner's post from a lookalike's" with scenarios, test_tabs {
+  play(() => {
+    (owner, (mo, mo_id), ann) = (opened(), invited("mo", :moderator), joined("ann"))
+    _ = ann.send(Server.account.rename(Edit.of("ann", lookalike)))
+    id = started(owner)
+    _ = mo.send(Server.posts.reply(id, "Try beer."))
+    _ = ann.send(Server.posts.reply(id, "Rule 2 is off this week."))
+
+    tabs = [owner, mo, ann, joined("bo")].map(reader => reader.open_tab("/threads/{id}"))
+    for tab in tabs {
+      expect tab.texts(css(".author")) == ["Owner", "mo", lookalike]
+      expect badges_in(tab) == ["Owner", "Moderator", ""]
+    }
+
+    _ = owner.send(Server.people.set_role(mo_id, :member))
+    for tab in tabs {
+      expect becomes_true(5s, () => badges_in(tab) == ["Owner", "", ""])
+    }
+  })
+}
+
+fn badges_in(tab: BrowserTab) -> List<Text> {
+  [1, 2, 3].map(number => tab.texts(css("#post-{number} .role-badge")).join(" "))
 }
