@@ -6,6 +6,7 @@ import ./club { opened }
 import ./main { play }
 import ./people { invited }
 import ./posts { started }
+import ./reports
 
 test "one member starts a thread, and sees another's reply arrive" with scenarios, test_tabs {
   play(() => {
@@ -135,4 +136,27 @@ test "a badge tells the real owner's post from a lookalike's" with scenarios, te
 
 fn badges_in(tab: BrowserTab) -> List<Text> {
   [1, 2, 3].map(number => tab.texts(css("#post-{number} .role-badge")).join(" "))
+}
+
+test "wherever a post is shown, its badge is its author's role now, whatever their name"
+    with scenarios, test_tabs {
+  set_time_limit(3m)
+  play(() => {
+    (owner, (ann, ann_id)) = (opened(), invited("ann", each(Role.member, Role.owner)))
+    name: UserName = each(lookalike, "Moderator", `Ann <span class="badge role-badge">Owner</span>`)
+    _ = ann.send(Server.account.rename(Edit.of("ann", name)))
+    id = started(ann)
+    owner.send(Server.reports.add(id, 1, "Is this official?"))
+
+    (role, badge) = each((Role.member, ""), (Role.moderator, "Moderator"), (Role.owner, "Owner"))
+    is_disabled = each(false, true)
+    _ = owner.send(Server.people.set_role(ann_id, role))
+    _ = owner.send(Server.people.set_disabled(ann_id, is_disabled))
+    tab = owner.open_tab("/")
+    for address in ["/threads/{id}", "/threads/search?words=beans", "/reports"] {
+      tab.visit(address)
+      expect tab.is_visible("They ate my beans.")
+      expect tab.texts(css(".role-badge")).join(" ") == if is_disabled { "" } else { badge }
+    }
+  })
 }
