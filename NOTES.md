@@ -1,9 +1,11 @@
 # Notes
 
 ## Open questions
-The brief is silent on these. Each says what the app does until the owner decides otherwise.
+The brief and the tickets are silent on these. Each says what the app does until the owner decides otherwise.
 
-- **Are letters that look alike the same in a name?** No, so "Owner" with a Cyrillic O is allowed. The alternative is to refuse names that mix alphabets, or to show each author's role.
+- **Do a disabled owner's or moderator's posts keep their badge?** No, so an ousted owner's posts don't look official. It comes back if they're enabled.
+- **If a rule is to start and then be repealed, and the repeal is fixed, can the start be called off?** Yes, or corrected, and the repeal goes with it, since it has nothing left to repeal. No wording comes into force by that.
+- **Is someone who has only been invited as an owner an owner?** No, so demoting or disabling them withdraws no invitations.
 
 ## Rules that must always hold
 
@@ -47,13 +49,13 @@ The brief is silent on these. Each says what the app does until the owner decide
 
 ## Other rules that a user would notice
 - Anyone who confirms an email address may join, and the limits on posts and reports are for each account. share/joining.stet can make it by invitation only.
-- Demoting or disabling an owner withdraws every waiting invitation that would make a moderator or an owner, whoever sent it, and the page says how many. Invitations of ordinary members stay, and reinstating that owner brings none back. Someone who has only been invited isn't an owner yet, so changing their account withdraws nothing.
+- Demoting or disabling an owner withdraws every waiting invitation that would make a moderator or an owner, whoever sent it, and the page says how many. Invitations of ordinary members stay, and reinstating that owner brings none back.
 - The founding rules need no notice. The owner writes them while opening the forum, and nobody can post before that.
 - The server's clock is believed. Set back by over a week, it lets an owner change the rules of days that have posts.
 - A rule keeps its number for good. A new one gets the number after the highest, and a repealed one can be brought back under its own.
 - A rule can have several changes waiting, each on a different day. One that would leave the rule as it was is refused. The day that's suggested for a new one is after them all, and an owner who chooses an earlier day is told when it will be replaced.
 - A rewording or a repeal is fixed once it's too late to give notice for its day, so one for March 20 can be called off or corrected until the end of March 12. The owner is told that day while scheduling it, and afterward sees "Fixed" in place of those buttons.
-- A change that starts a rule which wouldn't otherwise be in force that day, whether new or brought back, can be called off or corrected until it takes effect. If the rule's next change is a fixed repeal, that goes too, since it has nothing left to repeal.
+- A change that starts a rule which wouldn't otherwise be in force that day, whether new or brought back, can be called off or corrected until it takes effect.
 - A corrected change needs a fresh week's notice.
 - A thread's title is part of its first post, and is edited and removed with it. The replies stay, and more can be added.
 - Saving a post without changing it isn't an edit, so it keeps its day.
@@ -71,3 +73,4 @@ The brief is silent on these. Each says what the app does until the owner decide
 - Posts count as read up to the last one on the furthest page that a member has opened.
 - A search uses its first ten words, shows up to 30 posts, and never finds a removed one.
 - Nobody can join, be invited or rename themselves under another member's name. Case, spacing and hidden characters don't make a name different, and a name can't be invisible or change the direction of text. An owner whom the settings add is "Owner", or "Owner 2" if that's taken. A new name shows on their old posts too.
+- A post whose author is now an owner or a moderator shows that role in a badge, in its thread, in a search and on the Reports screen. The list of threads has no badges.

@@ -23,6 +23,7 @@ test "each route keeps users apart" with scenarios {
     :shared("/_calls/club/about"),
     :shared("/_calls/thread_list/latest"),
     :shared("/_calls/threads/*"),
+    :shared("/_calls/badges/all"),
     :shared("/_calls/search/find"),
     :shared("/_calls/removal_log/all"),
     :shared("/_calls/posts/reply"),
@@ -152,7 +153,11 @@ const only_for_members = """
 
 fn play_when_open(scene: fn()) {
   play(() => {
-    opened().send(Server.changes.revise(1, be_kinder, march(20)))
+    owner = opened()
+    owner.send(Server.changes.revise(1, be_kinder, march(20)))
+
+    // This gives the searches an example that works however often they replay it.
+    _ = owner.send(Server.club.rename(calls.Edit.of("Allotment Society", "Allotment Society")))
     scene()
   })
 }

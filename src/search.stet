@@ -11,6 +11,7 @@ pub data Match {
   number: Int,
   thread_title: Text,
   author: Text,
+  author_id: Text,
   written_at: Moment,
   excerpt: Text,
 }
@@ -52,6 +53,7 @@ fn match_in(db: State, user: User, key: PostKey, words: [Text]) -> Match? {
     number: key.1,
     thread_title: threads.title_of(db, user, key.0),
     author: account.name_of(db, post.author_id),
+    author_id: post.author_id,
     written_at: post.written_at,
     excerpt: excerpt(content.body, words, words_around),
   }

@@ -18,6 +18,7 @@ pub data ShownPost {
   thread_id: Text,
   key number: Int,
   author: Text,
+  author_id: Text,
   written_at: Moment,
   edited_at: Moment?,
   judged_on: Date,
@@ -68,6 +69,7 @@ pub fn shown_post(db: State, user: User, key: PostKey, post: Post) -> ShownPost 
     thread_id: key.0,
     number: key.1,
     author: account.name_of(db, post.author_id),
+    author_id: post.author_id,
     written_at: post.written_at,
     edited_at: post.edited_at,
     judged_on: post.judged_on,

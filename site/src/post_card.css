@@ -5,3 +5,4 @@ footer { flex-wrap: wrap; justify-content: space-between; min-height: 1.9rem }
 a { font-size: .8rem; color: var(--muted-foreground); text-decoration: none; white-space: nowrap }
 a:hover { color: var(--primary-text); text-decoration: underline }
 .judged-by { display: inline-flex; align-items: center; gap: .35rem }
+.signature { display: flex; flex-wrap: wrap; align-items: center; gap: 0 .5rem }

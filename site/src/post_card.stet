@@ -4,6 +4,7 @@ import icons { Icon }
 import locale
 import widgets/dialog
 import ../../share/paging
+import ../../src/badges { Badge }
 import ../../src/club { OpenClub }
 import ../../src/removals
 import ../../src/threads { PostAction, ShownPost }
@@ -11,12 +12,13 @@ import ./post_editor { PostEditor }
 import ./removal_dialog { RemovalDialog }
 import ./removal_notice { RemovalNotice }
 import ./report_dialog { ReportDialog }
+import ./role_badge { RoleBadge }
 
 pub fn address(thread_id: Str, number: Int) -> Href {
   "/threads/{thread_id}?page={paging.page_of(number)}#post-{number}"
 }
 
-pub view PostCard(post: ShownPost, about: OpenClub, ...article) {
+pub view PostCard(post: ShownPost, about: OpenClub, staff: List<Badge>, ...article) {
   // The action whose form is open.
   var doing: PostAction? = none
 
@@ -28,7 +30,7 @@ pub view PostCard(post: ShownPost, about: OpenClub, ...article) {
   }
 
   <article class="card post" tabindex="-1" ...>
-    <Byline post={post} time_zone={about.time_zone}/>
+    <Byline post={post} staff={staff} time_zone={about.time_zone}/>
     if post.removal is some(removal) {
       <RemovalNotice removal={removal} content={post.content} time_zone={about.time_zone}/>
     } else if post.content is some(content) {
@@ -50,11 +52,14 @@ pub view PostCard(post: ShownPost, about: OpenClub, ...article) {
 }
 
 // Times are the club's and not the reader's, so that they agree with the day a post is judged by.
-view Byline(post: ShownPost, time_zone: Str) {
+view Byline(post: ShownPost, staff: List<Badge>, time_zone: Str) {
   <header>
     <Avatar name={post.author}/>
     <div>
-      <strong class="author">{post.author}</strong>
+      <div class="signature">
+        <strong class="author">{post.author}</strong>
+        <RoleBadge author_id={post.author_id} staff={staff}/>
+      </div>
       <small class="written muted">
         {locale.date_time(post.written_at, zone: time_zone)}
         if post.edited_at is some(edited_at) {

@@ -4,6 +4,7 @@ import icons { Icon }
 import router
 import extra/data_table/pagination { Pagination }
 import ../../share/paging
+import ../../src/badges
 import ../../src/club
 import ../../src/reports { Complaint }
 import ./layout { Shell }
@@ -15,6 +16,7 @@ view ReportsScreen(page: Int = 1) at "/reports" in Shell {
   live about = await Server.club.about()
   live waiting = await Server.reports.waiting(page)
   live count = await Server.reports.waiting_count()
+  live staff = await Server.badges.all()
 
   <title>"Reports"</title>
   <header>
@@ -35,7 +37,7 @@ view ReportsScreen(page: Int = 1) at "/reports" in Shell {
       <h2><a href={post_card.address(post.thread_id, post.number)}>{reported.thread_title}</a></h2>
       <div class="with-sidebar">
         <div class="stack texts">
-          <PostCard post={post} about={open_club}/>
+          <PostCard post={post} about={open_club} staff={@staff}/>
           <ReportedCopies
             thread_id={post.thread_id}
             number={post.number}

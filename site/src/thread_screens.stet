@@ -2,6 +2,7 @@
 import icons { Icon }
 import router
 import extra/data_table/pagination { Pagination }
+import ../../src/badges
 import ../../src/changes
 import ../../src/club
 import ../../src/posts
@@ -13,6 +14,7 @@ import ./post_card { PostCard }
 view ThreadScreen(id: Text, page: Int = 1) at "/threads/{id}" in Shell {
   live about = await Server.club.about()
   live thread = await Server.threads.read(id, page)
+  live staff = await Server.badges.all()
   live coming = await Server.changes.coming()
   live last_shown = @thread.posts.last()?.number else 0
 
@@ -32,7 +34,7 @@ view ThreadScreen(id: Text, page: Int = 1) at "/threads/{id}" in Shell {
       <a class="back" href="/"><Icon name={icons.arrow_left}/>"All threads"</a>
       <h1>{@thread.title}</h1>
       for post in @thread.posts {
-        <PostCard post={post} about={open_club} id="post-{post.number}"/>
+        <PostCard post={post} about={open_club} staff={@staff} id="post-{post.number}"/>
       }
       if @thread.page_count > 1 {
         <Pagination

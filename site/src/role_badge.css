@@ -1,0 +1,1 @@
+.role-badge { flex: none; background: var(--primary); color: var(--primary-foreground) }
