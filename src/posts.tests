@@ -1,10 +1,12 @@
 import tasks
 import test_tabs { css }
+import server/saved_state
 import server/scenarios { TestClient, anonymous, day, kill, start, wait }
 import ./account { joined }
 import ./changes { be_kinder }
 import ./club { march, opened }
 import ./main { play }
+import ./thread_list
 import ./threads { ShownPost }
 
 // Starts a thread that's titled "Slugs", and returns its id.
@@ -62,6 +64,25 @@ test "a post needs an open forum, a member and a thread that has a title" with s
     expect ann.send(Server.posts.update(id, 1, untitled)) fails e
       and e.message.contains("needs a title")
   })
+}
+
+// This stands in for a mutation that's added later, and calls add_post with no check of its own.
+test "a first post with no title is never saved, and nor is a reply that has one" {
+  now = march(1).start_of_day()
+  var tx = saved_state.fake_tx("ann", now)
+  var saved = State { club: state.Club { name: "Growers", time_zone: "UTC", opened_on: march(1) } }
+  _ = add_post(edit saved, tx, "slugs", Content { title: "Slugs", body: "They ate my beans." })
+
+  thread_id = each("unused", "slugs")
+  title: ThreadTitle? = each(none, some("Moles"))
+  var changed = copy saved
+  _ = add_post(edit changed, tx, thread_id, Content { title, body: "Hello" })
+  saved_state.run_rules(saved, changed, edit tx)
+  if tx.broken_rule is none { saved = changed }
+
+  listed = thread_list.latest(backend.fake_user("bo"), saved, "").threads
+  expect listed.any(thread => thread.title == "Slugs")
+  expect (tx.broken_rule is none) == ((thread_id == "unused") == (title is not none))
 }
 
 test "replies that are sent at once each get a number of their own" with scenarios {
