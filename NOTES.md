@@ -27,6 +27,7 @@ The brief and the tickets are silent on these. Each says what the app does until
 ### Posts
 - Nobody posts in someone else's name or edits someone else's post.
 - A post is judged by the rules on the day it was written, or on the day of its latest edit. Nobody can choose that day, and it only moves when the post's text changes.
+- A thread's first post has a title, and no other post has one.
 - The times that a post shows are when it was really written and last edited.
 - No post or thread is ever deleted, even by its author, and a removed post can't be edited.
 - A member adds at most 200 posts a day, counting older ones that they've edited that day. That never stops an edit.

@@ -16,7 +16,7 @@ pub State is saved_state.Stored {
       revisions,
       threads: _,
       posts: _,
-      contents: _,
+      contents,
       removals: _,
       bookmarks,
       reports: _,
@@ -73,6 +73,16 @@ pub State is saved_state.Stored {
       keeps_threads(before, after, tx.now),
     )
     proved require kept_threads
+
+    // This is the only guarantee that looks inside a private row.
+    kept_titles = tx.keeps_rule(
+      "a thread's first post has a title, and no other post has one",
+      contents.all_changes(before.contents, ((_, number), _, new_content) => {
+        stored = new_content else return true
+        (stored.read(private_rows.read_as(stored.owner))?.title is not none) == (number == 1)
+      }),
+    )
+    proved require kept_titles
 
     kept_days = tx.keeps_rule(
       "a post is judged by the day it was last written",

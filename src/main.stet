@@ -20,8 +20,13 @@ import ./routes
 import ./state { database }
 
 // No query can get at a post's text, a report or its copy, except through the functions that decide
-// who may read them.
-claim never uses private_rows.read_as except [access.content, access.report, access.report_copy]
+// who may read them. The guarantees can look too, but they return nothing.
+claim never uses private_rows.read_as except [
+  access.content,
+  access.report,
+  access.report_copy,
+  state.State.rules,
+]
 
 // Ousting an owner has to withdraw invitations too, which people.tests checks for each of these.
 claim never uses members.set_role except [people.set_role, people.Invitation.save]

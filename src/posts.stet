@@ -20,6 +20,7 @@ export mutation start_thread(
 ) -> Text {
   club.check_open(db)
   thread_id = tx.new_id()
+  if db.posts.count_under(thread_id) > 0 { panic("a new id has no posts") }
   _ = add_post(edit db, tx, thread_id, Content { title, body })
   thread_id
 }
@@ -34,6 +35,7 @@ export mutation reply(
 ) -> Int {
   club.check_open(db)
   access.check_thread(db, thread_id)
+  if db.posts.count_under(thread_id) == 0 { panic("a thread is saved with its first post") }
   add_post(edit db, tx, thread_id, Content { title: none, body })
 }
 

@@ -93,7 +93,8 @@ fn alter_post(edit db: State, number: Int, alter: fn(edit Post)) {
 }
 
 fn put_text(edit db: State, number: Int, owner: Str, body: PostBody) {
-  db.contents.put(("slugs", number), Private(owner, Content { title: none, body }))
+  title: ThreadTitle? = if number == 1 { "Slugs" } else { none }
+  db.contents.put(("slugs", number), Private(owner, Content { title, body }))
 }
 
 fn sample_club() -> Club {
@@ -139,6 +140,7 @@ const nothing_back = "calling off a change brings no wording back without a week
 const only_author = "only its author writes a post, and nobody deletes it"
 const threads_stay = "a thread is never deleted, and only a new post moves it in the list"
 const in_sight = "every post has its text, and a place in a thread"
+const titled = "a thread's first post has a title, and no other post has one"
 const day_written = "a post is judged by the day it was last written"
 const post_times = "a post shows when it was really written and last edited"
 const rules_at_the_time = "a removal cites a wording that was in force on its post's day"
@@ -340,6 +342,17 @@ test "a new post needs a thread and a text" {
   })
 
   expect broken == unless(has_thread and has_text, in_sight)
+}
+
+test "a thread's first post has a title, and no other post has one, whether new or edited" {
+  number = each(1, 2, 6)
+  title: ThreadTitle? = each(none, some("Snails"))
+  broken = broken_by("ann", db => {
+    write_as_ann(edit db, number)
+    db.contents.put(("slugs", number), Private("ann", Content { title, body: "Hello" }))
+  })
+
+  expect broken == unless((number, title) is (1, some(_)) | (2 | 6, none), titled)
 }
 
 test "a post is judged by the day it was last written" {
