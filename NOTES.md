@@ -3,16 +3,16 @@
 ## Open questions
 The brief and the tickets are silent on these. Each says what the app does until the owner decides otherwise.
 
-- **Do a disabled owner's or moderator's posts keep their badge?** No, so an ousted owner's posts don't look official. It comes back if they're enabled.
-- **If a rule is to start and then be repealed, and the repeal is fixed, can the start be called off?** Yes, or corrected, and the repeal goes with it, since it has nothing left to repeal. No wording comes into force by that.
-- **Is someone who has only been invited as an owner an owner?** No, so demoting or disabling them withdraws no invitations.
+- **Can the moderator who made a removal concede its appeal after they've been made a member?** No, since only a moderator restores a post. The appeal then has to be decided.
+- **If an author edits a post that has won an appeal, and then puts the old text back, is it protected again?** No. Any edit ends the protection.
+- **Can a post that has won an appeal still be reported?** Yes, since a report names no rule, and the others still apply.
 
 ## Rules that must always hold
 
 ### Who may see and do what
 - A **visitor** can join or sign in, and sees nothing of the forum.
-- A **member** reads the threads, the rulebook, the coming changes and the log of removals. They start threads, reply, edit their own posts and report other people's.
-- A **moderator** also removes and restores posts, reads reports, and invites and disables members.
+- A **member** reads the threads, the rulebook, the coming changes and the log of removals. They start threads, reply, edit their own posts, appeal those posts' removals and report other people's.
+- A **moderator** also removes and restores posts, reads reports, decides appeals, and invites and disables members.
 - An **owner** also opens the forum, writes the house rules and gives out roles. Nobody else changes a house rule.
 - No invitation that's waiting when an owner is ousted lets them back in as a moderator or an owner.
 
@@ -40,6 +40,16 @@ The brief and the tickets are silent on these. Each says what the app does until
 - Nobody restores their own post.
 - Only its author and the moderators can read a removed post.
 
+### Appeals
+- Only a post's author appeals, once for each standing removal, and never one that they made themselves. They have until the end of the fourteenth day after the removal, by the club's calendar.
+- Only a moderator or an owner decides an appeal, in their own name and with a reason, and never one about a post that they wrote or had ever removed. Conceding isn't deciding.
+- While an appeal waits, its removal stands, and only the moderator who made that can simply restore the post. That closes the appeal as conceded.
+- An appeal is closed at most once, and its grounds, outcome and reason are never altered or deleted. It never lapses, even if its author is disabled.
+- An appeal is won if it's allowed or conceded, or the rule is changed, and each of those overturns its removal. Restoring a post after its removal was upheld wins nothing.
+- Changing the rule removes the post afresh, and members can't read it at any moment between.
+- A post that has won an appeal is never removed under that rule again, unless it has been edited since.
+- Only the post's author and the moderators can read an appeal's grounds and reason, even after the post returns.
+
 ### Reports
 - A report is in its maker's name, and nobody else can replace it. Nobody reports their own post.
 - Only a moderator clears a report, and never one about their own post, even by removing that.
@@ -50,13 +60,13 @@ The brief and the tickets are silent on these. Each says what the app does until
 
 ## Other rules that a user would notice
 - Anyone who confirms an email address may join, and the limits on posts and reports are for each account. share/joining.stet can make it by invitation only.
-- Demoting or disabling an owner withdraws every waiting invitation that would make a moderator or an owner, whoever sent it, and the page says how many. Invitations of ordinary members stay, and reinstating that owner brings none back.
+- Demoting or disabling an owner withdraws every waiting invitation that would make a moderator or an owner, whoever sent it, and the page says how many. Invitations of ordinary members stay, and reinstating that owner brings none back. Someone who has only been invited as an owner isn't one yet.
 - The founding rules need no notice. The owner writes them while opening the forum, and nobody can post before that.
 - The server's clock is believed. Set back by over a week, it lets an owner change the rules of days that have posts.
 - A rule keeps its number for good. A new one gets the number after the highest, and a repealed one can be brought back under its own.
 - A rule can have several changes waiting, each on a different day. One that would leave the rule as it was is refused. The day that's suggested for a new one is after them all, and an owner who chooses an earlier day is told when it will be replaced.
 - A rewording or a repeal is fixed once it's too late to give notice for its day, so one for March 20 can be called off or corrected until the end of March 12. The owner is told that day while scheduling it, and afterward sees "Fixed" in place of those buttons.
-- A change that starts a rule which wouldn't otherwise be in force that day, whether new or brought back, can be called off or corrected until it takes effect.
+- A change that starts a rule which wouldn't otherwise be in force that day, whether new or brought back, can be called off or corrected until it takes effect. A fixed repeal that follows it goes too, since that has nothing left to repeal.
 - A corrected change needs a fresh week's notice.
 - A thread's title is part of its first post, and is edited and removed with it. The replies stay, and more can be added.
 - Saving a post without changing it isn't an edit, so it keeps its day.
@@ -70,8 +80,16 @@ The brief and the tickets are silent on these. Each says what the app does until
 - Where a reported post now differs, the Reports screen also shows each different copy once, marked as what was reported. They come three to a page, with the oldest first. A removal still judges the post as it is now.
 - If a post is edited while a moderator is deciding, they're asked to read it again before they remove or keep it.
 - The queue of reports shows 30 posts to a page, with the longest wait first.
-- A removal is shown on its author's first screen for a week.
+- A standing removal is shown on its author's first screen for a week, and for as long as it can be appealed or its appeal waits. The appeal's outcome and reason then show there for 168 hours.
+- Grounds are up to 1,000 characters and a decider's reason up to 500, and neither can be blank.
+- A removed post tells its author their last day to appeal. Once they have, it shows the appeal to them and to the moderators.
+- Each moderator's queue has the appeals that they may decide, 30 to a page, with the longest wait first. The wait runs from the appeal, and not from the removal.
+- If no moderator or owner may decide an appeal, its author is told so, on the post and on their first screen. Someone who is disabled, or has only been invited, doesn't count.
+- A decider can change the rule to any other of the post's day, except one under which it's protected by a won appeal. The reason becomes the new removal's note, and that removal can be appealed in turn.
+- A moderator who is choosing a rule still sees one that a won appeal has ruled out, and is told why it's unavailable.
+- The log of removals shows every member whether an appeal is waiting, or else its outcome, who closed it and on what day. It gives the author and the moderators a link to the grounds and the reason.
+- The rulebook shows how many of a wording's removals were appealed and how many of those appeals were won, once there has been one.
 - Posts count as read up to the last one on the furthest page that a member has opened.
 - A search uses its first ten words, shows up to 30 posts, and never finds a removed one.
 - Nobody can join, be invited or rename themselves under another member's name. Case, spacing and hidden characters don't make a name different, and a name can't be invisible or change the direction of text. An owner whom the settings add is "Owner", or "Owner 2" if that's taken. A new name shows on their old posts too.
-- A post whose author is now an owner or a moderator shows that role in a badge, in its thread, in a search and on the Reports screen. The list of threads has no badges.
+- A post whose author is now an owner or a moderator shows that role in a badge, in its thread, in a search and on the Reports and Appeals screens. The list of threads has no badges. Nor do a disabled owner's or moderator's posts, until they're enabled.
