@@ -1,6 +1,7 @@
 // Who may see and do what. Queries and mutations ask these functions, and don't test the user
 // themselves.
 import calls
+import time { Date }
 import server/backend { User }
 import server/private_rows { Private }
 import ./roles { Role }
@@ -100,13 +101,12 @@ pub fn post(db: State, user: User, key: PostKey, action: PostAction) -> Post {
   saved
 }
 
+const already_overturned = "That removal has already been overturned."
+
 pub fn removal_to_overturn(db: State, user: User, id: Str) -> Removal {
   check_moderator(user)
   removal = db.removals.get(id) else fail calls.not_found("There's no such removal.")
-  if removal.overturned is not none {
-    fail calls.invalid("That removal has already been overturned.")
-  }
-
+  if removal.overturned is not none { fail calls.invalid(already_overturned) }
   _ = post(db, user, removal.post, :restore)
   removal
 }
@@ -135,4 +135,22 @@ table reason_to_refuse(
   :restore            | _     | _     | false => "This post hasn't been removed."
   :restore            | _     | true  | _     => "Only another moderator can restore your own post."
   _                   | _     | _     | _     => none
+}
+
+// ## Appeals
+
+pub fn check_may_appeal(db: State, user: User, id: Str, today: Date) {
+  removal = db.removals.get(id) else fail calls.not_found("There's no such removal.")
+  if bar_to_appeal(db, user, id, removal) is some(reason) { fail calls.forbidden(reason) }
+  if today > db.last_day_to_appeal(removal) {
+    fail calls.invalid("The last day to appeal this removal has passed.")
+  }
+}
+
+fn bar_to_appeal(db: State, user: User, id: Str, removal: Removal) -> Str? {
+  if not is_author(db, user, removal.post) { return "Only a post's author can appeal its removal." }
+  if removal.moderator_id == user.id { return "You can't appeal a removal that you made." }
+  if db.appeals.has(id) { return "You've already appealed this removal." }
+  if removal.overturned is not none { return already_overturned }
+  none
 }

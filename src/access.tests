@@ -3,6 +3,7 @@ import server/request_search
 import server/scenarios { Reply, TestClient, anonymous }
 import server/two_worlds
 import ./account { joined, signed_in }
+import ./appeals { removed }
 import ./changes { be_kinder }
 import ./club { march, opened }
 import ./main { play }
@@ -174,6 +175,8 @@ fn set_up_users(name: Str) -> Customer {
   remove_first_post(owner, rude_thread, 1)
   restore_first_post(owner, rude_thread)
   remove_first_post(owner, started(user, "An advert from {name}."), 2)
+  appealed = removed(owner, started(user, "A gift from {name}."), 2)
+  user.send(Server.appeals.add(appealed, "It was free, says {name}."))
   clerk.send(Server.people.withdraw(pending("unwanted-{name}").0))
   _ = owner.send(Server.people.set_role(pending("waiting-{name}", :moderator).0, :member))
   clerk.send(Server.reports.add(rude_thread, 1, "Dull, {name}."))

@@ -18,6 +18,7 @@ pub State is saved_state.Stored {
       posts: _,
       contents,
       removals: _,
+      appeals: _,
       bookmarks,
       reports: _,
       report_copies: _,
@@ -116,6 +117,15 @@ pub State is saved_state.Stored {
 
     kept_evidence = tx.keeps_rule("a removed post isn't edited", keeps_removed_posts(before, after))
     proved require kept_evidence
+
+    kept_appellants = tx.keeps_rule(
+      "only a post's author appeals, in time, against someone else's standing removal",
+      admits_appeals(before, after, tx.user_id, tx.now),
+    )
+    proved require kept_appellants
+
+    kept_appeals = tx.keeps_rule("an appeal stays on the record", keeps_appeals(before, after))
+    proved require kept_appeals
 
     kept_reports = tx.keeps_rule(
       "a report is in its maker's name, and only a moderator clears it",

@@ -1,6 +1,6 @@
 // What the server saves. Rows are held in memory, and each change is synced to a log on disk before
 // the reply is sent. guarantees.stet has what every change has to keep true.
-part guarantees, in_force, names
+part guarantees, appeal_guarantees, in_force, names
 
 import error
 import json { Json }
@@ -106,6 +106,14 @@ pub RemovalIndexes is store.Indexes<Text, Removal> {
   }
 }
 
+// ## Appeals
+
+pub type Grounds = Text
+  where not it.is_blank() and it.char_count() <= 1_000, "Give grounds of up to 1,000 characters."
+
+// The grounds belong to the post's author.
+pub data Appeal { grounds: Private<Grounds>, made_at: Moment }
+
 // ## Reports
 
 pub type Reason = Text
@@ -141,6 +149,9 @@ pub type State {
   pub posts: store.Table<PostKey, Post, store.InMemory, PostIndexes> = store.Table(),
   pub removals: store.Table<Text, Removal, store.InMemory, RemovalIndexes> = store.Table(),
 
+  // By the id of the removal, so that each can only be appealed once.
+  pub appeals: store.Table<Text, Appeal> = store.Table(),
+
   // By user id and thread id, the number of the last post that they've been shown.
   pub bookmarks: store.Table<(Text, Text), Int> = store.Table(),
 
@@ -175,6 +186,15 @@ pub fn State.is_cited(self, revision: RevisionKey) -> Bool {
   claim result == any id: Text { @removals.row(id)?.cites == revision }
 
   @removals.count_by(it => it.cites, revision) > 0
+}
+
+pub const days_to_appeal = 14
+
+pub fn State.last_day_to_appeal(self, removal: Removal) -> Date {
+  claim time.days_between(@day_at(removal.removed_at), result) == 14
+
+  @day_at(removal.removed_at).plus_days(days_to_appeal)
+    else panic("the calendar runs until the year 9999")
 }
 
 // Counts the posts that a member wrote or last edited on that day.

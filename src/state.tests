@@ -147,6 +147,8 @@ const rules_at_the_time = "a removal cites a wording that was in force on its po
 const on_the_record = "only a moderator makes or overturns a removal, which stays on the record"
 const removal_times = "a removal shows when it was really made and overturned"
 const evidence_kept = "a removed post isn't edited"
+const own_appeal = "only a post's author appeals, in time, against someone else's standing removal"
+const appeal_kept = "an appeal stays on the record"
 const own_report = "a report is in its maker's name, and only a moderator clears it"
 const impartial = "a report is about someone else's post, whose author can't dismiss it"
 const copy_kept = "a report has a copy of its post for as long as it waits"
@@ -563,4 +565,51 @@ test "nobody adds more than their share of posts or reports" {
 test "nobody marks a thread as read for someone else" {
   expect broken_by("ann", db => db.bookmarks.put(("ann", "slugs"), 2)) is none
   expect broken_by("owner", db => db.bookmarks.put(("ann", "slugs"), 2)) == own_bookmark
+}
+
+// ## Appeals
+
+fn appeal_by(user_id: Str, grounds: Grounds = "It was a gift.") -> Appeal {
+  Appeal { grounds: Private(user_id, grounds), made_at: noon_today() }
+}
+
+// Ann and Mo have appealed Max's removals of their posts.
+fn appealed_state() -> State {
+  var sample = sample_state()
+  sample.appeals.insert("3", appeal_by("ann"))
+  sample.appeals.insert("4", appeal_by("mo"))
+  sample
+}
+
+fn broken_on_appeal(user_id: Str, make_edit: fn(edit State)) -> Text? {
+  broken_in(appealed_state(), noon_today(), user_id, make_edit)
+}
+
+test "only a post's author appeals its removal, in their own name" {
+  (user_id, signed, id) = (each("ann", "bo", "owner"), each("ann", "bo"), each("3", "4", "9"))
+  expect broken_by(user_id, db => db.appeals.put(id, appeal_by(signed)))
+    == unless(user_id == "ann" and signed == "ann" and id == "3", own_appeal)
+}
+
+test "an appeal is made by the end of the fourteenth day, and isn't backdated" {
+  (now, shift) = (march(25).start_of_day() + each(-1ms, 0s), each(-1ms, 0s))
+  appeal = Appeal { ..appeal_by("ann"), made_at: now + shift }
+  expect broken_in(sample_state(), now, "ann", db => db.appeals.put("3", appeal))
+    == unless(time.date(now) == march(24) and shift == 0s, own_appeal)
+}
+
+test "nobody appeals a removal that they made, or one that has been overturned" {
+  var before = sample_state()
+  before.removals.put("4", removal_by("mo", 4))
+  overturn(edit before, 3, "mo")
+  (user_id, id) = each(("ann", "3"), ("mo", "4"))
+  expect broken_in(before, noon_today(), user_id, db => db.appeals.put(id, appeal_by(user_id)))
+    == own_appeal
+}
+
+test "an appeal is never edited or withdrawn" {
+  user_id = each("ann", "max", "owner")
+  expect broken_on_appeal(user_id, db => db.appeals.remove("3")) == appeal_kept
+  expect broken_on_appeal(user_id, db => db.appeals.put("3", appeal_by("ann", "It was a loan.")))
+    == appeal_kept
 }

@@ -1,0 +1,114 @@
+import json
+import tasks
+import time { Date }
+import server/scenarios { TestClient, move_clock }
+import ./account { joined }
+import ./club { march, opened }
+import ./main { play }
+import ./people { invited }
+import ./posts { post_in, started }
+import ./removals { removing, restore_first_post }
+
+pub const spade = "Free spade to a good home."
+
+pub data Trial {
+  owner: TestClient,
+  mo: TestClient,
+  max: TestClient,
+  ann: TestClient,
+  bo: TestClient,
+  thread: Text,
+}
+
+// It's March 1, and Ann has offered her spade. Mo and Max are moderators.
+pub fn spade_offered(time_zone: Str = "UTC") -> Trial {
+  (owner, ann, bo) = (opened(time_zone), joined("ann"), joined("bo"))
+  (mo, max) = (invited("mo", :moderator).0, invited("max", :moderator).0)
+  thread = started(ann, spade)
+  Trial { owner, mo, max, ann, bo, thread }
+}
+
+// Mo removes it under rule 2 on March 2. Returns the removal's id.
+pub fn Trial.remove_spade(self) -> Text {
+  go_to(march(2), 9h)
+  removed(@mo, @thread, 2)
+}
+
+// Ann then appeals on March 3.
+pub fn Trial.appeal_spade(self) -> Text {
+  id = @remove_spade()
+  go_to(march(3))
+  @ann.send(Server.appeals.add(id, "It was a gift."))
+  id
+}
+
+// Removes a post, and returns the removal's id.
+pub fn removed(moderator: TestClient, thread: Str, rule: Int, number: Int = 1) -> Text {
+  moderator.send(removing(post_in(moderator, thread, number), rule, note: "No trading here."))
+  post_in(moderator, thread, number).removal?.id else never
+}
+
+// Sets the clock, in UTC.
+pub fn go_to(date: Date, time_of_day: Duration = 12h) {
+  move_clock(date.start_of_day() + time_of_day - Clock.now())
+}
+
+test "an author appeals once, until the fourteenth day ends by the club's calendar" with scenarios {
+  (time_zone, ahead_by) = each(("UTC", 0h), ("Pacific/Auckland", 13h))
+  play(() => {
+    trial = spade_offered(time_zone)
+    (id, other) = (trial.remove_spade(), removed(trial.mo, started(trial.ann), 2))
+    go_to(march(16), 23h + 59m - ahead_by)
+    trial.ann.send(Server.appeals.add(id, "It was a gift."))
+    expect trial.ann.send(Server.appeals.add(id, "It really was.")) fails e
+      and e.message == "You've already appealed this removal."
+
+    go_to(march(17), -ahead_by)
+    expect trial.ann.send(Server.appeals.add(other, "It was a gift.")) fails e
+      and e.message == "The last day to appeal this removal has passed."
+  })
+}
+
+test "grounds are up to 1,000 characters, and not blank" with scenarios {
+  play(() => {
+    trial = spade_offered()
+    id = trial.remove_spade()
+    statuses = ["", " \n\u{3000}", "é".repeat(1_001), "é".repeat(1_000)].map(grounds => {
+      body = json.fill(`{"id": ?, "grounds": ?}`, id, grounds)
+      trial.ann.post("/_calls/appeals/add", body).status()
+    })
+
+    expect statuses == [400, 400, 400, 200]
+  })
+}
+
+test "only its author appeals, and only a standing removal that someone else made" with scenarios {
+  play(() => {
+    trial = spade_offered()
+    Trial { owner, mo, ann, bo, thread, .. } = trial
+    id = trial.remove_spade()
+    for other in [bo, mo, owner] {
+      expect other.send(Server.appeals.add(id, "Unfair.")) fails e
+        and e.message == "Only a post's author can appeal its removal."
+    }
+
+    expect mo.send(Server.appeals.add(removed(mo, started(mo), 1), "I was hasty.")) fails e
+      and e.message == "You can't appeal a removal that you made."
+
+    restore_first_post(mo, thread)
+    expect ann.send(Server.appeals.add(id, "It was a gift.")) fails e
+      and e.message == "That removal has already been overturned."
+  })
+}
+
+test "of two appeals of one removal at once, only one is saved" with scenarios {
+  play(() => {
+    trial = spade_offered()
+    id = trial.remove_spade()
+    simulate(only: [], () => {
+      replies = tasks.map_index(2, _ => trial.ann.post_call(Server.appeals.add(id, "A gift.")))
+      expect replies.count(reply => reply.status() == 200) == 1
+      expect replies.count(reply => reply.contains("already appealed")) == 1
+    })
+  })
+}
