@@ -139,6 +139,24 @@ table reason_to_refuse(
 
 // ## Appeals
 
+pub fn may_read_appeals(db: State, user: User, key: PostKey) -> Bool {
+  is_moderator(user) or is_author(db, user, key)
+}
+
+// Returns what was written in an appeal about a post, or none if the user may not read it.
+pub fn appeal_text<T: Copy + Owned>(db: State, user: User, key: PostKey, stored: Private<T>) -> T? {
+  claim (result is not none)
+    == (user.role >= Role.moderator.rank() or db.posts.row(key)?.author_id == user.id)
+
+  if not may_read_appeals(db, user, key) { return none }
+  stored.read(private_rows.read_as(stored.owner))
+}
+
+// Returns none unless only that day's passing could stop the user from appealing.
+pub fn last_day_to_appeal(db: State, user: User, id: Str, removal: Removal) -> Date? {
+  if bar_to_appeal(db, user, id, removal) is none { db.last_day_to_appeal(removal) } else { none }
+}
+
 pub fn check_may_appeal(db: State, user: User, id: Str, today: Date) {
   removal = db.removals.get(id) else fail calls.not_found("There's no such removal.")
   if bar_to_appeal(db, user, id, removal) is some(reason) { fail calls.forbidden(reason) }

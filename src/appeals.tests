@@ -1,7 +1,8 @@
 import json
 import tasks
+import test_tabs { css }
 import time { Date }
-import server/scenarios { TestClient, move_clock }
+import server/scenarios { TestClient, move_clock, wait }
 import ./account { joined }
 import ./club { march, opened }
 import ./main { play }
@@ -110,5 +111,56 @@ test "of two appeals of one removal at once, only one is saved" with scenarios {
       expect replies.count(reply => reply.status() == 200) == 1
       expect replies.count(reply => reply.contains("already appealed")) == 1
     })
+  })
+}
+
+// ## Through the page
+
+test "a removed post tells its author their last day, and takes their appeal"
+    with scenarios, test_tabs {
+  play(() => {
+    trial = spade_offered()
+    _ = trial.remove_spade()
+    address = "/threads/{trial.thread}"
+    (ann, mo, bo) =
+      (trial.ann.open_tab(address), trial.mo.open_tab(address), trial.bo.open_tab(address))
+    expect ann.is_visible("Your last day to appeal is March 16, 2027.")
+    expect mo.count(css(".appeal-offer")) == 0 and bo.count(css(".appeal-offer")) == 0
+
+    ann.click("Appeal")
+    for grounds in [" ", "x".repeat(1_001)] {
+      ann.type("Your grounds", grounds)
+      ann.click("Send appeal")
+      expect ann.count(css(".field-error")) == 1
+    }
+
+    ann.type("Your grounds", "It was a gift.")
+    ann.set_network(each(:ok, :lost_reply(1)))
+    ann.click("Send appeal")
+    wait(40s)
+    expect ann.count(css("dialog")) == 0 and not ann.is_visible("Appeal")
+    for tab in [ann, mo] { expect tab.texts(css(".grounds")) == ["It was a gift."] }
+    expect bo.count(css(".appeal")) == 0
+  })
+}
+
+test "an appeal is refused at the club's midnight, even from a page that was opened earlier"
+    with scenarios, test_tabs {
+  (time_zone, ahead_by) = each(("UTC", 0h), ("Pacific/Auckland", 13h))
+  play(() => {
+    trial = spade_offered(time_zone)
+    go_to(march(2), 1h - ahead_by)  // In Auckland's case, it's still March 1 in UTC.
+    _ = removed(trial.mo, trial.thread, 2)
+    go_to(march(16), 23h + 59m - ahead_by)
+    tab = trial.ann.open_tab("/threads/{trial.thread}")
+    expect tab.is_visible("Your last day to appeal is March 16, 2027.")
+    tab.click("Appeal")
+    tab.type("Your grounds", "It was a gift.")
+    wait(1m)
+    tab.click("Send appeal")
+    expect tab.is_visible("The last day to appeal this removal has passed.")
+    tab.click("Cancel")
+    wait(1m)
+    expect tab.texts(css(".appeal-offer")) == ["Your last day to appeal was March 16, 2027."]
   })
 }

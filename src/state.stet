@@ -111,7 +111,7 @@ pub RemovalIndexes is store.Indexes<Text, Removal> {
 pub type Grounds = Text
   where not it.is_blank() and it.char_count() <= 1_000, "Give grounds of up to 1,000 characters."
 
-// The grounds belong to the post's author.
+// The grounds belong to the post's author. Only access.appeal_text can look inside them.
 pub data Appeal { grounds: Private<Grounds>, made_at: Moment }
 
 // ## Reports

@@ -7,11 +7,20 @@ import ./access
 import ./account
 import ./roles { Role }
 import ./rulebook { Citation }
+import ./shown_appeals { ShownAppeal }
 import ./state { Content, Post, PostKey, State }
 
 pub type PostAction = access.PostAction
 
-pub data ShownRemoval { id: Text, cited: Citation, moderator: Text, removed_at: Moment, note: Text }
+pub data ShownRemoval {
+  id: Text,
+  cited: Citation,
+  moderator: Text,
+  removed_at: Moment,
+  note: Text,
+  last_day_to_appeal: Date?,  // This is for an author who hasn't appealed, and it may have passed.
+  appeal: ShownAppeal?,
+}
 
 // A removed post has no `content`, except for its author and the moderators.
 pub data ShownPost {
@@ -89,6 +98,8 @@ fn shown_removal(db: State, user: User, key: PostKey) -> ShownRemoval? {
     moderator: account.name_of(db, removal.moderator_id),
     removed_at: removal.removed_at,
     note: access.note(db, user, removal),
+    last_day_to_appeal: access.last_day_to_appeal(db, user, id, removal),
+    appeal: shown_appeals.in_full(db, user, id, key),
   }
 }
 
@@ -105,6 +116,7 @@ spec fn is_shown_fairly(db: State, user: User, key: PostKey, shown: ShownPost) -
       gives_cited_wording(db, key, notice)
         and (is_moderator or db.contents.row(key)?.owner == user.id or shown.content is none)
         and (is_moderator or post.author_id == user.id or notice.note == "")
+        and (is_moderator or post.author_id == user.id or notice.appeal is none)
     } else {
       not db.has_standing_removal(key) and is_saved_text(db, key, shown.content)
     }

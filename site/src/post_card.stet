@@ -8,6 +8,7 @@ import ../../src/badges { Badge }
 import ../../src/club { OpenClub }
 import ../../src/removals
 import ../../src/threads { PostAction, ShownPost }
+import ./appeal_offer { AppealOffer }
 import ./post_editor { PostEditor }
 import ./removal_dialog { RemovalDialog }
 import ./removal_notice { RemovalNotice }
@@ -33,6 +34,7 @@ pub view PostCard(post: ShownPost, about: OpenClub, staff: List<Badge>, ...artic
     <Byline post={post} staff={staff} time_zone={about.time_zone}/>
     if post.removal is some(removal) {
       <RemovalNotice removal={removal} content={post.content} time_zone={about.time_zone}/>
+      <AppealOffer removal={removal} today={about.today} key={removal.id}/>
     } else if post.content is some(content) {
       if @doing == :update {
         <PostEditor post={post} content={content} today={about.today} on.close={@doing = none}/>

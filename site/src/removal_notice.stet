@@ -3,6 +3,7 @@ import icons { Icon }
 import locale
 import ../../src/posts { Content }
 import ../../src/threads { ShownRemoval }
+import ./appeal_notice { AppealNotice }
 import ./wordings { CitedRule }
 
 pub view RemovalNotice(removal: ShownRemoval, content: Content?, time_zone: Str) {
@@ -28,4 +29,5 @@ pub view RemovalNotice(removal: ShownRemoval, content: Content?, time_zone: Str)
       </div>
     </details>
   }
+  if removal.appeal is some(appeal) { <AppealNotice appeal={appeal}/> }
 }
