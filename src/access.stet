@@ -30,6 +30,11 @@ pub fn check_thread(db: State, id: Str) {
   if not db.threads.has(id) { fail calls.not_found("There's no such thread.") }
 }
 
+// Every member may know of every removal.
+pub fn saved_removal(db: State, id: Str) -> Removal {
+  db.removals.get(id) else fail calls.not_found("There's no such removal.")
+}
+
 pub fn posts_read(db: State, user: User, thread_id: Text) -> Int {
   db.bookmarks.get((user.id, thread_id)) else 0
 }
@@ -105,7 +110,7 @@ const already_overturned = "That removal has already been overturned."
 
 pub fn removal_to_overturn(db: State, user: User, id: Str) -> Removal {
   check_moderator(user)
-  removal = db.removals.get(id) else fail calls.not_found("There's no such removal.")
+  removal = saved_removal(db, id)
   if removal.overturned is not none { fail calls.invalid(already_overturned) }
   _ = post(db, user, removal.post, :restore)
   removal
@@ -158,7 +163,7 @@ pub fn last_day_to_appeal(db: State, user: User, id: Str, removal: Removal) -> D
 }
 
 pub fn check_may_appeal(db: State, user: User, id: Str, today: Date) {
-  removal = db.removals.get(id) else fail calls.not_found("There's no such removal.")
+  removal = saved_removal(db, id)
   if bar_to_appeal(db, user, id, removal) is some(reason) { fail calls.forbidden(reason) }
   if today > db.last_day_to_appeal(removal) {
     fail calls.invalid("The last day to appeal this removal has passed.")
@@ -171,4 +176,19 @@ fn bar_to_appeal(db: State, user: User, id: Str, removal: Removal) -> Str? {
   if db.appeals.has(id) { return "You've already appealed this removal." }
   if removal.overturned is not none { return already_overturned }
   none
+}
+
+pub fn may_decide(db: State, user: User, key: PostKey) -> Bool {
+  is_moderator(user) and db.is_impartial(user.id, key)
+}
+
+// Returns the removal if the user may decide an appeal against it.
+pub fn removal_to_review(db: State, user: User, id: Str) -> Removal {
+  check_moderator(user)
+  removal = saved_removal(db, id)
+  if not may_decide(db, user, removal.post) {
+    fail calls.forbidden("You can't decide an appeal about a post that you wrote or have removed.")
+  }
+
+  removal
 }

@@ -177,6 +177,7 @@ fn set_up_users(name: Str) -> Customer {
   remove_first_post(owner, started(user, "An advert from {name}."), 2)
   appealed = removed(owner, started(user, "A gift from {name}."), 2)
   user.send(Server.appeals.add(appealed, "It was free, says {name}."))
+  clerk.send(Server.appeals.decide(appealed, :uphold, "It had a price, {name}."))
   clerk.send(Server.people.withdraw(pending("unwanted-{name}").0))
   _ = owner.send(Server.people.set_role(pending("waiting-{name}", :moderator).0, :member))
   clerk.send(Server.reports.add(rude_thread, 1, "Dull, {name}."))
@@ -191,6 +192,7 @@ fn set_up_users(name: Str) -> Customer {
       "/_calls/club/open",
       "/_calls/club/rename",
       "/_calls/removals/*",
+      "/_calls/appeals/decide",
       "/_calls/reports/waiting",
       "/_calls/reports/copies",
       "/_calls/reports/dismiss",

@@ -1,12 +1,60 @@
 // An author's appeal against a removal. It goes by that removal's id.
+import calls
 import server/backend { Tx, User }
 import server/private_rows { Private }
 import ./access
-import ./state { Appeal, State }
+import ./account
+import ./state { Appeal, AppealOutcome, Closing, Overturning, Removal, State }
 
 pub type Grounds = state.Grounds
+pub type Reason = state.Reason
 
 export mutation add(user: User, edit db: State, edit tx: Tx, id: Text, grounds: Grounds) {
   access.check_may_appeal(db, user, id, db.day_at(tx.now))
   db.appeals.insert(id, Appeal { grounds: Private(user.id, grounds), made_at: tx.now })
+}
+
+pub type Decision = uphold | allow
+
+// Neither a removed post nor an appeal can be edited, so this needn't check what the decider saw.
+export mutation decide(
+  user: User,
+  edit db: State,
+  edit tx: Tx,
+  id: Text,
+  decision: Decision,
+  reason: Reason,
+) {
+  removal = access.removal_to_review(db, user, id)
+  check_waiting(db, id)
+  if removal.overturned is not none { panic("a removal stands while its appeal waits") }
+
+  close(edit db, tx, id, outcome_of(decision), Private(user.id, reason))
+  if decision is :uphold { return }
+
+  overturned = Overturning { moderator_id: user.id, at: tx.now }
+  db.removals.put(id, Removal { ..removal, overturned })
+}
+
+table outcome_of(decision: Decision) -> AppealOutcome {
+  :uphold => :upheld
+  :allow  => :allowed
+}
+
+fn check_waiting(db: State, id: Str) {
+  appeal = db.appeals.get(id) else fail calls.invalid("That removal hasn't been appealed.")
+  closing = appeal.closing else return
+  deed = match closing.outcome {
+    :upheld => "upheld the removal"
+    :allowed => "allowed it"
+  }
+
+  name = account.name_of(db, closing.moderator_id)
+  fail calls.invalid("This appeal is closed, since {name} has already {deed}.")
+}
+
+fn close(edit db: State, tx: Tx, id: Text, outcome: AppealOutcome, reason: Private<Reason>?) {
+  appeal = db.appeals.get(id) else panic("only a waiting appeal is closed")
+  closing = Closing { outcome, reason, moderator_id: tx.user_id, at: tx.now }
+  db.appeals.put(id, Appeal { ..appeal, closing })
 }

@@ -9,6 +9,7 @@ import ./main { play }
 import ./people { invited }
 import ./posts { post_in, started }
 import ./removals { removing, restore_first_post }
+import ./search
 
 pub const spade = "Free spade to a good home."
 
@@ -47,6 +48,12 @@ pub fn Trial.appeal_spade(self) -> Text {
 pub fn removed(moderator: TestClient, thread: Str, rule: Int, number: Int = 1) -> Text {
   moderator.send(removing(post_in(moderator, thread, number), rule, note: "No trading here."))
   post_in(moderator, thread, number).removal?.id else never
+}
+
+pub const no_sale = "Giving isn't selling."
+
+pub fn deciding(id: Str, decision: Decision) -> calls.ExportCall<()> {
+  Server.appeals.decide(id, decision, no_sale)
 }
 
 // Sets the clock, in UTC.
@@ -110,6 +117,90 @@ test "of two appeals of one removal at once, only one is saved" with scenarios {
       replies = tasks.map_index(2, _ => trial.ann.post_call(Server.appeals.add(id, "A gift.")))
       expect replies.count(reply => reply.status() == 200) == 1
       expect replies.count(reply => reply.contains("already appealed")) == 1
+    })
+  })
+}
+
+// ## Deciding
+
+const not_impartial = "You can't decide an appeal about a post that you wrote or have removed."
+
+test "an allowed appeal brings the post back" with scenarios {
+  play(() => {
+    trial = spade_offered()
+    Trial { max, bo, thread, .. } = trial
+    id = trial.appeal_spade()
+    expect post_in(bo, thread).content is none
+    max.send(deciding(id, :allow))
+    expect post_in(bo, thread).content?.body == spade
+    expect bo.send(Server.search.find("spade")).matches.map(it => it.excerpt) == [spade]
+  })
+}
+
+test "an upheld removal stands and isn't heard again, but can be restored" with scenarios {
+  play(() => {
+    trial = spade_offered()
+    Trial { owner, mo, max, ann, bo, thread } = trial
+    id = trial.appeal_spade()
+    max.send(deciding(id, :uphold))
+    expect owner.send(deciding(id, :allow)) fails e
+      and e.message == "This appeal is closed, since max has already upheld the removal."
+    expect ann.send(Server.appeals.add(id, "Please.")) fails e
+      and e.message == "You've already appealed this removal."
+    expect post_in(bo, thread).removal?.id == id
+
+    restore_first_post(owner, thread)
+    expect removed(mo, thread, 2) != id
+  })
+}
+
+test "only a moderator who didn't write the post and has never removed it decides" with scenarios {
+  play(() => {
+    Trial { owner, mo, max, bo, .. } = spade_offered()
+    thread = started(mo)
+    _ = removed(max, thread, 1)
+    restore_first_post(max, thread)
+    id = removed(owner, thread, 2)
+    (cy, _) = invited("cy", :moderator)
+    expect cy.send(deciding(id, :allow)) fails e
+      and e.message == "That removal hasn't been appealed."
+
+    mo.send(Server.appeals.add(id, "Not an advert."))
+    for decision in [Decision.uphold, :allow] {
+      expect bo.send(deciding(id, decision)) fails e
+        and e.message == "Only a moderator can do that."
+      for involved in [mo, max, owner] {
+        expect involved.send(deciding(id, decision)) fails e and e.message == not_impartial
+      }
+    }
+
+    cy.send(deciding(id, :allow))
+  })
+}
+
+test "a reason is up to 500 characters, and not blank" with scenarios {
+  play(() => {
+    trial = spade_offered()
+    id = trial.appeal_spade()
+    statuses = ["", " \n", "é".repeat(501), "é".repeat(500)].map(reason => {
+      body = json.fill(`{"id": ?, "decision": "uphold", "reason": ?}`, id, reason)
+      trial.max.post("/_calls/appeals/decide", body).status()
+    })
+
+    expect statuses == [400, 400, 400, 200]
+  })
+}
+
+test "of two who decide at once, the second is refused and told why" with scenarios {
+  play(() => {
+    trial = spade_offered()
+    id = trial.appeal_spade()
+    (deciders, decisions) = ([copy trial.max, copy trial.owner], [Decision.uphold, :allow])
+    simulate(only: [], () => {
+      replies = tasks.map_index(2, i => deciders[i].post_call(deciding(id, decisions[i])))
+      expect replies.count(reply => reply.status() == 200) == 1
+      expect replies.count(reply => reply.contains("This appeal is closed, since")) == 1
+      expect (post_in(trial.bo, trial.thread).removal is none) == (replies[1].status() == 200)
     })
   })
 }

@@ -124,8 +124,23 @@ pub State is saved_state.Stored {
     )
     proved require kept_appellants
 
-    kept_appeals = tx.keeps_rule("an appeal stays on the record", keeps_appeals(before, after))
+    kept_appeals = tx.keeps_rule(
+      "an appeal is closed at most once, and is never otherwise altered",
+      keeps_appeals(before, after),
+    )
     proved require kept_appeals
+
+    kept_deciders = tx.keeps_rule(
+      "an appeal is closed by a moderator who may, in their own name",
+      closes_appeals_fairly(before, after, tx.user_id, is_moderator, tx.now),
+    )
+    proved require kept_deciders
+
+    kept_outcomes = tx.keeps_rule(
+      "an appeal's outcome is what happens to its removal",
+      carries_out_outcomes(before, after),
+    )
+    proved require kept_outcomes
 
     kept_reports = tx.keeps_rule(
       "a report is in its maker's name, and only a moderator clears it",

@@ -97,10 +97,15 @@ pub data Removal {
   overturned: Overturning? = none,
 }
 
-pub data RemovalIndexes { standing: store.Index<PostKey>, cites: store.Index<RevisionKey> }
+pub data RemovalIndexes {
+  post: store.Index<PostKey>,
+  standing: store.Index<PostKey>,
+  cites: store.Index<RevisionKey>,
+}
 
 pub RemovalIndexes is store.Indexes<Text, Removal> {
   fn add_keys(edit self, _id: Text, removal: Removal) {
+    @post.add(removal.post)
     if removal.overturned is none { @standing.add_unique(removal.post) }
     @cites.add(removal.cites)
   }
@@ -111,8 +116,18 @@ pub RemovalIndexes is store.Indexes<Text, Removal> {
 pub type Grounds = Text
   where not it.is_blank() and it.char_count() <= 1_000, "Give grounds of up to 1,000 characters."
 
-// The grounds belong to the post's author. Only access.appeal_text can look inside them.
-pub data Appeal { grounds: Private<Grounds>, made_at: Moment }
+pub type AppealOutcome = upheld | allowed
+
+pub data Closing {
+  outcome: AppealOutcome,
+  reason: Private<Reason>?,
+  moderator_id: Text,
+  at: Moment,
+}
+
+// The grounds and the reason each belong to whoever wrote them. Only access.appeal_text can look
+// inside them. An appeal waits for as long as it has no closing.
+pub data Appeal { grounds: Private<Grounds>, made_at: Moment, closing: Closing? = none }
 
 // ## Reports
 
@@ -186,6 +201,19 @@ pub fn State.is_cited(self, revision: RevisionKey) -> Bool {
   claim result == any id: Text { @removals.row(id)?.cites == revision }
 
   @removals.count_by(it => it.cites, revision) > 0
+}
+
+// Whether someone neither wrote a post nor has ever removed it.
+pub fn State.is_impartial(self, user_id: Str, post: PostKey) -> Bool {
+  claim result
+    == (@posts.row(post)?.author_id != user_id and every id: Text {
+      if @removals.row(id) is some(removal) and removal.post == post {
+        removal.moderator_id != user_id
+      }
+    })
+
+  @posts.get(post)?.author_id != user_id
+    and @removals.all_with_key(it => it.post, post).values().all(it => it.moderator_id != user_id)
 }
 
 pub const days_to_appeal = 14

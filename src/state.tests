@@ -148,7 +148,9 @@ const on_the_record = "only a moderator makes or overturns a removal, which stay
 const removal_times = "a removal shows when it was really made and overturned"
 const evidence_kept = "a removed post isn't edited"
 const own_appeal = "only a post's author appeals, in time, against someone else's standing removal"
-const appeal_kept = "an appeal stays on the record"
+const appeal_kept = "an appeal is closed at most once, and is never otherwise altered"
+const fair_closing = "an appeal is closed by a moderator who may, in their own name"
+const true_outcome = "an appeal's outcome is what happens to its removal"
 const own_report = "a report is in its maker's name, and only a moderator clears it"
 const impartial = "a report is about someone else's post, whose author can't dismiss it"
 const copy_kept = "a report has a copy of its post for as long as it waits"
@@ -612,4 +614,59 @@ test "an appeal is never edited or withdrawn" {
   expect broken_on_appeal(user_id, db => db.appeals.remove("3")) == appeal_kept
   expect broken_on_appeal(user_id, db => db.appeals.put("3", appeal_by("ann", "It was a loan.")))
     == appeal_kept
+}
+
+fn closing_by(moderator_id: Str, outcome: AppealOutcome) -> Closing {
+  reason: Private<Reason>? = Private(moderator_id, Reason("Fair enough."))
+  Closing { outcome, reason, moderator_id, at: noon_today() }
+}
+
+fn put_closing(edit db: State, number: Int, closing: Closing?) {
+  expect db.appeals.update("{number}", appeal => { appeal.closing = closing })
+}
+
+test "an appeal doesn't begin closed" {
+  closed = Appeal { ..appeal_by("mo"), closing: closing_by("mo", :upheld) }
+  expect broken_by("mo", db => db.appeals.put("4", closed)) == own_appeal
+}
+
+test "a closed appeal is never reopened, closed again or given another reason" {
+  var before = appealed_state()
+  upheld = closing_by("mo", :upheld)
+  put_closing(edit before, 3, upheld)
+  reworded = Closing { ..upheld, reason: Private("mo", Reason("On second thought.")) }
+  closing = each(none, some(closing_by("mo", :allowed)), some(reworded))
+  expect broken_in(before, noon_today(), "mo", db => put_closing(edit db, 3, closing))
+    == appeal_kept
+}
+
+test "nobody decides an appeal about a post that they wrote or had ever removed" {
+  var before = appealed_state()
+  overturned = Overturning { moderator_id: "max", at: noon_today() }
+  before.removals.put("earlier", Removal { ..removal_by("owner", 3), overturned })
+  (user_id, number) = (each("bo", "mo", "max", "owner"), each(3, 4))
+  closing = closing_by(user_id, :upheld)
+  expect broken_in(before, noon_today(), user_id, db => put_closing(edit db, number, closing))
+    == unless((user_id, number) is ("mo", 3) | ("owner", 4), fair_closing)
+}
+
+test "a decision has its maker's name, its time and a reason" {
+  proper = closing_by("mo", :upheld)
+  closing = each(
+    Closing { ..proper, moderator_id: "owner" },
+    Closing { ..proper, at: noon_on(9) },
+    Closing { ..proper, reason: none },
+  )
+  expect broken_on_appeal("mo", db => put_closing(edit db, 3, closing)) == fair_closing
+}
+
+test "an appeal's outcome is what happens to its removal" {
+  (outcome, is_overturned) = (each(AppealOutcome.upheld, :allowed), each(true, false))
+  broken = broken_on_appeal("mo", db => {
+    put_closing(edit db, 3, closing_by("mo", outcome))
+    if is_overturned { overturn(edit db, 3, "mo") }
+  })
+
+  expect broken
+    == unless((outcome, is_overturned) is (:upheld, false) | (:allowed, true), true_outcome)
 }
