@@ -122,7 +122,14 @@ pub fn allowed_actions(db: State, user: User, key: PostKey) -> List<PostAction> 
 }
 
 fn refusal(db: State, user: User, key: PostKey, action: PostAction) -> Str? {
-  reason_to_refuse(action, is_moderator(user), is_author(db, user, key), db.is_removed(key))
+  reason = reason_to_refuse(action, is_moderator(user), is_author(db, user, key), db.is_removed(key))
+  if reason is none and action is :restore { bar_to_conceding(db, user, key) } else { reason }
+}
+
+fn bar_to_conceding(db: State, user: User, key: PostKey) -> Str? {
+  (id, removal) = try db.removals.find(it => it.standing, key)
+  if removal.moderator_id == user.id or not db.has_waiting_appeal(id) { return none }
+  "While an appeal waits, only the moderator who removed the post can restore it."
 }
 
 // The first row that matches wins.

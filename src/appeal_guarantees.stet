@@ -33,17 +33,27 @@ fn closes_appeals_fairly(
     closing = new_appeal?.closing else return true
     removal = before.removals.get(id) else return false
     if not is_moderator or closing.moderator_id != user_id or closing.at != now { return false }
-    before.is_impartial(user_id, removal.post) and closing.reason?.owner == user_id
+    if closing.outcome is :conceded {
+      removal.moderator_id == user_id and closing.reason is none
+    } else {
+      before.is_impartial(user_id, removal.post) and closing.reason?.owner == user_id
+    }
   })
 }
 
 fn carries_out_outcomes(before: State, after: State) -> Bool {
-  after.appeals.all_changes(before.appeals, (id, _, new_appeal) => {
+  carried_out = after.appeals.all_changes(before.appeals, (id, _, new_appeal) => {
     closing = new_appeal?.closing else return true
     removal = after.removals.get(id) else return false
     match closing.outcome {
       :upheld => removal.overturned is none
-      :allowed => not after.is_removed(removal.post)
+      :allowed | :conceded => not after.is_removed(removal.post)
     }
   })
+
+  stands_meanwhile = after.removals.all_changes(before.removals, (id, _, new_removal) => {
+    new_removal?.overturned is none or not after.has_waiting_appeal(id)
+  })
+
+  carried_out and stands_meanwhile
 }

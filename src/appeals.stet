@@ -47,13 +47,14 @@ fn check_waiting(db: State, id: Str) {
   deed = match closing.outcome {
     :upheld => "upheld the removal"
     :allowed => "allowed it"
+    :conceded => "conceded it"
   }
 
   name = account.name_of(db, closing.moderator_id)
   fail calls.invalid("This appeal is closed, since {name} has already {deed}.")
 }
 
-fn close(edit db: State, tx: Tx, id: Text, outcome: AppealOutcome, reason: Private<Reason>?) {
+pub fn close(edit db: State, tx: Tx, id: Text, outcome: AppealOutcome, reason: Private<Reason>?) {
   appeal = db.appeals.get(id) else panic("only a waiting appeal is closed")
   closing = Closing { outcome, reason, moderator_id: tx.user_id, at: tx.now }
   db.appeals.put(id, Appeal { ..appeal, closing })

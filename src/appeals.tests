@@ -205,6 +205,44 @@ test "of two who decide at once, the second is refused and told why" with scenar
   })
 }
 
+test "while an appeal waits, only its remover can restore the post, which concedes it"
+    with scenarios, test_tabs {
+  play(() => {
+    trial = spade_offered()
+    Trial { owner, mo, max, bo, thread, .. } = trial
+    id = trial.appeal_spade()
+    for other in [max, owner] {
+      expect not post_in(other, thread).allowed.has(:restore)
+      expect restore_first_post(other, thread) fails e
+        and e.message.starts_with("While an appeal waits, only the moderator who removed")
+    }
+
+    tab = mo.open_tab("/threads/{thread}")
+    tab.click("Restore post 1")
+    expect tab.screen().contains("This concedes the appeal")
+    tab.click("Restore it")
+    expect post_in(bo, thread).content?.body == spade
+    expect max.send(deciding(id, :uphold)) fails e
+      and e.message == "This appeal is closed, since mo has already conceded it."
+  })
+}
+
+test "when a concession races the appeal's being allowed, just one closes it" with scenarios {
+  play(() => {
+    trial = spade_offered()
+    id = trial.appeal_spade()
+    simulate(only: [], () => {
+      replies = tasks.map_index(2, i => if i == 0 {
+        trial.mo.post_call(Server.removals.overturn(id))
+      } else {
+        trial.max.post_call(deciding(id, :allow))
+      })
+
+      expect replies.map(reply => reply.status()).sorted() == [200, 400]
+    })
+  })
+}
+
 // ## Through the page
 
 test "a removed post tells its author their last day, and takes their appeal"
@@ -253,5 +291,15 @@ test "an appeal is refused at the club's midnight, even from a page that was ope
     tab.click("Cancel")
     wait(1m)
     expect tab.texts(css(".appeal-offer")) == ["Your last day to appeal was March 16, 2027."]
+  })
+}
+
+test "a post whose removal was upheld shows its author the reason" with scenarios, test_tabs {
+  play(() => {
+    trial = spade_offered()
+    trial.max.send(Server.appeals.decide(trial.appeal_spade(), :uphold, "It had a price."))
+    tab = trial.ann.open_tab("/threads/{trial.thread}")
+    expect tab.texts(css(".ruling")) == ["Removal upheld by max on Mar 3, 2027"]
+    expect tab.texts(css(".reason")) == ["It had a price."] and not tab.is_visible("Appeal")
   })
 }

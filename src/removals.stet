@@ -3,6 +3,7 @@ import calls { Seen }
 import time { Date }
 import server/backend { Tx, User }
 import ./access
+import ./appeals
 import ./reports
 import ./state { Content, Overturning, Removal, State }
 
@@ -71,4 +72,5 @@ export mutation overturn(user: User, edit db: State, edit tx: Tx, id: Text) {
   var removal = access.removal_to_overturn(db, user, id)
   removal.overturned = Overturning { moderator_id: user.id, at: tx.now }
   db.removals.put(id, removal)
+  if db.has_waiting_appeal(id) { appeals.close(edit db, tx, id, :conceded, none) }
 }

@@ -2,13 +2,29 @@
 import time { Date }
 import server/backend { User }
 import ./access
-import ./state { PostKey, State }
+import ./account
+import ./state { Appeal, PostKey, State }
 
-pub data ShownAppeal { made_on: Date, grounds: Text }
+pub type AppealOutcome = state.AppealOutcome
+
+// Any member may know this much.
+pub type AppealStatus = waiting | closed(outcome: AppealOutcome, moderator: Text, day: Date)
+
+pub data ShownAppeal { made_on: Date, grounds: Text, status: AppealStatus, reason: Text? }
+
+pub fn status(db: State, appeal: Appeal) -> AppealStatus {
+  closing = appeal.closing else return :waiting
+  :closed(closing.outcome, account.name_of(db, closing.moderator_id), db.day_at(closing.at))
+}
 
 // Returns the appeal against one of a post's removals, if there is one and the user may read it.
 pub fn in_full(db: State, user: User, id: Str, post: PostKey) -> ShownAppeal? {
   appeal = try db.appeals.get(id)
   grounds = try access.appeal_text(db, user, post, appeal.grounds)
-  ShownAppeal { made_on: db.day_at(appeal.made_at), grounds }
+  reason = reason_given(db, user, post, appeal)
+  ShownAppeal { made_on: db.day_at(appeal.made_at), grounds, status: status(db, appeal), reason }
+}
+
+fn reason_given(db: State, user: User, post: PostKey, appeal: Appeal) -> Text? {
+  Text(try access.appeal_text(db, user, post, try appeal.closing?.reason))
 }

@@ -116,8 +116,9 @@ pub RemovalIndexes is store.Indexes<Text, Removal> {
 pub type Grounds = Text
   where not it.is_blank() and it.char_count() <= 1_000, "Give grounds of up to 1,000 characters."
 
-pub type AppealOutcome = upheld | allowed
+pub type AppealOutcome = upheld | allowed | conceded
 
+// Only a concession has no reason.
 pub data Closing {
   outcome: AppealOutcome,
   reason: Private<Reason>?,
@@ -201,6 +202,10 @@ pub fn State.is_cited(self, revision: RevisionKey) -> Bool {
   claim result == any id: Text { @removals.row(id)?.cites == revision }
 
   @removals.count_by(it => it.cites, revision) > 0
+}
+
+pub fn State.has_waiting_appeal(self, removal_id: Str) -> Bool {
+  @appeals.get(removal_id) is some(appeal) and appeal.closing is none
 }
 
 // Whether someone neither wrote a post nor has ever removed it.

@@ -617,7 +617,12 @@ test "an appeal is never edited or withdrawn" {
 }
 
 fn closing_by(moderator_id: Str, outcome: AppealOutcome) -> Closing {
-  reason: Private<Reason>? = Private(moderator_id, Reason("Fair enough."))
+  reason: Private<Reason>? = if outcome is :conceded {
+    none
+  } else {
+    Private(moderator_id, Reason("Fair enough."))
+  }
+
   Closing { outcome, reason, moderator_id, at: noon_today() }
 }
 
@@ -669,4 +674,19 @@ test "an appeal's outcome is what happens to its removal" {
 
   expect broken
     == unless((outcome, is_overturned) is (:upheld, false) | (:allowed, true), true_outcome)
+}
+
+test "only the moderator who made a removal concedes its appeal, by restoring the post" {
+  (user_id, is_overturned) = (each("mo", "max", "owner"), each(true, false))
+  broken = broken_on_appeal(user_id, db => {
+    put_closing(edit db, 3, closing_by(user_id, :conceded))
+    if is_overturned { overturn(edit db, 3, user_id) }
+  })
+
+  expect broken == if user_id == "max" { unless(is_overturned, true_outcome) } else { fair_closing }
+}
+
+test "a removal stands for as long as its appeal waits" {
+  user_id = each("mo", "max")
+  expect broken_on_appeal(user_id, db => overturn(edit db, 3, user_id)) == true_outcome
 }

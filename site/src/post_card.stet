@@ -103,7 +103,13 @@ table verb(action: PostAction) -> Str {
 
 fn restore(post: ShownPost) {
   removal = post.removal else return
-  detail = "Everyone will be able to read it again. The log will show the removal as overturned."
+  effect = if removal.appeal?.status == :waiting {
+    "This concedes the appeal."
+  } else {
+    "The log will show the removal as overturned."
+  }
+
+  detail = "Everyone will be able to read it again. {effect}"
   if await dialog.confirm("Restore {post.author}'s post?", detail: detail, accept: "Restore it") {
     await Server.removals.overturn(removal.id)
   }

@@ -1,0 +1,2 @@
+p { margin: 0 }
+.ruling { margin-top: .5rem }
