@@ -57,3 +57,28 @@ fn carries_out_outcomes(before: State, after: State) -> Bool {
 
   carried_out and stands_meanwhile
 }
+
+fn respects_wins(before: State, after: State) -> Bool {
+  starts_protection = after.appeals.all_changes(before.appeals, (id, _, new_appeal) => {
+    closing = new_appeal?.closing else return true
+    removal = after.removals.get(id) else return false
+    closing.post_edited_at == after.posts.get(removal.post)?.edited_at
+  })
+
+  spares_winners = after.removals.all_changes(before.removals, (_, old_removal, new_removal) => {
+    (none, some(removal)) = (old_removal, new_removal) else return true
+    not after.ruled_out(removal.post).has(removal.cites.0)
+  })
+
+  starts_protection and spares_winners
+}
+
+spec fn only_edits_end_protection(before: State, after: State) -> Bool {
+  every post: PostKey {
+    every rule: Int {
+      if before.is_protected(post, rule) and after.contents.row(post) == before.contents.row(post) {
+        after.is_protected(post, rule)
+      }
+    }
+  }
+}

@@ -55,7 +55,9 @@ fn check_waiting(db: State, id: Str) {
 }
 
 pub fn close(edit db: State, tx: Tx, id: Text, outcome: AppealOutcome, reason: Private<Reason>?) {
-  appeal = db.appeals.get(id) else panic("only a waiting appeal is closed")
-  closing = Closing { outcome, reason, moderator_id: tx.user_id, at: tx.now }
+  (some(appeal), some(removal)) =
+    (db.appeals.get(id), db.removals.get(id)) else panic("only a waiting appeal is closed")
+  post_edited_at = db.posts.get(removal.post)?.edited_at
+  closing = Closing { outcome, reason, moderator_id: tx.user_id, at: tx.now, post_edited_at }
   db.appeals.put(id, Appeal { ..appeal, closing })
 }

@@ -7,7 +7,7 @@ import ./account { joined }
 import ./club { march, opened }
 import ./main { play }
 import ./people { invited }
-import ./posts { post_in, started }
+import ./posts { edit_first_post, post_in, started }
 import ./removals { removing, restore_first_post }
 import ./search
 
@@ -243,6 +243,58 @@ test "when a concession races the appeal's being allowed, just one closes it" wi
   })
 }
 
+// ## Winning
+
+const settled = "This post won an appeal under rule 2, and hasn't been edited since."
+
+test "a won appeal protects its post from that rule until it's edited" with scenarios {
+  is_conceded = each(false, true)
+  play(() => {
+    trial = spade_offered()
+    Trial { owner, mo, max, ann, thread, .. } = trial
+    id = trial.appeal_spade()
+    if is_conceded { restore_first_post(mo, thread) } else { max.send(deciding(id, :allow)) }
+    for moderator in [mo, owner, max] {
+      expect removed(moderator, thread, 2) fails e and e.message == settled
+      edit_first_post(ann, thread, spade)
+    }
+
+    // Her other posts aren't protected, and nor is this one from other rules.
+    _ = removed(mo, thread, 2, number: ann.send(Server.posts.reply(thread, spade)))
+    _ = removed(mo, thread, 1)
+    restore_first_post(mo, thread)
+    expect removed(mo, thread, 2) fails e and e.message == settled
+
+    edit_first_post(ann, thread, "Spade, 5 pounds.")
+    second = removed(mo, thread, 2)
+    ann.send(Server.appeals.add(second, "That's its weight."))
+    max.send(deciding(second, :allow))
+    expect removed(mo, thread, 2) fails e and e.message == settled
+  })
+}
+
+test "an edit ends the protection even if it's undone, or the clock was set back" with scenarios {
+  play(() => {
+    trial = spade_offered()
+    Trial { mo, max, ann, thread, .. } = trial
+    max.send(deciding(trial.appeal_spade(), :allow))
+    move_clock(each(0s, -48h))
+    edit_first_post(ann, thread, "Spade, 5 pounds.")
+    edit_first_post(ann, thread, spade)
+    expect post_in(mo, thread).ruled_out.is_empty()
+    _ = removed(mo, thread, 2)
+  })
+}
+
+test "restoring a post with no appeal waiting doesn't protect it" with scenarios {
+  play(() => {
+    trial = spade_offered()
+    id = trial.remove_spade()
+    restore_first_post(trial.mo, trial.thread)
+    expect removed(trial.mo, trial.thread, 2) != id
+  })
+}
+
 // ## Through the page
 
 test "a removed post tells its author their last day, and takes their appeal"
@@ -301,5 +353,30 @@ test "a post whose removal was upheld shows its author the reason" with scenario
     tab = trial.ann.open_tab("/threads/{trial.thread}")
     expect tab.texts(css(".ruling")) == ["Removal upheld by max on Mar 3, 2027"]
     expect tab.texts(css(".reason")) == ["It had a price."] and not tab.is_visible("Appeal")
+  })
+}
+
+test "a moderator who is choosing a rule sees why one is unavailable" with scenarios, test_tabs {
+  play(() => {
+    trial = spade_offered()
+    Trial { owner, mo, max, ann, thread, .. } = trial
+    max.send(deciding(trial.appeal_spade(), :allow))
+    for moderator in [mo, owner] {
+      tab = moderator.open_tab("/threads/{thread}")
+      tab.click("Remove post 1")
+      expect tab.texts(css("dialog label .wording")) == ["No insults."]
+      expect tab.texts(css(".ruled-out > *")) == [
+        "Rule 2, “No selling”, is unavailable.",
+        "This post won an appeal under it, and hasn't been edited since.",
+      ]
+      expect not tab.is_disabled("Remove post")
+      tab.close()
+    }
+
+    ann.send(Server.appeals.add(removed(mo, thread, 1), "It was kind."))
+    restore_first_post(mo, thread)
+    tab = mo.open_tab("/threads/{thread}")
+    tab.click("Remove post 1")
+    expect tab.count(css(".ruled-out")) == 2 and tab.is_disabled("Remove post")
   })
 }

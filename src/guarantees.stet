@@ -142,6 +142,17 @@ pub State is saved_state.Stored {
     )
     proved require kept_outcomes
 
+    kept_wins = tx.keeps_rule(
+      "a post that has won an appeal isn't removed under that rule until it's edited",
+      respects_wins(before, after),
+    )
+    proved require kept_wins
+
+    // This is about every row too.
+    if not tx.skips_proof {
+      proved require only_edits_end_protection(before, after)
+    }
+
     kept_reports = tx.keeps_rule(
       "a report is in its maker's name, and only a moderator clears it",
       keeps_reports(before, after, tx.user_id, is_moderator),

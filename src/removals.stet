@@ -41,7 +41,8 @@ export mutation remove(
   spec is_as_seen = (old db).posts.row(post)?.judged_on == day
     and access.content(old db, user, post) == seen.value.content
     and not (old db).has_standing_removal(post)
-  spec is_offered = any from: Date { (old db).is_in_force(rule, from, day) }
+  spec is_offered = not (old db).is_protected(post, rule)
+    and any from: Date { (old db).is_in_force(rule, from, day) }
   claim succeeds == (access.is_moderator(user) and is_as_seen and is_offered)
 
   Judged { thread_id, number, .. } = seen.value
@@ -54,6 +55,10 @@ export mutation remove(
 
   starts_on = db.start_in_force(rule, judged_on)
     else fail calls.invalid("Rule {rule} wasn't in force on the day that this post is judged by.")
+  if db.ruled_out(key).has(rule) {
+    fail calls.invalid("This post won an appeal under rule {rule}, and hasn't been edited since.")
+  }
+
   db.removals.insert(tx.new_id(), Removal {
     post: key,
     judged_on,

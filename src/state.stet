@@ -1,6 +1,6 @@
 // What the server saves. Rows are held in memory, and each change is synced to a log on disk before
 // the reply is sent. guarantees.stet has what every change has to keep true.
-part guarantees, appeal_guarantees, in_force, names
+part guarantees, appeal_guarantees, appeal_facts, in_force, names
 
 import error
 import json { Json }
@@ -118,12 +118,14 @@ pub type Grounds = Text
 
 pub type AppealOutcome = upheld | allowed | conceded
 
-// Only a concession has no reason.
 pub data Closing {
   outcome: AppealOutcome,
-  reason: Private<Reason>?,
+  reason: Private<Reason>?,  // Only a concession has none.
   moderator_id: Text,
   at: Moment,
+
+  // The post's `edited_at` then, which any later edit changes, even if the clock has been set back.
+  post_edited_at: Moment?,
 }
 
 // The grounds and the reason each belong to whoever wrote them. Only access.appeal_text can look
@@ -202,32 +204,6 @@ pub fn State.is_cited(self, revision: RevisionKey) -> Bool {
   claim result == any id: Text { @removals.row(id)?.cites == revision }
 
   @removals.count_by(it => it.cites, revision) > 0
-}
-
-pub fn State.has_waiting_appeal(self, removal_id: Str) -> Bool {
-  @appeals.get(removal_id) is some(appeal) and appeal.closing is none
-}
-
-// Whether someone neither wrote a post nor has ever removed it.
-pub fn State.is_impartial(self, user_id: Str, post: PostKey) -> Bool {
-  claim result
-    == (@posts.row(post)?.author_id != user_id and every id: Text {
-      if @removals.row(id) is some(removal) and removal.post == post {
-        removal.moderator_id != user_id
-      }
-    })
-
-  @posts.get(post)?.author_id != user_id
-    and @removals.all_with_key(it => it.post, post).values().all(it => it.moderator_id != user_id)
-}
-
-pub const days_to_appeal = 14
-
-pub fn State.last_day_to_appeal(self, removal: Removal) -> Date {
-  claim time.days_between(@day_at(removal.removed_at), result) == 14
-
-  @day_at(removal.removed_at).plus_days(days_to_appeal)
-    else panic("the calendar runs until the year 9999")
 }
 
 // Counts the posts that a member wrote or last edited on that day.

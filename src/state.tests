@@ -151,6 +151,7 @@ const own_appeal = "only a post's author appeals, in time, against someone else'
 const appeal_kept = "an appeal is closed at most once, and is never otherwise altered"
 const fair_closing = "an appeal is closed by a moderator who may, in their own name"
 const true_outcome = "an appeal's outcome is what happens to its removal"
+const win_kept = "a post that has won an appeal isn't removed under that rule until it's edited"
 const own_report = "a report is in its maker's name, and only a moderator clears it"
 const impartial = "a report is about someone else's post, whose author can't dismiss it"
 const copy_kept = "a report has a copy of its post for as long as it waits"
@@ -623,7 +624,7 @@ fn closing_by(moderator_id: Str, outcome: AppealOutcome) -> Closing {
     Private(moderator_id, Reason("Fair enough."))
   }
 
-  Closing { outcome, reason, moderator_id, at: noon_today() }
+  Closing { outcome, reason, moderator_id, at: noon_today(), post_edited_at: none }
 }
 
 fn put_closing(edit db: State, number: Int, closing: Closing?) {
@@ -689,4 +690,25 @@ test "only the moderator who made a removal concedes its appeal, by restoring th
 test "a removal stands for as long as its appeal waits" {
   user_id = each("mo", "max")
   expect broken_on_appeal(user_id, db => overturn(edit db, 3, user_id)) == true_outcome
+}
+
+test "a post that has won an appeal isn't removed under that rule until it's edited" {
+  (outcome, is_edited, rule) = (each(AppealOutcome.all), each(true, false), each(1, 2))
+  var before = appealed_state()
+  before.revisions.insert((2, march(10)), revision(be_kind, announced: 1))
+  put_closing(edit before, 3, closing_by("mo", outcome))
+  overturn(edit before, 3, "mo")
+  if is_edited { edit_post(edit before, 3) }
+  removal = Removal { ..removal_by("owner", 3), cites: (rule, march(10)) }
+  expect broken_in(before, noon_today(), "owner", db => db.removals.put("new", removal))
+    == unless(outcome is :upheld or is_edited or rule == 2, win_kept)
+}
+
+test "a win is recorded against the post as it is" {
+  broken = broken_on_appeal("mo", db => {
+    put_closing(edit db, 3, Closing { ..closing_by("mo", :allowed), post_edited_at: noon_on(9) })
+    overturn(edit db, 3, "mo")
+  })
+
+  expect broken == win_kept
 }

@@ -34,6 +34,7 @@ pub data ShownPost {
   content: Content?,
   removal: ShownRemoval?,
   allowed: List<PostAction>,
+  ruled_out: List<Int>,  // The rules that a won appeal protects it from.
 }
 
 pub data ThreadPage { title: Text, page: Size, page_count: Size, posts: List<ShownPost> }
@@ -85,6 +86,7 @@ pub fn shown_post(db: State, user: User, key: PostKey, post: Post) -> ShownPost 
     content: access.content(db, user, key),
     removal: shown_removal(db, user, key),
     allowed: access.allowed_actions(db, user, key),
+    ruled_out: db.ruled_out(key),
   }
 }
 

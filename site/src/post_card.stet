@@ -104,7 +104,7 @@ table verb(action: PostAction) -> Str {
 fn restore(post: ShownPost) {
   removal = post.removal else return
   effect = if removal.appeal?.status == :waiting {
-    "This concedes the appeal."
+    "This concedes the appeal, so nobody can remove it under rule {removal.cited.rule} again unless it's edited."
   } else {
     "The log will show the removal as overturned."
   }

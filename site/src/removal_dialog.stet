@@ -9,6 +9,7 @@ import ./wordings { RuleChoices }
 
 pub view RemovalDialog(post: ShownPost, on.close) {
   live in_force = Server.rulebook.on_day(post.judged_on)
+  live has_choice = @in_force?.any(cited => not post.ruled_out.has(cited.rule)) == true
   live decision = calls.deciding_on(Judged {
     thread_id: post.thread_id,
     number: post.number,
@@ -29,14 +30,14 @@ pub view RemovalDialog(post: ShownPost, on.close) {
         <p class="post-body">{post.content?.body else ""}</p>
       </div>
       if @in_force is some(choices) {
-        <RuleChoices legend={question(post)} choices={choices} key={post.judged_on}/>
+        <RuleChoices legend={question(post)} choices={choices} ruled_out={post.ruled_out} key={post.judged_on}/>
       }
       <div>
         <label>"Note to the author (optional)" <input name="note" autocomplete="off"/></label>
       </div>
       <footer>
         <button type="button" on.click={on.close()}>"Cancel"</button>
-        <button class="danger" disabled={@in_force?.is_empty() != false}>"Remove post"</button>
+        <button class="danger" disabled={not @has_choice}>"Remove post"</button>
       </footer>
     </form>
   </dialog.AlertDialog>

@@ -19,17 +19,24 @@ pub view CitedRule(cited: Citation) {
 }
 
 // A form's field for choosing one of these rules. It gives the rule's number.
-pub view RuleChoices(legend: Str, choices: List<Citation>) {
+pub view RuleChoices(legend: Str, choices: List<Citation>, ruled_out: List<Int>) {
   <fieldset name="rule" class="rule-choices">
     <legend>{legend}</legend>
     if choices.is_empty() {
       <p class="alert">"No rule was in force that day, so it can't have broken one."</p>
     }
     for cited in choices {
-      <label>
-        <input type="radio" name="rule" value={cited.rule} required/>
-        <CitedRule cited={cited}/>
-      </label>
+      if ruled_out.has(cited.rule) {
+        <div class="inset ruled-out">
+          <strong>"Rule {cited.rule}, “{cited.wording.title}”, is unavailable."</strong>
+          <small>"This post won an appeal under it, and hasn't been edited since."</small>
+        </div>
+      } else {
+        <label>
+          <input type="radio" name="rule" value={cited.rule} required/>
+          <CitedRule cited={cited}/>
+        </label>
+      }
     }
   </fieldset>
 }

@@ -1,0 +1,53 @@
+// What the saved appeals mean: how long an author has, who may decide, and what a win protects.
+part of state
+
+pub fn State.has_waiting_appeal(self, removal_id: Str) -> Bool {
+  @appeals.get(removal_id) is some(appeal) and appeal.closing is none
+}
+
+// Whether someone neither wrote a post nor has ever removed it.
+pub fn State.is_impartial(self, user_id: Str, post: PostKey) -> Bool {
+  claim result
+    == (@posts.row(post)?.author_id != user_id and every id: Text {
+      if @removals.row(id) is some(removal) and removal.post == post {
+        removal.moderator_id != user_id
+      }
+    })
+
+  @posts.get(post)?.author_id != user_id
+    and @removals.all_with_key(it => it.post, post).values().all(it => it.moderator_id != user_id)
+}
+
+pub const days_to_appeal = 14
+
+pub fn State.last_day_to_appeal(self, removal: Removal) -> Date {
+  claim time.days_between(@day_at(removal.removed_at), result) == 14
+
+  @day_at(removal.removed_at).plus_days(days_to_appeal)
+    else panic("the calendar runs until the year 9999")
+}
+
+pub fn Appeal.is_won(self) -> Bool { @closing is some(closing) and closing.outcome is not :upheld }
+
+// A post has won an appeal against a removal under `rule`, and hasn't been edited since.
+pub spec fn State.is_protected(self, post: PostKey, rule: Int) -> Bool {
+  any id: Text {
+    @removals.row(id) is some(removal)
+      and removal.post == post
+      and removal.cites.0 == rule
+      and @appeals.row(id)?.closing is some(closing)
+      and closing.outcome is :allowed | :conceded
+      and closing.post_edited_at == @posts.row(post)?.edited_at
+  }
+}
+
+// Returns the numbers of the rules that a post can't be removed under until it's edited.
+pub fn State.ruled_out(self, post: PostKey) -> List<Int> {
+  claim every rule: Int { result.has(rule) == @is_protected(post, rule) }
+
+  @removals.all_with_key(it => it.post, post).to_list().filter_map(((id, removal)) => {
+    appeal = try @appeals.get(id)
+    is_unedited = appeal.closing?.post_edited_at == @posts.get(post)?.edited_at
+    if appeal.is_won() and is_unedited { some(removal.cites.0) } else { none }
+  })
+}
