@@ -36,7 +36,7 @@ pub spec fn State.is_protected(self, post: PostKey, rule: Int) -> Bool {
       and removal.post == post
       and removal.cites.0 == rule
       and @appeals.row(id)?.closing is some(closing)
-      and closing.outcome is :allowed | :conceded
+      and closing.outcome is :allowed | :rule_changed | :conceded
       and closing.post_edited_at == @posts.row(post)?.edited_at
   }
 }

@@ -48,6 +48,7 @@ fn carries_out_outcomes(before: State, after: State) -> Bool {
     match closing.outcome {
       :upheld => removal.overturned is none
       :allowed | :conceded => not after.is_removed(removal.post)
+      :rule_changed => removal.overturned is not none and after.is_removed(removal.post)
     }
   })
 

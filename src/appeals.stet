@@ -4,6 +4,7 @@ import server/backend { Tx, User }
 import server/private_rows { Private }
 import ./access
 import ./account
+import ./removals
 import ./state { Appeal, AppealOutcome, Closing, Overturning, Removal, State }
 
 pub type Grounds = state.Grounds
@@ -14,7 +15,7 @@ export mutation add(user: User, edit db: State, edit tx: Tx, id: Text, grounds: 
   db.appeals.insert(id, Appeal { grounds: Private(user.id, grounds), made_at: tx.now })
 }
 
-pub type Decision = uphold | allow
+pub type Decision = uphold | allow | change_rule(to: Int)
 
 // Neither a removed post nor an appeal can be edited, so this needn't check what the decider saw.
 export mutation decide(
@@ -29,16 +30,24 @@ export mutation decide(
   check_waiting(db, id)
   if removal.overturned is not none { panic("a removal stands while its appeal waits") }
 
+  if decision == :change_rule(removal.cites.0) {
+    fail calls.invalid("Choose a different rule, or uphold the removal.")
+  }
+
   close(edit db, tx, id, outcome_of(decision), Private(user.id, reason))
   if decision is :uphold { return }
 
   overturned = Overturning { moderator_id: user.id, at: tx.now }
   db.removals.put(id, Removal { ..removal, overturned })
+  if decision is :change_rule(rule) {
+    removals.remove_under(user, edit db, edit tx, removal.post, rule, reason)
+  }
 }
 
 table outcome_of(decision: Decision) -> AppealOutcome {
-  :uphold => :upheld
-  :allow  => :allowed
+  :uphold         => :upheld
+  :allow          => :allowed
+  :change_rule(_) => :rule_changed
 }
 
 fn check_waiting(db: State, id: Str) {
@@ -47,6 +56,7 @@ fn check_waiting(db: State, id: Str) {
   deed = match closing.outcome {
     :upheld => "upheld the removal"
     :allowed => "allowed it"
+    :rule_changed => "changed the rule"
     :conceded => "conceded it"
   }
 

@@ -4,12 +4,15 @@ import test_tabs { css }
 import time { Date }
 import server/scenarios { TestClient, move_clock, wait }
 import ./account { joined }
-import ./club { march, opened }
+import ./changes { be_kinder, no_politics }
+import ./club { be_kind, march, opened }
 import ./main { play }
 import ./people { invited }
 import ./posts { edit_first_post, post_in, started }
+import ./removal_log
 import ./removals { removing, restore_first_post }
 import ./search
+import ./threads
 
 pub const spade = "Free spade to a good home."
 
@@ -292,6 +295,73 @@ test "restoring a post with no appeal waiting doesn't protect it" with scenarios
     id = trial.remove_spade()
     restore_first_post(trial.mo, trial.thread)
     expect removed(trial.mo, trial.thread, 2) != id
+  })
+}
+
+// ## Changing the rule
+
+// Rule 1 is reworded and rule 3 comes in on March 9. It's March 10, and Ann's appeal is waiting.
+pub fn Trial.appeal_as_rules_change(self) -> Text {
+  @owner.send(Server.changes.revise(1, be_kinder, march(9)))
+  @owner.send(Server.changes.add_rule(no_politics, march(9)))
+  id = @appeal_spade()
+  go_to(march(10))
+  id
+}
+
+test "a decider changes the rule to another of the post's day, which can be appealed in turn"
+    with scenarios {
+  play(() => {
+    trial = spade_offered()
+    Trial { owner, mo, max, ann, thread, .. } = trial
+    id = trial.appeal_as_rules_change()
+    for (rule, why) in [(2, "Choose a different rule"), (3, "Rule 3 wasn't in force")] {
+      expect max.send(deciding(id, :change_rule(rule))) fails e and e.message.starts_with(why)
+    }
+
+    max.send(deciding(id, :change_rule(1)))
+    second = post_in(ann, thread).removal else never
+    expect second.cited.wording == be_kind and second.moderator == "max" and second.note == no_sale
+    expect second.last_day_to_appeal == march(24)
+
+    go_to(march(24), 23h + 59m)
+    ann.send(Server.appeals.add(second.id, "It was kind."))
+    for remover in [mo, max] {
+      expect remover.send(deciding(second.id, :uphold)) fails e and e.message == not_impartial
+    }
+
+    expect owner.send(deciding(second.id, :change_rule(2))) fails e and e.message == settled
+    owner.send(deciding(second.id, :allow))
+  })
+}
+
+test "a member can't read the post at any moment while its rule is changed" with scenarios {
+  play(() => {
+    trial = spade_offered()
+    id = trial.appeal_spade()
+    simulate(only: [], () => {
+      replies = tasks.map_index(3, i => if i == 0 {
+        trial.max.post_call(deciding(id, :change_rule(1)))
+      } else {
+        trial.bo.post_call(Server.threads.read(trial.thread, 1))
+      })
+
+      expect replies.all(reply => reply.status() == 200 and not reply.contains("spade"))
+    })
+  })
+}
+
+test "a change of rule is saved whole and once, even if the server crashes" with scenarios {
+  set_time_limit(5m)
+  play(() => {
+    trial = spade_offered()
+    decision = deciding(trial.appeal_spade(), :change_rule(1))
+    same_call = trial.max.with_header("idempotency-key", "k1")
+    _ = simulate(() => same_call.post_call(decision))
+    expect post_in(trial.bo, trial.thread).content is none
+    same_call.send(decision)
+    expect trial.bo.send(Server.removal_log.all()).map(it => (it.rule, it.outcome))
+      == [(1, :stands), (2, :overturned)]
   })
 }
 

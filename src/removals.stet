@@ -5,7 +5,7 @@ import server/backend { Tx, User }
 import ./access
 import ./appeals
 import ./reports
-import ./state { Content, Overturning, Removal, State }
+import ./state { Content, Overturning, PostKey, Removal, State }
 
 pub type Note = state.Note
 
@@ -53,6 +53,11 @@ export mutation remove(
     message: reports.edited_since,
   )
 
+  remove_under(user, edit db, edit tx, key, rule, note)
+}
+
+pub fn remove_under(user: User, edit db: State, edit tx: Tx, key: PostKey, rule: Int, note: Note) {
+  judged_on = db.posts.get(key)?.judged_on else panic("no post is ever deleted")
   starts_on = db.start_in_force(rule, judged_on)
     else fail calls.invalid("Rule {rule} wasn't in force on the day that this post is judged by.")
   if db.ruled_out(key).has(rule) {

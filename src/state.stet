@@ -116,7 +116,7 @@ pub RemovalIndexes is store.Indexes<Text, Removal> {
 pub type Grounds = Text
   where not it.is_blank() and it.char_count() <= 1_000, "Give grounds of up to 1,000 characters."
 
-pub type AppealOutcome = upheld | allowed | conceded
+pub type AppealOutcome = upheld | allowed | rule_changed | conceded
 
 pub data Closing {
   outcome: AppealOutcome,

@@ -667,14 +667,26 @@ test "a decision has its maker's name, its time and a reason" {
 }
 
 test "an appeal's outcome is what happens to its removal" {
-  (outcome, is_overturned) = (each(AppealOutcome.upheld, :allowed), each(true, false))
-  broken = broken_on_appeal("mo", db => {
+  outcome = each(AppealOutcome.upheld, :allowed, :rule_changed)
+  (is_overturned, new_rule) =
+    each<(Bool, Int?)>((false, none), (true, none), (true, some(1)), (true, some(2)))
+  var before = appealed_state()
+  before.revisions.insert((2, march(10)), revision(be_kind, announced: 1))
+  broken = broken_in(before, noon_today(), "mo", db => {
     put_closing(edit db, 3, closing_by("mo", outcome))
     if is_overturned { overturn(edit db, 3, "mo") }
+    if new_rule is some(rule) {
+      db.removals.put("new", Removal { ..removal_by("mo", 3), cites: (rule, march(10)) })
+    }
   })
 
-  expect broken
-    == unless((outcome, is_overturned) is (:upheld, false) | (:allowed, true), true_outcome)
+  expected: Text? = match (outcome, is_overturned, new_rule) {
+    (:upheld, false, _) | (:allowed, true, none) | (:rule_changed, _, some(2)) => none
+    (:rule_changed, _, some(_)) => win_kept
+    else => true_outcome
+  }
+
+  expect broken == expected
 }
 
 test "only the moderator who made a removal concedes its appeal, by restoring the post" {

@@ -20,5 +20,6 @@ pub view AppealNotice(appeal: ShownAppeal) {
 pub table outcome_label(outcome: AppealOutcome) -> Str {
   :upheld   => "Removal upheld"
   :allowed  => "Allowed"
+  :rule_changed => "Rule changed"
   :conceded => "Conceded"
 }
