@@ -1,4 +1,4 @@
-// How a long thread or queue of reports is split into pages.
+// How a long thread, or a queue of reports or appeals, is split into pages.
 pub const posts_per_page = 30
 
 // Posts and pages are both numbered from 1.

@@ -192,6 +192,7 @@ fn set_up_users(name: Str) -> Customer {
       "/_calls/club/open",
       "/_calls/club/rename",
       "/_calls/removals/*",
+      "/_calls/appeal_queue/waiting",
       "/_calls/appeals/decide",
       "/_calls/reports/waiting",
       "/_calls/reports/copies",

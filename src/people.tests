@@ -21,7 +21,7 @@ pub fn pending(name: Str, role: Role = :member, by: Str = "owner") -> (Text, Tex
   (id_of(owner, name), mailed_code(name, since))
 }
 
-fn id_of(staff: TestClient, name: Str) -> Text {
+pub fn id_of(staff: TestClient, name: Str) -> Text {
   everyone = staff.send(Server.people.list())
   copy (everyone.first_where(it => it.email == "{name}@example.com") else panic("not listed")).id
 }

@@ -4,6 +4,7 @@ import time { Date }
 import server/backend { Now, User }
 import server/private_rows { Private }
 import ./account
+import ./appeal_queue
 import ./changes
 import ./club
 import ./removal_log
@@ -26,6 +27,8 @@ pub type Query =
   | find(Text)
   | removals
   | own_removals(Now)
+  | appeals(page: Int)
+  | appeal_count
 
 // Adding, replacing or clearing a report or its copy makes no difference to any of those queries,
 // whoever asks.
@@ -61,6 +64,8 @@ pub fn a_report_changes_no_reply(
     :find(text) => agree(before, after, db => search.find(user, db, text))
     :removals => agree(before, after, db => removal_log.all(user, db))
     :own_removals(now) => agree(before, after, db => removal_log.recent_own(user, db, now))
+    :appeals(page) => agree(before, after, db => appeal_queue.waiting(user, db, page))
+    :appeal_count => agree(before, after, db => appeal_queue.waiting_count(user, db))
   }
 }
 

@@ -3,6 +3,7 @@ import server/backend
 import server/http
 import ./account
 import ./account_mail
+import ./appeal_queue
 import ./appeals
 import ./badges
 import ./changes
@@ -29,6 +30,7 @@ pub fn config() -> http.Config {
 // A file's add_routes serves its queries and mutations.
 pub fn add(edit router: backend.Router) {
   account.add_routes(edit router)
+  appeal_queue.add_routes(edit router)
   appeals.add_routes(edit router)
   badges.add_routes(edit router)
   changes.add_routes(edit router)

@@ -132,6 +132,14 @@ pub data Closing {
 // inside them. An appeal waits for as long as it has no closing.
 pub data Appeal { grounds: Private<Grounds>, made_at: Moment, closing: Closing? = none }
 
+pub data AppealIndexes { waiting_since: store.Index<Moment> }
+
+pub AppealIndexes is store.Indexes<Text, Appeal> {
+  fn add_keys(edit self, _id: Text, appeal: Appeal) {
+    if appeal.closing is none { @waiting_since.add(appeal.made_at) }
+  }
+}
+
 // ## Reports
 
 pub type Reason = Text
@@ -168,7 +176,7 @@ pub type State {
   pub removals: store.Table<Text, Removal, store.InMemory, RemovalIndexes> = store.Table(),
 
   // By the id of the removal, so that each can only be appealed once.
-  pub appeals: store.Table<Text, Appeal> = store.Table(),
+  pub appeals: store.Table<Text, Appeal, store.InMemory, AppealIndexes> = store.Table(),
 
   // By user id and thread id, the number of the last post that they've been shown.
   pub bookmarks: store.Table<(Text, Text), Int> = store.Table(),
