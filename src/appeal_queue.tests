@@ -1,11 +1,14 @@
+import test_tabs { css }
 import time { Date }
-import server/scenarios { TestClient, kill, start }
+import server/scenarios { TestClient, kill, start, wait }
 import ./account { signed_in }
-import ./appeals { Trial, deciding, go_to, removed, spade_offered }
+import ./appeals { Trial, deciding, go_to, no_sale, removed, spade, spade_offered }
+import ./changes
+import ./club { march }
 import ./main { play }
 import ./people { id_of }
-import ./posts { started }
-import ./removals { restore_first_post }
+import ./posts { post_in, started }
+import ./removals { choose_rule, restore_first_post }
 
 fn queue_of(moderator: TestClient) -> List<Text> {
   ids = moderator.send(Server.appeal_queue.waiting(1)).map(it => it.id)
@@ -55,5 +58,107 @@ test "an appeal never lapses, and waits until someone can decide it" with scenar
     bo = signed_in("bo")
     expect queue_of(bo) == [mos, anns]
     for id in [mos, anns] { bo.send(deciding(id, :allow)) }
+  })
+}
+
+// ## Through the page
+
+test "the queue shows the post, the wording, the note and the grounds, and takes a decision"
+    with scenarios, test_tabs {
+  play(() => {
+    trial = spade_offered()
+    _ = trial.appeal_spade()
+    (tab, mo) = (trial.max.open_tab("/appeals"), trial.mo.open_tab("/appeals"))
+    expect mo.is_visible("Nothing is waiting") and mo.count(css("nav .badge")) == 0
+    expect not trial.ann.open_tab("/").is_visible("Appeals")
+    expect tab.texts(css("nav [href='/appeals'] .badge")) == ["1"]
+    expect tab.is_visible(spade) and tab.texts(css(".wording")) == ["No adverts."]
+    expect tab.has_text(css(".note"), "No trading here.") and tab.is_visible("It was a gift.")
+
+    tab.click("Allow")
+    tab.click("Allow the appeal")
+    expect tab.count(css(".field-error")) == 1
+    tab.type("Your reason", no_sale)
+    tab.set_network(each(:ok, :lost_reply(1)))
+    tab.click("Allow the appeal")
+    wait(40s)
+    expect tab.is_visible("Nothing is waiting") and tab.count(css("dialog, nav .badge")) == 0
+    expect post_in(trial.bo, trial.thread).content?.body == spade
+  })
+}
+
+test "a repealed wording is still shown, and whoever decides second is told why not"
+    with scenarios, test_tabs {
+  play(() => {
+    trial = spade_offered()
+    trial.owner.send(Server.changes.revise(2, none, march(9)))
+    id = trial.remove_spade()
+    go_to(march(10))
+    trial.ann.send(Server.appeals.add(id, "It was a gift."))
+    (max, owner) = (trial.max.open_tab("/appeals"), trial.owner.open_tab("/appeals"))
+    expect max.texts(css(".wording")) == ["No adverts."]
+
+    owner.click("Allow")
+    owner.type("Your reason", no_sale)
+    max.click("Uphold")
+    max.type("Your reason", "It was an advert.")
+    max.click("Uphold the removal")
+    wait(2s)
+    owner.click("Allow the appeal")
+    expect owner.is_visible("This appeal is closed, since max has already upheld the removal.")
+    expect post_in(trial.bo, trial.thread).content is none
+  })
+}
+
+test "a decider is offered the other rules of the post's day, if there are any"
+    with scenarios, test_tabs {
+  play(() => {
+    trial = spade_offered()
+    _ = trial.appeal_as_rules_change()
+    max = trial.max.open_tab("/appeals")
+    max.click("Change the rule")
+    expect max.texts(css("dialog .wording")) == ["No insults."]
+    choose_rule(max, 1)
+    max.type("Your reason", "It was a dig at Bo.")
+    max.click("Remove under this rule")
+
+    ann = trial.ann.open_tab("/threads/{trial.thread}")
+    expect ann.texts(css(".removal .wording")) == ["No insults."]
+    expect ann.has_text(css(".note"), "It was a dig at Bo.")
+    expect ann.is_visible("Your last day to appeal is March 24, 2027.")
+    ann.click("Appeal")
+    ann.type("Your grounds", "It was kind.")
+    ann.click("Send appeal")
+
+    owner = trial.owner.open_tab("/appeals")
+    owner.click("Change the rule")
+    expect owner.is_visible("Rule 2, “No selling”, is unavailable.")
+    expect owner.is_visible("There's no other rule to change it to.")
+    expect owner.is_disabled("Remove under this rule") and queue_of(trial.max).is_empty()
+  })
+}
+
+test "the queue has 30 appeals to a page" with scenarios, test_tabs {
+  play(() => {
+    trial = spade_offered()
+    _ = trial.appeal_spade()
+    go_to(march(4))
+    for count in 1..=30 {
+      id = removed(trial.mo, started(trial.bo), 1)
+      trial.bo.send(Server.appeals.add(id, "Bo's appeal {count}."))
+    }
+
+    tab = trial.max.open_tab("/appeals")
+    grounds = tab.texts(css(".grounds"))
+    expect tab.texts(css("nav .badge")) == ["31"]
+    expect grounds.size == 30 and grounds[..2] == ["It was a gift.", "Bo's appeal 1."]
+    tab.click("Page 2")
+    expect tab.texts(css(".grounds")) == ["Bo's appeal 30."]
+
+    // That leaves only one page.
+    tab.click("Uphold")
+    tab.type("Your reason", "It was rude.")
+    tab.click("Uphold the removal")
+    expect tab.texts(css(".grounds")) == grounds
   })
 }

@@ -6,6 +6,7 @@ import widgets/dialog
 import widgets/menus
 import widgets/toasts
 import ../../src/account
+import ../../src/appeal_queue
 import ../../src/club
 import ../../src/reports
 import ./sign_in { SignInAgain }
@@ -46,6 +47,7 @@ pub view Shell(children: view()) in Layout {
   live me = await Server.account.me()
   live about = await Server.club.about()
   live reports_waiting = await Server.reports.waiting_count()
+  live appeals_waiting = await Server.appeal_queue.waiting_count()
 
   task live { await Server.follow_changes() }
 
@@ -68,6 +70,10 @@ pub view Shell(children: view()) in Layout {
           <a href="/reports" aria-current={current("reports")}>
             <Icon name={icons.flag}/>"Reports"
             if @reports_waiting > 0 { <span class="badge danger">"{@reports_waiting}"</span> }
+          </a>
+          <a href="/appeals" aria-current={current("appeals")}>
+            <Icon name={icons.scale}/>"Appeals"
+            if @appeals_waiting > 0 { <span class="badge danger">"{@appeals_waiting}"</span> }
           </a>
           <a href="/people" aria-current={current("people")}><Icon name={icons.users}/>"People"</a>
         }

@@ -6,7 +6,7 @@ import ../../src/threads { ShownRemoval }
 import ./appeal_notice { AppealNotice }
 import ./wordings { CitedRule }
 
-pub view RemovalNotice(removal: ShownRemoval, content: Content?, time_zone: Str) {
+pub view RemovalNotice(removal: ShownRemoval, content: Content?, time_zone: Str, is_open: Bool = false) {
   <div class="removal">
     <p class="verdict">
       <Icon name={icons.gavel}/>
@@ -21,7 +21,7 @@ pub view RemovalNotice(removal: ShownRemoval, content: Content?, time_zone: Str)
     <p class="note"><strong>"Note to the author: "</strong> {removal.note}</p>
   }
   if content is some(removed) {
-    <details>
+    <details open={is_open}>
       <summary>"What it said (only the author and moderators see this)"</summary>
       <div class="inset">
         if removed.title is some(title) { <strong>{title}</strong> }
