@@ -122,7 +122,8 @@ pub fn allowed_actions(db: State, user: User, key: PostKey) -> List<PostAction> 
 }
 
 fn refusal(db: State, user: User, key: PostKey, action: PostAction) -> Str? {
-  reason = reason_to_refuse(action, is_moderator(user), is_author(db, user, key), db.is_removed(key))
+  reason =
+    reason_to_refuse(action, is_moderator(user), is_author(db, user, key), db.is_removed(key))
   if reason is none and action is :restore { bar_to_conceding(db, user, key) } else { reason }
 }
 

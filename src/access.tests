@@ -9,6 +9,7 @@ import ./club { march, opened }
 import ./main { play }
 import ./people { invited, pending }
 import ./posts { PostBody, edit_first_post, post_in, started }
+import ./removal_log
 import ./removals { remove_first_post, removing, restore_first_post }
 import ./reports
 import ./threads { ShownPost }
@@ -121,6 +122,34 @@ test "neither its author nor other members can tell what a report's copy says" w
       _ = outsider.post_call(removing(post_in(outsider, id), 1))
     }
   })
+}
+
+test "other members can't tell what an appeal's grounds or reason say" with scenarios {
+  set_time_limit(5m)
+  two_worlds.run(play_when_open, worlds => {
+    (owner, (mo, _)) = (signed_in("owner"), invited("mo", :moderator))
+    (ann, bo) = (joined("ann"), joined("bo"))
+    ids = List.filled_by(3, _ => removed(mo, started(ann), 2))
+    _ = worlds.secretly_either(
+      owner: ann,
+      outsiders: [bo, anonymous()],
+      () => appeal_and_decide(ann, owner, ids, "turnip"),
+      () => appeal_and_decide(ann, owner, ids, "radish"),
+    )
+
+    for id in ids {
+      _ = bo.post_call(Server.removal_log.appeal_against(id))
+      _ = bo.post_call(Server.appeals.add(id, "It was a turnip."))
+      _ = bo.post_call(Server.appeals.decide(id, :allow, "It was no turnip."))
+    }
+  })
+}
+
+fn appeal_and_decide(author: TestClient, decider: TestClient, ids: [Text], word: Str) -> Reply {
+  for id in ids { author.send(Server.appeals.add(id, "It was a {word}.")) }
+  decider.send(Server.appeals.decide(ids[0], :uphold, "It was no {word}."))
+  decider.send(Server.appeals.decide(ids[1], :change_rule(1), "It was no {word}."))
+  decider.post_call(Server.appeals.decide(ids[2], :allow, "It was no {word}."))
 }
 
 fn report_and_edit_away(

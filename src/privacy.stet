@@ -29,6 +29,7 @@ pub type Query =
   | own_removals(Now)
   | appeals(page: Int)
   | appeal_count
+  | appeal(id: Text)
 
 // Adding, replacing or clearing a report or its copy makes no difference to any of those queries,
 // whoever asks.
@@ -66,6 +67,7 @@ pub fn a_report_changes_no_reply(
     :own_removals(now) => agree(before, after, db => removal_log.recent_own(user, db, now))
     :appeals(page) => agree(before, after, db => appeal_queue.waiting(user, db, page))
     :appeal_count => agree(before, after, db => appeal_queue.waiting_count(user, db))
+    :appeal(id) => agree(before, after, db => removal_log.appeal_against(user, db, id))
   }
 }
 

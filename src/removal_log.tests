@@ -1,7 +1,8 @@
 import test_tabs { css }
 import server/scenarios { TestClient, day, wait }
 import ./account { joined }
-import ./club { opened }
+import ./appeals { Trial, deciding, go_to, no_sale, spade_offered }
+import ./club { march, opened }
 import ./main { play }
 import ./posts { edit_first_post, post_in, started }
 import ./removals { Forum, after_the_rules_changed, remove_first_post, restore_first_post }
@@ -79,5 +80,62 @@ test "an author is told of a removal for a week, unless it's overturned" with sc
     tab.close()
     wait(day + 1m)
     expect ann.send(Server.removal_log.recent_own()).is_empty()
+  })
+}
+
+// ## Appeals
+
+test "the log shows everyone an appeal's outcome, and only some its grounds and reason"
+    with scenarios, test_tabs {
+  play(() => {
+    trial = spade_offered()
+    id = trial.appeal_spade()
+    bo = trial.bo.open_tab("/removals")
+    expect bo.texts(css(".appeal-cell > *")) == ["Waiting"]
+    go_to(march(4))
+    trial.max.send(deciding(id, :allow))
+    go_to(march(12))
+    bo.reload()
+    expect bo.texts(css(".appeal-cell > *")) == ["Allowed by max", "Mar 4, 2027"]
+    expect bo.texts(css("tbody .badge")) == ["Overturned by max"]
+    bo.visit("/removals/{id}")
+    expect bo.is_visible("Only the post's author and the moderators can read an appeal.")
+
+    for reader in [trial.ann, trial.mo] {
+      tab = reader.open_tab("/removals")
+      tab.click("Read the appeal")
+      expect tab.texts(css(".appeal :is(strong, p)"))
+        == ["Appealed on Mar 3, 2027", "It was a gift.", "Allowed by max on Mar 4, 2027", no_sale]
+    }
+  })
+}
+
+// Ann has appealed five removals under rule 2. From the oldest, they were upheld and then
+// overturned, conceded, changed to rule 1 and allowed, and the last is waiting.
+fn member_after_five_appeals() -> TestClient {
+  Trial { owner, mo, max, ann, bo, .. } = spade_offered("Pacific/Honolulu")
+  thread_ids = List.filled_by(5, _ => started(ann))
+  ids = thread_ids.map(thread => appeals.removed(mo, thread, 2))
+  for id in ids { ann.send(Server.appeals.add(id, "It was a gift.")) }
+  max.send(deciding(ids[0], :uphold))
+  restore_first_post(owner, thread_ids[0])
+  restore_first_post(mo, thread_ids[1])
+  max.send(deciding(ids[2], :change_rule(1)))
+  owner.send(deciding(ids[3], :allow))
+  bo
+}
+
+test "the log shows each appeal's outcome beside its removal's" with scenarios, test_tabs {
+  play(() => {
+    tab = member_after_five_appeals().open_tab("/removals")
+    expect tab.texts(css("tbody .badge, .appeal-cell span")) == [
+      "Stands",
+      "Stands", "Waiting",
+      "Overturned by Owner", "Allowed by Owner",
+      "Overturned by max", "Rule changed by max",
+      "Overturned by mo", "Conceded by mo",
+      "Overturned by Owner", "Removal upheld by max",
+    ]
+    expect tab.texts(css(".appeal-cell small")) == List.filled(4, Text("Feb 28, 2027"))
   })
 }

@@ -8,7 +8,7 @@ import ./account
 import ./roles { Role }
 import ./rulebook { Citation }
 import ./shown_appeals { ShownAppeal }
-import ./state { Content, Post, PostKey, State }
+import ./state { Content, Post, PostKey, Removal, State }
 
 pub type PostAction = access.PostAction
 
@@ -94,6 +94,10 @@ fn shown_removal(db: State, user: User, key: PostKey) -> ShownRemoval? {
   claim (result is not none) == db.has_standing_removal(key)
 
   (id, removal) = try db.removals.find(it => it.standing, key)
+  notice_of(db, user, id, removal)
+}
+
+pub fn notice_of(db: State, user: User, id: Text, removal: Removal) -> ShownRemoval {
   ShownRemoval {
     id,
     cited: rulebook.citation(db, removal.cites.0, removal.cites.1),
@@ -101,7 +105,7 @@ fn shown_removal(db: State, user: User, key: PostKey) -> ShownRemoval? {
     removed_at: removal.removed_at,
     note: access.note(db, user, removal),
     last_day_to_appeal: access.last_day_to_appeal(db, user, id, removal),
-    appeal: shown_appeals.in_full(db, user, id, key),
+    appeal: shown_appeals.in_full(db, user, id, removal.post),
   }
 }
 

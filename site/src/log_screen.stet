@@ -1,9 +1,13 @@
-// The log of removals.
+// The log of removals, and the record of one appeal.
+import icons { Icon }
 import locale
 import extra/data_table { DataTable }
+import ../../src/club
 import ../../src/removal_log { LogEntry }
+import ./appeal_notice
 import ./layout { Shell }
 import ./post_card
+import ./removal_notice { RemovalNotice }
 
 view LogScreen() at "/removals" in Shell {
   live entries = await Server.removal_log.all()
@@ -13,6 +17,7 @@ view LogScreen() at "/removals" in Shell {
     data_table.column("removed_on", "Removed"),
     data_table.column("moderator", "Moderator", filter: true),
     data_table.column("outcome", "Outcome", filter: true),
+    data_table.column("appeal", "Appeal", filter: true, cell_class: "wrap"),
   ]
   live table = data_table.table(@entries, entry => entry.id, @columns)
 
@@ -31,6 +36,7 @@ view LogScreen() at "/removals" in Shell {
           "rule_title" => <RuleCell entry={entry}/>
           "removed_on" => "{locale.date(entry.removed_on)}"
           "outcome" => <OutcomeCell overturned_by={entry.overturned_by}/>
+          "appeal" => <AppealCell entry={entry}/>
           else => "{@table.cell_text(entry, field)}"
         }
       }
@@ -58,4 +64,41 @@ view OutcomeCell(overturned_by: Text?) {
   } else {
     <span class="badge">"Stands"</span>
   }
+}
+
+view AppealCell(entry: LogEntry) {
+  status = entry.appeal else return
+
+  <div class="appeal-cell">
+    match status {
+      :waiting => <span>"Waiting"</span>
+      :closed(outcome, moderator, day) => {
+        <span>"{appeal_notice.outcome_label(outcome)} by {moderator}"</span>
+        <small class="muted">{locale.date(day)}</small>
+      }
+    }
+    if entry.may_read_appeal { <a href="/removals/{entry.id}">"Read the appeal"</a> }
+  </div>
+}
+
+view AppealRecordScreen(id: Text) at "/removals/{id}" in Shell {
+  live about = await Server.club.about()
+  live record = await Server.removal_log.appeal_against(id)
+  live entry = @record.entry
+
+  <title>"{@entry.author}'s appeal"</title>
+
+  open_club = @about else return
+
+  <div class="stack reading">
+    <a class="back" href="/removals"><Icon name={icons.arrow_left}/>"All removals"</a>
+    <h1>"{@entry.author}'s appeal"</h1>
+    <article class="card stack">
+      <header class="row">
+        <PostCell entry={@entry}/>
+        <div class="end"><OutcomeCell overturned_by={@entry.overturned_by}/></div>
+      </header>
+      <RemovalNotice removal={@record.removal} content={none} time_zone={open_club.time_zone}/>
+    </article>
+  </div>
 }

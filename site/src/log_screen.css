@@ -1,0 +1,1 @@
+.appeal-cell { display: grid; padding-block: .25rem }
