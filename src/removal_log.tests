@@ -139,3 +139,32 @@ test "the log shows each appeal's outcome beside its removal's" with scenarios, 
     expect tab.texts(css(".appeal-cell small")) == List.filled(4, Text("Feb 28, 2027"))
   })
 }
+
+test "the rulebook counts each wording's appeals, and those that were won"
+    with scenarios, test_tabs {
+  play(() => {
+    tab = member_after_five_appeals().open_tab("/rules")
+    expect tab.texts(css("#rule-1 .tally :is(strong, small)")) == ["1 removal"]
+    expect tab.texts(css("#rule-2 .tally :is(strong, small)"))
+      == ["1 removal", "Not counting 4 overturned", "5 appeals, 3 won"]
+  })
+}
+
+test "a removal counts while its appeal waits, and restoring an upheld one wins nothing"
+    with scenarios, test_tabs {
+  decision = each(appeals.Decision.uphold, :allow, :change_rule(1))
+  play(() => {
+    trial = spade_offered()
+    id = trial.appeal_as_rules_change()
+    (tab, tally) = (trial.bo.open_tab("/rules"), css("#rule-2 .tally :is(strong, small)"))
+    expect tab.texts(tally) == ["1 removal", "1 appeal, 0 won"]
+
+    trial.max.send(deciding(id, decision))
+    if decision is :uphold { restore_first_post(trial.owner, trial.thread) }
+    tab.reload()
+    won = if decision is :uphold { 0 } else { 1 }
+    expect tab.texts(tally) == ["No removals", "Not counting 1 overturned", "1 appeal, {won} won"]
+    founding = if decision is :change_rule(_) { "1 removal" } else { "No removals" }
+    expect tab.texts(css("#rule-1 .tally :is(strong, small)")) == ["No removals", founding]
+  })
+}

@@ -18,6 +18,8 @@ pub data Version {
   standing: Standing,
   removals: Int,  // This leaves out those that were overturned.
   overturned: Int,
+  appealed: Int,
+  appeals_won: Int,
 }
 
 // The oldest version comes first.
@@ -26,7 +28,7 @@ pub data Rule { key number: Int, versions: List<Version> }
 // A rule as it was worded on some day.
 pub data Citation { key rule: Int, starts_on: Date, wording: Wording }
 
-// Gives every wording and repeal, with its dates and its count of removals.
+// Gives every wording and repeal, with its dates and its counts of removals and appeals.
 export query history(_user: User, db: State, now: Now) -> List<Rule> {
   claim succeeds
   claim if succeeds {
@@ -127,7 +129,7 @@ fn version_of(
 
   starts_on = key.1
   last_day = if next_start is some(next) { some(day_before(next)) } else { none }
-  (removals, overturned) = tally(db, key)
+  Tally { removals, overturned, appealed, appeals_won } = tally(db, key)
   Version {
     starts_on,
     last_day,
@@ -136,13 +138,19 @@ fn version_of(
     standing: standing_on(today, starts_on, last_day),
     removals,
     overturned,
+    appealed,
+    appeals_won,
   }
 }
 
-// Returns how many of the removals that cite a wording still stand, and how many were overturned.
-fn tally(db: State, cited: RevisionKey) -> (Int, Int) {
-  claim result.0 == count_citing(db, cited, is_overturned: false)
-  claim result.1 == count_citing(db, cited, is_overturned: true)
+data Tally { removals: Int, overturned: Int, appealed: Int, appeals_won: Int }
+
+// Counts the removals that cite a wording.
+fn tally(db: State, cited: RevisionKey) -> Tally {
+  claim result.removals == count_citing(db, cited, is_overturned: false)
+  claim result.overturned == count_citing(db, cited, is_overturned: true)
+  claim result.appealed == count_appealed(db, cited)
+  claim result.appeals_won == count_won(db, cited)
 
   rows = db.removals.all_with_key(it => it.cites, cited).to_list()
 
@@ -159,7 +167,12 @@ fn tally(db: State, cited: RevisionKey) -> (Int, Int) {
   }
 
   prove is_permutation(rows, citing)
-  (rows.count(row => row.1.overturned is none), rows.count(row => row.1.overturned is not none))
+  Tally {
+    removals: rows.count(row => row.1.overturned is none),
+    overturned: rows.count(row => row.1.overturned is not none),
+    appealed: rows.count(row => db.appeals.has(row.0)),
+    appeals_won: rows.count(row => db.appeals.get(row.0)?.is_won() == true),
+  }
 }
 
 fn day_before(date: Date) -> Date {

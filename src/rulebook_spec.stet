@@ -8,6 +8,8 @@ spec fn matches_the_record(db: State, rule: Int, version: Version) -> Bool {
     and version.announced_on == saved.announced_on
     and version.removals == count_citing(db, key, is_overturned: false)
     and version.overturned == count_citing(db, key, is_overturned: true)
+    and version.appealed == count_appealed(db, key)
+    and version.appeals_won == count_won(db, key)
 }
 
 // A wording's dates cover just the days that it's in force, and it's current if today is one.
@@ -37,5 +39,17 @@ spec fn is_next_start(db: State, rule: Int, starts_on: Date, next_start: Date?) 
 spec fn count_citing(db: State, cited: RevisionKey, is_overturned: Bool) -> Int {
   db.removals.entries().count(((_, removal)) => {
     removal.cites == cited and (removal.overturned is not none) == is_overturned
+  })
+}
+
+spec fn count_appealed(db: State, cited: RevisionKey) -> Int {
+  db.removals.entries()
+    .count(((id, removal)) => { removal.cites == cited and db.appeals.row(id) is not none })
+}
+
+spec fn count_won(db: State, cited: RevisionKey) -> Int {
+  db.removals.entries().count(((id, removal)) => {
+    removal.cites == cited
+      and db.appeals.row(id)?.closing?.outcome is some(:allowed | :rule_changed | :conceded)
   })
 }

@@ -93,6 +93,9 @@ view Tally(version: Version, most_removals: Int) {
     if version.overturned > 0 {
       <small>"Not counting {version.overturned} overturned"</small>
     }
+    if version.appealed > 0 {
+      <small>"{version.appealed.with_noun("appeal", "appeals")}, {version.appeals_won} won"</small>
+    }
   </div>
 }
 
