@@ -35,6 +35,9 @@ pub LogEntry is fields.Fields
 
 const week = 168h
 
+// This allows for the rest of the removal's own day, and for a change of the clocks.
+const longest_time_to_appeal = 24h * (state.days_to_appeal + 2)
+
 // Gives the newest first.
 export query all(user: User, db: State) -> List<LogEntry> {
   db.removals.all().reversed().to_list().map(((id, removal)) => entry(db, user, id, removal))
@@ -61,18 +64,37 @@ export query appeal_against(user: User, db: State, id: Text) -> AppealRecord {
   }
 }
 
-// Gives the removals of the user's own posts in the past week, unless they've been overturned.
-export query recent_own(user: User, db: State, now: Now) -> List<LogEntry> {
-  var entries = List<LogEntry>()
+pub data OwnRemoval { entry: LogEntry, last_day_to_appeal: Date?, reason: Text? }
+
+// Gives the removals that belong on the user's first screen, with the newest first.
+export query recent_own(user: User, db: State, now: Now) -> List<OwnRemoval> {
+  var ids = db.appeals.all_with_key(it => it.author, user.id).keys()
   for row in db.removals.all().reversed() {
     removal = row.value()
-    if now - removal.removed_at > week { break }
-    if removal.overturned is none and access.is_author(db, user, removal.post) {
-      entries.push(entry(db, user, row.key(), removal))
+    if now - removal.removed_at > longest_time_to_appeal { break }
+    if access.is_author(db, user, removal.post) and not db.appeals.has(row.key()) {
+      ids.push(row.key())
     }
   }
 
-  entries
+  ids.sorted().reversed().filter_map(id => own_removal(db, user, id, now))
+}
+
+// Returns none once a removal has had its time on the first screen.
+fn own_removal(db: State, user: User, id: Text, now: Moment) -> OwnRemoval? {
+  removal = db.removals.get(id) else panic("no removal is ever deleted")
+  last_day_to_appeal = access.last_day_to_appeal(db, user, id, removal)
+  var reason: Text? = none
+  if db.appeals.get(id) is some(appeal) {
+    if appeal.closing is some(closing) and now - closing.at > week { return none }
+    reason = shown_appeals.reason_given(db, user, removal.post, appeal)
+  } else {
+    can_appeal = last_day_to_appeal is some(last_day) and db.day_at(now) <= last_day
+    is_news = removal.overturned is none and now - removal.removed_at <= week
+    if not can_appeal and not is_news { return none }
+  }
+
+  OwnRemoval { entry: entry(db, user, id, removal), last_day_to_appeal, reason }
 }
 
 fn entry(db: State, user: User, id: Text, removal: Removal) -> LogEntry {

@@ -65,7 +65,8 @@ test "an empty log says so" with scenarios, test_tabs {
   })
 }
 
-test "an author is told of a removal for a week, unless it's overturned" with scenarios, test_tabs {
+test "an author is told of a removal while they can appeal it, unless it's overturned"
+    with scenarios, test_tabs {
   play(() => {
     Forum { mo, ann, old_thread, .. } = after_the_rules_changed()
     disputed = started(ann)
@@ -78,7 +79,7 @@ test "an author is told of a removal for a week, unless it's overturned" with sc
       == ["mo removed your post of Mar 1 under rule 2, “No selling”."]
     expect mo.send(Server.removal_log.recent_own()).is_empty()
     tab.close()
-    wait(day + 1m)
+    wait(day * 9)
     expect ann.send(Server.removal_log.recent_own()).is_empty()
   })
 }
@@ -166,5 +167,81 @@ test "a removal counts while its appeal waits, and restoring an upheld one wins 
     expect tab.texts(tally) == ["No removals", "Not counting 1 overturned", "1 appeal, {won} won"]
     founding = if decision is :change_rule(_) { "1 removal" } else { "No removals" }
     expect tab.texts(css("#rule-1 .tally :is(strong, small)")) == ["No removals", founding]
+  })
+}
+
+// ## The first screen
+
+fn appeal_news(author: TestClient) -> List<Text> {
+  tab = author.open_tab("/")
+  news = tab.texts(css(".own-appeal"))
+  expect news.is_empty() == (tab.count(css(".own-removal")) == 0)
+  tab.close()
+  news
+}
+
+test "a removal stays on its author's first screen until their last day to appeal has ended"
+    with scenarios, test_tabs {
+  (time_zone, ahead_by) = each(("UTC", 0h), ("Pacific/Auckland", 13h))
+  play(() => {
+    trial = spade_offered(time_zone)
+    go_to(march(2), -ahead_by)
+    _ = appeals.removed(trial.mo, trial.thread, 2)
+    for date in [12, 16] {
+      go_to(march(date), 23h + 59m - ahead_by)
+      expect appeal_news(trial.ann) == ["Your last day to appeal is March 16, 2027."]
+    }
+
+    go_to(march(17), -ahead_by)
+    expect appeal_news(trial.ann).is_empty()
+  })
+}
+
+test "a removal that its author made stays on their first screen for a week" with scenarios {
+  play(() => {
+    owner = opened()
+    remove_first_post(owner, started(owner), 1)
+    wait(day * 7 - 1m)
+    [own] = owner.send(Server.removal_log.recent_own()) else never
+    expect own.last_day_to_appeal is none
+    wait(2m)
+    expect owner.send(Server.removal_log.recent_own()).is_empty()
+  })
+}
+
+test "an appeal stays on the first screen while it waits, and its outcome for a week"
+    with scenarios, test_tabs {
+  decided = each(4, 20)
+  play(() => {
+    trial = spade_offered()
+    id = trial.appeal_spade()
+    go_to(march(decided))
+    expect appeal_news(trial.ann) == ["Your appeal: Waiting for a decision."]
+
+    trial.max.send(deciding(id, :allow))
+    go_to(march(decided + 7), 11h + 59m)
+    expect appeal_news(trial.ann)
+      == ["Your appeal: Allowed by max on Mar {decided}, 2027.", "“{no_sale}”"]
+    expect appeal_news(trial.max).is_empty()
+    go_to(march(decided + 7), 12h + 1m)
+    expect appeal_news(trial.ann).is_empty()
+  })
+}
+
+test "an author is told of a concession, or that an upheld removal has been overturned"
+    with scenarios, test_tabs {
+  (is_upheld, news) = each(
+    (false, "Conceded by mo on Mar 3, 2027."),
+    (true, "Removal upheld by max on Mar 3, 2027. mo has since restored the post."),
+  )
+
+  play(() => {
+    trial = spade_offered()
+    id = trial.appeal_spade()
+    if is_upheld { trial.max.send(deciding(id, :uphold)) }
+    restore_first_post(trial.mo, trial.thread)
+    var expected: List<Text> = ["Your appeal: {news}"]
+    if is_upheld { expected.push("“{no_sale}”") }
+    expect appeal_news(trial.ann) == expected
   })
 }

@@ -25,6 +25,6 @@ pub fn in_full(db: State, user: User, id: Str, post: PostKey) -> ShownAppeal? {
   ShownAppeal { made_on: db.day_at(appeal.made_at), grounds, status: status(db, appeal), reason }
 }
 
-fn reason_given(db: State, user: User, post: PostKey, appeal: Appeal) -> Text? {
+pub fn reason_given(db: State, user: User, post: PostKey, appeal: Appeal) -> Text? {
   Text(try access.appeal_text(db, user, post, try appeal.closing?.reason))
 }

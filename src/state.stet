@@ -132,10 +132,11 @@ pub data Closing {
 // inside them. An appeal waits for as long as it has no closing.
 pub data Appeal { grounds: Private<Grounds>, made_at: Moment, closing: Closing? = none }
 
-pub data AppealIndexes { waiting_since: store.Index<Moment> }
+pub data AppealIndexes { author: store.Index<Text>, waiting_since: store.Index<Moment> }
 
 pub AppealIndexes is store.Indexes<Text, Appeal> {
   fn add_keys(edit self, _id: Text, appeal: Appeal) {
+    @author.add(appeal.grounds.owner)
     if appeal.closing is none { @waiting_since.add(appeal.made_at) }
   }
 }

@@ -28,7 +28,7 @@ view HomeScreen(cursor: Text = "") at "/" in Shell {
             <Icon name={icons.plus}/>"Start a thread"
           </a>
         </header>
-        <OwnRemovals entries={@own_removals}/>
+        if not @own_removals.is_empty() { <OwnRemovals removals={@own_removals}/> }
         <ComingChangesLink count={@coming.size}/>
         <Threads list={@list} cursor={cursor} time_zone={about.time_zone}/>
       </div>
