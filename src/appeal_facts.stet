@@ -18,6 +18,15 @@ pub fn State.is_impartial(self, user_id: Str, post: PostKey) -> Bool {
     and @removals.all_with_key(it => it.post, post).values().all(it => it.moderator_id != user_id)
 }
 
+// Returns the ids of everyone who isn't impartial about a post.
+pub fn State.involved_in(self, post: PostKey) -> List<Text> {
+  claim every user_id: Text { result.has(user_id) != @is_impartial(user_id, post) }
+
+  var ids = @removals.all_with_key(it => it.post, post).values().map(it => it.moderator_id)
+  if @posts.get(post) is some(saved) { ids.push(saved.author_id) }
+  ids
+}
+
 pub const days_to_appeal = 14
 
 pub fn State.last_day_to_appeal(self, removal: Removal) -> Date {

@@ -1,12 +1,12 @@
 import test_tabs { css }
 import time { Date }
-import server/scenarios { TestClient, kill, start, wait }
+import server/scenarios { TestClient, becomes_true, kill, start, wait }
 import ./account { signed_in }
 import ./appeals { Trial, deciding, go_to, no_sale, removed, spade, spade_offered }
 import ./changes
 import ./club { march }
 import ./main { play }
-import ./people { id_of }
+import ./people { id_of, pending }
 import ./posts { post_in, started }
 import ./removals { choose_rule, restore_first_post }
 
@@ -160,5 +160,35 @@ test "the queue has 30 appeals to a page" with scenarios, test_tabs {
     tab.type("Your reason", "It was rude.")
     tab.click("Uphold the removal")
     expect tab.texts(css(".grounds")) == grounds
+  })
+}
+
+test "an author is told if nobody can decide their appeal yet" with scenarios, test_tabs {
+  is_disabled = each(false, true)
+  play(() => {
+    Trial { owner, mo, .. } = spade_offered()
+    max_id = id_of(owner, "max")
+    _ = owner.send(
+      if is_disabled {
+        Server.people.set_disabled(max_id, true)
+      } else {
+        Server.people.set_role(max_id, :member)
+      }
+    )
+
+    _ = pending("cy", :moderator)
+    thread = started(mo)
+    id = removed(owner, thread, 1)
+    mo.send(Server.appeals.add(id, "It was kind."))
+    tabs = [mo.open_tab("/"), mo.open_tab("/threads/{thread}"), mo.open_tab("/removals/{id}")]
+    for tab in tabs {
+      expect tab.has_text(css(".no-decider"), "Nobody can decide it yet.")
+    }
+
+    _ = owner.send(Server.people.set_role(id_of(owner, "bo"), :moderator))
+    for tab in tabs {
+      expect becomes_true(5s, () => tab.count(css(".no-decider")) == 0)
+      expect tab.screen().contains("Waiting for a decision")
+    }
   })
 }

@@ -64,7 +64,12 @@ export query appeal_against(user: User, db: State, id: Text) -> AppealRecord {
   }
 }
 
-pub data OwnRemoval { entry: LogEntry, last_day_to_appeal: Date?, reason: Text? }
+pub data OwnRemoval {
+  entry: LogEntry,
+  last_day_to_appeal: Date?,
+  reason: Text?,
+  involved_ids: List<Text>,
+}
 
 // Gives the removals that belong on the user's first screen, with the newest first.
 export query recent_own(user: User, db: State, now: Now) -> List<OwnRemoval> {
@@ -94,7 +99,8 @@ fn own_removal(db: State, user: User, id: Text, now: Moment) -> OwnRemoval? {
     if not can_appeal and not is_news { return none }
   }
 
-  OwnRemoval { entry: entry(db, user, id, removal), last_day_to_appeal, reason }
+  involved_ids = db.involved_in(removal.post)
+  OwnRemoval { entry: entry(db, user, id, removal), last_day_to_appeal, reason, involved_ids }
 }
 
 fn entry(db: State, user: User, id: Text, removal: Removal) -> LogEntry {

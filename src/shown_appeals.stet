@@ -10,7 +10,14 @@ pub type AppealOutcome = state.AppealOutcome
 // Any member may know this much.
 pub type AppealStatus = waiting | closed(outcome: AppealOutcome, moderator: Text, day: Date)
 
-pub data ShownAppeal { made_on: Date, grounds: Text, status: AppealStatus, reason: Text? }
+// The page compares `involved_ids` with badges.all, to tell whether anyone is left to decide it.
+pub data ShownAppeal {
+  made_on: Date,
+  grounds: Text,
+  status: AppealStatus,
+  reason: Text?,
+  involved_ids: List<Text>,
+}
 
 pub fn status(db: State, appeal: Appeal) -> AppealStatus {
   closing = appeal.closing else return :waiting
@@ -22,7 +29,13 @@ pub fn in_full(db: State, user: User, id: Str, post: PostKey) -> ShownAppeal? {
   appeal = try db.appeals.get(id)
   grounds = try access.appeal_text(db, user, post, appeal.grounds)
   reason = reason_given(db, user, post, appeal)
-  ShownAppeal { made_on: db.day_at(appeal.made_at), grounds, status: status(db, appeal), reason }
+  ShownAppeal {
+    made_on: db.day_at(appeal.made_at),
+    grounds,
+    status: status(db, appeal),
+    reason,
+    involved_ids: db.involved_in(post),
+  }
 }
 
 pub fn reason_given(db: State, user: User, post: PostKey, appeal: Appeal) -> Text? {

@@ -21,7 +21,9 @@ pub view AppealOffer(removal: ShownRemoval, today: Date) {
   </div>
 
   // This stays open past the last midnight, so that they're told why it's refused.
-  if @is_appealing { <AppealDialog removal={removal} on.close={@is_appealing = false}/> }
+  if @is_appealing {
+    <AppealDialog removal={removal} on.close={@is_appealing = false}/>
+  }
 }
 
 view AppealDialog(removal: ShownRemoval, on.close) {

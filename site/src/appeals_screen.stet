@@ -23,7 +23,9 @@ view AppealsScreen(page: Int = 1) at "/appeals" in Shell {
   <div class="stack reading">
     <hgroup>
       <h1>"Appeals"</h1>
-      <p>"Appeals about posts that you didn't write and have never removed, with the longest wait first."</p>
+      <p>
+        "Appeals about posts that you didn't write and have never removed, with the longest wait first."
+      </p>
     </hgroup>
     if @waiting.is_empty() {
       <div class="empty"><Icon name={icons.scale}/><h2>"Nothing is waiting"</h2></div>
@@ -32,7 +34,9 @@ view AppealsScreen(page: Int = 1) at "/appeals" in Shell {
       open_club = @about else continue
       post = appealed.post
       <div class="stack appealed">
-        <h2><a href={post_card.address(post.thread_id, post.number)}>{appealed.thread_title}</a></h2>
+        <h2>
+          <a href={post_card.address(post.thread_id, post.number)}>{appealed.thread_title}</a>
+        </h2>
         <PostCard post={post} about={open_club} staff={@staff} shows_removed_text={true}/>
         <div class="actions">
           for choice in Choice.all {
@@ -50,6 +54,11 @@ view AppealsScreen(page: Int = 1) at "/appeals" in Shell {
     }
   </div>
   if @deciding is some((appealed, choice)) {
-    <DecisionDialog id={appealed.id} post={appealed.post} choice={choice} on.close={@deciding = none}/>
+    <DecisionDialog
+      id={appealed.id}
+      post={appealed.post}
+      choice={choice}
+      on.close={@deciding = none}
+    />
   }
 }

@@ -6,10 +6,10 @@ import ../../src/rulebook
 import ../../src/threads { ShownPost }
 import ./wordings { RuleChoices }
 
-pub table Choice | verb: Str | button: Str | effect: Str {
-  uphold | "Uphold" | "Uphold the removal" | "The removal will stand, and can't be appealed again."
-  allow | "Allow" | "Allow the appeal" | "The post will return, safe from this rule until it's edited."
-  change_rule | "Change the rule" | "Remove under this rule" | "Your removal will replace this one, with your reason as its note."
+pub table Choice | verb: Str         | button: Str              | effect: Str {
+  uphold         | "Uphold"          | "Uphold the removal"     | "The removal will stand, and can't be appealed again."
+  allow          | "Allow"           | "Allow the appeal"       | "The post will return, safe from this rule until it's edited."
+  change_rule    | "Change the rule" | "Remove under this rule" | "Your removal will replace this one, with your reason as its note."
 }
 
 pub view DecisionDialog(id: Text, post: ShownPost, choice: Choice, on.close) {
@@ -38,7 +38,9 @@ pub view DecisionDialog(id: Text, post: ShownPost, choice: Choice, on.close) {
             ruled_out={post.ruled_out}
           />
         }
-        if not @can_change { <p class="alert">"There's no other rule to change it to."</p> }
+        if not @can_change {
+          <p class="alert">"There's no other rule to change it to."</p>
+        }
       }
       <div>
         <label>

@@ -2,6 +2,7 @@
 import icons { Icon }
 import locale
 import extra/data_table { DataTable }
+import ../../src/badges
 import ../../src/club
 import ../../src/removal_log { LogEntry }
 import ./appeal_notice
@@ -84,6 +85,7 @@ view AppealCell(entry: LogEntry) {
 view AppealRecordScreen(id: Text) at "/removals/{id}" in Shell {
   live about = await Server.club.about()
   live record = await Server.removal_log.appeal_against(id)
+  live staff = await Server.badges.all()
   live entry = @record.entry
 
   <title>"{@entry.author}'s appeal"</title>
@@ -98,7 +100,12 @@ view AppealRecordScreen(id: Text) at "/removals/{id}" in Shell {
         <PostCell entry={@entry}/>
         <div class="end"><OutcomeCell overturned_by={@entry.overturned_by}/></div>
       </header>
-      <RemovalNotice removal={@record.removal} content={none} time_zone={open_club.time_zone}/>
+      <RemovalNotice
+        removal={@record.removal}
+        content={none}
+        staff={@staff}
+        time_zone={open_club.time_zone}
+      />
     </article>
   </div>
 }

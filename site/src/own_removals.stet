@@ -2,20 +2,23 @@
 // they may not go back to its thread.
 import icons { Icon }
 import locale
+import ../../src/badges { Badge }
 import ../../src/removal_log { OwnRemoval }
-import ./appeal_notice
+import ./appeal_notice { NoDeciderNote }
 import ./post_card
 
 pub view OwnRemovals(removals: List<OwnRemoval>) {
+  live staff = Server.badges.all()
+
   <div class="alert primary">
     <Icon name={icons.gavel}/>
     <div class="stack" style.gap=".75rem">
-      for own in removals key own.entry.id { <OwnRemovalRow own={own}/> }
+      for own in removals key own.entry.id { <OwnRemovalRow own={own} staff={@staff}/> }
     </div>
   </div>
 }
 
-view OwnRemovalRow(own: OwnRemoval) {
+view OwnRemovalRow(own: OwnRemoval, staff: List<Badge>?) {
   entry = own.entry
 
   <div class="stack" style.gap=".15rem">
@@ -37,6 +40,9 @@ view OwnRemovalRow(own: OwnRemoval) {
           " {name} has since restored the post."
         }
       </span>
+    }
+    if entry.appeal == :waiting and staff is some(serving) {
+      <NoDeciderNote involved_ids={own.involved_ids} staff={serving}/>
     }
     if own.reason is some(reason) { <span class="own-appeal post-body">"“{reason}”"</span> }
   </div>

@@ -19,7 +19,13 @@ pub fn address(thread_id: Str, number: Int) -> Href {
   "/threads/{thread_id}?page={paging.page_of(number)}#post-{number}"
 }
 
-pub view PostCard(post: ShownPost, about: OpenClub, staff: List<Badge>, shows_removed_text: Bool = false, ...article) {
+pub view PostCard(
+  post: ShownPost,
+  about: OpenClub,
+  staff: List<Badge>,
+  shows_removed_text: Bool = false,
+  ...article,
+) {
   // The action whose form is open.
   var doing: PostAction? = none
 
@@ -33,7 +39,13 @@ pub view PostCard(post: ShownPost, about: OpenClub, staff: List<Badge>, shows_re
   <article class="card post" tabindex="-1" ...>
     <Byline post={post} staff={staff} time_zone={about.time_zone}/>
     if post.removal is some(removal) {
-      <RemovalNotice removal={removal} content={post.content} is_open={shows_removed_text} time_zone={about.time_zone}/>
+      <RemovalNotice
+        removal={removal}
+        content={post.content}
+        staff={staff}
+        is_open={shows_removed_text}
+        time_zone={about.time_zone}
+      />
       <AppealOffer removal={removal} today={about.today} key={removal.id}/>
     } else if post.content is some(content) {
       if @doing == :update {

@@ -30,7 +30,12 @@ pub view RemovalDialog(post: ShownPost, on.close) {
         <p class="post-body">{post.content?.body else ""}</p>
       </div>
       if @in_force is some(choices) {
-        <RuleChoices legend={question(post)} choices={choices} ruled_out={post.ruled_out} key={post.judged_on}/>
+        <RuleChoices
+          legend={question(post)}
+          choices={choices}
+          ruled_out={post.ruled_out}
+          key={post.judged_on}
+        />
       }
       <div>
         <label>"Note to the author (optional)" <input name="note" autocomplete="off"/></label>

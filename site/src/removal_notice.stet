@@ -1,12 +1,19 @@
 // What stands in a removed post's place.
 import icons { Icon }
 import locale
+import ../../src/badges { Badge }
 import ../../src/posts { Content }
 import ../../src/threads { ShownRemoval }
 import ./appeal_notice { AppealNotice }
 import ./wordings { CitedRule }
 
-pub view RemovalNotice(removal: ShownRemoval, content: Content?, time_zone: Str, is_open: Bool = false) {
+pub view RemovalNotice(
+  removal: ShownRemoval,
+  content: Content?,
+  staff: List<Badge>,
+  time_zone: Str,
+  is_open: Bool = false,
+) {
   <div class="removal">
     <p class="verdict">
       <Icon name={icons.gavel}/>
@@ -29,5 +36,5 @@ pub view RemovalNotice(removal: ShownRemoval, content: Content?, time_zone: Str,
       </div>
     </details>
   }
-  if removal.appeal is some(appeal) { <AppealNotice appeal={appeal}/> }
+  if removal.appeal is some(appeal) { <AppealNotice appeal={appeal} staff={staff}/> }
 }
