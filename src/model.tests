@@ -4,6 +4,8 @@ import calls { Edit, Seen }
 import time { Date }
 import server/scenarios { Reply, TestClient, day, kill, start, wait }
 import ./account { signed_in }
+import ./appeal_queue
+import ./appeals { Decision }
 import ./changes { Change, be_kinder, no_politics }
 import ./club { be_kind, march, no_selling }
 import ./main { play }
@@ -19,6 +21,7 @@ type Person = owner | mo | ann
 type RuleNumber = Int where 1 <= it <= 3
 type Pick = Int where 0 <= it <= 2  // This counts back from the newest, and wraps around.
 type Days = Int where 7 <= it <= 9  // These lie on both sides of the shortest notice.
+type Verdict = uphold | allow | change_to(RuleNumber)
 
 type Step =
   | reply(Person)
@@ -27,6 +30,8 @@ type Step =
   | keep(Person, Pick)
   | remove(Person, Pick, RuleNumber)
   | overturn(Person, Pick)
+  | appeal(Person, Pick)
+  | decide(Person, Pick, Verdict)
   | reword(RuleNumber, Days)
   | call_off(Pick)
   | pass(Days)
@@ -41,9 +46,19 @@ data ModelPost {
   body: Text,
   judged_on: Date,
   reported_bodies: Map<Person, Text> = Map(),
+  rules_beaten: List<Int> = [],
 }
 
-data ModelRemoval { post: Int, cited: ModelRevision, stands: Bool = true }
+type Stage = unappealed | waiting | upheld | allowed | rule_changed | conceded
+
+data ModelRemoval {
+  post: Int,
+  cited: ModelRevision,
+  made_by: Person,
+  made_on: Date,
+  stands: Bool = true,
+  stage: Stage = :unappealed,
+}
 
 // This starts as `after_the_rules_changed` leaves the forum. Every post is in its one thread.
 data Model {
@@ -52,6 +67,7 @@ data Model {
     ModelPost { author: :ann, body: "They ate my beans.", judged_on: march(1) },
   ],
   removals: List<ModelRemoval> = [],
+  appealed: List<Int> = [],  // These are places in `removals`, in the order of their appeals.
   revisions: List<ModelRevision> = [
     ModelRevision { rule: 1, starts_on: march(1), wording: be_kind },
     ModelRevision { rule: 2, starts_on: march(1), wording: no_selling },
@@ -69,8 +85,46 @@ fn Model.removal_of(self, post: Int) -> ModelRemoval? {
   @removals.first_where(removal => removal.post == post and removal.stands)
 }
 
+fn Model.may_decide(self, person: Person, removal: ModelRemoval) -> Bool {
+  removal.stage is :waiting
+    and person != :ann
+    and person != @posts[removal.post].author
+    and not @removals.any(it => it.post == removal.post and it.made_by == person)
+}
+
+// Returns the removal that would be made, or none if the post can't be removed under that rule.
+fn Model.new_removal(self, person: Person, post: Int, rule: Int) -> ModelRemoval? {
+  cited = try @latest(rule, @posts[post].judged_on)
+  if cited.wording is none or @posts[post].rules_beaten.has(rule) { return none }
+  ModelRemoval { post, cited, made_by: person, made_on: @today }
+}
+
+fn Model.win(edit self, at: Int, stage: Stage) {
+  @removals[at].stage = stage
+  @removals[at].stands = false
+  @posts[@removals[at].post].rules_beaten.push(@removals[at].cited.rule)
+}
+
 test "the server agrees with a plain model of the forum" (steps: Steps) with scenarios {
   set_time_limit(5m)
+  compare_steps(steps)
+}
+
+// Generated steps seldom get this far by themselves.
+test "the server agrees with the model after an appeal" (steps: Steps) with scenarios {
+  set_time_limit(5m)
+  next = each(
+    Step.restart,
+    :overturn(:mo, 0),
+    :decide(:owner, 0, :uphold),
+    :decide(:owner, 0, :allow),
+    :decide(:owner, 0, :change_to(1)),
+  )
+  opening: List<Step> = [:remove(:mo, 0, 2), :appeal(:ann, 0), next]
+  compare_steps(opening + steps)
+}
+
+fn compare_steps(steps: [Step]) {
   play(() => {
     forum = after_the_rules_changed()
     var model = Model {}, clients = [forum.owner, forum.mo, forum.ann]
@@ -84,6 +138,7 @@ test "the server agrees with a plain model of the forum" (steps: Steps) with sce
 
       for person in Person.all {
         compare_posts(model, person, clients[Int(person)], forum.old_thread)
+        compare_appeals(model, person, clients[Int(person)])
       }
 
       compare_rulebook(model, clients[Int(Person.ann)])
@@ -131,22 +186,33 @@ fn take_step(edit model: Model, clients: [TestClient], thread: Text, step: Step,
     }
     :remove(person, pick, rule) => {
       at = picked(pick, model.posts.size)
-      cited = model.latest(rule, model.posts[at].judged_on)
+      removal = model.new_removal(person, at, rule)
       call = removing(post_in(owner, thread, at + 1), rule)
-      is_allowed = person != :ann and model.removal_of(at) is none and cited?.wording is not none
+      is_allowed = person != :ann and model.removal_of(at) is none and removal is not none
       if agreed(clients[Int(person)].post_call(call), is_allowed) {
-        model.removals.push(ModelRemoval { post: at, cited: cited else never })
+        model.removals.push(removal else never)
         if model.posts[at].author != person { model.posts[at].reported_bodies = Map() }
       }
     }
     :overturn(person, pick) => if not model.removals.is_empty() {
       at = picked(pick, model.removals.size)
-      call = Server.removals.overturn(owner.send(Server.removal_log.all()).reversed()[at].id)
+      call = Server.removals.overturn(removal_id(owner, at))
       author = model.posts[model.removals[at].post].author
-      is_allowed = person != :ann and person != author and model.removals[at].stands
+      is_waiting = model.removals[at].stage is :waiting
+      is_allowed = person != :ann
+        and person != author
+        and model.removals[at].stands
+        and (not is_waiting or model.removals[at].made_by == person)
       if agreed(clients[Int(person)].post_call(call), is_allowed) {
         model.removals[at].stands = false
+        if is_waiting { model.win(at, :conceded) }
       }
+    }
+    :appeal(person, pick) => if not model.removals.is_empty() {
+      appeal(edit model, person, clients[Int(person)], picked(pick, model.removals.size))
+    }
+    :decide(person, pick, verdict) => if not model.removals.is_empty() {
+      decide(edit model, person, clients[Int(person)], picked(pick, model.removals.size), verdict)
     }
     :reword(rule, days) => {
       (wording, starts_on) = (Wording { title: "Reworded", text }, later(model.today, days))
@@ -179,6 +245,49 @@ fn take_step(edit model: Model, clients: [TestClient], thread: Text, step: Step,
   }
 }
 
+fn appeal(edit model: Model, person: Person, client: TestClient, at: Int) {
+  removal = copy model.removals[at]
+  is_allowed = removal.stands
+    and removal.stage is :unappealed
+    and model.posts[removal.post].author == person
+    and removal.made_by != person
+    and model.today <= later(removal.made_on, 14)
+  if agreed(client.post_call(Server.appeals.add(removal_id(client, at), "Unfair.")), is_allowed) {
+    model.removals[at].stage = :waiting
+    model.appealed.push(at)
+  }
+}
+
+fn decide(edit model: Model, person: Person, client: TestClient, at: Int, verdict: Verdict) {
+  removal = copy model.removals[at]
+  decision: Decision = match verdict {
+    :uphold => :uphold
+    :allow => :allow
+    :change_to(rule) => :change_rule(rule)
+  }
+
+  var decided = copy model, is_allowed = model.may_decide(person, removal)
+  match verdict {
+    :uphold => decided.removals[at].stage = :upheld
+    :allow => decided.win(at, :allowed)
+    :change_to(rule) => {
+      decided.win(at, :rule_changed)
+      if decided.new_removal(person, removal.post, rule) is some(replacement) {
+        decided.removals.push(replacement)
+      } else {
+        is_allowed = false
+      }
+    }
+  }
+
+  call = Server.appeals.decide(removal_id(client, at), decision, "On balance.")
+  if agreed(client.post_call(call), is_allowed) { model = decided }
+}
+
+fn removal_id(client: TestClient, at: Int) -> Text {
+  copy client.send(Server.removal_log.all()).reversed()[at].id
+}
+
 // Expects that the server accepted the call just if the model allows it, and returns whether it
 // did.
 fn agreed(reply: Reply, is_allowed: Bool) -> Bool {
@@ -199,6 +308,7 @@ fn compare_posts(model: Model, person: Person, client: TestClient, thread: Text)
     expect if may_read { shown[at].content?.body == post.body } else { shown[at].content is none }
     expect shown[at].removal?.cited.wording == removal?.cited.wording
     expect shown[at].judged_on == post.judged_on
+    expect shown[at].ruled_out == post.rules_beaten
     expect time.date(shown[at].edited_at else shown[at].written_at) == post.judged_on
     if person != :ann and person != post.author and post.reported_bodies.size > 0 {
       var copies = List<Text>()
@@ -222,6 +332,25 @@ fn compare_posts(model: Model, person: Person, client: TestClient, thread: Text)
   }
 }
 
+fn compare_appeals(model: Model, person: Person, client: TestClient) {
+  log = client.send(Server.removal_log.all()).reversed()
+  expect log.size == model.removals.size
+  for at, removal in model.removals {
+    expect removal.stage.name == match log[at].appeal {
+      none => "unappealed"
+      some(:waiting) => "waiting"
+      some(:closed(outcome, _, _)) => outcome.name
+    }
+
+    is_party = person != :ann or model.posts[removal.post].author == person
+    expect log[at].may_read_appeal == (is_party and removal.stage is not :unappealed)
+  }
+
+  if person == :ann { return }
+  queue = model.appealed.filter(at => model.may_decide(person, model.removals[at]))
+  expect client.send(Server.appeal_queue.waiting(1)).map(it => it.id) == queue.map(at => log[at].id)
+}
+
 fn compare_rulebook(model: Model, client: TestClient) {
   for date in Set.of(model.posts.map(post => post.judged_on) + [model.today]) {
     offered = client.send(Server.rulebook.on_day(date)).map(cited => cited.wording)
@@ -235,5 +364,8 @@ fn compare_rulebook(model: Model, client: TestClient) {
     citing = model.removals.filter(removal => removal.cited == revision)
     expect versions[at].removals == citing.count(removal => removal.stands)
     expect versions[at].overturned == citing.count(removal => not removal.stands)
+    expect versions[at].appealed == citing.count(removal => removal.stage is not :unappealed)
+    expect versions[at].appeals_won
+      == citing.count(removal => removal.stage is :allowed | :rule_changed | :conceded)
   }
 }
