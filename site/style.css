@@ -38,6 +38,9 @@ dialog.roomy { width: 40rem; max-width: calc(100vw - 1.5rem) }
 .own-name { max-width: 10rem }
 @media (max-width: 64rem) { .own-name { display: none } }
 
+/* On a phone that's held sideways, a moderator's links would push the account menu off the bar. */
+@media (48rem < width <= 64rem) { .shell nav.crowded svg { display: none } }
+
 /* Signing in */
 .lobby { max-width: 28rem }
 .lobby > hgroup { display: grid; justify-items: center; gap: .5rem; margin-top: 4vh; text-align: center }

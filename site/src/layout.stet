@@ -56,7 +56,7 @@ pub view Shell(children: view()) in Layout {
       <a class="brand" href="/">
         <Icon name={icons.scale}/><span>{@about?.name else app_name}</span>
       </a>
-      <nav>
+      <nav class.crowded={@me.is_moderator}>
         <a href="/" aria-current={current("threads")}>
           <Icon name={icons.messages_square}/>"Threads"
         </a>
