@@ -12,7 +12,7 @@ pub view AppealNotice(appeal: ShownAppeal, staff: List<Badge>) {
       <NoDeciderNote involved_ids={appeal.involved_ids} staff={staff}/>
     }
     if appeal.reason is some(reason) { <p class="post-body reason">{reason}</p> }
-    <small class="muted">"Only the author and moderators can read this."</small>
+    <small class="muted">"Only the author and moderators see grounds and reasons."</small>
   </div>
 }
 

@@ -28,7 +28,9 @@ pub view AppealOffer(removal: ShownRemoval, today: Date) {
 
 view AppealDialog(removal: ShownRemoval, on.close) {
   <dialog.AlertDialog class="roomy" aria-label="Appeal a removal" on.close={on.close()}>
+    // allow(unchecked-edit): it starts empty, and a second appeal is refused.
     <form
+      key={removal.id}
       on.submit={
         await Server.appeals.add(removal.id, form)
         await on.close()

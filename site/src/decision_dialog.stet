@@ -18,7 +18,9 @@ pub view DecisionDialog(id: Text, post: ShownPost, choice: Choice, on.close) {
   live can_change = @other_rules?.any(cited => not post.ruled_out.has(cited.rule)) == true
 
   <dialog.AlertDialog class="roomy" aria-label="Decide an appeal" on.close={on.close()}>
+    // allow(unchecked-edit): it starts empty, and a second decision is refused.
     <form
+      key={id}
       on.submit={
         match choice {
           :uphold => await Server.appeals.decide(id, :uphold, form)
