@@ -54,9 +54,18 @@ pub spec fn State.is_protected(self, post: PostKey, rule: Int) -> Bool {
 pub fn State.ruled_out(self, post: PostKey) -> List<Int> {
   claim every rule: Int { result.has(rule) == @is_protected(post, rule) }
 
-  @removals.all_with_key(it => it.post, post).to_list().filter_map(((id, removal)) => {
-    appeal = try @appeals.get(id)
-    is_unedited = appeal.closing?.post_edited_at == @posts.get(post)?.edited_at
-    if appeal.is_won() and is_unedited { some(removal.cites.0) } else { none }
+  edited_at = @posts.get(post)?.edited_at
+  rows = @removals.all_with_key(it => it.post, post).to_list()
+  prove every row in rows { @removals.row(row.0) == row.1 and row.1.post == post }
+  prove every id: Text {
+    if @removals.row(id) is some(removal) and removal.post == post { rows.has((id, removal)) }
+  }
+
+  beaten = rows.filter(row => {
+    @appeals.get(row.0) is some(appeal)
+      and appeal.is_won()
+      and appeal.closing?.post_edited_at == edited_at
   })
+
+  beaten.map(row => row.1.cites.0)
 }

@@ -1,5 +1,6 @@
 // An author's appeal against a removal. It goes by that removal's id.
 import calls
+import time
 import server/backend { Tx, User }
 import server/private_rows { Private }
 import ./access
@@ -11,8 +12,20 @@ pub type Grounds = state.Grounds
 pub type Reason = state.Reason
 
 export mutation add(user: User, edit db: State, edit tx: Tx, id: Text, grounds: Grounds) {
+  claim succeeds == is_appealable(old db, user, id, tx.now)
+  claim if succeeds { db.appeals.row(id)?.grounds == Private(user.id, grounds) }
+
   access.check_may_appeal(db, user, id, db.day_at(tx.now))
   db.appeals.insert(id, Appeal { grounds: Private(user.id, grounds), made_at: tx.now })
+}
+
+spec fn is_appealable(db: State, user: User, id: Text, now: Moment) -> Bool {
+  db.removals.row(id) is some(removal)
+    and db.posts.row(removal.post)?.author_id == user.id
+    and removal.moderator_id != user.id
+    and removal.overturned is none
+    and db.appeals.row(id) is none
+    and time.days_between(db.day_at(removal.removed_at), db.day_at(now)) <= 14
 }
 
 pub type Decision = uphold | allow | change_rule(to: Int)
@@ -28,7 +41,9 @@ export mutation decide(
 ) {
   removal = access.removal_to_review(db, user, id)
   check_waiting(db, id)
-  if removal.overturned is not none { panic("a removal stands while its appeal waits") }
+  if db.removals.find(it => it.standing, removal.post)?.0 != id {
+    panic("a removal stands while its appeal waits")
+  }
 
   if decision == :change_rule(removal.cites.0) {
     fail calls.invalid("Choose a different rule, or uphold the removal.")

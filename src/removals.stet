@@ -5,7 +5,7 @@ import server/backend { Tx, User }
 import ./access
 import ./appeals
 import ./reports
-import ./state { Content, Overturning, PostKey, Removal, State }
+import ./state { Content, CopyKey, Overturning, PostKey, Removal, ReportKey, State }
 
 pub type Note = state.Note
 
@@ -45,6 +45,22 @@ export mutation remove(
     and any from: Date { (old db).is_in_force(rule, from, day) }
   claim succeeds == (access.is_moderator(user) and is_as_seen and is_offered)
 
+  // It clears this post's reports and their copies, unless it's the moderator's own, and no others.
+  spec clears = (old db).posts.row(post)?.author_id != user.id
+  claim if succeeds {
+    every key: ReportKey {
+      db.reports.row(key)
+        == if clears and (key.0, key.1) == post { none } else { (old db).reports.row(key) }
+    }
+  }
+
+  claim if succeeds {
+    every key: CopyKey {
+      db.report_copies.row(key)
+        == if clears and (key.0, key.1) == post { none } else { (old db).report_copies.row(key) }
+    }
+  }
+
   Judged { thread_id, number, .. } = seen.value
   key = (thread_id, number)
   judged_on = access.post(db, user, key, :remove).judged_on
@@ -54,6 +70,9 @@ export mutation remove(
   )
 
   remove_under(user, edit db, edit tx, key, rule, note)
+
+  // A moderator who removes their own post still has to answer to the others for it.
+  if not access.is_author(db, user, key) { reports.clear(edit db, key) }
 }
 
 pub fn remove_under(user: User, edit db: State, edit tx: Tx, key: PostKey, rule: Int, note: Note) {
@@ -64,7 +83,9 @@ pub fn remove_under(user: User, edit db: State, edit tx: Tx, key: PostKey, rule:
     fail calls.invalid("This post won an appeal under rule {rule}, and hasn't been edited since.")
   }
 
-  db.removals.insert(tx.new_id(), Removal {
+  id = tx.new_id()
+  if db.appeals.has(id) { panic("a new id has no appeal") }
+  db.removals.insert(id, Removal {
     post: key,
     judged_on,
     cites: (rule, starts_on),
@@ -72,9 +93,6 @@ pub fn remove_under(user: User, edit db: State, edit tx: Tx, key: PostKey, rule:
     moderator_id: user.id,
     removed_at: tx.now,
   })
-
-  // A moderator who removes their own post still has to answer to the others for it.
-  if not access.is_author(db, user, key) { reports.clear(edit db, key) }
 }
 
 // This takes the removal and not the post, so a late call can't undo a newer removal.
