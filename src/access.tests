@@ -137,6 +137,7 @@ test "other members can't tell what an appeal's grounds or reason say" with scen
       () => appeal_and_decide(ann, owner, ids, "radish"),
     )
 
+    _ = bo.post_call(Server.account.rename(calls.Edit.of("bo", "Bo")))
     for id in ids {
       _ = bo.post_call(Server.removal_log.appeal_against(id))
       _ = bo.post_call(Server.appeals.add(id, "It was a turnip."))
@@ -204,15 +205,16 @@ fn set_up_users(name: Str) -> Customer {
   remove_first_post(owner, rude_thread, 1)
   restore_first_post(owner, rude_thread)
   remove_first_post(owner, started(user, "An advert from {name}."), 2)
+  (unwanted_id, _) = pending("unwanted-{name}")
+  _ = owner.send(Server.people.set_role(pending("waiting-{name}", :moderator).0, :member))
   appealed = removed(owner, started(user, "A gift from {name}."), 2)
   user.send(Server.appeals.add(appealed, "It was free, says {name}."))
-  clerk.send(Server.appeals.decide(appealed, :uphold, "It had a price, {name}."))
-  clerk.send(Server.people.withdraw(pending("unwanted-{name}").0))
-  _ = owner.send(Server.people.set_role(pending("waiting-{name}", :moderator).0, :member))
   clerk.send(Server.reports.add(rude_thread, 1, "Dull, {name}."))
   dull = clerk.send(Server.reports.waiting(1)).last() else never
   clerk.send(Server.reports.dismiss(calls.Seen.of(dull.complaint)))
   clerk.send(Server.reports.add(rude_thread, 1, "Still rude, {name}."))
+  clerk.send(Server.appeals.decide(appealed, :uphold, "It had a price, {name}."))
+  clerk.send(Server.people.withdraw(unwanted_id))
   Customer {
     people: [user],
     staff: [copy owner, copy clerk],  // They may see every user's data.
