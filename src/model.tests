@@ -162,6 +162,7 @@ fn take_step(edit model: Model, clients: [TestClient], thread: Text, step: Step,
       if agreed(clients[Int(person)].post_call(call), is_allowed) {
         model.posts[at].body = text
         model.posts[at].judged_on = model.today
+        model.posts[at].rules_beaten = []
       }
     }
     :report(person, pick) => {
