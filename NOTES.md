@@ -3,9 +3,10 @@
 ## Open questions
 The brief and the tickets are silent on these. Each says what the app does until the owner decides otherwise.
 
-- **Can the moderator who made a removal concede its appeal after they've been made a member?** No, since only a moderator restores a post. The appeal then has to be decided.
-- **If an author edits a post that has won an appeal, and then puts the old text back, is it protected again?** No. Any edit ends the protection.
-- **Can a post that has won an appeal still be reported?** Yes, since a report names no rule, and the others still apply.
+- **What does a quote show once the post that it quotes is removed?** The ticket says that a quote keeps its words, but only its author and the moderators can read a removed post, and that rule wins. Everyone else, including the reply's writer, gets the name, the link and the number of the rule. That's so even if the words are from before an edit. They return if the post does.
+- **Can a removed post be quoted by someone who may read it?** No, since members couldn't read the quote.
+- **Can a moderator take down words that are now only in a quote, because their author has edited them out?** Only by removing the reply or the quoted post, each under the rules of its own day.
+- **Should a quote show its author's role badge?** It doesn't. Its link leads to the post, which does.
 
 ## Rules that must always hold
 
@@ -31,6 +32,12 @@ The brief and the tickets are silent on these. Each says what the app does until
 - The times that a post shows are when it was really written and last edited.
 - No post or thread is ever deleted, even by its author, and a removed post can't be edited.
 - A member adds at most 200 posts a day, counting older ones that they've edited that day. That never stops an edit.
+
+### Quotes
+- A quote is words that its named author really wrote in that post, and nobody can alter them.
+- Being quoted never changes a post or the day that it's judged by.
+- A reply quotes at most one post, which is an earlier one in its own thread. Editing the reply never adds, changes or drops its quote.
+- A quote's words are shown only to someone who may read both the reply and the post that it quotes.
 
 ### Removals
 - Only a moderator or an owner removes or restores a post, and they do it in their own name.
@@ -70,6 +77,12 @@ The brief and the tickets are silent on these. Each says what the app does until
 - A corrected change needs a fresh week's notice.
 - A thread's title is part of its first post, and is edited and removed with it. The replies stay, and more can be added.
 - Saving a post without changing it isn't an edit, so it keeps its day.
+- A quote has its author's current name, a link to the post, and the first 300 characters of its text, with "…" if there was more. It leaves out a title and the post's own quote. Characters are counted as they are for a post's limit, so a separate accent is one.
+- A member may quote their own post. A reply with a quote still needs words of its own, and only those count toward its 10,000 characters.
+- A quote says "edited since" after any edit of its post that follows the reply, even one to the title or the rest of the text, or one that's undone.
+- If the 300 characters have changed between pressing Quote and sending, the reply is refused, its draft is kept, and the writer is shown the new ones. An edit that leaves them alone doesn't stop it. If the post has been removed meanwhile, the writer has to drop the quote or choose another.
+- The Quote button is only in a thread. A chosen quote and the draft both last from one of its pages to another.
+- A quote stands above its reply's words in the thread, on the Reports and Appeals screens, above each copy of what was reported, and while a moderator is removing the reply. A removed reply's quote is hidden along with its words.
 - Dates and times are shown in the club's time zone, wherever the reader is.
 - A moderator may remove their own post, under a rule and on the record like any other.
 - An overturned removal doesn't count toward its wording's total. The rulebook shows those separately.
@@ -86,10 +99,13 @@ The brief and the tickets are silent on these. Each says what the app does until
 - Each moderator's queue has the appeals that they may decide, 30 to a page, with the longest wait first. The wait runs from the appeal, and not from the removal.
 - If no moderator or owner may decide an appeal, its author is told so, on the post and on their first screen. Someone who is disabled, or has only been invited, doesn't count.
 - A decider can change the rule to any other of the post's day, except one under which it's protected by a won appeal. The reason becomes the new removal's note, and that removal can be appealed in turn.
+- A remover who has since been made a member can't concede, so the appeal has to be decided.
+- Any edit ends a won appeal's protection, and putting the old text back doesn't renew it.
+- A post that has won an appeal can still be reported.
 - A moderator who is choosing a rule still sees one that a won appeal has ruled out, and is told why it's unavailable.
 - The log of removals shows every member whether an appeal is waiting, or else its outcome, who closed it and on what day. It gives the author and the moderators a link to the grounds and the reason.
 - The rulebook shows how many of a wording's removals were appealed and how many of those appeals were won, once there has been one.
 - Posts count as read up to the last one on the furthest page that a member has opened.
-- A search uses its first ten words, shows up to 30 posts, and never finds a removed one.
+- A search uses its first ten words, shows up to 30 posts, and never finds a removed one. It doesn't look in quotes.
 - Nobody can join, be invited or rename themselves under another member's name. Case, spacing and hidden characters don't make a name different, and a name can't be invisible or change the direction of text. An owner whom the settings add is "Owner", or "Owner 2" if that's taken. A new name shows on their old posts too.
 - A post whose author is now an owner or a moderator shows that role in a badge, in its thread, in a search and on the Reports and Appeals screens. The list of threads has no badges. Nor do a disabled owner's or moderator's posts, until they're enabled.
