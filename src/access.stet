@@ -106,6 +106,16 @@ pub fn post(db: State, user: User, key: PostKey, action: PostAction) -> Post {
   saved
 }
 
+// Any member may quote any post in a thread, but not one that's removed, even if they can read it.
+pub fn post_to_quote(db: State, key: PostKey) -> Post {
+  saved = db.posts.get(key) else fail calls.not_found("There's no such post in this thread.")
+  if db.is_removed(key) {
+    fail calls.forbidden("That post has been removed, so it can't be quoted. Drop the quote first.")
+  }
+
+  saved
+}
+
 const already_overturned = "That removal has already been overturned."
 
 pub fn removal_to_overturn(db: State, user: User, id: Str) -> Removal {

@@ -17,6 +17,7 @@ pub State is saved_state.Stored {
       threads: _,
       posts: _,
       contents,
+      quotes: _,
       removals: _,
       appeals: _,
       bookmarks,
@@ -75,7 +76,7 @@ pub State is saved_state.Stored {
     )
     proved require kept_threads
 
-    // This is the only guarantee that looks inside a private row.
+    // Only this and the guarantee about a quote's words look inside a private row.
     kept_titles = tx.keeps_rule(
       "a thread's first post has a title, and no other post has one",
       contents.all_changes(before.contents, ((_, number), _, new_content) => {
@@ -96,6 +97,22 @@ pub State is saved_state.Stored {
       keeps_post_times(before, after, tx.now),
     )
     proved require kept_times
+
+    kept_quotes = tx.keeps_rule(
+      "a quote is saved with its reply, and is never altered or dropped",
+      keeps_quotes(before, after),
+    )
+    proved require kept_quotes
+
+    kept_quotes_true = tx.keeps_rule(
+      "a quote is its author's words, from a post that every member could read",
+      quotes_truly(before, after),
+    )
+    proved require kept_quotes_true
+
+    kept_quoted =
+      tx.keeps_rule("being quoted doesn't change a post", spares_quoted_posts(before, after))
+    proved require kept_quoted
 
     kept_citations = tx.keeps_rule(
       "a removal cites a wording that was in force on its post's day",

@@ -4,6 +4,7 @@ import server/backend { Tx, User }
 import server/private_rows { Private }
 import ./access
 import ./club
+import ./quotes { Answered }
 import ./state { Post, State, Thread, most_posts_a_day }
 
 pub type Content = state.Content
@@ -27,16 +28,20 @@ export mutation start_thread(
 
 // Returns the new post's number.
 export mutation reply(
-  _user: User,
+  user: User,
   edit db: State,
   edit tx: Tx,
   thread_id: Text,
   body: PostBody,
+  answering: Answered? = none,
 ) -> Int {
   club.check_open(db)
   access.check_thread(db, thread_id)
   if db.posts.count_under(thread_id) == 0 { panic("a thread is saved with its first post") }
-  add_post(edit db, tx, thread_id, Content { title: none, body })
+  quote = answering.map(answered => quotes.of_post(db, user, thread_id, answered))
+  number = add_post(edit db, tx, thread_id, Content { title: none, body })
+  if quote is some(made) { db.quotes.insert((thread_id, number), made) }
+  number
 }
 
 fn add_post(edit db: State, tx: Tx, thread_id: Text, content: Content) -> Int {

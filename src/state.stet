@@ -1,6 +1,6 @@
 // What the server saves. Rows are held in memory, and each change is synced to a log on disk before
 // the reply is sent. guarantees.stet has what every change has to keep true.
-part guarantees, appeal_guarantees, appeal_facts, in_force, names
+part guarantees, appeal_guarantees, quote_guarantees, appeal_facts, in_force, names
 
 import error
 import json { Json }
@@ -12,6 +12,7 @@ import server/private_rows { Private }
 import server/saved_state
 import server/store
 import ../share/notice
+import ../share/quoting { Excerpt }
 import ./roles { Role }
 
 // A form shows the message that follows each `where`.
@@ -78,6 +79,11 @@ pub PostIndexes is store.Indexes<PostKey, Post> {
 pub data Content { title: ThreadTitle?, body: PostBody }
 
 pub Content is Json
+
+// What a reply quotes. `number` is that of the quoted post, which is in the reply's own thread. The
+// excerpt belongs to that post's author, and `post_edited_at` is its `edited_at` when it was
+// quoted.
+pub data Quote { number: Int, excerpt: Private<Excerpt>, post_edited_at: Moment? }
 
 // ## Removals
 
@@ -184,6 +190,9 @@ pub type State {
 
   // Each belongs to its post's author. Only access.content can look inside one.
   pub contents: store.Table<PostKey, Private<Content>> = store.Table(),
+
+  // By the key of the reply. These are apart from its Content, all of which its author may edit.
+  pub quotes: store.Table<PostKey, Quote> = store.Table(),
 
   // Each belongs to whoever made it. Only access.report can look inside one.
   pub reports: store.Table<ReportKey, Private<Report>, store.InMemory, ReportIndexes> =
