@@ -4,6 +4,7 @@ import calls
 import time { Date }
 import server/backend { User }
 import server/private_rows { Private }
+import ../share/quoting { Excerpt }
 import ./roles { Role }
 import ./state { Content, CopyKey, Note, Post, PostKey, Removal, Report, State }
 
@@ -53,6 +54,17 @@ pub fn content(db: State, user: User, key: PostKey) -> Content? {
   stored = try db.contents.get(key)
   if db.is_removed(key) and stored.owner != user.id and not is_moderator(user) { return none }
   stored.read(private_rows.read_as(stored.owner))
+}
+
+// Returns the words that a reply quotes, or none if the user may not read both posts.
+pub fn quoted_words(db: State, user: User, reply: PostKey) -> Excerpt? {
+  quote = try db.quotes.get(reply)
+  if not may_read(db, user, reply) or not may_read(db, user, (reply.0, quote.number)) { return none }
+  quote.excerpt.read(private_rows.read_as(quote.excerpt.owner))
+}
+
+pub fn may_read(db: State, user: User, key: PostKey) -> Bool {
+  not db.is_removed(key) or is_author(db, user, key) or is_moderator(user)
 }
 
 // A moderator's note may quote the post, so it's blank for anyone who can't read that.

@@ -9,6 +9,7 @@ import ./club { march, opened }
 import ./main { play }
 import ./people { invited, pending }
 import ./posts { PostBody, edit_first_post, post_in, started }
+import ./quotes { answering }
 import ./removal_log
 import ./removals { remove_first_post, removing, restore_first_post }
 import ./reports
@@ -77,6 +78,22 @@ test "other members can't tell what a removed post or its note says" with scenar
     _ = bo.post_call(removing(ShownPost { ..post_in(bo, id), content: guess }, 1))
     complaint = reports.Complaint { thread_id: id, number: 1, content: guess, reports: [] }
     _ = bo.post_call(Server.reports.dismiss(calls.Seen.of(complaint)))
+  })
+}
+
+test "other members can't tell what a quote of a removed post says" with scenarios {
+  set_time_limit(5m)
+  two_worlds.run(play_when_open, worlds => {
+    (owner, ann, bo) = (signed_in("owner"), joined("ann"), joined("bo"))
+    id = started(ann)
+    _ = worlds.secretly_either(
+      owner: ann,
+      outsiders: [bo, anonymous()],
+      () => quote_and_remove(ann, owner, id, "Bo is a turnip."),
+      () => quote_and_remove(ann, owner, id, "Bo is a radish."),
+    )
+
+    _ = bo.post_call(answering(id, 1, "Bo is a turnip."))
   })
 }
 
@@ -163,6 +180,12 @@ fn report_and_edit_away(
   reply = reporter.post_call(Server.reports.add(id, 1, "Rude."))
   edit_first_post(author, id, "Nice beans.")
   reply
+}
+
+fn quote_and_remove(author: TestClient, moderator: TestClient, id: Str, insult: PostBody) -> Reply {
+  edit_first_post(author, id, insult)
+  _ = moderator.send(answering(id, 1, insult))
+  moderator.post_call(removing(post_in(moderator, id), 1))
 }
 
 fn post_and_remove(author: TestClient, moderator: TestClient, insult: Str) -> Reply {

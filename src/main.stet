@@ -19,12 +19,13 @@ import ./privacy
 import ./routes
 import ./state { database }
 
-// No query can get at a post's text, a report or its copy, or an appeal's grounds or reason, except
+// No query can get at a post's text, a quote's words, a report or its copy, or an appeal's grounds or reason, except
 // through the functions that decide who may read them. The guarantees can look too, but they return
 // nothing.
 claim never uses private_rows.read_as except [
   access.appeal_text,
   access.content,
+  access.quoted_words,
   access.report,
   access.report_copy,
   state.State.rules,

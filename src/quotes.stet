@@ -2,9 +2,10 @@
 import calls
 import server/backend { User }
 import server/private_rows { Private }
-import ../share/quoting
+import ../share/quoting { Excerpt }
 import ./access
-import ./state { Quote, State }
+import ./account
+import ./state { Post, PostKey, Quote, State }
 
 // The post that a writer has chosen to quote, and the words that they were shown.
 pub data Answered { number: Int, words: Text }
@@ -21,4 +22,37 @@ pub fn of_post(db: State, user: User, thread_id: Text, answered: Answered) -> Qu
   }
 
   Quote { number, excerpt: Private(post.author_id, excerpt), post_edited_at: post.edited_at }
+}
+
+// While the quoted post is removed, only its author and the moderators get an `excerpt`.
+pub data ShownQuote {
+  number: Int,
+  author: Text,
+  excerpt: Excerpt?,
+  is_edited_since: Bool = false,
+  removed_under: Int? = none,  // This is a rule's number.
+}
+
+// A removed reply's quote is hidden along with its words.
+pub fn in_reply(db: State, user: User, reply: PostKey) -> ShownQuote? {
+  quote = try db.quotes.get(reply)
+  if not access.may_read(db, user, reply) { return none }
+  quoted = (reply.0, quote.number)
+  post = db.posts.get(quoted) else panic("no post is ever deleted")
+  current = as_it_is(db, user, quoted, post)
+  excerpt = access.quoted_words(db, user, reply)
+
+  // Two edits can have the same time, as when the clock is set back, so the words are compared too.
+  is_edited_since = post.edited_at != quote.post_edited_at or excerpt != current.excerpt
+  ShownQuote { ..current, excerpt, is_edited_since }
+}
+
+// How a post would be shown if it were quoted now.
+fn as_it_is(db: State, user: User, key: PostKey, post: Post) -> ShownQuote {
+  ShownQuote {
+    number: key.1,
+    author: account.name_of(db, post.author_id),
+    excerpt: access.content(db, user, key).map(content => quoting.excerpt_of(content.body)),
+    removed_under: db.removals.find(it => it.standing, key)?.1.cites.0,
+  }
 }

@@ -1,10 +1,12 @@
-import server/scenarios { TestClient }
+import tasks
+import server/scenarios { TestClient, kill, move_clock, start }
 import ./account { joined }
-import ./appeals { removed }
-import ./club { opened }
+import ./appeals { go_to, removed }
+import ./club { march, opened }
 import ./main { play }
 import ./people { invited }
-import ./posts { PostBody, edit_first_post, post_in, started }
+import ./posts { Content, PostBody, edit_first_post, post_in, started }
+import ./search
 import ./threads
 import ./removals
 
@@ -28,6 +30,15 @@ pub fn answering(
   body: PostBody = "Too early.",
 ) -> calls.ExportCall<Int> {
   Server.posts.reply(thread, body, answering: Answered { number, words })
+}
+
+fn quote_by(author: Str, words: Str, number: Int = 1, has_more: Bool = false) -> ShownQuote {
+  ShownQuote { number, author, excerpt: Excerpt { words, has_more } }
+}
+
+fn edit_post(author: TestClient, thread: Str, number: Int, content: Content) {
+  seen = post_in(author, thread, number).content else never
+  _ = author.send(Server.posts.update(thread, number, calls.Edit.of(seen, content)))
 }
 
 fn post_count(reader: TestClient, thread: Str) -> Int {
@@ -76,5 +87,142 @@ test "nobody quotes a removed post, and a refusal doesn't confirm a guess at it"
 
     mo.send(Server.removals.overturn(id))
     expect bo.send(answering(thread, 1, in_march)) == 2
+  })
+}
+
+test "a quote keeps its words through edits of either post, a new name and a restart"
+    with scenarios {
+  play(() => {
+    Garden { ann, bo, thread, .. } = beans()
+    _ = bo.send(answering(thread, 1, in_march))
+    edit_first_post(ann, thread, in_march)
+    expect post_in(bo, thread, 2).quote == quote_by("ann", in_march)
+
+    go_to(march(2))
+    edit_first_post(ann, thread, in_may)
+    _ = ann.send(Server.account.rename(calls.Edit.of("ann", "Annie")))
+    marked = ShownQuote { ..quote_by("Annie", in_march), is_edited_since: true }
+    expect post_in(bo, thread, 2).quote == marked and post_in(bo, thread, 2).judged_on == march(1)
+
+    go_to(march(3))
+    edit_post(bo, thread, 2, Content { title: none, body: "Far too early." })
+    kill()
+    start([])
+    reply = post_in(ann, thread, 2)
+    expect reply.quote == marked and reply.content?.body == "Far too early."
+  })
+}
+
+test "a quote leaves out the post's own quote, and may be of the writer's post" with scenarios {
+  play(() => {
+    Garden { ann, bo, thread, .. } = beans()
+    _ = bo.send(answering(thread, 1, in_march))
+    go_to(march(2))
+    unquoted = post_in(bo, thread, 2)
+    for writer in [ann, bo] {
+      number = writer.send(answering(thread, 2, "Too early.", "Not under glass."))
+      expect post_in(ann, thread, number).quote == quote_by("bo", "Too early.", number: 2)
+    }
+
+    expect post_in(bo, thread, 2) == unquoted
+  })
+}
+
+test "a search doesn't look in a quote" with scenarios {
+  play(() => {
+    Garden { bo, thread, .. } = beans()
+    _ = bo.send(answering(thread, 1, in_march))
+    expect bo.send(Server.search.find("sow")).matches.map(it => it.number) == [1]
+    expect bo.send(Server.search.find("early")).matches.map(it => it.excerpt) == ["Too early."]
+  })
+}
+
+test "an edit that leaves the words alone doesn't stop a reply, but does mark an earlier quote"
+    with scenarios {
+  play(() => {
+    Garden { ann, bo, thread, .. } = beans()
+    opening = "a".repeat(300)
+    edit_first_post(ann, thread, opening)
+    _ = bo.send(answering(thread, 1, opening))
+    go_to(march(2))
+    (title, rest) = each<(Text, Text)>(("Peas", ""), ("Beans", " Or not."), ("Beans", ""))
+    edit_first_post(ann, thread, in_may)
+    edit_post(ann, thread, 1, Content { title, body: opening + rest })
+    _ = bo.send(answering(thread, 1, opening))
+    expect post_in(bo, thread, 2).quote
+      == ShownQuote { ..quote_by("ann", opening), is_edited_since: true }
+    expect post_in(bo, thread, 3).quote == quote_by("ann", opening, has_more: rest != "")
+  })
+}
+
+test "a quote is marked even if the clock stands still between two edits" with scenarios {
+  play(() => {
+    Garden { ann, bo, thread, .. } = beans()
+    edit_first_post(ann, thread, in_may)
+    edited_at = post_in(bo, thread).edited_at
+    move_clock(-30s)
+    _ = bo.send(answering(thread, 1, in_may))
+    edit_first_post(ann, thread, in_march)
+    expect post_in(bo, thread).edited_at == edited_at
+    expect post_in(bo, thread, 2).quote?.is_edited_since == true
+  })
+}
+
+test "a reply that races an edit is refused, or has the words that it answered" with scenarios {
+  play(() => {
+    Garden { ann, bo, thread, .. } = beans()
+    simulate(only: [], () => {
+      statuses = tasks.map_index(2, i => {
+        if i == 0 { return bo.post_call(answering(thread, 1, in_march)).status() }
+        seen = Content { title: "Beans", body: in_march }
+        change = calls.Edit.of(seen, Content { ..seen, body: in_may })
+        ann.post_call(Server.posts.update(thread, 1, change)).status()
+      })
+
+      if statuses == [200, 200] {
+        expect post_in(bo, thread, 2).quote
+          == ShownQuote { ..quote_by("ann", in_march), is_edited_since: true }
+      } else {
+        expect statuses == [400, 200] and post_count(bo, thread) == 1
+      }
+    })
+  })
+}
+
+test "while a post is removed, only its author and the moderators get its words in a quote"
+    with scenarios {
+  play(() => {
+    Garden { owner, mo, ann, bo, thread } = beans()
+    _ = bo.send(answering(thread, 1, in_march))
+    is_edited_since = each(false, true)
+    if is_edited_since { edit_first_post(ann, thread, in_may) }
+    id = removed(mo, thread, 2)
+    whole = ShownQuote { ..quote_by("ann", in_march), is_edited_since }
+    for reader in [owner, mo, ann] {
+      expect post_in(reader, thread, 2).quote == ShownQuote { ..whole, removed_under: 2 }
+    }
+
+    for reader in [bo, joined("cy")] {
+      expect post_in(reader, thread, 2).quote
+        == ShownQuote { ..whole, removed_under: 2, excerpt: none }
+    }
+
+    mo.send(Server.removals.overturn(id))
+    expect post_in(bo, thread, 2).quote == whole
+  })
+}
+
+test "a removed reply's quote is hidden with it, and doesn't show its writer a removed post"
+    with scenarios {
+  play(() => {
+    Garden { mo, ann, bo, thread, .. } = beans()
+    _ = bo.send(answering(thread, 1, in_march))
+    _ = removed(mo, thread, 1, number: 2)
+    expect post_in(ann, thread, 2).quote is none
+    expect post_in(bo, thread, 2).quote == quote_by("ann", in_march)
+
+    _ = removed(mo, thread, 2)
+    expect post_in(bo, thread, 2).quote is some(quote) and quote.excerpt is none
+    expect post_in(mo, thread, 2).quote?.excerpt?.words == in_march
   })
 }

@@ -192,6 +192,7 @@ pub type State {
   pub contents: store.Table<PostKey, Private<Content>> = store.Table(),
 
   // By the key of the reply. These are apart from its Content, all of which its author may edit.
+  // Only access.quoted_words can look inside an excerpt.
   pub quotes: store.Table<PostKey, Quote> = store.Table(),
 
   // Each belongs to whoever made it. Only access.report can look inside one.

@@ -5,6 +5,7 @@ import server/private_rows { Private }
 import ../share/paging
 import ./access
 import ./account
+import ./quotes { ShownQuote }
 import ./roles { Role }
 import ./rulebook { Citation }
 import ./shown_appeals { ShownAppeal }
@@ -22,7 +23,7 @@ pub data ShownRemoval {
   appeal: ShownAppeal?,
 }
 
-// A removed post has no `content`, except for its author and the moderators.
+// A removed post has no `content` or `quote`, except for its author and the moderators.
 pub data ShownPost {
   thread_id: Text,
   key number: Int,
@@ -32,6 +33,7 @@ pub data ShownPost {
   edited_at: Moment?,
   judged_on: Date,
   content: Content?,
+  quote: ShownQuote?,
   removal: ShownRemoval?,
   allowed: List<PostAction>,
   ruled_out: List<Int>,  // The rules that a won appeal protects it from.
@@ -84,6 +86,7 @@ pub fn shown_post(db: State, user: User, key: PostKey, post: Post) -> ShownPost 
     edited_at: post.edited_at,
     judged_on: post.judged_on,
     content: access.content(db, user, key),
+    quote: quotes.in_reply(db, user, key),
     removal: shown_removal(db, user, key),
     allowed: access.allowed_actions(db, user, key),
     ruled_out: db.ruled_out(key),
