@@ -1,11 +1,14 @@
 import tasks
-import server/scenarios { TestClient, kill, move_clock, start }
+import test_tabs { BrowserTab, css }
+import server/scenarios { TestClient, kill, move_clock, start, wait }
 import ./account { joined }
 import ./appeals { go_to, removed }
+import ./changes { no_politics }
 import ./club { march, opened }
 import ./main { play }
 import ./people { invited }
 import ./posts { Content, PostBody, edit_first_post, post_in, started }
+import ./reports
 import ./search
 import ./threads
 import ./removals
@@ -224,5 +227,64 @@ test "a removed reply's quote is hidden with it, and doesn't show its writer a r
     _ = removed(mo, thread, 2)
     expect post_in(bo, thread, 2).quote is some(quote) and quote.excerpt is none
     expect post_in(mo, thread, 2).quote?.excerpt?.words == in_march
+  })
+}
+
+// ## On the page
+
+// Returns a quote's heading and words, and then the reply's own, in the order that they're shown.
+fn lines_in(tab: BrowserTab, place: Str) -> List<Text> {
+  tab.texts(css("{place} figcaption, {place} blockquote, {place} .post-body"))
+}
+
+test "a quote stands above its reply, and follows a new name, an edit and a removal"
+    with scenarios, test_tabs {
+  play(() => {
+    Garden { mo, ann, bo, thread, .. } = beans()
+    _ = bo.send(answering(thread, 1, in_march))
+    tab = bo.open_tab("/threads/{thread}")
+    expect lines_in(tab, "#post-1") == [in_march]
+    expect lines_in(tab, "#post-2") == ["ann wrote in post 1", in_march, "Too early."]
+
+    edit_first_post(ann, thread, in_may)
+    _ = ann.send(Server.account.rename(calls.Edit.of("ann", "Annie")))
+    wait(2s)
+    tab.click("Edit post 2")
+    tab.type("Your post", "Far too early.")
+    tab.click("Save edit")
+    heading = "Annie wrote in post 1 · edited since"
+    expect lines_in(tab, "#post-2") == [heading, in_march, "Far too early."]
+
+    _ = removed(mo, thread, 2)
+    wait(2s)
+    expect lines_in(tab, "#post-2") == [heading, "Far too early."]
+    expect tab.has_text(css(".quote"), "removed under rule 2") and not tab.screen().contains("Sow")
+  })
+}
+
+test "a moderator sees a reply's quote wherever they judge it" with scenarios, test_tabs {
+  play(() => {
+    Garden { owner, mo, ann, bo, thread } = beans()
+    owner.send(Server.changes.add_rule(no_politics, march(9)))
+    go_to(march(10))
+    _ = bo.send(answering(thread, 1, in_march, "Only a fool would."))
+    ann.send(Server.reports.add(thread, 2, "Rude."))
+    expect post_in(mo, thread).judged_on == march(1) and post_in(mo, thread).edited_at is none
+
+    as_reported: List<Text> = ["ann wrote in post 1", in_march, "Only a fool would."]
+    tab = mo.open_tab("/reports")
+    expect lines_in(tab, ".post") == as_reported
+    tab.click("Remove post 2")
+    expect lines_in(tab, "dialog") == as_reported
+    expect tab.texts(css("dialog .rule-number")) == ["1", "2", "3"]
+    tab.click("Cancel")
+
+    edit_post(bo, thread, 2, Content { title: none, body: "A fool might." })
+    wait(2s)
+    expect lines_in(tab, ".reported-copy") == as_reported
+
+    bo.send(Server.appeals.add(removed(owner, thread, 1, number: 2), "It was a joke."))
+    tab.visit("/appeals")
+    expect lines_in(tab, "details") == ["ann wrote in post 1", in_march, "A fool might."]
   })
 }

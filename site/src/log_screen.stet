@@ -102,7 +102,7 @@ view AppealRecordScreen(id: Text) at "/removals/{id}" in Shell {
       </header>
       <RemovalNotice
         removal={@record.removal}
-        content={none}
+        post={none}
         staff={@staff}
         time_zone={open_club.time_zone}
       />

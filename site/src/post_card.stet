@@ -10,6 +10,7 @@ import ../../src/removals
 import ../../src/threads { PostAction, ShownPost }
 import ./appeal_offer { AppealOffer }
 import ./post_editor { PostEditor }
+import ./post_quote { PostQuote }
 import ./removal_dialog { RemovalDialog }
 import ./removal_notice { RemovalNotice }
 import ./report_dialog { ReportDialog }
@@ -41,13 +42,14 @@ pub view PostCard(
     if post.removal is some(removal) {
       <RemovalNotice
         removal={removal}
-        content={post.content}
+        post={post}
         staff={staff}
         is_open={shows_removed_text}
         time_zone={about.time_zone}
       />
       <AppealOffer removal={removal} today={about.today} key={removal.id}/>
     } else if post.content is some(content) {
+      <PostQuote thread_id={post.thread_id} quote={post.quote}/>
       if @doing == :update {
         <PostEditor post={post} content={content} today={about.today} on.close={@doing = none}/>
       } else {

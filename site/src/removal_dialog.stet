@@ -5,6 +5,7 @@ import widgets/dialog
 import ../../src/removals { Judged }
 import ../../src/rulebook
 import ../../src/threads { ShownPost }
+import ./post_quote { PostQuote }
 import ./wordings { RuleChoices }
 
 pub view RemovalDialog(post: ShownPost, on.close) {
@@ -25,6 +26,7 @@ pub view RemovalDialog(post: ShownPost, on.close) {
       }
     >
       <h2>"Remove {post.author}'s post"</h2>
+      <PostQuote thread_id={post.thread_id} quote={post.quote}/>
       <div class="inset quoted-post" tabindex="0">
         if post.content?.title is some(title) { <strong>{title}</strong> }
         <p class="post-body">{post.content?.body else ""}</p>

@@ -2,14 +2,14 @@
 import icons { Icon }
 import locale
 import ../../src/badges { Badge }
-import ../../src/posts { Content }
-import ../../src/threads { ShownRemoval }
+import ../../src/threads { ShownPost, ShownRemoval }
 import ./appeal_notice { AppealNotice }
+import ./post_quote { PostQuote }
 import ./wordings { CitedRule }
 
 pub view RemovalNotice(
   removal: ShownRemoval,
-  content: Content?,
+  post: ShownPost?,
   staff: List<Badge>,
   time_zone: Str,
   is_open: Bool = false,
@@ -27,10 +27,11 @@ pub view RemovalNotice(
   if not removal.note.is_blank() {
     <p class="note"><strong>"Note to the author: "</strong> {removal.note}</p>
   }
-  if content is some(removed) {
+  if post is some(shown) and shown.content is some(removed) {
     <details open={is_open}>
       <summary>"What it said (only the author and moderators see this)"</summary>
       <div class="inset">
+        <PostQuote thread_id={shown.thread_id} quote={shown.quote}/>
         if removed.title is some(title) { <strong>{title}</strong> }
         <p class="post-body">{removed.body}</p>
       </div>

@@ -2,15 +2,17 @@
 import extra/data_table/pagination { Pagination }
 import ../../src/posts { Content }
 import ../../src/reports { CopyPage }
+import ../../src/threads { ShownPost }
+import ./post_quote { PostQuote }
 
-pub view ReportedCopies(thread_id: Text, number: Int, first_page: CopyPage) {
+pub view ReportedCopies(post: ShownPost, first_page: CopyPage) {
   var chosen_page = 1
   live page = @chosen_page.clamp(1, first_page.page_count)
 
   if @page == 1 {
-    <CopyList contents={first_page.contents}/>
+    <CopyList post={post} contents={first_page.contents}/>
   } else {
-    <LaterCopies thread_id={thread_id} number={number} page={@page}/>
+    <LaterCopies post={post} page={@page}/>
   }
   if first_page.page_count > 1 {
     <Pagination
@@ -22,16 +24,18 @@ pub view ReportedCopies(thread_id: Text, number: Int, first_page: CopyPage) {
   }
 }
 
-view LaterCopies(thread_id: Text, number: Int, page: Int) {
-  live copies = Server.reports.copies(thread_id, number, page)
+view LaterCopies(post: ShownPost, page: Int) {
+  live copies = Server.reports.copies(post.thread_id, post.number, page)
 
-  if @copies is some(copies) { <CopyList contents={copies.contents}/> }
+  if @copies is some(copies) { <CopyList post={post} contents={copies.contents}/> }
 }
 
-view CopyList(contents: List<Content>) {
+// A reply's quote never changes, so each copy had the one that it has now.
+view CopyList(post: ShownPost, contents: List<Content>) {
   for i, content in contents key i {
     <div class="inset reported-copy">
       <small>"What was reported"</small>
+      <PostQuote thread_id={post.thread_id} quote={post.quote}/>
       if content.title is some(title) { <strong>{title}</strong> }
       <p class="post-body quoted-post" tabindex="0">{content.body}</p>
     </div>

@@ -38,11 +38,7 @@ view ReportsScreen(page: Int = 1) at "/reports" in Shell {
       <div class="with-sidebar">
         <div class="stack texts">
           <PostCard post={post} about={open_club} staff={@staff}/>
-          <ReportedCopies
-            thread_id={post.thread_id}
-            number={post.number}
-            first_page={reported.copies}
-          />
+          <ReportedCopies post={post} first_page={reported.copies}/>
         </div>
         <ComplaintCard
           complaint={reported.complaint}
