@@ -81,7 +81,7 @@ The brief and the tickets are silent on these. Each says what the app does until
 - A member may quote their own post. A reply with a quote still needs words of its own, and only those count toward its 10,000 characters.
 - A quote says "edited since" after any edit of its post that follows the reply, even one to the title or the rest of the text, or one that's undone.
 - If the 300 characters have changed between pressing Quote and sending, the reply is refused, its draft is kept, and the writer is shown the new ones. An edit that leaves them alone doesn't stop it. If the post has been removed meanwhile, the writer has to drop the quote or choose another.
-- The Quote button is only in a thread. A chosen quote and the draft both last from one of its pages to another.
+- The Quote button is only in a thread. A chosen quote and the draft both last from one of its pages to another. After a reload or a visit to another screen the quote has to be chosen again, and the draft is in a notice and not in the box.
 - A quote stands above its reply's words in the thread, on the Reports and Appeals screens, above each copy of what was reported, and while a moderator is removing the reply. A removed reply's quote is hidden along with its words.
 - Dates and times are shown in the club's time zone, wherever the reader is.
 - A moderator may remove their own post, under a rule and on the record like any other.

@@ -31,6 +31,11 @@ pub fn check_thread(db: State, id: Str) {
   if not db.threads.has(id) { fail calls.not_found("There's no such thread.") }
 }
 
+// Every member may know who wrote a post and when, even if it has been removed.
+pub fn saved_post(db: State, key: PostKey) -> Post {
+  db.posts.get(key) else fail calls.not_found("There's no such post.")
+}
+
 // Every member may know of every removal.
 pub fn saved_removal(db: State, id: Str) -> Removal {
   db.removals.get(id) else fail calls.not_found("There's no such removal.")
@@ -113,14 +118,14 @@ pub type PostAction = update | report | remove | restore
 
 // Returns the post if the user may do `action` to it. Otherwise the page shows why they may not.
 pub fn post(db: State, user: User, key: PostKey, action: PostAction) -> Post {
-  saved = db.posts.get(key) else fail calls.not_found("There's no such post.")
+  saved = saved_post(db, key)
   if refusal(db, user, key, action) is some(reason) { fail calls.forbidden(reason) }
   saved
 }
 
 // Any member may quote any post in a thread, but not one that's removed, even if they can read it.
 pub fn post_to_quote(db: State, key: PostKey) -> Post {
-  saved = db.posts.get(key) else fail calls.not_found("There's no such post in this thread.")
+  saved = saved_post(db, key)
   if db.is_removed(key) {
     fail calls.forbidden("That post has been removed, so it can't be quoted. Drop the quote first.")
   }

@@ -30,6 +30,7 @@ test "each route keeps users apart" with scenarios {
     :shared("/_calls/search/find"),
     :shared("/_calls/removal_log/all"),
     :shared("/_calls/posts/reply"),
+    :shared("/_calls/quotes/preview"),
     :shared("/_calls/reports/add"),
     :shared("/_calls/rulebook/*"),
     :shared("/_calls/changes/coming"),
@@ -94,6 +95,7 @@ test "other members can't tell what a quote of a removed post says" with scenari
     )
 
     _ = bo.post_call(answering(id, 1, "Bo is a turnip."))
+    _ = bo.post_call(Server.quotes.preview(id, 1))
   })
 }
 
@@ -225,6 +227,8 @@ fn set_up_users(name: Str) -> Customer {
     (invited("clerk-{name}", :moderator), invited("left-{name}", :moderator))
   edit_first_post(user, started(user, "Hello from {name}."), "Hello again from {name}.")
   rude_thread = started(user, "Rudeness from {name}.")
+  _ = user.send(answering(rude_thread, 1, "Rudeness from {name}.", "Sorry, says {name}."))
+  _ = user.send(Server.quotes.preview(rude_thread, 1))
   remove_first_post(owner, rude_thread, 1)
   restore_first_post(owner, rude_thread)
   remove_first_post(owner, started(user, "An advert from {name}."), 2)

@@ -7,6 +7,7 @@ import ./account
 import ./appeal_queue
 import ./changes
 import ./club
+import ./quotes
 import ./removal_log
 import ./rulebook
 import ./search
@@ -24,6 +25,7 @@ pub type Query =
   | on_day(Date)
   | latest(cursor: Text)
   | read(id: Text, page: Int)
+  | preview(thread_id: Text, number: Int)
   | find(Text)
   | removals
   | own_removals(Now)
@@ -62,6 +64,7 @@ pub fn a_report_changes_no_reply(
     :on_day(day) => agree(before, after, db => rulebook.on_day(user, db, day))
     :latest(cursor) => agree(before, after, db => thread_list.latest(user, db, cursor))
     :read(id, page) => agree(before, after, db => threads.read(user, db, id, page))
+    :preview(id, number) => agree(before, after, db => quotes.preview(user, db, id, number))
     :find(text) => agree(before, after, db => search.find(user, db, text))
     :removals => agree(before, after, db => removal_log.all(user, db))
     :own_removals(now) => agree(before, after, db => removal_log.recent_own(user, db, now))

@@ -47,7 +47,12 @@ pub fn in_reply(db: State, user: User, reply: PostKey) -> ShownQuote? {
   ShownQuote { ..current, excerpt, is_edited_since }
 }
 
-// How a post would be shown if it were quoted now.
+// Gives a post as it would be shown if it were quoted now.
+export query preview(user: User, db: State, thread_id: Text, number: Int) -> ShownQuote {
+  key = (thread_id, number)
+  as_it_is(db, user, key, access.saved_post(db, key))
+}
+
 fn as_it_is(db: State, user: User, key: PostKey, post: Post) -> ShownQuote {
   ShownQuote {
     number: key.1,

@@ -273,7 +273,7 @@ test "a moderator sees a reply's quote wherever they judge it" with scenarios, t
 
     as_reported: List<Text> = ["ann wrote in post 1", in_march, "Only a fool would."]
     tab = mo.open_tab("/reports")
-    expect lines_in(tab, ".post") == as_reported
+    expect lines_in(tab, ".post") == as_reported and not tab.is_visible("Quote post 2")
     tab.click("Remove post 2")
     expect lines_in(tab, "dialog") == as_reported
     expect tab.texts(css("dialog .rule-number")) == ["1", "2", "3"]
@@ -286,5 +286,115 @@ test "a moderator sees a reply's quote wherever they judge it" with scenarios, t
     bo.send(Server.appeals.add(removed(owner, thread, 1, number: 2), "It was a joke."))
     tab.visit("/appeals")
     expect lines_in(tab, "details") == ["ann wrote in post 1", in_march, "A fool might."]
+  })
+}
+
+const form = "#reply-form"
+
+test "a writer sees a quote before sending it, and can drop it or choose another"
+    with scenarios, test_tabs {
+  play(() => {
+    Garden { bo, thread, .. } = beans()
+    tab = bo.open_tab("/threads/{thread}")
+    tab.type("Your reply", "Too early.")
+    tab.click("Quote post 1")
+    expect lines_in(tab, form) == ["ann wrote in post 1", in_march] and tab.is_focused("Your reply")
+    tab.set_network(each(:ok, :lost_reply(1)))
+    tab.click("Post reply")
+    wait(40s)
+    expect lines_in(tab, "#post-2") == ["ann wrote in post 1", in_march, "Too early."]
+    expect lines_in(tab, form).is_empty() and tab.value("Your reply") == ""
+
+    tab.click("Quote post 1")
+    tab.type("Your reply", "Try May.")
+    tab.click("Quote post 2")
+    expect lines_in(tab, form) == ["bo wrote in post 2", "Too early."]
+    tab.click("Drop the quote")
+    tab.click("Post reply")
+    expect lines_in(tab, "#post-3") == ["Try May."] and tab.count(css(".post")) == 3
+  })
+}
+
+test "a quote has 300 characters, which aren't the reply's own" with scenarios, test_tabs {
+  play(() => {
+    Garden { ann, bo, thread, .. } = beans()
+    letter = each("é", "😀")
+    for size in [300, 301] {
+      _ = ann.send(Server.posts.reply(thread, letter.repeat(size)))
+    }
+
+    tab = bo.open_tab("/threads/{thread}")
+    for (number, ending) in [(2, ""), (3, "…")] {
+      tab.click("Quote post {number}")
+      expect lines_in(tab, form)[1] == letter.repeat(300) + ending
+      tab.type("Your reply", " ")
+      tab.click("Post reply")
+      expect tab.is_visible("Write a post of up to 10,000 characters.")
+      tab.type("Your reply", "")
+      tab.paste("Your reply", letter.repeat(10_000))
+      tab.click("Post reply")
+      expect lines_in(tab, "#post-{number + 2}")
+        == ["ann wrote in post {number}", letter.repeat(300) + ending, letter.repeat(10_000)]
+      wait(1s)
+    }
+  })
+}
+
+test "a writer whose quote has been edited keeps their draft, and is shown the new words"
+    with scenarios, test_tabs {
+  play(() => {
+    Garden { ann, bo, thread, .. } = beans()
+    tab = bo.open_tab("/threads/{thread}")
+    tab.click("Quote post 1")
+    tab.type("Your reply", "Too early.")
+    edit_first_post(ann, thread, in_may)
+    wait(each(0s, 5s))  // The edit may or may not have reached his screen.
+    tab.click("Post reply")
+    expect tab.is_visible("The post that you're quoting has been edited. Read its new words first.")
+    expect post_count(bo, thread) == 1 and tab.value("Your reply") == "Too early."
+    expect lines_in(tab, form) == ["ann wrote in post 1", in_may]
+
+    wait(1s)
+    tab.click("Post reply")
+    expect lines_in(tab, "#post-2") == ["ann wrote in post 1", in_may, "Too early."]
+  })
+}
+
+test "a writer whose quote has been removed loses sight of its words, but keeps their draft"
+    with scenarios, test_tabs {
+  play(() => {
+    Garden { mo, bo, thread, .. } = beans()
+    tab = bo.open_tab("/threads/{thread}")
+    tab.click("Quote post 1")
+    tab.type("Your reply", "Too early.")
+    _ = removed(mo, thread, 2)
+    wait(2s)
+    expect not tab.screen().contains("Sow") and not tab.is_visible("Quote post 1")
+    expect not mo.open_tab("/threads/{thread}").is_visible("Quote post 1")
+    tab.click("Post reply")
+    expect tab.has_text(css(form), "That post has been removed, so it can't be quoted.")
+
+    tab.click("Drop the quote")
+    tab.click("Post reply")
+    expect lines_in(tab, "#post-2") == ["Too early."]
+  })
+}
+
+test "a quote and its draft last across a thread's pages, and its link leads back"
+    with scenarios, test_tabs {
+  play(() => {
+    Garden { ann, bo, thread, .. } = beans()
+    for number in 2..=31 { _ = ann.send(Server.posts.reply(thread, "Post {number}")) }
+    tab = bo.open_tab("/threads/{thread}")
+    tab.click("Quote post 1")
+    tab.type("Your reply", "Too early.")
+    if each(false, true) { tab.click("Page 2") }
+    expect lines_in(tab, form) == ["ann wrote in post 1", in_march]
+    tab.click("Post reply")
+    expect tab.address().ends_with("?page=2#post-32")
+    expect lines_in(tab, "#post-32") == ["ann wrote in post 1", in_march, "Too early."]
+
+    tab.click(css("#post-32 .quote a"))
+    expect tab.address().ends_with("?page=1#post-1") and lines_in(tab, "#post-1") == [in_march]
   })
 }

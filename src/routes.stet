@@ -10,6 +10,7 @@ import ./changes
 import ./club
 import ./people
 import ./posts
+import ./quotes
 import ./removal_log
 import ./removals
 import ./reports
@@ -37,6 +38,7 @@ pub fn add(edit router: backend.Router) {
   club.add_routes(edit router)
   people.add_routes(edit router)
   posts.add_routes(edit router)
+  quotes.add_routes(edit router)
   removal_log.add_routes(edit router)
   removals.add_routes(edit router)
   reports.add_routes(edit router)

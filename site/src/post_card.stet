@@ -25,6 +25,8 @@ pub view PostCard(
   about: OpenClub,
   staff: List<Badge>,
   shows_removed_text: Bool = false,
+  offers_quote: Bool = false,
+  on.quote,
   ...article,
 ) {
   // The action whose form is open.
@@ -59,6 +61,8 @@ pub view PostCard(
     if @doing != :update {
       <PostFooter
         post={post}
+        offers_quote={offers_quote and post.removal is none}
+        on.quote={on.quote()}
         on.choose={if value is :restore { await restore(post) } else { @doing = value }}
       />
     }
@@ -89,12 +93,17 @@ view Byline(post: ShownPost, staff: List<Badge>, time_zone: Str) {
   </header>
 }
 
-view PostFooter(post: ShownPost, on.choose: PostAction) {
+view PostFooter(post: ShownPost, offers_quote: Bool, on.quote, on.choose: PostAction) {
   <footer>
     <a class="judged-by" href="/rules/on/{post.judged_on}">
       <Icon name={icons.scale}/>"Rules of {locale.date(post.judged_on)}"
     </a>
     <div class="actions">
+      if offers_quote {
+        <button class="ghost small" aria-label="Quote post {post.number}" on.click={on.quote()}>
+          "Quote"
+        </button>
+      }
       for action in post.allowed {
         <button
           class="ghost small"

@@ -10,6 +10,7 @@ import ../../src/threads
 import ./coming_changes { ComingChanges }
 import ./layout { Field, NotOpenYet, Shell }
 import ./post_card { PostCard }
+import ./reply_form { ChosenQuote, ReplyForm }
 
 view ThreadScreen(id: Text, page: Int = 1) at "/threads/{id}" in Shell {
   live about = await Server.club.about()
@@ -17,6 +18,9 @@ view ThreadScreen(id: Text, page: Int = 1) at "/threads/{id}" in Shell {
   live staff = await Server.badges.all()
   live coming = await Server.changes.coming()
   live last_shown = @thread.posts.last()?.number else 0
+
+  // This lasts from one page of the thread to another, as the draft does.
+  var chosen_quote: ChosenQuote? = none
 
   // If this is lost, the posts only stay marked as new, so it isn't worth a message.
   task mark_read {
@@ -34,7 +38,17 @@ view ThreadScreen(id: Text, page: Int = 1) at "/threads/{id}" in Shell {
       <a class="back" href="/"><Icon name={icons.arrow_left}/>"All threads"</a>
       <h1>{@thread.title}</h1>
       for post in @thread.posts {
-        <PostCard post={post} about={open_club} staff={@staff} id="post-{post.number}"/>
+        <PostCard
+          post={post}
+          about={open_club}
+          staff={@staff}
+          id="post-{post.number}"
+          offers_quote={true}
+          on.quote={
+            @chosen_quote = reply_form.quote_of(post)
+            reply_form.go_to_form()
+          }
+        />
       }
       if @thread.page_count > 1 {
         <Pagination
@@ -43,24 +57,10 @@ view ThreadScreen(id: Text, page: Int = 1) at "/threads/{id}" in Shell {
           on.change={router.push("/threads/{id}?page={value}")}
         />
       }
-      <ReplyForm thread_id={id}/>
+      <ReplyForm thread_id={id} chosen={edit @chosen_quote}/>
     </div>
     <aside><ComingChanges coming={@coming} today={open_club.today}/></aside>
   </div>
-}
-
-view ReplyForm(thread_id: Text) {
-  <form
-    class="card"
-    on.submit={
-      number = await Server.posts.reply(thread_id, form)
-      form.reset()
-      router.replace(post_card.address(thread_id, number))
-    }
-  >
-    <div><label>"Your reply" <textarea name="body" required></textarea></label></div>
-    <footer><button class="primary">"Post reply"</button></footer>
-  </form>
 }
 
 view NewThreadScreen() at "/threads/new" in Shell {

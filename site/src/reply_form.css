@@ -1,0 +1,2 @@
+form { scroll-margin-block: 5rem }
+.attached { display: grid; justify-items: start; gap: .5rem }
