@@ -10,12 +10,13 @@ import ./changes { Change, be_kinder, no_politics }
 import ./club { be_kind, march, no_selling }
 import ./main { play }
 import ./posts { post_in }
+import ./quotes { answering }
 import ./removal_log
 import ./removals { Forum, after_the_rules_changed, removing }
 import ./reports
 import ./rulebook
 import ./state { Content, Wording }
-import ./threads
+import ./threads { ShownPost }
 
 type Person = owner | mo | ann
 type RuleNumber = Int where 1 <= it <= 3
@@ -25,6 +26,7 @@ type Verdict = uphold | allow | change_to(RuleNumber)
 
 type Step =
   | reply(Person)
+  | answer(Person, Pick, is_stale: Bool)
   | update(Person, Pick)
   | report(Person, Pick)
   | keep(Person, Pick)
@@ -41,12 +43,15 @@ type Steps = List<Step> where 8 <= it.size <= 24
 
 data ModelRevision { rule: Int, starts_on: Date, wording: Wording? }
 
+data ModelQuote { post: Int, words: Text, is_edited_since: Bool = false }
+
 data ModelPost {
   author: Person,
   body: Text,
   judged_on: Date,
   reported_bodies: Map<Person, Text> = Map(),
   rules_beaten: List<Int> = [],
+  quote: ModelQuote? = none,
 }
 
 type Stage = unappealed | waiting | upheld | allowed | rule_changed | conceded
@@ -83,6 +88,10 @@ fn Model.latest(self, rule: Int, date: Date) -> ModelRevision? {
 
 fn Model.removal_of(self, post: Int) -> ModelRemoval? {
   @removals.first_where(removal => removal.post == post and removal.stands)
+}
+
+fn Model.may_read(self, person: Person, post: Int) -> Bool {
+  @removal_of(post) is none or person != :ann or person == @posts[post].author
 }
 
 fn Model.may_decide(self, person: Person, removal: ModelRemoval) -> Bool {
@@ -124,6 +133,14 @@ test "the server agrees with the model after an appeal" (steps: Steps) with scen
   compare_steps(opening + steps)
 }
 
+// Ann is the only ordinary member, so it's her quote of someone else that can be hidden from her.
+test "the server agrees with the model after a quote" (steps: Steps) with scenarios {
+  set_time_limit(5m)
+  next = each(Step.update(:mo, 1), :remove(:owner, 1, 1))
+  opening: List<Step> = [:answer(:mo, 0, false), :answer(:ann, 0, false), next]
+  compare_steps(opening + steps)
+}
+
 fn compare_steps(steps: [Step]) {
   play(() => {
     forum = after_the_rules_changed()
@@ -154,6 +171,18 @@ fn take_step(edit model: Model, clients: [TestClient], thread: Text, step: Step,
       model.posts.push(ModelPost { author: person, body: text, judged_on: model.today })
       expect clients[Int(person)].send(Server.posts.reply(thread, text)) == model.posts.size
     }
+    :answer(person, pick, is_stale) => {
+      at = picked(pick, model.posts.size)
+      words: Text = if is_stale { "Other words." } else { model.posts[at].body }
+      call = answering(thread, at + 1, words, text)
+      if agreed(
+        clients[Int(person)].post_call(call),
+        not is_stale and model.removal_of(at) is none,
+      ) {
+        quote = ModelQuote { post: at, words }
+        model.posts.push(ModelPost { author: person, body: text, judged_on: model.today, quote })
+      }
+    }
     :update(person, pick) => {
       at = picked(pick, model.posts.size)
       seen = post_in(owner, thread, at + 1).content else never
@@ -163,6 +192,9 @@ fn take_step(edit model: Model, clients: [TestClient], thread: Text, step: Step,
         model.posts[at].body = text
         model.posts[at].judged_on = model.today
         model.posts[at].rules_beaten = []
+        for edit post in model.posts {
+          if edit post.quote is some(quote) and quote.post == at { quote.is_edited_since = true }
+        }
       }
     }
     :report(person, pick) => {
@@ -305,9 +337,10 @@ fn compare_posts(model: Model, person: Person, client: TestClient, thread: Text)
   var reported = List<(Int, Int, List<Text>)>()
   for at, post in model.posts {
     removal = model.removal_of(at)
-    may_read = removal is none or person != :ann or person == post.author
+    may_read = model.may_read(person, at)
     expect if may_read { shown[at].content?.body == post.body } else { shown[at].content is none }
     expect shown[at].removal?.cited.wording == removal?.cited.wording
+    compare_quote(model, person, if may_read { post.quote } else { none }, shown[at])
     expect shown[at].judged_on == post.judged_on
     expect shown[at].ruled_out == post.rules_beaten
     expect time.date(shown[at].edited_at else shown[at].written_at) == post.judged_on
@@ -330,6 +363,20 @@ fn compare_posts(model: Model, person: Person, client: TestClient, thread: Text)
     })
 
     expect listed.sorted() == reported
+  }
+}
+
+fn compare_quote(model: Model, person: Person, expected: ModelQuote?, post: ShownPost) {
+  expect (post.quote is none) == (expected is none)
+  (some(quote), some(shown)) = (expected, post.quote) else return
+  author = model.posts[quote.post].author
+  expect shown.number == quote.post + 1 and shown.author.lower_ascii() == author.name
+  expect shown.is_edited_since == quote.is_edited_since
+  expect shown.removed_under == model.removal_of(quote.post)?.cited.rule
+  if model.may_read(person, quote.post) {
+    expect shown.excerpt?.words == quote.words
+  } else {
+    expect shown.excerpt is none
   }
 }
 
