@@ -7,6 +7,9 @@ pub const words_changed = "quoted_words_changed"
 pub data Excerpt { words: Text, has_more: Bool }
 
 pub fn excerpt_of(body: Str) -> Excerpt {
+  claim body.starts_with(result.words) and result.words.char_count() == min(body.char_count(), 300)
+  claim result.has_more == (body.char_count() > 300)
+
   Excerpt {
     words: body.first_chars(most_characters),
     has_more: body.char_count() > most_characters,

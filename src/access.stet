@@ -63,13 +63,30 @@ pub fn content(db: State, user: User, key: PostKey) -> Content? {
 
 // Returns the words that a reply quotes, or none if the user may not read both posts.
 pub fn quoted_words(db: State, user: User, reply: PostKey) -> Excerpt? {
+  claim (result is not none)
+    == (db.quotes.row(reply) is some(saved)
+      and is_readable(db, user, reply)
+      and is_readable(db, user, (reply.0, saved.number)))
+  claim if result is some(excerpt) {
+    db.quotes.row(reply) is some(saved) and saved.excerpt == Private(saved.excerpt.owner, excerpt)
+  }
+
   quote = try db.quotes.get(reply)
-  if not may_read(db, user, reply) or not may_read(db, user, (reply.0, quote.number)) { return none }
+  if not may_read(db, user, reply) or not may_read(db, user, (reply.0, quote.number)) {
+    return none
+  }
+
   quote.excerpt.read(private_rows.read_as(quote.excerpt.owner))
 }
 
 pub fn may_read(db: State, user: User, key: PostKey) -> Bool {
   not db.is_removed(key) or is_author(db, user, key) or is_moderator(user)
+}
+
+pub spec fn is_readable(db: State, user: User, key: PostKey) -> Bool {
+  not db.has_standing_removal(key)
+    or db.posts.row(key)?.author_id == user.id
+    or user.role >= Role.moderator.rank()
 }
 
 // A moderator's note may quote the post, so it's blank for anyone who can't read that.

@@ -19,9 +19,9 @@ import ./privacy
 import ./routes
 import ./state { database }
 
-// No query can get at a post's text, a quote's words, a report or its copy, or an appeal's grounds or reason, except
-// through the functions that decide who may read them. The guarantees can look too, but they return
-// nothing.
+// No query can get at a post's text, a quote's words, a report or its copy, or an appeal's grounds
+// or reason, except through the functions that decide who may read them. The guarantees can look
+// too, but they return nothing.
 claim never uses private_rows.read_as except [
   access.appeal_text,
   access.content,

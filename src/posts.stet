@@ -5,7 +5,7 @@ import server/private_rows { Private }
 import ./access
 import ./club
 import ./quotes { Answered }
-import ./state { Post, State, Thread, most_posts_a_day }
+import ./state { Post, PostKey, State, Thread, most_posts_a_day }
 
 pub type Content = state.Content
 pub type PostBody = state.PostBody
@@ -35,12 +35,23 @@ export mutation reply(
   body: PostBody,
   answering: Answered? = none,
 ) -> Int {
+  claim if succeeds and answering is some(chosen) {
+    quotes.is_as_answered(db.quotes.row((thread_id, result)), chosen)
+  }
+
+  claim if answering is none {
+    every key: PostKey { db.quotes.row(key) == (old db).quotes.row(key) }
+  }
+
   club.check_open(db)
   access.check_thread(db, thread_id)
   if db.posts.count_under(thread_id) == 0 { panic("a thread is saved with its first post") }
   quote = answering.map(answered => quotes.of_post(db, user, thread_id, answered))
   number = add_post(edit db, tx, thread_id, Content { title: none, body })
   if quote is some(made) { db.quotes.insert((thread_id, number), made) }
+
+  // The guarantee about a post's day rests on this.
+  prove db.posts.row((thread_id, number))?.judged_on == db.day_at(tx.now)
   number
 }
 

@@ -121,6 +121,7 @@ spec fn is_shown_fairly(db: State, user: User, key: PostKey, shown: ShownPost) -
   shown.written_at == post.written_at
     and shown.edited_at == post.edited_at
     and shown.judged_on == post.judged_on
+    and quotes.is_shown_fairly(db, user, key, shown.quote)
     and if shown.removal is some(notice) {
       gives_cited_wording(db, key, notice)
         and (is_moderator or db.contents.row(key)?.owner == user.id or shown.content is none)

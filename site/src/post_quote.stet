@@ -13,7 +13,9 @@ pub view PostQuote(thread_id: Str, quote: ShownQuote?) {
       if shown.is_edited_since { " · " <em>"edited since"</em> }
     </figcaption>
     if shown.excerpt is some(excerpt) {
-      <blockquote>{excerpt.words} if excerpt.has_more { "…" }</blockquote>
+      <blockquote>
+        {excerpt.words} if excerpt.has_more { "…" }
+      </blockquote>
     }
     if shown.removed_under is some(rule) {
       <small class="muted">

@@ -9,7 +9,7 @@ import ./wordings { CitedRule }
 
 pub view RemovalNotice(
   removal: ShownRemoval,
-  post: ShownPost?,
+  post: read ShownPost?,
   staff: List<Badge>,
   time_zone: Str,
   is_open: Bool = false,

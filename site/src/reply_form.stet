@@ -28,6 +28,7 @@ pub view ReplyForm(thread_id: Text, edit chosen: ChosenQuote?) {
     }
   }
 
+  // allow(unchecked-edit): it starts empty, and only adds a post.
   <form
     id="reply-form"
     class="card"
@@ -64,6 +65,7 @@ view AttachedQuote(thread_id: Text, chosen: ChosenQuote, on.drop) {
     author: @current?.author else chosen.author,
     excerpt: chosen.excerpt,
   }
+
   live shown = if @current?.removed_under is none { some(@as_chosen) } else { @current }
 
   <div class="attached">
