@@ -1,12 +1,7 @@
 # Notes
 
 ## Open questions
-The brief and the tickets are silent on these. Each says what the app does until the owner decides otherwise.
-
-- **What does a quote show once the post that it quotes is removed?** The ticket says that a quote keeps its words, but only its author and the moderators can read a removed post, and that rule wins. Everyone else, including the reply's writer, gets the name, the link and the number of the rule. That's so even if the words are from before an edit. They return if the post does.
-- **Can a removed post be quoted by someone who may read it?** No, since members couldn't read the quote.
-- **Can a moderator take down words that are now only in a quote, because their author has edited them out?** Only by removing the reply or the quoted post, each under the rules of its own day.
-- **Should a quote show its author's role badge?** It doesn't. Its link leads to the post, which does.
+There are none.
 
 ## Rules that must always hold
 
@@ -81,6 +76,9 @@ The brief and the tickets are silent on these. Each says what the app does until
 - A member may quote their own post. A reply with a quote still needs words of its own, and only those count toward its 10,000 characters.
 - A quote says "edited since" after any edit of its post that follows the reply, even one to the title or the rest of the text, or one that's undone.
 - If the 300 characters have changed between pressing Quote and sending, the reply is refused, its draft is kept, and the writer is shown the new ones. An edit that leaves them alone doesn't stop it. If the post has been removed meanwhile, the writer has to drop the quote or choose another.
+- While a quoted post is removed, anyone who can't read it gets only its author's name, the link and the number of the rule, even if they wrote the reply or the words are from before an edit. The words return if the post does.
+- Nobody quotes a removed post, even if they may read it.
+- Words that are edited out of a post stay in its quotes. A moderator can only take them down by removing the reply or the quoted post, each under the rules of its own day.
 - The Quote button is only in a thread. A chosen quote and the draft both last from one of its pages to another. After a reload or a visit to another screen the quote has to be chosen again, and the draft is in a notice and not in the box.
 - A quote stands above its reply's words in the thread, on the Reports and Appeals screens, above each copy of what was reported, and while a moderator is removing the reply. A removed reply's quote is hidden along with its words.
 - Dates and times are shown in the club's time zone, wherever the reader is.
@@ -108,4 +106,4 @@ The brief and the tickets are silent on these. Each says what the app does until
 - Posts count as read up to the last one on the furthest page that a member has opened.
 - A search uses its first ten words, shows up to 30 posts, and never finds a removed one. It doesn't look in quotes.
 - Nobody can join, be invited or rename themselves under another member's name. Case, spacing and hidden characters don't make a name different, and a name can't be invisible or change the direction of text. An owner whom the settings add is "Owner", or "Owner 2" if that's taken. A new name shows on their old posts too.
-- A post whose author is now an owner or a moderator shows that role in a badge, in its thread, in a search and on the Reports and Appeals screens. The list of threads has no badges. Nor do a disabled owner's or moderator's posts, until they're enabled.
+- A post whose author is now an owner or a moderator shows that role in a badge, in its thread, in a search and on the Reports and Appeals screens. Quotes and the list of threads have no badges. Nor do a disabled owner's or moderator's posts, until they're enabled.
