@@ -76,7 +76,7 @@ pub State is saved_state.Stored {
     )
     proved require kept_threads
 
-    // Only this and the guarantee about a quote's words look inside a private row.
+    // Only this and the guarantees about a quote's words and new text look inside a private row.
     kept_titles = tx.keeps_rule(
       "a thread's first post has a title, and no other post has one",
       contents.all_changes(before.contents, ((_, number), _, new_content) => {
@@ -199,6 +199,12 @@ pub State is saved_state.Stored {
       keeps_to_share(before, after),
     )
     proved require kept_share
+
+    kept_drawable = tx.keeps_rule(
+      "no new text has a character that's made of more than 32",
+      adds_only_drawable_text(before, after),
+    )
+    proved require kept_drawable
 
     kept_names = tx.keeps_rule(
       "only a moderator can set someone else's name",

@@ -1,6 +1,6 @@
 // What the server saves. Rows are held in memory, and each change is synced to a log on disk before
 // the reply is sent. guarantees.stet has what every change has to keep true.
-part guarantees, appeal_guarantees, quote_guarantees, appeal_facts, in_force, names
+part guarantees, appeal_guarantees, quote_guarantees, text_guarantees, appeal_facts, in_force, names
 
 import error
 import json { Json }
@@ -13,6 +13,7 @@ import server/saved_state
 import server/store
 import ../share/notice
 import ../share/quoting { Excerpt }
+import ./characters
 import ./roles { Role }
 
 // A form shows the message that follows each `where`.

@@ -160,6 +160,7 @@ const impartial = "a report is about someone else's post, whose author can't dis
 const copy_kept = "a report has a copy of its post for as long as it waits"
 const true_copy = "a copy is what was reported, and its post's author can't alter or clear it"
 const fair_share = "nobody adds more than their share of posts or reports"
+const drawable = "no new text has a character that's made of more than 32"
 const own_bookmark = "nobody marks a thread as read for someone else"
 
 test "only a moderator can set someone else's name" {
@@ -784,4 +785,54 @@ test "a win is recorded against the post as it is" {
   })
 
   expect broken == win_kept
+}
+
+// ## New text
+
+type TextPlace =
+  | club
+  | name
+  | rule_title
+  | rule_text
+  | title
+  | body
+  | report
+  | note
+  | grounds
+  | reason
+
+test "no new text has a character that's made of more than 32" {
+  (place, parts) = (each(TextPlace.all), each(32, 33))
+  text = "a" + "\u{301}".repeat(parts - 1)
+  var before = appealed_state()
+  before.appeals.remove("4")
+  writer = match place {
+    :title | :body => "ann"
+    :grounds => "mo"
+    else => "owner"
+  }
+
+  broken = broken_in(before, noon_today(), writer, db => match place {
+    :club => { db.club = Club { ..sample_club(), name: text } }
+    :name => db.names.put(writer, text)
+    :rule_title => db.revisions.put((2, march(18)), revision(Wording { ..be_kind, title: text }))
+    :rule_text => db.revisions.put((2, march(18)), revision(Wording { ..be_kind, text }))
+    :title => {
+      edit_post(edit db, 1)
+      db.contents.put(("slugs", 1), Private(writer, Content { title: text, body: "Sorry." }))
+    }
+    :body => {
+      edit_post(edit db, 2)
+      put_text(edit db, 2, writer, text)
+    }
+    :report => db.reports.put(("slugs", 1, writer), report_by(writer, text))
+    :note => db.removals.put("2", Removal { ..removal_by(writer, 2), note: text })
+    :grounds => db.appeals.put("4", appeal_by(writer, text))
+    :reason => put_closing(edit db, 3, Closing {
+      ..closing_by(writer, :upheld),
+      reason: Private(writer, Reason(text)),
+    })
+  })
+
+  expect broken == unless(parts == 32, drawable)
 }
