@@ -28,6 +28,9 @@ There are none.
 - No post or thread is ever deleted, even by its author, and a removed post can't be edited.
 - A member adds at most 200 posts a day, counting older ones that they've edited that day. That never stops an edit.
 
+### Text
+- In nothing new that one person writes for another to read is what a reader sees as one character made of more than 32. Text that's already saved stays, and can be quoted, reported and removed.
+
 ### Quotes
 - A quote is words that its named author really wrote in that post, and nobody can alter them.
 - Being quoted never changes a post or the day that it's judged by.
@@ -72,6 +75,7 @@ There are none.
 - A corrected change needs a fresh week's notice.
 - A thread's title is part of its first post, and is edited and removed with it. The replies stay, and more can be added.
 - Saving a post without changing it isn't an edit, so it keeps its day.
+- The limit of 32 to a character covers the club's name and email addresses too. An edit can leave an older title or text that's over it alone, but can't change that without mending it.
 - A quote has its author's current name, a link to the post, and the first 300 characters of its text, with "…" if there was more. It leaves out a title and the post's own quote. Characters are counted as they are for a post's limit, so a separate accent is one.
 - A member may quote their own post. A reply with a quote still needs words of its own, and only those count toward its 10,000 characters.
 - A quote says "edited since" after any edit of its post that follows the reply, even one to the title or the rest of the text, or one that's undone.

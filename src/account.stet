@@ -5,6 +5,7 @@ import server/backend { Password, Session, User }
 import ../share/joining { anyone_may_join }
 import ./access
 import ./account_mail
+import ./characters
 import ./state { database, State }
 
 pub type UserName = state.UserName
@@ -35,6 +36,7 @@ export mutation join(
   safe to repeat
 
   if not anyone_may_join { fail calls.forbidden("You need an invitation to join.") }
+  characters.check(email, field: "email")  // Moderators see it under People.
   account_mail.check_can_send()
   backend.sign_up_with_code(edit session, email, password, code, database, (draft, user) => {
     if draft.state.name_problem(user.id, name) is some(problem) { fail error.bad_request(problem) }

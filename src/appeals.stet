@@ -5,6 +5,7 @@ import server/backend { Tx, User }
 import server/private_rows { Private }
 import ./access
 import ./account
+import ./characters
 import ./removals
 import ./state { Appeal, AppealOutcome, Closing, Overturning, Removal, State }
 
@@ -12,10 +13,11 @@ pub type Grounds = state.Grounds
 pub type Reason = state.Reason
 
 export mutation add(user: User, edit db: State, edit tx: Tx, id: Text, grounds: Grounds) {
-  claim succeeds == is_appealable(old db, user, id, tx.now)
+  claim succeeds == (is_appealable(old db, user, id, tx.now) and characters.are_drawable(grounds))
   claim if succeeds { db.appeals.row(id)?.grounds == Private(user.id, grounds) }
 
   access.check_may_appeal(db, user, id, db.day_at(tx.now))
+  characters.check(grounds, field: "grounds")
   db.appeals.insert(id, Appeal { grounds: Private(user.id, grounds), made_at: tx.now })
 }
 
@@ -49,6 +51,7 @@ export mutation decide(
     fail calls.invalid("Choose a different rule, or uphold the removal.")
   }
 
+  characters.check(reason, field: "reason")
   close(edit db, tx, id, outcome_of(decision), Private(user.id, reason))
   if decision is :uphold { return }
 

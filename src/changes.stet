@@ -5,6 +5,7 @@ import zone
 import server/backend { Now, Tx, User }
 import ../share/notice
 import ./access
+import ./characters
 import ./club
 import ./state { Revision, RevisionKey, State, Wording }
 
@@ -110,6 +111,11 @@ fn schedule(edit db: State, today: Date, rule: Int, wording: Wording?, starts_on
   if db.revisions.has((rule, starts_on)) {
     message = "Rule {rule} already changes on that day. Correct that change, or choose another day."
     fail calls.invalid(message, field: "starts_on")
+  }
+
+  if wording is some(worded) {
+    characters.check(worded.title, field: "wording.title")
+    characters.check(worded.text, field: "wording.text")
   }
 
   db.revisions.insert((rule, starts_on), Revision { wording, announced_on: today })

@@ -4,6 +4,7 @@ import time { Date }
 import tzdata
 import server/backend { Now, Tx, User }
 import ./access
+import ./characters
 import ./state { Club, Revision, State, Wording }
 
 pub type ClubName = state.ClubName
@@ -42,6 +43,7 @@ export mutation open(user: User, edit db: State, edit tx: Tx, opening: Opening) 
   if db.club is not none { fail calls.invalid("The forum has already been opened.") }
 
   Opening { name, time_zone, rules } = opening
+  characters.check(name, field: "name")
   if rules.is_empty() { fail calls.invalid("Write at least one house rule.") }
   zone = tzdata.load(time_zone) else fail calls.invalid("Choose a time zone.", field: "time_zone")
 
@@ -52,6 +54,8 @@ export mutation open(user: User, edit db: State, edit tx: Tx, opening: Opening) 
       if (old db).revisions.row(key) is some(revision) { db.revisions.row(key) == revision }
     }
 
+    characters.check(rule.wording.title, field: "rules[{index}].wording.title")
+    characters.check(rule.wording.text, field: "rules[{index}].wording.text")
     db.revisions.insert((index + 1, today), Revision { wording: rule.wording, announced_on: today })
   }
 }
@@ -60,6 +64,7 @@ export mutation rename(user: User, edit db: State, change: Edit<ClubName>) -> Cl
   access.check_owner(user)
   club = db.club else fail calls.invalid(not_open)
   name = change.over(club.name)
+  if name != club.name { characters.check(name) }
   db.club = Club { ..club, name }
   name
 }

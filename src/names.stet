@@ -4,12 +4,13 @@ part of state
 // Returns what's wrong with this member's going by that name, or none if they may.
 pub fn State.name_problem(self, user_id: Str, name: Str) -> error.Sentence? {
   claim (result is none)
-    == (is_legible(name) and every other_id: Text {
+    == (characters.are_drawable(name) and is_legible(name) and every other_id: Text {
       if other_id != user_id and @names.row(other_id) is some(other) {
         as_seen(other) != as_seen(name)
       }
     })
 
+  if not characters.are_drawable(name) { return characters.too_many_parts }
   if not is_legible(name) { return "Enter a name without hidden characters." }
   wanted = as_seen(name)
   is_taken = @names.all().any(row => row.key() != user_id and as_seen(row.value()) == wanted)

@@ -12,6 +12,7 @@ import server/password_reset
 import ./account
 import ./account { UserName }
 import ./account_mail
+import ./characters
 import ./roles
 import ./roles { Role }
 import ./state { database, State }
@@ -71,6 +72,7 @@ export query list(staff: Staff) -> List<Person> {
 // Checking the mail settings needs a port, which a transaction can't use. So this returns `After`,
 // and Invitation's `save` is the transaction.
 export mutation invite(_: Staff, name: UserName, email: Text, role: Role) -> After<Invitation, ()> {
+  characters.check(email, field: "email")
   account_mail.check_can_send()
   After(Invitation { name, email, role })
 }

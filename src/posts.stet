@@ -3,6 +3,7 @@ import calls { Edit }
 import server/backend { Tx, User }
 import server/private_rows { Private }
 import ./access
+import ./characters
 import ./club
 import ./quotes { Answered }
 import ./state { Post, PostKey, State, Thread, most_posts_a_day }
@@ -63,6 +64,7 @@ fn add_post(edit db: State, tx: Tx, thread_id: Text, content: Content) -> Int {
     )
   }
 
+  check_new_text(none, content)
   number = db.posts.count_under(thread_id) + 1
   post = Post { author_id: tx.user_id, written_at: tx.now, judged_on: today }
   db.posts.insert((thread_id, number), post)
@@ -91,10 +93,20 @@ export mutation update(
 
   // Saving a post as it was mustn't bring it under newer rules.
   if content == saved { return content }
+  check_new_text(saved, content)
   db.posts.put(key, Post { ..post, edited_at: tx.now, judged_on: db.day_at(tx.now) })
   db.contents.put(key, Private(post.author_id, content))
 
   // The guarantee that a day only moves with its text rests on this.
   prove db.contents.row(key) != (old db).contents.row(key)
   content
+}
+
+// A title or a body that an edit leaves alone isn't new.
+fn check_new_text(saved: Content?, content: Content) {
+  if content.title is some(title) and saved?.title != title {
+    characters.check(title, field: "title")
+  }
+
+  if saved?.body != content.body { characters.check(content.body, field: "body") }
 }

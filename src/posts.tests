@@ -178,7 +178,8 @@ test "a reply in which one character has over 32 parts is refused, and its draft
     id = started(opened())
     tab = joined("bo").open_tab("/threads/{id}")
     for marks in [skin_tone.repeat(32), skin_tone.repeat(9_900), "\u{301}".repeat(32)] {
-      tab.type("Your reply", "a{marks}")
+      tab.type("Your reply", "")
+      tab.paste("Your reply", "a{marks}")
       tab.click("Post reply")
       expect tab.count(css(".post")) == 1 and tab.value("Your reply") == "a{marks}"
       expect tab.has_text(css(".field-error"), "is made of more than 32")

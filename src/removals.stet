@@ -4,6 +4,7 @@ import time { Date }
 import server/backend { Tx, User }
 import ./access
 import ./appeals
+import ./characters
 import ./reports
 import ./state { Content, CopyKey, Overturning, PostKey, Removal, ReportKey, State }
 
@@ -43,7 +44,7 @@ export mutation remove(
     and not (old db).has_standing_removal(post)
   spec is_offered = not (old db).is_protected(post, rule)
     and any from: Date { (old db).is_in_force(rule, from, day) }
-  claim succeeds == (access.is_moderator(user) and is_as_seen and is_offered)
+  claim succeeds == (access.is_moderator(user) and is_as_seen and is_offered and characters.are_drawable(note))
 
   // It clears this post's reports and their copies, unless it's the moderator's own, and no others.
   spec clears = (old db).posts.row(post)?.author_id != user.id
@@ -69,6 +70,7 @@ export mutation remove(
     message: reports.edited_since,
   )
 
+  characters.check(note, field: "note")
   remove_under(user, edit db, edit tx, key, rule, note)
 
   // A moderator who removes their own post still has to answer to the others for it.

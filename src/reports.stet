@@ -5,6 +5,7 @@ import server/private_rows { Private }
 import ../share/paging
 import ./access
 import ./account
+import ./characters
 import ./roles { Role }
 import ./state { Content, CopyKey, PostKey, Report, State, most_reports_waiting }
 import ./threads { ShownPost }
@@ -134,6 +135,7 @@ export mutation add(
   reason: Reason,
 ) {
   _ = access.post(db, user, (thread_id, number), :report)
+  characters.check(reason, field: "reason")
   key = (thread_id, number, user.id)
   is_new = not db.reports.has(key)
   if is_new and db.reports_by(user.id) >= most_reports_waiting {

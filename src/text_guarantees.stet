@@ -61,7 +61,11 @@ fn is_kept_or_drawable(old_text: Str?, new_text: Str?) -> Bool {
   old_text == text or characters.are_drawable(text)
 }
 
-fn opened<T: Copy + Owned>(row: Private<T>?) -> T? {
+fn opened<T: Copy + Owned + Equal>(row: Private<T>?) -> T? {
+  claim every value: T {
+    if row is some(saved) and saved == Private(saved.owner, value) { result == value }
+  }
+
   stored = try row
   stored.read(private_rows.read_as(stored.owner))
 }

@@ -1,0 +1,120 @@
+// Starts on data that the release before this one could save, and that this one wouldn't.
+import calls { Edit }
+import test_tabs { css }
+import server/members
+import server/private_rows { Private }
+import server/rules
+import server/saved_state
+import server/scenarios { main_host, start }
+import server/store
+import ./account { signed_in }
+import ./appeals { removed, spade }
+import ./club { be_kind, march, no_selling }
+import ./main { play }
+import ./posts { post_in, skin_tone }
+import ./reports
+import ./roles { Role }
+import ./state { Club, Content, Post, PostBody, PostKey, Revision, RevisionKey, Thread }
+
+// The tables that these tests use, with none of the guarantees.
+type PreviousState {
+  club: Club? = none,
+  names: store.Table<Text, Text> = store.Table(),
+  revisions: store.Table<RevisionKey, Revision> = store.Table(),
+  threads: store.Table<Text, Thread> = store.Table(),
+  posts: store.Table<PostKey, Post> = store.Table(),
+  contents: store.Table<PostKey, Private<Content>> = store.Table(),
+}
+
+PreviousState is store.Tables
+
+PreviousState is saved_state.Stored {
+  keeps_members = true
+  keeps_jobs = true
+
+  fn rules(_before: PreviousState, _after: PreviousState, edit _tx: saved_state.Tx) {}
+}
+
+const previous = saved_state.Database<PreviousState>.new()
+const freezing: PostBody = "a" + skin_tone.repeat(9_900)
+
+// Ann offered her spade on March 1, and Bo replied with `freezing`. He began a thread with it too.
+fn save_forum() {
+  password = members.hash_password("a-password", previous)
+  previous.change(rules.no_caller(), (db, tx) => {
+    var ids = Map<Text, Text>()
+    for (login, name, role) in [
+      ("owner", "Owner", Role.owner),
+      ("mo", "Mo", :moderator),
+      ("ann", "Ann", :member),
+      ("bo", "Bo Lee", :member),
+    ] {
+      email = "{login}@example.com"
+      id = members.add_account(edit tx, email, password, previous).id
+      members.confirm_address(edit tx, id, email, members.allowed_by_app(), previous)
+      members.set_role(edit tx, id, role.rank(), members.allowed_by_app(), previous)
+      db.names.put(id, name)
+      ids[login] = id
+    }
+
+    db.club = Club { name: "Growers", time_zone: "UTC", opened_on: march(1) }
+    for (rule, wording) in [(1, be_kind), (2, no_selling)] {
+      db.revisions.put((rule, march(1)), Revision { wording, announced_on: march(1) })
+    }
+
+    db.add_post(("spade", 1), ids["ann"], Content { title: "Spade", body: spade })
+    db.add_post(("spade", 2), ids["bo"], Content { title: none, body: freezing })
+    db.add_post(("tones", 1), ids["bo"], Content { title: "Tones", body: freezing })
+  })
+}
+
+fn PreviousState.add_post(edit self, key: PostKey, author_id: Text, content: Content) {
+  written_at = march(1).start_of_day()
+  @threads.put(key.0, Thread { last_post_at: written_at })
+  @posts.put(key, Post { author_id, written_at, judged_on: march(1) })
+  @contents.put(key, Private(author_id, content))
+}
+
+fn play_after_upgrade(scene: fn()) {
+  play(() => {
+    main_host().run_function(() => {
+      with saved_state.Store = previous.open_in("previous", state.store_options) { save_forum() }
+    })
+
+    start(["DATA=previous"])
+    scene()
+  })
+}
+
+test "an older reply with too much in one character loads, and can be quoted, reported and removed"
+    with scenarios, test_tabs {
+  play_after_upgrade(() => {
+    (mo, ann, bo) = (signed_in("mo"), signed_in("ann"), signed_in("bo"))
+    tab = ann.open_tab("/threads/spade")
+    expect tab.texts(css("#post-2 .post-body")) == [freezing]
+
+    tab.click("Quote post 2")
+    tab.type("Your reply", "What's this?")
+    tab.click("Post reply")
+    expect post_in(ann, "spade", 3).quote?.excerpt?.words == freezing.first_chars(300)
+
+    ann.send(Server.reports.add("spade", 2, "It's slow."))
+    _ = removed(mo, "spade", 1, number: 2)
+    expect post_in(ann, "spade", 2).content is none
+    expect post_in(bo, "spade", 2).content?.body == freezing
+  })
+}
+
+test "an edit can leave such a text alone or mend it, but not save another" with scenarios {
+  play_after_upgrade(() => {
+    saved = Content { title: "Tones", body: freezing }
+    (content, status) = each(
+      (saved, 200),
+      (Content { ..saved, title: "Shades" }, 200),
+      (Content { ..saved, body: "Sorry." }, 200),
+      (Content { ..saved, body: "{freezing}!" }, 400),
+    )
+    editing = Server.posts.update("tones", 1, Edit.of(saved, content))
+    expect signed_in("bo").post_call(editing).status() == status
+  })
+}
