@@ -524,3 +524,35 @@ test "a moderator who is choosing a rule sees why one is unavailable" with scena
     expect tab.count(css(".ruled-out")) == 2 and tab.is_disabled("Remove post")
   })
 }
+
+// ## Restoring from a question that's out of date
+
+test "a moderator who confirms Restore after an appeal has come is told, and concedes nothing"
+    with scenarios, test_tabs {
+  play(() => {
+    trial = spade_offered()
+    Trial { mo, max, ann, bo, thread, .. } = trial
+    id = trial.remove_spade()
+    tab = mo.open_tab("/threads/{thread}")
+    tab.click("Restore post 1")
+    ann.send(Server.appeals.add(id, "It was a gift."))
+    wait(20s)
+    tab.click("Restore it")
+    expect post_in(bo, thread).content is none
+    expect bo.send(Server.removal_log.all())[0].appeal == :waiting
+    expect tab.screen().contains("Nothing was restored, since ann has now appealed this removal.")
+
+    tab.click("Restore post 1")
+    expect tab.screen().contains("This concedes the appeal")
+    is_upheld = each(false, true)
+    if is_upheld { max.send(deciding(id, :uphold)) }
+    tab.click("Restore it")
+    expect (post_in(bo, thread).content is none) == is_upheld
+    if is_upheld {
+      expect tab.screen()
+        .contains("This appeal is closed, since max has already upheld the removal.")
+    } else {
+      expect bo.send(Server.removal_log.all())[0].appeal == :closed(:conceded, "mo", march(2))
+    }
+  })
+}
