@@ -41,6 +41,8 @@ export mutation decide(
   decision: Decision,
   reason: Reason,
 ) {
+  claim if succeeds { db.appeals.row(id)?.closing?.outcome != :conceded }
+
   removal = access.removal_to_review(db, user, id)
   check_waiting(db, id)
   if db.removals.find(it => it.standing, removal.post)?.0 != id {

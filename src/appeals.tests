@@ -310,7 +310,7 @@ test "when a concession races the appeal's being allowed, just one closes it" wi
     id = trial.appeal_spade()
     simulate(only: [], () => {
       replies = tasks.map_index(2, i => if i == 0 {
-        trial.mo.post_call(Server.removals.overturn(id))
+        trial.mo.post_call(Server.removals.overturn(id, :waiting))
       } else {
         trial.max.post_call(deciding(id, :allow))
       })
@@ -554,5 +554,38 @@ test "a moderator who confirms Restore after an appeal has come is told, and con
     } else {
       expect bo.send(Server.removal_log.all())[0].appeal == :closed(:conceded, "mo", march(2))
     }
+  })
+}
+
+test "whatever has become of an appeal since the question, confirming only says what"
+    with scenarios, test_tabs {
+  play(() => {
+    trial = spade_offered()
+    Trial { owner, mo, max, ann, bo, thread } = trial
+    id = trial.remove_spade()
+    (asker, is_waiting_when_asked) = each((mo, true), (mo, false), (owner, false))
+    if is_waiting_when_asked { ann.send(Server.appeals.add(id, "It was a gift.")) }
+    tab = asker.open_tab("/threads/{thread}")
+    tab.click("Restore post 1")
+
+    if not is_waiting_when_asked { ann.send(Server.appeals.add(id, "It was a gift.")) }
+    (decision, news) = each(
+      (none, "ann has now appealed this removal"),
+      (some(Decision.uphold), "max has already upheld the removal"),
+      (some(:allow), "max has already allowed it"),
+      (some(:change_rule(1)), "max has already changed the rule"),
+    )
+    if decision is some(made) {
+      max.send(deciding(id, made))
+    } else if is_waiting_when_asked {
+      return
+    }
+
+    // The page may have heard of it by then, or not.
+    wait(each(0s, 20s))
+    log = bo.send(Server.removal_log.all())
+    tab.click("Restore it")
+    expect bo.send(Server.removal_log.all()) == log
+    expect tab.screen().contains(news)
   })
 }

@@ -14,8 +14,10 @@ import server/members
 import server/private_rows
 import server/saved_state
 import ./access
+import ./appeals
 import ./people
 import ./privacy
+import ./removals
 import ./routes
 import ./state { database }
 
@@ -34,6 +36,9 @@ claim never uses private_rows.read_as except [
 // Ousting an owner has to withdraw invitations too, which people.tests checks for each of these.
 claim never uses members.set_role except [people.set_role, people.Invitation.save]
 claim never uses members.disable except [people.set_disabled]
+
+// Each of these has a claim about when it may concede an appeal.
+claim never uses appeals.close except [appeals.decide, removals.overturn]
 
 fn main() {
   system.private_file_modes()  // so that this machine's other users can't read what it saves

@@ -12,7 +12,7 @@ import ./main { play }
 import ./posts { post_in }
 import ./quotes { answering }
 import ./removal_log
-import ./removals { Forum, after_the_rules_changed, removing }
+import ./removals { AppealStage, Forum, after_the_rules_changed, removing }
 import ./reports
 import ./rulebook
 import ./state { Content, Wording }
@@ -31,7 +31,7 @@ type Step =
   | report(Person, Pick)
   | keep(Person, Pick)
   | remove(Person, Pick, RuleNumber)
-  | overturn(Person, Pick)
+  | overturn(Person, Pick, told: AppealStage?)  // With none, they were told how it stands now.
   | appeal(Person, Pick)
   | decide(Person, Pick, Verdict)
   | reword(RuleNumber, Days)
@@ -124,7 +124,7 @@ test "the server agrees with the model after an appeal" (steps: Steps) with scen
   set_time_limit(5m)
   next = each(
     Step.restart,
-    :overturn(:mo, 0),
+    :overturn(:mo, 0, none),
     :decide(:owner, 0, :uphold),
     :decide(:owner, 0, :allow),
     :decide(:owner, 0, :change_to(1)),
@@ -227,14 +227,21 @@ fn take_step(edit model: Model, clients: [TestClient], thread: Text, step: Step,
         if model.posts[at].author != person { model.posts[at].reported_bodies = Map() }
       }
     }
-    :overturn(person, pick) => if not model.removals.is_empty() {
+    :overturn(person, pick, told) => if not model.removals.is_empty() {
       at = picked(pick, model.removals.size)
-      call = Server.removals.overturn(removal_id(owner, at))
+      stage: AppealStage = match model.removals[at].stage {
+        :unappealed => :unappealed
+        :waiting => :waiting
+        else => :closed
+      }
+
+      call = Server.removals.overturn(removal_id(owner, at), told else stage)
       author = model.posts[model.removals[at].post].author
       is_waiting = model.removals[at].stage is :waiting
       is_allowed = person != :ann
         and person != author
         and model.removals[at].stands
+        and (told is none or told == stage)
         and (not is_waiting or model.removals[at].made_by == person)
       if agreed(clients[Int(person)].post_call(call), is_allowed) {
         model.removals[at].stands = false

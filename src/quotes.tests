@@ -92,7 +92,7 @@ test "nobody quotes a removed post, and a refusal doesn't confirm a guess at it"
       }
     }
 
-    mo.send(Server.removals.overturn(id))
+    mo.send(Server.removals.overturn(id, :unappealed))
     expect bo.send(answering(thread, 1, in_march)) == 2
   })
 }
@@ -214,7 +214,7 @@ test "while a post is removed, only its author and the moderators get its words 
         == ShownQuote { ..whole, removed_under: 2, excerpt: none }
     }
 
-    mo.send(Server.removals.overturn(id))
+    mo.send(Server.removals.overturn(id, :unappealed))
     expect post_in(bo, thread, 2).quote == whole
   })
 }

@@ -97,8 +97,23 @@ pub fn remove_under(user: User, edit db: State, edit tx: Tx, key: PostKey, rule:
   })
 }
 
-// This takes the removal and not the post, so a late call can't undo a newer removal.
-export mutation overturn(user: User, edit db: State, edit tx: Tx, id: Text) {
+pub type AppealStage = unappealed | waiting | closed
+
+// This takes the removal and not the post, so a late call can't undo a newer removal. `told` is how
+// its appeal stood when the moderator was asked to confirm.
+export mutation overturn(user: User, edit db: State, edit tx: Tx, id: Text, told: AppealStage) {
+  spec appeal = (old db).appeals.row(id)
+  claim if succeeds {
+    (told is :unappealed) == (appeal is none) and (told is :closed) == (appeal?.closing is not none)
+  }
+
+  // Nobody concedes an appeal unless they were told that it's waiting.
+  claim if succeeds {
+    every key: Text {
+      db.appeals.row(key) == (old db).appeals.row(key) or (key == id and told is :waiting)
+    }
+  }
+
   var removal = access.removal_to_overturn(db, user, id)
   removal.overturned = Overturning { moderator_id: user.id, at: tx.now }
   db.removals.put(id, removal)

@@ -21,7 +21,13 @@ pub fn remove_first_post(moderator: TestClient, thread_id: Str, rule: Int) {
 
 pub fn restore_first_post(moderator: TestClient, thread_id: Str) {
   removal = post_in(moderator, thread_id).removal else panic("it hasn't been removed")
-  moderator.send(Server.removals.overturn(removal.id))
+  stage: AppealStage = match removal.appeal?.status {
+    none => :unappealed
+    some(:waiting) => :waiting
+    some(:closed(_, _, _)) => :closed
+  }
+
+  moderator.send(Server.removals.overturn(removal.id, stage))
 }
 
 pub data Forum { owner: TestClient, mo: TestClient, ann: TestClient, old_thread: Text }
@@ -147,7 +153,7 @@ test "a late call to restore a post doesn't undo a newer removal" with scenarios
     first = post_in(owner, id).removal else never
     restore_first_post(owner, id)
     remove_first_post(owner, id, 2)
-    expect owner.send(Server.removals.overturn(first.id)) fails e
+    expect owner.send(Server.removals.overturn(first.id, :unappealed)) fails e
       and e.message == "That removal has already been overturned."
   })
 }

@@ -6,7 +6,7 @@ import widgets/dialog
 import ../../share/paging
 import ../../src/badges { Badge }
 import ../../src/club { OpenClub }
-import ../../src/removals
+import ../../src/removals { AppealStage }
 import ../../src/threads { PostAction, ShownPost }
 import ./appeal_offer { AppealOffer }
 import ./post_editor { PostEditor }
@@ -126,7 +126,13 @@ table verb(action: PostAction) -> Str {
 
 fn restore(post: ShownPost) {
   removal = post.removal else return
-  effect = if removal.appeal?.status == :waiting {
+  stage: AppealStage = match removal.appeal?.status {
+    none => :unappealed
+    some(:waiting) => :waiting
+    some(:closed(_, _, _)) => :closed
+  }
+
+  effect = if stage is :waiting {
     "This concedes the appeal, so nobody can remove it under rule {removal.cited.rule} again unless it's edited."
   } else {
     "The log will show the removal as overturned."
@@ -134,6 +140,6 @@ fn restore(post: ShownPost) {
 
   detail = "Everyone will be able to read it again. {effect}"
   if await dialog.confirm("Restore {post.author}'s post?", detail: detail, accept: "Restore it") {
-    await Server.removals.overturn(removal.id)
+    await Server.removals.overturn(removal.id, stage)
   }
 }
