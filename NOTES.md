@@ -49,6 +49,7 @@ There are none.
 - Only a post's author appeals, once for each standing removal, and never one that they made themselves. They have until the end of the fourteenth day after the removal, by the club's calendar.
 - Only a moderator or an owner decides an appeal, in their own name and with a reason, and never one about a post that they wrote or had ever removed. Conceding isn't deciding.
 - While an appeal waits, its removal stands, and only the moderator who made that can simply restore the post. That closes the appeal as conceded.
+- Nobody concedes an appeal without being told first. If one has been made or closed since a moderator was asked to confirm Restore, confirming restores nothing, and says what has happened.
 - An appeal is closed at most once, and its grounds, outcome and reason are never altered or deleted. It never lapses, even if its author is disabled.
 - An appeal is won if it's allowed or conceded, or the rule is changed, and each of those overturns its removal. Restoring a post after its removal was upheld wins nothing.
 - Changing the rule removes the post afresh, and members can't read it at any moment between.

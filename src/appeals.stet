@@ -72,7 +72,10 @@ table outcome_of(decision: Decision) -> AppealOutcome {
 
 fn check_waiting(db: State, id: Str) {
   appeal = db.appeals.get(id) else fail calls.invalid("That removal hasn't been appealed.")
-  closing = appeal.closing else return
+  if appeal.closing is some(closing) { fail calls.invalid(news_of(db, closing)) }
+}
+
+pub fn news_of(db: State, closing: Closing) -> Text {
   deed = match closing.outcome {
     :upheld => "upheld the removal"
     :allowed => "allowed it"
@@ -81,7 +84,7 @@ fn check_waiting(db: State, id: Str) {
   }
 
   name = account.name_of(db, closing.moderator_id)
-  fail calls.invalid("This appeal is closed, since {name} has already {deed}.")
+  "This appeal is closed, since {name} has already {deed}."
 }
 
 pub fn close(edit db: State, tx: Tx, id: Text, outcome: AppealOutcome, reason: Private<Reason>?) {

@@ -548,6 +548,7 @@ test "a moderator who confirms Restore after an appeal has come is told, and con
     if is_upheld { max.send(deciding(id, :uphold)) }
     tab.click("Restore it")
     expect (post_in(bo, thread).content is none) == is_upheld
+    expect tab.screen().contains("Nothing was restored") == is_upheld
     if is_upheld {
       expect tab.screen()
         .contains("This appeal is closed, since max has already upheld the removal.")
@@ -587,5 +588,27 @@ test "whatever has become of an appeal since the question, confirming only says 
     tab.click("Restore it")
     expect bo.send(Server.removal_log.all()) == log
     expect tab.screen().contains(news)
+  })
+}
+
+test "when a restore races an appeal, just one is saved, and nothing is conceded" with scenarios {
+  play(() => {
+    trial = spade_offered()
+    id = trial.remove_spade()
+    simulate(only: [], () => {
+      replies = tasks.map_index(2, i => if i == 0 {
+        trial.mo.post_call(Server.removals.overturn(id, :unappealed))
+      } else {
+        trial.ann.post_call(Server.appeals.add(id, "It was a gift."))
+      })
+
+      entry = copy trial.bo.send(Server.removal_log.all())[0]
+      statuses = replies.map(reply => reply.status())
+      expect if entry.outcome is :stands {
+        statuses == [400, 200] and entry.appeal == :waiting
+      } else {
+        statuses == [200, 403] and entry.appeal is none
+      }
+    })
   })
 }

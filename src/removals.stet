@@ -3,6 +3,7 @@ import calls { Seen }
 import time { Date }
 import server/backend { Tx, User }
 import ./access
+import ./account
 import ./appeals
 import ./characters
 import ./reports
@@ -44,7 +45,8 @@ export mutation remove(
     and not (old db).has_standing_removal(post)
   spec is_offered = not (old db).is_protected(post, rule)
     and any from: Date { (old db).is_in_force(rule, from, day) }
-  claim succeeds == (access.is_moderator(user) and is_as_seen and is_offered and characters.are_drawable(note))
+  claim succeeds
+    == (access.is_moderator(user) and is_as_seen and is_offered and characters.are_drawable(note))
 
   // It clears this post's reports and their copies, unless it's the moderator's own, and no others.
   spec clears = (old db).posts.row(post)?.author_id != user.id
@@ -114,8 +116,26 @@ export mutation overturn(user: User, edit db: State, edit tx: Tx, id: Text, told
     }
   }
 
+  access.check_moderator(user)
+  check_as_told(db, id, told)
   var removal = access.removal_to_overturn(db, user, id)
   removal.overturned = Overturning { moderator_id: user.id, at: tx.now }
   db.removals.put(id, removal)
   if db.has_waiting_appeal(id) { appeals.close(edit db, tx, id, :conceded, none) }
+}
+
+fn check_as_told(db: State, id: Str, told: AppealStage) {
+  appeal = db.appeals.get(id) else {
+    if told is :unappealed { return }
+    fail calls.invalid("That removal hasn't been appealed.")
+  }
+
+  if appeal.closing is some(closing) {
+    if told is :closed { return }
+    fail calls.invalid("Nothing was restored. {appeals.news_of(db, closing)}")
+  }
+
+  if told is :waiting { return }
+  author = account.name_of(db, appeal.grounds.owner)
+  fail calls.invalid("Nothing was restored, since {author} has now appealed this removal.")
 }

@@ -2,18 +2,17 @@
 import avatar { Avatar }
 import icons { Icon }
 import locale
-import widgets/dialog
 import ../../share/paging
 import ../../src/badges { Badge }
 import ../../src/club { OpenClub }
-import ../../src/removals { AppealStage }
-import ../../src/threads { PostAction, ShownPost }
+import ../../src/threads { PostAction, ShownPost, ShownRemoval }
 import ./appeal_offer { AppealOffer }
 import ./post_editor { PostEditor }
 import ./post_quote { PostQuote }
 import ./removal_dialog { RemovalDialog }
 import ./removal_notice { RemovalNotice }
 import ./report_dialog { ReportDialog }
+import ./restore_question { RestoreQuestion }
 import ./role_badge { RoleBadge }
 
 pub fn address(thread_id: Str, number: Int) -> Href {
@@ -31,6 +30,7 @@ pub view PostCard(
 ) {
   // The action whose form is open.
   var doing: PostAction? = none
+  var restoring: ShownRemoval? = none
 
   // A form closes once its action isn't allowed, as when another moderator removes the post first.
   task close_stale_form {
@@ -58,12 +58,13 @@ pub view PostCard(
         <p class="post-body">{content.body}</p>
       }
     }
+    <RestoreQuestion author={post.author} asked={edit @restoring}/>
     if @doing != :update {
       <PostFooter
         post={post}
         offers_quote={offers_quote and post.removal is none}
         on.quote={on.quote()}
-        on.choose={if value is :restore { await restore(post) } else { @doing = value }}
+        on.choose={if value is :restore { @restoring = post.removal } else { @doing = value }}
       />
     }
     if @doing == :report { <ReportDialog post={post} on.close={@doing = none}/> }
@@ -122,24 +123,4 @@ table verb(action: PostAction) -> Str {
   :report  => "Report"
   :remove  => "Remove"
   :restore => "Restore"
-}
-
-fn restore(post: ShownPost) {
-  removal = post.removal else return
-  stage: AppealStage = match removal.appeal?.status {
-    none => :unappealed
-    some(:waiting) => :waiting
-    some(:closed(_, _, _)) => :closed
-  }
-
-  effect = if stage is :waiting {
-    "This concedes the appeal, so nobody can remove it under rule {removal.cited.rule} again unless it's edited."
-  } else {
-    "The log will show the removal as overturned."
-  }
-
-  detail = "Everyone will be able to read it again. {effect}"
-  if await dialog.confirm("Restore {post.author}'s post?", detail: detail, accept: "Restore it") {
-    await Server.removals.overturn(removal.id, stage)
-  }
 }
