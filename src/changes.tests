@@ -489,3 +489,49 @@ test "a moderator's rulebook has no buttons to change it" with scenarios, test_t
     expect tab.texts(css("main button")) == ["Show"]
   })
 }
+
+// ## A temporary rule
+
+// Rule 3 is to start on March 9, and be repealed on that day of March. It's now March 6.
+fn with_temporary_rule(repealed: Int, is_reworded: Bool = false) -> TestClient {
+  owner = opened()
+  owner.send(Server.changes.add_rule(no_politics, march(9)))
+  owner.send(Server.changes.revise(3, none, march(repealed)))
+  if is_reworded { owner.send(Server.changes.revise(3, be_kinder, march(10))) }
+  wait(day * 5)
+  owner
+}
+
+test "correcting a temporary rule's wording doesn't make it permanent" with scenarios, test_tabs {
+  play(() => {
+    owner = with_temporary_rule(12, is_reworded: each(false, true))
+    (scheduled, tab) = (coming_changes(owner), owner.open_tab("/rules"))
+    tab.click("Correct the change to rule 3 on Mar 9, 2027")
+    tab.type("Wording", "Stick to gardens.")
+    expect tab.value("Takes effect on") == "2027-03-14"
+    tab.click("Announce it")
+    expect coming_changes(owner) == scheduled
+    expect tab.has_text(css("dialog"), "repeal on March 12, 2027")
+    expect tab.has_text(css("dialog"), "Call the change off and schedule it afresh.")
+  })
+}
+
+test "a temporary rule's start can be put off to any day before its repeal" with scenarios {
+  play(() => {
+    owner = with_temporary_rule(20)
+    owner.send(Server.changes.correct(Seen.of(coming_changes(owner)[0]), be_kinder, march(14)))
+    expect [13, 14, 19, 20].map(date => texts_on(owner, date).size) == [2, 3, 3, 2]
+  })
+}
+
+test "an owner who calls off a temporary rule is told first that its fixed repeal goes too"
+    with scenarios, test_tabs {
+  play(() => {
+    owner = with_temporary_rule(12)
+    tab = owner.open_tab("/rules")
+    tab.click("Call off the change to rule 3 on Mar 9, 2027")
+    expect tab.has_text(css("dialog"), "The repeal on March 12, 2027 goes too")
+    tab.click("Call it off")
+    expect coming_changes(owner).is_empty()
+  })
+}
