@@ -89,13 +89,57 @@ export mutation correct(
   wording: Wording?,
   starts_on: Date,
 ) {
+  spec corrected = (seen.value.rule, seen.value.starts_on)
+
+  // No other change is touched, and a repeal stays a repeal.
+  claim if succeeds {
+    every key: RevisionKey {
+      if (old db).revisions.row(key) is some(other) and key != corrected {
+        db.revisions.row(key) == other
+      }
+    }
+  }
+
+  claim if succeeds and is_repeal(old db, corrected) { is_repeal(db, (corrected.0, starts_on)) }
+
+  // A wording that came before a repeal still does, whichever of them is moved.
+  claim if succeeds {
+    every day: Date {
+      if is_repeal(old db, (corrected.0, day)) {
+        if wording is not none and corrected.1 < day { starts_on < day }
+      } else if (old db).revisions.has((corrected.0, day)) {
+        if is_repeal(old db, corrected) and day < corrected.1 { day < starts_on }
+      }
+    }
+  }
+
   access.check_owner(user)
   today = db.day_at(tx.now)
   unschedule(edit db, today, seen)
   schedule(edit db, today, seen.value.rule, wording, starts_on)
 }
 
-export mutation call_off(user: User, edit db: State, edit tx: Tx, seen: Seen<Change>) {
+spec fn is_repeal(db: State, key: RevisionKey) -> Bool {
+  db.revisions.row(key) is some(revision) and revision.wording is none
+}
+
+// `with_repeal_on` is the day of the repeal that the owner was told would go too, if any.
+export mutation call_off(
+  user: User,
+  edit db: State,
+  edit tx: Tx,
+  seen: Seen<Change>,
+  with_repeal_on: Date? = none,
+) {
+  // Nothing goes that the owner wasn't told of.
+  claim if succeeds {
+    every key: RevisionKey {
+      if db.revisions.row(key) != (old db).revisions.row(key) {
+        key.0 == seen.value.rule and (key.1 == seen.value.starts_on or key.1 == with_repeal_on)
+      }
+    }
+  }
+
   access.check_owner(user)
   unschedule(edit db, db.day_at(tx.now), seen)
   check_each_change_matters(db, seen.value.starts_on)

@@ -64,6 +64,10 @@ pub State is saved_state.Stored {
     )
     proved require kept_week
 
+    kept_repeals =
+      tx.keeps_rule("scheduling a wording drops no repeal", keeps_repeals(before, after))
+    proved require kept_repeals
+
     kept_authors = tx.keeps_rule(
       "only its author writes a post, and nobody deletes it",
       keeps_authors(before, after, tx.user_id),
@@ -280,6 +284,16 @@ fn brings_nothing_back(before: State, after: State, today: Date) -> Bool {
       or starts_on >= notice.earliest_start(today)
       or after.start_in_force(rule, starts_on) is none
   })
+}
+
+// A repeal can be moved or called off, but never along with scheduling a wording.
+fn keeps_repeals(before: State, after: State) -> Bool {
+  drops_none = after.revisions.all_changes(before.revisions, (_, old_revision, _) => {
+    old_revision is none or old_revision?.wording is not none
+  })
+
+  drops_none
+    or after.revisions.all_changes(before.revisions, (_, _, revision) => revision?.wording is none)
 }
 
 // ## Threads

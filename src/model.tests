@@ -35,7 +35,9 @@ type Step =
   | appeal(Person, Pick)
   | decide(Person, Pick, Verdict)
   | reword(RuleNumber, Days)
-  | call_off(Pick)
+  | repeal(RuleNumber, Days)
+  | correct(Pick, Days)
+  | call_off(Pick, is_told_of_repeal: Bool)
   | pass(Days)
   | restart
 
@@ -84,6 +86,38 @@ data Model {
 
 fn Model.latest(self, rule: Int, date: Date) -> ModelRevision? {
   @revisions.filter(it => it.rule == rule and it.starts_on <= date).max_by(it => it.starts_on)
+}
+
+fn Model.replaced_by(self, revision: ModelRevision) -> Wording? {
+  @latest(revision.rule, later(revision.starts_on, -1))?.wording
+}
+
+fn Model.seen(self, revision: ModelRevision) -> Seen<Change> {
+  ModelRevision { rule, starts_on, wording } = revision
+  Seen.of(Change { rule, starts_on, before: @replaced_by(revision), after: wording })
+}
+
+fn Model.is_open_to_change(self, revision: ModelRevision) -> Bool {
+  revision.starts_on >= later(@today, if @replaced_by(revision) is none { 1 } else { 8 })
+}
+
+// Each revision has a day of its own, and changes its rule.
+fn Model.makes_sense(self) -> Bool {
+  Set.of(@revisions.map(it => (it.rule, it.starts_on))).size == @revisions.size
+    and @revisions.all(it => it.wording != @replaced_by(it))
+}
+
+// Returns the places in `revisions` of each wording and each later repeal of its rule.
+fn Model.wordings_before_repeals(self) -> List<(Int, Int)> {
+  var pairs = List<(Int, Int)>()
+  for i, worded in @revisions {
+    for j, repeal in @revisions {
+      is_pair = worded.wording is not none and repeal.wording is none and worded.rule == repeal.rule
+      if is_pair and worded.starts_on < repeal.starts_on { pairs.push((i, j)) }
+    }
+  }
+
+  pairs
 }
 
 fn Model.removal_of(self, post: Int) -> ModelRemoval? {
@@ -138,6 +172,16 @@ test "the server agrees with the model after a quote" (steps: Steps) with scenar
   set_time_limit(5m)
   next = each(Step.update(:mo, 1), :remove(:owner, 1, 1))
   opening: List<Step> = [:answer(:mo, 0, false), :answer(:ann, 0, false), next]
+  compare_steps(opening + steps)
+}
+
+// Rule 2 is to come back for a day, and rule 1 to be reworded for its last.
+test "the server agrees with the model after a repeal is scheduled" (steps: Steps) with scenarios {
+  set_time_limit(5m)
+  (rule, is_fixed) = (each(1, 2), each(false, true))
+  var opening: List<Step> = [:reword(rule, 8), :repeal(rule, 9)]
+  if is_fixed { opening.push(:pass(7)) }
+  opening.push(each(Step.correct(1, 9), :correct(0, 8), :call_off(1, false), :call_off(1, true)))
   compare_steps(opening + steps)
 }
 
@@ -254,26 +298,13 @@ fn take_step(edit model: Model, clients: [TestClient], thread: Text, step: Step,
     :decide(person, pick, verdict) => if not model.removals.is_empty() {
       decide(edit model, person, clients[Int(person)], picked(pick, model.removals.size), verdict)
     }
-    :reword(rule, days) => {
-      (wording, starts_on) = (Wording { title: "Reworded", text }, later(model.today, days))
-      is_taken = model.revisions.any(it => it.rule == rule and it.starts_on == starts_on)
-      if agreed(
-        owner.post_call(Server.changes.revise(rule, wording, starts_on)),
-        days > 7 and not is_taken,
-      ) {
-        model.revisions.push(ModelRevision { rule, starts_on, wording })
-      }
-    }
-    :call_off(pick) => {
-      at = picked(pick, model.revisions.size)
-      ModelRevision { rule, starts_on, wording } = copy model.revisions[at]
-      before = model.latest(rule, later(starts_on, -1))?.wording
-      call = Server.changes.call_off(Seen.of(Change { rule, starts_on, before, after: wording }))
-      days_needed = if before is none { 1 } else { 8 }
-      if agreed(owner.post_call(call), starts_on >= later(model.today, days_needed)) {
-        model.revisions.remove(at)
-      }
-    }
+    :reword(rule, days) =>
+      revise(edit model, owner, rule, Wording { title: "Reworded", text }, days)
+    :repeal(rule, days) => revise(edit model, owner, rule, none, days)
+    :correct(pick, days) =>
+      correct(edit model, owner, picked(pick, model.revisions.size), days, text)
+    :call_off(pick, is_told) =>
+      call_off(edit model, owner, picked(pick, model.revisions.size), is_told)
     :pass(days) => {
       wait(day * days)
       model.today = later(model.today, days)
@@ -283,6 +314,40 @@ fn take_step(edit model: Model, clients: [TestClient], thread: Text, step: Step,
       start([])
     }
   }
+}
+
+fn revise(edit model: Model, owner: TestClient, rule: Int, wording: Wording?, days: Days) {
+  starts_on = later(model.today, days)
+  var revised = copy model
+  revised.revisions.push(ModelRevision { rule, starts_on, wording })
+  call = Server.changes.revise(rule, wording, starts_on)
+  if agreed(owner.post_call(call), days > 7 and revised.makes_sense()) { model = revised }
+}
+
+fn correct(edit model: Model, owner: TestClient, at: Int, days: Days, text: Text) {
+  was = copy model.revisions[at]
+  wording = was.wording.map(it => Wording { ..it, text })
+  var corrected = copy model
+  corrected.revisions[at] = ModelRevision { ..was, starts_on: later(model.today, days), wording }
+  keeps_order =
+    model.wordings_before_repeals().all(it => corrected.wordings_before_repeals().has(it))
+  call = Server.changes.correct(model.seen(was), wording, later(model.today, days))
+  is_allowed = model.is_open_to_change(was) and days > 7 and keeps_order and corrected.makes_sense()
+  if agreed(owner.post_call(call), is_allowed) { model = corrected }
+}
+
+fn call_off(edit model: Model, owner: TestClient, at: Int, is_told_of_repeal: Bool) {
+  was = copy model.revisions[at]
+  following = model.revisions.filter(it => it.rule == was.rule and it.starts_on > was.starts_on)
+  next = following.min_by(it => it.starts_on)
+  takes_repeal = next is some(it) and it.wording is none and not model.is_open_to_change(it)
+  var left = copy model
+  left.revisions.retain(it => it != was and not (takes_repeal and it == next))
+  told = if takes_repeal and is_told_of_repeal { next?.starts_on } else { none }
+  call = Server.changes.call_off(model.seen(was), with_repeal_on: told)
+  is_allowed =
+    model.is_open_to_change(was) and (is_told_of_repeal or not takes_repeal) and left.makes_sense()
+  if agreed(owner.post_call(call), is_allowed) { model = left }
 }
 
 fn appeal(edit model: Model, person: Person, client: TestClient, at: Int) {

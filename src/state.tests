@@ -137,6 +137,7 @@ const fixed_calendar = "the club's calendar never changes"
 const settled_wordings = "a wording that has taken effect is never altered"
 const weeks_notice = "a rule only changes with a week's notice"
 const nothing_back = "calling off a change brings no wording back without a week's notice"
+const repeal_kept = "scheduling a wording drops no repeal"
 const only_author = "only its author writes a post, and nobody deletes it"
 const threads_stay = "a thread is never deleted, and only a new post moves it in the list"
 const in_sight = "every post has its text, and a place in a thread"
@@ -259,6 +260,18 @@ test "calling off a change brings no wording back without a week's notice" {
   before.revisions.insert((rule, march(day)), revision(wording, announced: 1))
   expect broken_in(before, noon_today(), "owner", db => db.revisions.remove((rule, march(day))))
     == unless(rule != 3 or day == 18, nothing_back)
+}
+
+test "scheduling a wording drops no repeal" {
+  var before = sample_state()
+  before.revisions.put((3, march(20)), revision(none))
+  (wording, day) = (each(none, some(no_selling)), each(19, 20, 21))
+  broken = broken_in(before, noon_today(), "owner", db => {
+    db.revisions.remove((3, march(20)))
+    db.revisions.put((3, march(day)), revision(wording))
+  })
+
+  expect broken == unless(wording is none, repeal_kept)
 }
 
 test "a notice can't be backdated" {
