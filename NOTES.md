@@ -1,7 +1,9 @@
 # Notes
 
 ## Open questions
-There are none.
+The brief and the tickets are silent on these. Each says what the app does until the owner decides otherwise.
+
+- **Can a repeal be corrected to a day before a rewording that it was to end?** No. It's the repeal that moves and not the wording, but the rule would become permanent in the same way. The owner can still call the repeal off and schedule it for that day.
 
 ## Rules that must always hold
 
@@ -18,6 +20,7 @@ There are none.
 - The rules of a post's day never change, even if the server's clock is set back by up to a week.
 - Once the forum is open, no rule is added, reworded or repealed without a week's notice, which is seven full days. A change that's announced at any time on a Monday can start on the Tuesday of the next week.
 - Once the forum is open, nothing puts a wording in force on any of the next seven days unless it was already due to be in force on that day.
+- Nobody loses a scheduled repeal without being told first. No correction drops one, or moves a wording from before a repeal to after it.
 - The club's time zone, which says when each day begins, never changes.
 
 ### Posts
@@ -72,8 +75,8 @@ There are none.
 - A rule keeps its number for good. A new one gets the number after the highest, and a repealed one can be brought back under its own.
 - A rule can have several changes waiting, each on a different day. One that would leave the rule as it was is refused. The day that's suggested for a new one is after them all, and an owner who chooses an earlier day is told when it will be replaced.
 - A rewording or a repeal is fixed once it's too late to give notice for its day, so one for March 20 can be called off or corrected until the end of March 12. The owner is told that day while scheduling it, and afterward sees "Fixed" in place of those buttons.
-- A change that starts a rule which wouldn't otherwise be in force that day, whether new or brought back, can be called off or corrected until it takes effect. A fixed repeal that follows it goes too, since that has nothing left to repeal.
-- A corrected change needs a fresh week's notice.
+- A change that starts a rule which wouldn't otherwise be in force that day, whether new or brought back, can be called off or corrected until it takes effect. If a fixed repeal comes next, the change can't be corrected, and calling it off takes that repeal too. The question says so, and if it didn't, confirming calls nothing off.
+- A corrected change needs a fresh week's notice. If it would undo a repeal, the refusal gives that repeal's day, and says to call the change off and schedule it afresh.
 - A thread's title is part of its first post, and is edited and removed with it. The replies stay, and more can be added.
 - Saving a post without changing it isn't an edit, so it keeps its day.
 - The limit of 32 to a character covers the club's name and email addresses too. An edit can leave an older title or text that's over it alone, but can't change that without mending it.

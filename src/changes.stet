@@ -116,7 +116,42 @@ export mutation correct(
   access.check_owner(user)
   today = db.day_at(tx.now)
   unschedule(edit db, today, seen)
+  if undone_repeal(db, today, seen.value, wording, starts_on) is some(day) {
+    fail calls.invalid(
+      "This correction would undo the repeal on {in_words(day)}. Call the change off and schedule it afresh."
+    )
+  }
+
   schedule(edit db, today, seen.value.rule, wording, starts_on)
+}
+
+// Returns the day of a repeal that a correction would drop, or put ahead of a wording that it was
+// to end.
+fn undone_repeal(db: State, today: Date, was: Change, wording: Wording?, starts_on: Date) -> Date? {
+  claim every day: Date {
+    if result is none and db.revisions.row((was.rule, day)) is some(other) {
+      if other.wording is none {
+        not (wording is not none and was.starts_on < day < starts_on)
+      } else {
+        not (was.after is none and starts_on < day < was.starts_on)
+      }
+    }
+  }
+
+  others = db.revisions.all().under(was.rule).to_list()
+  if was.after is none {
+    passes_wording = others.any((((_, day), other)) => {
+      other.wording is not none and starts_on < day < was.starts_on
+    })
+
+    return if wording is not none or passes_wording { was.starts_on } else { none }
+  }
+
+  passed = others.first_where((((_, day), other)) => {
+    wording is not none and other.wording is none and was.starts_on < day < starts_on
+  })
+
+  if passed is some(((_, day), _)) { day } else { fixed_repeal_after(db, today, was) }
 }
 
 spec fn is_repeal(db: State, key: RevisionKey) -> Bool {
@@ -141,8 +176,33 @@ export mutation call_off(
   }
 
   access.check_owner(user)
-  unschedule(edit db, db.day_at(tx.now), seen)
+  today = db.day_at(tx.now)
+  unschedule(edit db, today, seen)
+
+  // If the rule was to start and then be repealed, that repeal now has nothing to repeal. The owner
+  // can't have called off a fixed one first, so it goes too, which changes no day's rules.
+  if fixed_repeal_after(db, today, seen.value) is some(day) {
+    if with_repeal_on != day {
+      fail calls.invalid(
+        "Nothing was called off, since the repeal on {in_words(day)} would now go too. If you mean it to, press Call off again."
+      )
+    }
+
+    remove_revision(edit db, today, seen.value.rule, day)
+  }
+
   check_each_change_matters(db, seen.value.starts_on)
+}
+
+// Returns the day of the rule's next change after this one, if that's a repeal and is fixed.
+fn fixed_repeal_after(db: State, today: Date, change: Change) -> Date? {
+  next = try all_changes(db)
+    .first_where(it => it.rule == change.rule and it.starts_on > change.starts_on)
+  if next.after is none and notice.is_fixed(next.starts_on, true, today) {
+    next.starts_on
+  } else {
+    none
+  }
 }
 
 fn schedule(edit db: State, today: Date, rule: Int, wording: Wording?, starts_on: Date) {
@@ -168,19 +228,12 @@ fn schedule(edit db: State, today: Date, rule: Int, wording: Wording?, starts_on
 
 fn unschedule(edit db: State, today: Date, seen: Seen<Change>) {
   Change { rule, starts_on, .. } = seen.value
-  changes = all_changes(db).filter(change => change.rule == rule)
-  saved = changes.first_where(change => change.starts_on == starts_on)
+  saved = all_changes(db)
+      .first_where(change => change.rule == rule and change.starts_on == starts_on)
     else fail calls.not_found("That change has been moved or called off.")
 
   remove_revision(edit db, today, rule, starts_on)
   seen.check_unchanged(saved)
-
-  // If the rule was to start and then be repealed, that repeal now has nothing to repeal. The owner
-  // can't have called off a fixed one first, so it goes too, which changes no day's rules.
-  next = changes.first_where(change => change.starts_on > starts_on) else return
-  if next.after is none and notice.is_fixed(next.starts_on, next.before is not none, today) {
-    remove_revision(edit db, today, rule, next.starts_on)
-  }
 }
 
 fn remove_revision(edit db: State, today: Date, rule: Int, starts_on: Date) {

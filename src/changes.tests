@@ -149,10 +149,12 @@ test "a rule's start or return can be called off at the last, but not its repeal
   })
 }
 
-test "a rule's start can be called off or corrected whatever fixed change follows it"
+test "a rule's start can be called off whatever fixed change follows it, or moved past a rewording"
     with scenarios {
   play(() => {
-    (owner, next_wording, is_moved) = (opened(), each(none, some(be_kinder)), each(false, true))
+    owner = opened()
+    (next_wording, is_moved) =
+      each<(Wording?, Bool)>((none, false), (some(be_kinder), false), (some(be_kinder), true))
     owner.send(Server.changes.add_rule(no_politics, march(9)))
     owner.send(Server.changes.revise(3, next_wording, march(15)))
     seen = Seen.of(coming_changes(owner)[0])
@@ -160,6 +162,8 @@ test "a rule's start can be called off or corrected whatever fixed change follow
     owner.send(
       if is_moved {
         Server.changes.correct(seen, no_politics, march(16))
+      } else if next_wording is none {
+        Server.changes.call_off(seen, with_repeal_on: march(15))
       } else {
         Server.changes.call_off(seen)
       }
@@ -531,6 +535,59 @@ test "an owner who calls off a temporary rule is told first that its fixed repea
     tab = owner.open_tab("/rules")
     tab.click("Call off the change to rule 3 on Mar 9, 2027")
     expect tab.has_text(css("dialog"), "The repeal on March 12, 2027 goes too")
+    tab.click("Call it off")
+    expect coming_changes(owner).is_empty()
+  })
+}
+
+test "no correction drops a repeal, or puts it ahead of a wording that it was to end"
+    with scenarios {
+  play(() => {
+    (repealed, at, wording, date) = each(
+      (12, 0, some(be_kinder), 9),  // The repeal is fixed, so no other day would do either.
+      (12, 0, none, 30),
+      (20, 0, some(be_kinder), 21),
+      (20, 1, some(be_kinder), 20),
+      (20, 1, some(be_kinder), 25),
+    )
+    owner = with_temporary_rule(repealed)
+    scheduled = coming_changes(owner)
+    expect owner.send(Server.changes.correct(Seen.of(scheduled[at]), wording, march(date))) fails e
+      and e.message.contains("undo the repeal on March {repealed}, 2027")
+    expect coming_changes(owner) == scheduled
+  })
+}
+
+test "a repeal can be brought forward, but not past a rewording" with scenarios {
+  play(() => {
+    owner = with_temporary_rule(20)
+    owner.send(Server.changes.revise(3, be_kinder, march(16)))
+    repeal = Seen.of(coming_changes(owner)[2])
+    expect owner.send(Server.changes.correct(repeal, none, march(15))) fails e
+      and e.message.contains("undo the repeal on March 20, 2027")
+    owner.send(Server.changes.correct(repeal, none, march(17)))
+    expect coming_changes(owner).map(it => it.starts_on) == [9, 16, 17].map(march)
+  })
+}
+
+test "a repeal that's fixed while the question is open doesn't go until the owner is asked again"
+    with scenarios, test_tabs {
+  play(() => {
+    owner = with_temporary_rule(14)
+    wait(14h + 58m)
+    tab = owner.open_tab("/rules")
+    tab.click("Call off the change to rule 3 on Mar 9, 2027")
+    expect not tab.has_text(css("dialog"), "goes too")
+    tab.set_network(:offline)  // Otherwise the page might hear of midnight first.
+    wait(3m)
+    tab.click("Call it off")
+    tab.set_network(:ok)
+    wait(1m)
+    expect tab.screen().contains("the repeal on March 14, 2027 would now go too")
+    expect coming_changes(owner).size == 2
+
+    tab.click("Call off the change to rule 3 on Mar 9, 2027")
+    expect tab.has_text(css("dialog"), "The repeal on March 14, 2027 goes too")
     tab.click("Call it off")
     expect coming_changes(owner).is_empty()
   })

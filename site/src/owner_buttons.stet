@@ -6,7 +6,7 @@ import time { Date }
 import widgets/dialog
 import ../../share/notice
 import ../../src/changes { Change }
-import ../../src/rulebook { Rule }
+import ../../src/rulebook { Rule, Version }
 import ./change_dialog { Plan }
 
 // These go on from the rule's last version, even if that hasn't taken effect yet.
@@ -42,7 +42,8 @@ pub view RuleButtons(rule: Rule, on.plan: Plan) {
   </div>
 }
 
-pub view ChangeButtons(change: Change, today: Date, on.plan: Plan) {
+// `next` is the version of the rule that follows the change.
+pub view ChangeButtons(change: Change, next: Version?, today: Date, on.plan: Plan) {
   live decision = calls.deciding_on(change)
   live which = "the change to rule {change.rule} on {locale.date(change.starts_on)}"
 
@@ -59,20 +60,32 @@ pub view ChangeButtons(change: Change, today: Date, on.plan: Plan) {
       class="small ghost"
       aria-label="Call off {@which}"
       on.click={
-        detail = "Scheduling it again would take a fresh week's notice."
+        repeal_on = fixed_repeal_on(next, today)
         if await dialog.confirm(
           "Call off {@which}?",
-          detail: detail,
+          detail: cost_of_calling_off(repeal_on),
           accept: "Call it off",
           decline: "Keep it",
         ) {
-          await Server.changes.call_off(@decision.seen)
+          await Server.changes.call_off(@decision.seen, with_repeal_on: repeal_on)
         }
       }
     >
       "Call off"
     </button>
   </div>
+}
+
+fn fixed_repeal_on(next: Version?, today: Date) -> Date? {
+  version = try next
+  is_fixed = notice.is_fixed(version.starts_on, true, today)
+  if version.wording is none and is_fixed { version.starts_on } else { none }
+}
+
+fn cost_of_calling_off(repeal_on: Date?) -> Text {
+  notice_again = "Scheduling it again would take a fresh week's notice."
+  day = repeal_on else return notice_again
+  "The repeal on {locale.date(day, :long)} goes too, since it would have nothing to repeal. {notice_again}"
 }
 
 view FixedNote(last_day: Date) {
