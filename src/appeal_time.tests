@@ -6,8 +6,9 @@ import ./appeals { Trial, go_to, removed, spade_offered }
 import ./club { march }
 import ./main { play }
 import ./people { id_of }
-import ./posts { post_in }
+import ./posts { post_in, started }
 import ./removal_log
+import ./removals { restore_first_post }
 
 pub fn april(day: Int) -> Date { Date.of(2027, 4, day) else panic("April has 30 days") }
 
@@ -16,7 +17,7 @@ fn disable_ann(on: Date) { set_ann_disabled(on, "mo", true) }
 pub fn enable_ann(on: Date) { set_ann_disabled(on, "owner", false) }
 
 fn set_ann_disabled(on: Date, by: Str, is_disabled: Bool) {
-  go_to(on)
+  if time.date(Clock.now()) != on { go_to(on) }
   staff = signed_in(by)
   _ = staff.send(Server.people.set_disabled(id_of(staff, "ann"), is_disabled))
 }
@@ -100,4 +101,78 @@ test "time that had run out isn't revived" with scenarios {
     expect post_in(ann, trial.thread).removal?.last_day_to_appeal == march(16)
     expect ann.send(Server.appeals.add(id, "It was a gift.")) fails e and e.message == too_late
   })
+}
+
+// ## Any order of events
+
+type Wait = a_day | thirteen_days | fourteen_days
+type Event = disable | enable | remove | restore | appeal | pass(Wait)
+type Events = List<Event> where 4 <= it.size <= 14
+
+// `days_left` only counts down while Ann can sign in.
+data Countdown { thread: Text, id: Text, days_left: Int = 14, is_open: Bool = true }
+
+test "being disabled never costs an author their chance to appeal" (events: Events) with scenarios {
+  set_time_limit(5m)
+  play(() => {
+    trial = spade_offered()
+    var threads = List.filled_by(events.count(it => it is :remove), _ => started(trial.ann))
+    var removals: List<Countdown> = [Countdown { thread: trial.thread, id: trial.remove_spade() }]
+    var today = march(2), is_disabled = false
+    opening: List<Event> = [:disable]
+    for event in opening + events + [Event.enable] {
+      match event {
+        :disable => {
+          disable_ann(today)
+          is_disabled = true
+        }
+        :enable => {
+          enable_ann(today)
+          for edit it in removals {
+            if is_disabled and it.days_left >= 0 { it.days_left = 14 }
+          }
+
+          is_disabled = false
+        }
+        :remove => {
+          thread = threads.pop() else never
+          removals.push(Countdown { thread, id: removed(signed_in("mo"), thread, 2) })
+        }
+        :restore => if removals.find_where(it => it.is_open) is some(at) {
+          restore_first_post(signed_in("mo"), removals[at].thread)
+          removals[at].is_open = false
+        }
+        :appeal => if not is_disabled {
+          for edit it in removals {
+            reply = signed_in("ann").post_call(Server.appeals.add(it.id, "It was a gift."))
+            expect reply.status()
+              == if not it.is_open { 403 } else if it.days_left < 0 { 400 } else { 200 }
+            it.is_open = it.is_open and it.days_left < 0
+          }
+        }
+        :pass(wait) => {
+          days = [1, 13, 14][Int(wait)]
+          today = today.plus_days(days) else never
+          go_to(today)
+          for edit it in removals {
+            if not is_disabled or it.days_left < 0 { it.days_left -= days }
+          }
+        }
+      }
+
+      if not is_disabled { expect_offers(removals.filter(it => it.is_open), today) }
+    }
+  })
+}
+
+fn expect_offers(open: [Countdown], today: Date) {
+  ann = signed_in("ann")
+  for it in open {
+    expect post_in(ann, it.thread).removal?.last_day_to_appeal == today.plus_days(it.days_left)
+  }
+
+  offered =
+    ann.send(Server.removal_log.recent_own()).filter(it => it.last_day_to_appeal is not none)
+  expect offered.map(it => (it.entry.id, it.last_day_to_appeal)).reversed()
+    == open.filter(it => it.days_left >= 0).map(it => (it.id, today.plus_days(it.days_left)))
 }

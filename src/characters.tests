@@ -7,7 +7,6 @@ import ./changes { no_politics }
 import ./club { march }
 import ./main { play }
 import ./posts { skin_tone, started }
-import ./state { Wording }
 import ./people
 
 test "a character of any kind can be made of 32, and no more" {

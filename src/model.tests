@@ -9,6 +9,7 @@ import ./appeals { Decision }
 import ./changes { Change, be_kinder, no_politics }
 import ./club { be_kind, march, no_selling }
 import ./main { play }
+import ./people { id_of }
 import ./posts { post_in }
 import ./quotes { answering }
 import ./removal_log
@@ -39,6 +40,7 @@ type Step =
   | correct(Pick, Days)
   | call_off(Pick, is_told_of_repeal: Bool)
   | pass(Days)
+  | disable_ann_for(Days)
   | restart
 
 type Steps = List<Step> where 8 <= it.size <= 24
@@ -62,7 +64,7 @@ data ModelRemoval {
   post: Int,
   cited: ModelRevision,
   made_by: Person,
-  made_on: Date,
+  last_day_to_appeal: Date,
   stands: Bool = true,
   stage: Stage = :unappealed,
 }
@@ -139,7 +141,7 @@ fn Model.may_decide(self, person: Person, removal: ModelRemoval) -> Bool {
 fn Model.new_removal(self, person: Person, post: Int, rule: Int) -> ModelRemoval? {
   cited = try @latest(rule, @posts[post].judged_on)
   if cited.wording is none or @posts[post].rules_beaten.has(rule) { return none }
-  ModelRemoval { post, cited, made_by: person, made_on: @today }
+  ModelRemoval { post, cited, made_by: person, last_day_to_appeal: later(@today, 14) }
 }
 
 fn Model.win(edit self, at: Int, stage: Stage) {
@@ -192,8 +194,8 @@ fn compare_steps(steps: [Step]) {
     for index, step in steps {
       take_step(edit model, clients, forum.old_thread, step, "Step {index}.")
 
-      // Their sessions would run out in the end.
-      if step is :pass(_) {
+      // Their sessions would run out in the end, and being disabled ends Ann's.
+      if step is :pass(_) | :disable_ann_for(_) {
         clients = [signed_in("owner"), signed_in("mo"), signed_in("ann")]
       }
 
@@ -309,6 +311,19 @@ fn take_step(edit model: Model, clients: [TestClient], thread: Text, step: Step,
       wait(day * days)
       model.today = later(model.today, days)
     }
+    :disable_ann_for(days) => {
+      ann_id = id_of(owner, "ann")
+      _ = owner.send(Server.people.set_disabled(ann_id, true))
+      wait(day * days)
+      _ = owner.send(Server.people.set_disabled(ann_id, false))
+      for edit removal in model.removals {
+        if model.posts[removal.post].author == :ann and model.today <= removal.last_day_to_appeal {
+          removal.last_day_to_appeal = later(model.today, days + 14)
+        }
+      }
+
+      model.today = later(model.today, days)
+    }
     :restart => {
       kill()
       start([])
@@ -356,7 +371,7 @@ fn appeal(edit model: Model, person: Person, client: TestClient, at: Int) {
     and removal.stage is :unappealed
     and model.posts[removal.post].author == person
     and removal.made_by != person
-    and model.today <= later(removal.made_on, 14)
+    and model.today <= removal.last_day_to_appeal
   if agreed(client.post_call(Server.appeals.add(removal_id(client, at), "Unfair.")), is_allowed) {
     model.removals[at].stage = :waiting
     model.appealed.push(at)
@@ -412,6 +427,10 @@ fn compare_posts(model: Model, person: Person, client: TestClient, thread: Text)
     may_read = model.may_read(person, at)
     expect if may_read { shown[at].content?.body == post.body } else { shown[at].content is none }
     expect shown[at].removal?.cited.wording == removal?.cited.wording
+    if shown[at].removal?.last_day_to_appeal is some(last_day) {
+      expect last_day == removal?.last_day_to_appeal
+    }
+
     compare_quote(model, person, if may_read { post.quote } else { none }, shown[at])
     expect shown[at].judged_on == post.judged_on
     expect shown[at].ruled_out == post.rules_beaten

@@ -39,7 +39,12 @@ pub view RuleHistory(
               before,
               after: version.wording,
             }
-            <ChangeButtons change={change} next={rule.versions.get(index + 1)} today={today} on.plan={on.plan(value)}/>
+            <ChangeButtons
+              change={change}
+              next={rule.versions.get(index + 1)}
+              today={today}
+              on.plan={on.plan(value)}
+            />
           } else if version.standing is not :coming and version.wording is not none {
             <Tally version={version} most_removals={most_removals}/>
           }
