@@ -49,7 +49,8 @@ The brief and the tickets are silent on these. Each says what the app does until
 - Only its author and the moderators can read a removed post.
 
 ### Appeals
-- Only a post's author appeals, once for each standing removal, and never one that they made themselves. They have until the end of the fourteenth day after the removal, by the club's calendar.
+- Only a post's author appeals, once for each standing removal, and never one that they made themselves. They have until the end of the fourteenth day after the removal, by the club's calendar, unless being disabled gives them longer.
+- Being disabled never costs an author their chance to appeal. Once they're enabled, they have until the end of the fourteenth day after that, for each standing removal that they could still have appealed when they were disabled, or that was made since. Time that had already run out isn't revived.
 - Only a moderator or an owner decides an appeal, in their own name and with a reason, and never one about a post that they wrote or had ever removed. Conceding isn't deciding.
 - While an appeal waits, its removal stands, and only the moderator who made that can simply restore the post. That closes the appeal as conceded.
 - Nobody concedes an appeal without being told first. If one has been made or closed since a moderator was asked to confirm Restore, confirming restores nothing, and says what has happened.
@@ -100,6 +101,7 @@ The brief and the tickets are silent on these. Each says what the app does until
 - If a post is edited while a moderator is deciding, they're asked to read it again before they remove or keep it.
 - The queue of reports shows 30 posts to a page, with the longest wait first.
 - A standing removal is shown on its author's first screen for a week, and for as long as it can be appealed or its appeal waits. The appeal's outcome and reason then show there for 168 hours.
+- Disabling someone who is disabled, or enabling someone who isn't, changes no last day to appeal. Someone who was disabled before the app recorded when counts as disabled since the forum opened.
 - Grounds are up to 1,000 characters and a decider's reason up to 500, and neither can be blank.
 - A removed post tells its author their last day to appeal. Once they have, it shows the appeal to them and to the moderators.
 - Each moderator's queue has the appeals that they may decide, 30 to a page, with the longest wait first. The wait runs from the appeal, and not from the removal.

@@ -211,13 +211,17 @@ pub fn appeal_text<T: Copy + Owned>(db: State, user: User, key: PostKey, stored:
 
 // Returns none unless only that day's passing could stop the user from appealing.
 pub fn last_day_to_appeal(db: State, user: User, id: Str, removal: Removal) -> Date? {
-  if bar_to_appeal(db, user, id, removal) is none { db.last_day_to_appeal(removal) } else { none }
+  if bar_to_appeal(db, user, id, removal) is none {
+    db.last_day_to_appeal(id, removal)
+  } else {
+    none
+  }
 }
 
 pub fn check_may_appeal(db: State, user: User, id: Str, today: Date) {
   removal = saved_removal(db, id)
   if bar_to_appeal(db, user, id, removal) is some(reason) { fail calls.forbidden(reason) }
-  if today > db.last_day_to_appeal(removal) {
+  if today > db.last_day_to_appeal(id, removal) {
     fail calls.invalid("The last day to appeal this removal has passed.")
   }
 }

@@ -8,11 +8,28 @@ fn admits_appeals(before: State, after: State, user_id: Str, now: Moment) -> Boo
     before.posts.get(removal.post)?.author_id == user_id
       and removal.moderator_id != user_id
       and removal.overturned is none
-      and before.day_at(now) <= before.last_day_to_appeal(removal)
+      and before.day_at(now) <= before.last_day_to_appeal(id, removal)
       and appeal.grounds.owner == user_id
       and appeal.made_at == now
       and appeal.closing is none
   })
+}
+
+fn extends_fairly(before: State, after: State, is_moderator: Bool, now: Moment) -> Bool {
+  extended = after.extensions.all_changes(before.extensions, (id, _, new_extension) => {
+    (some(extension), some(removal)) = (new_extension, before.removals.get(id)) else return false
+    is_moderator
+      and before.posts.get(removal.post)?.author_id == extension.author_id
+      and extension.last_day == last_day_from(before.day_at(now))
+      and extension.last_day > before.last_day_to_appeal(id, removal)
+      and not before.ran_out_before_disabling(extension.author_id, id, removal)
+  })
+
+  dated = after.disabled_at.all_changes(before.disabled_at, (_, _, at) => {
+    is_moderator and (at is none or at == now)
+  })
+
+  extended and dated
 }
 
 fn keeps_appeals(before: State, after: State) -> Bool {

@@ -1,8 +1,9 @@
+import tasks
 import test_tabs { css }
 import time { Date }
 import server/scenarios { TestClient, kill, start }
 import ./account { signed_in }
-import ./appeals { Trial, go_to, removed, spade_offered }
+import ./appeals { Trial, deciding, go_to, removed, spade_offered }
 import ./club { march }
 import ./main { play }
 import ./people { id_of }
@@ -100,6 +101,47 @@ test "time that had run out isn't revived" with scenarios {
     ann = signed_in("ann")
     expect post_in(ann, trial.thread).removal?.last_day_to_appeal == march(16)
     expect ann.send(Server.appeals.add(id, "It was a gift.")) fails e and e.message == too_late
+  })
+}
+
+test "the days of disabling and enabling are the club's" with scenarios {
+  play(() => {
+    trial = spade_offered("Pacific/Auckland")  // Noon in UTC is 01:00 on the next day there.
+    _ = trial.remove_spade()
+    (disabled_on, last_day) = each((march(15), april(4)), (march(16), march(16)))
+    disable_ann(disabled_on)
+    enable_ann(march(20))
+    expect post_in(signed_in("ann"), trial.thread).removal?.last_day_to_appeal == last_day
+  })
+}
+
+test "enabling an author gives nobody else more time, and her no second appeal" with scenarios {
+  play(() => {
+    trial = spade_offered()
+    (id, bos) = (trial.appeal_spade(), started(trial.bo))
+    _ = removed(trial.mo, bos, 2)
+    trial.max.send(deciding(id, :uphold))
+    disable_ann(march(4))
+    enable_ann(march(10))
+    expect post_in(trial.bo, bos).removal?.last_day_to_appeal == march(17)
+    expect signed_in("ann").send(Server.appeals.add(id, "Please.")) fails e
+      and e.message == "You've already appealed this removal."
+  })
+}
+
+test "if she's enabled and disabled at once, she still has her time when she's back"
+    with scenarios {
+  play(() => {
+    trial = spade_offered()
+    _ = trial.remove_spade()
+    disable_ann(march(2))
+    go_to(march(20))
+    (staff, id) = ([copy trial.owner, copy trial.mo], id_of(trial.mo, "ann"))
+    simulate(only: [], () => {
+      _ = tasks.map_index(2, i => staff[i].send(Server.people.set_disabled(id, i == 1)))
+      enable_ann(march(20))
+      expect_last_day(trial.thread, april(3))
+    })
   })
 }
 

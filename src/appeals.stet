@@ -27,7 +27,8 @@ spec fn is_appealable(db: State, user: User, id: Text, now: Moment) -> Bool {
     and removal.moderator_id != user.id
     and removal.overturned is none
     and db.appeals.row(id) is none
-    and time.days_between(db.day_at(removal.removed_at), db.day_at(now)) <= 14
+    and (time.days_between(db.day_at(removal.removed_at), db.day_at(now)) <= 14
+      or (db.extensions.row(id) is some(extension) and db.day_at(now) <= extension.last_day))
 }
 
 pub type Decision = uphold | allow | change_rule(to: Int)

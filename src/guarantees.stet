@@ -20,6 +20,8 @@ pub State is saved_state.Stored {
       quotes: _,
       removals: _,
       appeals: _,
+      extensions: _,
+      disabled_at: _,
       bookmarks,
       reports: _,
       report_copies: _,
@@ -144,6 +146,12 @@ pub State is saved_state.Stored {
       admits_appeals(before, after, tx.user_id, tx.now),
     )
     proved require kept_appellants
+
+    kept_time = tx.keeps_rule(
+      "time to appeal is never cut short or revived, and only a moderator renews it",
+      extends_fairly(before, after, is_moderator, tx.now),
+    )
+    proved require kept_time
 
     kept_appeals = tx.keeps_rule(
       "an appeal is closed at most once, and is never otherwise altered",

@@ -37,8 +37,8 @@ claim never uses private_rows.read_as except [
 claim never uses members.set_role except [people.set_role, people.Invitation.save]
 claim never uses members.disable except [people.set_disabled]
 
-// Enabling an author has to give back their time to appeal, which appeal_time.tests checks.
-claim never uses members.enable except [people.set_disabled]
+// Enabling an author has to give back their time to appeal, which this one claims.
+claim never uses members.enable except [people.enable]
 
 // Each of these has a claim about when it may concede an appeal.
 claim never uses appeals.close except [appeals.decide, removals.overturn]

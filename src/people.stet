@@ -12,6 +12,7 @@ import server/password_reset
 import ./account
 import ./account { UserName }
 import ./account_mail
+import ./appeal_time
 import ./characters
 import ./roles
 import ./roles { Role }
@@ -100,6 +101,7 @@ export mutation withdraw(staff: Staff, edit db: State, edit tx: Tx, id: Text) {
 fn end_invitation(staff: Staff, edit db: State, edit tx: Tx, id: Str) {
   members.withdraw_invitation(edit tx, id, members.as_staff(staff), database)
   db.names.remove(id)
+  db.disabled_at.remove(id)
 }
 
 // Returns how many invitations this withdrew.
@@ -119,14 +121,28 @@ export mutation set_disabled(
   id: Text,
   is_disabled: Bool,
 ) -> Int {
-  ousts_owner = is_disabled and is_owner(tx, id) and tx.members.get(id)?.disabled == false
+  was_enabled = tx.members.get(id)?.disabled == false
+  ousts_owner = is_disabled and is_owner(tx, id) and was_enabled
   if is_disabled {
     members.disable(edit tx, id, members.as_staff(staff), database)
+    if was_enabled { db.disabled_at.put(id, tx.now) }
   } else {
-    members.enable(edit tx, id, members.as_staff(staff), database)
+    enable(staff, edit db, edit tx, id)
   }
 
   if ousts_owner { end_staff_invitations(staff, edit db, edit tx) } else { 0 }
+}
+
+fn enable(staff: Staff, edit db: State, edit tx: Tx, id: Text) {
+  claim if succeeds and (old tx).members.get(id)?.disabled == true {
+    appeal_time.is_renewed(old db, db, id, tx.now)
+  }
+
+  claim appeal_time.changes_only_time(old db, db, id, tx.now)
+
+  was_disabled = tx.members.get(id)?.disabled == true
+  members.enable(edit tx, id, members.as_staff(staff), database)
+  if was_disabled { appeal_time.renew(edit db, id, tx.now) }
 }
 
 // Someone who has only been invited isn't an owner yet.

@@ -8,13 +8,15 @@ import server/saved_state
 import server/scenarios { main_host, start }
 import server/store
 import ./account { signed_in }
-import ./appeals { removed, spade }
+import ./appeal_time { april, enable_ann, expect_last_day }
+import ./appeals { go_to, removed, spade }
 import ./club { be_kind, march, no_selling }
 import ./main { play }
+import ./people { id_of }
 import ./posts { post_in, skin_tone }
 import ./reports
 import ./roles { Role }
-import ./state { Club, Content, Post, PostBody, PostKey, Revision, RevisionKey, Thread }
+import ./state { Club, Content, Post, PostBody, PostKey, Removal, Revision, RevisionKey, Thread }
 
 // The tables that these tests use, with none of the guarantees.
 type PreviousState {
@@ -24,6 +26,7 @@ type PreviousState {
   threads: store.Table<Text, Thread> = store.Table(),
   posts: store.Table<PostKey, Post> = store.Table(),
   contents: store.Table<PostKey, Private<Content>> = store.Table(),
+  removals: store.Table<Text, Removal> = store.Table(),
 }
 
 PreviousState is store.Tables
@@ -39,6 +42,7 @@ const previous = saved_state.Database<PreviousState>.new()
 const freezing: PostBody = "a" + skin_tone.repeat(9_900)
 
 // Ann offered her spade on March 1, and Bo replied with `freezing`. He began a thread with it too.
+// Mo removed Ann's post on March 2, and has since disabled her.
 fn save_forum() {
   password = members.hash_password("a-password", previous)
   previous.change(rules.no_caller(), (db, tx) => {
@@ -48,6 +52,7 @@ fn save_forum() {
       ("mo", "Mo", :moderator),
       ("ann", "Ann", :member),
       ("bo", "Bo Lee", :member),
+      ("cy", "Cy", :member),
     ] {
       email = "{login}@example.com"
       id = members.add_account(edit tx, email, password, previous).id
@@ -65,6 +70,16 @@ fn save_forum() {
     db.add_post(("spade", 1), ids["ann"], Content { title: "Spade", body: spade })
     db.add_post(("spade", 2), ids["bo"], Content { title: none, body: freezing })
     db.add_post(("tones", 1), ids["bo"], Content { title: "Tones", body: freezing })
+    db.removals.put("earlier", Removal {
+      post: ("spade", 1),
+      judged_on: march(1),
+      cites: (2, march(1)),
+      note: "",
+      moderator_id: ids["mo"],
+      removed_at: march(2).start_of_day(),
+    })
+
+    members.disable(edit tx, ids["ann"], members.allowed_by_app(), previous)
   })
 }
 
@@ -82,6 +97,7 @@ fn play_after_upgrade(scene: fn()) {
     })
 
     start(["DATA=previous"])
+    go_to(march(21))
     scene()
   })
 }
@@ -89,18 +105,18 @@ fn play_after_upgrade(scene: fn()) {
 test "an older reply with too much in one character loads, and can be quoted, reported and removed"
     with scenarios, test_tabs {
   play_after_upgrade(() => {
-    (mo, ann, bo) = (signed_in("mo"), signed_in("ann"), signed_in("bo"))
-    tab = ann.open_tab("/threads/spade")
+    (mo, cy, bo) = (signed_in("mo"), signed_in("cy"), signed_in("bo"))
+    tab = cy.open_tab("/threads/spade")
     expect tab.texts(css("#post-2 .post-body")) == [freezing]
 
     tab.click("Quote post 2")
     tab.type("Your reply", "What's this?")
     tab.click("Post reply")
-    expect post_in(ann, "spade", 3).quote?.excerpt?.words == freezing.first_chars(300)
+    expect post_in(cy, "spade", 3).quote?.excerpt?.words == freezing.first_chars(300)
 
-    ann.send(Server.reports.add("spade", 2, "It's slow."))
+    cy.send(Server.reports.add("spade", 2, "It's slow."))
     _ = removed(mo, "spade", 1, number: 2)
-    expect post_in(ann, "spade", 2).content is none
+    expect post_in(cy, "spade", 2).content is none
     expect post_in(bo, "spade", 2).content?.body == freezing
   })
 }
@@ -116,5 +132,18 @@ test "an edit can leave such a text alone or mend it, but not save another" with
     )
     editing = Server.posts.update("tones", 1, Edit.of(saved, content))
     expect signed_in("bo").post_call(editing).status() == status
+  })
+}
+
+test "someone who was already disabled counts as disabled since the forum opened" with scenarios {
+  play_after_upgrade(() => {
+    // Disabling her again mustn't make it seem recent.
+    mo = signed_in("mo")
+    if each(false, true) {
+      _ = mo.send(Server.people.set_disabled(id_of(mo, "ann"), true))
+    }
+
+    enable_ann(april(10))
+    expect_last_day("spade", april(24))
   })
 }

@@ -36,7 +36,7 @@ pub LogEntry is fields.Fields
 const week = 168h
 
 // This allows for the rest of the removal's own day, and for a change of the clocks.
-const longest_time_to_appeal = 24h * (state.days_to_appeal + 2)
+const usual_time_to_appeal = 24h * (state.days_to_appeal + 2)
 
 // Gives the newest first.
 export query all(user: User, db: State) -> List<LogEntry> {
@@ -73,16 +73,16 @@ pub data OwnRemoval {
 
 // Gives the removals that belong on the user's first screen, with the newest first.
 export query recent_own(user: User, db: State, now: Now) -> List<OwnRemoval> {
-  var ids = db.appeals.all_with_key(it => it.author, user.id).keys()
+  appealed = db.appeals.all_with_key(it => it.author, user.id).keys()
+  extended = db.extensions.all_with_key(it => it.author, user.id).keys()
+  var ids = Set.of(appealed + extended)
   for row in db.removals.all().reversed() {
     removal = row.value()
-    if now - removal.removed_at > longest_time_to_appeal { break }
-    if access.is_author(db, user, removal.post) and not db.appeals.has(row.key()) {
-      ids.push(row.key())
-    }
+    if now - removal.removed_at > usual_time_to_appeal { break }
+    if access.is_author(db, user, removal.post) { ids.add(row.key()) }
   }
 
-  ids.sorted().reversed().filter_map(id => own_removal(db, user, id, now))
+  ids.into_list().sorted().reversed().filter_map(id => own_removal(db, user, id, now))
 }
 
 // Returns none once a removal has had its time on the first screen.

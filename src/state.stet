@@ -148,6 +148,14 @@ pub AppealIndexes is store.Indexes<Text, Appeal> {
   }
 }
 
+// A later last day to appeal a removal, which its post's author was given on being enabled.
+pub data Extension { author_id: Text, last_day: Date }
+pub data ExtensionIndexes { author: store.Index<Text> }
+
+pub ExtensionIndexes is store.Indexes<Text, Extension> {
+  fn add_keys(edit self, _id: Text, extension: Extension) { @author.add(extension.author_id) }
+}
+
 // ## Reports
 
 pub type Reason = Text
@@ -185,6 +193,13 @@ pub type State {
 
   // By the id of the removal, so that each can only be appealed once.
   pub appeals: store.Table<Text, Appeal, store.InMemory, AppealIndexes> = store.Table(),
+
+  // By the id of the removal.
+  pub extensions: store.Table<Text, Extension, store.InMemory, ExtensionIndexes> = store.Table(),
+
+  // By user id, for those who are disabled now. Anyone who was disabled before there was this table
+  // has no row, and counts as disabled since the forum opened.
+  pub disabled_at: store.Table<Text, Moment> = store.Table(),
 
   // By user id and thread id, the number of the last post that they've been shown.
   pub bookmarks: store.Table<(Text, Text), Int> = store.Table(),

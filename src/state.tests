@@ -152,6 +152,7 @@ const on_the_record = "only a moderator makes or overturns a removal, which stay
 const removal_times = "a removal shows when it was really made and overturned"
 const evidence_kept = "a removed post isn't edited"
 const own_appeal = "only a post's author appeals, in time, against someone else's standing removal"
+const time_kept = "time to appeal is never cut short or revived, and only a moderator renews it"
 const appeal_kept = "an appeal is closed at most once, and is never otherwise altered"
 const fair_closing = "an appeal is closed by a moderator who may, in their own name"
 const true_outcome = "an appeal's outcome is what happens to its removal"
@@ -674,6 +675,45 @@ test "an appeal is made by the end of the fourteenth day, and isn't backdated" {
   appeal = Appeal { ..appeal_by("ann"), made_at: now + shift }
   expect broken_in(sample_state(), now, "ann", db => db.appeals.put("3", appeal))
     == unless(time.date(now) == march(24) and shift == 0s, own_appeal)
+}
+
+test "an appeal is made by the end of a later last day, if that removal has one" {
+  var before = sample_state()
+  (id, now) = (each("3", "4"), march(29).start_of_day() + each(-1ms, 0s))
+  before.extensions.put(id, Extension { author_id: "ann", last_day: march(28) })
+  appeal = Appeal { ..appeal_by("ann"), made_at: now }
+  expect broken_in(before, now, "ann", db => db.appeals.put("3", appeal))
+    == unless(id == "3" and time.date(now) == march(28), own_appeal)
+}
+
+test "only a moderator renews an author's time to appeal, for fourteen days from today" {
+  (user_id, author_id, last_day) = (each("ann", "mo"), each("ann", "bo"), each(25, 26, 27))
+  extension = Extension { author_id, last_day: march(last_day) }
+  expect broken_in(sample_state(), noon_on(12), user_id, db => db.extensions.put("3", extension))
+    == unless(user_id == "mo" and author_id == "ann" and last_day == 26, time_kept)
+}
+
+test "time to appeal is never cut short, even if the clock is set back" {
+  var before = sample_state()
+  before.extensions.put("3", Extension { author_id: "ann", last_day: march(28) })
+  shorter = Extension { author_id: "ann", last_day: march(26) }
+  expect broken_in(before, noon_on(12), "mo", db => db.extensions.put("3", shorter)) == time_kept
+  expect broken_in(before, noon_on(12), "mo", db => db.extensions.remove("3")) == time_kept
+}
+
+test "time that had run out when its author was disabled is never revived" {
+  var before = sample_state()
+  disabled_on = each(24, 25)
+  before.disabled_at.put("ann", noon_on(disabled_on))
+  extension = Extension { author_id: "ann", last_day: march(26).plus_days(14) else never }
+  expect broken_in(before, noon_on(26), "mo", db => db.extensions.put("3", extension))
+    == unless(disabled_on == 24, time_kept)
+}
+
+test "only a moderator records that someone is disabled, and at the time" {
+  (user_id, shift) = (each("ann", "mo"), each(-1ms, 0s, 1ms))
+  expect broken_by(user_id, db => db.disabled_at.put("ann", noon_today() + shift))
+    == unless(user_id == "mo" and shift == 0s, time_kept)
 }
 
 test "nobody appeals a removal that they made, or one that has been overturned" {

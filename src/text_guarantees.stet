@@ -19,6 +19,8 @@ fn adds_only_drawable_text(before: State, after: State) -> Bool {
     // These have no text.
     threads: _,
     posts: _,
+    extensions: _,
+    disabled_at: _,
     bookmarks: _,
   } = after
 
