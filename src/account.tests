@@ -123,6 +123,47 @@ test "nobody passes for another member by spacing, or by what can't be seen" wit
   })
 }
 
+test "nobody renames themselves, joins or is invited as another's name with its spaces changed"
+    with scenarios {
+  play(() => {
+    (owner, ann, since) = (signed_in("owner"), joined("ann"), checkpoint())
+    _ = joined("bo").send(Server.account.rename(Edit.of("bo", "Bo Lee")))
+    name = each<UserName>(
+      "BoLee",
+      "Own er",
+      "Own\u{200a}er",
+      "Own\u{202f}er",
+      "Owner\u{fffc}",
+      "\u{fffc}",
+    )
+    why = if name == "\u{fffc}" {
+      "Enter a name without hidden characters."
+    } else {
+      name_taken.text()
+    }
+
+    expect ann.send(Server.account.rename(Edit.of("ann", name))) fails e and e.message == why
+    expect owner.send(Server.people.invite(name, "cy@example.com", :member)) fails e
+      and e.message == why
+    if anyone_may_join {
+      _ = post_join("cy", none)
+      joining = Server.account.join(name, "cy@example.com", "a-password", mailed_code("cy", since))
+      expect anonymous().send(joining) fails e and e.message == why
+    }
+  })
+}
+
+test "a name is shown with its spaces, and a member can change those of their own" with scenarios {
+  play(() => {
+    (ann, bo) = (joined("ann"), joined("bo"))
+    _ = bo.send(Server.account.rename(Edit.of("bo", "Bo Lee")))
+    _ = ann.send(Server.account.rename(Edit.of("ann", "Bo Leigh")))
+    _ = bo.send(Server.account.rename(Edit.of("Bo Lee", "BoLee")))
+    expect signed_in("owner").send(Server.people.list()).map(it => it.name)
+      == ["Owner", "Bo Leigh", "BoLee"]
+  })
+}
+
 test "an owner whom the settings add later gets a name of their own" with scenarios {
   play(() => {
     kill()
