@@ -12,6 +12,7 @@ The brief and the tickets are silent on these. Each says what the app does until
 - A **member** reads the threads, the rulebook, the coming changes and the log of removals. They start threads, reply, edit their own posts, appeal those posts' removals and report other people's.
 - A **moderator** also removes and restores posts, reads reports, decides appeals, and invites and disables members.
 - An **owner** also opens the forum, writes the house rules and gives out roles. Nobody else changes a house rule.
+- No new name differs from another member's only by case, spaces or hidden characters. Spaces of any kind never count, wherever they stand, and U+FFFC is hidden. Names that are already saved stay.
 - No invitation that's waiting when an owner is ousted lets them back in as a moderator or an owner.
 
 ### House rules
@@ -115,5 +116,5 @@ The brief and the tickets are silent on these. Each says what the app does until
 - The rulebook shows how many of a wording's removals were appealed and how many of those appeals were won, once there has been one.
 - Posts count as read up to the last one on the furthest page that a member has opened.
 - A search uses its first ten words, shows up to 30 posts, and never finds a removed one. It doesn't look in quotes.
-- Nobody can join, be invited or rename themselves under another member's name. Case, spacing and hidden characters don't make a name different, and a name can't be invisible or change the direction of text. An owner whom the settings add is "Owner", or "Owner 2" if that's taken. A new name shows on their old posts too.
+- Nobody can join, be invited or rename themselves under another member's name. A name is shown as it was typed, and can't be invisible or change the direction of text. An owner whom the settings add is "Owner", or "Owner 2" if that's taken. A new name shows on their old posts too.
 - A post whose author is now an owner or a moderator shows that role in a badge, in its thread, in a search and on the Reports and Appeals screens. Quotes and the list of threads have no badges. Nor do a disabled owner's or moderator's posts, until they're enabled.

@@ -52,6 +52,7 @@ export mutation sign_in(edit session: Session, email: Text, password: Password) 
 
 export mutation rename(user: User, edit db: State, change: Edit<UserName>) -> UserName {
   name = change.over(name_of(db, user.id))
+  if db.names.get(user.id) == name { return name }  // It may be older than today's checks.
   if db.name_problem(user.id, name) is some(problem) { fail calls.invalid(problem.text()) }
   db.names.put(user.id, name)
   name

@@ -29,18 +29,24 @@ fn is_legible(name: Str) -> Bool {
   not as_seen(name).is_empty()
 }
 
-// Leaves out case, spacing and whatever can't be seen. Letters that only look alike still differ.
+// Leaves out case, spaces and whatever can't be seen. Letters that only look alike still differ.
 fn as_seen(name: Str) -> Text {
   var visible = ""
-  for c in name.chars {
-    if c.is_space() or c == braille_blank {
-      visible.push(' ')
-    } else if unicode.is_printable(c) and not unicode.is_default_ignorable(c) {
-      visible.push_char(c)
-    }
+  for c in unicode.nfkd(name).chars {
+    is_unseen = c.is_space() or unicode.is_default_ignorable(c) or blanks.has(c)
+    if unicode.is_printable(c) and not is_unseen { visible.push_char(c) }
   }
 
-  unicode.name_key(unicode.words(unicode.nfkc(visible)).join(" "))
+  unicode.name_key(visible)
 }
 
-const braille_blank: Char = '\u{2800}'
+// Unicode counts these as symbols, letters or marks, but they're drawn as a gap or as nothing.
+const blanks: [Char] = [
+  '\u{2800}',   // the Braille blank
+  '\u{303f}',   // the ideographic half fill space
+  '\u{fffc}',   // the object replacement character
+  '\u{13441}',  // the full hieroglyphic blank
+  '\u{13442}',  // the half hieroglyphic blank
+  '\u{16fe4}',  // the Khitan filler
+  '\u{1d159}',  // the null notehead
+]

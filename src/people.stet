@@ -85,6 +85,7 @@ Invitation is backend.Change {
     if @role is not :member { roles.check_at_least(staff.role, :owner) }
     member = password_reset.invite(edit tx, @email, members.as_staff(staff), database)
     members.set_role(edit tx, member.id, @role.rank(), members.as_staff(staff), database)
+    if db.names.get(member.id) == @name { return }  // They're being invited again.
     if db.name_problem(member.id, @name) is some(problem) {
       fail calls.invalid(problem.text(), field: "name")
     }

@@ -52,7 +52,7 @@ fn save_forum() {
       ("mo", "Mo", :moderator),
       ("ann", "Ann", :member),
       ("bo", "Bo Lee", :member),
-      ("cy", "Cy", :member),
+      ("cy", "BoLee", :member),
     ] {
       email = "{login}@example.com"
       id = members.add_account(edit tx, email, password, previous).id
@@ -61,6 +61,9 @@ fn save_forum() {
       db.names.put(id, name)
       ids[login] = id
     }
+
+    invitee = members.add_account(edit tx, "di@example.com", members.no_password(), previous)
+    db.names.put(invitee.id, "B o Lee")
 
     db.club = Club { name: "Growers", time_zone: "UTC", opened_on: march(1) }
     for (rule, wording) in [(1, be_kind), (2, no_selling)] {
@@ -145,5 +148,18 @@ test "someone who was already disabled counts as disabled since the forum opened
 
     enable_ann(april(10))
     expect_last_day("spade", april(24))
+  })
+}
+
+test "members whose names only differ by a space keep them, but can't take another such"
+    with scenarios {
+  play_after_upgrade(() => {
+    (owner, cy) = (signed_in("owner"), signed_in("cy"))
+    expect cy.send(Server.account.rename(Edit.of("BoLee", "BoLee"))) == "BoLee"
+    expect cy.send(Server.account.rename(Edit.of("BoLee", "Bo  Lee"))) fails e
+      and e.message == state.name_taken.text()
+    owner.send(Server.people.invite("B o Lee", "di@example.com", :member))
+    expect owner.send(Server.people.list()).map(it => it.name).sorted()
+      == ["Ann", "B o Lee", "Bo Lee", "BoLee", "Mo", "Owner"]
   })
 }

@@ -179,7 +179,7 @@ fn broken_by_taking(name: Str) -> Text? {
 test "no mix of case, spacing and hidden characters makes a name new" {
   hidden = each("", "\u{1}", "\u{ad}", "\u{200b}", "\u{200d}", "\u{200f}", "\u{2067}", "\u{fe0f}")
   first = each("Zoë", "ZOË", "Zoe{hidden}\u{308}", "Ｚoë")
-  gap = each(" ", "  ", "\n", "\u{a0}", "\u{2800}", "\u{3000}", " {hidden} ")
+  gap = each("", " ", "  ", "\n", "\u{a0}", "\u{2800}", "\u{3000}", " {hidden} ")
   expect broken_by_taking("{hidden}{first}{gap}L{hidden}ee{gap}") == distinct_names
 }
 
@@ -224,7 +224,7 @@ test "no name is new for having its spaces elsewhere" (pieces: List<UserName>) {
 
 test "a name in any script is allowed if it looks different" {
   name =
-    each("Zoe Lee", "ZoëLee", "Zoë Lee 2 ", "山田\u{3000}花子", "علی\u{200c}رضا", "👩\u{200d}🌾")
+    each("Zoe Lee", "Zoë-Lee", "Zoë Lee 2 ", "山田\u{3000}花子", "علی\u{200c}رضا", "👩\u{200d}🌾")
   expect broken_by_taking(name) is none
 }
 
