@@ -43,7 +43,7 @@ pub spec fn is_renewed(before: State, after: State, author_id: Text, now: Moment
   }
 }
 
-// Nothing else changes, which the guarantees rest on.
+// No last day moves unless that's owed, and no disabling is recorded. The guarantees rest on this.
 pub spec fn changes_only_time(before: State, after: State, author_id: Text, now: Moment) -> Bool {
   extension = Extension { author_id, last_day: state.last_day_from(before.day_at(now)) }
   every id: Text {

@@ -1,4 +1,5 @@
-// Starts on data that the release before this one could save, and that this one wouldn't.
+// Starts on data from before there was a limit on a character's size, disablings were dated, or
+// spaces were left out of comparing names.
 import calls { Edit }
 import test_tabs { css }
 import server/members
