@@ -17,6 +17,9 @@ pub fn renew(edit db: State, author_id: Text, now: Moment) {
   }
 
   db.disabled_at.remove(author_id)
+  prove every key: Text {
+    if is_owed(old db, key, extension) { db.extensions.row(key) == extension }
+  }
 }
 
 fn is_owed(db: State, id: Str, extension: Extension) -> Bool {

@@ -155,7 +155,15 @@ fn is_owner(tx: Tx, id: Str) -> Bool {
 // were.
 fn end_staff_invitations(staff: Staff, edit db: State, edit tx: Tx) -> Int {
   waiting = tx.members.list().items.filter(it => it.invited and it.role >= Role.moderator.rank())
-  for invitee in waiting { end_invitation(staff, edit db, edit tx, invitee.id) }
+  for invitee in waiting {
+    invariant every id: Text {
+      (db.names.row(id) is none or db.names.row(id) == (old db).names.row(id))
+        and (db.disabled_at.row(id) is none
+          or db.disabled_at.row(id) == (old db).disabled_at.row(id))
+    }
+
+    end_invitation(staff, edit db, edit tx, invitee.id)
+  }
 
   waiting.size
 }

@@ -104,6 +104,13 @@ export mutation update(
 
 // A title or a body that an edit leaves alone isn't new.
 fn check_new_text(saved: Content?, content: Content) {
+  claim if succeeds {
+    (content.title is none
+        or content.title == saved?.title
+        or characters.are_drawable(content.title else ""))
+      and (content.body == saved?.body or characters.are_drawable(content.body))
+  }
+
   if content.title is some(title) and saved?.title != title {
     characters.check(title, field: "title")
   }
