@@ -54,6 +54,8 @@ test "only moderators can tell what a member's email address is" with scenarios 
       () => owner.post_call(Server.people.invite("Ann", "ann@example.com", :member)),
       () => owner.post_call(Server.people.invite("Ann", "amy@example.com", :member)),
     )
+
+    _ = bo.post_call(Server.removals.overturn("none", :unappealed))
   })
 }
 
@@ -229,18 +231,21 @@ fn set_up_users(name: Str) -> Customer {
   rude_thread = started(user, "Rudeness from {name}.")
   _ = user.send(answering(rude_thread, 1, "Rudeness from {name}.", "Sorry, says {name}."))
   _ = user.send(Server.quotes.preview(rude_thread, 1))
-  remove_first_post(owner, rude_thread, 1)
-  restore_first_post(owner, rude_thread)
+  restored = removed(owner, started(user, "A swap from {name}."), 1)
+  conceded = removed(clerk, started(user, "A loan from {name}."), 2)
   remove_first_post(owner, started(user, "An advert from {name}."), 2)
   (unwanted_id, _) = pending("unwanted-{name}")
   _ = owner.send(Server.people.set_role(pending("waiting-{name}", :moderator).0, :member))
   appealed = removed(owner, started(user, "A gift from {name}."), 2)
   user.send(Server.appeals.add(appealed, "It was free, says {name}."))
+  user.send(Server.appeals.add(conceded, "It was lent, says {name}."))
   clerk.send(Server.reports.add(rude_thread, 1, "Dull, {name}."))
   dull = clerk.send(Server.reports.waiting(1)).last() else never
   clerk.send(Server.reports.dismiss(calls.Seen.of(dull.complaint)))
   clerk.send(Server.reports.add(rude_thread, 1, "Still rude, {name}."))
   clerk.send(Server.appeals.decide(appealed, :uphold, "It had a price, {name}."))
+  clerk.send(Server.removals.overturn(restored, :unappealed))
+  clerk.send(Server.removals.overturn(conceded, :waiting))
   clerk.send(Server.people.withdraw(unwanted_id))
   Customer {
     people: [user],
