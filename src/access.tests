@@ -4,8 +4,10 @@ import server/scenarios { Reply, TestClient, anonymous }
 import server/two_worlds
 import ./account { joined, signed_in }
 import ./appeals { removed }
-import ./changes { be_kinder }
-import ./club { march, opened }
+import ./changes
+import ./club { opened }
+import ./helpers/calendar { march }
+import ./helpers/wordings { be_kinder }
 import ./main { play }
 import ./people { invited, pending }
 import ./posts { PostBody, edit_first_post, post_in, started }
@@ -13,8 +15,8 @@ import ./quotes { answering }
 import ./removal_log
 import ./removals { remove_first_post, removing, restore_first_post }
 import ./reports
-import ./threads { ShownPost }
 import ./thread_list
+import ./threads { ShownPost }
 
 // This fails if a user can see or change what's another's, or use what's only for staff. It finds
 // each export by itself, so whatever the forum is meant to share has to be listed here.

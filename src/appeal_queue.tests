@@ -1,10 +1,9 @@
 import test_tabs { css }
-import time { Date }
 import server/scenarios { TestClient, becomes_true, kill, start, wait }
 import ./account { signed_in }
-import ./appeals { Trial, deciding, go_to, no_sale, removed, spade, spade_offered }
+import ./appeals { Trial, deciding, no_sale, removed, spade, spade_offered }
 import ./changes
-import ./club { march }
+import ./helpers/calendar { april, go_to, march }
 import ./main { play }
 import ./people { id_of, pending }
 import ./posts { post_in, started }
@@ -49,7 +48,7 @@ test "an appeal never lapses, and waits until someone can decide it" with scenar
     anns = trial.appeal_spade()
     _ = mo.send(Server.people.set_disabled(id_of(mo, "ann"), true))
 
-    go_to(Date { year: 2027, month: 4, day: 30 })
+    go_to(april(30))
     kill()
     start([])
     owner_again = signed_in("owner")

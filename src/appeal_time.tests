@@ -3,15 +3,13 @@ import test_tabs { css }
 import time { Date }
 import server/scenarios { TestClient, kill, start }
 import ./account { signed_in }
-import ./appeals { Trial, deciding, go_to, removed, spade_offered }
-import ./club { march }
+import ./appeals { Trial, deciding, removed, spade_offered }
+import ./helpers/calendar { april, go_to, march }
 import ./main { play }
 import ./people { id_of }
 import ./posts { post_in, started }
 import ./removal_log
 import ./removals { restore_first_post }
-
-pub fn april(day: Int) -> Date { Date.of(2027, 4, day) else panic("April has 30 days") }
 
 // These each sign in afresh, since a session can have run out or been ended.
 fn disable_ann(on: Date) { set_ann_disabled(on, "mo", true) }

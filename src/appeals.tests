@@ -2,14 +2,15 @@ import json
 import system { FakeEnv }
 import tasks
 import test_tabs { css }
-import time { Date }
 import server/members
 import server/saved_state
 import server/scenarios { TestClient, kill, main_host, move_clock, start, wait }
 import server/store
 import ./account { joined, signed_in }
-import ./changes { be_kinder, no_politics }
-import ./club { be_kind, march, opened }
+import ./changes
+import ./club { opened }
+import ./helpers/calendar { go_to, march }
+import ./helpers/wordings { be_kind, be_kinder, no_politics }
 import ./main { play }
 import ./people { invited }
 import ./posts { edit_first_post, post_in, started }
@@ -63,11 +64,6 @@ pub const no_sale = "Giving isn't selling."
 
 pub fn deciding(id: Str, decision: Decision) -> calls.ExportCall<()> {
   Server.appeals.decide(id, decision, no_sale)
-}
-
-// Sets the clock, in UTC.
-pub fn go_to(date: Date, time_of_day: Duration = 12h) {
-  move_clock(date.start_of_day() + time_of_day - Clock.now())
 }
 
 test "an author appeals once, until the fourteenth day ends by the club's calendar" with scenarios {

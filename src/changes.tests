@@ -2,15 +2,14 @@ import tasks
 import test_tabs { css }
 import server/scenarios { TestClient, day, move_clock, wait }
 import ./account { joined, signed_in }
-import ./club { be_kind, march, no_selling, opened }
+import ./club { opened }
+import ./helpers/calendar { march }
+import ./helpers/wordings { be_kind, be_kinder, no_politics, no_selling }
 import ./main { play }
 import ./people { invited }
 import ./posts { post_in, started }
 import ./removals { remove_first_post }
 import ./rulebook
-
-pub const be_kinder = Wording { title: "Be kind", text: "No insults or sarcasm." }
-pub const no_politics = Wording { title: "No politics", text: "Stick to gardening." }
 
 fn coming_changes(client: TestClient) -> List<Change> { client.send(Server.changes.coming()) }
 

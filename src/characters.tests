@@ -3,11 +3,12 @@ import test_tabs { BrowserTab, css }
 import server/scenarios { anonymous, checkpoint }
 import ./account { mailed_code, signed_in }
 import ./appeals { Trial, removed, spade_offered }
-import ./changes { no_politics }
-import ./club { march }
+import ./changes
+import ./helpers/calendar { march }
+import ./helpers/wordings { no_politics }
 import ./main { play }
-import ./posts { skin_tone, started }
 import ./people
+import ./posts { skin_tone, started }
 
 test "a character of any kind can be made of 32, and no more" {
   (first, next) = each(

@@ -1,16 +1,12 @@
 import test_tabs { css, open_blank_tab }
 import server/scenarios { TestClient, becomes_true, wait }
 import ./account { joined, sign_in_by_form, signed_in }
+import ./helpers/calendar { march }
+import ./helpers/wordings { be_kind, no_selling }
 import ./main { play }
 import ./posts { edit_first_post, post_in, started }
 import ./removals { removing }
 import ./reports
-
-pub const be_kind = Wording { title: "Be kind", text: "No insults." }
-pub const no_selling = Wording { title: "No selling", text: "No adverts." }
-
-// A scene starts on Monday, March 1, 2027, just after 09:00 UTC.
-pub fn march(day: Int) -> Date { Date.of(2027, 3, day) else panic("March has 31 days") }
 
 pub fn opening(time_zone: Str = "UTC") -> Opening {
   Opening {

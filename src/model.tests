@@ -6,8 +6,9 @@ import server/scenarios { Reply, TestClient, day, kill, start, wait }
 import ./account { signed_in }
 import ./appeal_queue
 import ./appeals { Decision }
-import ./changes { Change, be_kinder, no_politics }
-import ./club { be_kind, march, no_selling }
+import ./changes { Change }
+import ./helpers/calendar { march }
+import ./helpers/wordings { be_kind, be_kinder, no_politics, no_selling }
 import ./main { play }
 import ./people { id_of }
 import ./posts { post_in }

@@ -3,8 +3,10 @@ import test_tabs { css }
 import server/saved_state
 import server/scenarios { TestClient, anonymous, day, kill, start, wait }
 import ./account { joined }
-import ./changes { be_kinder }
-import ./club { march, opened }
+import ./changes
+import ./club { opened }
+import ./helpers/calendar { march }
+import ./helpers/wordings { be_kinder }
 import ./main { play }
 import ./thread_list
 import ./threads { ShownPost }

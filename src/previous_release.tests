@@ -9,9 +9,10 @@ import server/saved_state
 import server/scenarios { main_host, start }
 import server/store
 import ./account { signed_in }
-import ./appeal_time { april, enable_ann, expect_last_day }
-import ./appeals { go_to, removed, spade }
-import ./club { be_kind, march, no_selling }
+import ./appeal_time { enable_ann, expect_last_day }
+import ./appeals { removed, spade }
+import ./helpers/calendar { april, go_to, march }
+import ./helpers/wordings { be_kind, no_selling }
 import ./main { play }
 import ./people { id_of }
 import ./posts { post_in, skin_tone }

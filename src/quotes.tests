@@ -5,17 +5,19 @@ import server/saved_state
 import server/scenarios { TestClient, kill, main_host, move_clock, start, wait }
 import server/store
 import ./account { joined }
-import ./appeals { go_to, removed }
-import ./changes { no_politics }
-import ./club { march, opened }
+import ./appeals { removed }
+import ./changes
+import ./club { opened }
+import ./helpers/calendar { go_to, march }
+import ./helpers/wordings { no_politics }
 import ./main { play }
 import ./people { invited }
 import ./posts { Content, PostBody, edit_first_post, post_in, started }
+import ./removals
 import ./reports
 import ./search
 import ./state { Club, Thread }
 import ./threads
-import ./removals
 
 const in_march = "Sow them in March."
 const in_may = "Sow them in May."

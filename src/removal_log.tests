@@ -1,8 +1,9 @@
 import test_tabs { css }
 import server/scenarios { TestClient, day, wait }
 import ./account { joined }
-import ./appeals { Trial, deciding, go_to, no_sale, spade_offered }
-import ./club { march, opened }
+import ./appeals { Trial, deciding, no_sale, spade_offered }
+import ./club { opened }
+import ./helpers/calendar { go_to, march }
 import ./main { play }
 import ./posts { edit_first_post, post_in, started }
 import ./removals { Forum, after_the_rules_changed, remove_first_post, restore_first_post }

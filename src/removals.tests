@@ -2,13 +2,15 @@ import tasks
 import test_tabs { BrowserTab, css }
 import server/scenarios { TestClient, day, kill, move_clock, start, wait }
 import ./account { joined }
-import ./changes { be_kinder, no_politics }
-import ./club { be_kind, march, no_selling, opened }
+import ./changes
+import ./club { opened }
+import ./helpers/calendar { march }
+import ./helpers/wordings { be_kind, be_kinder, no_politics, no_selling }
 import ./main { play }
 import ./people { invited }
 import ./posts { edit_first_post, post_in, started }
-import ./threads { ShownPost }
 import ./rulebook
+import ./threads { ShownPost }
 
 pub fn removing(post: ShownPost, rule: Int, note: Note = "") -> calls.ExportCall<()> {
   ShownPost { thread_id, number, content, judged_on, .. } = post

@@ -4,7 +4,8 @@ import server/saved_state
 import server/scenarios { TestClient, becomes_true, kill, main_host, start, stored_rows, wait }
 import server/store
 import ./account { joined, signed_in }
-import ./club { march, opened }
+import ./club { opened }
+import ./helpers/calendar { march }
 import ./main { play }
 import ./people { invited }
 import ./posts { edit_first_post, post_in, started }

@@ -1,8 +1,10 @@
 import test_tabs { css }
 import server/scenarios { TestClient, becomes_true, day, wait }
 import ./account { joined }
-import ./changes { be_kinder, no_politics }
-import ./club { march, no_selling, opened }
+import ./changes
+import ./club { opened }
+import ./helpers/calendar { march }
+import ./helpers/wordings { be_kinder, no_politics, no_selling }
 import ./main { play }
 
 // By March 12, rule 1 has been reworded, and rule 2 has been repealed. Each is to change again, and

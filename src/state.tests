@@ -1,7 +1,8 @@
 // These tests break each guarantee on purpose. The mutations never do, so nothing else would notice
 // if one were weakened or removed. Each says which guarantee has to refuse the change, so that one
 // can't cover for another.
-import ./club { be_kind, march, no_selling }
+import ./helpers/calendar { march }
+import ./helpers/wordings { be_kind, no_selling }
 
 // Rule 1 has been reworded from March 10, which is today, and is to be repealed from March 11, when
 // rule 3 comes in. Ann wrote post 1 on March 9, and 2 and 3 today. Mo wrote 4 and 5. Posts 3 and 4
