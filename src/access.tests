@@ -3,17 +3,18 @@ import server/request_search
 import server/scenarios { Reply, TestClient, anonymous }
 import server/two_worlds
 import ./account { joined, signed_in }
-import ./appeals { removed }
+import ./appeals
 import ./changes
 import ./club { opened }
+import ./helpers/actions { answering, edit_post, post_in, removed, removing, started }
 import ./helpers/calendar { march }
 import ./helpers/wordings { be_kinder }
 import ./main { play }
 import ./people { invited, pending }
-import ./posts { PostBody, edit_first_post, post_in, started }
-import ./quotes { answering }
+import ./posts { PostBody }
+import ./quotes
 import ./removal_log
-import ./removals { remove_first_post, removing, restore_first_post }
+import ./removals
 import ./reports
 import ./thread_list
 import ./threads { ShownPost }
@@ -182,14 +183,14 @@ fn report_and_edit_away(
   id: Str,
   insult: PostBody,
 ) -> Reply {
-  edit_first_post(author, id, insult)
+  edit_post(author, id, insult)
   reply = reporter.post_call(Server.reports.add(id, 1, "Rude."))
-  edit_first_post(author, id, "Nice beans.")
+  edit_post(author, id, "Nice beans.")
   reply
 }
 
 fn quote_and_remove(author: TestClient, moderator: TestClient, id: Str, insult: PostBody) -> Reply {
-  edit_first_post(author, id, insult)
+  edit_post(author, id, insult)
   _ = moderator.send(answering(id, 1, insult))
   moderator.post_call(removing(post_in(moderator, id), 1))
 }
@@ -229,13 +230,13 @@ fn set_up_users(name: Str) -> Customer {
   expect signed_out.post("/_calls/sign_out", "").status() == 204
   ((clerk, _), (leaver, leaver_id)) =
     (invited("clerk-{name}", :moderator), invited("left-{name}", :moderator))
-  edit_first_post(user, started(user, "Hello from {name}."), "Hello again from {name}.")
+  edit_post(user, started(user, "Hello from {name}."), "Hello again from {name}.")
   rude_thread = started(user, "Rudeness from {name}.")
   _ = user.send(answering(rude_thread, 1, "Rudeness from {name}.", "Sorry, says {name}."))
   _ = user.send(Server.quotes.preview(rude_thread, 1))
   restored = removed(owner, started(user, "A swap from {name}."), 1)
   conceded = removed(clerk, started(user, "A loan from {name}."), 2)
-  remove_first_post(owner, started(user, "An advert from {name}."), 2)
+  _ = removed(owner, started(user, "An advert from {name}."), 2)
   (unwanted_id, _) = pending("unwanted-{name}")
   _ = owner.send(Server.people.set_role(pending("waiting-{name}", :moderator).0, :member))
   appealed = removed(owner, started(user, "A gift from {name}."), 2)

@@ -1,13 +1,14 @@
 import test_tabs { css }
 import server/scenarios { TestClient, becomes_true, kill, start, wait }
 import ./account { signed_in }
-import ./appeals { Trial, deciding, no_sale, removed, spade, spade_offered }
+import ./appeals { Trial, spade, spade_offered }
 import ./changes
+import ./helpers/actions {
+  choose_rule, deciding, no_sale, post_in, removed, restore_first_post, started,
+}
 import ./helpers/calendar { april, go_to, march }
 import ./main { play }
 import ./people { id_of, pending }
-import ./posts { post_in, started }
-import ./removals { choose_rule, restore_first_post }
 
 fn queue_of(moderator: TestClient) -> List<Text> {
   ids = moderator.send(Server.appeal_queue.waiting(1)).map(it => it.id)

@@ -3,31 +3,14 @@ import test_tabs { css }
 import time { Date }
 import server/scenarios { TestClient, kill, start }
 import ./account { signed_in }
-import ./appeals { Trial, deciding, removed, spade_offered }
+import ./appeals { Trial, spade_offered }
+import ./helpers/actions {
+  deciding, disable_ann, enable_ann, expect_last_day, post_in, removed, restore_first_post, started,
+}
 import ./helpers/calendar { april, go_to, march }
 import ./main { play }
 import ./people { id_of }
-import ./posts { post_in, started }
 import ./removal_log
-import ./removals { restore_first_post }
-
-// These each sign in afresh, since a session can have run out or been ended.
-fn disable_ann(on: Date) { set_ann_disabled(on, "mo", true) }
-pub fn enable_ann(on: Date) { set_ann_disabled(on, "owner", false) }
-
-fn set_ann_disabled(on: Date, by: Str, is_disabled: Bool) {
-  if time.date(Clock.now()) != on { go_to(on) }
-  staff = signed_in(by)
-  _ = staff.send(Server.people.set_disabled(id_of(staff, "ann"), is_disabled))
-}
-
-// Expects that the post and Ann's first screen both give this as her last day.
-pub fn expect_last_day(thread: Str, last_day: Date) {
-  ann = signed_in("ann")
-  expect post_in(ann, thread).removal?.last_day_to_appeal == last_day
-  expect ann.send(Server.removal_log.recent_own()).map(it => it.last_day_to_appeal)
-    == [some(last_day)]
-}
 
 const too_late = "The last day to appeal this removal has passed."
 

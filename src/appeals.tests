@@ -9,13 +9,16 @@ import server/store
 import ./account { joined, signed_in }
 import ./changes
 import ./club { opened }
+import ./helpers/actions {
+  deciding, edit_post, no_sale, post_in, removed, restore_first_post, started,
+}
 import ./helpers/calendar { go_to, march }
 import ./helpers/wordings { be_kind, be_kinder, no_politics }
 import ./main { play }
 import ./people { invited }
-import ./posts { edit_first_post, post_in, started }
+import ./posts
 import ./removal_log
-import ./removals { removing, restore_first_post }
+import ./removals
 import ./roles { Role }
 import ./search
 import ./state { Club, Content, Post, PostKey, Revision, RevisionKey, Thread }
@@ -43,7 +46,7 @@ pub fn spade_offered(time_zone: Str = "UTC") -> Trial {
 // Mo removes it under rule 2 on March 2. Returns the removal's id.
 pub fn Trial.remove_spade(self) -> Text {
   go_to(march(2), 9h)
-  removed(@mo, @thread, 2)
+  removed(@mo, @thread, 2, note: "No trading here.")
 }
 
 // Ann then appeals on March 3.
@@ -52,18 +55,6 @@ pub fn Trial.appeal_spade(self) -> Text {
   go_to(march(3))
   @ann.send(Server.appeals.add(id, "It was a gift."))
   id
-}
-
-// Removes a post, and returns the removal's id.
-pub fn removed(moderator: TestClient, thread: Str, rule: Int, number: Int = 1) -> Text {
-  moderator.send(removing(post_in(moderator, thread, number), rule, note: "No trading here."))
-  post_in(moderator, thread, number).removal?.id else never
-}
-
-pub const no_sale = "Giving isn't selling."
-
-pub fn deciding(id: Str, decision: Decision) -> calls.ExportCall<()> {
-  Server.appeals.decide(id, decision, no_sale)
 }
 
 test "an author appeals once, until the fourteenth day ends by the club's calendar" with scenarios {
@@ -329,7 +320,7 @@ test "a won appeal protects its post from that rule until it's edited" with scen
     if is_conceded { restore_first_post(mo, thread) } else { max.send(deciding(id, :allow)) }
     for moderator in [mo, owner, max] {
       expect removed(moderator, thread, 2) fails e and e.message == settled
-      edit_first_post(ann, thread, spade)
+      edit_post(ann, thread, spade)
     }
 
     // Her other posts aren't protected, and nor is this one from other rules.
@@ -338,7 +329,7 @@ test "a won appeal protects its post from that rule until it's edited" with scen
     restore_first_post(mo, thread)
     expect removed(mo, thread, 2) fails e and e.message == settled
 
-    edit_first_post(ann, thread, "Spade, 5 pounds.")
+    edit_post(ann, thread, "Spade, 5 pounds.")
     second = removed(mo, thread, 2)
     ann.send(Server.appeals.add(second, "That's its weight."))
     max.send(deciding(second, :allow))
@@ -352,8 +343,8 @@ test "an edit ends the protection even if it's undone, or the clock was set back
     Trial { mo, max, ann, thread, .. } = trial
     max.send(deciding(trial.appeal_spade(), :allow))
     move_clock(each(0s, -48h))
-    edit_first_post(ann, thread, "Spade, 5 pounds.")
-    edit_first_post(ann, thread, spade)
+    edit_post(ann, thread, "Spade, 5 pounds.")
+    edit_post(ann, thread, spade)
     expect post_in(mo, thread).ruled_out.is_empty()
     _ = removed(mo, thread, 2)
   })

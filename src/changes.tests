@@ -3,12 +3,11 @@ import test_tabs { css }
 import server/scenarios { TestClient, day, move_clock, wait }
 import ./account { joined, signed_in }
 import ./club { opened }
+import ./helpers/actions { post_in, removed, started }
 import ./helpers/calendar { march }
 import ./helpers/wordings { be_kind, be_kinder, no_politics, no_selling }
 import ./main { play }
 import ./people { invited }
-import ./posts { post_in, started }
-import ./removals { remove_first_post }
 import ./rulebook
 
 fn coming_changes(client: TestClient) -> List<Change> { client.send(Server.changes.coming()) }
@@ -333,7 +332,7 @@ test "a rewording is shown as fixed after its last day, and can still be followe
     for (delay, wording) in [(day * 7, "No insults or threats."), (day, "No insults.")] {
       wait(delay)
       id = started(ann)
-      remove_first_post(owner, id, 1)
+      _ = removed(owner, id, 1)
       expect post_in(ann, id).removal?.cited.wording.text == wording
     }
   })

@@ -2,13 +2,14 @@ import calls { Edit, Seen }
 import test_tabs { BrowserTab, css }
 import server/scenarios { anonymous, checkpoint }
 import ./account { mailed_code, signed_in }
-import ./appeals { Trial, removed, spade_offered }
+import ./appeals { Trial, spade_offered }
 import ./changes
+import ./helpers/actions { removed }
 import ./helpers/calendar { march }
 import ./helpers/wordings { no_politics }
 import ./main { play }
 import ./people
-import ./posts { skin_tone, started }
+import ./posts { skin_tone }
 
 test "a character of any kind can be made of 32, and no more" {
   (first, next) = each(

@@ -1,11 +1,11 @@
 import test_tabs { css, open_blank_tab }
 import server/scenarios { TestClient, becomes_true, wait }
 import ./account { joined, sign_in_by_form, signed_in }
+import ./helpers/actions { edit_post, post_in, removing, started }
 import ./helpers/calendar { march }
 import ./helpers/wordings { be_kind, no_selling }
 import ./main { play }
-import ./posts { edit_first_post, post_in, started }
-import ./removals { removing }
+import ./posts
 import ./reports
 
 pub fn opening(time_zone: Str = "UTC") -> Opening {
@@ -65,7 +65,7 @@ test "every screen gives the club's dates, wherever its reader is" with scenario
   play(() => {
     (owner, ann) = (opened(), joined("ann"))
     id = started(ann)
-    edit_first_post(ann, id, "They ate my peas.")
+    edit_post(ann, id, "They ate my peas.")
     owner.send(Server.reports.add(id, 1, "Dull."))
     owner.send(removing(post_in(owner, id, owner.send(Server.posts.reply(id, "For sale."))), 2))
 

@@ -7,14 +7,14 @@ import ./account { signed_in }
 import ./appeal_queue
 import ./appeals { Decision }
 import ./changes { Change }
+import ./helpers/actions { answering, post_in, removing }
 import ./helpers/calendar { march }
 import ./helpers/wordings { be_kind, be_kinder, no_politics, no_selling }
 import ./main { play }
 import ./people { id_of }
-import ./posts { post_in }
-import ./quotes { answering }
+import ./posts
 import ./removal_log
-import ./removals { AppealStage, Forum, after_the_rules_changed, removing }
+import ./removals { AppealStage, Forum, after_the_rules_changed }
 import ./reports
 import ./rulebook
 import ./state { Content, Wording }

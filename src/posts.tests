@@ -5,25 +5,12 @@ import server/scenarios { TestClient, anonymous, day, kill, start, wait }
 import ./account { joined }
 import ./changes
 import ./club { opened }
+import ./helpers/actions { edit_post, post_in, started }
 import ./helpers/calendar { march }
 import ./helpers/wordings { be_kinder }
 import ./main { play }
 import ./thread_list
 import ./threads { ShownPost }
-
-// Starts a thread that's titled "Slugs", and returns its id.
-pub fn started(author: TestClient, body: PostBody = "They ate my beans.") -> Text {
-  author.send(Server.posts.start_thread("Slugs", body))
-}
-
-pub fn post_in(reader: TestClient, thread_id: Str, number: Int = 1) -> ShownPost {
-  copy reader.send(Server.threads.read(thread_id, 1)).posts[number - 1]
-}
-
-pub fn edit_first_post(editor: TestClient, thread_id: Str, body: PostBody) {
-  seen = post_in(editor, thread_id).content else panic("they can't read it")
-  _ = editor.send(Server.posts.update(thread_id, 1, Edit.of(seen, Content { ..seen, body })))
-}
 
 test "a post is judged by the club's day on which it was last changed" with scenarios {
   play(() => {
@@ -31,13 +18,13 @@ test "a post is judged by the club's day on which it was last changed" with scen
     wait(3h)  // It's now March 2 in Auckland, and still March 1 in UTC.
     id = started(ann)
     wait(day)
-    edit_first_post(ann, id, "They ate my beans.")
+    edit_post(ann, id, "They ate my beans.")
     expect post_in(ann, id).judged_on == march(2) and post_in(ann, id).edited_at is none
 
-    edit_first_post(ann, id, "They ate my peas.")
+    edit_post(ann, id, "They ate my peas.")
     expect post_in(ann, id).judged_on == march(3)
     wait(day)
-    edit_first_post(ann, id, "They ate my beans.")
+    edit_post(ann, id, "They ate my beans.")
     expect post_in(ann, id).judged_on == march(4)
   })
 }
@@ -47,7 +34,7 @@ test "nobody edits another's post, not even an owner" with scenarios {
     (owner, id) = (opened(), started(joined("ann")))
     for other in [owner, joined("bo")] {
       expect not post_in(other, id).allowed.has(:update)
-      expect edit_first_post(other, id, "Mine.") fails e and e.message == "That isn't your post."
+      expect edit_post(other, id, "Mine.") fails e and e.message == "That isn't your post."
     }
   })
 }
@@ -120,7 +107,7 @@ test "a member can add 200 of the longest posts in a day, and then only edit" wi
     expect ann.send(Server.posts.reply(id, "More.")) fails e and e.message.contains("tomorrow")
     expect started(ann) fails e and e.message.contains("tomorrow")
 
-    edit_first_post(ann, id, "They ate my peas.")
+    edit_post(ann, id, "They ate my peas.")
     expect owner.send(Server.posts.reply(id, "Steady on.")) == 201
     wait(15h)
     expect ann.send(Server.posts.reply(id, "Sorry.")) == 202

@@ -9,13 +9,13 @@ import server/saved_state
 import server/scenarios { main_host, start }
 import server/store
 import ./account { signed_in }
-import ./appeal_time { enable_ann, expect_last_day }
-import ./appeals { removed, spade }
+import ./appeals { spade }
+import ./helpers/actions { enable_ann, expect_last_day, post_in, removed }
 import ./helpers/calendar { april, go_to, march }
 import ./helpers/wordings { be_kind, no_selling }
 import ./main { play }
 import ./people { id_of }
-import ./posts { post_in, skin_tone }
+import ./posts { skin_tone }
 import ./reports
 import ./roles { Role }
 import ./state { Club, Content, Post, PostBody, PostKey, Removal, Revision, RevisionKey, Thread }

@@ -5,14 +5,15 @@ import server/saved_state
 import server/scenarios { TestClient, kill, main_host, move_clock, start, wait }
 import server/store
 import ./account { joined }
-import ./appeals { removed }
+import ./appeals
 import ./changes
 import ./club { opened }
+import ./helpers/actions { answering, edit_post, post_in, removed, started }
 import ./helpers/calendar { go_to, march }
 import ./helpers/wordings { no_politics }
 import ./main { play }
 import ./people { invited }
-import ./posts { Content, PostBody, edit_first_post, post_in, started }
+import ./posts { Content, PostBody }
 import ./removals
 import ./reports
 import ./search
@@ -31,23 +32,8 @@ fn beans() -> Garden {
   Garden { owner, mo: invited("mo", :moderator).0, ann, bo, thread }
 }
 
-// The call that a page makes once it has shown `words` as the quote of that post.
-pub fn answering(
-  thread: Str,
-  number: Int,
-  words: Str,
-  body: PostBody = "Too early.",
-) -> calls.ExportCall<Int> {
-  Server.posts.reply(thread, body, answering: Answered { number, words })
-}
-
 fn quote_by(author: Str, words: Str, number: Int = 1, has_more: Bool = false) -> ShownQuote {
   ShownQuote { number, author, excerpt: Excerpt { words, has_more } }
-}
-
-fn edit_post(author: TestClient, thread: Str, number: Int, content: Content) {
-  seen = post_in(author, thread, number).content else never
-  _ = author.send(Server.posts.update(thread, number, calls.Edit.of(seen, content)))
 }
 
 fn post_count(reader: TestClient, thread: Str) -> Int {
@@ -77,7 +63,7 @@ test "no request quotes a post that isn't in the thread, or words that weren't s
 test "a reply is refused if an edit has changed the words that it answers" with scenarios {
   play(() => {
     Garden { ann, bo, thread, .. } = beans()
-    edit_first_post(ann, thread, in_may)
+    edit_post(ann, thread, in_may)
     expect bo.send(answering(thread, 1, in_march)) fails e and e.message.contains("has been edited")
     expect bo.send(answering(thread, 1, in_may)) == 2
   })
@@ -104,17 +90,17 @@ test "a quote keeps its words through edits of either post, a new name and a res
   play(() => {
     Garden { ann, bo, thread, .. } = beans()
     _ = bo.send(answering(thread, 1, in_march))
-    edit_first_post(ann, thread, in_march)
+    edit_post(ann, thread, in_march)
     expect post_in(bo, thread, 2).quote == quote_by("ann", in_march)
 
     go_to(march(2))
-    edit_first_post(ann, thread, in_may)
+    edit_post(ann, thread, in_may)
     _ = ann.send(Server.account.rename(calls.Edit.of("ann", "Annie")))
     marked = ShownQuote { ..quote_by("Annie", in_march), is_edited_since: true }
     expect post_in(bo, thread, 2).quote == marked and post_in(bo, thread, 2).judged_on == march(1)
 
     go_to(march(3))
-    edit_post(bo, thread, 2, Content { title: none, body: "Far too early." })
+    edit_post(bo, thread, "Far too early.", number: 2)
     kill()
     start([])
     reply = post_in(ann, thread, 2)
@@ -151,12 +137,12 @@ test "an edit that leaves the words alone doesn't stop a reply, but does mark an
   play(() => {
     Garden { ann, bo, thread, .. } = beans()
     opening = "a".repeat(300)
-    edit_first_post(ann, thread, opening)
+    edit_post(ann, thread, opening)
     _ = bo.send(answering(thread, 1, opening))
     go_to(march(2))
     (title, rest) = each<(Text, Text)>(("Peas", ""), ("Beans", " Or not."), ("Beans", ""))
-    edit_first_post(ann, thread, in_may)
-    edit_post(ann, thread, 1, Content { title, body: opening + rest })
+    edit_post(ann, thread, in_may)
+    edit_post(ann, thread, opening + rest, title: title)
     _ = bo.send(answering(thread, 1, opening))
     expect post_in(bo, thread, 2).quote
       == ShownQuote { ..quote_by("ann", opening), is_edited_since: true }
@@ -167,11 +153,11 @@ test "an edit that leaves the words alone doesn't stop a reply, but does mark an
 test "a quote is marked even if the clock stands still between two edits" with scenarios {
   play(() => {
     Garden { ann, bo, thread, .. } = beans()
-    edit_first_post(ann, thread, in_may)
+    edit_post(ann, thread, in_may)
     edited_at = post_in(bo, thread).edited_at
     move_clock(-30s)
     _ = bo.send(answering(thread, 1, in_may))
-    edit_first_post(ann, thread, in_march)
+    edit_post(ann, thread, in_march)
     expect post_in(bo, thread).edited_at == edited_at
     expect post_in(bo, thread, 2).quote?.is_edited_since == true
   })
@@ -204,7 +190,7 @@ test "while a post is removed, only its author and the moderators get its words 
     Garden { owner, mo, ann, bo, thread } = beans()
     _ = bo.send(answering(thread, 1, in_march))
     is_edited_since = each(false, true)
-    if is_edited_since { edit_first_post(ann, thread, in_may) }
+    if is_edited_since { edit_post(ann, thread, in_may) }
     id = removed(mo, thread, 2)
     whole = ShownQuote { ..quote_by("ann", in_march), is_edited_since }
     for reader in [owner, mo, ann] {
@@ -252,7 +238,7 @@ test "a quote stands above its reply, and follows a new name, an edit and a remo
     expect lines_in(tab, "#post-1") == [in_march]
     expect lines_in(tab, "#post-2") == ["ann wrote in post 1", in_march, "Too early."]
 
-    edit_first_post(ann, thread, in_may)
+    edit_post(ann, thread, in_may)
     _ = ann.send(Server.account.rename(calls.Edit.of("ann", "Annie")))
     wait(2s)
     tab.click("Edit post 2")
@@ -285,7 +271,7 @@ test "a moderator sees a reply's quote wherever they judge it" with scenarios, t
     expect tab.texts(css("dialog .rule-number")) == ["1", "2", "3"]
     tab.click("Cancel")
 
-    edit_post(bo, thread, 2, Content { title: none, body: "A fool might." })
+    edit_post(bo, thread, "A fool might.", number: 2)
     wait(2s)
     expect lines_in(tab, ".reported-copy") == as_reported
 
@@ -353,7 +339,7 @@ test "a writer whose quote has been edited keeps their draft, and is shown the n
     tab = bo.open_tab("/threads/{thread}")
     tab.click("Quote post 1")
     tab.type("Your reply", "Too early.")
-    edit_first_post(ann, thread, in_may)
+    edit_post(ann, thread, in_may)
     wait(each(0s, 5s))  // The edit may or may not have reached his screen.
     tab.click("Post reply")
     expect tab.is_visible("The post that you're quoting has been edited. Read its new words first.")

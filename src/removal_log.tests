@@ -1,23 +1,23 @@
 import test_tabs { css }
 import server/scenarios { TestClient, day, wait }
 import ./account { joined }
-import ./appeals { Trial, deciding, no_sale, spade_offered }
+import ./appeals { Trial, spade_offered }
 import ./club { opened }
+import ./helpers/actions { deciding, edit_post, no_sale, removed, restore_first_post, started }
 import ./helpers/calendar { go_to, march }
 import ./main { play }
-import ./posts { edit_first_post, post_in, started }
-import ./removals { Forum, after_the_rules_changed, remove_first_post, restore_first_post }
+import ./removals { Forum, after_the_rules_changed }
 
 // Rule 1's first wording has one removal, which was made after it was replaced. Its second has two,
 // and a third that was overturned. That post was then edited, and removed under rule 3.
 fn member_after_five_removals() -> TestClient {
   Forum { owner, mo, ann, old_thread } = after_the_rules_changed()
   disputed = started(ann)
-  for id in [old_thread, started(ann), started(ann), disputed] { remove_first_post(mo, id, 1) }
+  for id in [old_thread, started(ann), started(ann), disputed] { _ = removed(mo, id, 1) }
   wait(day)
   restore_first_post(owner, disputed)
-  edit_first_post(ann, disputed, "Vote for slugs.")
-  remove_first_post(owner, disputed, 3)
+  edit_post(ann, disputed, "Vote for slugs.")
+  _ = removed(owner, disputed, 3)
   joined("bo")
 }
 
@@ -52,7 +52,7 @@ test "the log lists every removal as it was made, newest first" with scenarios, 
 test "a removal is dated by the club's calendar, and not the reader's" with scenarios, test_tabs {
   play(() => {
     owner = opened("Pacific/Honolulu")  // It's still February 28 there.
-    remove_first_post(owner, started(joined("ann")), 1)
+    _ = removed(owner, started(joined("ann")), 1)
     tab = owner.open_tab("/removals")
     expect tab.texts(css("tbody tr > :nth-child(3)")) == ["Feb 28, 2027"]
     tab.click("Title removed under rule 1")
@@ -71,8 +71,8 @@ test "an author is told of a removal while they can appeal it, unless it's overt
   play(() => {
     Forum { mo, ann, old_thread, .. } = after_the_rules_changed()
     disputed = started(ann)
-    remove_first_post(mo, old_thread, 2)
-    remove_first_post(mo, disputed, 1)
+    _ = removed(mo, old_thread, 2)
+    _ = removed(mo, disputed, 1)
     restore_first_post(mo, disputed)
     wait(day * 6)
     tab = ann.open_tab("/")
@@ -117,7 +117,7 @@ test "the log shows everyone an appeal's outcome, and only some its grounds and 
 fn member_after_five_appeals() -> TestClient {
   Trial { owner, mo, max, ann, bo, .. } = spade_offered("Pacific/Honolulu")
   thread_ids = List.filled_by(5, _ => started(ann))
-  ids = thread_ids.map(thread => appeals.removed(mo, thread, 2))
+  ids = thread_ids.map(thread => removed(mo, thread, 2))
   for id in ids { ann.send(Server.appeals.add(id, "It was a gift.")) }
   max.send(deciding(ids[0], :uphold))
   restore_first_post(owner, thread_ids[0])
@@ -187,7 +187,7 @@ test "a removal stays on its author's first screen until their last day to appea
   play(() => {
     trial = spade_offered(time_zone)
     go_to(march(2), -ahead_by)
-    _ = appeals.removed(trial.mo, trial.thread, 2)
+    _ = removed(trial.mo, trial.thread, 2)
     for date in [12, 16] {
       go_to(march(date), 23h + 59m - ahead_by)
       expect appeal_news(trial.ann) == ["Your last day to appeal is March 16, 2027."]
@@ -201,7 +201,7 @@ test "a removal stays on its author's first screen until their last day to appea
 test "a removal that its author made stays on their first screen for a week" with scenarios {
   play(() => {
     owner = opened()
-    remove_first_post(owner, started(owner), 1)
+    _ = removed(owner, started(owner), 1)
     wait(day * 7 - 1m)
     [own] = owner.send(Server.removal_log.recent_own()) else never
     expect own.last_day_to_appeal is none

@@ -4,33 +4,15 @@ import server/scenarios { TestClient, day, kill, move_clock, start, wait }
 import ./account { joined }
 import ./changes
 import ./club { opened }
+import ./helpers/actions {
+  choose_rule, edit_post, post_in, removed, removing, restore_first_post, started,
+}
 import ./helpers/calendar { march }
 import ./helpers/wordings { be_kind, be_kinder, no_politics, no_selling }
 import ./main { play }
 import ./people { invited }
-import ./posts { edit_first_post, post_in, started }
+import ./posts
 import ./rulebook
-import ./threads { ShownPost }
-
-pub fn removing(post: ShownPost, rule: Int, note: Note = "") -> calls.ExportCall<()> {
-  ShownPost { thread_id, number, content, judged_on, .. } = post
-  Server.removals.remove(Seen.of(Judged { thread_id, number, content, judged_on }), rule, note)
-}
-
-pub fn remove_first_post(moderator: TestClient, thread_id: Str, rule: Int) {
-  moderator.send(removing(post_in(moderator, thread_id), rule))
-}
-
-pub fn restore_first_post(moderator: TestClient, thread_id: Str) {
-  removal = post_in(moderator, thread_id).removal else panic("it hasn't been removed")
-  stage: AppealStage = match removal.appeal?.status {
-    none => :unappealed
-    some(:waiting) => :waiting
-    some(:closed(_, _, _)) => :closed
-  }
-
-  moderator.send(Server.removals.overturn(removal.id, stage))
-}
 
 pub data Forum { owner: TestClient, mo: TestClient, ann: TestClient, old_thread: Text }
 
@@ -50,7 +32,7 @@ test "a removal cites the wording of its post's day, and lasts through a restart
   play(() => {
     Forum { mo, ann, old_thread, .. } = after_the_rules_changed()
     new_thread = started(ann)
-    for id in [old_thread, new_thread] { remove_first_post(mo, id, 1) }
+    for id in [old_thread, new_thread] { _ = removed(mo, id, 1) }
     kill()
     start([])
     expect post_in(ann, old_thread).removal?.cited.wording == be_kind
@@ -62,10 +44,10 @@ test "a newer rule can't be cited, and a repealed one only for an older post" wi
   play(() => {
     Forum { mo, ann, old_thread, .. } = after_the_rules_changed()
     for (id, rule) in [(old_thread, 3), (old_thread, 99), (started(ann), 2)] {
-      expect remove_first_post(mo, id, rule) fails e and e.message.contains("wasn't in force")
+      expect removed(mo, id, rule) fails e and e.message.contains("wasn't in force")
     }
 
-    remove_first_post(mo, old_thread, 2)
+    _ = removed(mo, old_thread, 2)
     expect post_in(ann, old_thread).removal?.cited.wording == no_selling
   })
 }
@@ -75,13 +57,13 @@ test "an edit stops a removal that's under way, and brings in that day's rules" 
     Forum { mo, ann, old_thread, .. } = after_the_rules_changed()
     for body in ["Vote for slugs.", "Vote for snails."] {
       as_it_was = post_in(mo, old_thread)
-      edit_first_post(ann, old_thread, body)
+      edit_post(ann, old_thread, body)
       expect mo.send(removing(as_it_was, 1)) fails e and e.message.contains("has been edited since")
     }
 
-    expect remove_first_post(mo, old_thread, 2) fails e and e.message.contains("wasn't in force")
-    remove_first_post(mo, old_thread, 3)
-    expect edit_first_post(ann, old_thread, "Sorry.") fails e
+    expect removed(mo, old_thread, 2) fails e and e.message.contains("wasn't in force")
+    _ = removed(mo, old_thread, 3)
+    expect edit_post(ann, old_thread, "Sorry.") fails e
       and e.message == "This post has been removed, so it can't be edited."
   })
 }
@@ -138,8 +120,8 @@ test "a member can't remove or restore, and a moderator can't restore their own"
   play(() => {
     (owner, ann, (mo, _)) = (opened(), joined("ann"), invited("mo", :moderator))
     id = started(mo)
-    expect remove_first_post(ann, id, 1) fails e and e.message == "Only a moderator can do that."
-    remove_first_post(owner, id, 1)
+    expect removed(ann, id, 1) fails e and e.message == "Only a moderator can do that."
+    _ = removed(owner, id, 1)
     expect restore_first_post(ann, id) fails e and e.message == "Only a moderator can do that."
     expect restore_first_post(mo, id) fails e and e.message.starts_with("Only another moderator")
     expect post_in(ann, id).content is none
@@ -151,10 +133,10 @@ test "a member can't remove or restore, and a moderator can't restore their own"
 test "a late call to restore a post doesn't undo a newer removal" with scenarios {
   play(() => {
     (owner, id) = (opened(), started(joined("ann")))
-    remove_first_post(owner, id, 1)
+    _ = removed(owner, id, 1)
     first = post_in(owner, id).removal else never
     restore_first_post(owner, id)
-    remove_first_post(owner, id, 2)
+    _ = removed(owner, id, 2)
     expect owner.send(Server.removals.overturn(first.id, :unappealed)) fails e
       and e.message == "That removal has already been overturned."
   })
@@ -163,7 +145,7 @@ test "a late call to restore a post doesn't undo a newer removal" with scenarios
 test "a cited wording can't be called off, even if the clock is set back" with scenarios {
   play(() => {
     Forum { owner, mo, ann, .. } = after_the_rules_changed()
-    remove_first_post(mo, started(ann), 1)
+    _ = removed(mo, started(ann), 1)
     move_clock(-12h)
     rewording = Seen.of(owner.send(Server.changes.coming())[0])
     expect owner.send(Server.changes.call_off(rewording)) fails e
@@ -172,8 +154,6 @@ test "a cited wording can't be called off, even if the clock is set back" with s
 }
 
 // ## Through the page
-
-pub fn choose_rule(tab: BrowserTab, rule: Int) { tab.click(css("input[value='{rule}']")) }
 
 test "a moderator is offered that day's wordings, and the chosen one takes the post's place"
     with scenarios, test_tabs {
@@ -217,7 +197,7 @@ test "the wordings on offer follow an edit that's made while the dialog is open"
     Forum { mo, ann, old_thread, .. } = after_the_rules_changed()
     tab = mo.open_tab("/threads/{old_thread}")
     tab.click("Remove post 1")
-    edit_first_post(ann, old_thread, "Vote for slugs.")
+    edit_post(ann, old_thread, "Vote for slugs.")
     wait(2s)
     expect tab.texts(css("dialog .wording")) == ["No insults or sarcasm.", "Stick to gardening."]
     expect tab.has_text(css("legend"), "It was last edited on March 9, 2027.")
@@ -238,7 +218,7 @@ test "an author whose post is removed as they edit it doesn't lose their words"
     tab = ann.open_tab("/threads/{id}")
     tab.click("Edit post 1")
     tab.type("Your post", "A long apology.")
-    remove_first_post(owner, id, 1)
+    _ = removed(owner, id, 1)
     wait(2s)
     expect tab.texts(css(".removal .wording")) == ["No insults."]
     expect tab.screen().contains("A long apology.")

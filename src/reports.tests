@@ -5,11 +5,12 @@ import server/scenarios { TestClient, becomes_true, kill, main_host, start, stor
 import server/store
 import ./account { joined, signed_in }
 import ./club { opened }
+import ./helpers/actions { choose_rule, edit_post, post_in, removed, removing, started }
 import ./helpers/calendar { march }
 import ./main { play }
 import ./people { invited }
-import ./posts { edit_first_post, post_in, started }
-import ./removals { Forum, after_the_rules_changed, choose_rule, remove_first_post, removing }
+import ./posts
+import ./removals { Forum, after_the_rules_changed }
 import ./search
 import ./state { Club, Content, Post, PostBody, ReportKey, Thread }
 
@@ -98,7 +99,7 @@ test "a post that has just been edited is only kept on a second press" with scen
     id = started(ann)
     joined("bo").send(Server.reports.add(id, 1, "Rude."))
     tab = owner.open_tab("/reports")
-    edit_first_post(ann, id, "Bo is a turnip.")
+    edit_post(ann, id, "Bo is a turnip.")
     wait(2s)
     tab.click("Keep the post")
     expect tab.screen().contains("has changed since") and tab.texts(css(".report p")) == ["Rude."]
@@ -113,7 +114,7 @@ test "nobody reports their own post, or one that has been removed" with scenario
     id = started(ann)
     reporting = Server.reports.add(id, 1, "Rude.")
     expect ann.send(reporting) fails e and e.message.contains("your own post")
-    remove_first_post(owner, id, 1)
+    _ = removed(owner, id, 1)
     expect joined("bo").send(reporting) fails e and e.message.contains("already been removed")
   })
 }
@@ -138,7 +139,7 @@ test "reports about a moderator who removes their own post still reach the other
     (owner, (mo, _)) = (opened(), invited("mo", :moderator))
     id = started(mo, "I know where Bo lives.")
     joined("bo").send(Server.reports.add(id, 1, "That's a threat."))
-    remove_first_post(mo, id, 2)
+    _ = removed(mo, id, 2)
     expect mo.send(Server.reports.waiting_count()) == 0
 
     tab = owner.open_tab("/reports")
@@ -180,7 +181,7 @@ test "a member can have 100 reports waiting, and another once one is dealt with"
 
     bo.send(Server.reports.add(threads[0], 1, "Worse than spam."))
     joined("cy").send(one_more)
-    remove_first_post(owner, threads[0], 2)
+    _ = removed(owner, threads[0], 2)
     expect bo.send(one_more) succeeds
   })
 }
@@ -196,7 +197,7 @@ test "a moderator sees what was reported, though it has been edited away"
     tab = mo.open_tab("/reports")
     expect tab.screen().split_text("Bo is a fool.").list().size == 2
 
-    edit_first_post(ann, id, "Nice beans.")
+    edit_post(ann, id, "Nice beans.")
     wait(1m)
     bo.send(Server.reports.add(id, 1, "She has edited it."))
     tab.reload()
@@ -218,8 +219,8 @@ test "a moderator can't get at the copy of their own post by editing and removin
     (owner, ann, bo, (mo, _)) = (opened(), joined("ann"), joined("bo"), invited("mo", :moderator))
     id = started(mo, "Bo is a fool.")
     bo.send(Server.reports.add(id, 1, "Rude."))
-    edit_first_post(mo, id, "Nice beans.")
-    remove_first_post(mo, id, 2)
+    edit_post(mo, id, "Nice beans.")
+    _ = removed(mo, id, 2)
 
     tab = owner.open_tab("/reports")
     expect tab.texts(css(".report p")) == ["Rude."]
@@ -243,12 +244,12 @@ test "each different copy is shown once, unless the post says that again" with s
       Content { title: "Slugs", body: "Peas." },
     ]
     for (content, name) in [(first, "di"), (retitled, "cy"), (first, "bo")] {
-      rewrite(ann, id, content)
+      edit_post(ann, id, content.body, title: content.title)
       joined(name).send(Server.reports.add(id, 1, "Rude."))
     }
 
     for current in [reworded, first, retitled, reworded] {
-      rewrite(ann, id, current)
+      edit_post(ann, id, current.body, title: current.title)
       kill()
       start([])
       expect owner.send(Server.reports.waiting(1))[0].copies.contents
@@ -257,19 +258,14 @@ test "each different copy is shown once, unless the post says that again" with s
   })
 }
 
-fn rewrite(author: TestClient, thread_id: Str, content: Content) {
-  seen = post_in(author, thread_id).content else never
-  _ = author.send(Server.posts.update(thread_id, 1, calls.Edit.of(seen, content)))
-}
-
 test "a removal judges the post by its latest edit, and clears its copy" with scenarios {
   play(() => {
     Forum { owner, mo, ann, old_thread } = after_the_rules_changed()
     owner.send(Server.reports.add(old_thread, 1, "An advert."))
-    edit_first_post(ann, old_thread, "Nice beans.")
-    expect remove_first_post(mo, old_thread, 2) fails e and e.message.contains("wasn't in force")
+    edit_post(ann, old_thread, "Nice beans.")
+    expect removed(mo, old_thread, 2) fails e and e.message.contains("wasn't in force")
     expect stored_rows("report_copies").size == 1
-    remove_first_post(mo, old_thread, 3)
+    _ = removed(mo, old_thread, 3)
     expect stored_rows("report_copies").is_empty()
   })
 }
@@ -279,11 +275,11 @@ test "a post's many long copies come three at a time" with scenarios, test_tabs 
     (owner, ann) = (opened(), joined("ann"))
     (id, bodies) = (started(ann), List.filled_by(7, index => "{"😀".repeat(9_999)}{index}"))
     for index, body in bodies {
-      edit_first_post(ann, id, PostBody.of(body) else never)
+      edit_post(ann, id, PostBody.of(body) else never)
       joined("member{index}").send(Server.reports.add(id, 1, "Rude."))
     }
 
-    edit_first_post(ann, id, "Nice beans.")
+    edit_post(ann, id, "Nice beans.")
     tab = owner.open_tab("/reports")
     expect tab.texts(css(".reported-copy p")) == bodies[..3]
     tab.click("Page 2")
@@ -292,7 +288,7 @@ test "a post's many long copies come three at a time" with scenarios, test_tabs 
     expect tab.texts(css(".reported-copy p")) == bodies[6..]
 
     // That leaves only two pages.
-    edit_first_post(ann, id, PostBody.of(bodies[0]) else never)
+    edit_post(ann, id, PostBody.of(bodies[0]) else never)
     expect becomes_true(5s, () => tab.texts(css(".reported-copy p")) == bodies[4..])
   })
 }

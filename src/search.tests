@@ -2,9 +2,9 @@ import test_tabs { css }
 import server/scenarios
 import ./account { joined }
 import ./club { opened }
+import ./helpers/actions { removed, started }
 import ./main { play }
-import ./posts { PostBody, started }
-import ./removals { remove_first_post }
+import ./posts { PostBody }
 
 test "a search finds the posts that have all its words, unless they're removed"
     with scenarios, test_tabs {
@@ -13,7 +13,7 @@ test "a search finds the posts that have all its words, unless they're removed"
     id = started(ann, "They ate my beans.")
     _ = ann.send(Server.posts.reply(id, "Beans again!"))
     _ = ann.send(Server.posts.reply(id, "Café grounds keep SLUGS off beans."))
-    remove_first_post(owner, started(ann, "Beans for sale."), 2)
+    _ = removed(owner, started(ann, "Beans for sale."), 2)
 
     tab = ann.open_tab("/")
     tab.type("Search the posts", "BEANS slugs")

@@ -3,9 +3,10 @@ import test_tabs { BrowserTab, css }
 import server/scenarios { becomes_true, wait }
 import ./account { UserName, joined }
 import ./club { opened }
+import ./helpers/actions { started }
 import ./main { play }
 import ./people { invited }
-import ./posts { started }
+import ./posts
 import ./reports
 
 test "one member starts a thread, and sees another's reply arrive" with scenarios, test_tabs {
