@@ -5,9 +5,10 @@ import server/two_worlds
 import ./account { joined, signed_in }
 import ./appeals
 import ./changes
-import ./club { opened }
+import ./club
 import ./helpers/actions { answering, edit_post, post_in, removed, removing, started }
 import ./helpers/calendar { march }
+import ./helpers/forum { opened }
 import ./helpers/wordings { be_kinder }
 import ./main { play }
 import ./people { invited, pending }

@@ -1,12 +1,13 @@
 import test_tabs { css }
 import server/scenarios { TestClient, becomes_true, kill, start, wait }
 import ./account { signed_in }
-import ./appeals { Trial, spade, spade_offered }
+import ./appeals
 import ./changes
 import ./helpers/actions {
   choose_rule, deciding, no_sale, post_in, removed, restore_first_post, started,
 }
 import ./helpers/calendar { april, go_to, march }
+import ./helpers/forum { Forum, spade, spade_offered }
 import ./main { play }
 import ./people { id_of, pending }
 
@@ -18,9 +19,9 @@ fn queue_of(moderator: TestClient) -> List<Text> {
 
 test "an appeal is in the queues of those who may decide it, until it's closed" with scenarios {
   play(() => {
-    trial = spade_offered()
-    Trial { owner, mo, max, ann, thread, .. } = trial
-    id = trial.appeal_spade()
+    forum = spade_offered()
+    Forum { owner, mo, max, ann, thread, .. } = forum
+    id = forum.appeal_spade()
     expect queue_of(max) == [id] and queue_of(owner) == [id] and queue_of(mo).is_empty()
     expect ann.send(Server.appeal_queue.waiting_count()) == 0
     expect ann.send(Server.appeal_queue.waiting(1)) fails e and e.kind is :forbidden
@@ -32,7 +33,7 @@ test "an appeal is in the queues of those who may decide it, until it's closed" 
 
 test "the wait runs from the appeal, and not from the removal" with scenarios {
   play(() => {
-    Trial { mo, max, ann, thread, .. } = spade_offered()
+    Forum { mo, max, ann, thread, .. } = spade_offered()
     (first, second) = (removed(mo, thread, 2), removed(mo, started(ann), 2))
     for id in [second, first] { ann.send(Server.appeals.add(id, "It was a gift.")) }
     expect queue_of(max) == [second, first]
@@ -41,12 +42,12 @@ test "the wait runs from the appeal, and not from the removal" with scenarios {
 
 test "an appeal never lapses, and waits until someone can decide it" with scenarios {
   play(() => {
-    trial = spade_offered()
-    Trial { owner, mo, .. } = trial
+    forum = spade_offered()
+    Forum { owner, mo, .. } = forum
     _ = owner.send(Server.people.set_role(id_of(owner, "max"), :member))
     mos = removed(owner, started(mo), 1)
     mo.send(Server.appeals.add(mos, "It was kind."))
-    anns = trial.appeal_spade()
+    anns = forum.appeal_spade()
     _ = mo.send(Server.people.set_disabled(id_of(mo, "ann"), true))
 
     go_to(april(30))
@@ -66,11 +67,11 @@ test "an appeal never lapses, and waits until someone can decide it" with scenar
 test "the queue shows the post, the wording, the note and the grounds, and takes a decision"
     with scenarios, test_tabs {
   play(() => {
-    trial = spade_offered()
-    _ = trial.appeal_spade()
-    (tab, mo) = (trial.max.open_tab("/appeals"), trial.mo.open_tab("/appeals"))
+    forum = spade_offered()
+    _ = forum.appeal_spade()
+    (tab, mo) = (forum.max.open_tab("/appeals"), forum.mo.open_tab("/appeals"))
     expect mo.is_visible("Nothing is waiting") and mo.count(css("nav .badge")) == 0
-    expect not trial.ann.open_tab("/").is_visible("Appeals")
+    expect not forum.ann.open_tab("/").is_visible("Appeals")
     expect tab.texts(css("nav [href='/appeals'] .badge")) == ["1"]
     expect tab.is_visible(spade) and tab.texts(css(".wording")) == ["No adverts."]
     expect tab.has_text(css(".note"), "No trading here.") and tab.is_visible("It was a gift.")
@@ -83,19 +84,19 @@ test "the queue shows the post, the wording, the note and the grounds, and takes
     tab.click("Allow the appeal")
     wait(40s)
     expect tab.is_visible("Nothing is waiting") and tab.count(css("dialog, nav .badge")) == 0
-    expect post_in(trial.bo, trial.thread).content?.body == spade
+    expect post_in(forum.bo, forum.thread).content?.body == spade
   })
 }
 
 test "a repealed wording is still shown, and whoever decides second is told why not"
     with scenarios, test_tabs {
   play(() => {
-    trial = spade_offered()
-    trial.owner.send(Server.changes.revise(2, none, march(9)))
-    id = trial.remove_spade()
+    forum = spade_offered()
+    forum.owner.send(Server.changes.revise(2, none, march(9)))
+    id = forum.remove_spade()
     go_to(march(10))
-    trial.ann.send(Server.appeals.add(id, "It was a gift."))
-    (max, owner) = (trial.max.open_tab("/appeals"), trial.owner.open_tab("/appeals"))
+    forum.ann.send(Server.appeals.add(id, "It was a gift."))
+    (max, owner) = (forum.max.open_tab("/appeals"), forum.owner.open_tab("/appeals"))
     expect max.texts(css(".wording")) == ["No adverts."]
 
     owner.click("Allow")
@@ -106,23 +107,23 @@ test "a repealed wording is still shown, and whoever decides second is told why 
     wait(2s)
     owner.click("Allow the appeal")
     expect owner.is_visible("This appeal is closed, since max has already upheld the removal.")
-    expect post_in(trial.bo, trial.thread).content is none
+    expect post_in(forum.bo, forum.thread).content is none
   })
 }
 
 test "a decider is offered the other rules of the post's day, if there are any"
     with scenarios, test_tabs {
   play(() => {
-    trial = spade_offered()
-    _ = trial.appeal_as_rules_change()
-    max = trial.max.open_tab("/appeals")
+    forum = spade_offered()
+    _ = forum.appeal_as_rules_change()
+    max = forum.max.open_tab("/appeals")
     max.click("Change the rule")
     expect max.texts(css("dialog .wording")) == ["No insults."]
     choose_rule(max, 1)
     max.type("Your reason", "It was a dig at Bo.")
     max.click("Remove under this rule")
 
-    ann = trial.ann.open_tab("/threads/{trial.thread}")
+    ann = forum.ann.open_tab("/threads/{forum.thread}")
     expect ann.texts(css(".removal .wording")) == ["No insults."]
     expect ann.has_text(css(".note"), "It was a dig at Bo.")
     expect ann.is_visible("Your last day to appeal is March 24, 2027.")
@@ -130,25 +131,25 @@ test "a decider is offered the other rules of the post's day, if there are any"
     ann.type("Your grounds", "It was kind.")
     ann.click("Send appeal")
 
-    owner = trial.owner.open_tab("/appeals")
+    owner = forum.owner.open_tab("/appeals")
     owner.click("Change the rule")
     expect owner.is_visible("Rule 2, “No selling”, is unavailable.")
     expect owner.is_visible("There's no other rule to change it to.")
-    expect owner.is_disabled("Remove under this rule") and queue_of(trial.max).is_empty()
+    expect owner.is_disabled("Remove under this rule") and queue_of(forum.max).is_empty()
   })
 }
 
 test "the queue has 30 appeals to a page" with scenarios, test_tabs {
   play(() => {
-    trial = spade_offered()
-    _ = trial.appeal_spade()
+    forum = spade_offered()
+    _ = forum.appeal_spade()
     go_to(march(4))
     for count in 1..=30 {
-      id = removed(trial.mo, started(trial.bo), 1)
-      trial.bo.send(Server.appeals.add(id, "Bo's appeal {count}."))
+      id = removed(forum.mo, started(forum.bo), 1)
+      forum.bo.send(Server.appeals.add(id, "Bo's appeal {count}."))
     }
 
-    tab = trial.max.open_tab("/appeals")
+    tab = forum.max.open_tab("/appeals")
     grounds = tab.texts(css(".grounds"))
     expect tab.texts(css("nav .badge")) == ["31"]
     expect grounds.size == 30 and grounds[..2] == ["It was a gift.", "Bo's appeal 1."]
@@ -166,7 +167,7 @@ test "the queue has 30 appeals to a page" with scenarios, test_tabs {
 test "an author is told if nobody can decide their appeal yet" with scenarios, test_tabs {
   is_disabled = each(false, true)
   play(() => {
-    Trial { owner, mo, .. } = spade_offered()
+    Forum { owner, mo, .. } = spade_offered()
     max_id = id_of(owner, "max")
     _ = owner.send(
       if is_disabled {

@@ -3,11 +3,12 @@ import test_tabs { css }
 import time { Date }
 import server/scenarios { TestClient, kill, start }
 import ./account { signed_in }
-import ./appeals { Trial, spade_offered }
+import ./appeals
 import ./helpers/actions {
   deciding, disable_ann, enable_ann, expect_last_day, post_in, removed, restore_first_post, started,
 }
 import ./helpers/calendar { april, go_to, march }
+import ./helpers/forum { opening, spade_offered }
 import ./main { play }
 import ./people { id_of }
 import ./removal_log
@@ -16,21 +17,21 @@ const too_late = "The last day to appeal this removal has passed."
 
 test "an author who was disabled has fourteen days from being enabled" with scenarios, test_tabs {
   play(() => {
-    trial = spade_offered()
-    id = trial.remove_spade()
+    forum = spade_offered()
+    id = forum.remove_spade()
     disable_ann(march(2))
     enable_ann(march(17))
     kill()
     start([])
     ann = signed_in("ann")
-    for (address, offer) in [("/", ".own-appeal"), ("/threads/{trial.thread}", ".appeal-offer p")] {
+    for (address, offer) in [("/", ".own-appeal"), ("/threads/{forum.thread}", ".appeal-offer p")] {
       tab = ann.open_tab(address)
       expect tab.texts(css(offer)) == ["Your last day to appeal is March 31, 2027."]
       tab.close()
     }
 
     enable_ann(march(25))  // She isn't disabled, so this changes nothing.
-    expect_last_day(trial.thread, march(31))
+    expect_last_day(forum.thread, march(31))
 
     appealing = Server.appeals.add(id, "It was a gift.")
     if each(true, false) {
@@ -46,13 +47,13 @@ test "an author who was disabled has fourteen days from being enabled" with scen
 
 test "she has them again if she's disabled before they're over" with scenarios {
   play(() => {
-    trial = spade_offered()
-    _ = trial.remove_spade()
+    forum = spade_offered()
+    _ = forum.remove_spade()
     disable_ann(march(2))
     enable_ann(march(17))
     disable_ann(march(20))
     enable_ann(april(10))
-    expect_last_day(trial.thread, april(24))
+    expect_last_day(forum.thread, april(24))
   })
 }
 
@@ -64,47 +65,47 @@ test "she has them for a removal that she could still have appealed, or that cam
       (march(16), march(18), april(1)),
       (march(1), april(10), april(24)),
     )
-    trial = spade_offered()
+    forum = spade_offered()
     if disabled_on == march(1) { disable_ann(disabled_on) }
-    _ = trial.remove_spade()
+    _ = forum.remove_spade()
     if disabled_on != march(1) { disable_ann(disabled_on) }
     enable_ann(enabled_on)
-    expect_last_day(trial.thread, last_day)
+    expect_last_day(forum.thread, last_day)
   })
 }
 
 test "time that had run out isn't revived" with scenarios {
   play(() => {
-    trial = spade_offered()
-    id = trial.remove_spade()
+    forum = spade_offered()
+    id = forum.remove_spade()
     disable_ann(march(17))
     enable_ann(march(18))
     ann = signed_in("ann")
-    expect post_in(ann, trial.thread).removal?.last_day_to_appeal == march(16)
+    expect post_in(ann, forum.thread).removal?.last_day_to_appeal == march(16)
     expect ann.send(Server.appeals.add(id, "It was a gift.")) fails e and e.message == too_late
   })
 }
 
 test "the days of disabling and enabling are the club's" with scenarios {
   play(() => {
-    trial = spade_offered("Pacific/Auckland")  // Noon in UTC is 01:00 on the next day there.
-    _ = trial.remove_spade()
+    forum = spade_offered("Pacific/Auckland")  // Noon in UTC is 01:00 on the next day there.
+    _ = forum.remove_spade()
     (disabled_on, last_day) = each((march(15), april(4)), (march(16), march(16)))
     disable_ann(disabled_on)
     enable_ann(march(20))
-    expect post_in(signed_in("ann"), trial.thread).removal?.last_day_to_appeal == last_day
+    expect post_in(signed_in("ann"), forum.thread).removal?.last_day_to_appeal == last_day
   })
 }
 
 test "enabling an author gives nobody else more time, and her no second appeal" with scenarios {
   play(() => {
-    trial = spade_offered()
-    (id, bos) = (trial.appeal_spade(), started(trial.bo))
-    _ = removed(trial.mo, bos, 2)
-    trial.max.send(deciding(id, :uphold))
+    forum = spade_offered()
+    (id, bos) = (forum.appeal_spade(), started(forum.bo))
+    _ = removed(forum.mo, bos, 2)
+    forum.max.send(deciding(id, :uphold))
     disable_ann(march(4))
     enable_ann(march(10))
-    expect post_in(trial.bo, bos).removal?.last_day_to_appeal == march(17)
+    expect post_in(forum.bo, bos).removal?.last_day_to_appeal == march(17)
     expect signed_in("ann").send(Server.appeals.add(id, "Please.")) fails e
       and e.message == "You've already appealed this removal."
   })
@@ -113,15 +114,15 @@ test "enabling an author gives nobody else more time, and her no second appeal" 
 test "if she's enabled and disabled at once, she still has her time when she's back"
     with scenarios {
   play(() => {
-    trial = spade_offered()
-    _ = trial.remove_spade()
+    forum = spade_offered()
+    _ = forum.remove_spade()
     disable_ann(march(2))
     go_to(march(20))
-    (staff, id) = ([copy trial.owner, copy trial.mo], id_of(trial.mo, "ann"))
+    (staff, id) = ([copy forum.owner, copy forum.mo], id_of(forum.mo, "ann"))
     simulate(only: [], () => {
       _ = tasks.map_index(2, i => staff[i].send(Server.people.set_disabled(id, i == 1)))
       enable_ann(march(20))
-      expect_last_day(trial.thread, april(3))
+      expect_last_day(forum.thread, april(3))
     })
   })
 }
@@ -138,9 +139,9 @@ data Countdown { thread: Text, id: Text, days_left: Int = 14, is_open: Bool = tr
 test "being disabled never costs an author their chance to appeal" (events: Events) with scenarios {
   set_time_limit(5m)
   play(() => {
-    trial = spade_offered()
-    var threads = List.filled_by(events.count(it => it is :remove), _ => started(trial.ann))
-    var removals: List<Countdown> = [Countdown { thread: trial.thread, id: trial.remove_spade() }]
+    forum = spade_offered()
+    var threads = List.filled_by(events.count(it => it is :remove), _ => started(forum.ann))
+    var removals: List<Countdown> = [Countdown { thread: forum.thread, id: forum.remove_spade() }]
     var today = march(2), is_disabled = false
     opening: List<Event> = [:disable]
     for event in opening + events + [Event.enable] {

@@ -7,12 +7,11 @@ import server/saved_state
 import server/scenarios { TestClient, kill, main_host, move_clock, start, wait }
 import server/store
 import ./account { joined, signed_in }
-import ./changes
-import ./club { opened }
 import ./helpers/actions {
   deciding, edit_post, no_sale, post_in, removed, restore_first_post, started,
 }
 import ./helpers/calendar { go_to, march }
+import ./helpers/forum { Forum, spade, spade_offered }
 import ./helpers/wordings { be_kind, be_kinder, no_politics }
 import ./main { play }
 import ./people { invited }
@@ -24,62 +23,29 @@ import ./search
 import ./state { Club, Content, Post, PostKey, Revision, RevisionKey, Thread }
 import ./threads
 
-pub const spade = "Free spade to a good home."
-
-pub data Trial {
-  owner: TestClient,
-  mo: TestClient,
-  max: TestClient,
-  ann: TestClient,
-  bo: TestClient,
-  thread: Text,
-}
-
-// It's March 1, and Ann has offered her spade. Mo and Max are moderators.
-pub fn spade_offered(time_zone: Str = "UTC") -> Trial {
-  (owner, ann, bo) = (opened(time_zone), joined("ann"), joined("bo"))
-  (mo, max) = (invited("mo", :moderator).0, invited("max", :moderator).0)
-  thread = started(ann, spade)
-  Trial { owner, mo, max, ann, bo, thread }
-}
-
-// Mo removes it under rule 2 on March 2. Returns the removal's id.
-pub fn Trial.remove_spade(self) -> Text {
-  go_to(march(2), 9h)
-  removed(@mo, @thread, 2, note: "No trading here.")
-}
-
-// Ann then appeals on March 3.
-pub fn Trial.appeal_spade(self) -> Text {
-  id = @remove_spade()
-  go_to(march(3))
-  @ann.send(Server.appeals.add(id, "It was a gift."))
-  id
-}
-
 test "an author appeals once, until the fourteenth day ends by the club's calendar" with scenarios {
   (time_zone, ahead_by) = each(("UTC", 0h), ("Pacific/Auckland", 13h))
   play(() => {
-    trial = spade_offered(time_zone)
-    (id, other) = (trial.remove_spade(), removed(trial.mo, started(trial.ann), 2))
+    forum = spade_offered(time_zone)
+    (id, other) = (forum.remove_spade(), removed(forum.mo, started(forum.ann), 2))
     go_to(march(16), 23h + 59m - ahead_by)
-    trial.ann.send(Server.appeals.add(id, "It was a gift."))
-    expect trial.ann.send(Server.appeals.add(id, "It really was.")) fails e
+    forum.ann.send(Server.appeals.add(id, "It was a gift."))
+    expect forum.ann.send(Server.appeals.add(id, "It really was.")) fails e
       and e.message == "You've already appealed this removal."
 
     go_to(march(17), -ahead_by)
-    expect trial.ann.send(Server.appeals.add(other, "It was a gift.")) fails e
+    expect forum.ann.send(Server.appeals.add(other, "It was a gift.")) fails e
       and e.message == "The last day to appeal this removal has passed."
   })
 }
 
 test "grounds are up to 1,000 characters, and not blank" with scenarios {
   play(() => {
-    trial = spade_offered()
-    id = trial.remove_spade()
+    forum = spade_offered()
+    id = forum.remove_spade()
     statuses = ["", " \n\u{3000}", "é".repeat(1_001), "é".repeat(1_000)].map(grounds => {
       body = json.fill(`{"id": ?, "grounds": ?}`, id, grounds)
-      trial.ann.post("/_calls/appeals/add", body).status()
+      forum.ann.post("/_calls/appeals/add", body).status()
     })
 
     expect statuses == [400, 400, 400, 200]
@@ -88,9 +54,9 @@ test "grounds are up to 1,000 characters, and not blank" with scenarios {
 
 test "only its author appeals, and only a standing removal that someone else made" with scenarios {
   play(() => {
-    trial = spade_offered()
-    Trial { owner, mo, ann, bo, thread, .. } = trial
-    id = trial.remove_spade()
+    forum = spade_offered()
+    Forum { owner, mo, ann, bo, thread, .. } = forum
+    id = forum.remove_spade()
     for other in [bo, mo, owner] {
       expect other.send(Server.appeals.add(id, "Unfair.")) fails e
         and e.message == "Only a post's author can appeal its removal."
@@ -107,10 +73,10 @@ test "only its author appeals, and only a standing removal that someone else mad
 
 test "of two appeals of one removal at once, only one is saved" with scenarios {
   play(() => {
-    trial = spade_offered()
-    id = trial.remove_spade()
+    forum = spade_offered()
+    id = forum.remove_spade()
     simulate(only: [], () => {
-      replies = tasks.map_index(2, _ => trial.ann.post_call(Server.appeals.add(id, "A gift.")))
+      replies = tasks.map_index(2, _ => forum.ann.post_call(Server.appeals.add(id, "A gift.")))
       expect replies.count(reply => reply.status() == 200) == 1
       expect replies.count(reply => reply.contains("already appealed")) == 1
     })
@@ -191,9 +157,9 @@ const not_impartial = "You can't decide an appeal about a post that you wrote or
 
 test "an allowed appeal brings the post back" with scenarios {
   play(() => {
-    trial = spade_offered()
-    Trial { max, bo, thread, .. } = trial
-    id = trial.appeal_spade()
+    forum = spade_offered()
+    Forum { max, bo, thread, .. } = forum
+    id = forum.appeal_spade()
     expect post_in(bo, thread).content is none
     max.send(deciding(id, :allow))
     expect post_in(bo, thread).content?.body == spade
@@ -203,9 +169,9 @@ test "an allowed appeal brings the post back" with scenarios {
 
 test "an upheld removal stands and isn't heard again, but can be restored" with scenarios {
   play(() => {
-    trial = spade_offered()
-    Trial { owner, mo, max, ann, bo, thread } = trial
-    id = trial.appeal_spade()
+    forum = spade_offered()
+    Forum { owner, mo, max, ann, bo, thread } = forum
+    id = forum.appeal_spade()
     max.send(deciding(id, :uphold))
     expect owner.send(deciding(id, :allow)) fails e
       and e.message == "This appeal is closed, since max has already upheld the removal."
@@ -220,7 +186,7 @@ test "an upheld removal stands and isn't heard again, but can be restored" with 
 
 test "only a moderator who didn't write the post and has never removed it decides" with scenarios {
   play(() => {
-    Trial { owner, mo, max, bo, .. } = spade_offered()
+    Forum { owner, mo, max, bo, .. } = spade_offered()
     thread = started(mo)
     _ = removed(max, thread, 1)
     restore_first_post(max, thread)
@@ -244,11 +210,11 @@ test "only a moderator who didn't write the post and has never removed it decide
 
 test "a reason is up to 500 characters, and not blank" with scenarios {
   play(() => {
-    trial = spade_offered()
-    id = trial.appeal_spade()
+    forum = spade_offered()
+    id = forum.appeal_spade()
     statuses = ["", " \n", "é".repeat(501), "é".repeat(500)].map(reason => {
       body = json.fill(`{"id": ?, "decision": "uphold", "reason": ?}`, id, reason)
-      trial.max.post("/_calls/appeals/decide", body).status()
+      forum.max.post("/_calls/appeals/decide", body).status()
     })
 
     expect statuses == [400, 400, 400, 200]
@@ -257,14 +223,14 @@ test "a reason is up to 500 characters, and not blank" with scenarios {
 
 test "of two who decide at once, the second is refused and told why" with scenarios {
   play(() => {
-    trial = spade_offered()
-    id = trial.appeal_spade()
-    (deciders, decisions) = ([copy trial.max, copy trial.owner], [Decision.uphold, :allow])
+    forum = spade_offered()
+    id = forum.appeal_spade()
+    (deciders, decisions) = ([copy forum.max, copy forum.owner], [Decision.uphold, :allow])
     simulate(only: [], () => {
       replies = tasks.map_index(2, i => deciders[i].post_call(deciding(id, decisions[i])))
       expect replies.count(reply => reply.status() == 200) == 1
       expect replies.count(reply => reply.contains("This appeal is closed, since")) == 1
-      expect (post_in(trial.bo, trial.thread).removal is none) == (replies[1].status() == 200)
+      expect (post_in(forum.bo, forum.thread).removal is none) == (replies[1].status() == 200)
     })
   })
 }
@@ -272,9 +238,9 @@ test "of two who decide at once, the second is refused and told why" with scenar
 test "while an appeal waits, only its remover can restore the post, which concedes it"
     with scenarios, test_tabs {
   play(() => {
-    trial = spade_offered()
-    Trial { owner, mo, max, bo, thread, .. } = trial
-    id = trial.appeal_spade()
+    forum = spade_offered()
+    Forum { owner, mo, max, bo, thread, .. } = forum
+    id = forum.appeal_spade()
     for other in [max, owner] {
       expect not post_in(other, thread).allowed.has(:restore)
       expect restore_first_post(other, thread) fails e
@@ -293,13 +259,13 @@ test "while an appeal waits, only its remover can restore the post, which conced
 
 test "when a concession races the appeal's being allowed, just one closes it" with scenarios {
   play(() => {
-    trial = spade_offered()
-    id = trial.appeal_spade()
+    forum = spade_offered()
+    id = forum.appeal_spade()
     simulate(only: [], () => {
       replies = tasks.map_index(2, i => if i == 0 {
-        trial.mo.post_call(Server.removals.overturn(id, :waiting))
+        forum.mo.post_call(Server.removals.overturn(id, :waiting))
       } else {
-        trial.max.post_call(deciding(id, :allow))
+        forum.max.post_call(deciding(id, :allow))
       })
 
       expect replies.map(reply => reply.status()).sorted() == [200, 400]
@@ -314,9 +280,9 @@ const settled = "This post won an appeal under rule 2, and hasn't been edited si
 test "a won appeal protects its post from that rule until it's edited" with scenarios {
   is_conceded = each(false, true)
   play(() => {
-    trial = spade_offered()
-    Trial { owner, mo, max, ann, thread, .. } = trial
-    id = trial.appeal_spade()
+    forum = spade_offered()
+    Forum { owner, mo, max, ann, thread, .. } = forum
+    id = forum.appeal_spade()
     if is_conceded { restore_first_post(mo, thread) } else { max.send(deciding(id, :allow)) }
     for moderator in [mo, owner, max] {
       expect removed(moderator, thread, 2) fails e and e.message == settled
@@ -339,9 +305,9 @@ test "a won appeal protects its post from that rule until it's edited" with scen
 
 test "an edit ends the protection even if it's undone, or the clock was set back" with scenarios {
   play(() => {
-    trial = spade_offered()
-    Trial { mo, max, ann, thread, .. } = trial
-    max.send(deciding(trial.appeal_spade(), :allow))
+    forum = spade_offered()
+    Forum { mo, max, ann, thread, .. } = forum
+    max.send(deciding(forum.appeal_spade(), :allow))
     move_clock(each(0s, -48h))
     edit_post(ann, thread, "Spade, 5 pounds.")
     edit_post(ann, thread, spade)
@@ -352,30 +318,21 @@ test "an edit ends the protection even if it's undone, or the clock was set back
 
 test "restoring a post with no appeal waiting doesn't protect it" with scenarios {
   play(() => {
-    trial = spade_offered()
-    id = trial.remove_spade()
-    restore_first_post(trial.mo, trial.thread)
-    expect removed(trial.mo, trial.thread, 2) != id
+    forum = spade_offered()
+    id = forum.remove_spade()
+    restore_first_post(forum.mo, forum.thread)
+    expect removed(forum.mo, forum.thread, 2) != id
   })
 }
 
 // ## Changing the rule
 
-// Rule 1 is reworded and rule 3 comes in on March 9. It's March 10, and Ann's appeal is waiting.
-pub fn Trial.appeal_as_rules_change(self) -> Text {
-  @owner.send(Server.changes.revise(1, be_kinder, march(9)))
-  @owner.send(Server.changes.add_rule(no_politics, march(9)))
-  id = @appeal_spade()
-  go_to(march(10))
-  id
-}
-
 test "a decider changes the rule to another of the post's day, which can be appealed in turn"
     with scenarios {
   play(() => {
-    trial = spade_offered()
-    Trial { owner, mo, max, ann, thread, .. } = trial
-    id = trial.appeal_as_rules_change()
+    forum = spade_offered()
+    Forum { owner, mo, max, ann, thread, .. } = forum
+    id = forum.appeal_as_rules_change()
     for (rule, why) in [(2, "Choose a different rule"), (3, "Rule 3 wasn't in force")] {
       expect max.send(deciding(id, :change_rule(rule))) fails e and e.message.starts_with(why)
     }
@@ -398,13 +355,13 @@ test "a decider changes the rule to another of the post's day, which can be appe
 
 test "a member can't read the post at any moment while its rule is changed" with scenarios {
   play(() => {
-    trial = spade_offered()
-    id = trial.appeal_spade()
+    forum = spade_offered()
+    id = forum.appeal_spade()
     simulate(only: [], () => {
       replies = tasks.map_index(3, i => if i == 0 {
-        trial.max.post_call(deciding(id, :change_rule(1)))
+        forum.max.post_call(deciding(id, :change_rule(1)))
       } else {
-        trial.bo.post_call(Server.threads.read(trial.thread, 1))
+        forum.bo.post_call(Server.threads.read(forum.thread, 1))
       })
 
       expect replies.all(reply => reply.status() == 200 and not reply.contains("spade"))
@@ -415,13 +372,13 @@ test "a member can't read the post at any moment while its rule is changed" with
 test "a change of rule is saved whole and once, even if the server crashes" with scenarios {
   set_time_limit(5m)
   play(() => {
-    trial = spade_offered()
-    decision = deciding(trial.appeal_spade(), :change_rule(1))
-    same_call = trial.max.with_header("idempotency-key", "k1")
+    forum = spade_offered()
+    decision = deciding(forum.appeal_spade(), :change_rule(1))
+    same_call = forum.max.with_header("idempotency-key", "k1")
     _ = simulate(() => same_call.post_call(decision))
-    expect post_in(trial.bo, trial.thread).content is none
+    expect post_in(forum.bo, forum.thread).content is none
     same_call.send(decision)
-    expect trial.bo.send(Server.removal_log.all()).map(it => (it.rule, it.outcome))
+    expect forum.bo.send(Server.removal_log.all()).map(it => (it.rule, it.outcome))
       == [(1, :stands), (2, :overturned)]
   })
 }
@@ -431,11 +388,11 @@ test "a change of rule is saved whole and once, even if the server crashes" with
 test "a removed post tells its author their last day, and takes their appeal"
     with scenarios, test_tabs {
   play(() => {
-    trial = spade_offered()
-    _ = trial.remove_spade()
-    address = "/threads/{trial.thread}"
+    forum = spade_offered()
+    _ = forum.remove_spade()
+    address = "/threads/{forum.thread}"
     (ann, mo, bo) =
-      (trial.ann.open_tab(address), trial.mo.open_tab(address), trial.bo.open_tab(address))
+      (forum.ann.open_tab(address), forum.mo.open_tab(address), forum.bo.open_tab(address))
     expect ann.is_visible("Your last day to appeal is March 16, 2027.")
     expect mo.count(css(".appeal-offer")) == 0 and bo.count(css(".appeal-offer")) == 0
 
@@ -460,11 +417,11 @@ test "an appeal is refused at the club's midnight, even from a page that was ope
     with scenarios, test_tabs {
   (time_zone, ahead_by) = each(("UTC", 0h), ("Pacific/Auckland", 13h))
   play(() => {
-    trial = spade_offered(time_zone)
+    forum = spade_offered(time_zone)
     go_to(march(2), 1h - ahead_by)  // In Auckland's case, it's still March 1 in UTC.
-    _ = removed(trial.mo, trial.thread, 2)
+    _ = removed(forum.mo, forum.thread, 2)
     go_to(march(16), 23h + 59m - ahead_by)
-    tab = trial.ann.open_tab("/threads/{trial.thread}")
+    tab = forum.ann.open_tab("/threads/{forum.thread}")
     expect tab.is_visible("Your last day to appeal is March 16, 2027.")
     tab.click("Appeal")
     tab.type("Your grounds", "It was a gift.")
@@ -479,9 +436,9 @@ test "an appeal is refused at the club's midnight, even from a page that was ope
 
 test "a post whose removal was upheld shows its author the reason" with scenarios, test_tabs {
   play(() => {
-    trial = spade_offered()
-    trial.max.send(Server.appeals.decide(trial.appeal_spade(), :uphold, "It had a price."))
-    tab = trial.ann.open_tab("/threads/{trial.thread}")
+    forum = spade_offered()
+    forum.max.send(Server.appeals.decide(forum.appeal_spade(), :uphold, "It had a price."))
+    tab = forum.ann.open_tab("/threads/{forum.thread}")
     expect tab.texts(css(".ruling")) == ["Removal upheld by max on Mar 3, 2027"]
     expect tab.texts(css(".reason")) == ["It had a price."] and not tab.is_visible("Appeal")
   })
@@ -489,9 +446,9 @@ test "a post whose removal was upheld shows its author the reason" with scenario
 
 test "a moderator who is choosing a rule sees why one is unavailable" with scenarios, test_tabs {
   play(() => {
-    trial = spade_offered()
-    Trial { owner, mo, max, ann, thread, .. } = trial
-    max.send(deciding(trial.appeal_spade(), :allow))
+    forum = spade_offered()
+    Forum { owner, mo, max, ann, thread, .. } = forum
+    max.send(deciding(forum.appeal_spade(), :allow))
     for moderator in [mo, owner] {
       tab = moderator.open_tab("/threads/{thread}")
       tab.click("Remove post 1")
@@ -517,9 +474,9 @@ test "a moderator who is choosing a rule sees why one is unavailable" with scena
 test "a moderator who confirms Restore after an appeal has come is told, and concedes nothing"
     with scenarios, test_tabs {
   play(() => {
-    trial = spade_offered()
-    Trial { mo, max, ann, bo, thread, .. } = trial
-    id = trial.remove_spade()
+    forum = spade_offered()
+    Forum { mo, max, ann, bo, thread, .. } = forum
+    id = forum.remove_spade()
     tab = mo.open_tab("/threads/{thread}")
     tab.click("Restore post 1")
     ann.send(Server.appeals.add(id, "It was a gift."))
@@ -548,9 +505,9 @@ test "a moderator who confirms Restore after an appeal has come is told, and con
 test "whatever has become of an appeal since the question, confirming only says what"
     with scenarios, test_tabs {
   play(() => {
-    trial = spade_offered()
-    Trial { owner, mo, max, ann, bo, thread } = trial
-    id = trial.remove_spade()
+    forum = spade_offered()
+    Forum { owner, mo, max, ann, bo, thread } = forum
+    id = forum.remove_spade()
     (asker, is_waiting_when_asked) = each((mo, true), (mo, false), (owner, false))
     if is_waiting_when_asked { ann.send(Server.appeals.add(id, "It was a gift.")) }
     tab = asker.open_tab("/threads/{thread}")
@@ -580,16 +537,16 @@ test "whatever has become of an appeal since the question, confirming only says 
 
 test "when a restore races an appeal, just one is saved, and nothing is conceded" with scenarios {
   play(() => {
-    trial = spade_offered()
-    id = trial.remove_spade()
+    forum = spade_offered()
+    id = forum.remove_spade()
     simulate(only: [], () => {
       replies = tasks.map_index(2, i => if i == 0 {
-        trial.mo.post_call(Server.removals.overturn(id, :unappealed))
+        forum.mo.post_call(Server.removals.overturn(id, :unappealed))
       } else {
-        trial.ann.post_call(Server.appeals.add(id, "It was a gift."))
+        forum.ann.post_call(Server.appeals.add(id, "It was a gift."))
       })
 
-      entry = copy trial.bo.send(Server.removal_log.all())[0]
+      entry = copy forum.bo.send(Server.removal_log.all())[0]
       statuses = replies.map(reply => reply.status())
       expect if entry.outcome is :stands {
         statuses == [400, 200] and entry.appeal == :waiting

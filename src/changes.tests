@@ -2,9 +2,9 @@ import tasks
 import test_tabs { css }
 import server/scenarios { TestClient, day, move_clock, wait }
 import ./account { joined, signed_in }
-import ./club { opened }
 import ./helpers/actions { post_in, removed, started }
 import ./helpers/calendar { march }
+import ./helpers/forum { opened }
 import ./helpers/wordings { be_kind, be_kinder, no_politics, no_selling }
 import ./main { play }
 import ./people { invited }

@@ -2,10 +2,11 @@ import calls { Edit, Seen }
 import test_tabs { BrowserTab, css }
 import server/scenarios { anonymous, checkpoint }
 import ./account { mailed_code, signed_in }
-import ./appeals { Trial, spade_offered }
+import ./appeals
 import ./changes
 import ./helpers/actions { removed }
 import ./helpers/calendar { march }
+import ./helpers/forum { Forum, spade_offered }
 import ./helpers/wordings { no_politics }
 import ./main { play }
 import ./people
@@ -42,7 +43,7 @@ fn expect_refusal(tab: BrowserTab, field: Str, button: Str) {
 
 test "every form for a post refuses it, says why and keeps the draft" with scenarios, test_tabs {
   play(() => {
-    Trial { ann, thread, .. } = spade_offered()
+    Forum { ann, thread, .. } = spade_offered()
     (is_new, field) = (each(true, false), each("Title", "Your post"))
     tab = ann.open_tab(if is_new { "/threads/new" } else { "/threads/{thread}" })
     if not is_new { tab.click("Edit post 1") }
@@ -55,7 +56,7 @@ test "every form for a post refuses it, says why and keeps the draft" with scena
 
 test "so do a report, a removal, an appeal and its decision" with scenarios, test_tabs {
   play(() => {
-    Trial { mo, max, ann, bo, thread, .. } = spade_offered()
+    Forum { mo, max, ann, bo, thread, .. } = spade_offered()
     reporter = bo.open_tab("/threads/{thread}")
     reporter.click("Report post 1")
     expect_refusal(reporter, "What's wrong with it?", "Send report")

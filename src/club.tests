@@ -3,25 +3,10 @@ import server/scenarios { TestClient, becomes_true, wait }
 import ./account { joined, sign_in_by_form, signed_in }
 import ./helpers/actions { edit_post, post_in, removing, started }
 import ./helpers/calendar { march }
-import ./helpers/wordings { be_kind, no_selling }
+import ./helpers/forum { opened, opening }
 import ./main { play }
 import ./posts
 import ./reports
-
-pub fn opening(time_zone: Str = "UTC") -> Opening {
-  Opening {
-    name: "Allotment Society",
-    time_zone,
-    rules: [FoundingRule { id: 7, wording: be_kind }, FoundingRule { id: 3, wording: no_selling }],
-  }
-}
-
-// Opens the forum with "Be kind" as rule 1 and "No selling" as rule 2, and returns its owner.
-pub fn opened(time_zone: Str = "UTC") -> TestClient {
-  owner = signed_in("owner")
-  owner.send(Server.club.open(opening(time_zone)))
-  owner
-}
 
 test "a member waits until the owner has opened the forum" with scenarios, test_tabs {
   play(() => {

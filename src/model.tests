@@ -9,12 +9,13 @@ import ./appeals { Decision }
 import ./changes { Change }
 import ./helpers/actions { answering, post_in, removing }
 import ./helpers/calendar { march }
+import ./helpers/forum { after_the_rules_changed, opening }
 import ./helpers/wordings { be_kind, be_kinder, no_politics, no_selling }
 import ./main { play }
 import ./people { id_of }
 import ./posts
 import ./removal_log
-import ./removals { AppealStage, Forum, after_the_rules_changed }
+import ./removals { AppealStage }
 import ./reports
 import ./rulebook
 import ./state { Content, Wording }
@@ -70,7 +71,8 @@ data ModelRemoval {
   stage: Stage = :unappealed,
 }
 
-// This starts as `after_the_rules_changed` leaves the forum. Every post is in its one thread.
+// This starts as `after_the_rules_changed` leaves the forum. Every post is in its one thread, and
+// Max and Bo do nothing.
 data Model {
   today: Date = march(9),
   posts: List<ModelPost> = [
@@ -170,7 +172,8 @@ test "the server agrees with the model after an appeal" (steps: Steps) with scen
   compare_steps(opening + steps)
 }
 
-// Ann is the only ordinary member, so it's her quote of someone else that can be hidden from her.
+// Ann is the model's only ordinary member, so it's her quote of someone else that can be hidden
+// from her.
 test "the server agrees with the model after a quote" (steps: Steps) with scenarios {
   set_time_limit(5m)
   next = each(Step.update(:mo, 1), :remove(:owner, 1, 1))
@@ -193,7 +196,7 @@ fn compare_steps(steps: [Step]) {
     forum = after_the_rules_changed()
     var model = Model {}, clients = [forum.owner, forum.mo, forum.ann]
     for index, step in steps {
-      take_step(edit model, clients, forum.old_thread, step, "Step {index}.")
+      take_step(edit model, clients, forum.thread, step, "Step {index}.")
 
       // Their sessions would run out in the end, and being disabled ends Ann's.
       if step is :pass(_) | :disable_ann_for(_) {
@@ -201,7 +204,7 @@ fn compare_steps(steps: [Step]) {
       }
 
       for person in Person.all {
-        compare_posts(model, person, clients[Int(person)], forum.old_thread)
+        compare_posts(model, person, clients[Int(person)], forum.thread)
         compare_appeals(model, person, clients[Int(person)])
       }
 

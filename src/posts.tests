@@ -4,9 +4,9 @@ import server/saved_state
 import server/scenarios { TestClient, anonymous, day, kill, start, wait }
 import ./account { joined }
 import ./changes
-import ./club { opened }
 import ./helpers/actions { edit_post, post_in, started }
 import ./helpers/calendar { march }
+import ./helpers/forum { opened }
 import ./helpers/wordings { be_kinder }
 import ./main { play }
 import ./thread_list

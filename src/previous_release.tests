@@ -9,9 +9,9 @@ import server/saved_state
 import server/scenarios { main_host, start }
 import server/store
 import ./account { signed_in }
-import ./appeals { spade }
 import ./helpers/actions { enable_ann, expect_last_day, post_in, removed }
 import ./helpers/calendar { april, go_to, march }
+import ./helpers/forum { spade }
 import ./helpers/wordings { be_kind, no_selling }
 import ./main { play }
 import ./people { id_of }

@@ -7,12 +7,11 @@ import server/store
 import ./account { joined }
 import ./appeals
 import ./changes
-import ./club { opened }
 import ./helpers/actions { answering, edit_post, post_in, removed, started }
 import ./helpers/calendar { go_to, march }
+import ./helpers/forum { Forum, forum_with, opening }
 import ./helpers/wordings { no_politics }
 import ./main { play }
-import ./people { invited }
 import ./posts { Content, PostBody }
 import ./removals
 import ./reports
@@ -23,14 +22,7 @@ import ./threads
 const in_march = "Sow them in March."
 const in_may = "Sow them in May."
 
-data Garden { owner: TestClient, mo: TestClient, ann: TestClient, bo: TestClient, thread: Text }
-
-// It's March 1, and Ann has started the thread "Beans". Mo is a moderator.
-fn beans() -> Garden {
-  (owner, ann, bo) = (opened(), joined("ann"), joined("bo"))
-  thread = ann.send(Server.posts.start_thread("Beans", in_march))
-  Garden { owner, mo: invited("mo", :moderator).0, ann, bo, thread }
-}
+fn beans() -> Forum { forum_with("Beans", in_march) }
 
 fn quote_by(author: Str, words: Str, number: Int = 1, has_more: Bool = false) -> ShownQuote {
   ShownQuote { number, author, excerpt: Excerpt { words, has_more } }
@@ -43,7 +35,7 @@ fn post_count(reader: TestClient, thread: Str) -> Int {
 test "no request quotes a post that isn't in the thread, or words that weren't said"
     with scenarios {
   play(() => {
-    Garden { ann, bo, thread, .. } = beans()
+    Forum { ann, bo, thread, .. } = beans()
     other = started(ann, "I hate beans.")
     _ = ann.send(Server.posts.reply(other, "I hate beans."))
     for number in [99, 2, 0, -1, Int.max_value()] {
@@ -62,7 +54,7 @@ test "no request quotes a post that isn't in the thread, or words that weren't s
 
 test "a reply is refused if an edit has changed the words that it answers" with scenarios {
   play(() => {
-    Garden { ann, bo, thread, .. } = beans()
+    Forum { ann, bo, thread, .. } = beans()
     edit_post(ann, thread, in_may)
     expect bo.send(answering(thread, 1, in_march)) fails e and e.message.contains("has been edited")
     expect bo.send(answering(thread, 1, in_may)) == 2
@@ -71,7 +63,7 @@ test "a reply is refused if an edit has changed the words that it answers" with 
 
 test "nobody quotes a removed post, and a refusal doesn't confirm a guess at it" with scenarios {
   play(() => {
-    Garden { mo, ann, bo, thread, .. } = beans()
+    Forum { mo, ann, bo, thread, .. } = beans()
     id = removed(mo, thread, 1)
     for writer in [mo, ann, bo] {
       for words in [in_march, in_may] {
@@ -88,7 +80,7 @@ test "nobody quotes a removed post, and a refusal doesn't confirm a guess at it"
 test "a quote keeps its words through edits of either post, a new name and a restart"
     with scenarios {
   play(() => {
-    Garden { ann, bo, thread, .. } = beans()
+    Forum { ann, bo, thread, .. } = beans()
     _ = bo.send(answering(thread, 1, in_march))
     edit_post(ann, thread, in_march)
     expect post_in(bo, thread, 2).quote == quote_by("ann", in_march)
@@ -110,7 +102,7 @@ test "a quote keeps its words through edits of either post, a new name and a res
 
 test "a quote leaves out the post's own quote, and may be of the writer's post" with scenarios {
   play(() => {
-    Garden { ann, bo, thread, .. } = beans()
+    Forum { ann, bo, thread, .. } = beans()
     _ = bo.send(answering(thread, 1, in_march))
     go_to(march(2))
     unquoted = post_in(bo, thread, 2)
@@ -125,7 +117,7 @@ test "a quote leaves out the post's own quote, and may be of the writer's post" 
 
 test "a search doesn't look in a quote" with scenarios {
   play(() => {
-    Garden { bo, thread, .. } = beans()
+    Forum { bo, thread, .. } = beans()
     _ = bo.send(answering(thread, 1, in_march))
     expect bo.send(Server.search.find("sow")).matches.map(it => it.number) == [1]
     expect bo.send(Server.search.find("early")).matches.map(it => it.excerpt) == ["Too early."]
@@ -135,7 +127,7 @@ test "a search doesn't look in a quote" with scenarios {
 test "an edit that leaves the words alone doesn't stop a reply, but does mark an earlier quote"
     with scenarios {
   play(() => {
-    Garden { ann, bo, thread, .. } = beans()
+    Forum { ann, bo, thread, .. } = beans()
     opening = "a".repeat(300)
     edit_post(ann, thread, opening)
     _ = bo.send(answering(thread, 1, opening))
@@ -152,7 +144,7 @@ test "an edit that leaves the words alone doesn't stop a reply, but does mark an
 
 test "a quote is marked even if the clock stands still between two edits" with scenarios {
   play(() => {
-    Garden { ann, bo, thread, .. } = beans()
+    Forum { ann, bo, thread, .. } = beans()
     edit_post(ann, thread, in_may)
     edited_at = post_in(bo, thread).edited_at
     move_clock(-30s)
@@ -165,7 +157,7 @@ test "a quote is marked even if the clock stands still between two edits" with s
 
 test "a reply that races an edit is refused, or has the words that it answered" with scenarios {
   play(() => {
-    Garden { ann, bo, thread, .. } = beans()
+    Forum { ann, bo, thread, .. } = beans()
     simulate(only: [], () => {
       statuses = tasks.map_index(2, i => {
         if i == 0 { return bo.post_call(answering(thread, 1, in_march)).status() }
@@ -187,7 +179,7 @@ test "a reply that races an edit is refused, or has the words that it answered" 
 test "while a post is removed, only its author and the moderators get its words in a quote"
     with scenarios {
   play(() => {
-    Garden { owner, mo, ann, bo, thread } = beans()
+    Forum { owner, mo, ann, bo, thread, .. } = beans()
     _ = bo.send(answering(thread, 1, in_march))
     is_edited_since = each(false, true)
     if is_edited_since { edit_post(ann, thread, in_may) }
@@ -210,7 +202,7 @@ test "while a post is removed, only its author and the moderators get its words 
 test "a removed reply's quote is hidden with it, and doesn't show its writer a removed post"
     with scenarios {
   play(() => {
-    Garden { mo, ann, bo, thread, .. } = beans()
+    Forum { mo, ann, bo, thread, .. } = beans()
     _ = bo.send(answering(thread, 1, in_march))
     _ = removed(mo, thread, 1, number: 2)
     expect post_in(ann, thread, 2).quote is none
@@ -232,7 +224,7 @@ fn lines_in(tab: BrowserTab, place: Str) -> List<Text> {
 test "a quote stands above its reply, and follows a new name, an edit and a removal"
     with scenarios, test_tabs {
   play(() => {
-    Garden { mo, ann, bo, thread, .. } = beans()
+    Forum { mo, ann, bo, thread, .. } = beans()
     _ = bo.send(answering(thread, 1, in_march))
     tab = bo.open_tab("/threads/{thread}")
     expect lines_in(tab, "#post-1") == [in_march]
@@ -256,7 +248,7 @@ test "a quote stands above its reply, and follows a new name, an edit and a remo
 
 test "a moderator sees a reply's quote wherever they judge it" with scenarios, test_tabs {
   play(() => {
-    Garden { owner, mo, ann, bo, thread } = beans()
+    Forum { owner, mo, ann, bo, thread, .. } = beans()
     owner.send(Server.changes.add_rule(no_politics, march(9)))
     go_to(march(10))
     _ = bo.send(answering(thread, 1, in_march, "Only a fool would."))
@@ -286,7 +278,7 @@ const form = "#reply-form"
 test "a writer sees a quote before sending it, and can drop it or choose another"
     with scenarios, test_tabs {
   play(() => {
-    Garden { bo, thread, .. } = beans()
+    Forum { bo, thread, .. } = beans()
     tab = bo.open_tab("/threads/{thread}")
     tab.type("Your reply", "Too early.")
     tab.click("Quote post 1")
@@ -309,7 +301,7 @@ test "a writer sees a quote before sending it, and can drop it or choose another
 
 test "a quote has 300 characters, which aren't the reply's own" with scenarios, test_tabs {
   play(() => {
-    Garden { ann, bo, thread, .. } = beans()
+    Forum { ann, bo, thread, .. } = beans()
     letter = each("é", "😀")
     for size in [300, 301] {
       _ = ann.send(Server.posts.reply(thread, letter.repeat(size)))
@@ -335,7 +327,7 @@ test "a quote has 300 characters, which aren't the reply's own" with scenarios, 
 test "a writer whose quote has been edited keeps their draft, and is shown the new words"
     with scenarios, test_tabs {
   play(() => {
-    Garden { ann, bo, thread, .. } = beans()
+    Forum { ann, bo, thread, .. } = beans()
     tab = bo.open_tab("/threads/{thread}")
     tab.click("Quote post 1")
     tab.type("Your reply", "Too early.")
@@ -355,7 +347,7 @@ test "a writer whose quote has been edited keeps their draft, and is shown the n
 test "a writer whose quote has been removed loses sight of its words, but keeps their draft"
     with scenarios, test_tabs {
   play(() => {
-    Garden { mo, bo, thread, .. } = beans()
+    Forum { mo, bo, thread, .. } = beans()
     tab = bo.open_tab("/threads/{thread}")
     tab.click("Quote post 1")
     tab.type("Your reply", "Too early.")
@@ -375,7 +367,7 @@ test "a writer whose quote has been removed loses sight of its words, but keeps 
 test "a quote and its draft last across a thread's pages, and its link leads back"
     with scenarios, test_tabs {
   play(() => {
-    Garden { ann, bo, thread, .. } = beans()
+    Forum { ann, bo, thread, .. } = beans()
     for number in 2..=31 { _ = ann.send(Server.posts.reply(thread, "Post {number}")) }
     tab = bo.open_tab("/threads/{thread}")
     tab.click("Quote post 1")

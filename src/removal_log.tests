@@ -1,24 +1,23 @@
 import test_tabs { css }
 import server/scenarios { TestClient, day, wait }
 import ./account { joined }
-import ./appeals { Trial, spade_offered }
-import ./club { opened }
+import ./appeals
 import ./helpers/actions { deciding, edit_post, no_sale, removed, restore_first_post, started }
 import ./helpers/calendar { go_to, march }
+import ./helpers/forum { Forum, after_the_rules_changed, opened, spade_offered }
 import ./main { play }
-import ./removals { Forum, after_the_rules_changed }
 
 // Rule 1's first wording has one removal, which was made after it was replaced. Its second has two,
 // and a third that was overturned. That post was then edited, and removed under rule 3.
 fn member_after_five_removals() -> TestClient {
-  Forum { owner, mo, ann, old_thread } = after_the_rules_changed()
+  Forum { owner, mo, ann, bo, thread, .. } = after_the_rules_changed()
   disputed = started(ann)
-  for id in [old_thread, started(ann), started(ann), disputed] { _ = removed(mo, id, 1) }
+  for id in [thread, started(ann), started(ann), disputed] { _ = removed(mo, id, 1) }
   wait(day)
   restore_first_post(owner, disputed)
   edit_post(ann, disputed, "Vote for slugs.")
   _ = removed(owner, disputed, 3)
-  joined("bo")
+  bo
 }
 
 test "the rulebook counts each wording's removals" with scenarios, test_tabs {
@@ -69,9 +68,9 @@ test "an empty log says so" with scenarios, test_tabs {
 test "an author is told of a removal while they can appeal it, unless it's overturned"
     with scenarios, test_tabs {
   play(() => {
-    Forum { mo, ann, old_thread, .. } = after_the_rules_changed()
+    Forum { mo, ann, thread, .. } = after_the_rules_changed()
     disputed = started(ann)
-    _ = removed(mo, old_thread, 2)
+    _ = removed(mo, thread, 2)
     _ = removed(mo, disputed, 1)
     restore_first_post(mo, disputed)
     wait(day * 6)
@@ -90,12 +89,12 @@ test "an author is told of a removal while they can appeal it, unless it's overt
 test "the log shows everyone an appeal's outcome, and only some its grounds and reason"
     with scenarios, test_tabs {
   play(() => {
-    trial = spade_offered()
-    id = trial.appeal_spade()
-    bo = trial.bo.open_tab("/removals")
+    forum = spade_offered()
+    id = forum.appeal_spade()
+    bo = forum.bo.open_tab("/removals")
     expect bo.texts(css(".appeal-cell > *")) == ["Waiting"]
     go_to(march(4))
-    trial.max.send(deciding(id, :allow))
+    forum.max.send(deciding(id, :allow))
     go_to(march(12))
     bo.reload()
     expect bo.texts(css(".appeal-cell > *")) == ["Allowed by max", "Mar 4, 2027"]
@@ -103,7 +102,7 @@ test "the log shows everyone an appeal's outcome, and only some its grounds and 
     bo.visit("/removals/{id}")
     expect bo.is_visible("Only the post's author and the moderators can read an appeal.")
 
-    for reader in [trial.ann, trial.mo] {
+    for reader in [forum.ann, forum.mo] {
       tab = reader.open_tab("/removals")
       tab.click("Read the appeal")
       expect tab.texts(css(".appeal :is(strong, p)"))
@@ -115,7 +114,7 @@ test "the log shows everyone an appeal's outcome, and only some its grounds and 
 // Ann has appealed five removals under rule 2. From the oldest, they were upheld and then
 // overturned, conceded, changed to rule 1 and allowed, and the last is waiting.
 fn member_after_five_appeals() -> TestClient {
-  Trial { owner, mo, max, ann, bo, .. } = spade_offered("Pacific/Honolulu")
+  Forum { owner, mo, max, ann, bo, .. } = spade_offered("Pacific/Honolulu")
   thread_ids = List.filled_by(5, _ => started(ann))
   ids = thread_ids.map(thread => removed(mo, thread, 2))
   for id in ids { ann.send(Server.appeals.add(id, "It was a gift.")) }
@@ -156,13 +155,13 @@ test "a removal counts while its appeal waits, and restoring an upheld one wins 
     with scenarios, test_tabs {
   decision = each(appeals.Decision.uphold, :allow, :change_rule(1))
   play(() => {
-    trial = spade_offered()
-    id = trial.appeal_as_rules_change()
-    (tab, tally) = (trial.bo.open_tab("/rules"), css("#rule-2 .tally :is(strong, small)"))
+    forum = spade_offered()
+    id = forum.appeal_as_rules_change()
+    (tab, tally) = (forum.bo.open_tab("/rules"), css("#rule-2 .tally :is(strong, small)"))
     expect tab.texts(tally) == ["1 removal", "1 appeal, 0 won"]
 
-    trial.max.send(deciding(id, decision))
-    if decision is :uphold { restore_first_post(trial.owner, trial.thread) }
+    forum.max.send(deciding(id, decision))
+    if decision is :uphold { restore_first_post(forum.owner, forum.thread) }
     tab.reload()
     won = if decision is :uphold { 0 } else { 1 }
     expect tab.texts(tally) == ["No removals", "Not counting 1 overturned", "1 appeal, {won} won"]
@@ -185,16 +184,16 @@ test "a removal stays on its author's first screen until their last day to appea
     with scenarios, test_tabs {
   (time_zone, ahead_by) = each(("UTC", 0h), ("Pacific/Auckland", 13h))
   play(() => {
-    trial = spade_offered(time_zone)
+    forum = spade_offered(time_zone)
     go_to(march(2), -ahead_by)
-    _ = removed(trial.mo, trial.thread, 2)
+    _ = removed(forum.mo, forum.thread, 2)
     for date in [12, 16] {
       go_to(march(date), 23h + 59m - ahead_by)
-      expect appeal_news(trial.ann) == ["Your last day to appeal is March 16, 2027."]
+      expect appeal_news(forum.ann) == ["Your last day to appeal is March 16, 2027."]
     }
 
     go_to(march(17), -ahead_by)
-    expect appeal_news(trial.ann).is_empty()
+    expect appeal_news(forum.ann).is_empty()
   })
 }
 
@@ -214,18 +213,18 @@ test "an appeal stays on the first screen while it waits, and its outcome for a 
     with scenarios, test_tabs {
   decided = each(4, 20)
   play(() => {
-    trial = spade_offered()
-    id = trial.appeal_spade()
+    forum = spade_offered()
+    id = forum.appeal_spade()
     go_to(march(decided))
-    expect appeal_news(trial.ann) == ["Your appeal: Waiting for a decision."]
+    expect appeal_news(forum.ann) == ["Your appeal: Waiting for a decision."]
 
-    trial.max.send(deciding(id, :allow))
+    forum.max.send(deciding(id, :allow))
     go_to(march(decided + 7), 11h + 59m)
-    expect appeal_news(trial.ann)
+    expect appeal_news(forum.ann)
       == ["Your appeal: Allowed by max on Mar {decided}, 2027.", "“{no_sale}”"]
-    expect appeal_news(trial.max).is_empty()
+    expect appeal_news(forum.max).is_empty()
     go_to(march(decided + 7), 12h + 1m)
-    expect appeal_news(trial.ann).is_empty()
+    expect appeal_news(forum.ann).is_empty()
   })
 }
 
@@ -237,12 +236,12 @@ test "an author is told of a concession, or that an upheld removal has been over
   )
 
   play(() => {
-    trial = spade_offered()
-    id = trial.appeal_spade()
-    if is_upheld { trial.max.send(deciding(id, :uphold)) }
-    restore_first_post(trial.mo, trial.thread)
+    forum = spade_offered()
+    id = forum.appeal_spade()
+    if is_upheld { forum.max.send(deciding(id, :uphold)) }
+    restore_first_post(forum.mo, forum.thread)
     var expected: List<Text> = ["Your appeal: {news}"]
     if is_upheld { expected.push("“{no_sale}”") }
-    expect appeal_news(trial.ann) == expected
+    expect appeal_news(forum.ann) == expected
   })
 }

@@ -3,67 +3,53 @@ import test_tabs { BrowserTab, css }
 import server/scenarios { TestClient, day, kill, move_clock, start, wait }
 import ./account { joined }
 import ./changes
-import ./club { opened }
 import ./helpers/actions {
   choose_rule, edit_post, post_in, removed, removing, restore_first_post, started,
 }
 import ./helpers/calendar { march }
+import ./helpers/forum { Forum, after_the_rules_changed, opened }
 import ./helpers/wordings { be_kind, be_kinder, no_politics, no_selling }
 import ./main { play }
 import ./people { invited }
 import ./posts
 import ./rulebook
 
-pub data Forum { owner: TestClient, mo: TestClient, ann: TestClient, old_thread: Text }
-
-// Ann posted on March 1. It's now March 9, when rule 1 is reworded, rule 2 is repealed and rule 3
-// comes in. Mo is a moderator.
-pub fn after_the_rules_changed() -> Forum {
-  (owner, ann) = (opened(), joined("ann"))
-  old_thread = started(ann)
-  owner.send(Server.changes.revise(1, be_kinder, march(9)))
-  owner.send(Server.changes.revise(2, none, march(9)))
-  owner.send(Server.changes.add_rule(no_politics, march(9)))
-  wait(day * 8)
-  Forum { owner, mo: invited("mo", :moderator).0, ann, old_thread }
-}
-
 test "a removal cites the wording of its post's day, and lasts through a restart" with scenarios {
   play(() => {
-    Forum { mo, ann, old_thread, .. } = after_the_rules_changed()
+    Forum { mo, ann, thread, .. } = after_the_rules_changed()
     new_thread = started(ann)
-    for id in [old_thread, new_thread] { _ = removed(mo, id, 1) }
+    for id in [thread, new_thread] { _ = removed(mo, id, 1) }
     kill()
     start([])
-    expect post_in(ann, old_thread).removal?.cited.wording == be_kind
+    expect post_in(ann, thread).removal?.cited.wording == be_kind
     expect post_in(ann, new_thread).removal?.cited.wording == be_kinder
   })
 }
 
 test "a newer rule can't be cited, and a repealed one only for an older post" with scenarios {
   play(() => {
-    Forum { mo, ann, old_thread, .. } = after_the_rules_changed()
-    for (id, rule) in [(old_thread, 3), (old_thread, 99), (started(ann), 2)] {
+    Forum { mo, ann, thread, .. } = after_the_rules_changed()
+    for (id, rule) in [(thread, 3), (thread, 99), (started(ann), 2)] {
       expect removed(mo, id, rule) fails e and e.message.contains("wasn't in force")
     }
 
-    _ = removed(mo, old_thread, 2)
-    expect post_in(ann, old_thread).removal?.cited.wording == no_selling
+    _ = removed(mo, thread, 2)
+    expect post_in(ann, thread).removal?.cited.wording == no_selling
   })
 }
 
 test "an edit stops a removal that's under way, and brings in that day's rules" with scenarios {
   play(() => {
-    Forum { mo, ann, old_thread, .. } = after_the_rules_changed()
+    Forum { mo, ann, thread, .. } = after_the_rules_changed()
     for body in ["Vote for slugs.", "Vote for snails."] {
-      as_it_was = post_in(mo, old_thread)
-      edit_post(ann, old_thread, body)
+      as_it_was = post_in(mo, thread)
+      edit_post(ann, thread, body)
       expect mo.send(removing(as_it_was, 1)) fails e and e.message.contains("has been edited since")
     }
 
-    expect removed(mo, old_thread, 2) fails e and e.message.contains("wasn't in force")
-    _ = removed(mo, old_thread, 3)
-    expect edit_post(ann, old_thread, "Sorry.") fails e
+    expect removed(mo, thread, 2) fails e and e.message.contains("wasn't in force")
+    _ = removed(mo, thread, 3)
+    expect edit_post(ann, thread, "Sorry.") fails e
       and e.message == "This post has been removed, so it can't be edited."
   })
 }
@@ -82,13 +68,11 @@ test "of two moderators who remove a post at once, one is told that it's gone" w
 
 test "when an edit races a removal, exactly one of them is saved" with scenarios {
   play(() => {
-    Forum { mo, ann, old_thread, .. } = after_the_rules_changed()
-    post = post_in(mo, old_thread)
+    Forum { mo, ann, thread, .. } = after_the_rules_changed()
+    post = post_in(mo, thread)
     content = post.content else never
-    editing = Server.posts.update(old_thread, 1, calls.Edit.of(content, Content {
-      ..content,
-      body: "Sorry.",
-    }))
+    editing =
+      Server.posts.update(thread, 1, calls.Edit.of(content, Content { ..content, body: "Sorry." }))
 
     simulate(only: [], () => {
       replies = tasks.map_index(2, i => if i == 0 {
@@ -98,7 +82,7 @@ test "when an edit races a removal, exactly one of them is saved" with scenarios
       })
 
       expect replies.count(reply => reply.status() == 200) == 1
-      saved = post_in(mo, old_thread)
+      saved = post_in(mo, thread)
       expect (saved.removal is none) == (saved.judged_on == march(9))
     })
   })
@@ -158,10 +142,9 @@ test "a cited wording can't be called off, even if the clock is set back" with s
 test "a moderator is offered that day's wordings, and the chosen one takes the post's place"
     with scenarios, test_tabs {
   play(() => {
-    Forum { mo, ann, old_thread, .. } = after_the_rules_changed()
-    address = "/threads/{old_thread}"
-    (tab, author, other) =
-      (mo.open_tab(address), ann.open_tab(address), joined("bo").open_tab(address))
+    Forum { mo, ann, bo, thread, .. } = after_the_rules_changed()
+    address = "/threads/{thread}"
+    (tab, author, other) = (mo.open_tab(address), ann.open_tab(address), bo.open_tab(address))
     expect not other.is_visible("Remove post 1")
     tab.click("Remove post 1")
     expect tab.texts(css("dialog .wording")) == ["No insults.", "No adverts."]
@@ -194,17 +177,17 @@ test "a moderator is offered that day's wordings, and the chosen one takes the p
 test "the wordings on offer follow an edit that's made while the dialog is open"
     with scenarios, test_tabs {
   play(() => {
-    Forum { mo, ann, old_thread, .. } = after_the_rules_changed()
-    tab = mo.open_tab("/threads/{old_thread}")
+    Forum { mo, ann, thread, .. } = after_the_rules_changed()
+    tab = mo.open_tab("/threads/{thread}")
     tab.click("Remove post 1")
-    edit_post(ann, old_thread, "Vote for slugs.")
+    edit_post(ann, thread, "Vote for slugs.")
     wait(2s)
     expect tab.texts(css("dialog .wording")) == ["No insults or sarcasm.", "Stick to gardening."]
     expect tab.has_text(css("legend"), "It was last edited on March 9, 2027.")
 
     choose_rule(tab, 3)
     tab.click("Remove post")
-    expect tab.screen().contains("has changed since") and post_in(mo, old_thread).removal is none
+    expect tab.screen().contains("has changed since") and post_in(mo, thread).removal is none
     tab.click("Remove post")
     expect tab.texts(css(".removal .wording")) == ["Stick to gardening."]
   })

@@ -4,13 +4,12 @@ import server/saved_state
 import server/scenarios { TestClient, becomes_true, kill, main_host, start, stored_rows, wait }
 import server/store
 import ./account { joined, signed_in }
-import ./club { opened }
 import ./helpers/actions { choose_rule, edit_post, post_in, removed, removing, started }
 import ./helpers/calendar { march }
+import ./helpers/forum { Forum, after_the_rules_changed, opened }
 import ./main { play }
 import ./people { invited }
 import ./posts
-import ./removals { Forum, after_the_rules_changed }
 import ./search
 import ./state { Club, Content, Post, PostBody, ReportKey, Thread }
 
@@ -260,12 +259,12 @@ test "each different copy is shown once, unless the post says that again" with s
 
 test "a removal judges the post by its latest edit, and clears its copy" with scenarios {
   play(() => {
-    Forum { owner, mo, ann, old_thread } = after_the_rules_changed()
-    owner.send(Server.reports.add(old_thread, 1, "An advert."))
-    edit_post(ann, old_thread, "Nice beans.")
-    expect removed(mo, old_thread, 2) fails e and e.message.contains("wasn't in force")
+    Forum { owner, mo, ann, thread, .. } = after_the_rules_changed()
+    owner.send(Server.reports.add(thread, 1, "An advert."))
+    edit_post(ann, thread, "Nice beans.")
+    expect removed(mo, thread, 2) fails e and e.message.contains("wasn't in force")
     expect stored_rows("report_copies").size == 1
-    _ = removed(mo, old_thread, 3)
+    _ = removed(mo, thread, 3)
     expect stored_rows("report_copies").is_empty()
   })
 }

@@ -2,8 +2,8 @@ import test_tabs { css }
 import server/scenarios { TestClient, becomes_true, day, wait }
 import ./account { joined }
 import ./changes
-import ./club { opened }
 import ./helpers/calendar { march }
+import ./helpers/forum { opened }
 import ./helpers/wordings { be_kinder, no_politics, no_selling }
 import ./main { play }
 

@@ -1,8 +1,8 @@
 import test_tabs { css }
 import server/scenarios
 import ./account { joined }
-import ./club { opened }
 import ./helpers/actions { removed, started }
+import ./helpers/forum { opened }
 import ./main { play }
 import ./posts { PostBody }
 

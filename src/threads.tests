@@ -2,8 +2,8 @@ import calls { Edit }
 import test_tabs { BrowserTab, css }
 import server/scenarios { becomes_true, wait }
 import ./account { UserName, joined }
-import ./club { opened }
 import ./helpers/actions { started }
+import ./helpers/forum { opened }
 import ./main { play }
 import ./people { invited }
 import ./posts
