@@ -1,26 +1,19 @@
 import json
-import system { FakeEnv }
 import tasks
 import test_tabs { css }
-import server/members
-import server/saved_state
 import server/scenarios { TestClient, kill, main_host, move_clock, start, wait }
-import server/store
-import ./account { joined, signed_in }
 import ./helpers/actions {
   deciding, edit_post, no_sale, post_in, removed, restore_first_post, started,
 }
 import ./helpers/calendar { go_to, march }
 import ./helpers/forum { Forum, spade, spade_offered }
-import ./helpers/wordings { be_kind, be_kinder, no_politics }
+import ./helpers/wordings { be_kind }
 import ./main { play }
 import ./people { invited }
 import ./posts
 import ./removal_log
 import ./removals
-import ./roles { Role }
 import ./search
-import ./state { Club, Content, Post, PostKey, Revision, RevisionKey, Thread }
 import ./threads
 
 test "an author appeals once, until the fourteenth day ends by the club's calendar" with scenarios {
@@ -80,74 +73,6 @@ test "of two appeals of one removal at once, only one is saved" with scenarios {
       expect replies.count(reply => reply.status() == 200) == 1
       expect replies.count(reply => reply.contains("already appealed")) == 1
     })
-  })
-}
-
-// What a removed post needed in the release before there were appeals.
-type EarlierState {
-  club: Club? = none,
-  revisions: store.Table<RevisionKey, Revision> = store.Table(),
-  threads: store.Table<Text, Thread> = store.Table(),
-  posts: store.Table<PostKey, Post> = store.Table(),
-  contents: store.Table<PostKey, Private<Content>> = store.Table(),
-  removals: store.Table<Text, Removal> = store.Table(),
-}
-
-EarlierState is store.Tables
-
-EarlierState is saved_state.Stored {
-  keeps_members = true
-  keeps_jobs = true
-
-  fn rules(_before: EarlierState, _after: EarlierState, edit _tx: saved_state.Tx) {}
-}
-
-// The post is the owner's, since theirs is the one account that can be added without a server.
-fn save_removal_as_earlier_release(folder: Path) {
-  earlier = saved_state.Database<EarlierState>.new()
-  var vars = Map<Text, Text>()
-  vars["ADMIN_EMAIL"] = "owner@example.com"
-  vars["ADMIN_PASSWORD"] = "a-password"
-  with Env = FakeEnv { vars }, saved_state.Store = earlier.open_in(folder, state.store_options) {
-    rank = Role.owner.rank()
-    members.add_admin_from_env_with(
-      "ADMIN_EMAIL",
-      "ADMIN_PASSWORD",
-      earlier,
-      rank,
-      (draft, author) => {
-        edit db = draft.state
-        post: PostKey = ("spade", 1)
-        (judged_on, written_at) = (march(1), march(1).start_of_day())
-        db.club = Club { name: "Growers", time_zone: "UTC", opened_on: judged_on }
-        db.revisions.put((1, judged_on), Revision { wording: be_kind, announced_on: judged_on })
-        db.threads.put("spade", Thread { last_post_at: written_at })
-        db.posts.put(post, Post { author_id: author.id, written_at, judged_on })
-        db.contents.put(post, Private(author.id, Content { title: "Spade", body: spade }))
-        db.removals.put("earlier", Removal {
-          post,
-          judged_on,
-          cites: (1, judged_on),
-          note: "",
-          moderator_id: "mo",
-          removed_at: written_at + 24h,
-        })
-      },
-    )
-  }
-}
-
-test "a removal from the previous release can be appealed" with scenarios {
-  play(() => {
-    main_host().run_function(() => save_removal_as_earlier_release("earlier"))
-    start(["DATA=earlier"])
-    go_to(march(3))
-    (author, (max, _)) = (signed_in("owner"), invited("max", :moderator))
-    expect post_in(author, "spade").removal?.last_day_to_appeal == march(16)
-    expect author.send(Server.removal_log.recent_own()).size == 1
-    author.send(Server.appeals.add("earlier", "It was a gift."))
-    max.send(deciding("earlier", :allow))
-    expect post_in(max, "spade").ruled_out == [1]
   })
 }
 

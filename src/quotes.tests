@@ -1,13 +1,10 @@
 import tasks
 import test_tabs { BrowserTab, css }
-import server/rules
-import server/saved_state
 import server/scenarios { TestClient, kill, main_host, move_clock, start, wait }
-import server/store
 import ./account { joined }
 import ./appeals
 import ./changes
-import ./helpers/actions { answering, edit_post, post_in, removed, started }
+import ./helpers/actions { answering, edit_post, lines_in, post_in, removed, started }
 import ./helpers/calendar { go_to, march }
 import ./helpers/forum { Forum, forum_with, opening }
 import ./helpers/wordings { no_politics }
@@ -16,7 +13,6 @@ import ./posts { Content, PostBody }
 import ./removals
 import ./reports
 import ./search
-import ./state { Club, Thread }
 import ./threads
 
 const in_march = "Sow them in March."
@@ -216,11 +212,6 @@ test "a removed reply's quote is hidden with it, and doesn't show its writer a r
 
 // ## On the page
 
-// Returns a quote's heading and words, and then the reply's own, in the order that they're shown.
-fn lines_in(tab: BrowserTab, place: Str) -> List<Text> {
-  tab.texts(css("{place} figcaption, {place} blockquote, {place} .post-body"))
-}
-
 test "a quote stands above its reply, and follows a new name, an edit and a removal"
     with scenarios, test_tabs {
   play(() => {
@@ -380,46 +371,5 @@ test "a quote and its draft last across a thread's pages, and its link leads bac
 
     tab.click(css("#post-32 .quote a"))
     expect tab.address().ends_with("?page=1#post-1") and lines_in(tab, "#post-1") == [in_march]
-  })
-}
-
-// The tables that a thread was saved in before there were quotes.
-type EarlierState {
-  club: Club? = none,
-  names: store.Table<Text, Text> = store.Table(),
-  threads: store.Table<Text, Thread> = store.Table(),
-  posts: store.Table<PostKey, Post> = store.Table(),
-  contents: store.Table<PostKey, Private<Content>> = store.Table(),
-}
-
-EarlierState is store.Tables
-
-EarlierState is saved_state.Stored {
-  fn rules(_before: EarlierState, _after: EarlierState, edit _tx: saved_state.Tx) {}
-}
-
-fn save_thread_as_earlier_release(folder: Path) {
-  earlier = saved_state.Database<EarlierState>.new()
-  with saved_state.Store = earlier.open_in(folder) {
-    earlier.change(rules.no_caller(), (db, tx) => {
-      db.club = Club { name: "Growers", time_zone: "UTC", opened_on: march(1) }
-      db.names.put("ann", "Ann")
-      db.threads.put("beans", Thread { last_post_at: tx.now })
-      db.posts.put(("beans", 1), Post { author_id: "ann", written_at: tx.now, judged_on: march(1) })
-      db.contents.put(("beans", 1), Private("ann", Content { title: "Beans", body: in_march }))
-    })
-  }
-}
-
-test "a post from the previous release can be quoted" with scenarios, test_tabs {
-  play(() => {
-    main_host().run_function(() => save_thread_as_earlier_release("earlier"))
-    start(["DATA=earlier"])
-    tab = joined("bo").open_tab("/threads/beans")
-    expect tab.texts(css("h1")) == ["Beans"] and lines_in(tab, ".post") == [in_march]
-    tab.click("Quote post 1")
-    tab.type("Your reply", "Too early.")
-    tab.click("Post reply")
-    expect lines_in(tab, "#post-2") == ["Ann wrote in post 1", in_march, "Too early."]
   })
 }

@@ -8,7 +8,7 @@ import ./helpers/actions {
 }
 import ./helpers/calendar { march }
 import ./helpers/forum { Forum, after_the_rules_changed, opened }
-import ./helpers/wordings { be_kind, be_kinder, no_politics, no_selling }
+import ./helpers/wordings { be_kind, be_kinder, no_selling }
 import ./main { play }
 import ./people { invited }
 import ./posts

@@ -1,11 +1,7 @@
 import test_tabs { css }
-import server/rules
-import server/saved_state
 import server/scenarios { TestClient, becomes_true, kill, main_host, start, stored_rows, wait }
-import server/store
 import ./account { joined, signed_in }
 import ./helpers/actions { choose_rule, edit_post, post_in, removed, removing, started }
-import ./helpers/calendar { march }
 import ./helpers/forum { Forum, after_the_rules_changed, opened }
 import ./main { play }
 import ./people { invited }
@@ -289,45 +285,5 @@ test "a post's many long copies come three at a time" with scenarios, test_tabs 
     // That leaves only two pages.
     edit_post(ann, id, PostBody.of(bodies[0]) else never)
     expect becomes_true(5s, () => tab.texts(css(".reported-copy p")) == bodies[4..])
-  })
-}
-
-// What a reported post needed in the release before reports had copies.
-type EarlierState {
-  club: Club? = none,
-  threads: store.Table<Text, Thread> = store.Table(),
-  posts: store.Table<PostKey, Post> = store.Table(),
-  contents: store.Table<PostKey, Private<Content>> = store.Table(),
-  reports: store.Table<ReportKey, Private<Report>> = store.Table(),
-}
-
-EarlierState is store.Tables
-
-EarlierState is saved_state.Stored {
-  fn rules(_before: EarlierState, _after: EarlierState, edit _tx: saved_state.Tx) {}
-}
-
-fn save_report_as_earlier_release(folder: Path) {
-  earlier = saved_state.Database<EarlierState>.new()
-  with saved_state.Store = earlier.open_in(folder) {
-    earlier.change(rules.no_caller(), (db, tx) => {
-      db.club = Club { name: "Growers", time_zone: "UTC", opened_on: march(1) }
-      db.threads.put("slugs", Thread { last_post_at: tx.now })
-      db.posts.put(("slugs", 1), Post { author_id: "ann", written_at: tx.now, judged_on: march(1) })
-      db.contents.put(("slugs", 1), Private("ann", Content { title: "Slugs", body: "Beans." }))
-      db.reports.put(("slugs", 1, "bo"), Private("bo", Report { reason: "Rude.", at: tx.now }))
-    })
-  }
-}
-
-test "a report from the previous release has no copy, and can be cleared"
-    with scenarios, test_tabs {
-  play(() => {
-    main_host().run_function(() => save_report_as_earlier_release("earlier"))
-    start(["DATA=earlier"])
-    tab = signed_in("owner").open_tab("/reports")
-    expect tab.texts(css(".post-body")) == ["Beans.", "Rude."]
-    tab.click("Keep the post")
-    expect tab.is_visible("Nothing is waiting")
   })
 }

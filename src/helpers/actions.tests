@@ -1,4 +1,4 @@
-// What people do in a scene. A name that ends in "ing" makes a call and doesn't send it.
+// What people do and read in a scene. A name that ends in "ing" makes a call and doesn't send it.
 import calls { Edit, ExportCall, Seen }
 import test_tabs { BrowserTab, css }
 import time { Date }
@@ -46,6 +46,11 @@ pub fn answering(
   body: PostBody = "Too early.",
 ) -> ExportCall<Int> {
   Server.posts.reply(thread, body, answering: Answered { number, words })
+}
+
+// Returns a quote's heading and words, and then the reply's own, in the order that they're shown.
+pub fn lines_in(tab: BrowserTab, place: Str) -> List<Text> {
+  tab.texts(css("{place} figcaption, {place} blockquote, {place} .post-body"))
 }
 
 // ## Removals
