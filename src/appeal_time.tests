@@ -74,6 +74,20 @@ test "she has them for a removal that she could still have appealed, or that cam
   })
 }
 
+test "she has them for the new removal, if the rule is changed while she's disabled"
+    with scenarios {
+  play(() => {
+    forum = spade_offered()
+    id = forum.appeal_spade()
+    disable_ann(march(4))
+    go_to(march(5))
+    forum.max.send(deciding(id, :change_rule(1)))
+    enable_ann(march(25))
+    expect_last_day(forum.thread, april(8))
+    expect signed_in("ann").send(Server.removal_log.recent_own()).map(it => it.entry.rule) == [1]
+  })
+}
+
 test "time that had run out isn't revived" with scenarios {
   play(() => {
     forum = spade_offered()

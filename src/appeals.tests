@@ -9,12 +9,14 @@ import ./helpers/calendar { go_to, march }
 import ./helpers/forum { Forum, spade, spade_offered }
 import ./helpers/wordings { be_kind }
 import ./main { play }
-import ./people { invited }
+import ./people { id_of, invited }
 import ./posts
 import ./removal_log
 import ./removals
 import ./search
 import ./threads
+import ./appeal_queue
+import ./reports
 
 test "an author appeals once, until the fourteenth day ends by the club's calendar" with scenarios {
   (time_zone, ahead_by) = each(("UTC", 0h), ("Pacific/Auckland", 13h))
@@ -182,6 +184,24 @@ test "while an appeal waits, only its remover can restore the post, which conced
   })
 }
 
+test "a remover can't concede while he's a member, but can once he's a moderator again"
+    with scenarios {
+  play(() => {
+    forum = spade_offered()
+    Forum { owner, mo, bo, thread, .. } = forum
+    (id, mo_id) = (forum.appeal_spade(), id_of(owner, "mo"))
+    _ = owner.send(Server.people.set_role(mo_id, :member))
+    for reader in [mo, owner] { expect not post_in(reader, thread).allowed.has(:restore) }
+    conceding = Server.removals.overturn(id, :waiting)
+    expect mo.send(conceding) fails e and e.message == "Only a moderator can do that."
+
+    _ = owner.send(Server.people.set_role(mo_id, :moderator))
+    expect mo.send(Server.appeal_queue.waiting_count()) == 0
+    mo.send(conceding)
+    expect bo.send(Server.removal_log.all())[0].appeal == :closed(:conceded, "mo", march(3))
+  })
+}
+
 test "when a concession races the appeal's being allowed, just one closes it" with scenarios {
   play(() => {
     forum = spade_offered()
@@ -225,6 +245,22 @@ test "a won appeal protects its post from that rule until it's edited" with scen
     ann.send(Server.appeals.add(second, "That's its weight."))
     max.send(deciding(second, :allow))
     expect removed(mo, thread, 2) fails e and e.message == settled
+  })
+}
+
+test "a post that has won can be reported, and a new title alone ends its protection"
+    with scenarios, test_tabs {
+  play(() => {
+    forum = spade_offered()
+    Forum { mo, max, ann, bo, thread, .. } = forum
+    max.send(deciding(forum.appeal_spade(), :allow))
+    bo.send(Server.reports.add(thread, 1, "Still an advert."))
+    go_to(march(4))
+    edit_post(ann, thread, spade, title: "Spade")
+    expect post_in(bo, thread).judged_on == march(4)
+    expect mo.open_tab("/reports").texts(css(".reported-copy > *"))
+      == ["What was reported", "Slugs", spade]
+    _ = removed(mo, thread, 2)
   })
 }
 

@@ -3,7 +3,7 @@ import test_tabs { css }
 import server/scenarios { TestClient, day, move_clock, wait }
 import ./account { joined, signed_in }
 import ./helpers/actions { post_in, removed, started }
-import ./helpers/calendar { march }
+import ./helpers/calendar { go_to, march }
 import ./helpers/forum { opened }
 import ./helpers/wordings { be_kind, be_kinder, no_politics, no_selling }
 import ./main { play }
@@ -35,6 +35,20 @@ test "a new rule, a rewording and a repeal each take effect on their day" with s
 
     wait(day * 9)
     expect coming_changes(owner).map(change => change.rule) == [1]
+  })
+}
+
+test "a new rule that's called off leaves its number to the next" with scenarios {
+  play(() => {
+    owner = opened()
+    owner.send(Server.changes.add_rule(no_politics, march(9)))
+    owner.send(Server.changes.call_off(Seen.of(coming_changes(owner)[0])))
+    no_dogs = Wording { title: "No dogs", text: "Leave them at the gate." }
+    owner.send(Server.changes.add_rule(no_dogs, march(10)))
+
+    rules = owner.send(Server.rulebook.history())
+    expect rules.map(rule => rule.number) == [1, 2, 3]
+    expect rules[2].versions.map(it => (it.starts_on, it.wording)) == [(march(10), some(no_dogs))]
   })
 }
 
@@ -535,6 +549,23 @@ test "an owner who calls off a temporary rule is told first that its fixed repea
     expect tab.has_text(css("dialog"), "The repeal on March 12, 2027 goes too")
     tab.click("Call it off")
     expect coming_changes(owner).is_empty()
+  })
+}
+
+test "a rule's return stays when its start and its fixed repeal are called off"
+    with scenarios, test_tabs {
+  play(() => {
+    owner = opened()
+    owner.send(Server.changes.add_rule(no_politics, march(9)))
+    owner.send(Server.changes.revise(3, none, march(12)))
+    owner.send(Server.changes.revise(3, no_politics, march(20)))
+    go_to(march(6))
+    tab = owner.open_tab("/rules")
+    tab.click("Call off the change to rule 3 on Mar 9, 2027")
+    expect tab.has_text(css("dialog"), "The repeal on March 12, 2027 goes too")
+    tab.click("Call it off")
+    expect coming_changes(owner)
+      == [Change { rule: 3, starts_on: march(20), before: none, after: no_politics }]
   })
 }
 

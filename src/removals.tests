@@ -7,12 +7,13 @@ import ./helpers/actions {
   choose_rule, edit_post, post_in, removed, removing, restore_first_post, started,
 }
 import ./helpers/calendar { march }
-import ./helpers/forum { Forum, after_the_rules_changed, opened }
+import ./helpers/forum { Forum, after_the_rules_changed, opened, spade_offered }
 import ./helpers/wordings { be_kind, be_kinder, no_selling }
 import ./main { play }
 import ./people { invited }
 import ./posts
 import ./rulebook
+import ./removal_log
 
 test "a removal cites the wording of its post's day, and lasts through a restart" with scenarios {
   play(() => {
@@ -171,6 +172,22 @@ test "a moderator is offered that day's wordings, and the chosen one takes the p
     wait(1s)
     expect other.texts(css(".post-body")) == ["They ate my beans."]
       and tab.count(css("dialog")) == 0
+  })
+}
+
+test "a moderator who confirms Restore after another has restored the post is told so"
+    with scenarios, test_tabs {
+  play(() => {
+    forum = spade_offered()
+    _ = forum.remove_spade()
+    tab = forum.mo.open_tab("/threads/{forum.thread}")
+    tab.click("Restore post 1")
+    restore_first_post(forum.max, forum.thread)
+    wait(each(0s, 20s))  // His page may have heard of it by then, or not.
+    tab.click("Restore it")
+    expect tab.is_visible("That removal has already been overturned.")
+    [entry] = forum.bo.send(Server.removal_log.all()) else never
+    expect entry.overturned_by == "max"
   })
 }
 

@@ -2,7 +2,7 @@ import test_tabs { css }
 import server/scenarios { TestClient, becomes_true, kill, main_host, start, stored_rows, wait }
 import ./account { joined, signed_in }
 import ./helpers/actions { choose_rule, edit_post, post_in, removed, removing, started }
-import ./helpers/forum { Forum, after_the_rules_changed, opened }
+import ./helpers/forum { Forum, after_the_rules_changed, opened, spade_offered }
 import ./main { play }
 import ./people { invited }
 import ./posts
@@ -285,5 +285,23 @@ test "a post's many long copies come three at a time" with scenarios, test_tabs 
     // That leaves only two pages.
     edit_post(ann, id, PostBody.of(bodies[0]) else never)
     expect becomes_true(5s, () => tab.texts(css(".reported-copy p")) == bodies[4..])
+  })
+}
+
+test "a page of copies that's out of range gives the nearest one" with scenarios {
+  play(() => {
+    Forum { mo, ann, thread, .. } = spade_offered()
+    for letter in ["a", "b", "c", "d"] {
+      edit_post(ann, thread, "Spade {letter}")
+      joined("member-{letter}").send(Server.reports.add(thread, 1, "An advert."))
+    }
+
+    edit_post(ann, thread, "Gone.")
+    for page in [-1, 0, 1, 2, 99] {
+      shown = mo.send(Server.reports.copies(thread, 1, page))
+      expect shown.page_count == 2
+      expect shown.contents.map(it => Text(it.body)).join(", ")
+        == if page <= 1 { "Spade a, Spade b, Spade c" } else { "Spade d" }
+    }
   })
 }

@@ -2,7 +2,7 @@ import test_tabs { css }
 import server/scenarios
 import ./account { joined }
 import ./helpers/actions { removed, started }
-import ./helpers/forum { opened }
+import ./helpers/forum { opened, spade, spade_offered }
 import ./main { play }
 import ./posts { PostBody }
 
@@ -35,6 +35,16 @@ test "a search says so if it has left some posts out" with scenarios {
     results = owner.send(Server.search.find("beans"))
     expect results.has_more and results.matches.size == 30
     expect owner.send(Server.search.find(" ")).matches.is_empty()
+  })
+}
+
+test "a search uses its first ten words" with scenarios {
+  play(() => {
+    bo = spade_offered().bo
+    nine_words = "free spade to a good home free spade to"
+    expect bo.send(Server.search.find("{nine_words} a turnip")).matches.map(it => it.excerpt)
+      == [spade]
+    expect bo.send(Server.search.find("{nine_words} turnip")).matches.is_empty()
   })
 }
 

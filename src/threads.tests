@@ -3,7 +3,7 @@ import test_tabs { BrowserTab, css }
 import server/scenarios { becomes_true, wait }
 import ./account { UserName, joined }
 import ./helpers/actions { started }
-import ./helpers/forum { opened }
+import ./helpers/forum { Forum, opened, spade_offered }
 import ./main { play }
 import ./people { invited }
 import ./posts
@@ -61,6 +61,19 @@ test "a long thread goes on to a second page, and a reply leads there" with scen
 
     tab.click("Page 1")
     expect tab.count(css(".post")) == 30 and tab.texts(css(".post-body")).last() == "Post 30"
+  })
+}
+
+test "a page of a thread that's out of range gives the nearest one" with scenarios {
+  play(() => {
+    Forum { bo, thread, .. } = spade_offered()
+    for number in 2..=31 { _ = bo.send(Server.posts.reply(thread, "Post {number}")) }
+    for page in [-1, 0, 1, 2, 99] {
+      shown = bo.send(Server.threads.read(thread, page))
+      expect shown.page_count == 2
+      expect (shown.page, shown.posts[0].number, shown.posts.size)
+        == if page <= 1 { (1, 1, 30) } else { (2, 31, 1) }
+    }
   })
 }
 
