@@ -1,16 +1,19 @@
 import calls { Edit, Seen }
 import test_tabs { BrowserTab, css }
 import server/scenarios { anonymous, checkpoint }
-import ./account { mailed_code, signed_in }
+import ./account { joined, mailed_code, signed_in }
 import ./appeals
 import ./changes
-import ./helpers/actions { removed }
+import ./helpers/actions { post_in, removed, started }
 import ./helpers/calendar { march }
-import ./helpers/forum { Forum, spade_offered }
+import ./helpers/forum { Forum, opened, spade_offered }
 import ./helpers/wordings { no_politics }
 import ./main { play }
 import ./people
-import ./posts { skin_tone }
+import ./posts { PostBody }
+import ./posts
+
+pub const skin_tone = "\u{1f3fd}"
 
 test "a character of any kind can be made of 32, and no more" {
   (first, next) = each(
@@ -30,6 +33,37 @@ test "a character of any kind can be made of 32, and no more" {
 // Joined emoji and joined consonants are each one character too.
 expect not are_drawable("\u{1f468}\u{200d}".repeat(17))
 expect not are_drawable("\u{915}\u{94d}".repeat(17))
+
+test "a reply in which one character has over 32 parts is refused, and its draft is kept"
+    with scenarios, test_tabs {
+  play(() => {
+    id = started(opened())
+    tab = joined("bo").open_tab("/threads/{id}")
+    for marks in [skin_tone.repeat(32), skin_tone.repeat(9_900), "\u{301}".repeat(32)] {
+      tab.type("Your reply", "")
+      tab.paste("Your reply", "a{marks}")
+      tab.click("Post reply")
+      expect tab.count(css(".post")) == 1 and tab.value("Your reply") == "a{marks}"
+      expect tab.has_text(css(".field-error"), "is made of more than 32")
+    }
+
+    tab.type("Your reply", "a{skin_tone.repeat(31)}")
+    tab.click("Post reply")
+    expect tab.texts(css("#post-2 .post-body")) == ["a{skin_tone.repeat(31)}"]
+  })
+}
+
+test "a reply can be all emoji, up to its limit" with scenarios {
+  play(() => {
+    (id, bo) = (started(opened()), joined("bo"))
+    family = "\u{1f468}\u{200d}\u{1f469}\u{200d}\u{1f467}\u{200d}\u{1f466}"
+    flag = "\u{1f1f3}\u{1f1ff}"
+    for text in ["\u{1f600}".repeat(10_000), family.repeat(1_000), flag.repeat(5_000)] {
+      number = bo.send(Server.posts.reply(id, PostBody.of(text) else never))
+      expect post_in(bo, id, number).content?.body == text
+    }
+  })
+}
 
 const pile = "a" + skin_tone.repeat(32)
 

@@ -46,6 +46,21 @@ test "the club's day begins at midnight in its own time zone" with scenarios {
   })
 }
 
+test "the club's day follows its clocks as they go forward and back" {
+  for (time_zone, midnight, day) in [
+    ("Europe/London", "2027-03-28T00:00:00Z", "2027-03-28"),
+    ("Europe/London", "2027-03-28T23:00:00Z", "2027-03-29"),
+    ("Europe/London", "2027-10-30T23:00:00Z", "2027-10-31"),
+    ("Europe/London", "2027-11-01T00:00:00Z", "2027-11-01"),
+    ("Asia/Kathmandu", "2028-02-28T18:15:00Z", "2028-02-29"),
+    ("America/New_York", "2090-07-01T04:00:00Z", "2090-07-01"),
+  ] {
+    db = State { club: Club { name: "Growers", time_zone, opened_on: march(1) } }
+    (some(at), some(date)) = (time.parse(midnight), Date.parse(day)) else never
+    expect db.day_at(at) == date and db.day_at(at - 1ms) == date.plus_days(-1)
+  }
+}
+
 test "every screen gives the club's dates, wherever its reader is" with scenarios, test_tabs {
   play(() => {
     (owner, ann) = (opened(), joined("ann"))

@@ -8,20 +8,21 @@ import server/saved_state { Tx }
 import server/scenarios { main_host, start }
 import server/store
 import ./account { joined, signed_in }
+import ./appeals
+import ./characters { skin_tone }
 import ./helpers/actions { deciding, enable_ann, expect_last_day, lines_in, post_in, removed }
 import ./helpers/calendar { april, go_to, march }
 import ./helpers/forum { spade }
 import ./helpers/wordings { be_kind, no_selling }
 import ./main { play }
 import ./people { id_of, invited }
-import ./posts { skin_tone }
+import ./posts
+import ./removal_log
 import ./reports
 import ./roles { Role }
 import ./state {
   Club, Content, Post, PostBody, PostKey, Removal, Report, ReportKey, Revision, RevisionKey, Thread,
 }
-import ./removal_log
-import ./appeals
 
 // These tables are all from the first release, and have none of the guarantees. So there are no
 // copies of what was reported, appeals, quotes, extensions or times of disabling.

@@ -158,36 +158,3 @@ test "an edit doesn't overwrite one from another device unasked" with scenarios,
     expect laptop.texts(css("h1")) == ["Snails"]
   })
 }
-
-pub const skin_tone = "\u{1f3fd}"
-
-test "a reply in which one character has over 32 parts is refused, and its draft is kept"
-    with scenarios, test_tabs {
-  play(() => {
-    id = started(opened())
-    tab = joined("bo").open_tab("/threads/{id}")
-    for marks in [skin_tone.repeat(32), skin_tone.repeat(9_900), "\u{301}".repeat(32)] {
-      tab.type("Your reply", "")
-      tab.paste("Your reply", "a{marks}")
-      tab.click("Post reply")
-      expect tab.count(css(".post")) == 1 and tab.value("Your reply") == "a{marks}"
-      expect tab.has_text(css(".field-error"), "is made of more than 32")
-    }
-
-    tab.type("Your reply", "a{skin_tone.repeat(31)}")
-    tab.click("Post reply")
-    expect tab.texts(css("#post-2 .post-body")) == ["a{skin_tone.repeat(31)}"]
-  })
-}
-
-test "a reply can be all emoji, up to its limit" with scenarios {
-  play(() => {
-    (id, bo) = (started(opened()), joined("bo"))
-    family = "\u{1f468}\u{200d}\u{1f469}\u{200d}\u{1f467}\u{200d}\u{1f466}"
-    flag = "\u{1f1f3}\u{1f1ff}"
-    for text in ["\u{1f600}".repeat(10_000), family.repeat(1_000), flag.repeat(5_000)] {
-      number = bo.send(Server.posts.reply(id, PostBody.of(text) else never))
-      expect post_in(bo, id, number).content?.body == text
-    }
-  })
-}

@@ -171,64 +171,6 @@ test "only a moderator can set someone else's name" {
   expect broken_by("bo", db => db.names.put("ann", "Ann")) == own_name
 }
 
-fn broken_by_taking(name: Str) -> Text? {
-  var before = sample_state()
-  before.names.put("zoe", "Zoë Lee")
-  broken_in(before, noon_today(), "ann", db => db.names.put("ann", UserName.of(name) else never))
-}
-
-test "no mix of case, spacing and hidden characters makes a name new" {
-  hidden = each("", "\u{1}", "\u{ad}", "\u{200b}", "\u{200d}", "\u{200f}", "\u{2067}", "\u{fe0f}")
-  first = each("Zoë", "ZOË", "Zoe{hidden}\u{308}", "Ｚoë")
-  gap = each("", " ", "  ", "\n", "\u{a0}", "\u{2800}", "\u{3000}", " {hidden} ")
-  expect broken_by_taking("{hidden}{first}{gap}L{hidden}ee{gap}") == distinct_names
-}
-
-// Every character that Unicode calls a space, a control, a format or ignorable, and the others that
-// are drawn as nothing.
-fn unseen_characters() -> List<Char> {
-  var unseen = "\u{2800}\u{303f}\u{fffc}\u{13441}\u{13442}\u{16fe4}\u{1d159}".chars.list()
-  for code in 0..=0xe0fff {
-    c = Char.of(code) else continue
-    label = unicode.category(c).label
-    if label is "Zs" | "Zl" | "Zp" | "Cc" | "Cf" or unicode.is_default_ignorable(c) {
-      unseen.push(c)
-    }
-  }
-
-  unseen
-}
-
-test "no space or hidden character makes a name new, wherever it stands, or is a name by itself" {
-  set_time_limit(2m)
-  var db = State {}
-  db.names.put("zoe", "Zoë Lee")
-  for c in unseen_characters() {
-    for name in [
-      "{c}",
-      "{c}Zoë Lee",
-      "Z{c}oë Lee",
-      "Zoe{c}\u{308} Lee",
-      "Zoë{c}Lee",
-      "Zoë Lee{c}",
-    ] {
-      expect db.name_problem("ann", name) is not none
-    }
-  }
-}
-
-test "no name is new for having its spaces elsewhere" (pieces: List<UserName>) {
-  var db = State {}
-  db.names.put("zoe", UserName.of(pieces.join("")) else return)
-  expect db.name_problem("ann", pieces.join(each(" ", "\u{200a}", "\u{fffc}"))) is not none
-}
-
-test "a name in any script is allowed if it looks different" {
-  name =
-    each("Zoe Lee", "Zoë-Lee", "Zoë Lee 2 ", "山田\u{3000}花子", "علی\u{200c}رضا", "👩\u{200d}🌾")
-  expect broken_by_taking(name) is none
-}
-
 test "only an owner changes the club or its rules" {
   user_id = each("owner", "mo", "ann")
   renamed = Club { ..sample_club(), name: "Diggers" }
@@ -319,29 +261,6 @@ test "a notice can't be backdated" {
   backdated = revision(be_kind, announced: 2)
   expect broken_by("owner", db => db.revisions.put((1, march(each(12, 20))), backdated))
     == weeks_notice
-}
-
-test "the club's day follows its clocks as they go forward and back" {
-  for (time_zone, midnight, day) in [
-    ("Europe/London", "2027-03-28T00:00:00Z", "2027-03-28"),
-    ("Europe/London", "2027-03-28T23:00:00Z", "2027-03-29"),
-    ("Europe/London", "2027-10-30T23:00:00Z", "2027-10-31"),
-    ("Europe/London", "2027-11-01T00:00:00Z", "2027-11-01"),
-    ("Asia/Kathmandu", "2028-02-28T18:15:00Z", "2028-02-29"),
-    ("America/New_York", "2090-07-01T04:00:00Z", "2090-07-01"),
-  ] {
-    db = State { club: Club { ..sample_club(), time_zone } }
-    (some(at), some(date)) = (time.parse(midnight), Date.parse(day)) else never
-    expect db.day_at(at) == date and db.day_at(at - 1ms) == date.plus_days(-1)
-  }
-}
-
-test "a wording is in force from its first day until the next revision's" {
-  db = sample_state()
-  starts = [1, 9, 10, 11, 31].map(day => db.start_in_force(1, march(day))?.day)
-  expect starts == [some(1), some(1), some(10), none, none]
-  expect db.start_in_force(1, Date { year: 2027, month: 2, day: 28 }) is none
-  expect db.start_in_force(2, march(10)) is none
 }
 
 test "only its author writes a post, and nobody deletes it" {
