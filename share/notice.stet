@@ -18,6 +18,14 @@ pub fn is_fixed(starts_on: Date, replaces_wording: Bool, today: Date) -> Bool {
   replaces_wording and starts_on < earliest_start(today)
 }
 
+// Given any change that comes next after one that's called off, returns its day if it's a repeal
+// that has to go too. It would have nothing left to repeal, and since it's fixed the owner can't
+// call it off first. Dropping both changes no day's rules.
+pub fn repeal_that_goes_too(next_starts_on: Date?, is_repeal: Bool, today: Date) -> Date? {
+  day = try next_starts_on
+  if is_repeal and is_fixed(day, replaces_wording: true, today: today) { day } else { none }
+}
+
 // Even a change that's announced just before midnight leaves seven whole days to read it.
 pub proof fn notice_is_a_full_week(today: Date, starts_on: Date) {
   require today.year < 9999
@@ -27,5 +35,5 @@ pub proof fn notice_is_a_full_week(today: Date, starts_on: Date) {
 // The day that the owner is told is the last on which they can change their mind.
 pub proof fn a_change_is_fixed_after_its_last_day(today: Date, starts_on: Date) {
   require today.year < 9999 and starts_on.year > 0
-  claim is_fixed(starts_on, true, today) == (today > last_day(starts_on))
+  claim is_fixed(starts_on, replaces_wording: true, today: today) == (today > last_day(starts_on))
 }

@@ -116,42 +116,50 @@ export mutation correct(
   access.check_owner(user)
   today = db.day_at(tx.now)
   unschedule(edit db, today, seen)
-  if undone_repeal(db, today, seen.value, wording, starts_on) is some(day) {
-    fail calls.invalid(
-      "This correction would undo the repeal on {in_words(day)}. Call the change off and schedule it afresh."
-    )
+  was = seen.value
+  if was.after is none {
+    check_repeal_is_only_moved(db, was, wording, starts_on)
+  } else {
+    if wording is not none { check_passes_no_repeal(db, was, starts_on) }
+
+    // With the rule's start gone, a fixed repeal would have to go too, as it does in calling off.
+    if fixed_repeal_after(db, today, was) is some(day) { fail undoes_repeal(day) }
   }
 
-  schedule(edit db, today, seen.value.rule, wording, starts_on)
+  schedule(edit db, today, was.rule, wording, starts_on)
 }
 
-// Returns the day of a repeal that a correction would drop, or put ahead of a wording that it was
-// to end.
-fn undone_repeal(db: State, today: Date, was: Change, wording: Wording?, starts_on: Date) -> Date? {
-  claim every day: Date {
-    if result is none and db.revisions.row((was.rule, day)) is some(other) {
-      if other.wording is none {
-        not (wording is not none and was.starts_on < day < starts_on)
-      } else {
-        not (was.after is none and starts_on < day < was.starts_on)
-      }
-    }
-  }
-
-  others = db.revisions.all().under(was.rule).to_list()
-  if was.after is none {
-    passes_wording = others.any((((_, day), other)) => {
-      other.wording is not none and starts_on < day < was.starts_on
+// A repeal can't become a wording, or be moved ahead of one that it was to end.
+fn check_repeal_is_only_moved(db: State, was: Change, wording: Wording?, starts_on: Date) {
+  claim succeeds
+    == (wording is none and every day: Date {
+      if starts_on < day < was.starts_on { db.revisions.row((was.rule, day))?.wording is none }
     })
 
-    return if wording is not none or passes_wording { was.starts_on } else { none }
-  }
-
-  passed = others.first_where((((_, day), other)) => {
-    wording is not none and other.wording is none and was.starts_on < day < starts_on
+  passes_wording = db.revisions.all().under(was.rule).to_list().any((((_, day), other)) => {
+    other.wording is not none and starts_on < day < was.starts_on
   })
 
-  if passed is some(((_, day), _)) { day } else { fixed_repeal_after(db, today, was) }
+  if wording is not none or passes_wording { fail undoes_repeal(was.starts_on) }
+}
+
+// A wording can't be put off until after a repeal that was to end it.
+fn check_passes_no_repeal(db: State, was: Change, starts_on: Date) {
+  claim succeeds == every day: Date {
+    if was.starts_on < day < starts_on { not is_repeal(db, (was.rule, day)) }
+  }
+
+  passed = db.revisions.all().under(was.rule).to_list().first_where((((_, day), other)) => {
+    other.wording is none and was.starts_on < day < starts_on
+  })
+
+  if passed is some(((_, day), _)) { fail undoes_repeal(day) }
+}
+
+fn undoes_repeal(day: Date) -> calls.CallError {
+  calls.invalid(
+    "This correction would undo the repeal on {in_words(day)}. Call the change off and schedule it afresh."
+  )
 }
 
 spec fn is_repeal(db: State, key: RevisionKey) -> Bool {
@@ -179,8 +187,6 @@ export mutation call_off(
   today = db.day_at(tx.now)
   unschedule(edit db, today, seen)
 
-  // If the rule was to start and then be repealed, that repeal now has nothing to repeal. The owner
-  // can't have called off a fixed one first, so it goes too, which changes no day's rules.
   if fixed_repeal_after(db, today, seen.value) is some(day) {
     if with_repeal_on != day {
       fail calls.invalid(
@@ -198,11 +204,7 @@ export mutation call_off(
 fn fixed_repeal_after(db: State, today: Date, change: Change) -> Date? {
   next = try all_changes(db)
     .first_where(it => it.rule == change.rule and it.starts_on > change.starts_on)
-  if next.after is none and notice.is_fixed(next.starts_on, true, today) {
-    next.starts_on
-  } else {
-    none
-  }
+  notice.repeal_that_goes_too(next.starts_on, is_repeal: next.after is none, today: today)
 }
 
 fn schedule(edit db: State, today: Date, rule: Int, wording: Wording?, starts_on: Date) {
@@ -242,8 +244,11 @@ fn remove_revision(edit db: State, today: Date, rule: Int, starts_on: Date) {
     fail calls.invalid("That change has taken effect, so it can't be altered. Schedule a new one.")
   }
 
+  // What a change replaces is whatever would be in force without it, so its row goes first. If it
+  // turns out to be fixed, the refusal saves nothing, and the row stays.
   db.revisions.remove((rule, starts_on))
-  if notice.is_fixed(starts_on, db.start_in_force(rule, starts_on) is not none, today) {
+  replaces_wording = db.start_in_force(rule, starts_on) is not none
+  if notice.is_fixed(starts_on, replaces_wording, today) {
     last_day = in_words(notice.last_day(starts_on))
     fail calls.invalid(
       "That change is fixed, since it's too late to give members a week's notice. The last day to call it off or correct it was {last_day}."

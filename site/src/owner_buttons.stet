@@ -60,7 +60,11 @@ pub view ChangeButtons(change: Change, next: Version?, today: Date, on.plan: Pla
       class="small ghost"
       aria-label="Call off {@which}"
       on.click={
-        repeal_on = fixed_repeal_on(next, today)
+        repeal_on = notice.repeal_that_goes_too(
+          next?.starts_on,
+          is_repeal: next?.wording is none,
+          today: today,
+        )
         if await dialog.confirm(
           "Call off {@which}?",
           detail: cost_of_calling_off(repeal_on),
@@ -74,12 +78,6 @@ pub view ChangeButtons(change: Change, next: Version?, today: Date, on.plan: Pla
       "Call off"
     </button>
   </div>
-}
-
-fn fixed_repeal_on(next: Version?, today: Date) -> Date? {
-  version = try next
-  is_fixed = notice.is_fixed(version.starts_on, true, today)
-  if version.wording is none and is_fixed { version.starts_on } else { none }
 }
 
 fn cost_of_calling_off(repeal_on: Date?) -> Text {
