@@ -3,11 +3,12 @@ import calls
 import time
 import server/backend { Tx, User }
 import server/private_rows { Private }
+import ../share/appeal_status { AppealOutcome }
 import ./access
-import ./account
+import ./appeal_closing
 import ./characters
 import ./removals
-import ./state { Appeal, AppealOutcome, Closing, Overturning, Removal, State }
+import ./state { Appeal, Overturning, Removal, State }
 
 pub type Grounds = state.Grounds
 pub type Reason = state.Reason
@@ -45,7 +46,7 @@ export mutation decide(
   claim if succeeds { db.appeals.row(id)?.closing?.outcome != :conceded }
 
   removal = access.removal_to_review(db, user, id)
-  check_waiting(db, id)
+  appeal_closing.check_stage(db, id, :waiting)
   if db.removals.find(it => it.standing, removal.post)?.0 != id {
     panic("a removal stands while its appeal waits")
   }
@@ -55,7 +56,7 @@ export mutation decide(
   }
 
   characters.check(reason, field: "reason")
-  close(edit db, tx, id, outcome_of(decision), Private(user.id, reason))
+  appeal_closing.close(edit db, tx, id, outcome_of(decision), Private(user.id, reason))
   if decision is :uphold { return }
 
   overturned = Overturning { moderator_id: user.id, at: tx.now }
@@ -69,29 +70,4 @@ table outcome_of(decision: Decision) -> AppealOutcome {
   :uphold         => :upheld
   :allow          => :allowed
   :change_rule(_) => :rule_changed
-}
-
-fn check_waiting(db: State, id: Str) {
-  appeal = db.appeals.get(id) else fail calls.invalid("That removal hasn't been appealed.")
-  if appeal.closing is some(closing) { fail calls.invalid(news_of(db, closing)) }
-}
-
-pub fn news_of(db: State, closing: Closing) -> Text {
-  deed = match closing.outcome {
-    :upheld => "upheld the removal"
-    :allowed => "allowed it"
-    :rule_changed => "changed the rule"
-    :conceded => "conceded it"
-  }
-
-  name = account.name_of(db, closing.moderator_id)
-  "This appeal is closed, since {name} has already {deed}."
-}
-
-pub fn close(edit db: State, tx: Tx, id: Text, outcome: AppealOutcome, reason: Private<Reason>?) {
-  (some(appeal), some(removal)) =
-    (db.appeals.get(id), db.removals.get(id)) else panic("only a waiting appeal is closed")
-  post_edited_at = db.posts.get(removal.post)?.edited_at
-  closing = Closing { outcome, reason, moderator_id: tx.user_id, at: tx.now, post_edited_at }
-  db.appeals.put(id, Appeal { ..appeal, closing })
 }

@@ -14,6 +14,7 @@ import server/members
 import server/private_rows
 import server/saved_state
 import ./access
+import ./appeal_closing
 import ./appeals
 import ./people
 import ./privacy
@@ -41,7 +42,7 @@ claim never uses members.disable except [people.set_disabled]
 claim never uses members.enable except [people.enable]
 
 // Each of these has a claim about when it may concede an appeal.
-claim never uses appeals.close except [appeals.decide, removals.overturn]
+claim never uses appeal_closing.close except [appeals.decide, removals.overturn]
 
 fn main() {
   system.private_file_modes()  // so that this machine's other users can't read what it saves

@@ -3,6 +3,7 @@
 import calls { Edit, Seen }
 import time { Date }
 import server/scenarios { Reply, TestClient, day, kill, start, wait }
+import ../share/appeal_status { AppealStage }
 import ./account { signed_in }
 import ./appeal_queue
 import ./appeals { Decision }
@@ -15,7 +16,7 @@ import ./main { play }
 import ./people { id_of }
 import ./posts
 import ./removal_log
-import ./removals { AppealStage }
+import ./removals
 import ./reports
 import ./rulebook
 import ./state { Content, Wording }

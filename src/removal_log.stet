@@ -3,11 +3,12 @@ import calls
 import fields
 import time { Date }
 import server/backend { Now, User }
+import ../share/appeal_status { AppealStatus }
 import ./access
 import ./account
 import ./roles { Role }
 import ./rulebook
-import ./shown_appeals { AppealStatus }
+import ./shown_appeals
 import ./state { Removal, State }
 import ./threads { ShownRemoval }
 

@@ -2,9 +2,9 @@
 import calls { Seen }
 import time { Date }
 import server/backend { Tx, User }
+import ../share/appeal_status { AppealStage }
 import ./access
-import ./account
-import ./appeals
+import ./appeal_closing
 import ./characters
 import ./reports
 import ./state { Content, CopyKey, Overturning, PostKey, Removal, ReportKey, State }
@@ -99,8 +99,6 @@ pub fn remove_under(user: User, edit db: State, edit tx: Tx, key: PostKey, rule:
   })
 }
 
-pub type AppealStage = unappealed | waiting | closed
-
 // This takes the removal and not the post, so a late call can't undo a newer removal. `told` is how
 // its appeal stood when the moderator was asked to confirm.
 export mutation overturn(user: User, edit db: State, edit tx: Tx, id: Text, told: AppealStage) {
@@ -117,25 +115,9 @@ export mutation overturn(user: User, edit db: State, edit tx: Tx, id: Text, told
   }
 
   access.check_moderator(user)
-  check_as_told(db, id, told)
+  appeal_closing.check_stage(db, id, told, is_restoring: true)
   var removal = access.removal_to_overturn(db, user, id)
   removal.overturned = Overturning { moderator_id: user.id, at: tx.now }
   db.removals.put(id, removal)
-  if db.has_waiting_appeal(id) { appeals.close(edit db, tx, id, :conceded, none) }
-}
-
-fn check_as_told(db: State, id: Str, told: AppealStage) {
-  appeal = db.appeals.get(id) else {
-    if told is :unappealed { return }
-    fail calls.invalid("That removal hasn't been appealed.")
-  }
-
-  if appeal.closing is some(closing) {
-    if told is :closed { return }
-    fail calls.invalid("Nothing was restored. {appeals.news_of(db, closing)}")
-  }
-
-  if told is :waiting { return }
-  author = account.name_of(db, appeal.grounds.owner)
-  fail calls.invalid("Nothing was restored, since {author} has now appealed this removal.")
+  if db.has_waiting_appeal(id) { appeal_closing.close(edit db, tx, id, :conceded, none) }
 }

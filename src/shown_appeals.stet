@@ -1,14 +1,10 @@
 // An appeal as a reader is shown it.
 import time { Date }
 import server/backend { User }
+import ../share/appeal_status { AppealStatus }
 import ./access
 import ./account
 import ./state { Appeal, PostKey, State }
-
-pub type AppealOutcome = state.AppealOutcome
-
-// Any member may know this much.
-pub type AppealStatus = waiting | closed(outcome: AppealOutcome, moderator: Text, day: Date)
 
 // The page compares `involved_ids` with badges.all, to tell whether anyone is left to decide it.
 pub data ShownAppeal {

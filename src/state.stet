@@ -11,6 +11,7 @@ import server/members
 import server/private_rows { Private }
 import server/saved_state
 import server/store
+import ../share/appeal_status { AppealOutcome }
 import ../share/notice
 import ../share/quoting { Excerpt }
 import ./characters
@@ -122,8 +123,6 @@ pub RemovalIndexes is store.Indexes<Text, Removal> {
 
 pub type Grounds = Text
   where not it.is_blank() and it.char_count() <= 1_000, "Give grounds of up to 1,000 characters."
-
-pub type AppealOutcome = upheld | allowed | rule_changed | conceded
 
 pub data Closing {
   outcome: AppealOutcome,

@@ -1,7 +1,8 @@
 // An appeal, as its author and the moderators see it.
 import locale
+import ../../share/appeal_status { AppealOutcome, AppealStatus }
 import ../../src/badges { Badge }
-import ../../src/shown_appeals { AppealOutcome, AppealStatus, ShownAppeal }
+import ../../src/shown_appeals { ShownAppeal }
 
 pub view AppealNotice(appeal: ShownAppeal, staff: List<Badge>) {
   <div class="inset appeal">

@@ -1,6 +1,7 @@
 // Asks a moderator to confirm a restore, and says why if it's refused.
 import widgets/dialog
-import ../../src/removals { AppealStage }
+import ../../share/appeal_status
+import ../../src/removals
 import ../../src/threads { ShownRemoval }
 
 // `asked` is the removal as it was when they pressed Restore. An appeal can take that button away,
@@ -20,12 +21,7 @@ pub view RestoreQuestion(author: Text, edit asked: ShownRemoval?) {
 }
 
 fn restore(author: Text, removal: ShownRemoval) {
-  stage: AppealStage = match removal.appeal?.status {
-    none => :unappealed
-    some(:waiting) => :waiting
-    some(:closed(_, _, _)) => :closed
-  }
-
+  stage = appeal_status.stage_of(removal.appeal?.status)
   effect = if stage is :waiting {
     "This concedes the appeal, so nobody can remove it under rule {removal.cited.rule} again unless it's edited."
   } else {

@@ -3,13 +3,14 @@ import calls { Edit, ExportCall, Seen }
 import test_tabs { BrowserTab, css }
 import time { Date }
 import server/scenarios { TestClient }
+import ../../share/appeal_status
 import ../account { signed_in }
 import ../appeals { Decision }
 import ../people { id_of }
 import ../posts
 import ../quotes { Answered }
 import ../removal_log
-import ../removals { AppealStage, Judged }
+import ../removals { Judged }
 import ../state { Content, Note, PostBody, ThreadTitle }
 import ../threads { ShownPost }
 import ./calendar { go_to }
@@ -74,12 +75,7 @@ pub fn removed(
 
 pub fn restore_first_post(moderator: TestClient, thread: Str) {
   removal = post_in(moderator, thread).removal else panic("it hasn't been removed")
-  stage: AppealStage = match removal.appeal?.status {
-    none => :unappealed
-    some(:waiting) => :waiting
-    some(:closed(_, _, _)) => :closed
-  }
-
+  stage = appeal_status.stage_of(removal.appeal?.status)
   moderator.send(Server.removals.overturn(removal.id, stage))
 }
 
