@@ -209,8 +209,9 @@ pub fn appeal_text<T: Copy + Owned>(db: State, user: User, key: PostKey, stored:
   stored.read(private_rows.read_as(stored.owner))
 }
 
-// Returns none unless only that day's passing could stop the user from appealing.
-pub fn last_day_to_appeal(db: State, user: User, id: Str, removal: Removal) -> Date? {
+// Returns the user's last day to appeal, which may have passed, or none if something else bars
+// them.
+pub fn may_appeal_until(db: State, user: User, id: Str, removal: Removal) -> Date? {
   if bar_to_appeal(db, user, id, removal) is none {
     db.last_day_to_appeal(id, removal)
   } else {

@@ -1,4 +1,4 @@
-// What the saved appeals mean: how long an author has, who may decide, and what a win protects.
+// What the saved appeals mean: who may decide, and what a win protects.
 part of state
 
 pub fn State.has_waiting_appeal(self, removal_id: Str) -> Bool {
@@ -25,24 +25,6 @@ pub fn State.involved_in(self, post: PostKey) -> List<Text> {
   var ids = @removals.all_with_key(it => it.post, post).values().map(it => it.moderator_id)
   if @posts.get(post) is some(saved) { ids.push(saved.author_id) }
   ids
-}
-
-pub const days_to_appeal = 14
-
-// Returns the last day to appeal for someone whose time starts on that day.
-pub fn last_day_from(day: Date) -> Date {
-  claim time.days_between(day, result) == 14
-
-  day.plus_days(days_to_appeal) else panic("the calendar runs until the year 9999")
-}
-
-pub fn State.last_day_to_appeal(self, id: Str, removal: Removal) -> Date {
-  usual = last_day_from(@day_at(removal.removed_at))
-  max(usual, @extensions.get(id)?.last_day else usual)
-}
-
-pub fn State.ran_out_before_disabling(self, author_id: Str, id: Str, removal: Removal) -> Bool {
-  @disabled_at.get(author_id) is some(at) and @last_day_to_appeal(id, removal) < @day_at(at)
 }
 
 pub fn Appeal.is_won(self) -> Bool { @closing is some(closing) and closing.outcome is not :upheld }

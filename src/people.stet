@@ -12,7 +12,6 @@ import server/password_reset
 import ./account
 import ./account { UserName }
 import ./account_mail
-import ./appeal_time
 import ./characters
 import ./roles
 import ./roles { Role }
@@ -136,14 +135,14 @@ export mutation set_disabled(
 
 fn enable(staff: Staff, edit db: State, edit tx: Tx, id: Text) {
   claim if succeeds and (old tx).members.get(id)?.disabled == true {
-    appeal_time.is_renewed(old db, db, id, tx.now)
+    state.is_extended(old db, db, id, tx.now)
   }
 
-  claim appeal_time.changes_only_time(old db, db, id, tx.now)
+  claim state.extends_only_what_is_owed(old db, db, id, tx.now)
 
   was_disabled = tx.members.get(id)?.disabled == true
   members.enable(edit tx, id, members.as_staff(staff), database)
-  if was_disabled { appeal_time.renew(edit db, id, tx.now) }
+  if was_disabled { db.extend_time_to_appeal(id, tx.now) }
 }
 
 // Someone who has only been invited isn't an owner yet.

@@ -36,9 +36,6 @@ pub LogEntry is fields.Fields
 
 const week = 168h
 
-// This allows for the rest of the removal's own day, and for a change of the clocks.
-const usual_time_to_appeal = 24h * (state.days_to_appeal + 2)
-
 // Gives the newest first.
 export query all(user: User, db: State) -> List<LogEntry> {
   db.removals.all().reversed().to_list().map(((id, removal)) => entry(db, user, id, removal))
@@ -75,21 +72,16 @@ pub data OwnRemoval {
 // Gives the removals that belong on the user's first screen, with the newest first.
 export query recent_own(user: User, db: State, now: Now) -> List<OwnRemoval> {
   appealed = db.appeals.all_with_key(it => it.author, user.id).keys()
-  extended = db.extensions.all_with_key(it => it.author, user.id).keys()
-  var ids = Set.of(appealed + extended)
-  for row in db.removals.all().reversed() {
-    removal = row.value()
-    if now - removal.removed_at > usual_time_to_appeal { break }
-    if access.is_author(db, user, removal.post) { ids.add(row.key()) }
-  }
 
+  // The time to appeal is over a week, so this also has every removal that's still news.
+  ids = Set.of(appealed + db.recent_or_extended_removals(user.id, now))
   ids.into_list().sorted().reversed().filter_map(id => own_removal(db, user, id, now))
 }
 
 // Returns none once a removal has had its time on the first screen.
 fn own_removal(db: State, user: User, id: Text, now: Moment) -> OwnRemoval? {
   removal = db.removals.get(id) else panic("no removal is ever deleted")
-  last_day_to_appeal = access.last_day_to_appeal(db, user, id, removal)
+  last_day_to_appeal = access.may_appeal_until(db, user, id, removal)
   var reason: Text? = none
   if db.appeals.get(id) is some(appeal) {
     if appeal.closing is some(closing) and now - closing.at > week { return none }

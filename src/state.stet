@@ -1,6 +1,13 @@
 // What the server saves. Rows are held in memory, and each change is synced to a log on disk before
 // the reply is sent. guarantees.stet has what every change has to keep true.
-part guarantees, appeal_guarantees, quote_guarantees, text_guarantees, appeal_facts, in_force, names
+part guarantees
+part appeal_guarantees
+part quote_guarantees
+part text_guarantees
+part appeal_facts
+part appeal_time
+part in_force
+part names
 
 import error
 import json { Json }

@@ -645,7 +645,7 @@ test "an appeal is made by the end of a later last day, if that removal has one"
     == unless(id == "3" and time.date(now) == march(28), own_appeal)
 }
 
-test "only a moderator renews an author's time to appeal, for fourteen days from today" {
+test "only a moderator extends an author's time to appeal, for fourteen days from today" {
   (user_id, author_id, last_day) = (each("ann", "mo"), each("ann", "bo"), each(25, 26, 27))
   extension = Extension { author_id, last_day: march(last_day) }
   expect broken_in(sample_state(), noon_on(12), user_id, db => db.extensions.put("3", extension))

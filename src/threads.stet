@@ -107,7 +107,7 @@ pub fn notice_of(db: State, user: User, id: Text, removal: Removal) -> ShownRemo
     moderator: account.name_of(db, removal.moderator_id),
     removed_at: removal.removed_at,
     note: access.note(db, user, removal),
-    last_day_to_appeal: access.last_day_to_appeal(db, user, id, removal),
+    last_day_to_appeal: access.may_appeal_until(db, user, id, removal),
     appeal: shown_appeals.in_full(db, user, id, removal.post),
   }
 }
