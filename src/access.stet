@@ -80,7 +80,7 @@ pub fn quoted_words(db: State, user: User, reply: PostKey) -> Excerpt? {
 }
 
 pub fn may_read(db: State, user: User, key: PostKey) -> Bool {
-  not db.is_removed(key) or is_author(db, user, key) or is_moderator(user)
+  not db.is_removed(key) or is_author_or_moderator(db, user, key)
 }
 
 pub spec fn is_readable(db: State, user: User, key: PostKey) -> Bool {
@@ -91,7 +91,7 @@ pub spec fn is_readable(db: State, user: User, key: PostKey) -> Bool {
 
 // A moderator's note may quote the post, so it's blank for anyone who can't read that.
 pub fn note(db: State, user: User, removal: Removal) -> Note {
-  if is_author(db, user, removal.post) or is_moderator(user) { removal.note } else { "" }
+  if is_author_or_moderator(db, user, removal.post) { removal.note } else { "" }
 }
 
 // Returns a report about a post, or none if the user may not read it.
@@ -127,6 +127,11 @@ pub fn check_handles_reports(db: State, user: User, key: PostKey) {
 
 pub fn is_author(db: State, user: User, key: PostKey) -> Bool {
   db.posts.get(key)?.author_id == user.id
+}
+
+// These are the people who may read what's private about a post's removal.
+fn is_author_or_moderator(db: State, user: User, key: PostKey) -> Bool {
+  is_moderator(user) or is_author(db, user, key)
 }
 
 // ## Acting on a post
@@ -197,7 +202,7 @@ table reason_to_refuse(
 // ## Appeals
 
 pub fn may_read_appeals(db: State, user: User, key: PostKey) -> Bool {
-  is_moderator(user) or is_author(db, user, key)
+  is_author_or_moderator(db, user, key)
 }
 
 // Returns what was written in an appeal about a post, or none if the user may not read it.

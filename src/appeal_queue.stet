@@ -19,14 +19,12 @@ export query waiting(user: User, db: State, page: Int) -> List<AppealedPost> {
 
   access.check_moderator(user)
   queue = waiting_ids(db, user)
-  skipped = (paging.nearest_page(page, queue.size) - 1) * paging.posts_per_page
-  queue[skipped..min(skipped + paging.posts_per_page, queue.size)].map(id => {
-    key = appealed_post(db, id)
-    post = db.posts.get(key) else panic("no post is ever deleted")
+  paging.nearest(page, queue.size).cut(queue).map(id => {
+    key = db.existing_removal(id).post
     AppealedPost {
       id,
       thread_title: threads.title_of(db, user, key.0),
-      post: threads.shown_post(db, user, key, post),
+      post: threads.shown_post(db, user, key, db.existing_post(key)),
     }
   })
 }
@@ -43,11 +41,7 @@ fn waiting_ids(db: State, user: User) -> List<Text> {
   // Every open page asks for the count after each save, and most of them are members'.
   if not access.is_moderator(user) { return [] }
   ids = db.appeals.all_by(it => it.waiting_since).keys()
-  ids.filter(id => access.may_decide(db, user, appealed_post(db, id)))
-}
-
-fn appealed_post(db: State, id: Str) -> PostKey {
-  db.removals.get(id)?.post else panic("no removal is ever deleted")
+  ids.filter(id => access.may_decide(db, user, db.existing_removal(id).post))
 }
 
 spec fn waits_for(db: State, user: User, id: Text) -> Bool {

@@ -53,7 +53,7 @@ pub fn in_reply(db: State, user: User, reply: PostKey) -> ShownQuote? {
   quote = try db.quotes.get(reply)
   if not access.may_read(db, user, reply) { return none }
   quoted = (reply.0, quote.number)
-  post = db.posts.get(quoted) else panic("no post is ever deleted")
+  post = db.existing_post(quoted)
   current = as_it_is(db, user, quoted, post)
   excerpt = access.quoted_words(db, user, reply)
 

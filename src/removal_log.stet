@@ -80,7 +80,7 @@ export query recent_own(user: User, db: State, now: Now) -> List<OwnRemoval> {
 
 // Returns none once a removal has had its time on the first screen.
 fn own_removal(db: State, user: User, id: Text, now: Moment) -> OwnRemoval? {
-  removal = db.removals.get(id) else panic("no removal is ever deleted")
+  removal = db.existing_removal(id)
   last_day_to_appeal = access.may_appeal_until(db, user, id, removal)
   var reason: Text? = none
   if db.appeals.get(id) is some(appeal) {
@@ -98,7 +98,7 @@ fn own_removal(db: State, user: User, id: Text, now: Moment) -> OwnRemoval? {
 
 fn entry(db: State, user: User, id: Text, removal: Removal) -> LogEntry {
   (thread_id, number) = removal.post
-  post = db.posts.get(removal.post) else panic("no post is ever deleted")
+  post = db.existing_post(removal.post)
   cited = rulebook.citation(db, removal.cites.0, removal.cites.1)
   appeal = db.appeals.get(id).map(it => shown_appeals.status(db, it))
   LogEntry {

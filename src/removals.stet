@@ -80,7 +80,7 @@ export mutation remove(
 }
 
 pub fn remove_under(user: User, edit db: State, edit tx: Tx, key: PostKey, rule: Int, note: Note) {
-  judged_on = db.posts.get(key)?.judged_on else panic("no post is ever deleted")
+  judged_on = db.existing_post(key).judged_on
   starts_on = db.start_in_force(rule, judged_on)
     else fail calls.invalid("Rule {rule} wasn't in force on the day that this post is judged by.")
   if db.ruled_out(key).has(rule) {

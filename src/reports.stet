@@ -44,11 +44,8 @@ export query waiting(user: User, db: State, page: Int) -> List<ReportedPost> {
 
   access.check_moderator(user)
   queue = reported_posts(db, user).map(key => (reports_about(db, user, key)[0].at, key)).sorted()
-  skipped = (paging.nearest_page(page, queue.size) - 1) * paging.posts_per_page
-  shown = queue[skipped..min(skipped + paging.posts_per_page, queue.size)]
-  shown.map(((_, key)) => {
-    post =
-      threads.shown_post(db, user, key, db.posts.get(key) else panic("no post is ever deleted"))
+  paging.nearest(page, queue.size).cut(queue).map(((_, key)) => {
+    post = threads.shown_post(db, user, key, db.existing_post(key))
     complaint = complaint_about(db, user, key)
     ReportedPost {
       thread_title: threads.title_of(db, user, key.0),
@@ -119,10 +116,9 @@ fn copies_of(db: State, user: User, post: PostKey, page: Int) -> CopyPage {
     if current != row.value() { differing.push(row.key()) }
   }
 
-  page_count = max(differing.size.ceil_div(copies_per_page), 1)
-  skipped = (page.clamp(1, page_count) - 1) * copies_per_page
-  shown = differing[skipped..min(skipped + copies_per_page, differing.size)]
-  CopyPage { contents: shown.filter_map(key => access.report_copy(db, user, key)), page_count }
+  shown = paging.nearest(page, differing.size, per_page: copies_per_page)
+  contents = shown.cut(differing).filter_map(key => access.report_copy(db, user, key))
+  CopyPage { contents, page_count: shown.count }
 }
 
 // A member's second report of a post replaces their first, but keeps its copy.

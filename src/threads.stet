@@ -2,7 +2,7 @@
 import time { Date }
 import server/backend { User }
 import server/private_rows { Private }
-import ../share/paging
+import ../share/paging { Page }
 import ./access
 import ./account
 import ./quotes { ShownQuote }
@@ -50,12 +50,10 @@ export query read(user: User, db: State, id: Text, page: Int) -> ThreadPage {
   }
 
   access.check_thread(db, id)
-  page_count = paging.page_of(db.posts.count_under(id))
-  shown_page = page.clamp(1, page_count)
-  skipped = (shown_page - 1) * paging.posts_per_page
-  rows = db.posts.all().under(id).from((id, skipped + 1)).limit(paging.posts_per_page).to_list()
+  Page { number, count, skipped, per_page } = paging.nearest(page, db.posts.count_under(id))
+  rows = db.posts.all().under(id).from((id, skipped + 1)).limit(per_page).to_list()
   posts = rows.map(((key, post)) => shown_post(db, user, key, post))
-  ThreadPage { title: title_of(db, user, id), page: shown_page, page_count, posts }
+  ThreadPage { title: title_of(db, user, id), page: number, page_count: count, posts }
 }
 
 // Going back to an earlier page doesn't make the later ones unread.

@@ -47,7 +47,7 @@ view AppealsScreen(page: Int = 1) at "/appeals" in Shell {
     }
     if @count > paging.posts_per_page {
       <Pagination
-        page={paging.nearest_page(page, @count)}
+        page={paging.nearest(page, @count).number}
         page_count={paging.page_of(@count)}
         on.change={router.push("/appeals?page={value}")}
       />

@@ -50,7 +50,7 @@ view ReportsScreen(page: Int = 1) at "/reports" in Shell {
   }
   if @count > paging.posts_per_page {
     <Pagination
-      page={paging.nearest_page(page, @count)}
+      page={paging.nearest(page, @count).number}
       page_count={paging.page_of(@count)}
       on.change={router.push("/reports?page={value}")}
     />
