@@ -42,43 +42,3 @@ pub fn State.has_reached(self, day: Date, today: Date) -> Bool {
   too_far = notice.earliest_start(today)
   @posts.all().any(row => day <= row.value().judged_on < too_far)
 }
-
-// Every revision that has started by `today` is the same in both, and none has been added.
-spec fn has_same_past(before: State, after: State, today: Date) -> Bool {
-  every key: RevisionKey {
-    if key.1 <= today { after.revisions.row(key) == before.revisions.row(key) }
-  }
-}
-
-// No post has the rules of its day changed, even if the clock has been set back by up to a week.
-spec fn posts_keep_their_rules(before: State, after: State, today: Date) -> Bool {
-  every key: PostKey {
-    if before.posts.row(key) is some(post) and post.judged_on < notice.earliest_start(today) {
-      has_same_past(before, after, post.judged_on)
-    }
-  }
-}
-
-// Any wording that's in force on one of the next seven days, or earlier, was already due to be.
-spec fn has_only_due_wordings(before: State, after: State, today: Date) -> Bool {
-  every key: RevisionKey {
-    every day: Date {
-      if day < notice.earliest_start(today) and after.is_in_force(key.0, key.1, day) {
-        before.is_in_force(key.0, key.1, day)
-          and before.revisions.row(key) == after.revisions.row(key)
-      }
-    }
-  }
-}
-
-// So a wording that was rightly cited stays the one that was in force, whatever is scheduled later.
-pub proof fn past_days_keep_their_wordings(
-  before: State,
-  after: State,
-  today: Date,
-  key: RevisionKey,
-  day: Date,
-) {
-  require has_same_past(before, after, today) and day <= today
-  claim after.is_in_force(key.0, key.1, day) == before.is_in_force(key.0, key.1, day)
-}

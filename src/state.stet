@@ -1,13 +1,18 @@
 // What the server saves. Rows are held in memory, and each change is synced to a log on disk before
 // the reply is sent. guarantees.stet has what every change has to keep true.
-part guarantees
-part appeal_guarantees
-part quote_guarantees
-part text_guarantees
 part appeal_facts
 part appeal_time
 part in_force
 part names
+part guarantees
+part guarantees/rulebook
+part guarantees/posts
+part guarantees/quotes
+part guarantees/removals
+part guarantees/appeals
+part guarantees/reports
+part guarantees/text
+part guarantees/members
 
 import error
 import json { Json }

@@ -1,5 +1,48 @@
-// The guarantees about appeals, which guarantees.stet holds every change to.
+// The guarantees about appeals.
 part of state
+
+fn guard_appeals(before: State, after: State, edit tx: saved_state.Tx, is_moderator: Bool) {
+  kept_appellants = tx.keeps_rule(
+    "only a post's author appeals, in time, against someone else's standing removal",
+    admits_appeals(before, after, tx.user_id, tx.now),
+  )
+  proved require kept_appellants
+
+  kept_time_to_appeal = tx.keeps_rule(
+    "time to appeal is never cut short or revived, and only a moderator renews it",
+    extends_fairly(before, after, is_moderator, tx.now),
+  )
+  proved require kept_time_to_appeal
+
+  kept_appeals = tx.keeps_rule(
+    "an appeal is closed at most once, and is never otherwise altered",
+    keeps_appeals(before, after),
+  )
+  proved require kept_appeals
+
+  kept_deciders = tx.keeps_rule(
+    "an appeal is closed by a moderator who may, in their own name",
+    closes_appeals_fairly(before, after, tx.user_id, is_moderator, tx.now),
+  )
+  proved require kept_deciders
+
+  kept_outcomes = tx.keeps_rule(
+    "an appeal's outcome is what happens to its removal",
+    carries_out_outcomes(before, after),
+  )
+  proved require kept_outcomes
+
+  kept_wins = tx.keeps_rule(
+    "a post that has won an appeal isn't removed under that rule until it's edited",
+    respects_wins(before, after),
+  )
+  proved require kept_wins
+
+  // This is about every row, so it's only proved.
+  if not tx.skips_proof {
+    proved require only_edits_end_protection(before, after)
+  }
+}
 
 fn admits_appeals(before: State, after: State, user_id: Str, now: Moment) -> Bool {
   after.appeals.all_changes(before.appeals, (id, old_appeal, new_appeal) => {

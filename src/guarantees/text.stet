@@ -1,5 +1,13 @@
-// The guarantee about what people write, which guarantees.stet holds every change to.
+// The guarantee about what people write.
 part of state
+
+fn guard_text(before: State, after: State, edit tx: saved_state.Tx) {
+  kept_text_drawable = tx.keeps_rule(
+    "no new text has a character that's made of more than 32",
+    adds_only_drawable_text(before, after),
+  )
+  proved require kept_text_drawable
+}
 
 fn adds_only_drawable_text(before: State, after: State) -> Bool {
   // A new table won't compile until it's listed here.
@@ -61,13 +69,4 @@ fn adds_only_drawable_text(before: State, after: State) -> Bool {
 fn is_kept_or_drawable(old_text: Str?, new_text: Str?) -> Bool {
   text = new_text else return true
   old_text == text or characters.are_drawable(text)
-}
-
-fn opened<T: Copy + Owned + Equal>(row: Private<T>?) -> T? {
-  claim every value: T {
-    if row is some(saved) and saved == Private(saved.owner, value) { result == value }
-  }
-
-  stored = try row
-  stored.read(private_rows.read_as(stored.owner))
 }

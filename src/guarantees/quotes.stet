@@ -1,5 +1,23 @@
-// The guarantees about quotes, which guarantees.stet holds every change to.
+// The guarantees about quotes.
 part of state
+
+fn guard_quotes(before: State, after: State, edit tx: saved_state.Tx) {
+  kept_quotes = tx.keeps_rule(
+    "a quote is saved with its reply, and is never altered or dropped",
+    keeps_quotes(before, after),
+  )
+  proved require kept_quotes
+
+  kept_quotes_true = tx.keeps_rule(
+    "a quote is its author's words, from a post that every member could read",
+    quotes_truly(before, after),
+  )
+  proved require kept_quotes_true
+
+  kept_quoted_posts =
+    tx.keeps_rule("being quoted doesn't change a post", spares_quoted_posts(before, after))
+  proved require kept_quoted_posts
+}
 
 fn keeps_quotes(before: State, after: State) -> Bool {
   after.quotes.all_changes(before.quotes, (reply, old_quote, _) => {
@@ -11,9 +29,8 @@ fn quotes_truly(before: State, after: State) -> Bool {
   after.quotes.all_changes(before.quotes, ((thread_id, _), _, new_quote) => {
     quote = new_quote else return true
     quoted = (thread_id, quote.number)
-    (some(post), some(stored)) =
-      (before.posts.get(quoted), before.contents.get(quoted)) else return false
-    content = stored.read(private_rows.read_as(stored.owner)) else return false
+    (some(post), some(content)) =
+      (before.posts.get(quoted), opened(before.contents.get(quoted))) else return false
     quote.excerpt == Private(post.author_id, quoting.excerpt_of(content.body))
       and quote.post_edited_at == post.edited_at
       and not before.is_removed(quoted)
