@@ -1,3 +1,5 @@
+const distinct_names = "a new name can be told from everyone else's"
+
 fn broken_by_taking(name: Str) -> Text? {
   var before = sample_state()
   before.names.put("zoe", "Zoë Lee")
