@@ -20,7 +20,7 @@ export query waiting(user: User, db: State, page: Int) -> List<AppealedPost> {
   access.check_moderator(user)
   queue = waiting_ids(db, user)
   paging.nearest(page, queue.size).cut(queue).map(id => {
-    key = db.existing_removal(id).post
+    key = appealed_post(db, id)
     AppealedPost {
       id,
       thread_title: threads.title_of(db, user, key.0),
@@ -41,7 +41,11 @@ fn waiting_ids(db: State, user: User) -> List<Text> {
   // Every open page asks for the count after each save, and most of them are members'.
   if not access.is_moderator(user) { return [] }
   ids = db.appeals.all_by(it => it.waiting_since).keys()
-  ids.filter(id => access.may_decide(db, user, db.existing_removal(id).post))
+  ids.filter(id => access.may_decide(db, user, appealed_post(db, id)))
+}
+
+fn appealed_post(db: State, id: Str) -> PostKey {
+  db.removals.get(id)?.post else panic("no removal is ever deleted")
 }
 
 spec fn waits_for(db: State, user: User, id: Text) -> Bool {

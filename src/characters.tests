@@ -11,7 +11,6 @@ import ./helpers/wordings { no_politics }
 import ./main { play }
 import ./people
 import ./posts { PostBody }
-import ./posts
 
 pub const skin_tone = "\u{1f3fd}"
 

@@ -80,7 +80,7 @@ export query recent_own(user: User, db: State, now: Now) -> List<OwnRemoval> {
 
 // Returns none once a removal has had its time on the first screen.
 fn own_removal(db: State, user: User, id: Text, now: Moment) -> OwnRemoval? {
-  removal = db.existing_removal(id)
+  removal = db.removals.get(id) else panic("no removal is ever deleted")
   last_day_to_appeal = access.may_appeal_until(db, user, id, removal)
   var reason: Text? = none
   if db.appeals.get(id) is some(appeal) {

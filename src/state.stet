@@ -233,13 +233,9 @@ pub type State {
 
 pub State is store.Tables
 
-// These two are for a key that came from another row. One from a caller goes through access.stet.
+// This is for a key that came from another row. One from a caller goes through access.stet.
 pub fn State.existing_post(self, key: PostKey) -> Post {
   @posts.get(key) else panic("no post is ever deleted")
-}
-
-pub fn State.existing_removal(self, id: Str) -> Removal {
-  @removals.get(id) else panic("no removal is ever deleted")
 }
 
 // A post is removed for as long as it has a removal that hasn't been overturned.
