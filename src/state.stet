@@ -142,7 +142,9 @@ pub data Closing {
   moderator_id: Text,
   at: Moment,
 
-  // The post's `edited_at` then, which any later edit changes, even if the clock has been set back.
+  // The post's `edited_at` then, which a later edit changes unless it's saved with the same time.
+  // That can happen if the clock is set back by under a minute, since the store's time then stands
+  // still until it has caught up.
   post_edited_at: Moment?,
 }
 
