@@ -8,7 +8,7 @@ import ./changes
 import ./club
 import ./helpers/actions { answering, edit_post, post_in, removed, removing, started }
 import ./helpers/calendar { march }
-import ./helpers/forum { opened }
+import ./helpers/forum { no_trading, opened }
 import ./helpers/wordings { be_kinder }
 import ./main { play }
 import ./people { invited, pending }
@@ -154,7 +154,7 @@ test "other members can't tell what an appeal's grounds or reason say" with scen
   two_worlds.run(play_when_open, worlds => {
     (owner, (mo, _)) = (signed_in("owner"), invited("mo", :moderator))
     (ann, bo) = (joined("ann"), joined("bo"))
-    ids = List.filled_by(3, _ => removed(mo, started(ann), 2))
+    ids = List.filled_by(3, _ => removed(mo, started(ann), 2, note: no_trading))
     _ = worlds.secretly_either(
       owner: ann,
       outsiders: [bo, anonymous()],
@@ -235,12 +235,12 @@ fn set_up_users(name: Str) -> Customer {
   rude_thread = started(user, "Rudeness from {name}.")
   _ = user.send(answering(rude_thread, 1, "Rudeness from {name}.", "Sorry, says {name}."))
   _ = user.send(Server.quotes.preview(rude_thread, 1))
-  restored = removed(owner, started(user, "A swap from {name}."), 1)
-  conceded = removed(clerk, started(user, "A loan from {name}."), 2)
-  _ = removed(owner, started(user, "An advert from {name}."), 2)
+  restored = removed(owner, started(user, "A swap from {name}."), 1, note: no_trading)
+  conceded = removed(clerk, started(user, "A loan from {name}."), 2, note: no_trading)
+  owner.send(removing(post_in(owner, started(user, "An advert from {name}.")), 2))
   (unwanted_id, _) = pending("unwanted-{name}")
   _ = owner.send(Server.people.set_role(pending("waiting-{name}", :moderator).0, :member))
-  appealed = removed(owner, started(user, "A gift from {name}."), 2)
+  appealed = removed(owner, started(user, "A gift from {name}."), 2, note: no_trading)
   user.send(Server.appeals.add(appealed, "It was free, says {name}."))
   user.send(Server.appeals.add(conceded, "It was lent, says {name}."))
   clerk.send(Server.reports.add(rude_thread, 1, "Dull, {name}."))

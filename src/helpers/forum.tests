@@ -56,13 +56,14 @@ pub fn after_the_rules_changed() -> Forum {
 // ## Ann's spade
 
 pub const spade = "Free spade to a good home."
+pub const no_trading = "No trading here."
 
 pub fn spade_offered(time_zone: Str = "UTC") -> Forum { forum_with("Slugs", spade, time_zone) }
 
 // Mo removes it under rule 2 on March 2. Returns the removal's id.
 pub fn Forum.remove_spade(self) -> Text {
   go_to(march(2), 9h)
-  removed(@mo, @thread, 2, note: "No trading here.")
+  removed(@mo, @thread, 2, note: no_trading)
 }
 
 // Ann then appeals on March 3.
